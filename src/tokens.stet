@@ -1,0 +1,168 @@
+// Splits a plan's text into numbers, words and symbols. A number includes its unit.
+import scan { Scanner }
+import unicode
+import ./number { Number, Unit }
+
+pub type Kind = number(Number) | word | symbol
+
+pub data Token {
+  kind: Kind,
+  spelling: Text,  // one spelling for all the ways to write a word or a symbol, and "" for a number
+  start: Size,     // where it is in the text, in bytes
+  end: Size,
+}
+
+// The tokens first..end of a list.
+pub data Span { first: Int, end: Int }
+
+// The spelling of the token at `at`, or "" past either end.
+pub fn spelling_at(tokens: [Token], at: Int) -> Str {
+  if tokens.get(at) is some(token) { token.spelling } else { "" }
+}
+
+pub fn number_at(tokens: [Token], at: Int) -> Number? {
+  :number(number) = (try tokens.get(at)).kind else return none
+  number
+}
+
+const digit = ascii_set("0123456789")
+
+// No-break and thin spaces, which only ever group digits.
+fn is_group_space(c: Char) -> Bool { c is '\u{a0}' | '\u{2009}' | '\u{202f}' }
+
+fn is_fraction_sign(c: Char) -> Bool { c is '¼'..='¾' | '⅐'..='⅞' }
+
+fn leading_digits(text: Str) -> Int { text.skip(0, digit) }
+
+fn is_alphanumeric(c: Char?) -> Bool { c is some(it) and (it.is_digit() or unicode.is_letter(it)) }
+
+fn first_char(text: Str) -> Char? {
+  var rest = text
+  rest.next_char()
+}
+
+fn last_char(text: Str) -> Char? {
+  var rest = text
+  rest.next_back()
+}
+
+// Reads the unit at the start of `text`, and returns it with the number of bytes that it takes.
+fn read_unit(text: Str) -> (Unit, Int)? {
+  var scanner = scan.new(text)
+  if not scanner.eat("-") {
+    _ = scanner.eat_chars_while(c => c == ' ' or is_group_space(c))
+  }
+
+  // The x of 38mmx89mm isn't part of the word.
+  word = scanner.eat_chars_while(c => unicode.is_letter(c) and c is not 'x' | 'X')
+  unit = try Unit.from_word(word.lower_ascii())
+  rest = text[scanner.offset()..]
+  is_before_times =
+    first_char(rest) is some('x' | 'X') and leading_digits(rest[1..].trim_start()) > 0
+  if is_alphanumeric(first_char(rest)) and not is_before_times { return none }
+
+  // An area, a volume or a speed isn't a length.
+  if ["²", "³", "^", "/s"].any(suffix => rest.starts_with(suffix)) { return none }
+  (unit, scanner.offset())
+}
+
+// Whether a number that has come this far could go on after a space, as 2 400 does.
+fn could_have_group(digits: Str, before: [Token]) -> Bool {
+  is_after_times = spelling_at(before, before.size - 1) == "x"  // as in 38x89 900 mm
+  digits.size <= (if is_after_times { 1 } else { 2 }) and leading_digits(digits) == digits.size
+}
+
+fn read_number(text: Str, start: Size, before: [Token]) -> Token {
+  var scanner = scan.new(text[start..]), digits = "", is_unclear = false
+  previous = last_char(text[..start])
+  is_field = previous == ','  // as in joist,4,900 mm
+  loop {
+    digits += scanner.eat_while(digit)
+    rest = text[start + scanner.offset()..]
+    next = first_char(rest) else break
+    group = leading_digits(rest[next.utf8_size()..])
+    if next is '.' | ',' and group > 0 {
+      if next == ',' and is_field and group > 3 { break }
+      if next == ',' and is_field { is_unclear = true }
+      digits.push_char(next)
+    } else if is_fraction_sign(next) {
+      is_unclear = true
+    } else if next == ' ' and group == 3 and could_have_group(digits, before) {
+      if is_alphanumeric(previous) and spelling_at(before, before.size - 1) != "x" { break }
+      is_unclear = true
+    } else if not (is_group_space(next) and group == 3) {
+      break
+    }
+
+    _ = scanner.next()
+  }
+
+  var end = start + scanner.offset(), unit: Unit? = none
+  if read_unit(text[end..]) is some((named, size)) {
+    // 3M is a brand, and 10M is a size of rebar.
+    if text[end..end + size] == "M" and not digits.has('.') { is_unclear = true }
+    unit = named
+    end += size
+    if digits.has(',') and text.get(end) == ',' and is_alphanumeric(first_char(text[end + 1..])) {
+      is_unclear = true
+    }
+  }
+
+  Token { kind: :number(Number { digits, unit, is_unclear }), spelling: "", start, end }
+}
+
+const spellings: List<(Text, Text)> = [("×", "x"), ("–", "-"), ("—", "-"), ("−", "-")]
+
+fn read_word_or_symbol(text: Str, start: Size) -> Token {
+  rest = text[start..]
+  (word, _) = unicode.split_prefix_where(rest, c => unicode.is_letter(c))
+  if not word.is_empty() {
+    return Token { kind: :word, spelling: word.lower_ascii(), start, end: start + word.size }
+  }
+
+  for (written, spelling) in spellings {
+    if rest.starts_with(written) {
+      return Token { kind: :symbol, spelling, start, end: start + written.size }
+    }
+  }
+
+  symbol = rest.first_chars(1)
+  Token { kind: :symbol, spelling: symbol, start, end: start + symbol.size }
+}
+
+// Whether a number with no unit is the end of a name, such as M12 or H3.2.
+fn is_part_of_name(token: Token, previous: Token) -> Bool {
+  token.kind is :number(Number { unit: none, .. })
+    and previous.kind is :word
+    and previous.end == token.start
+    and previous.spelling != "x"
+}
+
+pub fn split(text: Str) -> List<Token> {
+  var tokens = List<Token>(), at: Size = 0
+  while first_char(text[at..]) is some(c) {
+    if c.is_space() or is_group_space(c) {
+      at += c.utf8_size()
+      continue
+    }
+
+    is_point = c == '.'
+      and leading_digits(text[at + 1..]) > 0
+      and not is_alphanumeric(last_char(text[..at]))
+      and last_char(text[..at]) != '.'
+    token = if c.is_digit() or is_point {
+      read_number(text, at, tokens)
+    } else {
+      read_word_or_symbol(text, at)
+    }
+
+    at = token.end
+    if edit tokens.last() is some(previous) and is_part_of_name(token, previous) {
+      previous.end = token.end
+    } else {
+      tokens.push(token)
+    }
+  }
+
+  tokens
+}
