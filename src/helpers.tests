@@ -1,0 +1,17 @@
+import ./plan { Shop }
+import ./problem { Problem }
+
+// Converts a plan that should give no warnings.
+pub fn converted(text: Str, shop: Shop = Shop {}) -> Text {
+  result = plan.convert(text, shop)
+  expect result.warnings == []
+  result.text
+}
+
+// Converts a plan that should be left as it is with one warning, and returns the reason.
+pub fn refusal(text: Str, shop: Shop = Shop {}) -> Problem {
+  result = plan.convert(text, shop)
+  expect result.text == text
+  expect result.warnings.size == 1
+  result.warnings[0].problem
+}

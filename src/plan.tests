@@ -1,0 +1,20 @@
+import ./helpers { converted, refusal }
+
+test "each length is converted, with its original beside it" {
+  expect converted("Cut 12 at 2400mm and 2 at 3,6 m.")
+    == `Cut 12 at 7' 10 1/2" [2400mm] and 2 at 11' 9 3/4" [3,6 m].`
+  expect converted("L300mm") == `L 11 13/16" [300mm]`
+}
+
+test "everything else is copied" {
+  text = "\u{feff}Café deck, 2027-01-08\r\n\r\n\t18 m² at 2 kPa, 4 M12 bolts, 3600"
+  expect converted(text) == text
+  expect converted("") == ""
+}
+
+test "a figure that can't be read is left, with a warning that says where it is" {
+  expect refusal("2,400 m") == :unclear_number
+  expect refusal("99999999999999999999 m") == :out_of_range
+  expect convert("Deck\nspan 2 400 mm\n", Shop {}).warnings
+    == [Warning { line: 2, figure: "2 400 mm", problem: :unclear_number }]
+}
