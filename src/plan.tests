@@ -18,3 +18,9 @@ test "a figure that can't be read is left, with a warning that says where it is"
   expect convert("Deck\nspan 2 400 mm\n", Shop {}).warnings
     == [Warning { line: 2, figure: "2 400 mm", problem: :unclear_number }]
 }
+
+test "minimums round up and maximums round down, and say so" {
+  expect converted("Gap 5 mm, clearance 5 mm; gaps max 100 mm")
+    == `Gap 3/16" [5 mm], clearance 1/4" [5 mm, up]; gaps max 3 7/8" [100 mm, down]`
+  expect refusal("min/max 25 mm") == :unclear_limit
+}

@@ -111,23 +111,56 @@ fn read_number(text: Str, start: Size, before: [Token]) -> Token {
   Token { kind: :number(Number { digits, unit, is_unclear }), spelling: "", start, end }
 }
 
-const spellings: List<(Text, Text)> = [("×", "x"), ("–", "-"), ("—", "-"), ("−", "-")]
+const spellings: List<(Text, Text)> = [
+  ("×", "x"),
+  ("–", "-"),
+  ("—", "-"),
+  ("−", "-"),
+  ("->", "→"),
+  ("=>", "→"),
+  ("<=", "<"),
+  ("≤", "<"),
+  (">=", ">"),
+  ("≥", ">"),
+  ("+/-", "±"),
+  ("+-", "±"),
+  ("o.c", "oc"),
+  ("o/c", "oc"),
+  ("c/c", "oc"),
+  ("'t", "not"),
+  ("’t", "not"),
+]
+
+const abbreviations: List<Text> = [
+  "min", "max", "approx", "no", "oc", "crs", "ctrs", "cts", "dia", "nom", "incl", "typ", "e", "g",
+]
 
 fn read_word_or_symbol(text: Str, start: Size) -> Token {
   rest = text[start..]
+  for (written, spelling) in spellings {
+    if not rest.first_bytes(written.size).equals_no_case_ascii(written) { continue }
+    is_word = spelling is "oc" | "not"
+    if is_word and is_alphanumeric(first_char(rest[written.size..])) { continue }
+    kind: Kind = if is_word { :word } else { :symbol }
+    return Token { kind, spelling, start, end: start + written.size }
+  }
+
   (word, _) = unicode.split_prefix_where(rest, c => unicode.is_letter(c))
   if not word.is_empty() {
     return Token { kind: :word, spelling: word.lower_ascii(), start, end: start + word.size }
   }
 
-  for (written, spelling) in spellings {
-    if rest.starts_with(written) {
-      return Token { kind: :symbol, spelling, start, end: start + written.size }
-    }
-  }
-
   symbol = rest.first_chars(1)
   Token { kind: :symbol, spelling: symbol, start, end: start + symbol.size }
+}
+
+// Whether a full stop only shortens the word before it. The one in "5 mm min. Boards" also ends a
+// sentence, and the one in "Max. Span" doesn't.
+fn is_abbreviation_dot(text: Str, token: Token, before: [Token]) -> Bool {
+  if token.spelling != "." { return false }
+  if not abbreviations.has(spelling_at(before, before.size - 1)) { return false }
+  is_before_capital = first_char(text[token.end..].trim_start()) is some('A'..='Z')
+  not (is_before_capital and number_at(before, before.size - 2) is not none)
 }
 
 // Whether a number with no unit is the end of a name, such as M12 or H3.2.
@@ -157,7 +190,8 @@ pub fn split(text: Str) -> List<Token> {
     }
 
     at = token.end
-    if edit tokens.last() is some(previous) and is_part_of_name(token, previous) {
+    is_dot = is_abbreviation_dot(text, token, tokens)
+    if edit tokens.last() is some(previous) and (is_dot or is_part_of_name(token, previous)) {
       previous.end = token.end
     } else {
       tokens.push(token)

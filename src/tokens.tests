@@ -41,6 +41,11 @@ test "brands and fraction signs are unclear" {
   expect shown("3M tape, 1½ m") == "<3 m?> tape , <1 m?>"
 }
 
+test "abbreviations and signs have one spelling" {
+  expect shown("Max. Span O.C. c/c ≤ <= +/- don't") == "max span oc oc < < ± don not"
+  expect shown("5 mm min. Boards") == "<5 mm> min . boards"
+}
+
 test "tokens are in order, and leave out only spaces" (text: Text) {
   var at = 0
   for token in split(text) {

@@ -1,0 +1,221 @@
+// Decides which of a line's figures are minimums and maximums.
+//
+// Each cue votes for the figures that it could be describing, and the votes with the best grip
+// decide. A cue is given to too many figures rather than too few, since rounding a plain length one
+// way costs less than a step, and rounding a limit the wrong way breaks it.
+import ./cues { Cue, ends_clause, ends_sentence }
+import ./tape { Rounding }
+import ./tokens { Span, Token, number_at, spelling_at }
+
+pub type Reading =
+  | plain
+  | stated(Rounding)   // by a word such as "max" of its own
+  | carried(Rounding)  // by such a word further back
+  | implied(Rounding)  // by a word such as "spacing"
+  | unclear
+
+pub fn Reading.rounding(self) -> Rounding? {
+  match self {
+    :plain => :nearest
+    :stated(rounding) | :carried(rounding) | :implied(rounding) => rounding
+    :unclear => none
+  }
+}
+
+// How surely a cue belongs to a figure, from least to most.
+type Grip = carried | shared | own
+
+// What happens to a stated limit when the opposite is implied, as in "min 50 mm spacing".
+type Force = yields | ties | wins
+
+data Vote { rounding: Rounding, is_stated: Bool, grip: Grip, force: Force }
+
+// A vote that goes to every figure from the cue's own up to the token `end`.
+data Carry { vote: Vote, end: Int }
+
+data Ballot { votes: List<Vote> = [], carries: List<Carry> = [] }
+
+// For each token, where the next token of some kind is.
+fn next_positions(tokens: [Token], is_wanted: fn(Str) -> Bool) -> List<Int> {
+  var positions = List.filled(tokens.size, 0), next: Int = tokens.size
+  for at, token in reverse tokens {
+    if is_wanted(token.spelling) { next = at }
+    positions[at] = next
+  }
+
+  positions
+}
+
+data Punctuation {
+  clause_end: List<Int>,
+  part_end: List<Int>,
+  sentence_end: List<Int>,
+  colon: List<Int>,
+}
+
+fn Punctuation.new(tokens: [Token]) -> Punctuation {
+  Punctuation {
+    clause_end: next_positions(tokens, ends_clause),
+    part_end: next_positions(tokens, spelling => spelling == ";" or ends_sentence(spelling)),
+    sentence_end: next_positions(tokens, ends_sentence),
+    colon: next_positions(tokens, spelling => spelling == ":"),
+  }
+}
+
+// Whether nothing that matters comes between two spans.
+fn touches(tokens: [Token], left: Span, right: Span) -> Bool {
+  tokens[left.end..right.first].all(token => token.spelling is "(" | ")" | ":" | "=" | "-" | "of")
+}
+
+// Whether a figure only describes something else, as in "max span for 25 mm boards".
+fn is_description(tokens: [Token], figure: Span) -> Bool {
+  has_article = spelling_at(tokens, figure.first - 1) is "the" | "a" | "an" | "each"
+  spelling_at(tokens, figure.first - (if has_article { 2 } else { 1 })) is "for" | "from" | "with"
+    | "between" | "using" | "on" | "onto" | "into"
+}
+
+// Whether a cue has a clause to itself, as in "900 mm high, minimum, and".
+fn stands_alone(tokens: [Token], cue: Cue) -> Bool {
+  ends_clause(spelling_at(tokens, cue.span.first - 1))
+    and ends_clause(spelling_at(tokens, cue.span.end))
+}
+
+// Adds one cue's votes. `next` is the first figure after it, and `has_noun` says whether it goes
+// with a word such as "spacing".
+fn cast_votes(
+  edit ballots: [Ballot],
+  tokens: [Token],
+  stops: Punctuation,
+  figures: [Span],
+  cue: Cue,
+  next: Int,
+  has_noun: Bool,
+) {
+  at = cue.span.first
+  var before = figures.get(next - 1), after = figures.get(next)
+  if before is some(figure) and stops.sentence_end[figure.end - 1] < at { before = none }
+  is_label = after is some(figure) and stops.colon[at] < min(figure.first, stops.sentence_end[at])
+  reach = if is_label {
+    stops.sentence_end[at]
+  } else if cue.is_stated {
+    stops.part_end[at]
+  } else {
+    stops.clause_end[at]
+  }
+
+  if after is some(figure) and figure.first >= reach { after = none }
+
+  touches_before = before is some(figure) and touches(tokens, figure, cue.span)
+  touches_after = after is some(figure) and touches(tokens, cue.span, figure)
+  is_with_before = before is some(figure) and stops.clause_end[figure.end - 1] > at
+  is_with_after = after is some(figure) and stops.clause_end[at] > figure.first
+  (goes_before, goes_after) = match cue.side {
+    :next_token => (false, touches_after)
+    :later => (false, after is not none)
+    :earlier => (before is not none, false)
+    :either_side if is_with_before => {
+      (touches_before or not touches_after, is_with_after or is_label)
+    }
+    :either_side => {
+      (before is not none and (after is none or stands_alone(tokens, cue)), after is not none)
+    }
+  }
+
+  vote = Vote {
+    rounding: cue.rounding,
+    is_stated: cue.is_stated,
+    grip: if goes_before and goes_after { :shared } else { :own },
+    force: if has_noun { :wins } else { :ties },
+  }
+
+  if goes_before {
+    ballots[next - 1].votes.push(if touches_before { Vote { ..vote, force: :wins } } else { vote })
+  }
+
+  if not goes_after { return }
+  edit ballot = ballots[next]
+
+  // In "min 38x89 joists" and "5 mm min gap at 400 mm centres", the cue has its figure already.
+  is_spent = touches_before or number_at(tokens, cue.span.end) is not none
+  if touches_after {
+    ballot.votes.push(Vote { ..vote, force: :wins })
+  } else if not is_spent and not is_description(tokens, figures[next]) {
+    ballot.votes.push(vote)
+  }
+
+  if cue.side is not :next_token {
+    force: Force = if is_label or has_noun { :ties } else { :yields }
+    ballot.carries.push(Carry { vote: Vote { ..vote, grip: :carried, force }, end: reach })
+  }
+}
+
+type Verdict = no_votes | agreed(Vote) | split(Grip)
+
+fn count_votes(votes: [Vote], is_stated: Bool) -> Verdict {
+  counted = votes.filter(vote => vote.is_stated == is_stated)
+  best = counted.max_by(vote => (Int(vote.grip), Int(vote.force))) else return :no_votes
+  is_opposed = counted.any(vote => vote.grip == best.grip and vote.rounding != best.rounding)
+  if is_opposed { :split(best.grip) } else { :agreed(best) }
+}
+
+fn decide(votes: [Vote]) -> Reading {
+  match (count_votes(votes, true), count_votes(votes, false)) {
+    (:no_votes, :no_votes) => :plain
+    (:no_votes | :split(:carried), :agreed(hint)) => :implied(hint.rounding)
+    (:agreed(word), :agreed(hint))
+        if word.rounding != hint.rounding and word.force is not :wins => {
+      if word.force is :yields { :implied(hint.rounding) } else { :unclear }
+    }
+    (:agreed(word), _) if word.grip is :carried => :carried(word.rounding)
+    (:agreed(word), _) => :stated(word.rounding)
+    else => :unclear
+  }
+}
+
+fn collect_ballots(tokens: [Token], figures: [Span]) -> List<Ballot> {
+  stops = Punctuation(tokens)
+  found = cues.find(tokens)
+  var ballots = List.filled(figures.size, Ballot {})
+  for index, cue in found {
+    next = figures.partition_point(figure => figure.first < cue.span.end)
+    if figures.get(next - 1) is some(figure) and figure.end > cue.span.first { continue }
+    has_noun = [index - 1, index + 1].any(other => {
+      noun = found.get(other) else return false
+      not noun.is_stated
+        and stops.clause_end[noun.span.first] == stops.clause_end[cue.span.first]
+        and figures.partition_point(figure => figure.first < noun.span.end) == next
+    })
+
+    cast_votes(edit ballots, tokens, stops, figures, cue, next, has_noun)
+  }
+
+  ballots
+}
+
+// Returns a reading for each figure. The figures have to be in order.
+pub fn read(tokens: [Token], figures: [Span]) -> List<Reading> {
+  var readings = List<Reading>(), carries = List<Carry>()
+  for index, ballot in collect_ballots(tokens, figures) {
+    figure = figures[index]
+    carries.retain(carry => {
+      carry.end > figure.first
+        and not ballot.carries.any(newer => newer.vote.is_stated == carry.vote.is_stated)
+    })
+
+    carries.extend(ballot.carries)
+
+    var votes = copy ballot.votes
+    if not is_description(tokens, figure) { votes.append(carries.map(carry => carry.vote)) }
+    reading = decide(votes)
+
+    // After "min 50 mm centres", the next "centres" may be a minimum too.
+    if reading is :stated(rounding)
+        and votes.any(vote => vote.rounding != rounding and not vote.is_stated) {
+      for edit carry in carries { carry.vote.force = :ties }
+    }
+
+    readings.push(reading)
+  }
+
+  readings
+}

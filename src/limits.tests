@@ -1,0 +1,114 @@
+// Shows how each length in a line is to be rounded.
+fn roundings(text: Str) -> Text {
+  line = tokens.split(text)
+  var figures = List<Span>()
+  for at in 0..line.size {
+    if number_at(line, at)?.unit is not none { figures.push(Span { first: at, end: at + 1 }) }
+  }
+
+  read(line, figures)
+    .map(reading => if reading.rounding() is some(rounding) { "{rounding.name}" } else { "?" })
+    .join(" ")
+}
+
+test "ways to write a minimum" {
+  expect roundings(
+    each(
+      "min 25 mm",
+      "25 mm MIN.",
+      "25 mm (min)",
+      "at least 25 mm",
+      "≥ 25 mm",
+      "25 mm or more",
+      "Minimum height of the guard is 900 mm",
+      "Guard 900 mm high, minimum.",
+      "Min. Height: 900 mm",
+      "no less than 25 mm",
+      "must not be closer than 25 mm",
+      "No screws within 20 mm of an end",
+      "25 mm clearance",
+      "Clearance to the wall: 25 mm",
+      "min spacing 50 mm",
+      "50 mm min centres",
+      "Minimum bolt spacing is 50 mm centres",
+      "Bolt spacing 50 mm min",
+      "| gap | 5 mm | min |",
+    )
+  ) == "up"
+}
+
+test "ways to write a maximum" {
+  expect roundings(
+    each(
+      "max 400 mm",
+      "400 mm max",
+      "at most 400 mm",
+      "<= 400 mm",
+      "up to 400 mm",
+      "400 mm or less",
+      "shall not exceed a height of 190 mm",
+      "No gap wider than 100 mm",
+      "mustn't be over 100 mm",
+      "Keep gaps under 100 mm",
+      "No. 2 pine spans less than 3 m",
+      "± 2 mm",
+      "400 mm o.c.",
+      "Joist spacing 400 mm",
+      "at 400 mm centres",
+      "400 mm on center",
+      "every 400 mm",
+      "max clearance 100 mm",
+      "Min 38x89 joists at 400 mm c/c",
+      "25 boards over 400 mm centres",
+    )
+  ) == "down"
+}
+
+test "words that only look like limits" {
+  expect roundings(
+    each(
+      "600 mm above grade",
+      "50 mm longer than the joist",
+      "Use min 2 screws. Boards 140 mm",
+      "Run up to the wall, 300 mm",
+      "A -> 300 mm",
+      "The minimalist 300 mm step",
+    )
+  ) == "nearest"
+}
+
+test "each cue finds its own figure" {
+  expect roundings(
+    each(
+      "min 25 mm max 50 mm",
+      "25 mm min 50 mm max",
+      "Minimum gap 5 mm maximum gap 8 mm",
+      "Clearance 25 mm spacing 400 mm",
+      "Minimum 25 mm clearance, joists at 400 mm centres",
+      "not less than 5 mm or more than 8 mm",
+      "not less than 5 mm and less than 8 mm",
+      "5 mm min gap at 400 mm centres",
+    )
+  ) == "up down"
+  expect roundings("Joists 3600 mm at max 400 mm centres") == "nearest down"
+  expect roundings("Max span 2400 mm with 25 mm clearance") == "down up"
+  expect roundings("Gap 5 mm min. Boards 140 mm") == "up nearest"
+  expect roundings("Spacing 400 mm, length 3600 mm") == "down nearest"
+}
+
+test "a limit holds for the rest of its sentence" {
+  expect roundings("Max span 2 m for pine, 3 m for oak. Posts 1 m") == "down down nearest"
+  expect roundings("Max spans: pine 2 m; oak 3 m") == "down down"
+  expect roundings("Gap min 5 mm; boards 140 mm") == "up nearest"
+  expect roundings("Max spacing for 25 mm boards is 400 mm") == "nearest down"
+}
+
+test "a cue between two figures goes to both" {
+  expect roundings("Joists 3600 mm max overhang 300 mm") == "down down"
+}
+
+test "cues that disagree aren't settled by a guess" {
+  expect roundings(each("min 25 mm max", "min/max 25 mm", "Min joist size at 400 mm centres"))
+    == "?"
+  expect roundings("min 50 mm centres for M10, 60 mm centres for M12") == "up ?"
+}
