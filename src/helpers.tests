@@ -15,3 +15,10 @@ pub fn refusal(text: Str, shop: Shop = Shop {}) -> Problem {
   expect result.warnings.size == 1
   result.warnings[0].problem
 }
+
+// Converts a plan that should give one warning, for this reason.
+pub fn converted_despite(problem: Problem, text: Str, shop: Shop = Shop {}) -> Text {
+  result = plan.convert(text, shop)
+  expect result.warnings.map(warning => warning.problem) == [problem]
+  result.text
+}

@@ -64,5 +64,11 @@ pub fn Number.length(self, shared_unit: Unit) -> Length {
   if unit.nanometres % scale != 0 { fail Problem.out_of_range }
   scaled = "0{whole}{decimals}".to_int() else fail Problem.out_of_range
   nanometres = scaled.checked_mul(unit.nanometres / scale) else fail Problem.out_of_range
+
+  // The 900 of "900 x 1.2 m" can't be metres, and it would be a guess to call it millimetres.
+  if @unit is none and unit is :m and nanometres >= 100 * unit.nanometres {
+    fail Problem.unclear_unit
+  }
+
   Length.of(nanometres) else fail Problem.out_of_range
 }

@@ -3,4 +3,7 @@ pub table Problem | message: Str {
   unclear_number  | "left as it is: the number could be read in more than one way"
   out_of_range    | "left as it is: the number has too many digits"
   unclear_limit   | "left as it is: it could be a minimum or a maximum"
+  unclear_unit    | "left as it is: give each number its own unit"
+  too_fine        | "left as it is: it needs marks finer than 1/64"
+  finer_fraction  | "it needed a finer fraction than the shop's"
 }

@@ -72,3 +72,24 @@ pub fn Tape.show(self, steps: Size) -> Text {
   if numerator > 0 { words.push("{numerator}/{denominator}") }
   words.join(" ") + "\""
 }
+
+// This tape and each finer one, from the coarsest.
+fn Tape.and_finer(self) -> List<Tape> {
+  fractions.filter(fraction => fraction >= @fraction).map(fraction => Tape { ..self, fraction })
+}
+
+const fractions: List<Fraction> = [1, 2, 4, 8, 16, 32, 64]
+
+// Returns this tape, or a finer one if this would round a real length to nothing.
+pub fn Tape.fine_enough_for(self, length: Length, rounding: Rounding) -> Tape? {
+  claim if result is some(tape) { length == 0 or tape.round(length, rounding) > 0 }
+
+  @and_finer().first_where(tape => length == 0 or tape.round(length, rounding) > 0)
+}
+
+// Returns this tape, or a finer one if this has no mark from `low` to `high`.
+pub fn Tape.with_mark_between(self, low: Length, high: Length) -> Tape? {
+  claim if result is some(tape) { tape.round(low, :up) <= tape.round(high, :down) }
+
+  @and_finer().first_where(tape => tape.round(low, :up) <= tape.round(high, :down))
+}

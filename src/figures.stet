@@ -1,0 +1,90 @@
+// Groups a line's numbers into figures, and works out what each one measures.
+import ./number { Number }
+import ./problem { Problem }
+import ./tape { Length }
+import ./tokens { Span, Token, number_at, spelling_at }
+
+// The number at a token, and the length that it stands for.
+pub data Measure { at: Int, length: Length }
+
+pub type Shape =
+  | lengths(List<Measure>)  // one length, or several that share a limit, as in "400 or 600 mm max"
+  | range(low: Measure, high: Measure)
+  | unreadable(Problem)
+
+pub data Figure { span: Span, shape: Shape }
+
+// Numbers with the same word or symbol between each two, such as 400/450/600.
+data Run { first: Int, numbers: List<Number> }
+
+// The token of one of the numbers.
+fn Run.position(self, index: Int) -> Int { @first + 2 * index }
+
+fn Run.span(self) -> Span { Span { first: @first, end: @position(@numbers.size) - 1 } }
+
+// A number with no unit takes that of the next one that has one.
+fn Run.measure(self, index: Int) -> Measure {
+  unit = @numbers[index..].first_where(number => number.unit is not none)?.unit
+    else fail Problem.unclear_unit
+  Measure { at: @position(index), length: @numbers[index].length(unit) }
+}
+
+fn Run.measure_all(self) -> Shape {
+  var measures = List<Measure>()
+  for index in 0..@numbers.size { measures.push(@measure(index)) }
+  :lengths(measures)
+}
+
+fn read_run(tokens: [Token], first: Int, is_joiner: fn(Str) -> Bool) -> Run {
+  var run = Run { first, numbers: [] }
+  while number_at(tokens, run.position(run.numbers.size)) is some(number) {
+    run.numbers.push(number)
+    if not is_joiner(spelling_at(tokens, run.span().end)) { break }
+  }
+
+  run
+}
+
+// Reads "5-8 mm", and returns none for what only looks like a range, such as "Post 1 - 2400 mm".
+fn read_range(run: Run) -> Shape? {
+  if run.numbers.size != 2 { return none }
+  (low, high) = (run.measure(0), run.measure(1))
+  is_far_apart = run.numbers[0].unit is none and 0 < 10 * low.length < high.length
+  if low.length >= high.length or is_far_apart { return none }
+  :range(low, high)
+}
+
+// Reads numbers that are joined by `joiner`. Returns none if the first is only a label.
+fn read_joined(tokens: [Token], run: Run, joiner: Str) -> Shape? {
+  if joiner == "or" or run.numbers.size == 1 { return run.measure_all() }
+  if joiner != "/" and read_range(run) is some(range) { return range }
+  if run.numbers.all(number => number.unit is not none) { return run.measure_all() }
+  is_spaced_dash = joiner == "-" and tokens[run.first].end < tokens[run.first + 1].start
+  if is_spaced_dash and run.numbers[0].unit is none { return none }
+
+  // 2-2400 mm and 2/2400 mm may be a count and a length, and 1/2 m may be a fraction.
+  fail Problem.unclear_unit
+}
+
+// Reads the figure that starts with the number at `first`, and returns the token after it.
+fn read_figure(edit figures: List<Figure>, tokens: [Token], first: Int) -> Int {
+  joiner = spelling_at(tokens, first + 1)
+  is_joiner = joiner is "-" | "to" | "/" | "or"
+    or (joiner == "and" and spelling_at(tokens, first - 1) == "between")
+  var run = read_run(tokens, first, spelling => is_joiner and spelling == joiner)
+  last = run.numbers.find_last_where(number => number.unit is not none) else return run.span().end
+  run.numbers.truncate(last + 1)
+
+  shape = read_joined(tokens, run, joiner) catch problem { Shape.unreadable(problem) }
+  figures.push(Figure { span: run.span(), shape: shape else return first + 1 })
+  run.span().end
+}
+
+pub fn find(tokens: [Token]) -> List<Figure> {
+  var figures = List<Figure>(), at = 0
+  while at < tokens.size {
+    at = if tokens[at].kind is :number(_) { read_figure(edit figures, tokens, at) } else { at + 1 }
+  }
+
+  figures
+}

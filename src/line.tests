@@ -1,0 +1,33 @@
+import ./helpers { converted, converted_despite, refusal }
+import ./plan { Shop }
+
+test "a range is rounded inward" {
+  expect converted("Gap 5-8 mm") == `Gap 1/4" [5, up]-5/16" [8 mm, down]`
+  expect converted("between 5 and 8 mm") == `between 1/4" [5, up] and 5/16" [8 mm, down]`
+  expect converted("900 mm to 1 m") == `2' 11 7/16" [900 mm, up] to 3' 3 5/16" [1 m, down]`
+}
+
+test "a limit of its own applies to both ends of a range, and to each choice" {
+  expect converted("max 5 – 8 mm") == `max 3/16" [5, down] – 5/16" [8 mm, down]`
+  expect converted("5 or 8 mm min") == `1/4" [5, up] or 3/8" [8 mm, up] min`
+}
+
+test "what only looks like a range" {
+  expect converted("Post 1 - 254 mm") == `Post 1 - 10" [254 mm]`
+  expect converted("254 mm - 2 off") == `10" [254 mm] - 2 off`
+  expect converted("from 8 mm to 5 mm") == `from 5/16" [8 mm] to 3/16" [5 mm]`
+  expect refusal(each("2-2400 mm", "1/2 m", "400/600 mm", "900 to 1.2 m")) == :unclear_unit
+}
+
+test "a minimum never ends up above its maximum" {
+  expect converted_despite(:finer_fraction, "5-6 mm") == `7/32" [5, up]-7/32" [6 mm, down]`
+  expect plan.convert("max 6 mm, min 5 mm", Shop {}).text
+    == `max 7/32" [6 mm, down], min 7/32" [5 mm, up]`
+  expect refusal("5.2-5.3 mm") == :too_fine
+}
+
+test "a real length never becomes nothing" {
+  expect converted_despite(:finer_fraction, "max 1 mm") == `max 1/32" [1 mm, down]`
+  expect refusal("0.1 mm") == :too_fine
+  expect converted("0 mm") == `0" [0 mm]`
+}
