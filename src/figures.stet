@@ -1,5 +1,8 @@
 // Groups a line's numbers into figures, and works out what each one measures.
-import ./number { Number }
+part sizes
+
+import ./lumber { Names, Section }
+import ./number { Number, Unit }
 import ./problem { Problem }
 import ./tape { Length }
 import ./tokens { Span, Token, number_at, spelling_at }
@@ -10,9 +13,13 @@ pub data Measure { at: Int, length: Length }
 pub type Shape =
   | lengths(List<Measure>)  // one length, or several that share a limit, as in "400 or 600 mm max"
   | range(low: Measure, high: Measure)
+  | lumber(name: Text)
   | unreadable(Problem)
 
 pub data Figure { span: Span, shape: Shape }
+
+// A lumber name isn't rounded, so it can't be a limit.
+pub fn Figure.is_lumber(self) -> Bool { @shape is :lumber(_) | :unreadable(:unknown_lumber) }
 
 // Numbers with the same word or symbol between each two, such as 400/450/600.
 data Run { first: Int, numbers: List<Number> }
@@ -35,11 +42,12 @@ fn Run.measure_all(self) -> Shape {
   :lengths(measures)
 }
 
-fn read_run(tokens: [Token], first: Int, is_joiner: fn(Str) -> Bool) -> Run {
+// `is_joiner` is given the position of the token after each number.
+fn read_run(tokens: [Token], first: Int, is_joiner: fn(Int) -> Bool) -> Run {
   var run = Run { first, numbers: [] }
   while number_at(tokens, run.position(run.numbers.size)) is some(number) {
     run.numbers.push(number)
-    if not is_joiner(spelling_at(tokens, run.span().end)) { break }
+    if not is_joiner(run.span().end) { break }
   }
 
   run
@@ -71,7 +79,10 @@ fn read_figure(edit figures: List<Figure>, tokens: [Token], first: Int) -> Int {
   joiner = spelling_at(tokens, first + 1)
   is_joiner = joiner is "-" | "to" | "/" | "or"
     or (joiner == "and" and spelling_at(tokens, first - 1) == "between")
-  var run = read_run(tokens, first, spelling => is_joiner and spelling == joiner)
+  var run = read_run(tokens, first, at => {
+    is_joiner and spelling_at(tokens, at) == joiner and not starts_size(tokens, at + 1)
+  })
+
   last = run.numbers.find_last_where(number => number.unit is not none) else return run.span().end
   run.numbers.truncate(last + 1)
 
@@ -80,10 +91,16 @@ fn read_figure(edit figures: List<Figure>, tokens: [Token], first: Int) -> Int {
   run.span().end
 }
 
-pub fn find(tokens: [Token]) -> List<Figure> {
+pub fn find(tokens: [Token], names: Names) -> List<Figure> {
   var figures = List<Figure>(), at = 0
   while at < tokens.size {
-    at = if tokens[at].kind is :number(_) { read_figure(edit figures, tokens, at) } else { at + 1 }
+    at = if tokens[at].kind is not :number(_) {
+      at + 1
+    } else if starts_size(tokens, at) {
+      read_size(edit figures, tokens, at, names)
+    } else {
+      read_figure(edit figures, tokens, at)
+    }
   }
 
   figures

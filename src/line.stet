@@ -2,6 +2,7 @@
 import ./edits { Edit }
 import ./figures { Figure, Measure }
 import ./limits { Reading }
+import ./lumber { Names }
 import ./problem { Problem }
 import ./tape { Length, Rounding, Tape }
 import ./tokens { Span, Token }
@@ -35,6 +36,7 @@ fn tape_between(low: Length, high: Length, tape: Tape) -> Tape {
 fn choose_rounding(figure: Figure, reading: Reading, tape: Tape) -> List<Rounded> {
   match (figure.shape, reading) {
     (:unreadable(problem), _) => fail problem
+    (:lumber(_), _) => []
 
     // Both ends of "max 400-450 mm" are maximums. Any other range is rounded inward.
     (:range(low, high), :stated(rounding)) => {
@@ -54,6 +56,11 @@ fn choose_rounding(figure: Figure, reading: Reading, tape: Tape) -> List<Rounded
 }
 
 fn Line.convert_figure(edit self, figure: Figure, reading: Reading, tape: Tape) {
+  if figure.shape is :lumber(name) {
+    (start, end) = (@tokens[figure.span.first].start, @tokens[figure.span.end - 1].end)
+    @edits.push(Edit { start, end, converted: name })
+  }
+
   chosen = choose_rounding(figure, reading, tape)
   for Rounded { measure, rounding, tape: fine } in chosen {
     token = @tokens[measure.at]
@@ -83,10 +90,20 @@ fn tape_for(index: Int, found: [Figure], readings: [Reading], tape: Tape) -> Tap
   tape
 }
 
+// Returns a reading for each figure.
+fn read_limits(tokens: [Token], found: [Figure]) -> List<Reading> {
+  spans = found.filter(figure => not figure.is_lumber()).map(figure => figure.span)
+  var remaining = limits.read(tokens, spans).reversed()
+  found.map(figure => {
+    if figure.is_lumber() { return Reading.plain }
+    remaining.pop() else panic("each length has a reading")
+  })
+}
+
 // Returns the line with its figures converted.
-pub fn Line.convert(edit self) -> Text {
-  found = figures.find(@tokens)
-  readings = limits.read(@tokens, found.map(figure => figure.span))
+pub fn Line.convert(edit self, names: Names) -> Text {
+  found = figures.find(@tokens, names)
+  readings = read_limits(@tokens, found)
   for index, figure in found {
     @convert_figure(
       figure,

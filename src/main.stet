@@ -2,6 +2,7 @@
 import cli
 import io
 import system
+import ./lumber { Names }
 import ./plan { Shop }
 import ./tape { Fraction, Tape }
 
@@ -9,12 +10,16 @@ import ./tape { Fraction, Tape }
 // Exits with 1 if a figure needs a look, and with 2 if the input can't be read.
 data Options {
   file: cli.FileOrDash?,    // the plan, or standard input if there's none
+  lumber: cli.File?,        // the table of lumber names, with lines such as 38x89 = 2x4
   fraction: Fraction = 16,  // round to 1/N of an inch
   inches: Bool,             // write 94 1/2" and not 7' 10 1/2"
 }
 
 Options is cli.Cli {
-  file as "FILE", fraction as "-f --fraction N", inches as "-i --inches"
+  file as "FILE",
+  lumber as "-l --lumber TABLE",
+  fraction as "-f --fraction N",
+  inches as "-i --inches"
 }
 
 type BadInput { message: Text }
@@ -24,8 +29,18 @@ fn read_plan(file: cli.FileOrDash?) -> Text {
   bytes.into_text() else fail BadInput { message: "the plan isn't UTF-8 text" }
 }
 
+fn read_lumber(file: cli.File) -> Names {
+  text = io.read_text(file.path()) catch e { fail BadInput { message: "{e}" } }
+  lumber.parse_table(text) catch e {
+    fail BadInput { message: "{file.text()}: line {e.line}: {e.mistake.message}" }
+  }
+}
+
 fn read_shop(options: Options) -> Shop {
-  Shop { tape: Tape { fraction: options.fraction, shows_feet: not options.inches } }
+  Shop {
+    tape: Tape { fraction: options.fraction, shows_feet: not options.inches },
+    lumber: if options.lumber is some(file) { read_lumber(file) } else { Names() },
+  }
 }
 
 fn report(exit_code: u8, message: Str) -> u8 {
@@ -34,7 +49,7 @@ fn report(exit_code: u8, message: Str) -> u8 {
 
 fn main() -> u8 {
   options = cli.read<Options>("tapemarks") catch e { return cli.report(e) }
-  shop = read_shop(options)
+  shop = read_shop(options) catch e { return report(2, e.message) }
   text = read_plan(options.file) catch e { return report(2, e.message) }
   converted = plan.convert(text, shop)
   io.with_stdout(add => add(converted.text)) catch e {

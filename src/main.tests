@@ -44,6 +44,21 @@ test "input that can't be read gives no output" with scenarios {
   })
 }
 
+test "lumber names come from the file that's given" with scenarios {
+  with_tool(() => {
+    write_file("names", "38x89 = 2x4\n")
+    expect run_command("--lumber names", input: "38x89") == CommandResult { stdout: "2x4 [38x89]" }
+    expect run_command("", input: "38x89").stdout == "38x89"
+    write_file("names", "38x89 = 2x4\n38x89 = 2x6\n")
+    expect run_command("plan --lumber names") == CommandResult {
+      exit_code: 2,
+      stderr: "tapemarks: names: line 2: this size already has a different name\n",
+    }
+
+    expect run_command("plan --lumber missing").exit_code == 2
+  })
+}
+
 test "a reader that goes away ends the tool with 141" with scenarios {
   with_tool(() => {
     process = start_command("plan")

@@ -6,4 +6,6 @@ pub table Problem | message: Str {
   unclear_unit    | "left as it is: give each number its own unit"
   too_fine        | "left as it is: it needs marks finer than 1/64"
   finer_fraction  | "it needed a finer fraction than the shop's"
+  unclear_count   | "left as it is: write 4 @ 5 m for a count, or 4 m x 5 m for a size"
+  unknown_lumber  | "left as it is: it looks like a lumber size, and isn't in the lumber table"
 }

@@ -1,0 +1,100 @@
+// Numbers that are joined by x: lumber sizes, measured sizes, and counts of either.
+part of figures
+
+fn is_times(spelling: Str) -> Bool { spelling is "x" | "by" | "*" }
+
+fn starts_size(tokens: [Token], at: Int) -> Bool {
+  is_times(spelling_at(tokens, at + 1)) and number_at(tokens, at + 2) is not none
+}
+
+// Whether a number could be the count in "12 x 3600 mm".
+fn could_be_count(number: Number) -> Bool {
+  number.unit is none and number.digits.to_int() is some(count) and count < 300
+}
+
+fn Run.part(self, first: Int, end: Int) -> Run {
+  Run { first: @position(first), numbers: copy @numbers[first..end] }
+}
+
+// The cross-sections that the numbers at `index` and after it could be. With no unit they're in
+// millimetres, even in "45 x 90 x 2.4 m", or else in the centimetres of a later number.
+fn Run.sections_at(self, index: Int) -> List<Section> {
+  (a, b) = (@numbers[index], @numbers[index + 1])
+  var units: List<Unit> = [b.unit else :mm]
+  if b.unit is none and @numbers.last()?.unit == :cm { units.push(:cm) }
+  units.filter_map(unit => Section(a.length(unit), b.length(unit)) catch _ { return none })
+}
+
+fn is_sure_length(number: Number) -> Bool {
+  length = number.length(:mm) catch _ { return false }
+  length >= lumber.shortest_sure_length
+}
+
+// Finds the lumber size in a run. Returns which of the numbers it covers, and what to do with them.
+fn Run.find_lumber(self, names: Names) -> (Int, Int, Shape)? {
+  for index in 0..@numbers.size - 1 {
+    for section in @sections_at(index) {
+      if names.get(section) is some(name) { return (index, index + 2, :lumber(name)) }
+    }
+  }
+
+  for index in 0..@numbers.size - 1 {
+    if not @sections_at(index).any(section => section.could_be_lumber()) { continue }
+
+    // In 45x90x450 there's no telling which two are the name.
+    var first = index, end = index + 2
+    while first > 0 and not is_sure_length(@numbers[first - 1]) { first -= 1 }
+    while end < @numbers.size and not is_sure_length(@numbers[end]) { end += 1 }
+    return (first, end, :unreadable(:unknown_lumber))
+  }
+
+  none
+}
+
+// Reads a number beside a lumber size. With no unit, it's in millimetres, as in 38x140x3600.
+fn Run.read_cut_length(self, index: Int) -> Shape {
+  number = @numbers[index]
+  is_millimetres = is_sure_length(number)
+    or (number.digits.to_int() is some(300..=999) and not @numbers.any(other => other.unit == :cm))
+  if number.unit is none and not is_millimetres { fail Problem.unclear_unit }
+  :lengths([Measure { at: @position(index), length: number.length(:mm) }])
+}
+
+fn read_lumber(edit figures: List<Figure>, run: Run, first: Int, end: Int, size: Shape) {
+  has_length = run.numbers[end..].any(number => not could_be_count(number))
+  for index, number in run.numbers {
+    if index == first {
+      figures.push(Figure { span: run.part(first, end).span(), shape: size })
+    }
+
+    if first <= index < end { continue }
+
+    // The 250 of 38x89x250 may be a count or a length.
+    if could_be_count(number) and (index < first or has_length) { continue }
+    shape = run.read_cut_length(index) catch problem { Shape.unreadable(problem) }
+    figures.push(Figure { span: run.part(index, index + 1).span(), shape })
+  }
+}
+
+// Reads a size that isn't lumber, leaving out a count at either end.
+fn Run.read_measured(self) -> Shape {
+  end = @numbers.size - (if could_be_count(@numbers[@numbers.size - 1]) { 1 } else { 0 })
+  if end == 0 or not could_be_count(@numbers[0]) { return @part(0, end).measure_all() }
+
+  // 4 x 5 m may be a deck or four boards, and 18 x 1200 x 2400 mm may be one sheet or 18.
+  if @numbers.get(1)?.unit != :mm { fail Problem.unclear_count }
+  @part(1, end).measure_all()
+}
+
+// Reads the size that starts with the number at `first`, and returns the token after it.
+fn read_size(edit figures: List<Figure>, tokens: [Token], first: Int, names: Names) -> Int {
+  run = read_run(tokens, first, at => is_times(spelling_at(tokens, at)))
+  if run.find_lumber(names) is some((from, end, size)) {
+    read_lumber(edit figures, run, from, end, size)
+  } else if not run.numbers.all(number => number.unit is none and number.digits.size <= 2) {
+    shape = run.read_measured() catch problem { Shape.unreadable(problem) }
+    figures.push(Figure { span: run.span(), shape })
+  }
+
+  run.span().end
+}
