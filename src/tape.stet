@@ -74,7 +74,7 @@ pub fn Tape.show(self, steps: Size) -> Text {
 }
 
 // This tape and each finer one, from the coarsest.
-fn Tape.and_finer(self) -> List<Tape> {
+pub fn Tape.and_finer(self) -> List<Tape> {
   fractions.filter(fraction => fraction >= @fraction).map(fraction => Tape { ..self, fraction })
 }
 

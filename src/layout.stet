@@ -1,0 +1,131 @@
+// Rounds the parts of a chain together, so that they add up and their errors don't.
+import ./tape { Length, Rounding, Tape }
+
+pub data Part { length: Length, rounding: Rounding = :nearest }
+
+pub fn Part.is_plain(self) -> Bool { @rounding is :nearest }
+
+// All in steps of the tape. Each part has a size, and a mark where it ends.
+pub data Layout { sizes: List<Int>, marks: List<Int>, total: Int }
+
+// Whether a converted length is on the right side of its limit, if it has one.
+spec fn keeps_limit(converted: Int, length: Int, rounding: Rounding) -> Bool {
+  match rounding {
+    :up => converted >= length
+    :down => converted <= length
+    :nearest => true
+  }
+}
+
+spec fn is_within_half_step(converted: Int, length: Int, step: Int) -> Bool {
+  -step <= 2 * (converted - length) <= step
+}
+
+// Where the plan ends the part at `at`.
+spec fn position(parts: [Part], at: Int) -> Int { parts[..at + 1].sum(part => part.length) }
+
+// Returns the mark at the end of each part. A plain part ends at the mark nearest its running
+// position. A minimum or a maximum is rounded by itself, and the next plain part takes up the
+// difference. The last plain part also does so for the limits after it, so that the total is right.
+fn place_marks(parts: [Part], whole: Length, rounding: Rounding, tape: Tape) -> List<Int> {
+  require whole == parts.sum(part => part.length)
+  claim result.size == parts.size
+  claim every at, part in parts {
+    if not part.is_plain() {
+      result[at] - (if at == 0 { 0 } else { result[at - 1] })
+        == tape.round(part.length, part.rounding)
+    }
+  }
+
+  claim every at, part in parts {
+    if part.is_plain() and parts[at + 1..].any(later => later.is_plain()) {
+      is_within_half_step(result[at] * tape.step(), position(parts, at), tape.step())
+    }
+  }
+
+  claim if parts.any(part => part.is_plain()) {
+    result[parts.size - 1] == tape.round(whole, rounding)
+  }
+
+  last_plain = parts.find_last_where(part => part.is_plain())
+  var marks = List<Int>(), mark = 0, running = 0
+  for at, part in parts {
+    invariant if last_plain is some(last) and at > last {
+      mark + parts[at..].sum(limit => tape.round(limit.length, limit.rounding))
+        == tape.round(whole, rounding)
+    }
+
+    running += part.length
+    mark = if not part.is_plain() {
+      mark + tape.round(part.length, part.rounding)
+    } else if at == last_plain {
+      tape.round(whole, rounding)
+        - parts[at + 1..].sum(limit => tape.round(limit.length, limit.rounding))
+    } else {
+      tape.round(running, :nearest)
+    }
+
+    marks.push(mark)
+  }
+
+  marks
+}
+
+// `whole` is the plan's total, and `rounding` says whether that's a limit. Returns none if the tape
+// is too coarse: a part would vanish, or the parts' limits would break the total's.
+pub fn lay_out(parts: [Part], whole: Length, rounding: Rounding, tape: Tape) -> Layout? {
+  require parts.size > 0, whole == parts.sum(part => part.length)
+  spec step = tape.step()
+
+  // The parts add up exactly to the total, and to each mark on the way.
+  claim if result is some(layout) {
+    layout.sizes.size == parts.size
+      and layout.marks.size == parts.size
+      and layout.sizes.sum() == layout.total
+      and every at, mark in layout.marks { mark == layout.sizes[..at + 1].sum() }
+  }
+
+  // No limit is broken, and no part vanishes.
+  claim if result is some(layout) {
+    keeps_limit(layout.total * step, whole, rounding) and every at, part in parts {
+      keeps_limit(layout.sizes[at] * step, part.length, part.rounding)
+        and layout.sizes[at] >= (if part.length > 0 { 1 } else { 0 })
+    }
+  }
+
+  // Errors don't pile up: with no limits, every mark is within half a step of the plan's position.
+  spec has_no_limits = rounding is :nearest and parts.all(part => part.is_plain())
+  claim if has_no_limits and result is some(layout) {
+    every at, mark in layout.marks { is_within_half_step(mark * step, position(parts, at), step) }
+  }
+
+  // With limits, that holds for each plain part but the last, which makes the total right.
+  claim if result is some(layout) {
+    every at, part in parts {
+      if part.is_plain() and parts[at + 1..].any(later => later.is_plain()) {
+        is_within_half_step(layout.marks[at] * step, position(parts, at), step)
+      }
+    }
+  }
+
+  claim if result is some(layout) and parts.any(part => part.is_plain()) {
+    layout.total == tape.round(whole, rounding)
+  }
+
+  // An ordinary chain is never refused.
+  claim if has_no_limits and parts.all(part => part.length > step) { result is not none }
+
+  marks = place_marks(parts, whole, rounding, tape)
+  var sizes = List<Int>(), total = 0
+  for at, mark in marks {
+    size = mark - total
+    if size < (if parts[at].length > 0 { 1 } else { 0 }) { return none }
+    sizes.push(size)
+    total = mark
+  }
+
+  // This can only happen if every part is a limit.
+  if rounding is :up and total < tape.round(whole, :up) { return none }
+  if rounding is :down and total > tape.round(whole, :down) { return none }
+  Layout { sizes, marks, total }
+}
