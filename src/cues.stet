@@ -47,7 +47,7 @@ fn comparison_at(tokens: [Token], at: Int, is_negated: Bool) -> Cue? {
 }
 
 fn cue_at(tokens: [Token], at: Int, is_negated: Bool) -> Cue? {
-  one = Span { first: at, end: at + 1 }
+  one = Span.at(at)
   two = Span { first: at, end: at + 2 }
   next = spelling_at(tokens, at + 1)
   match spelling_at(tokens, at) {

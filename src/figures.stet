@@ -5,7 +5,7 @@ import ./lumber { Names, Section }
 import ./number { Number, Unit }
 import ./problem { Problem }
 import ./tape { Length }
-import ./tokens { Span, Token, number_at, spelling_at }
+import ./tokens { Span, Token, is_times, number_at, spelling_at }
 
 // The number at a token, and the length that it stands for.
 pub data Measure { at: Int, length: Length }

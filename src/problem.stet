@@ -8,4 +8,7 @@ pub table Problem | message: Str {
   finer_fraction  | "it needed a finer fraction than the shop's"
   unclear_count   | "left as it is: write 4 @ 5 m for a count, or 4 m x 5 m for a size"
   unknown_lumber  | "left as it is: it looks like a lumber size, and isn't in the lumber table"
+  unclear_chain   | "left as it is: write a chain as 140 + 5 mm, 3 @ 140 + 5 mm or 3 x (140 + 5) mm"
+  wrong_total     | "left as it is: the parts don't add up to the stated total"
+  too_many_parts  | "left as it is: its repeats come to more than 100,000 parts"
 }

@@ -1,8 +1,6 @@
 // Numbers that are joined by x: lumber sizes, measured sizes, and counts of either.
 part of figures
 
-fn is_times(spelling: Str) -> Bool { spelling is "x" | "by" | "*" }
-
 fn starts_size(tokens: [Token], at: Int) -> Bool {
   is_times(spelling_at(tokens, at + 1)) and number_at(tokens, at + 2) is not none
 }

@@ -15,6 +15,8 @@ pub data Token {
 // The tokens first..end of a list.
 pub data Span { first: Int, end: Int }
 
+pub fn Span.at(first: Int) -> Span { Span { first, end: first + 1 } }
+
 // The spelling of the token at `at`, or "" past either end.
 pub fn spelling_at(tokens: [Token], at: Int) -> Str {
   if tokens.get(at) is some(token) { token.spelling } else { "" }
@@ -24,6 +26,8 @@ pub fn number_at(tokens: [Token], at: Int) -> Number? {
   :number(number) = (try tokens.get(at)).kind else return none
   number
 }
+
+pub fn is_times(spelling: Str) -> Bool { spelling is "x" | "by" | "*" }
 
 const digit = ascii_set("0123456789")
 

@@ -1,0 +1,228 @@
+// Reads chains, such as "board 140 + gap 5 + board 140 = 285 mm" and "20 x (140 + 5) + 140 mm".
+import ./cues { ends_clause }
+import ./number { Number, Unit }
+import ./problem { Problem }
+import ./tape { Length }
+import ./tokens { Span, Token, is_times, number_at, spelling_at }
+
+// A repeat lets a few characters ask for any number of rows, so a slip could use up the memory.
+const max_repeated_parts = 100_000
+
+// One length of a chain. `context` covers it and the words that go with it.
+pub data Piece { at: Int, context: Span, length: Length = 0 }
+
+// What stands between two plus signs: a piece, or a repeat of one or more.
+pub data Term { span: Span, context: Span, count: Int = 1, pieces: List<Piece> }
+
+pub data Chain { span: Span, terms: List<Term>, stated_total: Piece?, whole: Length = 0 }
+
+type Parser {
+  tokens: [Token],
+  clause: Span,
+  at: Int,
+  has_bare_times: Bool = false,         // as in 20 x 140, which could also be a lumber size
+  group_units: Map<Int, Unit> = Map(),  // the unit of "(140 + 5) mm", by the last number's token
+}
+
+fn Parser.next(self) -> Str {
+  if @at < @clause.end { @tokens[@at].spelling } else { "" }
+}
+
+fn Parser.eat(edit self, spelling: Str) -> Bool {
+  is_next = @next() == spelling
+  if is_next { @at += 1 }
+  is_next
+}
+
+// Whether a token can be part of a label.
+fn Parser.is_filler(self, at: Int) -> Bool {
+  if not (@clause.first <= at < @clause.end) { return false }
+  token = @tokens[at]
+  token.kind is not :number(_) and token.spelling is not "+" | "=" | "@" | "x" | "*"
+}
+
+fn Parser.is_number(self, at: Int) -> Bool {
+  @clause.first <= at < @clause.end and @tokens[at].kind is :number(_)
+}
+
+// The first token after a run of filler.
+fn Parser.after_filler(self, from: Int) -> Int {
+  var at = from
+  while @is_filler(at) { at += 1 }
+  at
+}
+
+// The last token before a run of filler.
+fn Parser.before_filler(self, from: Int) -> Int {
+  var at = from
+  while @is_filler(at) { at -= 1 }
+  at
+}
+
+// If the number at `at` is a count, returns the token after its "x", "@" or "boards of".
+fn Parser.after_count(self, at: Int) -> Int? {
+  if not @is_number(at) or number_at(@tokens, at)?.unit is not none { return none }
+  if is_times(spelling_at(@tokens, at + 1)) { return at + 2 }
+  var next = at + 1
+  while @is_filler(next) and @tokens[next].kind is :word and @tokens[next].spelling != "of" {
+    next += 1
+  }
+
+  if next < @clause.end and @tokens[next].spelling is "@" | "of" { next + 1 } else { none }
+}
+
+// Reads a number and the filler around it, up to `stop` if that comes first.
+fn Parser.read_piece(edit self, stop: Str = "") -> Piece {
+  first = @at
+  at = @after_filler(first)
+  if not @is_number(at) { fail Problem.unclear_chain }
+  @at = at + 1
+  while @is_filler(@at) and @next() != stop { @at += 1 }
+  Piece { at, context: Span { first, end: @at } }
+}
+
+// Reads what follows the opening bracket of a repeat.
+fn Parser.read_group(edit self) -> List<Piece> {
+  var pieces: List<Piece> = [@read_piece(stop: ")")]
+  while @eat("+") { pieces.push(@read_piece(stop: ")")) }
+  if not @eat(")") { fail Problem.unclear_chain }
+  if Unit.from_word(@next()) is some(unit) {
+    @group_units[pieces[pieces.size - 1].at] = unit
+    @at += 1
+  }
+
+  pieces
+}
+
+fn Parser.read_term(edit self) -> Term {
+  first = @at
+  start = @after_filler(first)
+  body = @after_count(start) else {
+    piece = @read_piece()
+    return Term { span: Span.at(piece.at), context: piece.context, pieces: [piece] }
+  }
+
+  number = number_at(@tokens, start) else panic("a count is a number")
+  count = number.digits.to_int() else fail Problem.unclear_chain
+  if count == 0 or number.is_unclear { fail Problem.unclear_chain }
+  @at = body
+  is_group = @eat("(")
+  pieces: List<Piece> = if is_group { @read_group() } else { [@read_piece()] }
+  if not is_group and is_times(@tokens[body - 1].spelling) { @has_bare_times = true }
+  end = if is_group { @at } else { pieces[0].at + 1 }
+  @at = @after_filler(@at)
+  Term { span: Span { first: start, end }, context: Span { first, end: @at }, count, pieces }
+}
+
+// Finds the chain's first number, which may be the count of a repeat.
+fn Parser.find_start(self, first_plus: Int) -> Int {
+  last = @before_filler(first_plus - 1)
+  if not @is_number(last) { fail Problem.unclear_chain }
+  var count = last - 1
+  while count >= @clause.first and not @is_number(count) { count -= 1 }
+  if @after_count(count) is some(body) and @after_filler(body) == last { count } else { last }
+}
+
+fn is_arithmetic(spelling: Str) -> Bool {
+  is_times(spelling) or spelling is "(" | ")" | "-" | "/" | "@" | "to" | "or"
+}
+
+// Whether only arithmetic lies between the chain's end at `at` and another number, in the direction
+// of `step`. Such a chain is part of some larger sum, as in "2400 - 38 + 5 mm".
+fn Parser.is_tied_to_number(self, at: Int, step: Int) -> Bool {
+  var next = at + step
+  while is_arithmetic(spelling_at(@tokens, next)) { next += step }
+
+  next != at + step and @is_number(next)
+}
+
+// Reads the total of "285 mm = 140 + 5 + 140". A number with no unit is a label, as in "Row 2 =".
+fn Parser.total_before(self, equals: Int) -> Piece? {
+  if spelling_at(@tokens, equals) != "=" { return none }
+  at = @before_filler(equals - 1)
+  if not @is_number(at) or number_at(@tokens, at)?.unit is none { return none }
+  Piece { at, context: Span { first: @before_filler(at - 1) + 1, end: equals } }
+}
+
+fn Parser.read_chain(edit self, first_plus: Int) -> Chain {
+  start = @find_start(first_plus)
+  before = @before_filler(start - 1)
+
+  // Words before a colon are about the whole chain, and not its first part.
+  colon = @tokens[before + 1..start].find_last_where(token => token.spelling == ":")
+  @at = before + 1 + (colon.map(offset => offset + 1) else 0)
+  var terms: List<Term> = [@read_term()]
+  while @eat("+") { terms.push(@read_term()) }
+
+  var span = Span { first: start, end: terms[terms.size - 1].span.end }
+  stated_total = if @eat("=") { @read_piece() } else { @total_before(before) }
+  if stated_total is some(total) {
+    span = Span { first: min(span.first, total.at), end: max(span.end, total.at + 1) }
+  }
+
+  is_unfinished = @tokens[@at..@clause.end].any(token => token.spelling is "+" | "=")
+    or @is_tied_to_number(span.first, -1)
+    or @is_tied_to_number(span.end - 1, 1)
+
+  // Only a total can show that 20 x 140 is a repeat.
+  if is_unfinished or (@has_bare_times and stated_total is none) { fail Problem.unclear_chain }
+  Chain { span, terms, stated_total }
+}
+
+fn Parser.number(self, piece: Piece) -> Number {
+  number_at(@tokens, piece.at) else panic("a piece is a number")
+}
+
+// Works out each length. A number with no unit takes the next one in the chain.
+fn Parser.measure(self, edit chain: Chain) {
+  var unit: Unit? = if chain.stated_total is some(total) { @number(total).unit } else { none }
+  var last_unit: Unit? = none, whole: i128 = 0, repeated: i128 = 0
+  for index in reverse 0..chain.terms.size {
+    edit term = chain.terms[index]
+    for position in reverse 0..term.pieces.size {
+      edit piece = term.pieces[position]
+      unit = @number(piece).unit else @group_units.get(piece.at) else unit
+      last_unit = last_unit else unit
+      piece.length = @number(piece).length(unit else fail Problem.unclear_unit)
+      if term.count > 1 { repeated += term.count }
+      if repeated > max_repeated_parts { fail Problem.too_many_parts }
+      whole += i128(term.count) * piece.length
+    }
+  }
+
+  chain.whole = Length.of(whole) else fail Problem.out_of_range
+  if edit chain.stated_total is some(total) {
+    total.length = @number(total).length(last_unit else panic("a chain has a part"))
+    if total.length != chain.whole { fail Problem.wrong_total }
+  }
+}
+
+// The clause that starts at `first`.
+pub fn clause_at(tokens: [Token], first: Int) -> Span {
+  size = tokens[first..].find_where(token => ends_clause(token.spelling))
+  Span { first, end: size.map(offset => first + offset) else tokens.size }
+}
+
+// Returns none if a clause doesn't add numbers, and fails if it does but can't be read as a chain.
+pub fn read(tokens: [Token], clause: Span) -> Chain? {
+  var pluses = List<Int>(), numbers = List<Int>()
+  for at in clause.first..clause.end {
+    if tokens[at].spelling == "+" { pluses.push(at) }
+    if tokens[at].kind is :number(_) { numbers.push(at) }
+  }
+
+  (first, last) = (try numbers.first(), try numbers.last())
+  if not pluses.any(plus => first < plus < last) { return none }
+
+  // The one plus of "Level 2 +150 mm" is a sign.
+  if pluses is [plus]
+      and tokens[plus - 1].end < tokens[plus].start
+      and tokens[plus].end == tokens[plus + 1].start {
+    return none
+  }
+
+  var parser = Parser { tokens, clause, at: clause.first }
+  var chain = parser.read_chain(pluses[0])
+  parser.measure(edit chain)
+  chain
+}
