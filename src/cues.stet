@@ -16,6 +16,8 @@ pub data Cue {
   is_stated: Bool = true,  // "min" states a limit, and "clearance" only implies one
 }
 
+pub fn Cue.is_spacing(self) -> Bool { not @is_stated and @rounding is :down }
+
 table comparison(word: Str) -> Rounding? {
   "less" or "fewer" or "smaller" or "shorter" or "narrower" or "lower" => :down
   "closer" or "nearer" or "thinner" or "shallower" or "under" => :down

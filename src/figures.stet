@@ -1,6 +1,7 @@
 // Groups a line's numbers into figures, and works out what each one measures.
 part sizes
 
+import ./chains { Chain }
 import ./lumber { Names, Section }
 import ./number { Number, Unit }
 import ./problem { Problem }
@@ -14,6 +15,7 @@ pub type Shape =
   | lengths(List<Measure>)  // one length, or several that share a limit, as in "400 or 600 mm max"
   | range(low: Measure, high: Measure)
   | lumber(name: Text)
+  | chain(Chain)
   | unreadable(Problem)
 
 pub data Figure { span: Span, shape: Shape }
@@ -91,8 +93,9 @@ fn read_figure(edit figures: List<Figure>, tokens: [Token], first: Int) -> Int {
   run.span().end
 }
 
-pub fn find(tokens: [Token], names: Names) -> List<Figure> {
-  var figures = List<Figure>(), at = 0
+// Reads the figures from `first` to the end of `tokens`, where there's no chain.
+fn read_figures(edit figures: List<Figure>, tokens: [Token], first: Int, names: Names) {
+  var at = first
   while at < tokens.size {
     at = if tokens[at].kind is not :number(_) {
       at + 1
@@ -101,6 +104,35 @@ pub fn find(tokens: [Token], names: Names) -> List<Figure> {
     } else {
       read_figure(edit figures, tokens, at)
     }
+  }
+}
+
+// A sum that can't be read is left whole, since its parts wouldn't add up if each were converted.
+fn find_chain(tokens: [Token], clause: Span) -> Figure? {
+  found = chains.read(tokens, clause) catch problem {
+    var span = clause
+    while tokens[span.first].kind is not :number(_) { span.first += 1 }
+    while tokens[span.end - 1].kind is not :number(_) { span.end -= 1 }
+    return Figure { span, shape: :unreadable(problem) }
+  }
+
+  chain = try found
+  Figure { span: chain.span, shape: :chain(chain) }
+}
+
+// Returns a line's figures in order.
+pub fn find(tokens: [Token], names: Names) -> List<Figure> {
+  var figures = List<Figure>(), at = 0
+  while at < tokens.size {
+    clause = chains.clause_at(tokens, at)
+    if find_chain(tokens, clause) is some(chain) {
+      read_figures(edit figures, tokens[..chain.span.first], at, names)
+      figures.push(chain)
+      at = chain.span.end
+    }
+
+    read_figures(edit figures, tokens[..clause.end], at, names)
+    at = clause.end + 1
   }
 
   figures

@@ -1,8 +1,11 @@
 // Converts the figures of one line.
+import ./chains { Chain }
+import ./cues
 import ./edits { Edit }
 import ./figures { Figure, Measure }
 import ./limits { Reading }
 import ./lumber { Names }
+import ./marks
 import ./problem { Problem }
 import ./tape { Length, Rounding, Tape }
 import ./tokens { Span, Token }
@@ -11,11 +14,16 @@ pub type Line {
   text: Str,
   tokens: [Token],
   tape: Tape,
+  spacings: List<Span>,  // words such as "centres"
   edits: List<Edit> = [],
+  tables: List<Text> = [],
   pub readonly problems: List<(Text, Problem)> = [],  // each with the figure that it's about
 }
 
-pub fn Line.new(text: Str, tokens: [Token], tape: Tape) -> Line { Line { text, tokens, tape } }
+pub fn Line.new(text: Str, tokens: [Token], tape: Tape) -> Line {
+  spacings = cues.find(tokens).filter(cue => cue.is_spacing()).map(cue => cue.span)
+  Line { text, tokens, tape, spacings }
+}
 
 fn Line.warn(edit self, span: Span, problem: Problem) {
   @problems.push((@text[@tokens[span.first].start..@tokens[span.end - 1].end], problem))
@@ -32,43 +40,49 @@ fn tape_between(low: Length, high: Length, tape: Tape) -> Tape {
   tape.with_mark_between(low, high) else fail Problem.too_fine
 }
 
-// Chooses how to round each of a figure's lengths.
-fn choose_rounding(figure: Figure, reading: Reading, tape: Tape) -> List<Rounded> {
-  match (figure.shape, reading) {
-    (:unreadable(problem), _) => fail problem
-    (:lumber(_), _) => []
-
-    // Both ends of "max 400-450 mm" are maximums. Any other range is rounded inward.
-    (:range(low, high), :stated(rounding)) => {
-      [round_alone(low, rounding, tape), round_alone(high, rounding, tape)]
-    }
-    (:range(low, high), _) => {
-      fine = tape_between(low.length, high.length, tape)
-      [round_alone(low, :up, fine), round_alone(high, :down, fine)]
-    }
-    (:lengths(measures), _) => {
-      rounding = reading.rounding() else fail Problem.unclear_limit
-      var rounded = List<Rounded>()
-      for measure in measures { rounded.push(round_alone(measure, rounding, tape)) }
-      rounded
-    }
-  }
+fn round_range(low: Measure, high: Measure, reading: Reading, tape: Tape) -> List<Rounded> {
+  // Both ends of "max 400-450 mm" are maximums. Any other range is rounded inward.
+  if reading is :stated(_) { return round_each([low, high], reading, tape) }
+  fine = tape_between(low.length, high.length, tape)
+  [round_alone(low, :up, fine), round_alone(high, :down, fine)]
 }
 
-fn Line.convert_figure(edit self, figure: Figure, reading: Reading, tape: Tape) {
-  if figure.shape is :lumber(name) {
-    (start, end) = (@tokens[figure.span.first].start, @tokens[figure.span.end - 1].end)
-    @edits.push(Edit { start, end, converted: name })
+fn round_each(measures: [Measure], reading: Reading, tape: Tape) -> List<Rounded> {
+  rounding = reading.rounding() else fail Problem.unclear_limit
+  var rounded = List<Rounded>()
+  for measure in measures { rounded.push(round_alone(measure, rounding, tape)) }
+  rounded
+}
+
+fn Line.add_lengths(edit self, span: Span, lengths: [Rounded]) {
+  for Rounded { measure, rounding, tape } in lengths {
+    converted = tape.show(tape.round(measure.length, rounding))
+    @edits.push(Edit(@tokens, Span.at(measure.at), converted, rounding))
   }
 
-  chosen = choose_rounding(figure, reading, tape)
-  for Rounded { measure, rounding, tape: fine } in chosen {
-    token = @tokens[measure.at]
-    converted = fine.show(fine.round(measure.length, rounding))
-    @edits.push(Edit { start: token.start, end: token.end, converted, rounding })
-  }
+  if lengths.any(rounded => rounded.tape != @tape) { @warn(span, :finer_fraction) }
+}
 
-  if chosen.any(rounded => rounded.tape != @tape) { @warn(figure.span, :finer_fraction) }
+fn Line.add_chain(edit self, chain: Chain, reading: Reading) {
+  marked = marks.convert(@text, @tokens, chain, reading, @is_spacing(chain), @tape)
+  @edits.extend(marked.edits)
+  @tables.push(marked.table)
+  for problem in marked.problems { @warn(chain.span, problem) }
+}
+
+// Whether the words around a chain say that its parts are spacings.
+fn Line.is_spacing(self, chain: Chain) -> Bool {
+  @spacings.any(cue => cue.end <= chain.span.first or cue.first >= chain.span.end)
+}
+
+fn Line.add_figure(edit self, figure: Figure, reading: Reading, tape: Tape) {
+  match figure.shape {
+    :lengths(measures) => @add_lengths(figure.span, round_each(measures, reading, tape))
+    :range(low, high) => @add_lengths(figure.span, round_range(low, high, reading, tape))
+    :lumber(name) => @edits.push(Edit(@tokens, figure.span, name, :nearest))
+    :chain(chain) => @add_chain(chain, reading)
+    :unreadable(problem) => fail problem
+  }
 }
 
 // A minimum and a maximum side by side are a range too, so their marks mustn't cross.
@@ -100,19 +114,22 @@ fn read_limits(tokens: [Token], found: [Figure]) -> List<Reading> {
   })
 }
 
-// Returns the line with its figures converted.
+// Returns the line with its figures converted, and the marks for each chain below it.
 pub fn Line.convert(edit self, names: Names) -> Text {
   found = figures.find(@tokens, names)
   readings = read_limits(@tokens, found)
   for index, figure in found {
-    @convert_figure(
-      figure,
-      readings[index],
-      tape_for(index, found, readings, @tape),
-    ) catch problem {
+    @add_figure(figure, readings[index], tape_for(index, found, readings, @tape)) catch problem {
       @warn(figure.span, problem)
     }
   }
 
-  edits.apply(@text, @edits)
+  var output = edits.apply(@text, @edits)
+  ending = if @text.ends_with("\r\n") { "\r\n" } else { "\n" }
+  for marks_table in @tables {
+    if not output.ends_with("\n") { output += ending }
+    for row in marks_table.lines() { output += "    {row}{ending}" }
+  }
+
+  output
 }

@@ -11,4 +11,5 @@ pub table Problem | message: Str {
   unclear_chain   | "left as it is: write a chain as 140 + 5 mm, 3 @ 140 + 5 mm or 3 x (140 + 5) mm"
   wrong_total     | "left as it is: the parts don't add up to the stated total"
   too_many_parts  | "left as it is: its repeats come to more than 100,000 parts"
+  drift           | "its limits put a mark more than one step away from the plan's position"
 }

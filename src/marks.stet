@@ -1,0 +1,160 @@
+// Converts a chain, and writes the table of marks to make from its first end.
+import unicode
+import ./chains { Chain, Piece }
+import ./edits { Edit, beside }
+import ./layout { Layout, Part }
+import ./limits { Reading }
+import ./problem { Problem }
+import ./tape { Length, Rounding, Tape, millimetre }
+import ./tokens { Span, Token, is_times }
+
+pub data Marked { edits: List<Edit>, table: Text, problems: List<Problem> }
+
+// How a figure is limited by the words of `context` alone.
+fn read_within(tokens: [Token], context: Span, figure: Span) -> Reading {
+  inside = Span { first: figure.first - context.first, end: figure.end - context.first }
+  limits.read(tokens[context.first..context.end], [inside])[0]
+}
+
+// A piece's name is its own one or two words. Any more are probably the sentence around the chain.
+fn label(text: Str, tokens: [Token], piece: Piece) -> Text {
+  words = tokens[piece.context.first..piece.context.end].filter(token => token.kind is :word)
+  if words.size > 2 { "" } else { words.map(word => copy text[word.start..word.end]).join(" ") }
+}
+
+data Parts { parts: List<Part> = [], labels: List<Text> = [] }
+
+// Lists a chain's parts, with each repeat written out. `shared` is for those with no limit of
+// their own.
+fn expand(text: Str, tokens: [Token], chain: Chain, shared: Rounding) -> Parts {
+  // In "400 + 400 + 400 mm centres", the last word isn't about the last part alone.
+  pieces = chain.terms.flat_map(term => term.pieces)
+  is_labeled = pieces.count(piece => not label(text, tokens, piece).is_empty()) > 1
+  var expanded = Parts {}
+  for index, term in chain.terms {
+    var once = Parts {}
+    outer = read_within(tokens, term.context, term.span)
+    for piece in term.pieces {
+      inner = read_within(tokens, piece.context, Span.at(piece.at))
+      reading = if inner is :plain { outer } else { inner }
+      is_at_end = index == 0 or index == chain.terms.size - 1
+      is_about_chain =
+        outer is :implied(:down) and reading == outer and is_at_end and not is_labeled
+      rounding = if reading is :plain or is_about_chain {
+        shared
+      } else {
+        reading.rounding() else fail Problem.unclear_limit
+      }
+
+      once.parts.push(Part { length: piece.length, rounding })
+      once.labels.push(label(text, tokens, piece))
+    }
+
+    for _ in 0..term.count {
+      expanded.parts.extend(once.parts)
+      expanded.labels.extend(once.labels)
+    }
+  }
+
+  expanded
+}
+
+// The limit that the words around a chain put on it. One that's only implied doesn't count, since
+// "board spacing: 140 + 5 + 140 mm" is no maximum.
+fn outer_rounding(reading: Reading) -> Rounding {
+  match reading {
+    :plain | :implied(_) => :nearest
+    :stated(rounding) | :carried(rounding) => rounding
+    :unclear => fail Problem.unclear_limit
+  }
+}
+
+fn total_rounding(tokens: [Token], chain: Chain, outer: Rounding) -> Rounding {
+  total = chain.stated_total else return outer
+  own = read_within(tokens, total.context, Span.at(total.at))
+  if own is :plain | :implied(:down) { return outer }
+  own.rounding() else fail Problem.unclear_limit
+}
+
+fn in_millimetres(length: Int) -> Text {
+  decimals = (length % millimetre).zero_pad(6)
+  "{"{length / millimetre}.{decimals}".without_trailing_zeros()} mm"
+}
+
+fn write_table(expanded: Parts, laid_out: Layout, rounding: Rounding, tape: Tape) -> Text {
+  var rows: List<List<Text>> = [["part", "size", "mark from start"]], position = 0
+  for at, part in expanded.parts {
+    position += part.length
+    rows.push([
+      "{at + 1} {expanded.labels[at]}".trim_end(),
+      beside(tape.show(laid_out.sizes[at]), in_millimetres(part.length), part.rounding),
+      beside(tape.show(laid_out.marks[at]), in_millimetres(position), :nearest),
+    ])
+  }
+
+  rows.push(["total", beside(tape.show(laid_out.total), in_millimetres(position), rounding)])
+  unicode.format_table(rows, [])
+}
+
+// Each term becomes the sum of its parts, so that the line adds up as the table does.
+fn edit_terms(
+  tokens: [Token],
+  chain: Chain,
+  parts: [Part],
+  sizes: [Int],
+  tape: Tape,
+) -> List<Edit> {
+  var changes = List<Edit>(), first = 0
+  for term in chain.terms {
+    end = first + term.count * term.pieces.size
+    is_uniform = parts[first..end].all(part => part.rounding == parts[first].rounding)
+    rounding: Rounding = if is_uniform { parts[first].rounding } else { :nearest }
+    changes.push(Edit(tokens, term.span, tape.show(sizes[first..end].sum()), rounding))
+    first = end
+  }
+
+  changes
+}
+
+fn has_drifted(parts: [Part], marks: [Int], tape: Tape) -> Bool {
+  var position = 0
+  for at, part in parts {
+    position += part.length
+    if (marks[at] * tape.step() - position).abs() > tape.step() { return true }
+  }
+
+  false
+}
+
+// `reading` is what the rest of the line says about the whole chain. If `is_spacing`, that's about
+// each part too, as in "max spacing: 400 + 400 + 380 mm".
+pub fn convert(
+  text: Str,
+  tokens: [Token],
+  chain: Chain,
+  reading: Reading,
+  is_spacing: Bool,
+  shop_tape: Tape,
+) -> Marked {
+  outer = outer_rounding(reading)
+  rounding = total_rounding(tokens, chain, outer)
+  expanded = expand(text, tokens, chain, if is_spacing { outer } else { :nearest })
+  for tape in shop_tape.and_finer() {
+    laid_out = layout.lay_out(expanded.parts, chain.whole, rounding, tape) else continue
+    var changes = edit_terms(tokens, chain, expanded.parts, laid_out.sizes, tape)
+    if chain.stated_total is some(total) {
+      changes.push(Edit(tokens, Span.at(total.at), tape.show(laid_out.total), rounding))
+    }
+
+    var problems = List<Problem>()
+    if tape != shop_tape { problems.push(:finer_fraction) }
+    if has_drifted(expanded.parts, laid_out.marks, tape) { problems.push(:drift) }
+    return Marked {
+      edits: changes,
+      table: write_table(expanded, laid_out, rounding, tape),
+      problems,
+    }
+  }
+
+  fail Problem.too_fine
+}
