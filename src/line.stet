@@ -1,4 +1,4 @@
-// Converts the figures of one line.
+// Converts the figures of one line, which may have been wrapped.
 import ./chains { Chain }
 import ./cues
 import ./edits { Edit }

@@ -57,7 +57,8 @@ fn main() -> u8 {
   }
 
   for warning in converted.warnings {
-    _ = report(1, "line {warning.line}: {warning.figure}: {warning.problem.message}")
+    figure = warning.figure.words().list().join(" ")  // It may have been wrapped.
+    _ = report(1, "line {warning.line}: {figure}: {warning.problem.message}")
   }
 
   if converted.warnings.is_empty() { 0 } else { 1 }

@@ -1,6 +1,7 @@
-// Converts a whole plan, a line at a time.
+// Converts a whole plan, a passage at a time.
 import ./line { Line }
 import ./lumber { Names }
+import ./passages { Passage }
 import ./problem { Problem }
 import ./tape { Tape }
 import ./tokens
@@ -12,17 +13,17 @@ pub data Warning { line: Int, figure: Text, problem: Problem }
 
 pub data Converted { text: Text = "", warnings: List<Warning> = [] }
 
-fn Converted.add_line(edit self, text: Str, line_number: Int, shop: Shop) {
-  found = tokens.split(text)
-  var line = Line(text, found, shop.tape)
+fn Converted.add_passage(edit self, passage: Passage, shop: Shop) {
+  found = tokens.split(passage.text)
+  var line = Line(passage.text, found, shop.tape)
   @text += line.convert(shop.lumber)
   for (figure, problem) in line.problems {
-    @warnings.push(Warning { line: line_number, figure, problem })
+    @warnings.push(Warning { line: passage.line, figure, problem })
   }
 }
 
 pub fn convert(text: Str, shop: Shop) -> Converted {
   var converted = Converted {}
-  for index, line in text.split_inclusive('\n') { converted.add_line(line, index + 1, shop) }
+  for passage in passages.split(text) { converted.add_passage(passage, shop) }
   converted
 }

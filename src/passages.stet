@@ -1,0 +1,49 @@
+// Splits a plan into passages, which are converted one at a time. A passage is a line, together
+// with any lines that its sentence or its chain wraps onto.
+pub data Passage { text: Str, line: Int }
+
+// A line this long that stops without punctuation was probably wrapped, and isn't a list's item.
+const wrapped_line_bytes = 60
+
+fn is_connecting_word(word: Str) -> Bool {
+  word is "a" | "an" | "the" | "of" | "at" | "to" | "than" | "be" | "is" | "are" | "not" | "and"
+    | "or" | "with" | "x" | "exceed"
+}
+
+fn continues(line: Str, next: Str) -> Bool {
+  (above, below) = (line.trim(), next.trim())
+  if above.is_empty() or below.is_empty() { return false }
+  if above.ends_with("+") or above.ends_with("=") {
+    // A ruled line such as +---+ or ==== is no chain.
+    return above.bytes.any(byte => byte.is_digit())
+  }
+
+  // A plus at the start of each line is a list's bullet.
+  if below.starts_with("+") or below.starts_with("=") {
+    return above.trim_prefix("+").has('+') and above.bytes.any(byte => byte.is_digit())
+  }
+
+  words = above.words().list().reversed()
+  is_limit_to_come = words is ["min" | "max" | "minimum" | "maximum" | "least" | "most", word, ..]
+    and is_connecting_word(word)
+  if is_connecting_word(words[0]) or is_limit_to_come { return true }
+
+  last = above[above.size - 1]
+  above.size >= wrapped_line_bytes
+    and (last.is_letter() or last.is_digit() or last == ',')
+    and below[0] is 'a'..='z'
+}
+
+pub fn split(text: Str) -> List<Passage> {
+  lines = text.split_inclusive('\n')
+  var passages = List<Passage>(), start: Size = 0, end: Size = 0, first_line = 1
+  for index, line in lines {
+    end += line.size
+    if lines.get(index + 1) is some(next) and continues(line, next) { continue }
+    passages.push(Passage { text: text[start..end], line: first_line })
+    start = end
+    first_line = index + 2
+  }
+
+  passages
+}

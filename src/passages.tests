@@ -1,0 +1,36 @@
+import ./helpers { converted }
+
+test "a wrapped sentence or chain is one passage" {
+  expect split(
+    each(
+      "140 + 5 +\n140 mm",
+      "140 + 5\n  + 140 mm\n",
+      "140 + 5 mm\r\n= 145 mm",
+      "no more than\n400 mm",
+      "with a minimum\n5 mm gap",
+      "The guard along the north side of the deck has to be 900 mm high\nminimum.",
+    )
+  ).size == 1
+}
+
+test "a list's items are separate" {
+  expect split(
+    each(
+      "gap 5 mm min\nboard 140 mm",
+      "+ 5 mm\n+ 140 mm",
+      "140 + 5 mm\n90 + 5 mm",
+      "140 +\n\n",
+      "+----+\n| 140 mm |",
+      "Row A\n140 mm",
+    )
+  ).map(passage => passage.line) == [1, 2]
+}
+
+test "the passages are the whole plan" (text: Text) {
+  expect split(text).map(passage => copy passage.text).join("") == text
+}
+
+test "a limit and a chain reach across the break" {
+  expect converted("no more than\n100 mm") == "no more than\n3 7/8\" [100 mm, down]"
+  expect converted("4 +\n4 mm").starts_with("3/16\" [4] +\n1/8\" [4 mm]\n")
+}
