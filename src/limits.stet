@@ -23,7 +23,7 @@ pub fn Reading.rounding(self) -> Rounding? {
 }
 
 // How surely a cue belongs to a figure, from least to most.
-type Grip = carried | shared | own
+type Grip = heading | carried | shared | own
 
 // What happens to a stated limit when the opposite is implied, as in "min 50 mm spacing".
 type Force = yields | ties | wins
@@ -158,16 +158,27 @@ fn count_votes(votes: [Vote], is_stated: Bool) -> Verdict {
   if is_opposed { :split(best.grip) } else { :agreed(best) }
 }
 
+// Weighs a stated limit against the opposite one that a word such as "spacing" implies.
+fn settle(word: Vote, hint: Vote) -> Reading {
+  // Both of "min spacing: bolts 50 mm, screws 30 mm" are carried, and are one phrase.
+  is_one_phrase = word.grip is :heading | :carried and hint.grip == word.grip
+  match word.force {
+    :yields => :implied(hint.rounding)
+    :ties if not is_one_phrase => :unclear
+    :ties | :wins => word.reading()
+  }
+}
+
+fn Vote.reading(self) -> Reading {
+  if @grip is :heading | :carried { :carried(@rounding) } else { :stated(@rounding) }
+}
+
 fn decide(votes: [Vote]) -> Reading {
   match (count_votes(votes, true), count_votes(votes, false)) {
     (:no_votes, :no_votes) => :plain
-    (:no_votes | :split(:carried), :agreed(hint)) => :implied(hint.rounding)
-    (:agreed(word), :agreed(hint))
-        if word.rounding != hint.rounding and word.force is not :wins => {
-      if word.force is :yields { :implied(hint.rounding) } else { :unclear }
-    }
-    (:agreed(word), _) if word.grip is :carried => :carried(word.rounding)
-    (:agreed(word), _) => :stated(word.rounding)
+    (:no_votes | :split(:heading | :carried), :agreed(hint)) => :implied(hint.rounding)
+    (:agreed(word), :agreed(hint)) if word.rounding != hint.rounding => settle(word, hint)
+    (:agreed(word), _) => word.reading()
     else => :unclear
   }
 }
@@ -192,8 +203,21 @@ fn collect_ballots(tokens: [Token], figures: [Span]) -> List<Ballot> {
   ballots
 }
 
+// Returns the cues of a line that has no lengths, such as "Maximum spans:", for the lines below it.
+// A whole sentence isn't a heading, and the cue of "min 2 screws" is spent.
+pub fn heading_cues(tokens: [Token]) -> List<Cue> {
+  if ends_sentence(spelling_at(tokens, tokens.size - 1)) { return [] }
+  cues.find(tokens).filter(cue => {
+    cue.side is :either_side | :later and number_at(tokens, cue.span.end) is none
+  })
+}
+
 // Returns a reading for each figure. The figures have to be in order.
-pub fn read(tokens: [Token], figures: [Span]) -> List<Reading> {
+pub fn read(tokens: [Token], figures: [Span], heading: [Cue] = []) -> List<Reading> {
+  inherited = heading.map(cue => {
+    Vote { rounding: cue.rounding, is_stated: cue.is_stated, grip: :heading, force: :ties }
+  })
+
   var readings = List<Reading>(), carries = List<Carry>()
   for index, ballot in collect_ballots(tokens, figures) {
     figure = figures[index]
@@ -205,7 +229,11 @@ pub fn read(tokens: [Token], figures: [Span]) -> List<Reading> {
     carries.extend(ballot.carries)
 
     var votes = copy ballot.votes
-    if not is_description(tokens, figure) { votes.append(carries.map(carry => carry.vote)) }
+    if not is_description(tokens, figure) {
+      votes.append(carries.map(carry => carry.vote))
+      votes.extend(inherited)
+    }
+
     reading = decide(votes)
 
     // After "min 50 mm centres", the next "centres" may be a minimum too.

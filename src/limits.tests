@@ -99,6 +99,7 @@ test "each cue finds its own figure" {
 test "a limit holds for the rest of its sentence" {
   expect roundings("Max span 2 m for pine, 3 m for oak. Posts 1 m") == "down down nearest"
   expect roundings("Max spans: pine 2 m; oak 3 m") == "down down"
+  expect roundings("Min spacing: bolts 50 mm, screws 30 mm") == "up up"
   expect roundings("Gap min 5 mm; boards 140 mm") == "up nearest"
   expect roundings("Max spacing for 25 mm boards is 400 mm") == "nearest down"
 }

@@ -1,10 +1,9 @@
 // Converts the figures of one line, which may have been wrapped.
 import ./chains { Chain }
-import ./cues
+import ./cues { Cue }
 import ./edits { Edit }
 import ./figures { Figure, Measure }
 import ./limits { Reading }
-import ./lumber { Names }
 import ./marks
 import ./problem { Problem }
 import ./tape { Length, Rounding, Tape }
@@ -14,15 +13,16 @@ pub type Line {
   text: Str,
   tokens: [Token],
   tape: Tape,
+  heading: [Cue],
   spacings: List<Span>,  // words such as "centres"
   edits: List<Edit> = [],
   tables: List<Text> = [],
   pub readonly problems: List<(Text, Problem)> = [],  // each with the figure that it's about
 }
 
-pub fn Line.new(text: Str, tokens: [Token], tape: Tape) -> Line {
+pub fn Line.new(text: Str, tokens: [Token], heading: [Cue], tape: Tape) -> Line {
   spacings = cues.find(tokens).filter(cue => cue.is_spacing()).map(cue => cue.span)
-  Line { text, tokens, tape, spacings }
+  Line { text, tokens, tape, heading, spacings }
 }
 
 fn Line.warn(edit self, span: Span, problem: Problem) {
@@ -72,7 +72,8 @@ fn Line.add_chain(edit self, chain: Chain, reading: Reading) {
 
 // Whether the words around a chain say that its parts are spacings.
 fn Line.is_spacing(self, chain: Chain) -> Bool {
-  @spacings.any(cue => cue.end <= chain.span.first or cue.first >= chain.span.end)
+  @heading.any(cue => cue.is_spacing())
+    or @spacings.any(cue => cue.end <= chain.span.first or cue.first >= chain.span.end)
 }
 
 fn Line.add_figure(edit self, figure: Figure, reading: Reading, tape: Tape) {
@@ -105,9 +106,9 @@ fn tape_for(index: Int, found: [Figure], readings: [Reading], tape: Tape) -> Tap
 }
 
 // Returns a reading for each figure.
-fn read_limits(tokens: [Token], found: [Figure]) -> List<Reading> {
+fn read_limits(tokens: [Token], found: [Figure], heading: [Cue]) -> List<Reading> {
   spans = found.filter(figure => not figure.is_lumber()).map(figure => figure.span)
-  var remaining = limits.read(tokens, spans).reversed()
+  var remaining = limits.read(tokens, spans, heading).reversed()
   found.map(figure => {
     if figure.is_lumber() { return Reading.plain }
     remaining.pop() else panic("each length has a reading")
@@ -115,9 +116,8 @@ fn read_limits(tokens: [Token], found: [Figure]) -> List<Reading> {
 }
 
 // Returns the line with its figures converted, and the marks for each chain below it.
-pub fn Line.convert(edit self, names: Names) -> Text {
-  found = figures.find(@tokens, names)
-  readings = read_limits(@tokens, found)
+pub fn Line.convert(edit self, found: [Figure]) -> Text {
+  readings = read_limits(@tokens, found, @heading)
   for index, figure in found {
     @add_figure(figure, readings[index], tape_for(index, found, readings, @tape)) catch problem {
       @warn(figure.span, problem)

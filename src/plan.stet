@@ -1,10 +1,13 @@
 // Converts a whole plan, a passage at a time.
+import ./cues { Cue }
+import ./figures { Figure }
+import ./limits
 import ./line { Line }
 import ./lumber { Names }
-import ./passages { Passage }
+import ./passages
 import ./problem { Problem }
 import ./tape { Tape }
-import ./tokens
+import ./tokens { Token }
 
 // How the shop wants its figures.
 pub data Shop { tape: Tape = Tape {}, lumber: Names = Names() }
@@ -13,17 +16,37 @@ pub data Warning { line: Int, figure: Text, problem: Problem }
 
 pub data Converted { text: Text = "", warnings: List<Warning> = [] }
 
-fn Converted.add_passage(edit self, passage: Passage, shop: Shop) {
-  found = tokens.split(passage.text)
-  var line = Line(passage.text, found, shop.tape)
-  @text += line.convert(shop.lumber)
-  for (figure, problem) in line.problems {
-    @warnings.push(Warning { line: passage.line, figure, problem })
+// The limit that a heading puts on the lines below it, as far as the next blank line.
+data Heading { cues: List<Cue> = [], has_lines: Bool = false }
+
+fn Heading.after(take self, line: [Token], found: [Figure]) -> Heading {
+  // A blank line may set a heading off from its own list.
+  if line.is_empty() {
+    return if @has_lines { Heading {} } else { self }
   }
+
+  if found.all(figure => figure.is_lumber()) {
+    new_cues = limits.heading_cues(line)
+    if not new_cues.is_empty() or line[0].spelling == "#" { return Heading { cues: new_cues } }
+  }
+
+  // The rule under a title isn't one of its lines.
+  Heading { ..self, has_lines: @has_lines or line.any(token => token.kind is not :symbol) }
 }
 
 pub fn convert(text: Str, shop: Shop) -> Converted {
-  var converted = Converted {}
-  for passage in passages.split(text) { converted.add_passage(passage, shop) }
+  var converted = Converted {}, heading = Heading {}
+  for passage in passages.split(text) {
+    words = tokens.split(passage.text)
+    found = figures.find(words, shop.lumber)
+    var line = Line(passage.text, words, heading.cues, shop.tape)
+    converted.text += line.convert(found)
+    for (figure, problem) in line.problems {
+      converted.warnings.push(Warning { line: passage.line, figure, problem })
+    }
+
+    heading = heading.after(words, found)
+  }
+
   converted
 }

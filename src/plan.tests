@@ -24,3 +24,31 @@ test "minimums round up and maximums round down, and say so" {
     == `Gap 3/16" [5 mm], clearance 1/4" [5 mm, up]; gaps max 3 7/8" [100 mm, down]`
   expect refusal("min/max 25 mm") == :unclear_limit
 }
+
+// Whether each line that has a figure was rounded up, down or neither.
+fn directions(text: Str) -> Text {
+  converted(text)
+    .lines()
+    .filter(line => line.has('['))
+    .map(line => {
+      if line.contains(", up]") { "up" } else if line.contains(", down]") { "down" } else { "-" }
+    })
+    .join(" ")
+}
+
+test "a heading's limit holds for its list" {
+  expect directions("Maximum spans for pine:\n- joists 2 m\n- beams 3 m\n\nPosts 1 m")
+    == "down down -"
+  expect directions("Clearances\n=====\n\nwall 25 mm\ngap max 9 mm\n# Cuts\n1 m") == "up down -"
+  expect directions("Minimum spacings:\nbolts 50 mm") == "up"
+  expect directions("Min clearances and max spacings:\njoists 400 mm o.c.") == "down"
+}
+
+test "a sentence isn't a heading" {
+  expect directions(each("Keep cuts to a minimum.", "Use min 2 screws") + "\nPosts 1 m") == "-"
+}
+
+test "a heading that leaves a figure in doubt" {
+  expect refusal("Gap | Min | Max\nboards | 5 mm") == :unclear_limit
+  expect refusal("Minimum sizes:\njoists at 400 mm centres") == :unclear_limit
+}
