@@ -13,6 +13,7 @@ data Options {
   lumber: cli.File?,        // the table of lumber names, with lines such as 38x89 = 2x4
   fraction: Fraction = 16,  // round to 1/N of an inch
   inches: Bool,             // write 94 1/2" and not 7' 10 1/2"
+  assume_mm: Bool,          // read numbers from 100 up that have no unit as millimetres
 }
 
 Options is cli.Cli {
@@ -40,6 +41,7 @@ fn read_shop(options: Options) -> Shop {
   Shop {
     tape: Tape { fraction: options.fraction, shows_feet: not options.inches },
     lumber: if options.lumber is some(file) { read_lumber(file) } else { Names() },
+    assumes_mm: options.assume_mm,
   }
 }
 

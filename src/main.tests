@@ -24,6 +24,13 @@ test "the shop chooses its fraction, and whether to write feet" with scenarios {
   })
 }
 
+test "a number with no unit is converted only on request" with scenarios {
+  with_tool(() => {
+    expect run_command("", input: "254") == CommandResult { stdout: "254" }
+    expect run_command("--assume-mm", input: "254") == CommandResult { stdout: "10\" [254]" }
+  })
+}
+
 test "a warning goes to standard error, and the rest is still converted" with scenarios {
   with_tool(() => {
     expect run_command("", input: "254 mm\n2,400 m\n") == CommandResult {

@@ -8,9 +8,10 @@ import ./passages
 import ./problem { Problem }
 import ./tape { Tape }
 import ./tokens { Token }
+import ./unitless
 
 // How the shop wants its figures.
-pub data Shop { tape: Tape = Tape {}, lumber: Names = Names() }
+pub data Shop { tape: Tape = Tape {}, lumber: Names = Names(), assumes_mm: Bool = false }
 
 pub data Warning { line: Int, figure: Text, problem: Problem }
 
@@ -37,7 +38,8 @@ fn Heading.after(take self, line: [Token], found: [Figure]) -> Heading {
 pub fn convert(text: Str, shop: Shop) -> Converted {
   var converted = Converted {}, heading = Heading {}
   for passage in passages.split(text) {
-    words = tokens.split(passage.text)
+    var words = tokens.split(passage.text)
+    if shop.assumes_mm { unitless.assume_millimetres(edit words) }
     found = figures.find(words, shop.lumber)
     var line = Line(passage.text, words, heading.cues, shop.tape)
     converted.text += line.convert(found)

@@ -1,0 +1,34 @@
+// For plans that leave out their units, as many do: picks the numbers that are in millimetres.
+import ./tape
+import ./tokens { Token, is_times, number_at, spelling_at }
+
+// Smaller numbers are more likely to be counts.
+const smallest_length = 100
+
+fn is_other_unit(spelling: Str) -> Bool {
+  spelling is "%" | "°" | "kg" | "g" | "n" | "kn" | "pa" | "kpa" | "mpa" | "ml" | "pcs" | "off"
+    | "m" | "mm" | "cm" | "sq" | "ft" | "lb" | "lbs" | "psf" | "\"" | "'"
+}
+
+fn is_millimetres(tokens: [Token], at: Int) -> Bool {
+  number = number_at(tokens, at) else return false
+  if number.unit is not none { return false }
+  (before, after) = (spelling_at(tokens, at - 1), spelling_at(tokens, at + 1))
+  if before is "$" | "£" | "€" | "#" | "no" or is_other_unit(after) { return false }
+
+  // In a range, a size or a chain, the last number gives the others their unit.
+  is_joined = is_times(after) or after is "-" | "to" | "/" | "or" | "@" | "+"
+  if is_joined and (number_at(tokens, at + 2) is not none or spelling_at(tokens, at + 2) == "(") {
+    return false
+  }
+
+  length = number.length(:mm) catch _ { return false }
+  length >= smallest_length * tape.millimetre
+    or (before == "+" and number.digits.to_int() is not none)
+}
+
+pub fn assume_millimetres(edit tokens: [Token]) {
+  for at in 0..tokens.size {
+    if is_millimetres(tokens, at) and edit tokens[at].kind is :number(number) { number.unit = :mm }
+  }
+}
