@@ -58,6 +58,10 @@ fn cue_at(tokens: [Token], at: Int, is_negated: Bool) -> Cue? {
     "at" if next == "least" => Cue { span: two, rounding: :up }
     "at" if next == "most" => Cue { span: two, rounding: :down }
     "up" if next == "to" => Cue { span: two, rounding: :down, side: :next_token }
+    "limit" | "limited" => {
+      is_lower = spelling_at(tokens, at - 1) == "lower"
+      Cue { span: one, rounding: if is_lower { :up } else { :down } }
+    }
     "±" => Cue { span: one, rounding: :down, side: :next_token }
     "or" if spelling_at(tokens, at + 2) != "than" => {
       Cue { span: two, rounding: try comparison(next), side: :earlier }
@@ -66,6 +70,11 @@ fn cue_at(tokens: [Token], at: Int, is_negated: Bool) -> Cue? {
     "spacing" | "spacings" | "spaced" | "centres" | "centers" | "oc" | "crs" | "ctrs" | "cts" => {
       Cue { span: one, rounding: :down, is_stated: false }
     }
+    "apart" | "intervals" => Cue { span: one, rounding: :down, side: :earlier, is_stated: false }
+    "clear" if next == "of" => Cue { span: two, rounding: :up, side: :earlier, is_stated: false }
+
+    // Building codes give a guard's largest opening as a sphere that mustn't pass through.
+    "sphere" => Cue { span: one, rounding: :down, is_stated: false }
     "on" if next is "centre" | "center" => Cue { span: two, rounding: :down, is_stated: false }
     "every" => Cue { span: one, rounding: :down, side: :next_token, is_stated: false }
     else => comparison_at(tokens, at, is_negated)

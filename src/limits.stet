@@ -71,7 +71,7 @@ fn touches(tokens: [Token], left: Span, right: Span) -> Bool {
 fn is_description(tokens: [Token], figure: Span) -> Bool {
   has_article = spelling_at(tokens, figure.first - 1) is "the" | "a" | "an" | "each"
   spelling_at(tokens, figure.first - (if has_article { 2 } else { 1 })) is "for" | "from" | "with"
-    | "between" | "using" | "on" | "onto" | "into"
+    | "between" | "using" | "on" | "onto" | "into" | "above" | "below" | "around" | "against"
 }
 
 // Whether a cue has a clause to itself, as in "900 mm high, minimum, and".
@@ -105,8 +105,16 @@ fn cast_votes(
 
   if after is some(figure) and figure.first >= reach { after = none }
 
-  touches_before = before is some(figure) and touches(tokens, figure, cue.span)
   touches_after = after is some(figure) and touches(tokens, cue.span, figure)
+
+  // The cue of "5 mm (min 3 mm)" stays inside its brackets.
+  if touches_after
+      and spelling_at(tokens, at - 1) == "("
+      and spelling_at(tokens, cue.span.end) != ")" {
+    before = none
+  }
+
+  touches_before = before is some(figure) and touches(tokens, figure, cue.span)
   is_with_before = before is some(figure) and stops.clause_end[figure.end - 1] > at
   is_with_after = after is some(figure) and stops.clause_end[at] > figure.first
   (goes_before, goes_after) = match cue.side {

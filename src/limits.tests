@@ -27,6 +27,8 @@ test "ways to write a minimum" {
       "must not be closer than 25 mm",
       "No screws within 20 mm of an end",
       "25 mm clearance",
+      "Keep 50 mm clear of the wall",
+      "lower limit 25 mm",
       "Clearance to the wall: 25 mm",
       "min spacing 50 mm",
       "50 mm min centres",
@@ -53,6 +55,9 @@ test "ways to write a maximum" {
       "No. 2 pine spans less than 3 m",
       "± 2 mm",
       "400 mm o.c.",
+      "Posts 1.8 m apart",
+      "Limit the overhang to 300 mm",
+      "A 100 mm sphere must not pass",
       "Joist spacing 400 mm",
       "at 400 mm centres",
       "400 mm on center",
@@ -92,6 +97,8 @@ test "each cue finds its own figure" {
   ) == "up down"
   expect roundings("Joists 3600 mm at max 400 mm centres") == "nearest down"
   expect roundings("Max span 2400 mm with 25 mm clearance") == "down up"
+  expect roundings("Gap 5 mm (min 3 mm, max 6 mm)") == "nearest up down"
+  expect roundings("Clearance of 50 mm below the 140 mm fascia") == "up nearest"
   expect roundings("Gap 5 mm min. Boards 140 mm") == "up nearest"
   expect roundings("Spacing 400 mm, length 3600 mm") == "down nearest"
 }

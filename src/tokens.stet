@@ -70,29 +70,32 @@ fn read_unit(text: Str) -> (Unit, Int)? {
   (unit, scanner.offset())
 }
 
-// Whether a number that has come this far could go on after a space, as 2 400 does.
-fn could_have_group(digits: Str, before: [Token]) -> Bool {
-  is_after_times = spelling_at(before, before.size - 1) == "x"  // as in 38x89 900 mm
+// Whether a number that has come this far could go on after a space, as 2 400 does. The 89 of
+// 38x89 900 mm can't.
+fn could_have_group(digits: Str, is_after_times: Bool) -> Bool {
   digits.size <= (if is_after_times { 1 } else { 2 }) and leading_digits(digits) == digits.size
 }
 
 fn read_number(text: Str, start: Size, before: [Token]) -> Token {
   var scanner = scan.new(text[start..]), digits = "", is_unclear = false
   previous = last_char(text[..start])
-  is_field = previous == ','  // as in joist,4,900 mm
+  is_after_times = spelling_at(before, before.size - 1) == "x"
   loop {
     digits += scanner.eat_while(digit)
     rest = text[start + scanner.offset()..]
     next = first_char(rest) else break
     group = leading_digits(rest[next.utf8_size()..])
     if next is '.' | ',' and group > 0 {
-      if next == ',' and is_field and group > 3 { break }
-      if next == ',' and is_field { is_unclear = true }
+      // A comma may end a field, as in joist,4,900 mm and 38x89,900 mm.
+      may_end_field =
+        next == ',' and (previous == ',' or (is_after_times and digits.size >= 2 and group >= 3))
+      if may_end_field and group > 3 { break }
+      if may_end_field { is_unclear = true }
       digits.push_char(next)
     } else if is_fraction_sign(next) {
       is_unclear = true
-    } else if next == ' ' and group == 3 and could_have_group(digits, before) {
-      if is_alphanumeric(previous) and spelling_at(before, before.size - 1) != "x" { break }
+    } else if next == ' ' and group == 3 and could_have_group(digits, is_after_times) {
+      if is_alphanumeric(previous) and not is_after_times { break }
       is_unclear = true
     } else if not (is_group_space(next) and group == 3) {
       break

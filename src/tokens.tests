@@ -34,6 +34,8 @@ test "only a special space is sure to group digits" {
 test "a comma between fields isn't taken for part of a number" {
   expect shown("joist,12,3600 mm") == "joist , <12> , <3600 mm>"
   expect shown("joist,4,900 mm") == "joist , <4,900 mm?>"
+  expect shown("38x89,3600 mm") == "<38> x <89> , <3600 mm>"
+  expect shown("38x89,900 mm") == "<38> x <89,900 mm?>"
   expect shown("4,900 mm,joist") == "<4,900 mm?> , joist"
 }
 
