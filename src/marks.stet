@@ -61,10 +61,14 @@ fn expand(text: Str, tokens: [Token], chain: Chain, shared: Rounding) -> Parts {
 
 // The limit that the words around a chain put on it. One that's only implied doesn't count, since
 // "board spacing: 140 + 5 + 140 mm" is no maximum.
-fn outer_rounding(reading: Reading) -> Rounding {
+fn outer_rounding(tokens: [Token], chain: Chain, reading: Reading) -> Rounding {
+  first = chain.terms[0]
   match reading {
     :plain | :implied(_) => :nearest
     :stated(rounding) | :carried(rounding) => rounding
+
+    // The two words of "min 10 + 140 + 10 mm max" don't disagree, since each has its own part.
+    :unclear if read_within(tokens, first.context, first.span) is :stated(_) => :nearest
     :unclear => fail Problem.unclear_limit
   }
 }
@@ -136,7 +140,7 @@ pub fn convert(
   is_spacing: Bool,
   shop_tape: Tape,
 ) -> Marked {
-  outer = outer_rounding(reading)
+  outer = outer_rounding(tokens, chain, reading)
   rounding = total_rounding(tokens, chain, outer)
   expanded = expand(text, tokens, chain, if is_spacing { outer } else { :nearest })
   for tape in shop_tape.and_finer() {

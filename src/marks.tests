@@ -39,6 +39,13 @@ test "a part keeps its own limit" {
   expect first_line("2 x (6) min + 140 mm") == `1/2" [2 x (6), up] min + 5 1/2" [140 mm]`
 }
 
+test "the ends of a chain can have opposite limits" {
+  expect first_line("min 5 + 140 + 6 mm max")
+    == `min 1/4" [5, up] + 5 1/2" [140] + 3/16" [6 mm, down] max`
+  expect first_line("at least 6 mm + max 100 mm = 106 mm or less")
+    == `at least 1/4" [6 mm, up] + max 3 7/8" [100 mm, down] = 4 1/8" [106 mm, down] or less`
+}
+
 test "a limit around a chain is on its total" {
   expect first_line("Max width: 100 + 100 = 200 mm")
     == `Max width: 3 15/16" [100] + 3 7/8" [100] = 7 13/16" [200 mm, down]`

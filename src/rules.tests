@@ -1,0 +1,175 @@
+// Tests the rules in NOTES.md on generated plans, by reading the printed text back. Nothing here
+// uses the program's own arithmetic. Lengths are in 640ths of a millimetre.
+import ./lumber
+import ./plan { Shop }
+import ./tape { Fraction, Tape }
+
+const per_millimetre = 640
+const per_inch = 16_256
+
+// Reads the feet, inches and fraction at the end of a text.
+fn read_back(text: Str) -> Int {
+  var total = 0
+  for word in text.trim().trim_suffix("\"").words().list().reversed() {
+    if word.strip_suffix("'") is some(feet) {
+      total += feet.parse_int() * 12 * per_inch
+    } else if word.cut('/') is (numerator, some(denominator)) {
+      total += numerator.parse_int() * per_inch / denominator.parse_int()
+    } else {
+      total += (word.to_int() else break) * per_inch
+    }
+  }
+
+  total
+}
+
+// The converted figures of a line, each of which comes before a bracket.
+fn figures_in(line: Str) -> List<Int> {
+  parts = line.split('[').list()
+  var found = List<Int>()
+  for part in parts[..parts.size - 1] { found.push(read_back(part)) }
+  found
+}
+
+table Wording | before: Str  | after: Str | side: Int {
+  plain       | "board "     | ""         | 0
+  min         | "gap "       | " min"     | 1
+  clearance   | "clearance " | ""         | 1
+  at_least    | "at least "  | ""         | 1
+  max         | "max "       | ""         | -1
+  or_less     | "bay "       | " or less" | -1
+}
+
+type Millimetres = Int where 1 <= it <= 6000
+
+fn written(wording: Wording, millimetres: Int) -> Text {
+  "{wording.before}{millimetres} mm{wording.after}"
+}
+
+test "a length goes to the nearest mark on its safe side" (
+  wording: Wording,
+  millimetres: Millimetres,
+  fraction: Fraction,
+) {
+  result = plan.convert(written(wording, millimetres), Shop { tape: Tape { fraction } })
+  [converted] = figures_in(result.text) else panic("there's one figure")
+  (error, step) = (converted - millimetres * per_millimetre, per_inch / fraction)
+  expect converted > 0
+  expect error * wording.side >= 0
+  expect if wording.side == 0 { 2 * error.abs() <= step } else { error.abs() < step }
+  expect (converted % step == 0) == result.warnings.is_empty()
+}
+
+// Checks that a chain's line and its table add up, and returns the sizes and the marks.
+fn read_chain(text: Str, count: Int) -> (List<Int>, List<Int>) {
+  lines = text.lines()
+  expect lines.size == count + 3
+  in_line = figures_in(lines[0])
+  var marks = List<Int>()
+  for at in 0..count {
+    marks.push(in_line[..at + 1].sum())
+    (size, rest) = lines[at + 2].cut('[')
+    expect read_back(size.split_text("  ").filter(cell => not cell.is_blank()).last() else "")
+      == in_line[at]
+    expect figures_in(rest else "") == [marks[at]]
+  }
+
+  expect in_line[count..] == [marks[count - 1]]
+  expect figures_in(lines[count + 2]) == [marks[count - 1]]
+  (copy in_line[..count], marks)
+}
+
+test "a chain adds up, and each mark is the nearest to the plan's" (
+  first: Millimetres,
+  second: Millimetres,
+  rest: List<Millimetres>,
+  fraction: Fraction,
+) {
+  parts = [first, second] + rest
+  text = "{parts.map(part => "{part}").join(" + ")} = {parts.sum()} mm"
+  result = plan.convert(text, Shop { tape: Tape { fraction } })
+  (_, marks) = read_chain(result.text, parts.size)
+  for at, mark in marks {
+    expect 2 * (mark - parts[..at + 1].sum() * per_millimetre).abs() <= per_inch / fraction
+  }
+}
+
+test "a chain with limits adds up and keeps them, or is left as it is" (
+  first: (Wording, Millimetres),
+  second: (Wording, Millimetres),
+  rest: List<(Wording, Millimetres)>,
+  total: Wording,
+) {
+  parts = [first, second] + rest
+  whole = parts.sum(part => part.1)
+  text = "{parts.map(part => written(part.0, part.1)).join(" + ")} = {written(total, whole)}"
+  result = plan.convert(text, Shop {})
+  if result.warnings.any(warning => warning.problem is :too_fine) {
+    expect result.text == text
+    expect parts.all(part => part.0.side != 0) or parts.any(part => part.1 <= parts.size)
+    return
+  }
+
+  (sizes, _) = read_chain(result.text, parts.size)
+  for at, (wording, millimetres) in parts {
+    expect sizes[at] > 0
+    expect (sizes[at] - millimetres * per_millimetre) * wording.side >= 0
+  }
+
+  expect (sizes.sum() - whole * per_millimetre) * total.side >= 0
+}
+
+// Pieces of notes, to be put together in any order. None has a square bracket or a quote.
+const scraps: List<Text> = [
+  "140", "5", "38", "89", "2.4", "1,200", "0", "99999999999", " mm", " m", "cm", " ", " ", "x",
+  " x ", " + ", "+", " = ", "@", "(", ")", "-", "/", ",", ".", ":", ";", "\n", "\r\n", " min ",
+  " max ", " to ", " or ", " of ", " by ", " not ", " less than ", " centres ", " clearance ",
+  "between ", " and ", "é", "×", "½", "140 mm", "38x89", "140 + 5 mm", "2 x (",
+]
+
+fn without_spaces(text: Str) -> Text { text.words().list().join("") }
+
+// Whether `output` is `input` with figures put in front of some of its parts, which are bracketed.
+fn keeps_originals(input: Str, output: Str) -> Bool {
+  var unmarked = List<Str>(), is_in_table = false
+  for line in output.lines() {
+    if line.starts_with("    part") { is_in_table = true }
+    if not is_in_table { unmarked.push(line) }
+    if line.starts_with("    total") { is_in_table = false }
+  }
+
+  text = unmarked.join("").replace(", up]", "]").replace(", down]", "]").replace("NAME", "\"")
+
+  // each part of the input that may still be left to match
+  var rests: List<Text> = [without_spaces(input)]
+  for piece in without_spaces(text).split(']') {
+    (lead, some(original)) = piece.cut_text("\"[") else return rests.has(piece)
+
+    // What's copied is the start of `lead`, and the converted figure is its end.
+    var next = List<Text>()
+    for size in lead.trim_end_chars(figure_bytes).size..=lead.size {
+      for rest in rests {
+        if rest.strip_prefix("{lead[..size]}{original}") is some(left) { next.push_unique(left) }
+      }
+    }
+
+    rests = next
+  }
+
+  false
+}
+
+const figure_bytes = ascii_set("0123456789/'")
+
+test "nothing is lost from any notes" (picks: List<u8>, assumes_mm: Bool) {
+  text = picks.map(pick => scraps[Int(pick) % scraps.size]).join("")
+  shop = Shop { lumber: lumber.parse_table("38x89 = NAME"), assumes_mm }
+  expect keeps_originals(text, plan.convert(text, shop).text)
+}
+
+test "any text can be converted" (text: Text) { _ = plan.convert(text, Shop {}) }
+
+test "the check for lost text notices some" {
+  expect keeps_originals("a 5 mm b", `a 3/16" [5 mm] b`)
+  expect not keeps_originals("a 5 mm b", each(`a 3/16" b`, `a 3/16" [5] b`, `3/16" [5 mm] b`))
+}
