@@ -1,0 +1,15 @@
+#!/bin/sh
+# Runs the built program, $PROGRAM, on a long plan, a long line and the longest repeat.
+set -eu
+
+awk 'BEGIN { for (i = 0; i < 50000; i++) print "Joists 3600 mm at max 400 mm centres." }' > plan
+"$PROGRAM" plan > out
+[ "$(grep -cF '11/16" [400 mm, down]' out)" = 50000 ]
+
+tr '\n' ' ' < plan | "$PROGRAM" > out
+[ "$(grep -oF '11/16" [400 mm, down]' out | wc -l)" -eq 50000 ]
+
+# 7,250 m is 4,566,929.1 sixteenths, which is 23,786 feet and 17 sixteenths.
+echo '50000 x (140 + 5) mm' | "$PROGRAM" > out
+[ "$(wc -l < out)" -eq 100003 ]
+tail -n 1 out | grep -qF "23786' 1 1/16\" [7250000 mm]"
