@@ -16,3 +16,36 @@
 4. Any other length goes to the nearest mark of the shop's tape.
 5. A lumber name changes only to what the supplied table says.
 6. Every converted figure keeps its original beside it, and nothing in the plan is lost.
+
+## Other rules
+- A plain length that's halfway between two marks goes up.
+- If the shop's fraction would round a length or a part to nothing, or has no mark between a minimum
+  and its maximum, a finer one is used, with a warning. If 1/64 won't do, the figure is left.
+- A limit word before a figure holds for the rest of its sentence. It stops at a semicolon, unless
+  it's in a label with a colon. A word such as "spacing" holds only for its clause or label.
+- A limit word between two figures may go to both. It passes over a figure that only describes
+  something, as in "max span for 25 mm boards".
+- A line with a limit word, no lengths and no full stop is a heading. Its limit holds until a blank
+  line, a `#` line or another such heading. A table's columns aren't told apart.
+- "Min 50 mm spacing" is a minimum. Where limit words disagree less plainly, the figure is left.
+- A sign is copied as text, so the limit of `-150 mm` is on its size. A tolerance (`± 2 mm`) is a
+  maximum.
+- A size that isn't in the table is taken for lumber, and left, if it's under 300 mm thick, from
+  15 mm to under 1 m wide, and at most 25 times as wide as it's thick. To have such a size
+  converted, write `40 mm deep x 90 mm wide`.
+- In `12 x 3600 mm`, a whole number under 300 is a count. `4 x 5 m` could be either, and is left.
+- `2,400 mm` has a thousands separator, and `2,4 m` has a decimal comma. `2,400 m`, `2.400 mm`,
+  `2 400 mm` with an ordinary space, `1/2 m` and `3M` are left.
+- Only plus signs make a chain, and it ends at a comma, a semicolon, a bar or a full stop. A number
+  with no unit takes the next one in the chain.
+- A repeat is `3 @ 140`, `3 boards of 140` or `3 x (140 + 5)`. `3 x 140` could be lumber, so it's
+  a repeat only if a stated total confirms it.
+- A chain whose stated total is wrong, or that's part of some other arithmetic, is left whole.
+- A limit around a chain is on its total, and "max spacing" is on each part too. "Spacing" or
+  "centres" alone around a chain isn't a limit. Limits that put a mark more than a step from the
+  plan's position get a warning.
+- A sentence or a chain carries on to the next line after a plus, a word such as "than", or 60 bytes
+  of unfinished prose. A warning names the first of those lines.
+- A figure is left if it's over 100,000 km or finer than a nanometre, and so is a chain whose
+  repeats come to more than 100,000 parts. These keep a slip from overflowing or using up memory.
+- The output isn't meant to be converted again: its originals would be converted a second time.
