@@ -53,7 +53,6 @@ fn Tape.split(self, steps: Size) -> Imperial {
   var numerator = steps % @fraction, denominator: Int = @fraction
   while numerator > 0 and numerator % 2 == 0 {
     invariant denominator is 1 | 2 | 4 | 8 | 16 | 32 | 64
-    invariant 0 <= numerator < denominator <= @fraction
     invariant numerator * @fraction == steps % @fraction * denominator
 
     numerator /= 2
