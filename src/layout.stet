@@ -3,7 +3,11 @@ import ./tape { Length, Rounding, Tape }
 
 pub data Part { length: Length, rounding: Rounding = :nearest }
 
-pub fn Part.is_plain(self) -> Bool { @rounding is :nearest }
+pub fn Part.is_plain(self) -> Bool {
+  claim result == (@rounding is not :up | :down)  // The claims below rely on this.
+
+  @rounding is :nearest
+}
 
 // All in steps of the tape. Each part has a size, and a mark where it ends.
 pub data Layout { sizes: List<Int>, marks: List<Int>, total: Int }
