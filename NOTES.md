@@ -1,12 +1,7 @@
 # Notes
 
 ## Open questions
-- The spec gives no notation for plans, so the program reads ordinary notes. Where a figure could
-  be read in two ways, it's left in metric with a warning. Would the owner rather have a guess?
-- Is a "clearance" always a minimum, and a "spacing" always a maximum? They're taken to be, unless
-  the plan says otherwise.
-- In a chain, a part that's a minimum or a maximum can't also end on the mark nearest its running
-  position. The limit wins, and a plain part takes up the difference.
+None.
 
 ## Rules that must always hold
 1. The converted parts of a chain add up exactly to its converted total.
@@ -18,6 +13,9 @@
 6. Every converted figure keeps its original beside it, and nothing in the plan is lost.
 
 ## Other rules
+- A figure that could be read in two ways is left in metric, with a warning.
+- A clearance is a minimum and a spacing is a maximum, unless the plan says otherwise.
+- In a chain, a part's limit wins over the nearest mark, and a plain part takes up the difference.
 - A plain length that's halfway between two marks goes up.
 - If the shop's fraction would round a length or a part to nothing, or has no mark between a minimum
   and its maximum, a finer one is used, with a warning. If 1/64 won't do, the figure is left.
