@@ -119,6 +119,50 @@ test "a chain with limits adds up and keeps them, or is left as it is" (
   expect (sizes.sum() - whole * per_millimetre) * total.side >= 0
 }
 
+// Checks that the sizes in a chain's table add up to each mark and to the total, and returns them.
+fn read_table(text: Str) -> List<Int> {
+  lines = text.lines()
+  expect lines.size > 3
+  var sizes = List<Int>()
+  for row in lines[2..lines.size - 1] {
+    (_, some(cells)) = row.trim().cut_text("  ") else panic("a row has cells")
+    [size, mark] = figures_in(cells) else panic("a row has a size and a mark")
+    sizes.push(size)
+    expect mark == sizes.sum()
+  }
+
+  expect figures_in(lines[lines.size - 1]) == [sizes.sum()]
+  sizes
+}
+
+type Count = Int where 1 <= it <= 150
+
+table Limited | words: Str                          | side: Int {
+  noun        | "COUNT clearances of SIZE"          | 1
+  before      | "max COUNT @ SIZE"                  | -1
+  after_count | "COUNT bays max @ SIZE"             | -1
+  phrase      | "COUNT gaps with a minimum of SIZE" | 1
+  before_size | "COUNT gaps of at least SIZE"       | 1
+  after       | "COUNT x (SIZE) or less"            | -1
+  spacing     | "COUNT spacings of SIZE"            | -1
+  min_spacing | "min spacing COUNT @ SIZE centres"  | 1
+}
+
+fn Limited.written(self, count: Int, millimetres: Int) -> Text {
+  @words.replace("COUNT", "{count}").replace("SIZE", "{millimetres} mm")
+}
+
+test "each part of a repeat keeps its limit, wherever the words are" (
+  limited: Limited,
+  count: Count,
+  millimetres: Millimetres,
+) {
+  text = "{limited.written(count, millimetres)} + 1000 mm"
+  for size in read_table(plan.convert(text, Shop {}).text)[..count] {
+    expect (size - millimetres * per_millimetre) * limited.side >= 0
+  }
+}
+
 // Pieces of notes, to be put together in any order. None has a square bracket or a quote.
 const scraps: List<Text> = [
   "140", "5", "38", "89", "2.4", "1,200", "0", "99999999999", " mm", " m", "cm", " ", " ", "x",
