@@ -38,6 +38,7 @@ None.
   with no unit takes the next one in the chain.
 - A repeat is `3 @ 140`, `3 boards of 140` or `3 x (140 + 5)`. `3 x 140` could be lumber, so it's
   a repeat only if a stated total confirms it.
+- A limit in a repeat's own words is on each part, as in `3 clearances of 5` or `3 spacings of 400`.
 - A chain whose stated total is wrong, or that's part of some other arithmetic, is left whole.
 - A limit around a chain is on its total, and "max spacing" is on each part too. "Spacing" or
   "centres" alone around a chain isn't a limit. Limits that put a mark more than a step from the

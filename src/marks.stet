@@ -1,6 +1,6 @@
 // Converts a chain, and writes the table of marks to make from its first end.
 import unicode
-import ./chains { Chain, Piece }
+import ./chains { Chain, Piece, Term }
 import ./edits { Edit, beside }
 import ./layout { Layout, Part }
 import ./limits { Reading }
@@ -14,6 +14,13 @@ pub data Marked { edits: List<Edit>, table: Text, problems: List<Problem> }
 fn read_within(tokens: [Token], context: Span, figure: Span) -> Reading {
   inside = Span { first: figure.first - context.first, end: figure.end - context.first }
   limits.read(tokens[context.first..context.end], [inside])[0]
+}
+
+// How the words around a term limit it, or else those inside it, as in "2 bays max @ (400 + 38)".
+fn read_term(tokens: [Token], term: Term) -> Reading {
+  around = read_within(tokens, term.context, term.span)
+  if around is not :plain or term.pieces.size == 1 { return around }
+  read_within(tokens, term.context, Span { ..term.span, first: term.pieces[0].context.first })
 }
 
 // A piece's name is its own one or two words. Any more are probably the sentence around the chain.
@@ -33,9 +40,11 @@ fn expand(text: Str, tokens: [Token], chain: Chain, shared: Rounding) -> Parts {
   var expanded = Parts {}
   for index, term in chain.terms {
     var once = Parts {}
-    outer = read_within(tokens, term.context, term.span)
+    outer = read_term(tokens, term)
     for piece in term.pieces {
-      inner = read_within(tokens, piece.context, Span.at(piece.at))
+      // All the words of "3 clearances of 5 mm" are about its one piece.
+      context = if term.pieces.size == 1 { term.context } else { piece.context }
+      inner = read_within(tokens, context, Span.at(piece.at))
       reading = if inner is :plain { outer } else { inner }
       is_at_end = index == 0 or index == chain.terms.size - 1
       is_about_chain =

@@ -42,7 +42,7 @@ test "a part keeps its own limit" {
 test "a repeat's limit can be anywhere in its words" {
   expect first_line("2 clearances of 6 + 140 mm")
     == `1/2" [2 clearances of 6, up] + 5 1/2" [140 mm]`
-  expect first_line("2 bays max @ (50 + 5) + 140 mm")
+  expect converted_despite(:drift, "2 bays max @ (50 + 5) + 140 mm").lines()[0]
     == `4 1/4" [2 bays max @ (50 + 5), down] + 5 9/16" [140 mm]`
   expect first_line("Min spacing 2 @ 6 mm centres + 6 mm")
     == `Min spacing 1/2" [2 @ 6 mm, up] centres + 1/4" [6 mm, up]`
