@@ -163,6 +163,65 @@ test "each part of a repeat keeps its limit, wherever the words are" (
   }
 }
 
+// A sure wording is a repeat whatever its total is. One that isn't read has to get a warning.
+table Equal   | words: Str                             | is_sure: Bool | is_read: Bool {
+  at_sign     | "COUNT @ SIZE"                         | true          | true
+  named       | "COUNT risers @ SIZE each"             | true          | true
+  described   | "COUNT mid-span blocks (equal) @ SIZE" | true          | true
+  of          | "COUNT risers of SIZE"                 | true          | true
+  group       | "COUNT x (SIZE)"                       | true          | true
+  times       | "COUNT × SIZE"                         | false         | true
+  named_times | "COUNT risers x SIZE"                  | false         | true
+  at          | "COUNT equal risers at SIZE"           | false         | true
+  unjoined    | "COUNT risers SIZE high"               | false         | false
+  count_last  | "SIZE x COUNT"                         | false         | false
+}
+
+data EqualParts { wording: Equal, count: Count, size: Millimetres, is_total_first: Bool }
+
+fn EqualParts.written(self, total: Int) -> Text {
+  repeat = @wording.words.replace("COUNT", "{@count}").replace("SIZE", "{@size} mm")
+  "Stair 2: {if @is_total_first { "{total} mm = {repeat}" } else { "{repeat} = {total} mm" }}"
+}
+
+test "a row of equal parts adds up to its total, or is left whole with a warning" (
+  row: EqualParts,
+  fraction: Fraction,
+) {
+  text = row.written(row.count * row.size)
+  result = plan.convert(text, Shop { tape: Tape { fraction } })
+  if not row.wording.is_read {
+    if row.count == 1 {
+      [part, total] = figures_in(result.text) else panic("there are two figures")
+      expect part == total
+    } else {
+      expect result.text == text and result.warnings.size == 1
+    }
+
+    return
+  }
+
+  sizes = read_table(result.text)
+  expect sizes.size == row.count
+  expect figures_in(result.text.lines()[0]) == [sizes.sum(), sizes.sum()]
+  for count in 1..=row.count {
+    error = sizes[..count].sum() - count * row.size * per_millimetre
+    expect 2 * error.abs() <= per_inch / fraction
+  }
+}
+
+test "a row with a wrong total is never a chain" (row: EqualParts, total: Millimetres) {
+  if total == row.count * row.size { return }
+  text = row.written(total)
+  result = plan.convert(text, Shop {})
+  if row.wording.is_sure {
+    expect result.text == text
+    expect result.warnings.map(warning => warning.problem) == [:wrong_total]
+  } else {
+    expect result.text.lines().size == 1 and result.text.contains("[{total} mm]")
+  }
+}
+
 // Pieces of notes, to be put together in any order. None has a square bracket or a quote.
 const scraps: List<Text> = [
   "140", "5", "38", "89", "2.4", "1,200", "0", "99999999999", " mm", " m", "cm", " ", " ", "x",
