@@ -1,7 +1,10 @@
 # Notes
 
 ## Open questions
-None.
+- Is a lumber size that comes before the count "in" it? It's taken not to be, so
+  `Stringer 38x286: 13 risers @ 190 = 2470 mm` is a chain, and not a cut list's line.
+- Should each part of `10 @ 400 mm o.c. = 4000 mm` be a maximum? It isn't, since "centres" alone
+  around a chain is no limit, so a part can be 15 3/4", or 400.05 mm. Writing "max" makes it one.
 
 ## Rules that must always hold
 1. The converted parts of a chain add up exactly to its converted total.
@@ -11,6 +14,8 @@ None.
 4. Any other length goes to the nearest mark of the shop's tape.
 5. A lumber name changes only to what the supplied table says.
 6. Every converted figure keeps its original beside it, and nothing in the plan is lost.
+7. A row of equal parts with a stated total adds up exactly to its converted total, or is left whole
+   with a warning.
 
 ## Other rules
 - A figure that could be read in two ways is left in metric, with a warning.
@@ -34,10 +39,15 @@ None.
 - In `12 x 3600 mm`, a whole number under 300 is a count. `4 x 5 m` could be either, and is left.
 - `2,400 mm` has a thousands separator, and `2,4 m` has a decimal comma. `2,400 m`, `2.400 mm`,
   `2 400 mm` with an ordinary space, `1/2 m` and `3M` are left.
-- Only plus signs make a chain, and it ends at a comma, a semicolon, a bar or a full stop. A number
-  with no unit takes the next one in the chain.
-- A repeat is `3 @ 140`, `3 boards of 140` or `3 x (140 + 5)`. `3 x 140` could be lumber, so it's
-  a repeat only if a stated total confirms it.
+- Plus signs make a chain, and so does a repeat with a stated total on either side of its `=`. A
+  chain ends at a comma, a semicolon, a bar or a full stop, and two with none between are left.
+- A number with no unit takes the next one in the chain. Before the `=` it's a label, unless it has
+  three digits or more and is exactly a lone repeat's total. A price, a weight, an area or a count of
+  things (`= 4 bays`) is no total for a lone repeat.
+- A repeat is `3 @ 140`, `3 boards @ 140`, `3 boards of 140` or `3 x (140 + 5)`. `3 x 140`,
+  `3 boards x 140` and `3 boards at 140` are repeats only if a stated total confirms it, and then
+  even if the lumber table has that size. The first number is the count.
+- A row in other words whose total confirms it, such as `140 mm x 3 = 420 mm`, is left whole.
 - A limit in a repeat's own words is on each part, as in `3 clearances of 5` or `3 spacings of 400`.
 - A chain whose stated total is wrong, or that's part of some other arithmetic, is left whole.
 - A limit around a chain is on its total, and "max spacing" is on each part too. "Spacing" or

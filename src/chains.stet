@@ -2,6 +2,7 @@
 import ./cues { ends_clause }
 import ./number { Number, Unit }
 import ./problem { Problem }
+import ./rows { Row }
 import ./tape { Length }
 import ./tokens { Span, Token, is_times, number_at, spelling_at }
 
@@ -20,7 +21,9 @@ type Parser {
   tokens: [Token],
   clause: Span,
   at: Int,
-  has_bare_times: Bool = false,         // as in 20 x 140, which could also be a lumber size
+  is_loose: Bool = false,  // takes "5 risers at 190" for a repeat too
+  known_total: Int? = none,  // the token of a number that's a total even if it has no unit
+  has_bare_times: Bool = false,  // as in 20 x 140, which could also be a lumber size
   group_units: Map<Int, Unit> = Map(),  // the unit of "(140 + 5) mm", by the last number's token
 }
 
@@ -68,7 +71,16 @@ fn Parser.after_count(self, at: Int) -> Int? {
     next += 1
   }
 
-  if next < @clause.end and @tokens[next].spelling is "@" | "of" { next + 1 } else { none }
+  if next < @clause.end and @tokens[next].spelling is "@" | "of" { return next + 1 }
+  if @is_loose { @after_loose_count(at) } else { none }
+}
+
+// Allows any label after the count, and an "at" or an "x" after that.
+fn Parser.after_loose_count(self, at: Int) -> Int? {
+  end = @after_filler(at + 1)
+  if spelling_at(@tokens, end) is "@" | "x" | "*" { return end + 1 }
+  joiner = at + 1 + try @tokens[at + 1..end].find_where(token => token.spelling is "at" | "of")
+  if spelling_at(@tokens, joiner + 1) is "least" | "most" { joiner } else { joiner + 1 }
 }
 
 // Reads a number and the filler around it, up to `stop` if that comes first.
@@ -140,12 +152,12 @@ fn Parser.is_tied_to_number(self, at: Int, step: Int) -> Bool {
 fn Parser.total_before(self, equals: Int) -> Piece? {
   if spelling_at(@tokens, equals) != "=" { return none }
   at = @before_filler(equals - 1)
-  if not @is_number(at) or number_at(@tokens, at)?.unit is none { return none }
+  is_length = @is_number(at) and number_at(@tokens, at)?.unit is not none
+  if not is_length and at != @known_total { return none }
   Piece { at, context: Span { first: @before_filler(at - 1) + 1, end: equals } }
 }
 
-fn Parser.read_chain(edit self, first_plus: Int) -> Chain {
-  start = @find_start(first_plus)
+fn Parser.read_chain(edit self, start: Int) -> Chain {
   before = @before_filler(start - 1)
 
   // Words before a colon are about the whole chain, and not its first part.
@@ -222,7 +234,17 @@ pub fn read(tokens: [Token], clause: Span) -> Chain? {
   }
 
   var parser = Parser { tokens, clause, at: clause.first }
-  var chain = parser.read_chain(pluses[0])
+  var chain = parser.read_chain(parser.find_start(pluses[0]))
+  parser.measure(edit chain)
+  chain
+}
+
+// Reads a row of equal parts, and fails if it can't be read as a chain.
+pub fn read_row(tokens: [Token], clause: Span, row: Row) -> Chain {
+  var parser = Parser { tokens, clause, at: clause.first, is_loose: true, known_total: row.total }
+  if parser.after_count(row.count) is none { fail Problem.unclear_chain }
+  var chain = parser.read_chain(row.count)
+  if chain.stated_total is none { fail Problem.unclear_chain }
   parser.measure(edit chain)
   chain
 }

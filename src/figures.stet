@@ -5,6 +5,7 @@ import ./chains { Chain }
 import ./lumber { Names, Section }
 import ./number { Number, Unit }
 import ./problem { Problem }
+import ./rows
 import ./tape { Length }
 import ./tokens { Span, Token, is_times, number_at, spelling_at }
 
@@ -107,9 +108,26 @@ fn read_figures(edit figures: List<Figure>, tokens: [Token], first: Int, names: 
   }
 }
 
+// What would be lumber sizes in a clause, if it had no chain.
+pub fn lumber_sizes(tokens: [Token], clause: Span, names: Names) -> List<Span> {
+  var figures = List<Figure>()
+  read_figures(edit figures, tokens[..clause.end], clause.first, names)
+  figures.filter(figure => figure.is_lumber()).map(figure => figure.span)
+}
+
+fn read_chain(tokens: [Token], clause: Span, names: Names) -> Chain? {
+  chain = chains.read(tokens, clause)
+    else return chains.read_row(tokens, clause, try rows.find(tokens, clause, names))
+
+  // A clause has only one chain, so a row before it wouldn't add up.
+  lead = Span { first: clause.first, end: chain.span.first + 1 }
+  if rows.find(tokens, lead, names) is not none { fail Problem.unclear_chain }
+  chain
+}
+
 // A sum that can't be read is left whole, since its parts wouldn't add up if each were converted.
-fn find_chain(tokens: [Token], clause: Span) -> Figure? {
-  found = chains.read(tokens, clause) catch problem {
+fn find_chain(tokens: [Token], clause: Span, names: Names) -> Figure? {
+  found = read_chain(tokens, clause, names) catch problem {
     var span = clause
     while tokens[span.first].kind is not :number(_) { span.first += 1 }
     while tokens[span.end - 1].kind is not :number(_) { span.end -= 1 }
@@ -125,7 +143,7 @@ pub fn find(tokens: [Token], names: Names) -> List<Figure> {
   var figures = List<Figure>(), at = 0
   while at < tokens.size {
     clause = chains.clause_at(tokens, at)
-    if find_chain(tokens, clause) is some(chain) {
+    if find_chain(tokens, clause, names) is some(chain) {
       read_figures(edit figures, tokens[..chain.span.first], at, names)
       figures.push(chain)
       at = chain.span.end

@@ -1,1 +1,134 @@
 // Finds a row of equal parts with a stated total, such as "13 risers @ 190 mm = 2470 mm".
+// It has no plus sign to show that it's a chain, so it has to be told from a cut list's line.
+import ./lumber { Names }
+import ./figures
+import ./cues
+import ./unitless { is_other_quantity }
+import ./tokens { Span, Token, is_times, number_at, spelling_at }
+
+// The tokens of its three numbers.
+pub data Row { count: Int, size: Int, total: Int }
+
+fn Row.repeat(self) -> Span {
+  Span { first: min(@count, @size), end: max(@count, @size) + 1 }
+}
+
+// The row, and any number that's attached to it, as in "7200 mm = 2 @ 3600 mm x 38x184".
+fn Row.reach(self, tokens: [Token]) -> Span {
+  (first, last) = (min(@repeat().first, @total), max(@repeat().end - 1, @total))
+  Span {
+    first: if is_times(spelling_at(tokens, first - 1)) { first - 2 } else { first },
+    end: if is_times(spelling_at(tokens, last + 1)) { last + 3 } else { last + 2 },
+  }
+}
+
+fn has_unit(tokens: [Token], at: Int) -> Bool { number_at(tokens, at)?.unit is not none }
+
+// Whether a number counts things, as in "4 bays" but not "400 centres" or "950 across".
+fn is_before_plural(tokens: [Token], at: Int) -> Bool {
+  word = spelling_at(tokens, at + 1)
+  word.ends_with("s")
+    and word is not "as" | "is" | "plus" | "minus" | "less" | "across" | "gross"
+    and cues.find(tokens[at + 1..at + 2]).is_empty()
+}
+
+fn could_be_length(tokens: [Token], at: Int, could_count: Bool) -> Bool {
+  if has_unit(tokens, at) { return true }
+  is_area = spelling_at(tokens, at + 1) is "square" | "sqm"
+  not (is_area or is_other_quantity(tokens, at) or (could_count and is_before_plural(tokens, at)))
+}
+
+// Whether the words make it a repeat with a total, even if that's wrong.
+fn Row.is_sure(self, tokens: [Token]) -> Bool {
+  // A number with no unit may be a label, as in "Room 101 = 4 @ 900 mm".
+  if @count > @size or (@total < @count and not has_unit(tokens, @total)) { return false }
+  words = tokens[@count + 1..@size]
+  if is_times(spelling_at(words, 0)) { return spelling_at(words, 1) == "(" }
+  joiner = words.find_where(word => word.spelling is "@" | "of" | ":") else return false
+  match words[joiner].spelling {
+    ":" => false
+    "of" if joiner == 0 => has_unit(tokens, @size)  // "Post 1 of 4 = 900 mm" is no repeat.
+    else => joiner == 0 or words[0].kind is :word
+  }
+}
+
+// Whether the total shows that it's a repeat. A label can agree with the figures by chance, as in
+// "Beam 6 = 2 @ 3 m", "Step 2: 190 mm = 380 mm" and "Post 1 height 900 mm = 0.9 m".
+fn Row.is_confirmed(self, tokens: [Token]) -> Bool {
+  [some(count), some(size), some(total)] =
+    [@count, @size, @total].map(at => number_at(tokens, at)) else panic("a row has three numbers")
+  times = count.digits.to_int() else return false
+  words = tokens[@repeat().first + 1..@repeat().end - 1]
+  is_label = (@total < @count and total.unit is none and total.digits.size <= 2)
+    or spelling_at(words, 0) == ":"
+    or (times == 1 and not words.any(word => is_times(word.spelling) or word.spelling == "at"))
+  if is_label { return false }
+  unit = size.unit else total.unit else return false
+  (times.checked_mul(size.length(unit)) == total.length(unit)) catch _ { false }
+}
+
+// The numbers of a clause, in a list for each side of its equals signs.
+fn sides_of(tokens: [Token], clause: Span) -> List<List<Int>> {
+  var sides: List<List<Int>> = [[]]
+  for at in clause.first..clause.end {
+    if tokens[at].spelling == "=" { sides.push([]) }
+    if tokens[at].kind is :number(_) { sides[sides.size - 1].push(at) }
+  }
+
+  sides
+}
+
+// Pairs each number with the next, and with the total on either side of them.
+fn candidates(tokens: [Token], clause: Span) -> List<Row> {
+  sides = sides_of(tokens, clause)
+  var rows = List<Row>()
+  for index, side in sides {
+    // In "3600 mm = 3.6 m with 4 posts @ 900 mm", the equation is over before the repeat.
+    first_length = side.find_where(at => has_unit(tokens, at)) else side.size
+    for position in 1..side.size {
+      (left, right) = (side[position - 1], side[position])
+      is_count_last = has_unit(tokens, left) and is_times(spelling_at(tokens, right - 1))
+      (count, size) = if is_count_last { (right, left) } else { (left, right) }
+      is_after_of = spelling_at(tokens, size - 1) == "of"
+      if has_unit(tokens, count) or not could_be_length(tokens, size, could_count: is_after_of) {
+        continue
+      }
+
+      before: Int? = if position <= first_length or is_count_last {
+        sides.get(index - 1)?.last()
+      } else {
+        none
+      }
+
+      after: Int? = sides.get(index + 1)?.first()
+      for found in [before, after] {
+        if found is some(total) and could_be_length(tokens, total, could_count: true) {
+          rows.push(Row { count, size, total })
+        }
+      }
+    }
+  }
+
+  rows
+}
+
+// Returns the row nearest to a clause's first total, leaving out any with a lumber size in it.
+pub fn find(tokens: [Token], clause: Span, names: Names) -> Row? {
+  if not tokens[clause.first..clause.end].any(token => token.spelling == "=") { return none }
+  var rows = candidates(tokens, clause)
+  rows.retain(row => row.is_sure(tokens) or row.is_confirmed(tokens))
+  if rows.is_empty() { return none }
+
+  lumber_sizes = figures.lumber_sizes(tokens, clause, names)
+  counted = Set.of(rows.filter(row => row.count < row.size).map(row => row.size))
+  rows.retain(row => {
+    reach = row.reach(tokens)
+    first = lumber_sizes.partition_point(span => span.end <= reach.first)
+    end = lumber_sizes.partition_point(span => span.first < reach.end)
+
+    // 13 x 190 only looks like lumber, unless it has a count of its own, as in "4 @ 50x100 = 5 m".
+    lumber_sizes[first..end].all(span => span == row.repeat() and not counted.has(span.first))
+  })
+
+  rows.min_by(row => (row.total, (row.count - row.total).abs()))
+}

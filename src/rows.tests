@@ -6,6 +6,8 @@ fn shop() -> Shop {
   Shop { lumber: lumber.parse_table("38x184 = 2x8\n100x100 = 4x4") }
 }
 
+fn first_line(text: Str) -> Text { converted(text, shop()).lines()[0] }
+
 test "a repeat with a stated total is a chain" {
   expect converted("13 risers @ 190 mm = 2470 mm\n") == """
     8' 1 1/4" [13 risers @ 190 mm] = 8' 1 1/4" [2470 mm]
@@ -68,4 +70,77 @@ test "a repeat with a wrong total is left whole" {
 test "a count with no total, or with a lumber size, is a cut list's" {
   expect converted("13 @ 3560 mm") == `13 @ 11' 8 3/16" [3560 mm]`
   expect converted("13 @ 38x184 x 3560 mm", shop()) == `13 @ 2x8 [38x184] x 11' 8 3/16" [3560 mm]`
+}
+
+test "a total doesn't make a chain of lumber" {
+  text = each(
+    "13 @ 38x184 x 3560 mm = 46280 mm",
+    "13 joists 38x184 @ 3560 mm = 46280 mm",
+    "46280 mm = 13 @ 3560 mm 38x184",
+    "7120 mm = 2 @ 3560 mm x 38x184",
+    "Joists 38x184 mm = 13 @ 3560 mm",
+    "2 x 38x184 = 76 mm",
+    "4 @ 100x100 = 10 m",
+  )
+
+  expect converted(text, shop()).replace("=", ";") == converted(text.replace("=", ";"), shop())
+}
+
+test "a lumber size can come before a row, and a row can look like one" {
+  expect first_line("Stringer 38x184: 2 risers @ 127 = 254 mm")
+    == `Stringer 2x8 [38x184]: 10" [2 risers @ 127] = 10" [254 mm]`
+  expect first_line("13 x 190 = 2470 mm") == `8' 1 1/4" [13 x 190] = 8' 1 1/4" [2470 mm]`
+}
+
+test "a row's lengths share a unit" {
+  expect first_line("Rise = 2 @ 127 mm = 254") == `Rise = 10" [2 @ 127 mm] = 10" [254]`
+  expect first_line("254 = 2 @ 127 mm") == `10" [254] = 10" [2 @ 127 mm]`
+  expect first_line("25.4 cm = 2 x 12.7") == `10" [25.4 cm] = 10" [2 x 12.7]`
+  expect refusal("2 @ 127 = 254") == :unclear_unit
+}
+
+test "what only looks like a row is read as if it had no total" {
+  text = each(
+    "5 x 190 mm = 990 mm",
+    "5 risers at 190 mm = 990 mm",
+    "12 boards @ 3600 mm = $540",
+    "5 @ 2 m = 10 m²",
+    "5 @ 2 m = 10 square metres",
+    "5 posts @ 1800 mm = 4 bays",
+    "4 bags of 25 kg = 100 kg",
+    "2 boxes of 100 screws = 200",
+    "3 x 4 = 12",
+    "Post 1 of 4 = 2400 mm",
+    "Beam 6 = 2 @ 3 m",
+    "Room 101 = 4 @ 900 mm",
+    "Row 2: joists @ 400 mm = 800 mm",
+    "Post 1 height 900 mm = 0.9 m",
+    "3600 mm = 3.6 m with 4 posts @ 900 mm",
+  )
+
+  expect converted(text).replace("=", ";") == converted(text.replace("=", ";"))
+}
+
+test "a row has a chain's limits" {
+  expect first_line("2 gaps at least 6 mm = 12 mm")
+    == `1/2" [2 gaps at least 6 mm, up] = 1/2" [12 mm]`
+  expect first_line("2 @ 190 = 380 mm min") == `1' 3" [2 @ 190] = 1' 3" [380 mm, up] min`
+  expect first_line("2 @ 400 mm o.c. = 800 mm")
+    == `2' 7 1/2" [2 @ 400 mm] o.c. = 2' 7 1/2" [800 mm]`
+  expect refusal("100001 {each("@", "x")} 1 mm = 100001 mm") == :too_many_parts
+}
+
+test "a row that's part of some other arithmetic is left whole" {
+  expect refusal(
+    each(
+      "2400 mm - 2 @ 190 mm = 2020 mm",
+      "2 @ 190 mm with 25 mm nosing = 380 mm",
+      "2660 mm = 2 flights of 7 risers @ 190 mm",
+      "2 x 190 mm = 380 mm and 2 x 250 mm = 500 mm",
+      "2 @ 190 mm = 380 mm and 140 + 5 = 145 mm",
+      "2.5 @ 190 mm = 475 mm",
+      "190 mm x 13 = 2470 mm",
+      "2 mm = 1 mm x 2",
+    )
+  ) == :unclear_chain
 }

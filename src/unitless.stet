@@ -10,11 +10,16 @@ fn is_other_unit(spelling: Str) -> Bool {
     | "m" | "mm" | "cm" | "sq" | "ft" | "lb" | "lbs" | "psf" | "\"" | "'"
 }
 
+// Whether the number at `at` is a price, a weight or the like.
+pub fn is_other_quantity(tokens: [Token], at: Int) -> Bool {
+  spelling_at(tokens, at - 1) is "$" | "£" | "€" | "#" | "no"
+    or is_other_unit(spelling_at(tokens, at + 1))
+}
+
 fn is_millimetres(tokens: [Token], at: Int) -> Bool {
   number = number_at(tokens, at) else return false
-  if number.unit is not none { return false }
+  if number.unit is not none or is_other_quantity(tokens, at) { return false }
   (before, after) = (spelling_at(tokens, at - 1), spelling_at(tokens, at + 1))
-  if before is "$" | "£" | "€" | "#" | "no" or is_other_unit(after) { return false }
 
   // In a range, a size or a chain, the last number gives the others their unit.
   is_joined = is_times(after) or after is "-" | "to" | "/" | "or" | "@" | "+"
