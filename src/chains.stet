@@ -77,6 +77,7 @@ fn Parser.after_count(self, at: Int) -> Int? {
 
 // Allows any label after the count, and an "at" or an "x" after that.
 fn Parser.after_loose_count(self, at: Int) -> Int? {
+  if spelling_at(@tokens, at + 1) == ":" { return none }
   end = @after_filler(at + 1)
   if spelling_at(@tokens, end) is "@" | "x" | "*" { return end + 1 }
   joiner = at + 1 + try @tokens[at + 1..end].find_where(token => token.spelling is "at" | "of")
@@ -127,8 +128,8 @@ fn Parser.read_term(edit self) -> Term {
 }
 
 // Finds the chain's first number, which may be the count of a repeat.
-fn Parser.find_start(self, first_plus: Int) -> Int {
-  last = @before_filler(first_plus - 1)
+fn Parser.find_start(self, plus: Int) -> Int {
+  last = @before_filler(plus - 1)
   if not @is_number(last) { fail Problem.unclear_chain }
   var count = last - 1
   while count >= @clause.first and not @is_number(count) { count -= 1 }
@@ -215,8 +216,8 @@ pub fn clause_at(tokens: [Token], first: Int) -> Span {
   Span { first, end: size.map(offset => first + offset) else tokens.size }
 }
 
-// Returns none if a clause doesn't add numbers, and fails if it does but can't be read as a chain.
-pub fn read(tokens: [Token], clause: Span) -> Chain? {
+// Returns none if a clause doesn't add numbers.
+fn first_plus(tokens: [Token], clause: Span) -> Int? {
   var pluses = List<Int>(), numbers = List<Int>()
   for at in clause.first..clause.end {
     if tokens[at].spelling == "+" { pluses.push(at) }
@@ -233,10 +234,29 @@ pub fn read(tokens: [Token], clause: Span) -> Chain? {
     return none
   }
 
-  var parser = Parser { tokens, clause, at: clause.first }
-  var chain = parser.read_chain(parser.find_start(pluses[0]))
+  pluses[0]
+}
+
+fn read_sum(tokens: [Token], clause: Span, plus: Int, is_loose: Bool) -> Chain {
+  var parser = Parser { tokens, clause, at: clause.first, is_loose }
+  var chain = parser.read_chain(parser.find_start(plus))
   parser.measure(edit chain)
   chain
+}
+
+// Returns none if a clause doesn't add numbers, and fails if it does but can't be read as a chain.
+pub fn read(tokens: [Token], clause: Span) -> Chain? {
+  plus = try first_plus(tokens, clause)
+
+  // Only a total can show that the loose reading is the right one.
+  if tokens[clause.first..clause.end].any(token => token.spelling == "=") {
+    for is_loose in [false, true] {
+      chain = read_sum(tokens, clause, plus, is_loose) catch _ { continue }
+      if chain.stated_total is not none { return chain }
+    }
+  }
+
+  read_sum(tokens, clause, plus, is_loose: false)
 }
 
 // Reads a row of equal parts, and fails if it can't be read as a chain.

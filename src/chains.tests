@@ -39,6 +39,20 @@ test "ways to write a repeat" {
   ) == "3(140) 2(5) = 430"
 }
 
+test "only a total makes a repeat of 3 boards at 140" {
+  expect shown(
+    each(
+      "3 boards at 140 + 5 = 425 mm",
+      "425 mm = 3 boards at 140 + 5 mm",
+      "3 boards x 140 + 5 = 425 mm",
+    )
+  ) == "3(140) 5 = 425"
+  expect shown(each("3 boards at 140 + 5 mm", "3 boards at 140 + 5 = 145 mm")) == "140 5 = 145"
+  expect shown(
+    each("3 boards at 140 + 5 = 426 mm", "Row 3: boards at 140 + 5 = 425 mm")
+  ) fails Problem.wrong_total
+}
+
 test "a plus that doesn't add lengths" {
   expect shown(each("glue + 50 mm screws", "Level 2 +150 mm", "900 mm +/- 2 mm", "+", "")) == "none"
 }
