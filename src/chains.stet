@@ -217,7 +217,7 @@ pub fn clause_at(tokens: [Token], first: Int) -> Span {
 }
 
 // Returns none if a clause doesn't add numbers.
-fn first_plus(tokens: [Token], clause: Span) -> Int? {
+pub fn first_plus(tokens: [Token], clause: Span) -> Int? {
   var pluses = List<Int>(), numbers = List<Int>()
   for at in clause.first..clause.end {
     if tokens[at].spelling == "+" { pluses.push(at) }

@@ -39,7 +39,7 @@ pub fn convert(text: Str, shop: Shop) -> Converted {
   var converted = Converted {}, heading = Heading {}
   for passage in passages.split(text) {
     var words = tokens.split(passage.text)
-    if shop.assumes_mm { unitless.assume_millimetres(edit words) }
+    if shop.assumes_mm { unitless.assume_millimetres(edit words, shop.lumber) }
     found = figures.find(words, shop.lumber)
     var line = Line(passage.text, words, heading.cues, shop.tape)
     converted.text += line.convert(found)

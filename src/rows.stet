@@ -1,10 +1,11 @@
 // Finds a row of equal parts with a stated total, such as "13 risers @ 190 mm = 2470 mm".
 // It has no plus sign to show that it's a chain, so it has to be told from a cut list's line.
-import ./lumber { Names }
-import ./figures
 import ./cues
-import ./unitless { is_other_quantity }
+import ./figures
+import ./lumber { Names }
+import ./number { Unit }
 import ./tokens { Span, Token, is_times, number_at, spelling_at }
+import ./unitless { is_other_quantity }
 
 // The tokens of its three numbers.
 pub data Row { count: Int, size: Int, total: Int }
@@ -24,6 +25,11 @@ fn Row.reach(self, tokens: [Token]) -> Span {
 
 fn has_unit(tokens: [Token], at: Int) -> Bool { number_at(tokens, at)?.unit is not none }
 
+// Whether a number before an equals sign is surely a label, as in "Beam 6 = 2 @ 3 m".
+fn is_short_label(tokens: [Token], at: Int) -> Bool {
+  number_at(tokens, at) is some(number) and number.unit is none and number.digits.size <= 2
+}
+
 // Whether a number counts things, as in "4 bays" but not "400 centres" or "950 across".
 fn is_before_plural(tokens: [Token], at: Int) -> Bool {
   word = spelling_at(tokens, at + 1)
@@ -39,9 +45,10 @@ fn could_be_length(tokens: [Token], at: Int, could_count: Bool) -> Bool {
 }
 
 // Whether the words make it a repeat with a total, even if that's wrong.
-fn Row.is_sure(self, tokens: [Token]) -> Bool {
+fn Row.is_sure(self, tokens: [Token], assumed: Unit?) -> Bool {
   // A number with no unit may be a label, as in "Room 101 = 4 @ 900 mm".
-  if @count > @size or (@total < @count and not has_unit(tokens, @total)) { return false }
+  could_be_label = @total < @count and not has_unit(tokens, @total) and assumed is none
+  if could_be_label or @count > @size { return false }
   words = tokens[@count + 1..@size]
   if is_times(spelling_at(words, 0)) { return spelling_at(words, 1) == "(" }
   joiner = words.find_where(word => word.spelling is "@" | "of" | ":") else return false
@@ -53,17 +60,16 @@ fn Row.is_sure(self, tokens: [Token]) -> Bool {
 }
 
 // Whether the total shows that it's a repeat. A label can agree with the figures by chance, as in
-// "Beam 6 = 2 @ 3 m", "Step 2: 190 mm = 380 mm" and "Post 1 height 900 mm = 0.9 m".
-fn Row.is_confirmed(self, tokens: [Token]) -> Bool {
+// "Step 2: 190 mm = 380 mm" and "Post 1 height 900 mm = 0.9 m".
+fn Row.is_confirmed(self, tokens: [Token], assumed: Unit?) -> Bool {
   [some(count), some(size), some(total)] =
     [@count, @size, @total].map(at => number_at(tokens, at)) else panic("a row has three numbers")
   times = count.digits.to_int() else return false
   words = tokens[@repeat().first + 1..@repeat().end - 1]
-  is_label = (@total < @count and total.unit is none and total.digits.size <= 2)
-    or spelling_at(words, 0) == ":"
+  is_label = spelling_at(words, 0) == ":"
     or (times == 1 and not words.any(word => is_times(word.spelling) or word.spelling == "at"))
   if is_label { return false }
-  unit = size.unit else total.unit else return false
+  unit = size.unit else total.unit else assumed else return false
   (times.checked_mul(size.length(unit)) == total.length(unit)) catch _ { false }
 }
 
@@ -113,10 +119,12 @@ fn candidates(tokens: [Token], clause: Span) -> List<Row> {
 }
 
 // Returns the row nearest to a clause's first total, leaving out any with a lumber size in it.
-pub fn find(tokens: [Token], clause: Span, names: Names) -> Row? {
+// `assumed` is the unit of a plan that leaves its units out.
+pub fn find(tokens: [Token], clause: Span, names: Names, assumed: Unit? = none) -> Row? {
   if not tokens[clause.first..clause.end].any(token => token.spelling == "=") { return none }
   var rows = candidates(tokens, clause)
-  rows.retain(row => row.is_sure(tokens) or row.is_confirmed(tokens))
+  rows.retain(row => row.total > row.count or not is_short_label(tokens, row.total))
+  rows.retain(row => row.is_sure(tokens, assumed) or row.is_confirmed(tokens, assumed))
   if rows.is_empty() { return none }
 
   lumber_sizes = figures.lumber_sizes(tokens, clause, names)

@@ -1,4 +1,7 @@
 // For plans that leave out their units, as many do: picks the numbers that are in millimetres.
+import ./chains
+import ./lumber { Names }
+import ./rows { Row }
 import ./tape
 import ./tokens { Token, is_times, number_at, spelling_at }
 
@@ -32,8 +35,26 @@ fn is_millimetres(tokens: [Token], at: Int) -> Bool {
     or (before == "+" and number.digits.to_int() is not none)
 }
 
-pub fn assume_millimetres(edit tokens: [Token]) {
-  for at in 0..tokens.size {
-    if is_millimetres(tokens, at) and edit tokens[at].kind is :number(number) { number.unit = :mm }
+fn give_millimetres(edit token: Token) {
+  if edit token.kind is :number(number) { number.unit = :mm }
+}
+
+pub fn assume_millimetres(edit tokens: [Token], names: Names) {
+  var first = 0
+  while first < tokens.size {
+    clause = chains.clause_at(tokens, first)
+    is_sum = chains.first_plus(tokens, clause) is not none
+
+    // A row's count is no length however large it is, and its total is one however small.
+    found: Row? = if is_sum { none } else { rows.find(tokens, clause, names, assumed: :mm) }
+    for at in clause.first..clause.end {
+      if at != found?.count and is_millimetres(tokens, at) { give_millimetres(edit tokens[at]) }
+    }
+
+    if found is some(row) and [row.size, row.total].all(at => number_at(tokens, at)?.unit is none) {
+      give_millimetres(edit tokens[row.total])
+    }
+
+    first = clause.end + 1
   }
 }

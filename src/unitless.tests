@@ -1,4 +1,4 @@
-import ./helpers { converted }
+import ./helpers { converted, refusal }
 import ./plan { Shop }
 import ./lumber
 
@@ -16,6 +16,16 @@ test "a chain needs no unit" {
   expect assumed("140 + 5 + 140 + 5")
     .starts_with(`5 1/2" [140] + 3/16" [5] + 5 9/16" [140] + 3/16" [5]`)
   expect assumed("2 x (140 + 5) + 140").starts_with(`11 7/16" [2 x (140 + 5)] + 5 1/2" [140]`)
+}
+
+test "a row of equal parts needs no unit" {
+  expect assumed("13 risers @ 190 = 2470")
+    .starts_with(`8' 1 1/4" [13 risers @ 190] = 8' 1 1/4" [2470]`)
+  expect assumed("3 x 25 = 75").starts_with(`2 15/16" [3 x 25] = 2 15/16" [75]`)
+  expect assumed("15240 = 120 boards at 127")
+    .starts_with(`50' 0" [15240] = 50' 0" [120 boards at 127]`)
+  expect refusal(each("3 @ 25 = 76", "15241 = 120 boards of 127"), Shop { assumes_mm: true })
+    == :wrong_total
 }
 
 test "other numbers are left alone" {
