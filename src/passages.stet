@@ -1,5 +1,9 @@
 // Splits a plan into passages, which are converted one at a time. A passage is a line, together
 // with any lines that its sentence or its chain wraps onto.
+import ./lumber { Names }
+import ./rows
+import ./tokens { Span }
+
 pub data Passage { text: Str, line: Int }
 
 // A line this long that stops without punctuation was probably wrapped, and isn't a list's item.
@@ -10,6 +14,12 @@ fn is_connecting_word(word: Str) -> Bool {
     | "or" | "with" | "x" | "exceed"
 }
 
+fn is_total_of_row(above: Str, below: Str) -> Bool {
+  if not (below.starts_with("=") and below.bytes.any(byte => byte.is_digit())) { return false }
+  joined = tokens.split("{above} {below}")
+  rows.find(joined, Span { first: 0, end: joined.size }, Names(), assumed: :mm) is not none
+}
+
 fn continues(line: Str, next: Str) -> Bool {
   (above, below) = (line.trim(), next.trim())
   if above.is_empty() or below.is_empty() { return false }
@@ -17,6 +27,8 @@ fn continues(line: Str, next: Str) -> Bool {
     // A ruled line such as +---+ or ==== is no chain.
     return above.bytes.any(byte => byte.is_digit())
   }
+
+  if is_total_of_row(above, below) { return true }
 
   // A plus at the start of each line is a list's bullet.
   if below.starts_with("+") or below.starts_with("=") {

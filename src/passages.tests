@@ -6,6 +6,8 @@ test "a wrapped sentence or chain is one passage" {
       "140 + 5 +\n140 mm",
       "140 + 5\n  + 140 mm\n",
       "140 + 5 mm\r\n= 145 mm",
+      "13 risers @ 190 mm\n= 2470 mm",
+      "2470 mm\n= 13 x 190",
       "no more than\n400 mm",
       "with a minimum\n5 mm gap",
       "The guard along the north side of the deck has to be 900 mm high\nminimum.",
@@ -21,6 +23,8 @@ test "a list's items are separate" {
       "140 + 5 mm\n90 + 5 mm",
       "140 +\n\n",
       "+----+\n| 140 mm |",
+      "13 @ 3560 mm\n=====",
+      "gap 5 mm min\n= 140 mm",
       "Row A\n140 mm",
     )
   ).map(passage => passage.line) == [1, 2]
