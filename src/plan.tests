@@ -48,6 +48,51 @@ test "a sentence isn't a heading" {
   expect directions(each("Keep cuts to a minimum.", "Use min 2 screws") + "\nPosts 1 m") == "-"
 }
 
+fn shop() -> Shop {
+  Shop { lumber: lumber.parse_table("38x184 = 2x8\n140x140 = 6x6") }
+}
+
+test "a note's limit stays on its own line" {
+  expect converted("Joists 38x184 @ 400 O.C.\nBeam length 4800 mm.\nGuard height 900 mm.", shop())
+    == """
+      Joists 2x8 [38x184] @ 400 O.C.
+      Beam length 15' 9" [4800 mm].
+      Guard height 2' 11 7/16" [900 mm].
+      """
+  expect converted("Joists 38x184 @ 400 o/c\nBeam length 4800 mm\nGuard 1070 mm high min", shop())
+    == """
+      Joists 2x8 [38x184] @ 400 o/c
+      Beam length 15' 9" [4800 mm]
+      Guard 3' 6 3/16" [1070 mm, up] high min
+      """
+  expect converted(
+    "Posts 140x140 min.\nBoard 140 mm.\n\nConcrete 25 MPa min.\nBoard 140 mm.",
+    shop(),
+  ) == """
+    Posts 6x6 [140x140] min.
+    Board 5 1/2" [140 mm].
+
+    Concrete 25 MPa min.
+    Board 5 1/2" [140 mm].
+    """
+}
+
+test "a note that ends in a limit doesn't wrap onto the next" {
+  expect directions("Concrete 25 MPa at least\nBoard 140 mm") == "-"
+}
+
+test "a heading can have a number in it" {
+  heading = each(
+    "3. Maximum spans",
+    "Table 2 Maximum spans",
+    "Maximum spans for 38x184",
+    "38x184 spans, max:",
+    "# 38x184 spans, max",
+  )
+  expect converted("{heading}\nJoist 3400 mm", shop())
+    == "{heading.replace("38x184", "2x8 [38x184]")}\nJoist 11' 1 13/16\" [3400 mm, down]"
+}
+
 test "a heading that leaves a figure in doubt" {
   expect refusal("Gap | Min | Max\nboards | 5 mm") == :unclear_limit
   expect refusal("Minimum sizes:\njoists at 400 mm centres") == :unclear_limit
