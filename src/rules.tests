@@ -222,6 +222,38 @@ test "a row with a wrong total is never a chain" (row: EqualParts, total: Millim
   }
 }
 
+// The parts of a note whose limit comes after a number.
+const note_parts: List<List<Text>> = [
+  ["", "- ", "3. ", "b) ", "(4) ", "Note 5: "],
+  [
+    "Joists 38x184 @ 400",
+    "Posts 140x140",
+    "38x89 studs",
+    "Concrete 25 MPa",
+    "17.5 MPa",
+    "2 Bolts",
+    "Step 190",
+    "400",
+    "Gap 5 mm",
+    "Pressure treated joists on galvanised hangers, 38x184 @ 400",
+  ],
+  [" "],
+  ["min", "MAX", "o/c", "O.C", "crs", "centres", "clearance", "(minimum)", "at least", "at most"],
+  ["", ".", " typ.", ", see plan"],
+]
+
+test "a note never changes how the notes below it are rounded" (
+  picks: [u8; 5],
+  below: List<(Wording, Millimetres)>,
+) {
+  parts =
+    List.filled_by(picks.size, at => copy note_parts[at][Int(picks[at]) % note_parts[at].size])
+  heading = each("", "Maximum spans:\n", "Clearances\n")
+  rest = below.map(((wording, size)) => "{parts[0]}North {written(wording, size)}\n").join("")
+  without = plan.convert("{heading}{rest}", Shop {}).text.trim_prefix(heading)
+  expect plan.convert("{heading}{parts.join("")}\n{rest}", Shop {}).text.ends_with("\n{without}")
+}
+
 // Pieces of notes, to be put together in any order. None has a square bracket or a quote.
 const scraps: List<Text> = [
   "140", "5", "38", "89", "2.4", "1,200", "0", "99999999999", " mm", " m", "cm", " ", " ", "x",
