@@ -5,6 +5,8 @@
   `Stringer 38x286: 13 risers @ 190 = 2470 mm` is a chain, and not a cut list's line.
 - Should each part of `10 @ 400 mm o.c. = 4000 mm` be a maximum? It isn't, since "centres" alone
   around a chain is no limit, so a part can be 15 3/4", or 400.05 mm. Writing "max" makes it one.
+- Should `Bolts M12 min.` and `#10 screws @ 400 o/c` be notes? By the rule in README.md they're
+  headings, since M12 is a name and not a number, and the second begins with `#`.
 
 ## Rules that must always hold
 1. The converted parts of a chain add up exactly to its converted total.
@@ -16,6 +18,7 @@
 6. Every converted figure keeps its original beside it, and nothing in the plan is lost.
 7. A row of equal parts with a stated total adds up exactly to its converted total, or is left whole
    with a warning.
+8. A note that isn't a heading never changes how the notes below it are rounded.
 
 ## Other rules
 - A figure that could be read in two ways is left in metric, with a warning.
@@ -28,8 +31,9 @@
   it's in a label with a colon. A word such as "spacing" holds only for its clause or label.
 - A limit word between two figures may go to both. It passes over a figure that only describes
   something, as in "max span for 25 mm boards".
-- A line with a limit word, no lengths and no full stop is a heading. Its limit holds until a blank
-  line, a `#` line or another such heading. A table's columns aren't told apart.
+- Under a heading, a table's columns aren't told apart.
+- A label that opens a heading is `3.`, `3)`, `3:`, a word and a number with a colon, or a number
+  after a word such as "Table" or "Note". So is `3.1` before a capital, and `3` before "Maximum".
 - "Min 50 mm spacing" is a minimum. Where limit words disagree less plainly, the figure is left.
 - A sign is copied as text, so the limit of `-150 mm` is on its size. A tolerance (`± 2 mm`) is a
   maximum.
@@ -54,7 +58,8 @@
   "centres" alone around a chain isn't a limit. Limits that put a mark more than a step from the
   plan's position get a warning.
 - A sentence or a chain carries on to the next line after a plus, a word such as "than", or 60 bytes
-  of unfinished prose. A warning names the first of those lines.
+  of unfinished prose. Prose doesn't run on into a list's item, nor a closing "at least" into a
+  capitalized word. A warning names the first of those lines.
 - A figure is left if it's over 100,000 km or finer than a nanometre, and so is a chain whose
   repeats come to more than 100,000 parts. These keep a slip from overflowing or using up memory.
 - The output isn't meant to be converted again: its originals would be converted a second time.

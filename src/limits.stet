@@ -211,15 +211,6 @@ fn collect_ballots(tokens: [Token], figures: [Span]) -> List<Ballot> {
   ballots
 }
 
-// Returns the cues of a line that has no lengths, such as "Maximum spans:", for the lines below it.
-// A whole sentence isn't a heading, and the cue of "min 2 screws" is spent.
-pub fn heading_cues(tokens: [Token]) -> List<Cue> {
-  if ends_sentence(spelling_at(tokens, tokens.size - 1)) { return [] }
-  cues.find(tokens).filter(cue => {
-    cue.side is :either_side | :later and number_at(tokens, cue.span.end) is none
-  })
-}
-
 // Returns a reading for each figure. The figures have to be in order.
 pub fn read(tokens: [Token], figures: [Span], heading: [Cue] = []) -> List<Reading> {
   inherited = heading.map(cue => {

@@ -14,6 +14,12 @@ fn is_connecting_word(word: Str) -> Bool {
     | "or" | "with" | "x" | "exceed"
 }
 
+// Whether a word is a list's bullet, or a label such as "3." or "(b)".
+fn is_list_marker(word: Str) -> Bool {
+  label = word.trim_prefix("(")
+  word is "-" | "*" | "•" or (label.size <= 3 and (label.ends_with(".") or label.ends_with(")")))
+}
+
 fn is_total_of_row(above: Str, below: Str) -> Bool {
   if not (below.starts_with("=") and below.bytes.any(byte => byte.is_digit())) { return false }
   joined = tokens.split("{above} {below}")
@@ -36,9 +42,14 @@ fn continues(line: Str, next: Str) -> Bool {
   }
 
   words = above.words().list().reversed()
+  if is_connecting_word(words[0]) { return true }
+  if is_list_marker(below.cut(' ').0) { return false }
+
+  // "At least" can end a note too, and then the next one begins with a capital.
+  is_capitalized = below.bytes is ['A'..='Z', second, ..] and not second.is_digit()
   is_limit_to_come = words is ["min" | "max" | "minimum" | "maximum" | "least" | "most", word, ..]
     and is_connecting_word(word)
-  if is_connecting_word(words[0]) or is_limit_to_come { return true }
+  if is_limit_to_come and not is_capitalized { return true }
 
   last = above[above.size - 1]
   above.size >= wrapped_line_bytes

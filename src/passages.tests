@@ -10,6 +10,7 @@ test "a wrapped sentence or chain is one passage" {
       "2470 mm\n= 13 x 190",
       "no more than\n400 mm",
       "with a minimum\n5 mm gap",
+      "with a minimum\nM12 bolt spacing of 50 mm",
       "The guard along the north side of the deck has to be 900 mm high\nminimum.",
     )
   ).size == 1
@@ -25,6 +26,8 @@ test "a list's items are separate" {
       "+----+\n| 140 mm |",
       "13 @ 3560 mm\n=====",
       "gap 5 mm min\n= 140 mm",
+      "Gap 100 mm at most\nBoard 140 mm",
+      "a) gap 5 mm at least\nb) board 140 mm",
       "Row A\n140 mm",
     )
   ).map(passage => passage.line) == [1, 2]

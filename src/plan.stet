@@ -1,7 +1,7 @@
 // Converts a whole plan, a passage at a time.
 import ./cues { Cue }
 import ./figures { Figure }
-import ./limits
+import ./headings
 import ./line { Line }
 import ./lumber { Names }
 import ./passages
@@ -20,14 +20,14 @@ pub data Converted { text: Text = "", warnings: List<Warning> = [] }
 // The limit that a heading puts on the lines below it, as far as the next blank line.
 data Heading { cues: List<Cue> = [], has_lines: Bool = false }
 
-fn Heading.after(take self, line: [Token], found: [Figure]) -> Heading {
+fn Heading.after(take self, text: Str, line: [Token], found: [Figure]) -> Heading {
   // A blank line may set a heading off from its own list.
   if line.is_empty() {
     return if @has_lines { Heading {} } else { self }
   }
 
   if found.all(figure => figure.is_lumber()) {
-    new_cues = limits.heading_cues(line)
+    new_cues = headings.cues_of(text, line)
     if not new_cues.is_empty() or line[0].spelling == "#" { return Heading { cues: new_cues } }
   }
 
@@ -47,7 +47,7 @@ pub fn convert(text: Str, shop: Shop) -> Converted {
       converted.warnings.push(Warning { line: passage.line, figure, problem })
     }
 
-    heading = heading.after(words, found)
+    heading = heading.after(passage.text, words, found)
   }
 
   converted

@@ -1,0 +1,75 @@
+// Tells a heading, whose limit is for the lines below it, from a note that has a limit of its own.
+import ./cues { Cue, ends_sentence }
+import ./tokens { Token, number_at, spelling_at }
+import ./unitless { is_other_quantity }
+
+// The token after a label's number, which may go on as in 2-1 or 3a.
+fn after_label_number(tokens: [Token], at: Int) -> Int {
+  var end = at + 1
+  while tokens.get(end) is some(next) and next.start == tokens[end - 1].end {
+    if next.spelling == "-" and number_at(tokens, end + 1) is not none {
+      end += 2
+    } else if next.kind is :word and next.spelling.size == 1 and next.spelling != "x" {
+      end += 1
+    } else {
+      break
+    }
+  }
+
+  end
+}
+
+// A large number after some words is more likely to be a size, as in "Step 190 max".
+table is_label_word(word: Str, is_small: Bool) -> Bool {
+  "table" or "note" or "section" or "clause" or "article" or "appendix" | _ => true
+  "figure" or "fig" or "detail" or "drawing" or "schedule" or "item" | _ => true
+  "step" or "part" or "sheet" or "page" or "option" or "type" | true => true
+  "deck" or "stair" or "level" or "zone" or "row" or "bay" | true => true
+  _ | _ => false
+}
+
+// Whether a line's first number, which is at `at`, only labels the line.
+fn is_label(text: Str, tokens: [Token], at: Int) -> Bool {
+  number = number_at(tokens, at) else panic("a label has a number")
+  is_small = number.digits.size <= 2
+  end = after_label_number(tokens, at)
+  next = spelling_at(tokens, end)
+  if tokens[..at].any(token => token.spelling == ":") { return false }
+
+  // A single letter is part of the label, as in "Table A-2".
+  words = tokens[..at].filter(token => token.kind is :word and token.spelling.size > 1)
+  if words is [word] { return next == ":" or is_label_word(word.spelling, is_small) }
+  if not words.is_empty() { return false }
+  if next is "." | ")" | ":" { return true }
+
+  // "3.1 Joists" and "3 Maximum spans" are titles, but "17.5 MPa min" and "2 Bolts min" aren't.
+  title = if next == "-" { end + 1 } else { end }
+  word = tokens.get(title) else return false
+  is_limit = not cues.find(tokens[title..title + 1]).is_empty()
+  text[word.start] is 'A'..='Z'
+    and not is_other_quantity(tokens, at)
+    and (number.digits.has('.') or (is_small and is_limit))
+}
+
+// The token of a line's first number, apart from a label that opens the line.
+fn first_number(text: Str, tokens: [Token]) -> Int? {
+  at = try tokens.find_where(token => token.kind is :number(_))
+  if not is_label(text, tokens, at) { return at }
+  end = after_label_number(tokens, at)
+  end + try tokens[end..].find_where(token => token.kind is :number(_))
+}
+
+// Returns the cues of a line that has no lengths, such as "Maximum spans:", for the lines below it.
+// A whole sentence isn't a heading. The cue of "min 2 screws" is spent, and so is that of
+// "25 MPa min" unless the line is marked as a heading.
+pub fn cues_of(text: Str, tokens: [Token]) -> List<Cue> {
+  last = spelling_at(tokens, tokens.size - 1)
+  if ends_sentence(last) { return [] }
+  is_marked = last == ":" or text.trim_prefix("\u{feff}").trim_start().starts_with("#")
+  end = if is_marked { tokens.size } else { first_number(text, tokens) else tokens.size }
+  cues.find(tokens).filter(cue => {
+    cue.span.first < end
+      and cue.side is :either_side | :later
+      and number_at(tokens, cue.span.end) is none
+  })
+}
