@@ -141,6 +141,7 @@ test "a row that's part of some other arithmetic is left whole" {
       "2.5 @ 190 mm = 475 mm",
       "190 mm x 13 = 2470 mm",
       "2 mm = 1 mm x 2",
+      "1 mm x 1 = 1 mm",
     )
   ) == :unclear_chain
 }

@@ -191,7 +191,8 @@ test "a row of equal parts adds up to its total, or is left whole with a warning
   text = row.written(row.count * row.size)
   result = plan.convert(text, Shop { tape: Tape { fraction } })
   if not row.wording.is_read {
-    if row.count == 1 {
+    // With no sign after it, a 1 is taken for a label.
+    if row.count == 1 and row.wording is :unjoined {
       [part, total] = figures_in(result.text) else panic("there are two figures")
       expect part == total
     } else {
