@@ -13,3 +13,8 @@ tr '\n' ' ' < plan | "$PROGRAM" > out
 echo '50000 x (140 + 5) mm' | "$PROGRAM" > out
 [ "$(wc -l < out)" -eq 100003 ]
 tail -n 1 out | grep -qF "23786' 1 1/16\" [7250000 mm]"
+
+# The longest row of equal parts has the same total.
+echo '100000 boards at 72.5 mm = 7250 m' | "$PROGRAM" > out
+[ "$(wc -l < out)" -eq 100003 ]
+tail -n 1 out | grep -qF "23786' 1 1/16\" [7250000 mm]"
