@@ -14,10 +14,13 @@ fn is_connecting_word(word: Str) -> Bool {
     | "or" | "with" | "x" | "exceed"
 }
 
+const label_punctuation = ascii_set("().")
+
 // Whether a word is a list's bullet, or a label such as "3." or "(b)".
 fn is_list_marker(word: Str) -> Bool {
-  label = word.trim_prefix("(")
-  word is "-" | "*" | "•" or (label.size <= 3 and (label.ends_with(".") or label.ends_with(")")))
+  if word is "-" | "*" | "•" { return true }
+  label = word.trim_chars(label_punctuation)
+  word.size > label.size and (label.size == 1 or label.to_int() is some(0..=99))
 }
 
 fn is_total_of_row(above: Str, below: Str) -> Bool {

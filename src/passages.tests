@@ -10,6 +10,7 @@ test "a wrapped sentence or chain is one passage" {
       "2470 mm\n= 13 x 190",
       "no more than\n400 mm",
       "with a minimum\n5 mm gap",
+      "The posts are at most\n2m.",
       "with a minimum\nM12 bolt spacing of 50 mm",
       "The guard along the north side of the deck has to be 900 mm high\nminimum.",
     )
