@@ -72,8 +72,18 @@ pub fn Tape.show(self, steps: Size) -> Text {
   words.join(" ") + "\""
 }
 
+// Whether `tape` is the shop's, or differs only by having more marks.
+pub spec fn is_as_fine(tape: Tape, shop: Tape) -> Bool {
+  tape.fraction >= shop.fraction and tape.shows_feet == shop.shows_feet
+}
+
 // This tape and each finer one, from the coarsest.
 pub fn Tape.and_finer(self) -> List<Tape> {
+  claim every tape: Tape { result.has(tape) == is_as_fine(tape, self) }
+  claim every later in 0..result.size {
+    every at in 0..later { result[at].fraction < result[later].fraction }
+  }
+
   fractions.filter(fraction => fraction >= @fraction).map(fraction => Tape { ..self, fraction })
 }
 
@@ -83,12 +93,38 @@ const fractions: List<Fraction> = [1, 2, 4, 8, 16, 32, 64]
 pub fn Tape.fine_enough_for(self, length: Length, rounding: Rounding) -> Tape? {
   claim if result is some(tape) { length == 0 or tape.round(length, rounding) > 0 }
 
+  // It's no finer than it has to be.
+  claim if result is some(tape) {
+    is_as_fine(tape, self) and every other: Tape {
+      if is_as_fine(other, self) and other.fraction < tape.fraction {
+        length > 0 and other.round(length, rounding) == 0
+      }
+    }
+  }
+
+  // Only a maximum under 1/64" is refused, or a plain length under half of that.
+  claim (result is none) == match rounding {
+    :up => false
+    :down => 0 < 64 * length < inch
+    :nearest => 0 < 128 * length < inch
+  }
+
   @and_finer().first_where(tape => length == 0 or tape.round(length, rounding) > 0)
 }
 
 // Returns this tape, or a finer one if this has no mark from `low` to `high`.
 pub fn Tape.with_mark_between(self, low: Length, high: Length) -> Tape? {
   claim if result is some(tape) { tape.round(low, :up) <= tape.round(high, :down) }
+
+  // If this tape or a finer one has a mark in the range, the answer is no finer than that one.
+  claim if result is some(tape) { is_as_fine(tape, self) }
+  claim every other: Tape {
+    every mark: Size {
+      if is_as_fine(other, self) and low <= mark * other.step() <= high {
+        result is some(tape) and tape.fraction <= other.fraction
+      }
+    }
+  }
 
   @and_finer().first_where(tape => tape.round(low, :up) <= tape.round(high, :down))
 }
