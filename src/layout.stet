@@ -1,4 +1,6 @@
 // Rounds the parts of a chain together, so that they add up and their errors don't.
+part proofs/layout
+
 import ./tape { Length, Rounding, Tape }
 
 pub data Part { length: Length, rounding: Rounding = :nearest }
@@ -27,6 +29,39 @@ spec fn is_within_half_step(converted: Int, length: Int, step: Int) -> Bool {
 
 // Where the plan ends the part at `at`.
 spec fn position(parts: [Part], at: Int) -> Int { parts[..at + 1].sum(part => part.length) }
+
+// The mark at which the part at `at` starts, or the last mark if `at` is past the end.
+spec fn start_of(marks: [Int], at: Int) -> Int {
+  if 0 < at <= marks.size { marks[at - 1] } else { 0 }
+}
+
+spec fn size_of(marks: [Int], at: Int) -> Int { start_of(marks, at + 1) - start_of(marks, at) }
+
+spec fn has_plain(parts: [Part]) -> Bool { parts.any(part => part.rounding is :nearest) }
+
+// A step for each part that's a limit, which is more than rounding those can move anything.
+spec fn leeway(parts: [Part], step: Int) -> Int {
+  parts.sum(part => if part.rounding is :nearest { 0 } else { step })
+}
+
+spec fn is_within(converted: Int, length: Int, distance: Int) -> Bool {
+  -distance < converted - length < distance
+}
+
+// Whether a chain surely fits a tape. Each maximum is a step or more, each plain part can spare
+// what the limits take, and the total's limit is shared by every part unless one of them is plain.
+spec fn has_room(parts: [Part], rounding: Rounding, step: Int) -> Bool {
+  is_long_enough = every part in parts {
+    match part.rounding {
+      :up => true
+      :down => part.length >= step
+      :nearest => part.length >= leeway(parts, step) + 2 * step
+    }
+  }
+
+  is_long_enough
+    and (rounding is :nearest or has_plain(parts) or parts.all(part => part.rounding == rounding))
+}
 
 // Returns the mark at the end of each part. A plain part ends at the mark nearest its running
 // position. A minimum or a maximum is rounded by itself, and the next plain part takes up the
@@ -116,10 +151,38 @@ pub fn lay_out(parts: [Part], whole: Length, rounding: Rounding, tape: Tape) -> 
     layout.total == tape.round(whole, rounding)
   }
 
-  // An ordinary chain is never refused.
+  // A limit moves by less than a step. The limits together move a mark by less than a step each and
+  // one more, and a plain part by less than a step each and two more.
+  claim if result is some(layout) {
+    every at, part in parts {
+      is_within(
+        layout.sizes[at] * step,
+        part.length,
+        if part.is_plain() { leeway(parts, step) + 2 * step } else { step },
+      )
+    }
+  }
+
+  claim if result is some(layout) {
+    every at, mark in layout.marks {
+      is_within(mark * step, position(parts, at), leeway(parts, step) + step)
+    }
+  }
+
+  // An ordinary chain is never refused, and nor is one with limits that has room for them.
+  claim if has_room(parts, rounding, step) { result is not none }
   claim if has_no_limits and parts.all(part => part.length > step) { result is not none }
 
+  // Any other is refused only if a part would vanish, or the parts' limits would break the total's.
+  spec placed = place_marks(parts, whole, rounding, tape)
+  spec has_lost_part = any at, part in parts { size_of(placed, at) < min(part.length, 1) }
+  claim if result is none and not has_lost_part {
+    not has_plain(parts) and not keeps_limit(placed[parts.size - 1] * step, whole, rounding)
+  }
+
   marks = place_marks(parts, whole, rounding, tape)
+  proof limits_move_little(parts, marks, step)
+  proof shared_limit_holds(parts, marks, step, rounding, parts.size)
   var sizes = List<Int>(), total = 0
   for at, mark in marks {
     size = mark - total
