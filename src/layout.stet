@@ -1,7 +1,7 @@
 // Rounds the parts of a chain together, so that they add up and their errors don't.
 part proofs/layout
 
-import ./tape { Length, Rounding, Tape }
+import ./tape { Length, Rounding, Tape, is_as_fine }
 
 pub data Part { length: Length, rounding: Rounding = :nearest }
 
@@ -195,4 +195,42 @@ pub fn lay_out(parts: [Part], whole: Length, rounding: Rounding, tape: Tape) -> 
   if rounding is :up and total < tape.round(whole, :up) { return none }
   if rounding is :down and total > tape.round(whole, :down) { return none }
   Layout { sizes, marks, total }
+}
+
+// Lays a chain out on the shop's tape, or on a finer one if that's too coarse.
+pub fn fit(parts: [Part], whole: Length, rounding: Rounding, shop_tape: Tape) -> (Tape, Layout)? {
+  require parts.size > 0, whole == parts.sum(part => part.length)
+  claim if result is some((tape, layout)) {
+    is_as_fine(tape, shop_tape) and lay_out(parts, whole, rounding, tape) == layout
+  }
+
+  // No tape that would do is passed over.
+  claim every other: Tape {
+    if is_as_fine(other, shop_tape) and lay_out(parts, whole, rounding, other) returns some(_) {
+      result is some((tape, _)) and tape.fraction <= other.fraction
+    }
+  }
+
+  for tape in shop_tape.and_finer() {
+    if lay_out(parts, whole, rounding, tape) is some(layout) { return (tape, layout) }
+  }
+
+  none
+}
+
+pub fn has_drifted(parts: [Part], marks: [Int], tape: Tape) -> Bool {
+  require marks.size == parts.size
+
+  // A mark that's more than a step from the plan's position is always noticed.
+  claim result == any at in 0..parts.size {
+    (marks[at] * tape.step() - position(parts, at)).abs() > tape.step()
+  }
+
+  var position = 0
+  for at, part in parts {
+    position += part.length
+    if (marks[at] * tape.step() - position).abs() > tape.step() { return true }
+  }
+
+  false
 }

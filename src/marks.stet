@@ -129,16 +129,6 @@ fn edit_terms(
   changes
 }
 
-fn has_drifted(parts: [Part], marks: [Int], tape: Tape) -> Bool {
-  var position = 0
-  for at, part in parts {
-    position += part.length
-    if (marks[at] * tape.step() - position).abs() > tape.step() { return true }
-  }
-
-  false
-}
-
 // `reading` is what the rest of the line says about the whole chain. If `is_spacing`, that's about
 // each part too, as in "max spacing: 400 + 400 + 380 mm".
 pub fn convert(
@@ -152,22 +142,15 @@ pub fn convert(
   outer = outer_rounding(tokens, chain, reading)
   rounding = total_rounding(tokens, chain, outer)
   expanded = expand(text, tokens, chain, if is_spacing { outer } else { :nearest })
-  for tape in shop_tape.and_finer() {
-    laid_out = layout.lay_out(expanded.parts, chain.whole, rounding, tape) else continue
-    var changes = edit_terms(tokens, chain, expanded.parts, laid_out.sizes, tape)
-    if chain.stated_total is some(total) {
-      changes.push(Edit(tokens, Span.at(total.at), tape.show(laid_out.total), rounding))
-    }
-
-    var problems = List<Problem>()
-    if tape != shop_tape { problems.push(:finer_fraction) }
-    if has_drifted(expanded.parts, laid_out.marks, tape) { problems.push(:drift) }
-    return Marked {
-      edits: changes,
-      table: write_table(expanded, laid_out, rounding, tape),
-      problems,
-    }
+  (tape, laid_out) =
+    layout.fit(expanded.parts, chain.whole, rounding, shop_tape) else fail Problem.too_fine
+  var changes = edit_terms(tokens, chain, expanded.parts, laid_out.sizes, tape)
+  if chain.stated_total is some(total) {
+    changes.push(Edit(tokens, Span.at(total.at), tape.show(laid_out.total), rounding))
   }
 
-  fail Problem.too_fine
+  var problems = List<Problem>()
+  if tape != shop_tape { problems.push(:finer_fraction) }
+  if layout.has_drifted(expanded.parts, laid_out.marks, tape) { problems.push(:drift) }
+  Marked { edits: changes, table: write_table(expanded, laid_out, rounding, tape), problems }
 }
