@@ -20,10 +20,46 @@ pub fn beside(converted: Str, original: Str, rounding: Rounding) -> Text {
   "{converted} [{original}{note(rounding)}]"
 }
 
+// What a reader sees in place of a figure: its conversion, and then its original in brackets.
+spec fn pair_for(text: [u8], change: Edit) -> [u8] {
+  if not (change.start <= change.end <= text.size) { return [] }
+  closing = match change.rounding {
+    :nearest => "]"
+    :up => ", up]"
+    :down => ", down]"
+  }
+
+  change.converted.bytes + " [".bytes + text[change.start..change.end] + closing.bytes
+}
+
+// The text as far as `end`, with each of these figures made a pair. Nothing else is changed, but
+// for a space that parts a pair from a word or a number before it.
+spec fn annotated(text: [u8], edits: [Edit], end: Int) -> [u8] {
+  if not (0 <= end <= text.size) { return [] }
+  last = edits.last() else return text[..end]
+  if last.end > end { return [] }
+  lead = annotated(text, edits[..edits.size - 1], last.start)
+  is_joined = lead.last() is some('a'..='z' | 'A'..='Z' | '0'..='9')
+  (if is_joined { lead + [' '] } else { lead }) + pair_for(text, last) + text[last.end..end]
+}
+
+fn in_order(edits: [Edit]) -> List<Edit> { edits.sorted_by(change => change.start) }
+
 // The edits can't overlap.
 pub fn apply(text: Str, edits: [Edit]) -> Text {
+  // Nothing in the text is lost or moved.
+  claim result.bytes == annotated(text, in_order(edits), text.size)
+
+  // No figure is converted without its original beside it.
+  claim every change in edits { result.bytes.contains(pair_for(text, change)) }
+
+  sorted = in_order(edits)
   var output = "", done: Size = 0
-  for Edit { start, end, converted, rounding } in edits.sorted_by(change => change.start) {
+  for at, Edit { start, end, converted, rounding } in sorted {
+    invariant done <= text.size and done == (if at == 0 { 0 } else { sorted[at - 1].end })
+    invariant output.bytes == annotated(text, sorted[..at], done)
+    invariant every change in sorted[..at] { output.bytes.contains(pair_for(text, change)) }
+
     output += text[done..start]
 
     // Without a space, L300mm would become L11 13/16".

@@ -117,6 +117,9 @@ fn read_limits(tokens: [Token], found: [Figure], heading: [Cue]) -> List<Reading
 
 // Returns the line with its figures converted, and the marks for each chain below it.
 pub fn Line.convert(edit self, found: [Figure]) -> Text {
+  // The line is changed only by edits, which keep their originals.
+  claim result.starts_with(edits.apply(old @text, @edits))
+
   readings = read_limits(@tokens, found, @heading)
   for index, figure in found {
     @add_figure(figure, readings[index], tape_for(index, found, readings, @tape)) catch problem {

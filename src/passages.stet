@@ -61,9 +61,17 @@ fn continues(line: Str, next: Str) -> Bool {
 }
 
 pub fn split(text: Str) -> List<Passage> {
+  // The passages are the whole plan, in order.
+  claim result.flat_map(passage => passage.text.bytes) == text.bytes
+
   lines = text.split_inclusive('\n')
+  prove lines.sum(line => line.size) == text.size
   var passages = List<Passage>(), start: Size = 0, end: Size = 0, first_line = 1
   for index, line in lines {
+    invariant end == lines[..index].sum(done => done.size)
+    invariant start <= end <= text.size and (index < lines.size or start == end)
+    invariant passages.flat_map(passage => passage.text.bytes) == text.bytes[..start]
+
     end += line.size
     if lines.get(index + 1) is some(next) and continues(line, next) { continue }
     passages.push(Passage { text: text[start..end], line: first_line })
