@@ -24,6 +24,28 @@ pub data Figure { span: Span, shape: Shape }
 // A lumber name isn't rounded, so it can't be a limit.
 pub fn Figure.is_lumber(self) -> Bool { @shape is :lumber(_) | :unreadable(:unknown_lumber) }
 
+// Whether the table has this name for a size of `a` by `b`. With no unit, that's in mm or cm.
+spec fn is_name_for(name: Text, a: Number, b: Number, names: Names) -> Bool {
+  any unit: Unit {
+    (if b.unit is some(own) { unit == own } else { unit is :mm | :cm })
+      and a.length(unit) returns first
+      and b.length(unit) returns second
+      and names.get(Section(first, second)) == name
+  }
+}
+
+// Whether each lumber name is the table's, for the two numbers that it stands beside.
+spec fn are_named_by_table(figures: [Figure], tokens: [Token], names: Names) -> Bool {
+  every figure in figures {
+    if figure.shape is :lumber(name) {
+      figure.span.end == figure.span.first + 3
+        and number_at(tokens, figure.span.first) is some(a)
+        and number_at(tokens, figure.span.end - 1) is some(b)
+        and is_name_for(name, a, b, names)
+    }
+  }
+}
+
 // Numbers with the same word or symbol between each two, such as 400/450/600.
 data Run { first: Int, numbers: List<Number> }
 
@@ -47,6 +69,11 @@ fn Run.measure_all(self) -> Shape {
 
 // `is_joiner` is given the position of the token after each number.
 fn read_run(tokens: [Token], first: Int, is_joiner: fn(Int) -> Bool) -> Run {
+  claim result.first == first
+  claim every index, number in result.numbers {
+    tokens.get(first + 2 * index) is some(token) and token.kind is :number(own) and own == number
+  }
+
   var run = Run { first, numbers: [] }
   while number_at(tokens, run.position(run.numbers.size)) is some(number) {
     run.numbers.push(number)
@@ -79,6 +106,9 @@ fn read_joined(tokens: [Token], run: Run, joiner: Str) -> Shape? {
 
 // Reads the figure that starts with the number at `first`, and returns the token after it.
 fn read_figure(edit figures: List<Figure>, tokens: [Token], first: Int) -> Int {
+  claim (old figures).is_prefix_of(figures)
+  claim every figure in figures[(old figures).size..] { figure.shape is not :lumber(_) }
+
   joiner = spelling_at(tokens, first + 1)
   is_joiner = joiner is "-" | "to" | "/" | "or"
     or (joiner == "and" and spelling_at(tokens, first - 1) == "between")
@@ -96,6 +126,9 @@ fn read_figure(edit figures: List<Figure>, tokens: [Token], first: Int) -> Int {
 
 // Reads the figures from `first` to the end of `tokens`, where there's no chain.
 fn read_figures(edit figures: List<Figure>, tokens: [Token], first: Int, names: Names) {
+  claim (old figures).is_prefix_of(figures)
+  claim are_named_by_table(figures[(old figures).size..], tokens, names)
+
   var at = first
   while at < tokens.size {
     at = if tokens[at].kind is not :number(_) {
@@ -127,6 +160,8 @@ fn read_chain(tokens: [Token], clause: Span, names: Names) -> Chain? {
 
 // A sum that can't be read is left whole, since its parts wouldn't add up if each were converted.
 fn find_chain(tokens: [Token], clause: Span, names: Names) -> Figure? {
+  claim if result is some(figure) { figure.shape is not :lumber(_) }
+
   found = read_chain(tokens, clause, names) catch problem {
     var span = clause
     while tokens[span.first].kind is not :number(_) { span.first += 1 }
@@ -140,6 +175,9 @@ fn find_chain(tokens: [Token], clause: Span, names: Names) -> Figure? {
 
 // Returns a line's figures in order.
 pub fn find(tokens: [Token], names: Names) -> List<Figure> {
+  // A lumber size is renamed only to what the table says.
+  claim are_named_by_table(result, tokens, names)
+
   var figures = List<Figure>(), at = 0
   while at < tokens.size {
     clause = chains.clause_at(tokens, at)

@@ -28,8 +28,27 @@ fn is_sure_length(number: Number) -> Bool {
   length >= lumber.shortest_sure_length
 }
 
+spec fn is_listed(a: Number, b: Number, names: Names) -> Bool {
+  b.unit is none | some(:mm)
+    and a.length(:mm) returns first
+    and b.length(:mm) returns second
+    and names.get(Section(first, second)) is not none
+}
+
 // Finds the lumber size in a run. Returns which of the numbers it covers, and what to do with them.
 fn Run.find_lumber(self, names: Names) -> (Int, Int, Shape)? {
+  claim if result is some((first, end, :lumber(name))) {
+    0 <= first
+      and end == first + 2
+      and end <= @numbers.size
+      and is_name_for(name, @numbers[first], @numbers[first + 1], names)
+  }
+
+  // A size in millimetres that's in the table is always found.
+  claim every index in 0..@numbers.size - 1 {
+    if is_listed(@numbers[index], @numbers[index + 1], names) { result is some((_, _, :lumber(_))) }
+  }
+
   for index in 0..@numbers.size - 1 {
     for section in @sections_at(index) {
       if names.get(section) is some(name) { return (index, index + 2, :lumber(name)) }
@@ -59,6 +78,16 @@ fn Run.read_cut_length(self, index: Int) -> Shape {
 }
 
 fn read_lumber(edit figures: List<Figure>, run: Run, first: Int, end: Int, size: Shape) {
+  claim (old figures).is_prefix_of(figures)
+  claim every figure in figures[(old figures).size..] {
+    if figure.shape is :lumber(name) {
+      size is :lumber(given)
+        and given == name
+        and figure.span.first == run.first + 2 * first
+        and figure.span.end == run.first + 2 * end - 1
+    }
+  }
+
   has_length = run.numbers[end..].any(number => not could_be_count(number))
   for index, number in run.numbers {
     if index == first {
@@ -86,6 +115,9 @@ fn Run.read_measured(self) -> Shape {
 
 // Reads the size that starts with the number at `first`, and returns the token after it.
 fn read_size(edit figures: List<Figure>, tokens: [Token], first: Int, names: Names) -> Int {
+  claim (old figures).is_prefix_of(figures)
+  claim are_named_by_table(figures[(old figures).size..], tokens, names)
+
   run = read_run(tokens, first, at => is_times(spelling_at(tokens, at)))
   if run.find_lumber(names) is some((from, end, size)) {
     read_lumber(edit figures, run, from, end, size)
