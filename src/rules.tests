@@ -1,7 +1,7 @@
 // Tests the rules in NOTES.md on generated plans, by reading the printed text back. Nothing here
 // uses the program's own arithmetic. Lengths are in 640ths of a millimetre.
 import ./lumber
-import ./plan { Shop }
+import ./plan { Shop, Warning }
 import ./tape { Fraction, Tape }
 
 const per_millimetre = 640
@@ -221,6 +221,75 @@ test "a row with a wrong total is never a chain" (row: EqualParts, total: Millim
   } else {
     expect result.text.lines().size == 1 and result.text.contains("[{total} mm]")
   }
+}
+
+// There are few sides, so that a table and a plan often have a size in common.
+type Side = Int where it is 19 | 38 | 89 | 140
+type Name = Int where 1 <= it <= 3
+
+data Timber { a: Side, b: Side, spelling: SizeSpelling }
+
+type SizeSpelling = bare | spaced | one_unit | both_units | centimetres
+
+fn Timber.written(self) -> Text {
+  match @spelling {
+    :bare => "{@a}x{@b}"
+    :spaced => "{@a} X {@b}"
+    :one_unit => "{@a}×{@b} mm"
+    :both_units => "{@a}mm x {@b}mm"
+    :centimetres => "{@a / 10}.{@a % 10} x {@b / 10}.{@b % 10} cm"
+  }
+}
+
+fn Timber.is_same_size(self, other: Timber) -> Bool {
+  (@a, @b) == (other.a, other.b) or (@a, @b) == (other.b, other.a)
+}
+
+// A name that's a size or a length itself mustn't be converted again.
+const yard_names: List<Text> = ["2x4", "38x89", "90 mm post"]
+
+table Cut | before: Str | after: Str            | converted_after: Str {
+  alone   | "Joists "   | ""                    | ""
+  limited | "Use min "  | " studs."             | " studs."
+  counted | "12 @ "     | " x 254 mm"           | ` x 10" [254 mm]`
+  doubled | "2/"        | " x 2540"             | ` x 8' 4" [2540]`
+  spaced  | "- "        | " at 25.4 cm centres" | ` at 10" [25.4 cm, down] centres`
+}
+
+test "a plan's lumber gets the names in its table, and no others" (
+  entries: List<(Timber, Name)>,
+  cuts: List<(Timber, Cut)>,
+) {
+  var table_text = "# 19x19 = a comment\n", listed = List<(Timber, Text)>()
+  for (timber, pick) in entries {
+    name = yard_names[pick - 1]
+    longer = "{table_text}{timber.written()} = {name}\n"
+    if listed.any(((other, given)) => other.is_same_size(timber) and given != name) {
+      expect lumber.parse_table(longer) fails lumber.TableError { mistake: :two_names, .. }
+    } else {
+      table_text = longer
+      listed.push((timber, name))
+    }
+  }
+
+  var text = "", expected = plan.Converted {}
+  for index, (timber, cut) in cuts {
+    size = timber.written()
+    text += "{cut.before}{size}{cut.after}\n"
+    if listed.first_where(entry => entry.0.is_same_size(timber)) is some((_, name)) {
+      expected.text += "{cut.before}{name} [{size}]{cut.converted_after}\n"
+    } else if cut is :counted {
+      // A length under a metre could be a side, so there's no telling which two are the name.
+      figure = "{size}{cut.after}"
+      expected.text += "{cut.before}{figure}\n"
+      expected.warnings.push(Warning { line: index + 1, figure, problem: :unknown_lumber })
+    } else {
+      expected.text += "{cut.before}{size}{cut.converted_after}\n"
+      expected.warnings.push(Warning { line: index + 1, figure: size, problem: :unknown_lumber })
+    }
+  }
+
+  expect plan.convert(text, Shop { lumber: lumber.parse_table(table_text) }) == expected
 }
 
 // The parts of a note whose limit comes after a number.
