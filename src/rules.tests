@@ -1,7 +1,9 @@
 // Tests the rules in NOTES.md on generated plans, by reading the printed text back. Nothing here
 // uses the program's own arithmetic. Lengths are in 640ths of a millimetre.
+import ./helpers
 import ./lumber
 import ./plan { Shop, Warning }
+import ./problem { Problem }
 import ./tape { Fraction, Tape }
 
 const per_millimetre = 640
@@ -25,7 +27,8 @@ fn read_back(text: Str) -> Int {
 
 // The converted figures of a line, each of which comes before a bracket.
 fn figures_in(line: Str) -> List<Int> {
-  parts = line.split('[').list()
+  spaced = line.replace("]-", "] - ")  // A range's dash isn't part of its second figure.
+  parts = spaced.split('[').list()
   var found = List<Int>()
   for part in parts[..parts.size - 1] { found.push(read_back(part)) }
   found
@@ -58,6 +61,126 @@ test "a length goes to the nearest mark on its safe side" (
   expect error * wording.side >= 0
   expect if wording.side == 0 { 2 * error.abs() <= step } else { error.abs() < step }
   expect (converted % step == 0) == result.warnings.is_empty()
+}
+
+// A length in tenths of a millimetre.
+type Tenths = Int where 1 <= it <= 200_000
+
+const per_tenth = 64
+
+table Notation | unit: Str      | places: Int | point: Str {
+  mm           | " mm"          | 1           | "."
+  mm_comma     | "mm"           | 1           | ","
+  cm           | " cm"          | 2           | "."
+  cm_comma     | " centimetres" | 2           | ","
+  m            | " m"           | 4           | "."
+  m_in_full    | " meters"      | 4           | "."
+}
+
+fn Notation.digits(self, tenths: Int) -> Text {
+  scale = 10.pow(@places)
+  digits = "{tenths / scale}.{(tenths % scale).zero_pad(@places)}"
+  digits.without_trailing_zeros().replace(".", @point)
+}
+
+fn Notation.written(self, tenths: Int) -> Text { "{@digits(tenths)}{@unit}" }
+
+// The steps of a tape and of each finer one.
+fn steps_from(tape: Tape) -> List<Int> {
+  [1, 2, 4, 8, 16, 32, 64].filter(marks => marks >= tape.fraction).map(marks => per_inch / marks)
+}
+
+// The nearest mark to a length on one side of it, or on either if `side` is 0.
+fn mark_for(tenths: Int, side: Int, step: Int) -> Int {
+  length = tenths * per_tenth
+  past = length % step
+  goes_up = if side == 0 { 2 * past >= step } else { side > 0 and past > 0 }
+  length - past + (if goes_up { step } else { 0 })
+}
+
+fn problems_in(result: plan.Converted) -> List<Problem> {
+  result.warnings.map(warning => warning.problem)
+}
+
+test "a length in any unit gets its mark on the coarsest tape that doesn't lose it" (
+  wording: Wording,
+  tenths: Tenths,
+  notation: Notation,
+  tape: Tape,
+) {
+  text = "{wording.before}{notation.written(tenths)}{wording.after}"
+  result = plan.convert(text, Shop { tape })
+  step = steps_from(tape).first_where(size => mark_for(tenths, wording.side, size) > 0) else {
+    expect result.text == text and problems_in(result) == [:too_fine]
+    return
+  }
+
+  expect figures_in(result.text) == [mark_for(tenths, wording.side, step)]
+  expect result.warnings.is_empty() == (step == per_inch / tape.fraction)
+}
+
+table Bounds | words: Str                            | shares_unit: Bool {
+  dash       | "LOW-HIGH"                            | true
+  between    | "between LOW and HIGH"                | true
+  to         | "LOW to HIGH"                         | false
+  long_dash  | "LOW – HIGH"                          | false
+  before     | "min LOW, max HIGH"                   | false
+  after      | "LOW min HIGH max"                    | false
+  negated    | "not less than LOW or more than HIGH" | false
+}
+
+test "both ends of a range are marks inside it, on the coarsest tape that has one" (
+  bounds: Bounds,
+  low: Tenths,
+  width: Tenths,
+  notations: (Notation, Notation),
+  tape: Tape,
+) {
+  high = low + width
+  start = if bounds.shares_unit { notations.1.digits(low) } else { notations.0.written(low) }
+  text = "Gap " + bounds.words.replace("LOW", start).replace("HIGH", notations.1.written(high))
+  result = plan.convert(text, Shop { tape })
+
+  // 2-2400 mm may be a count and a length.
+  if bounds.shares_unit and high > 10 * low {
+    expect result.text == text and problems_in(result) == [:unclear_unit]
+    return
+  }
+
+  step = steps_from(tape).first_where(size => mark_for(low, 1, size) <= high * per_tenth) else {
+    expect result.text == text and Set.of(problems_in(result)).keys() == [:too_fine]
+    return
+  }
+
+  expect figures_in(result.text) == [mark_for(low, 1, step), mark_for(high, -1, step)]
+  expect result.warnings.is_empty() == (step == per_inch / tape.fraction)
+}
+
+table Shared | words: Str                                | side: Int {
+  range_max  | "max FIRST to SECOND"                     | -1
+  range_min  | "FIRST - SECOND min"                      | 1
+  choice     | "FIRST or SECOND max"                     | -1
+  size       | "Deck FIRST x SECOND"                     | 0
+  size_min   | "Landing at least FIRST by SECOND"        | 1
+  sentence   | "Max span FIRST for pine, SECOND for oak" | -1
+  heading    | "Maximum spans:\npine FIRST\noak SECOND"  | -1
+  clearances | "Clearances\nwall FIRST\ntree SECOND"     | 1
+}
+
+test "two lengths that share their words are each rounded as those say" (
+  wording: Shared,
+  low: Tenths,
+  width: Tenths,
+  notations: (Notation, Notation),
+  tape: Tape,
+) {
+  // They're over a metre, so that the two can't be a lumber size.
+  (first, second) = (10_000 + low, 10_000 + low + width)
+  text = wording.words
+    .replace("FIRST", notations.0.written(first))
+    .replace("SECOND", notations.1.written(second))
+  expect figures_in(helpers.converted(text, Shop { tape }))
+    == [first, second].map(tenths => mark_for(tenths, wording.side, per_inch / tape.fraction))
 }
 
 // Checks that a chain's line and its table add up, and returns the sizes and the marks.
