@@ -86,23 +86,34 @@ fn Line.add_figure(edit self, figure: Figure, reading: Reading, tape: Tape) {
   }
 }
 
-// A minimum and a maximum side by side are a range too, so their marks mustn't cross.
-fn tape_for(index: Int, found: [Figure], readings: [Reading], tape: Tape) -> Tape {
-  :lengths([own]) = found[index].shape else return tape
-  for neighbor in [index - 1, index + 1] {
-    some(:lengths([other])) = found.get(neighbor)?.shape else continue
-    (low, high) = match (readings[index].rounding(), readings[neighbor].rounding()) {
-      (some(:up), some(:down)) => (own.length, other.length)
-      (some(:down), some(:up)) => (other.length, own.length)
-      else => continue
-    }
+// A line's single lengths that are limits, each list from the smallest.
+data Bounds { minimums: List<Length> = [], maximums: List<Length> = [] }
 
-    if low >= high { continue }
-    fine = tape_between(low, high, tape)
-    if fine != tape { return fine }
+fn Bounds.new(found: [Figure], readings: [Reading]) -> Bounds {
+  var bounds = Bounds {}
+  for index, figure in found {
+    :lengths([measure]) = figure.shape else continue
+    rounding = readings[index].rounding()
+    if rounding == :up { bounds.minimums.push(measure.length) }
+    if rounding == :down { bounds.maximums.push(measure.length) }
   }
 
-  tape
+  bounds.minimums.sort()
+  bounds.maximums.sort()
+  bounds
+}
+
+// A minimum and a larger maximum may be a range too, so their marks mustn't cross. A tape that
+// parts a limit from the closest such one parts it from them all.
+fn Bounds.tape_for(self, figure: Figure, reading: Reading, tape: Tape) -> Tape {
+  :lengths([own]) = figure.shape else return tape
+  above = @maximums.get(@maximums.partition_point(high => high <= own.length))
+  below = @minimums.get(@minimums.partition_point(low => low < own.length) - 1)
+  match reading.rounding() {
+    some(:up) if above is some(high) => tape_between(own.length, high, tape)
+    some(:down) if below is some(low) => tape_between(low, own.length, tape)
+    else => tape
+  }
 }
 
 // Returns a reading for each figure.
@@ -121,8 +132,10 @@ pub fn Line.convert(edit self, found: [Figure]) -> Text {
   claim result.starts_with(edits.apply(old @text, @edits))
 
   readings = read_limits(@tokens, found, @heading)
+  bounds = Bounds(found, readings)
   for index, figure in found {
-    @add_figure(figure, readings[index], tape_for(index, found, readings, @tape)) catch problem {
+    reading = readings[index]
+    @add_figure(figure, reading, bounds.tape_for(figure, reading, @tape)) catch problem {
       @warn(figure.span, problem)
     }
   }

@@ -26,6 +26,13 @@ test "a minimum never ends up above its maximum" {
   expect refusal("5.2-5.3 mm") == :too_fine
 }
 
+test "a minimum and its maximum don't cross when other figures are about" {
+  expect plan.convert("min 5 mm for 38x89, max 6 mm", Shop {}).text
+    == `min 7/32" [5 mm, up] for 38x89, max 7/32" [6 mm, down]`
+  expect plan.convert("min 5 mm, max 6 mm, min 5.9 mm", Shop {}).text
+    == `min 7/32" [5 mm, up], max 15/64" [6 mm, down], min 15/64" [5.9 mm, up]`
+}
+
 test "a real length never becomes nothing" {
   expect converted_despite(:finer_fraction, "max 1 mm") == `max 1/32" [1 mm, down]`
   expect refusal("0.1 mm") == :too_fine

@@ -119,14 +119,15 @@ test "a length in any unit gets its mark on the coarsest tape that doesn't lose 
   expect result.warnings.is_empty() == (step == per_inch / tape.fraction)
 }
 
-table Bounds | words: Str                            | shares_unit: Bool {
-  dash       | "LOW-HIGH"                            | true
-  between    | "between LOW and HIGH"                | true
-  to         | "LOW to HIGH"                         | false
-  long_dash  | "LOW – HIGH"                          | false
-  before     | "min LOW, max HIGH"                   | false
-  after      | "LOW min HIGH max"                    | false
-  negated    | "not less than LOW or more than HIGH" | false
+table Bounds | words: Str                             | shares_unit: Bool {
+  dash       | "LOW-HIGH"                             | true
+  between    | "between LOW and HIGH"                 | true
+  to         | "LOW to HIGH"                          | false
+  long_dash  | "LOW – HIGH"                           | false
+  before     | "min LOW, max HIGH"                    | false
+  after      | "LOW min HIGH max"                     | false
+  negated    | "not less than LOW or more than HIGH"  | false
+  apart      | "min LOW for 2540 mm boards, max HIGH" | false
 }
 
 test "both ends of a range are marks inside it, on the coarsest tape that has one" (
@@ -147,12 +148,13 @@ test "both ends of a range are marks inside it, on the coarsest tape that has on
     return
   }
 
+  ends = result.text.replace(`8' 4" [2540 mm]`, "2540 mm").replace(`100" [2540 mm]`, "2540 mm")
   step = steps_from(tape).first_where(size => mark_for(low, 1, size) <= high * per_tenth) else {
-    expect result.text == text and Set.of(problems_in(result)).keys() == [:too_fine]
+    expect ends == text and Set.of(problems_in(result)).keys() == [:too_fine]
     return
   }
 
-  expect figures_in(result.text) == [mark_for(low, 1, step), mark_for(high, -1, step)]
+  expect figures_in(ends) == [mark_for(low, 1, step), mark_for(high, -1, step)]
   expect result.warnings.is_empty() == (step == per_inch / tape.fraction)
 }
 
