@@ -17,6 +17,14 @@ pub data Term { span: Span, context: Span, count: Int = 1, pieces: List<Piece> }
 
 pub data Chain { span: Span, terms: List<Term>, stated_total: Piece?, whole: Length = 0 }
 
+// The chain, with the words that go with its first and last terms.
+pub fn Chain.context(self) -> Span {
+  Span {
+    first: min(@span.first, @terms[0].context.first),
+    end: max(@span.end, @terms[@terms.size - 1].context.end),
+  }
+}
+
 type Parser {
   tokens: [Token],
   clause: Span,

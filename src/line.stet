@@ -4,7 +4,7 @@ import ./cues { Cue }
 import ./edits { Edit }
 import ./figures { Figure, Measure }
 import ./limits { Reading }
-import ./marks
+import ./marks { Surroundings }
 import ./problem { Problem }
 import ./tape { Length, Rounding, Tape }
 import ./tokens { Span, Token }
@@ -14,7 +14,8 @@ pub type Line {
   tokens: [Token],
   tape: Tape,
   heading: [Cue],
-  spacings: List<Span>,  // words such as "centres"
+  spacings: List<Span>,                // words such as "centres"
+  beyond: Map<Span, Reading> = Map(),  // for each chain, what's said outside its own words
   edits: List<Edit> = [],
   tables: List<Text> = [],
   pub readonly problems: List<(Text, Problem)> = [],  // each with the figure that it's about
@@ -64,7 +65,8 @@ fn Line.add_lengths(edit self, span: Span, lengths: [Rounded]) {
 }
 
 fn Line.add_chain(edit self, chain: Chain, reading: Reading) {
-  marked = marks.convert(@text, @tokens, chain, reading, @is_spacing(chain), @tape)
+  around = Surroundings { reading, beyond: @beyond[chain.span], is_spacing: @is_spacing(chain) }
+  marked = marks.convert(@text, @tokens, chain, around, @tape)
   @edits.extend(marked.edits)
   @tables.push(marked.table)
   for problem in marked.problems { @warn(chain.span, problem) }
@@ -126,12 +128,22 @@ fn read_limits(tokens: [Token], found: [Figure], heading: [Cue]) -> List<Reading
   })
 }
 
+fn read_beyond_chains(tokens: [Token], found: [Figure], heading: [Cue]) -> Map<Span, Reading> {
+  if not found.any(figure => figure.shape is :chain(_)) { return Map() }
+  lengths = found.filter(figure => not figure.is_lumber())
+  spans =
+    lengths.map(figure => if figure.shape is :chain(chain) { chain.context() } else { figure.span })
+  readings = limits.read(tokens, spans, heading)
+  Map.of_pairs(List.filled_by(lengths.size, index => (lengths[index].span, readings[index])))
+}
+
 // Returns the line with its figures converted, and the marks for each chain below it.
 pub fn Line.convert(edit self, found: [Figure]) -> Text {
   // The line is changed only by edits, which keep their originals.
   claim result.starts_with(edits.apply(old @text, @edits))
 
   readings = read_limits(@tokens, found, @heading)
+  @beyond = read_beyond_chains(@tokens, found, @heading)
   bounds = Bounds(found, readings)
   for index, figure in found {
     reading = readings[index]

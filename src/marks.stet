@@ -10,6 +10,13 @@ import ./tokens { Span, Token, is_times }
 
 pub data Marked { edits: List<Edit>, table: Text, problems: List<Problem> }
 
+// What the rest of a line says about a chain.
+pub data Surroundings {
+  reading: Reading,  // by the words outside its first and last numbers
+  beyond: Reading,   // by just those that aren't its end parts' own
+  is_spacing: Bool,  // they're about each part too, as in "max spacing: 400 + 400 + 380 mm"
+}
+
 // How a figure is limited by the words of `context` alone.
 fn read_within(tokens: [Token], context: Span, figure: Span) -> Reading {
   inside = Span { first: figure.first - context.first, end: figure.end - context.first }
@@ -68,18 +75,22 @@ fn expand(text: Str, tokens: [Token], chain: Chain, shared: Rounding) -> Parts {
   expanded
 }
 
-// The limit that the words around a chain put on it. One that's only implied doesn't count, since
+// The limit that the words around a chain put on it. A spacing doesn't count, since
 // "board spacing: 140 + 5 + 140 mm" is no maximum.
-fn outer_rounding(tokens: [Token], chain: Chain, reading: Reading) -> Rounding {
+fn outer_rounding(tokens: [Token], chain: Chain, around: Surroundings) -> Rounding {
   first = chain.terms[0]
-  match reading {
-    :plain | :implied(_) => :nearest
-    :stated(rounding) | :carried(rounding) => rounding
+  reading: Reading = match around.reading {
+    // The word of "clearance 5 + board 140 mm" only names a part.
+    :implied(_) if around.beyond != around.reading => :plain
 
-    // The two words of "min 10 + 140 + 10 mm max" don't disagree, since each has its own part.
-    :unclear if read_within(tokens, first.context, first.span) is :stated(_) => :nearest
-    :unclear => fail Problem.unclear_limit
+    // The words of "min 10 + 140 + 10 mm max" and of "max width: min 10 + 140 mm" don't disagree,
+    // since the first part has its own.
+    :unclear if read_within(tokens, first.context, first.span) is :stated(_) => around.beyond
+    else => around.reading
   }
+
+  if reading is :implied(:down) { return :nearest }
+  reading.rounding() else fail Problem.unclear_limit
 }
 
 fn total_rounding(tokens: [Token], chain: Chain, outer: Rounding) -> Rounding {
@@ -129,19 +140,16 @@ fn edit_terms(
   changes
 }
 
-// `reading` is what the rest of the line says about the whole chain. If `is_spacing`, that's about
-// each part too, as in "max spacing: 400 + 400 + 380 mm".
 pub fn convert(
   text: Str,
   tokens: [Token],
   chain: Chain,
-  reading: Reading,
-  is_spacing: Bool,
+  around: Surroundings,
   shop_tape: Tape,
 ) -> Marked {
-  outer = outer_rounding(tokens, chain, reading)
+  outer = outer_rounding(tokens, chain, around)
   rounding = total_rounding(tokens, chain, outer)
-  expanded = expand(text, tokens, chain, if is_spacing { outer } else { :nearest })
+  expanded = expand(text, tokens, chain, if around.is_spacing { outer } else { :nearest })
   (tape, laid_out) =
     layout.fit(expanded.parts, chain.whole, rounding, shop_tape) else fail Problem.too_fine
   var changes = edit_terms(tokens, chain, expanded.parts, laid_out.sizes, tape)

@@ -61,6 +61,17 @@ test "a limit around a chain is on its total" {
   expect first_line("5 + 5 = min 10 mm") == `3/16" [5] + 1/4" [5] = min 7/16" [10 mm, up]`
 }
 
+test "a clearance is a chain's minimum, unless it's one of the parts" {
+  expect first_line("Clearance: 5 + 5 = 10 mm")
+    == `Clearance: 3/16" [5] + 1/4" [5] = 7/16" [10 mm, up]`
+  expect first_line("clearance 5 + 5 = 10 mm") == `clearance 1/4" [5, up] + 1/8" [5] = 3/8" [10 mm]`
+}
+
+test "the first part's limit doesn't cancel the chain's" {
+  expect first_line("Max width: min 10 + 190 = 200 mm")
+    == `Max width: min 7/16" [10, up] + 7 3/8" [190] = 7 13/16" [200 mm, down]`
+}
+
 test "a maximum spacing is on each part, and a mere spacing isn't a limit" {
   expect first_line("Max spacing: 50 + 50 mm")
     == `Max spacing: 1 15/16" [50, down] + 1 15/16" [50 mm, down]`

@@ -260,6 +260,31 @@ fn read_table(text: Str) -> List<Int> {
   sizes
 }
 
+table Around     | words: Str                               | side: Int {
+  label          | "Max width: FIRST + SECOND"              | -1
+  heading        | "Minimum widths\nFIRST + SECOND"         | 1
+  after          | "FIRST + SECOND, maximum."               | -1
+  clearance      | "Clearance: FIRST + SECOND"              | 1
+  clearance_is   | "Clearance = FIRST + SECOND"             | 1
+  clearances     | "Clearances\nwall FIRST + tree SECOND"   | 1
+  opposite_first | "Max width: min FIRST + SECOND"          | -1
+  opposite_label | "Min width: bay max FIRST + post SECOND" | 1
+}
+
+test "a chain's total keeps the limit that's around the chain" (
+  around: Around,
+  first: Millimetres,
+  second: Millimetres,
+  tape: Tape,
+) {
+  // The second part is long enough to take up the first one's rounding.
+  text = around.words.replace("FIRST", "{first}").replace("SECOND", "{second + 100} mm")
+  output = plan.convert(text, Shop { tape }).text
+  total = output.lines().last() else panic("there's a table")
+  error = figures_in(total)[0] - (first + second + 100) * per_millimetre
+  expect 0 <= error * around.side < per_inch / tape.fraction
+}
+
 type Count = Int where 1 <= it <= 150
 
 table Limited | words: Str                          | side: Int {
