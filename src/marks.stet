@@ -140,16 +140,14 @@ fn edit_terms(
   changes
 }
 
-pub fn convert(
-  text: Str,
+// `rounding` is the total's.
+fn mark_out(
   tokens: [Token],
   chain: Chain,
-  around: Surroundings,
+  expanded: Parts,
+  rounding: Rounding,
   shop_tape: Tape,
 ) -> Marked {
-  outer = outer_rounding(tokens, chain, around)
-  rounding = total_rounding(tokens, chain, outer)
-  expanded = expand(text, tokens, chain, if around.is_spacing { outer } else { :nearest })
   (tape, laid_out) =
     layout.fit(expanded.parts, chain.whole, rounding, shop_tape) else fail Problem.too_fine
   var changes = edit_terms(tokens, chain, expanded.parts, laid_out.sizes, tape)
@@ -161,4 +159,17 @@ pub fn convert(
   if tape != shop_tape { problems.push(:finer_fraction) }
   if layout.has_drifted(expanded.parts, laid_out.marks, tape) { problems.push(:drift) }
   Marked { edits: changes, table: write_table(expanded, laid_out, rounding, tape), problems }
+}
+
+pub fn convert(
+  text: Str,
+  tokens: [Token],
+  chain: Chain,
+  around: Surroundings,
+  shop_tape: Tape,
+) -> Marked {
+  outer = outer_rounding(tokens, chain, around)
+  rounding = total_rounding(tokens, chain, outer)
+  expanded = expand(text, tokens, chain, if around.is_spacing { outer } else { :nearest })
+  mark_out(tokens, chain, expanded, rounding, shop_tape)
 }

@@ -7,16 +7,21 @@ import ./number { Unit }
 import ./tokens { Span, Token, is_times, number_at, spelling_at }
 import ./unitless { is_other_quantity }
 
-// The tokens of its three numbers.
-pub data Row { count: Int, size: Int, total: Int }
+// The tokens of two numbers that may be a count and a length.
+pub data Repeat { count: Int, size: Int }
 
-fn Row.repeat(self) -> Span {
+pub fn Repeat.span(self) -> Span {
   Span { first: min(@count, @size), end: max(@count, @size) + 1 }
 }
 
+// The tokens of its three numbers.
+pub data Row { count: Int, size: Int, total: Int }
+
+fn Row.repeat(self) -> Repeat { Repeat { count: @count, size: @size } }
+
 // The row, and any number that's attached to it, as in "7200 mm = 2 @ 3600 mm x 38x184".
 fn Row.reach(self, tokens: [Token]) -> Span {
-  (first, last) = (min(@repeat().first, @total), max(@repeat().end - 1, @total))
+  (first, last) = (min(@repeat().span().first, @total), max(@repeat().span().end - 1, @total))
   Span {
     first: if is_times(spelling_at(tokens, first - 1)) { first - 2 } else { first },
     end: if is_times(spelling_at(tokens, last + 1)) { last + 3 } else { last + 2 },
@@ -44,11 +49,21 @@ fn could_be_length(tokens: [Token], at: Int, could_count: Bool) -> Bool {
   not (is_area or is_other_quantity(tokens, at) or (could_count and is_before_plural(tokens, at)))
 }
 
-// Whether the words make it a repeat with a total, even if that's wrong.
-fn Row.is_sure(self, tokens: [Token], assumed: Unit?) -> Bool {
-  // A number with no unit may be a label, as in "Room 101 = 4 @ 900 mm".
-  could_be_label = @total < @count and not has_unit(tokens, @total) and assumed is none
-  if could_be_label or @count > @size { return false }
+// Pairs a number with the next one, if they could be a count and a length.
+pub fn Repeat.of(tokens: [Token], left: Int, right: Int) -> Repeat? {
+  is_count_last = has_unit(tokens, left) and is_times(spelling_at(tokens, right - 1))
+  (count, size) = if is_count_last { (right, left) } else { (left, right) }
+  is_after_of = spelling_at(tokens, size - 1) == "of"
+  if has_unit(tokens, count) or not could_be_length(tokens, size, could_count: is_after_of) {
+    return none
+  }
+
+  Repeat { count, size }
+}
+
+// Whether its words alone make it a repeat.
+pub fn Repeat.is_sure(self, tokens: [Token]) -> Bool {
+  if @count > @size { return false }
   words = tokens[@count + 1..@size]
   if is_times(spelling_at(words, 0)) { return spelling_at(words, 1) == "(" }
   joiner = words.find_where(word => word.spelling is "@" | "of" | ":") else return false
@@ -59,13 +74,20 @@ fn Row.is_sure(self, tokens: [Token], assumed: Unit?) -> Bool {
   }
 }
 
+// Whether the words make it a repeat with a total, even if that's wrong.
+fn Row.is_sure(self, tokens: [Token], assumed: Unit?) -> Bool {
+  // A number with no unit may be a label, as in "Room 101 = 4 @ 900 mm".
+  could_be_label = @total < @count and not has_unit(tokens, @total) and assumed is none
+  not could_be_label and @repeat().is_sure(tokens)
+}
+
 // Whether the total shows that it's a repeat. A label can agree with the figures by chance, as in
 // "Step 2: 190 mm = 380 mm" and "Post 1 height 900 mm = 0.9 m".
 fn Row.is_confirmed(self, tokens: [Token], assumed: Unit?) -> Bool {
   [some(count), some(size), some(total)] =
     [@count, @size, @total].map(at => number_at(tokens, at)) else panic("a row has three numbers")
   times = count.digits.to_int() else return false
-  words = tokens[@repeat().first + 1..@repeat().end - 1]
+  words = tokens[@repeat().span().first + 1..@repeat().span().end - 1]
   is_label = spelling_at(words, 0) == ":"
     or (times == 1 and not words.any(word => is_times(word.spelling) or word.spelling == "at"))
   if is_label { return false }
@@ -92,15 +114,8 @@ fn candidates(tokens: [Token], clause: Span) -> List<Row> {
     // In "3600 mm = 3.6 m with 4 posts @ 900 mm", the equation is over before the repeat.
     first_length = side.find_where(at => has_unit(tokens, at)) else side.size
     for position in 1..side.size {
-      (left, right) = (side[position - 1], side[position])
-      is_count_last = has_unit(tokens, left) and is_times(spelling_at(tokens, right - 1))
-      (count, size) = if is_count_last { (right, left) } else { (left, right) }
-      is_after_of = spelling_at(tokens, size - 1) == "of"
-      if has_unit(tokens, count) or not could_be_length(tokens, size, could_count: is_after_of) {
-        continue
-      }
-
-      before: Int? = if position <= first_length or is_count_last {
+      Repeat { count, size } = Repeat.of(tokens, side[position - 1], side[position]) else continue
+      before: Int? = if position <= first_length or count > size {
         sides.get(index - 1)?.last()
       } else {
         none
@@ -135,7 +150,9 @@ pub fn find(tokens: [Token], clause: Span, names: Names, assumed: Unit? = none) 
     end = lumber_sizes.partition_point(span => span.first < reach.end)
 
     // 13 x 190 only looks like lumber, unless it has a count of its own, as in "4 @ 50x100 = 5 m".
-    lumber_sizes[first..end].all(span => span == row.repeat() and not counted.has(span.first))
+    lumber_sizes[first..end].all(
+      span => span == row.repeat().span() and not counted.has(span.first)
+    )
   })
 
   rows.min_by(row => (row.total, (row.count - row.total).abs()))
