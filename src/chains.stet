@@ -2,7 +2,7 @@
 import ./cues { ends_clause }
 import ./number { Number, Unit }
 import ./problem { Problem }
-import ./rows { Row }
+import ./rows { Repeat, Row }
 import ./tape { Length }
 import ./tokens { Span, Token, is_times, number_at, spelling_at }
 
@@ -275,4 +275,26 @@ pub fn read_row(tokens: [Token], clause: Span, row: Row) -> Chain {
   if chain.stated_total is none { fail Problem.unclear_chain }
   parser.measure(edit chain)
   chain
+}
+
+// Reads a row whose total is elsewhere in the line, at the token `total`.
+pub fn read_repeat(tokens: [Token], repeat: Repeat, total: Int) -> Chain {
+  clause = Span { first: repeat.count, end: tokens.size }
+  var parser = Parser { tokens, clause, at: repeat.count, is_loose: true }
+  body = parser.after_count(repeat.count) else fail Problem.unclear_chain
+  if parser.after_filler(body) != repeat.size { fail Problem.unclear_chain }
+  term = parser.read_term()
+  if term.pieces.size > 1 { fail Problem.unclear_chain }
+  stated_total = Piece { at: total, context: Span.at(total) }
+  var chain = Chain { span: term.span, terms: [term], stated_total }
+  parser.measure(edit chain)
+  chain
+}
+
+// Gives a chain the total that's elsewhere in the line, at the token `at`.
+pub fn Chain.with_total(self, tokens: [Token], at: Int) -> Chain {
+  number = number_at(tokens, at) else panic("a total is a number")
+  length = number.length(number.unit else fail Problem.unclear_unit)
+  if length != @whole { fail Problem.wrong_total }
+  Chain { ..self, stated_total: Piece { at, context: Span.at(at), length } }
 }

@@ -8,6 +8,7 @@ import ./problem { Problem }
 import ./rows
 import ./tape { Length }
 import ./tokens { Span, Token, is_times, number_at, spelling_at }
+import ./totals
 
 // The number at a token, and the length that it stands for.
 pub data Measure { at: Int, length: Length }
@@ -17,6 +18,8 @@ pub type Shape =
   | range(low: Measure, high: Measure)
   | lumber(name: Text)
   | chain(Chain)
+  | row(Chain)  // the length in a repeat whose total is a figure of its own
+  | total       // such a figure, which is converted with its row or chain, or left with it
   | unreadable(Problem)
 
 pub data Figure { span: Span, shape: Shape }
@@ -191,5 +194,5 @@ pub fn find(tokens: [Token], names: Names) -> List<Figure> {
     at = clause.end + 1
   }
 
-  figures
+  totals.tie(tokens, figures)
 }

@@ -4,7 +4,7 @@ import ./cues { Cue }
 import ./edits { Edit }
 import ./figures { Figure, Measure }
 import ./limits { Reading }
-import ./marks { Surroundings }
+import ./marks { Marked, Surroundings }
 import ./problem { Problem }
 import ./tape { Length, Rounding, Tape }
 import ./tokens { Span, Token }
@@ -14,8 +14,10 @@ pub type Line {
   tokens: [Token],
   tape: Tape,
   heading: [Cue],
-  spacings: List<Span>,                // words such as "centres"
-  beyond: Map<Span, Reading> = Map(),  // for each chain, what's said outside its own words
+  spacings: List<Span>,                       // words such as "centres"
+  beyond: Map<Span, Reading> = Map(),         // for each chain, what's said outside its own words
+  total_readings: Map<Int, Reading> = Map(),  // of the totals that are figures, by their tokens
+  totals: Map<Size, Edit> = Map(),            // the chains' totals, by where they start
   edits: List<Edit> = [],
   tables: List<Text> = [],
   pub readonly problems: List<(Text, Problem)> = [],  // each with the figure that it's about
@@ -64,9 +66,32 @@ fn Line.add_lengths(edit self, span: Span, lengths: [Rounded]) {
   if lengths.any(rounded => rounded.tape != @tape) { @warn(span, :finer_fraction) }
 }
 
+fn Line.total_reading(self, chain: Chain) -> Reading {
+  total = chain.stated_total else return :plain
+  @total_readings.get(total.at) else :plain
+}
+
 fn Line.add_chain(edit self, chain: Chain, reading: Reading) {
-  around = Surroundings { reading, beyond: @beyond[chain.span], is_spacing: @is_spacing(chain) }
-  marked = marks.convert(@text, @tokens, chain, around, @tape)
+  around = Surroundings {
+    reading,
+    beyond: @beyond[chain.span],
+    total: @total_reading(chain),
+    is_spacing: @is_spacing(chain),
+  }
+
+  @add_marked(chain, marks.convert(@text, @tokens, chain, around, @tape))
+}
+
+fn Line.add_row(edit self, row: Chain, reading: Reading) {
+  @add_marked(row, marks.convert_row(@tokens, row, reading, @total_reading(row), @tape))
+}
+
+fn Line.add_marked(edit self, chain: Chain, marked: Marked) {
+  // Two chains may share a total, which can be written only one way.
+  if marked.total is some(total) and @totals.get_or_insert(total.start, total) != total {
+    fail Problem.unclear_chain
+  }
+
   @edits.extend(marked.edits)
   @tables.push(marked.table)
   for problem in marked.problems { @warn(chain.span, problem) }
@@ -84,6 +109,8 @@ fn Line.add_figure(edit self, figure: Figure, reading: Reading, tape: Tape) {
     :range(low, high) => @add_lengths(figure.span, round_range(low, high, reading, tape))
     :lumber(name) => @edits.push(Edit(@tokens, figure.span, name, :nearest))
     :chain(chain) => @add_chain(chain, reading)
+    :row(row) => @add_row(row, reading)
+    :total => {}
     :unreadable(problem) => fail problem
   }
 }
@@ -144,14 +171,19 @@ pub fn Line.convert(edit self, found: [Figure]) -> Text {
 
   readings = read_limits(@tokens, found, @heading)
   @beyond = read_beyond_chains(@tokens, found, @heading)
+  for index, figure in found {
+    if figure.shape is :total { @total_readings[figure.span.first] = readings[index] }
+  }
+
   bounds = Bounds(found, readings)
   for index, figure in found {
     reading = readings[index]
     @add_figure(figure, reading, bounds.tape_for(figure, reading, @tape)) catch problem {
-      @warn(figure.span, problem)
+      @warn(if figure.shape is :row(row) { row.span } else { figure.span }, problem)
     }
   }
 
+  @edits.append(@totals.values())
   var output = edits.apply(@text, @edits)
   ending = if @text.ends_with("\r\n") { "\r\n" } else { "\n" }
   for marks_table in @tables {

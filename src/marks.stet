@@ -8,12 +8,13 @@ import ./problem { Problem }
 import ./tape { Length, Rounding, Tape, millimetre }
 import ./tokens { Span, Token, is_times }
 
-pub data Marked { edits: List<Edit>, table: Text, problems: List<Problem> }
+pub data Marked { edits: List<Edit>, total: Edit?, table: Text, problems: List<Problem> }
 
 // What the rest of a line says about a chain.
 pub data Surroundings {
   reading: Reading,  // by the words outside its first and last numbers
   beyond: Reading,   // by just those that aren't its end parts' own
+  total: Reading,    // of its total, if that's a figure of its own
   is_spacing: Bool,  // they're about each part too, as in "max spacing: 400 + 400 + 380 mm"
 }
 
@@ -93,7 +94,8 @@ fn outer_rounding(tokens: [Token], chain: Chain, around: Surroundings) -> Roundi
   reading.rounding() else fail Problem.unclear_limit
 }
 
-fn total_rounding(tokens: [Token], chain: Chain, outer: Rounding) -> Rounding {
+fn total_rounding(tokens: [Token], chain: Chain, outer: Rounding, apart: Reading) -> Rounding {
+  if apart is not :plain { return apart.rounding() else fail Problem.unclear_limit }
   total = chain.stated_total else return outer
   own = read_within(tokens, total.context, Span.at(total.at))
   if own is :plain | :implied(:down) { return outer }
@@ -150,15 +152,17 @@ fn mark_out(
 ) -> Marked {
   (tape, laid_out) =
     layout.fit(expanded.parts, chain.whole, rounding, shop_tape) else fail Problem.too_fine
-  var changes = edit_terms(tokens, chain, expanded.parts, laid_out.sizes, tape)
-  if chain.stated_total is some(total) {
-    changes.push(Edit(tokens, Span.at(total.at), tape.show(laid_out.total), rounding))
-  }
-
   var problems = List<Problem>()
   if tape != shop_tape { problems.push(:finer_fraction) }
   if layout.has_drifted(expanded.parts, laid_out.marks, tape) { problems.push(:drift) }
-  Marked { edits: changes, table: write_table(expanded, laid_out, rounding, tape), problems }
+  Marked {
+    edits: edit_terms(tokens, chain, expanded.parts, laid_out.sizes, tape),
+    total: chain.stated_total.map(
+      total => Edit(tokens, Span.at(total.at), tape.show(laid_out.total), rounding)
+    ),
+    table: write_table(expanded, laid_out, rounding, tape),
+    problems,
+  }
 }
 
 pub fn convert(
@@ -169,7 +173,23 @@ pub fn convert(
   shop_tape: Tape,
 ) -> Marked {
   outer = outer_rounding(tokens, chain, around)
-  rounding = total_rounding(tokens, chain, outer)
+  rounding = total_rounding(tokens, chain, outer, around.total)
   expanded = expand(text, tokens, chain, if around.is_spacing { outer } else { :nearest })
   mark_out(tokens, chain, expanded, rounding, shop_tape)
+}
+
+// Converts a row whose length and total have each been read as a figure of its own.
+pub fn convert_row(
+  tokens: [Token],
+  row: Chain,
+  size: Reading,
+  total: Reading,
+  shop_tape: Tape,
+) -> Marked {
+  (some(each_part), some(whole)) =
+    (size.rounding(), total.rounding()) else fail Problem.unclear_limit
+  term = row.terms[0]
+  part = Part { length: term.pieces[0].length, rounding: each_part }
+  expanded = Parts { parts: List.filled(term.count, part), labels: List.filled(term.count, "") }
+  mark_out(tokens, row, expanded, whole, shop_tape)
 }

@@ -28,22 +28,22 @@ fn Row.reach(self, tokens: [Token]) -> Span {
   }
 }
 
-fn has_unit(tokens: [Token], at: Int) -> Bool { number_at(tokens, at)?.unit is not none }
+pub fn has_unit(tokens: [Token], at: Int) -> Bool { number_at(tokens, at)?.unit is not none }
 
 // Whether a number before an equals sign is surely a label, as in "Beam 6 = 2 @ 3 m".
-fn is_short_label(tokens: [Token], at: Int) -> Bool {
+pub fn is_short_label(tokens: [Token], at: Int) -> Bool {
   number_at(tokens, at) is some(number) and number.unit is none and number.digits.size <= 2
 }
 
 // Whether a number counts things, as in "4 bays" but not "400 centres" or "950 across".
-fn is_before_plural(tokens: [Token], at: Int) -> Bool {
+pub fn is_before_plural(tokens: [Token], at: Int) -> Bool {
   word = spelling_at(tokens, at + 1)
   word.ends_with("s")
     and word is not "as" | "is" | "plus" | "minus" | "less" | "across" | "gross"
     and cues.find(tokens[at + 1..at + 2]).is_empty()
 }
 
-fn could_be_length(tokens: [Token], at: Int, could_count: Bool) -> Bool {
+pub fn could_be_length(tokens: [Token], at: Int, could_count: Bool) -> Bool {
   if has_unit(tokens, at) { return true }
   is_area = spelling_at(tokens, at + 1) is "square" | "sqm"
   not (is_area or is_other_quantity(tokens, at) or (could_count and is_before_plural(tokens, at)))

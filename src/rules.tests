@@ -27,7 +27,7 @@ fn read_back(text: Str) -> Int {
 
 // The converted figures of a line, each of which comes before a bracket.
 fn figures_in(line: Str) -> List<Int> {
-  spaced = line.replace("]-", "] - ")  // A range's dash isn't part of its second figure.
+  spaced = line.replace("]-", "] - ").replace("(", "( ")  // Neither is part of the next figure.
   parts = spaced.split('[').list()
   var found = List<Int>()
   for part in parts[..parts.size - 1] { found.push(read_back(part)) }
@@ -327,11 +327,39 @@ table Equal   | words: Str                             | is_sure: Bool | is_read
   count_last  | "SIZE x COUNT"                         | false         | false
 }
 
-data EqualParts { wording: Equal, count: Count, size: Millimetres, is_total_first: Bool }
+// Ways to state a total.
+table Stated   | words: Str                              | is_named: Bool {
+  equals       | "PARTS = TOTAL"                         | true
+  equals_first | "TOTAL = PARTS"                         | true
+  comma        | "PARTS, total = TOTAL"                  | true
+  brackets     | "PARTS (TOTAL total)"                   | true
+  overall      | "PARTS; TOTAL overall"                  | true
+  in_all       | "PARTS, TOTAL in all"                   | true
+  phrase       | "PARTS for a total of TOTAL"            | true
+  sentence     | "PARTS. Total: TOTAL."                  | true
+  label        | "Total TOTAL: PARTS"                    | true
+  named_first  | "overall = TOTAL, in PARTS"             | true
+  far          | "PARTS, see detail B, total rise TOTAL" | true
+  bare         | "PARTS (TOTAL)"                         | false
+  bare_first   | "TOTAL (PARTS)"                         | false
+  arrow        | "PARTS -> TOTAL"                        | false
+  verb         | "PARTS makes TOTAL"                     | false
+  columns      | "| PARTS | TOTAL |"                     | false
+  dimension    | "PARTS, deck height TOTAL"              | false
+}
+
+fn Stated.written(self, parts: Str, total: Str) -> Text {
+  @words.replace("PARTS", parts).replace("TOTAL", total)
+}
+
+data EqualParts { wording: Equal, count: Count, size: Millimetres, stated: Stated }
+
+fn EqualParts.repeat(self) -> Text {
+  @wording.words.replace("COUNT", "{@count}").replace("SIZE", "{@size} mm")
+}
 
 fn EqualParts.written(self, total: Int) -> Text {
-  repeat = @wording.words.replace("COUNT", "{@count}").replace("SIZE", "{@size} mm")
-  "Stair 2: {if @is_total_first { "{total} mm = {repeat}" } else { "{repeat} = {total} mm" }}"
+  "Stair 2: {@stated.written(@repeat(), "{total} mm")}"
 }
 
 test "a row of equal parts adds up to its total, or is left whole with a warning" (
@@ -340,15 +368,26 @@ test "a row of equal parts adds up to its total, or is left whole with a warning
 ) {
   text = row.written(row.count * row.size)
   result = plan.convert(text, Shop { tape: Tape { fraction } })
-  if not row.wording.is_read {
-    // With no sign after it, a 1 is taken for a label.
-    if row.count == 1 and row.wording is :unjoined {
-      [part, total] = figures_in(result.text) else panic("there are two figures")
-      expect part == total
-    } else {
-      expect result.text == text and result.warnings.size == 1
-    }
 
+  // Only an equals sign shows that 13 x 190 isn't lumber.
+  (thickness, width) = (min(row.count, row.size), max(row.count, row.size))
+  is_like_lumber =
+    row.wording is :times | :count_last and 15 <= width < 1000 and width <= 25 * thickness
+  if is_like_lumber and row.stated is not :equals | :equals_first {
+    expect result.text.contains(row.repeat()) and figures_in(result.text).size == 1
+    expect problems_in(result) == [:unknown_lumber]
+    return
+  }
+
+  // With no sign after it, a 1 is taken for a label. Nor is one length a row just by recurring.
+  if row.count == 1 and (row.wording is :unjoined or not row.stated.is_named) {
+    [part, total] = figures_in(result.text) else panic("there are two figures")
+    expect part == total
+    return
+  }
+
+  if not row.wording.is_read {
+    expect result.text == text and result.warnings.size == 1
     return
   }
 
@@ -365,7 +404,7 @@ test "a row with a wrong total is never a chain" (row: EqualParts, total: Millim
   if total == row.count * row.size { return }
   text = row.written(total)
   result = plan.convert(text, Shop {})
-  if row.wording.is_sure {
+  if row.wording.is_sure and row.stated is :equals | :equals_first {
     expect result.text == text
     expect result.warnings.map(warning => warning.problem) == [:wrong_total]
   } else {

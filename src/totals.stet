@@ -1,0 +1,258 @@
+// Ties a row or a chain to a total that no equals sign joins it to, as in
+// "4 risers @ 190 mm (760 mm total)". Converted one by one, the figures wouldn't add up.
+import ./chains { Chain }
+import ./cues { ends_clause }
+import ./figures { Figure, Shape }
+import ./number { Number, Unit }
+import ./rows { Repeat, could_be_length, has_unit, is_before_plural, is_short_label }
+import ./tokens { Span, Token, is_times, number_at, spelling_at }
+
+// How many possible totals are tried on each side of a sum. This keeps a long line quick.
+const totals_tried = 8
+
+fn is_total_word(word: Str) -> Bool {
+  word is "total" | "totals" | "totalling" | "totaling" | "tot" | "overall" | "altogether" | "sum"
+}
+
+type Dimension = height | run | width | depth | length
+
+table dimension(word: Str) -> Dimension? {
+  "rise" or "rises" or "risers" or "height" or "high" or "tall" => :height
+  "run" or "going" or "goings" or "treads"    => :run
+  "width" or "wide" or "across"               => :width
+  "depth" or "deep" or "thickness" or "thick" => :depth
+  "length" or "long" or "span"                => :length
+  else                                        => none
+}
+
+// A line's tokens, and the figures that they'd be if no total were tied to anything.
+data Scene { tokens: [Token], found: [Figure] }
+
+fn Scene.number(self, at: Int) -> Number {
+  number_at(@tokens, at) else panic("counts, sizes and totals are numbers")
+}
+
+fn Scene.figure_at(self, at: Int) -> read Figure? {
+  figure = try @found.get(@found.partition_point(earlier => earlier.span.end <= at))
+  if figure.span.first <= at { figure } else { none }
+}
+
+// Whether a span's numbers are no part of a lumber size, a range, a chain or a larger figure.
+fn Scene.is_free(self, span: Span) -> Bool {
+  [span.first, span.end - 1].all(at => {
+    figure = @figure_at(at) else return true
+    span.first <= figure.span.first
+      and figure.span.end <= span.end
+      and figure.shape is :lengths(_) | :unreadable(_)
+      and not figure.is_lumber()
+  })
+}
+
+// A span's tokens, and those on each side as far as another number or the end of the clause.
+fn Scene.phrase(self, span: Span) -> [Token] {
+  before = @tokens[..span.first].find_last_where(ends_phrase) else -1
+  after = @tokens[span.end..].find_where(ends_phrase) else (@tokens.size - span.end)
+  @tokens[before + 1..span.end + after]
+}
+
+fn ends_phrase(token: Token) -> Bool { token.kind is :number(_) or ends_clause(token.spelling) }
+
+fn Scene.between(self, span: Span, at: Int) -> [Token] {
+  if at < span.first { @tokens[at + 1..span.first] } else { @tokens[span.end..at] }
+}
+
+// Whether a sign or a word ties a count to a length. "4 risers of" does, and "2 has a rise of" not.
+fn Scene.is_joined(self, repeat: Repeat) -> Bool {
+  span = repeat.span()
+  words = @tokens[span.first + 1..span.end - 1]
+  if words.any(word => ends_clause(word.spelling) or word.spelling is ":" | "=") { return false }
+  if words.any(word => is_times(word.spelling) or word.spelling is "@" | "at") { return true }
+  of = words.find_where(word => word.spelling == "of") else return false
+  of == 0 or words[of - 1].spelling.ends_with("s") or words[of - 1].spelling == "each"
+}
+
+fn Scene.could_be_row(self, repeat: Repeat) -> Bool {
+  span = repeat.span()
+  is_of_lumber = is_times(spelling_at(@tokens, span.end))
+    or (@figure_at(span.end) is some(next) and next.is_lumber())
+
+  // The 4 of "2x4, total 8 m" is no length.
+  could_be_name = is_short_label(@tokens, repeat.size) and not repeat.is_sure(@tokens)
+  @is_free(span) and not is_of_lumber and not could_be_name
+}
+
+// Something that could have a total.
+pub type Sum = row(Repeat) | chain(Chain)
+
+fn Sum.span(self) -> Span {
+  match self {
+    :row(repeat) => repeat.span()
+    :chain(chain) => chain.span
+  }
+}
+
+// Returns them in order. `numbers` has the token of each of the line's numbers.
+fn Scene.sums(self, numbers: [Int]) -> List<Sum> {
+  var sums = List<Sum>()
+  for index in 1..numbers.size {
+    repeat = Repeat.of(@tokens, numbers[index - 1], numbers[index]) else continue
+    if @could_be_row(repeat) { sums.push(:row(repeat)) }
+  }
+
+  for figure in @found {
+    if figure.shape is :chain(chain) and chain.stated_total is none { sums.push(:chain(chain)) }
+  }
+
+  sums.sort_by(sum => sum.span().first)
+  sums
+}
+
+// A length that stands by itself, and so could be a total.
+data Total {
+  at: Int,
+  is_named: Bool,  // by a word such as "overall"
+  dimension: Dimension?,
+}
+
+fn Scene.totals(self, numbers: [Int], sums: [Sum]) -> List<Total> {
+  var counted = Set<Int>()
+  for sum in sums {
+    if sum is :row(repeat) and @is_joined(repeat) { counted.extend([repeat.count, repeat.size]) }
+  }
+
+  var totals = List<Total>()
+  for at in numbers {
+    if counted.has(at) or not @is_free(Span.at(at)) { continue }
+    words = @phrase(Span.at(at))
+    is_named = words.any(word => is_total_word(word.spelling))
+      or (spelling_at(@tokens, at + 1) == "in" and spelling_at(@tokens, at + 2) == "all")
+    is_length = could_be_length(@tokens, at, could_count: true) and not is_short_label(@tokens, at)
+    if is_length and (is_named or has_unit(@tokens, at)) {
+      totals.push(Total { at, is_named, dimension: dimension_of(words) })
+    }
+  }
+
+  totals
+}
+
+fn dimension_of(words: [Token]) -> Dimension? {
+  words.filter_map(word => dimension(word.spelling)).last()
+}
+
+// The unit of a repeat's length, which may be outside its brackets, as in "4 x (19) cm".
+fn Scene.unit_of(self, repeat: Repeat) -> Unit? {
+  if @number(repeat.size).unit is some(unit) { return unit }
+  if spelling_at(@tokens, repeat.size + 1) != ")" { return none }
+  Unit.from_word(spelling_at(@tokens, repeat.size + 2))
+}
+
+fn Scene.comes_to(self, sum: Sum, at: Int) -> Bool {
+  total = @number(at)
+  match sum {
+    :chain(chain) => (total.length(total.unit else return false) == chain.whole) catch _ { false }
+    :row(repeat) => {
+      count = @number(repeat.count).digits.to_int() else return false
+      unit = @unit_of(repeat) else total.unit else return false
+      (count.checked_mul(@number(repeat.size).length(unit)) == total.length(unit)) catch _ { false }
+    }
+  }
+}
+
+// Ten joists at 400 mm centres don't span 4000 mm.
+fn Scene.is_spacing(self, sum: Sum) -> Bool {
+  sum is :row(repeat) and cues.find(@phrase(repeat.span())).any(cue => cue.is_spacing())
+}
+
+// Whether the words let a length that a sum comes to be its total, and not an accident.
+fn Scene.could_belong(self, sum: Sum, total: Total) -> Bool {
+  if sum is :row(repeat) {
+    // The number may be a label, as in "Post 2 height 900 mm, length 1800 mm".
+    is_count = @is_joined(repeat) or is_before_plural(@tokens, repeat.count)
+    is_one = @number(repeat.count).digits == "1"
+    is_label = spelling_at(@tokens, repeat.count + 1) == ":" and repeat.count < repeat.size
+    if is_label or (is_one and not @is_joined(repeat)) { return false }
+    if is_one or not is_count { return total.is_named }
+  }
+
+  if total.is_named { return true }
+  is_apart = @between(sum.span(), total.at).any(token => {
+    (ends_phrase(token) and token.spelling != "|") or token.spelling is "and" | "or"
+  })
+
+  (total.dimension is not none or not is_apart) and not @is_spacing(sum)
+}
+
+// A sum, and the token of its total.
+pub data Tie { sum: Sum, total: Int }
+
+fn Scene.confirmed_ties(self, sums: [Sum], totals: [Total]) -> List<Tie> {
+  var ties = List<Tie>(), used = Set<Int>()
+  for sum in sums {
+    first = sum.span().first
+    next = totals.partition_point(total => total.at < first)
+    near = totals[max(next - totals_tried, 0)..min(next + totals_tried, totals.size)]
+    fitting = near.filter(total => @comes_to(sum, total.at) and @could_belong(sum, total))
+    best = fitting.min_by(
+      total => (not total.is_named, used.has(total.at), (total.at - first).abs())
+    ) else continue
+    used.add(best.at)
+    ties.push(Tie { sum, total: best.at })
+  }
+
+  ties
+}
+
+fn Scene.ties(self) -> List<Tie> {
+  var numbers = List<Int>()
+  for at, token in @tokens {
+    if token.kind is :number(_) { numbers.push(at) }
+  }
+
+  if numbers.size < 3 { return [] }
+  sums = @sums(numbers)
+  if sums.is_empty() { return [] }
+  @confirmed_ties(sums, @totals(numbers, sums))
+}
+
+fn Tie.figure(self, tokens: [Token]) -> Figure {
+  claim result.shape is not :lumber(_)
+
+  span = @sum.span()
+  {
+    match @sum {
+      :chain(chain) => Figure { span, shape: :chain(chain.with_total(tokens, @total)) }
+      :row(repeat) => Figure {
+        span: Span.at(repeat.size),
+        shape: :row(chains.read_repeat(tokens, repeat, @total)),
+      }
+    }
+  } catch problem {
+    Figure { span, shape: :unreadable(problem) }
+  }
+}
+
+// Returns a line's figures in order, with each sum and its total in place of what they had been.
+pub fn tie(tokens: [Token], take found: List<Figure>) -> List<Figure> {
+  // It names no lumber.
+  claim every figure in result { figure.shape is not :lumber(_) or (old found).has(figure) }
+
+  ties = Scene { tokens, found }.ties()
+  if ties.is_empty() { return found }
+  var tied = List<Figure>(), taken = Set<Int>(), totals = Set<Int>()
+  for each_tie in ties {
+    span = each_tie.sum.span()
+    ends = [span.first, span.end - 1]
+
+    // Two sums can share a total, but no number has two other jobs.
+    if ends.any(at => taken.has(at) or totals.has(at)) or taken.has(each_tie.total) { continue }
+    taken.extend(ends)
+    totals.add(each_tie.total)
+    tied.push(each_tie.figure(tokens))
+  }
+
+  for at in totals { tied.push(Figure { span: Span.at(at), shape: :total }) }
+  tied.append(
+    found.filter(figure => not (taken.has(figure.span.first) or totals.has(figure.span.first)))
+  )
+  tied.sorted_by(figure => figure.span.first)
+}

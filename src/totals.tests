@@ -1,0 +1,80 @@
+import ./helpers { converted, converted_despite, refusal }
+import ./lumber
+import ./plan { Shop }
+
+fn first_line(text: Str) -> Text { converted(text).lines()[0] }
+
+test "a row adds up to a total that no equals sign joins it to" {
+  words = each("ROW, total = TOTAL", "ROW (TOTAL total)")
+  text = words.replace("ROW", "4 risers @ 190 mm").replace("TOTAL", "760 mm")
+  line =
+    words.replace("ROW", `2' 5 15/16" [4 risers @ 190 mm]`).replace("TOTAL", `2' 5 15/16" [760 mm]`)
+  expect converted(text) == """
+    {line}
+        part   size                  mark from start
+        1      7 1/2" [190 mm]       7 1/2" [190 mm]
+        2      7 7/16" [190 mm]      1' 2 15/16" [380 mm]
+        3      7 1/2" [190 mm]       1' 10 7/16" [570 mm]
+        4      7 1/2" [190 mm]       2' 5 15/16" [760 mm]
+        total  2' 5 15/16" [760 mm]
+
+    """
+}
+
+test "a row and its total share a unit" {
+  expect first_line("2 @ 127, total 254 mm") == `10" [2 @ 127], total 10" [254 mm]`
+  expect first_line("2 @ 127 mm, total 254") == `10" [2 @ 127 mm], total 10" [254]`
+  expect first_line("2 x (12.7) cm, total 254 mm") == `10" [2 x (12.7) cm], total 10" [254 mm]`
+}
+
+test "each row finds its own total" {
+  expect first_line("3 risers @ 127 mm and 2 treads @ 254 mm, rise 381 mm, run 508 mm")
+    == `1' 3" [3 risers @ 127 mm] and 1' 8" [2 treads @ 254 mm], rise 1' 3" [381 mm], run 1' 8" [508 mm]`
+}
+
+test "two rows can share a total only if they come to the same mark" {
+  expect first_line("2 @ 127 mm or 4 @ 63.5 mm, total 254 mm")
+    == `10" [2 @ 127 mm] or 10" [4 @ 63.5 mm], total 10" [254 mm]`
+  expect converted_despite(:unclear_chain, "Total 12 mm: 3 @ 4 mm; 2 @ 6 mm max").lines()[0]
+    == `Total 1/2" [12 mm]: 1/2" [3 @ 4 mm]; 2 @ 6 mm max`
+}
+
+test "a chain adds up to such a total too, and takes its limit" {
+  expect first_line("100 + 100 mm, total 200 mm max")
+    == `3 15/16" [100] + 3 7/8" [100 mm], total 7 13/16" [200 mm, down] max`
+}
+
+test "a row's length keeps the limit that it would have with no total" {
+  expect first_line("2 @ 50 mm centres, total 100 mm")
+    == `3 7/8" [2 @ 50 mm, down] centres, total 3 7/8" [100 mm]`
+  expect first_line("Clearances: 2 @ 6 mm (12 mm total)")
+    == `Clearances: 1/2" [2 @ 6 mm, up] (1/2" [12 mm, up] total)`
+}
+
+test "a total is left if its row is" {
+  expect refusal("2 @ 5 mm min, total 10 mm max") == :too_fine
+  expect refusal("2 @ 5 mm, min/max total 10 mm") == :unclear_limit
+  expect refusal("100001 @ 1 mm, total 100001 mm") == :too_many_parts
+}
+
+test "what only looks like a row and its total gets no marks" {
+  text = each(
+    "2 posts @ 1200 mm, beam 2400 mm",
+    "2 posts @ 1200 mm and a beam of 2400 mm",
+    "2 @ 1200 mm, 2400 mm, 900 mm",
+    "2 @ 1200 mm long, 4 @ 2400 mm long",
+    "Deck 4000 mm wide, 10 joists @ 400 mm centres",
+    "Post 2 height 900 mm, length 1800 mm",
+    "Post 1 height 900 mm, overall 0.9 m",
+    "1 @ 900 mm (0.9 m)",
+    "13 @ 38x184 x 3560 mm, total 46280 mm",
+    "13 @ 3560 mm 38x184, total 46280 mm",
+    "Posts 100x100, total 10 m",
+    "2x4, total 8 m",
+    "4 @ 100 mm, total $400",
+    "4 @ 100 mm, total 400 screws",
+  )
+
+  shop = Shop { lumber: lumber.parse_table("38x184 = 2x8\n100x100 = 4x4") }
+  expect converted(text, shop).lines().size == 1
+}
