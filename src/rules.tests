@@ -404,12 +404,88 @@ test "a row with a wrong total is never a chain" (row: EqualParts, total: Millim
   if total == row.count * row.size { return }
   text = row.written(total)
   result = plan.convert(text, Shop {})
-  if row.wording.is_sure and row.stated is :equals | :equals_first {
+
+  // Only risers are sure to come to a total rise.
+  is_its_total = row.stated.is_named and (row.stated is not :far or text.contains("risers"))
+  if row.wording.is_sure and is_its_total {
     expect result.text == text
     expect result.warnings.map(warning => warning.problem) == [:wrong_total]
   } else {
     expect result.text.lines().size == 1 and result.text.contains("[{total} mm]")
   }
+}
+
+test "a chain in mixed units adds up to its total however that's stated, and keeps its limit" (
+  first: (Tenths, Notation),
+  rest: List<(Tenths, Notation)>,
+  last: (Tenths, Notation),
+  stated: Stated,
+  notation: Notation,
+  tape: Tape,
+) {
+  (word, side) = each(("", 0), (" min", 1), (" max", -1))
+
+  // Each part is over two inches, so that no tape is too coarse for it.
+  parts = ([first] + rest + [last]).map(part => (part.0 + 510, part.1))
+  whole = parts.sum(part => part.0)
+  sum = parts.map(part => "board {part.1.written(part.0)}").join(" + ")
+  text = stated.written(sum, notation.written(whole) + word)
+
+  // With only a bracket between them, it could be a product, as "2 (140 + 5 mm)" is.
+  if stated is :bare | :brackets {
+    expect helpers.refusal(text) == :unclear_chain
+    return
+  }
+
+  output = plan.convert(text, Shop { tape }).text
+  sizes = read_table(output)
+  expect sizes.sum() == mark_for(whole, side, per_inch / tape.fraction)
+  expect figures_in(output.lines()[0]).sorted() == (sizes + [sizes.sum()]).sorted()
+
+  // The table's originals are the plan's lengths and running positions.
+  for at, row in output.lines()[2..parts.size + 2] {
+    position = parts[..at + 1].sum(part => part.0)
+    expect row.contains("[{Notation.mm.written(parts[at].0)}")
+    expect row.ends_with("[{Notation.mm.written(position)}]")
+  }
+}
+
+test "a row's parts keep their limit however its total is stated" (
+  count: Count,
+  size: Millimetres,
+  stated: Stated,
+) {
+  (repeat, side) = each(
+    ("{count} clearances of {size} mm", 1),
+    ("{count} gaps @ {size} mm min", 1),
+    ("{count} risers @ max {size} mm", -1),
+  )
+
+  output = plan.convert(stated.written(repeat, "{count * size} mm"), Shop {}).text
+  in_line = figures_in(output.lines()[0])
+  if count == 1 and not stated.is_named {
+    part = in_line[if stated is :bare_first { 1 } else { 0 }]
+    expect (part - size * per_millimetre) * side >= 0
+    return
+  }
+
+  sizes = read_table(output)
+  expect sizes.all(part => (part - size * per_millimetre) * side >= 0)
+  expect in_line == [sizes.sum(), sizes.sum()]
+}
+
+test "each repeat in a chain's line is the sum of its own rows in the table" (
+  groups: [(Count, Millimetres, Millimetres); 3],
+) {
+  text = groups.map(((count, board, gap)) => "{count} x ({board} + {gap} mm)").join(" + ")
+  output = plan.convert(text, Shop {}).text
+  var left = read_table(output), sums = List<Int>()
+  for (count, _, _) in groups {
+    sums.push(left[..2 * count].sum())
+    left.remove_range(0, 2 * count)
+  }
+
+  expect left.is_empty() and figures_in(output.lines()[0]) == sums
 }
 
 // There are few sides, so that a table and a plan often have a size in common.
@@ -518,7 +594,8 @@ const scraps: List<Text> = [
   "140", "5", "38", "89", "2.4", "1,200", "0", "99999999999", " mm", " m", "cm", " ", " ", "x",
   " x ", " + ", "+", " = ", "@", "(", ")", "-", "/", ",", ".", ":", ";", "\n", "\r\n", " min ",
   " max ", " to ", " or ", " of ", " by ", " not ", " less than ", " centres ", " clearance ",
-  "between ", " and ", "é", "×", "½", "140 mm", "38x89", "140 + 5 mm", "2 x (",
+  "between ", " and ", "é", "×", "½", "140 mm", "38x89", "140 + 5 mm", "2 x (", " total ",
+  " overall ", "2 @ 70 mm", "145 mm", "28 boards of ",
 ]
 
 fn without_spaces(text: Str) -> Text { text.words().list().join("") }

@@ -1,7 +1,7 @@
 // Ties a row or a chain to a total that no equals sign joins it to, as in
 // "4 risers @ 190 mm (760 mm total)". Converted one by one, the figures wouldn't add up.
 import ./chains { Chain }
-import ./cues { ends_clause }
+import ./cues { ends_clause, ends_sentence }
 import ./figures { Figure, Shape }
 import ./number { Number, Unit }
 import ./rows { Repeat, could_be_length, has_unit, is_before_plural, is_short_label }
@@ -10,8 +10,12 @@ import ./tokens { Span, Token, is_times, number_at, spelling_at }
 // How many possible totals are tried on each side of a sum. This keeps a long line quick.
 const totals_tried = 8
 
-fn is_total_word(word: Str) -> Bool {
-  word is "total" | "totals" | "totalling" | "totaling" | "tot" | "overall" | "altogether" | "sum"
+fn names_total(words: [Token]) -> Bool {
+  any at, word in words {
+    word.spelling.starts_with("total")
+      or word.spelling is "tot" | "overall" | "altogether" | "sum"
+      or (word.spelling == "in" and spelling_at(words, at + 1) == "all")
+  }
 }
 
 type Dimension = height | run | width | depth | length
@@ -124,8 +128,7 @@ fn Scene.totals(self, numbers: [Int], sums: [Sum]) -> List<Total> {
   for at in numbers {
     if counted.has(at) or not @is_free(Span.at(at)) { continue }
     words = @phrase(Span.at(at))
-    is_named = words.any(word => is_total_word(word.spelling))
-      or (spelling_at(@tokens, at + 1) == "in" and spelling_at(@tokens, at + 2) == "all")
+    is_named = names_total(words)
     is_length = could_be_length(@tokens, at, could_count: true) and not is_short_label(@tokens, at)
     if is_length and (is_named or has_unit(@tokens, at)) {
       totals.push(Total { at, is_named, dimension: dimension_of(words) })
@@ -166,6 +169,8 @@ fn Scene.is_spacing(self, sum: Sum) -> Bool {
 // Whether the words let a length that a sum comes to be its total, and not an accident.
 fn Scene.could_belong(self, sum: Sum, total: Total) -> Bool {
   if sum is :row(repeat) {
+    if total.at == repeat.count or total.at == repeat.size { return false }
+
     // The number may be a label, as in "Post 2 height 900 mm, length 1800 mm".
     is_count = @is_joined(repeat) or is_before_plural(@tokens, repeat.count)
     is_one = @number(repeat.count).digits == "1"
@@ -202,6 +207,33 @@ fn Scene.confirmed_ties(self, sums: [Sum], totals: [Total]) -> List<Tie> {
   ties
 }
 
+// Whether the words alone make a length a sum's total, so that it's a mistake if they disagree.
+fn Scene.surely_belongs(self, sum: Sum, total: Total) -> Bool {
+  if not total.is_named or not has_unit(@tokens, total.at) or @is_spacing(sum) { return false }
+  if sum is :row(repeat) and not (repeat.is_sure(@tokens) and @is_joined(repeat)) { return false }
+  span = sum.span()
+  is_apart = @between(span, total.at).any(token => {
+    token.kind is :number(_) or (total.at < span.first and ends_sentence(token.spelling))
+  })
+
+  // Treads don't add up to a total rise, nor the boards' lengths to an overall width.
+  measured = dimension_of(@phrase(span)) else :length
+  not is_apart and (total.dimension else measured) == measured
+}
+
+// Ties each sum that has no total yet to one beside it that it ought to have come to.
+fn Scene.broken_ties(self, sums: [Sum], totals: [Total], confirmed: [Tie]) -> List<Tie> {
+  used = Set.of(confirmed.flat_map(done => [done.sum.span().first, done.total]))
+  sums.filter_map(sum => {
+    first = sum.span().first
+    if used.has(first) { return none }
+    next = totals.partition_point(total => total.at < first)
+    beside = totals[max(next - 1, 0)..min(next + 1, totals.size)]
+    wrong = try beside.last_where(total => not used.has(total.at) and @surely_belongs(sum, total))
+    Tie { sum, total: wrong.at }
+  })
+}
+
 fn Scene.ties(self) -> List<Tie> {
   var numbers = List<Int>()
   for at, token in @tokens {
@@ -211,7 +243,9 @@ fn Scene.ties(self) -> List<Tie> {
   if numbers.size < 3 { return [] }
   sums = @sums(numbers)
   if sums.is_empty() { return [] }
-  @confirmed_ties(sums, @totals(numbers, sums))
+  totals = @totals(numbers, sums)
+  confirmed = @confirmed_ties(sums, totals)
+  confirmed + @broken_ties(sums, totals, confirmed)
 }
 
 fn Tie.figure(self, tokens: [Token]) -> Figure {

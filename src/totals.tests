@@ -57,6 +57,19 @@ test "a total is left if its row is" {
   expect refusal("100001 @ 1 mm, total 100001 mm") == :too_many_parts
 }
 
+test "a total that's named and is wrong leaves its row or chain whole" {
+  expect refusal(
+    each(
+      "5 risers @ 190 mm, total = 990 mm",
+      "5 risers @ 190 mm (990 mm total)",
+      "Total rise 990 mm, 5 risers of 190 mm",
+      "140 + 5 mm, total 150 mm",
+      "4 @ 900 mm, overall length 3.7 m",
+    )
+  ) == :wrong_total
+  expect refusal("4 @ 600 mm, total 2.400 mm") == :unclear_number
+}
+
 test "what only looks like a row and its total gets no marks" {
   text = each(
     "2 posts @ 1200 mm, beam 2400 mm",
@@ -71,6 +84,13 @@ test "what only looks like a row and its total gets no marks" {
     "13 @ 3560 mm 38x184, total 46280 mm",
     "Posts 100x100, total 10 m",
     "2x4, total 8 m",
+    "140 = 140 total of 0 mm",
+    "2 gaps 0 mm",
+    "4 treads @ 250 mm, total rise 950 mm",
+    "12 boards @ 3600 mm, overall width 1735 mm",
+    "4 posts @ 1800 mm centres, total 5400 mm",
+    "Total 4800 mm. 5 posts @ 900 mm",
+    "4 @ 3600 mm, total 120",
     "4 @ 100 mm, total $400",
     "4 @ 100 mm, total 400 screws",
   )
