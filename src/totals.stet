@@ -30,7 +30,8 @@ table dimension(word: Str) -> Dimension? {
 }
 
 // A line's tokens, and the figures that they'd be if no total were tied to anything.
-data Scene { tokens: [Token], found: [Figure] }
+// `assumed` is the unit of a plan that leaves its units out.
+data Scene { tokens: [Token], found: [Figure], assumed: Unit? = none }
 
 fn Scene.number(self, at: Int) -> Number {
   number_at(@tokens, at) else panic("counts, sizes and totals are numbers")
@@ -86,7 +87,7 @@ fn Scene.could_be_row(self, repeat: Repeat) -> Bool {
 }
 
 // Something that could have a total.
-pub type Sum = row(Repeat) | chain(Chain)
+type Sum = row(Repeat) | chain(Chain)
 
 fn Sum.span(self) -> Span {
   match self {
@@ -130,7 +131,7 @@ fn Scene.totals(self, numbers: [Int], sums: [Sum]) -> List<Total> {
     words = @phrase(Span.at(at))
     is_named = names_total(words)
     is_length = could_be_length(@tokens, at, could_count: true) and not is_short_label(@tokens, at)
-    if is_length and (is_named or has_unit(@tokens, at)) {
+    if is_length and (is_named or has_unit(@tokens, at) or @assumed is not none) {
       totals.push(Total { at, is_named, dimension: dimension_of(words) })
     }
   }
@@ -155,7 +156,7 @@ fn Scene.comes_to(self, sum: Sum, at: Int) -> Bool {
     :chain(chain) => (total.length(total.unit else return false) == chain.whole) catch _ { false }
     :row(repeat) => {
       count = @number(repeat.count).digits.to_int() else return false
-      unit = @unit_of(repeat) else total.unit else return false
+      unit = @unit_of(repeat) else total.unit else @assumed else return false
       (count.checked_mul(@number(repeat.size).length(unit)) == total.length(unit)) catch _ { false }
     }
   }
@@ -188,7 +189,7 @@ fn Scene.could_belong(self, sum: Sum, total: Total) -> Bool {
 }
 
 // A sum, and the token of its total.
-pub data Tie { sum: Sum, total: Int }
+data Tie { sum: Sum, total: Int }
 
 fn Scene.confirmed_ties(self, sums: [Sum], totals: [Total]) -> List<Tie> {
   var ties = List<Tie>(), used = Set<Int>()
@@ -246,6 +247,12 @@ fn Scene.ties(self) -> List<Tie> {
   totals = @totals(numbers, sums)
   confirmed = @confirmed_ties(sums, totals)
   confirmed + @broken_ties(sums, totals, confirmed)
+}
+
+// The tokens that count a row's parts, in a line whose lengths are millimetres with no unit.
+pub fn counts(tokens: [Token]) -> Set<Int> {
+  ties = Scene { tokens, found: [], assumed: :mm }.ties()
+  Set.of(ties.filter_map(found => if found.sum is :row(repeat) { repeat.count } else { none }))
 }
 
 fn Tie.figure(self, tokens: [Token]) -> Figure {

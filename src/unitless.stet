@@ -4,6 +4,7 @@ import ./lumber { Names }
 import ./rows { Row }
 import ./tape
 import ./tokens { Token, is_times, number_at, spelling_at }
+import ./totals
 
 // Smaller numbers are more likely to be counts.
 const smallest_length = 100
@@ -40,6 +41,7 @@ fn give_millimetres(edit token: Token) {
 }
 
 pub fn assume_millimetres(edit tokens: [Token], names: Names) {
+  counts = totals.counts(tokens)
   var first = 0
   while first < tokens.size {
     clause = chains.clause_at(tokens, first)
@@ -48,7 +50,8 @@ pub fn assume_millimetres(edit tokens: [Token], names: Names) {
     // A row's count is no length however large it is, and its total is one however small.
     found: Row? = if is_sum { none } else { rows.find(tokens, clause, names, assumed: :mm) }
     for at in clause.first..clause.end {
-      if at != found?.count and is_millimetres(tokens, at) { give_millimetres(edit tokens[at]) }
+      if at == found?.count or counts.has(at) { continue }
+      if is_millimetres(tokens, at) { give_millimetres(edit tokens[at]) }
     }
 
     if found is some(row) and [row.size, row.total].all(at => number_at(tokens, at)?.unit is none) {

@@ -28,6 +28,14 @@ test "a row of equal parts needs no unit" {
     == :wrong_total
 }
 
+test "nor does a row whose total has no equals sign" {
+  expect assumed("13 risers @ 190 (2470 total)")
+    .starts_with(`8' 1 1/4" [13 risers @ 190] (8' 1 1/4" [2470] total)`)
+  expect assumed("120 boards at 127, width 15240")
+    .starts_with(`50' 0" [120 boards at 127], width 50' 0" [15240]`)
+  expect refusal("5 risers @ 190, total 990", Shop { assumes_mm: true }) == :wrong_total
+}
+
 test "other numbers are left alone" {
   text = "2027-01-08, 200 kg, 150 m², $450, No. 1234, 500 pcs"
   expect assumed(text) == text
