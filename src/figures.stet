@@ -176,9 +176,8 @@ fn find_chain(tokens: [Token], clause: Span, names: Names) -> Figure? {
   Figure { span: chain.span, shape: :chain(chain) }
 }
 
-// Returns a line's figures in order.
-pub fn find(tokens: [Token], names: Names) -> List<Figure> {
-  // A lumber size is renamed only to what the table says.
+// Returns a line's figures in order, with a total by itself unless an equals sign joins it on.
+pub fn find_apart(tokens: [Token], names: Names) -> List<Figure> {
   claim are_named_by_table(result, tokens, names)
 
   var figures = List<Figure>(), at = 0
@@ -194,5 +193,13 @@ pub fn find(tokens: [Token], names: Names) -> List<Figure> {
     at = clause.end + 1
   }
 
-  totals.tie(tokens, figures)
+  figures
+}
+
+// Returns a line's figures in order.
+pub fn find(tokens: [Token], names: Names) -> List<Figure> {
+  // A lumber size is renamed only to what the table says.
+  claim are_named_by_table(result, tokens, names)
+
+  totals.tie(tokens, find_apart(tokens, names))
 }

@@ -1,10 +1,26 @@
 // Splits a plan into passages, which are converted one at a time. A passage is a line, together
-// with any lines that its sentence or its chain wraps onto.
+// with any lines that its sentence or its chain wraps onto, or that has its total.
 import ./lumber { Names }
 import ./rows
-import ./tokens { Span }
+import ./tokens { Span, Token }
+import ./totals
 
-pub data Passage { text: Str, line: Int }
+pub data Passage {
+  text: Str,
+  line: Int,
+  stop: Size?,  // where a total's own line meets the line that it's the total of
+}
+
+// A full stop is put between a total's line and its row's, so that neither takes the other's limit.
+pub fn Passage.tokens(self) -> List<Token> {
+  var words = tokens.split(@text)
+  if @stop is some(at) {
+    full_stop = Token { kind: :symbol, spelling: ".", start: at, end: at }
+    words.insert(words.partition_point(word => word.start < at), full_stop)
+  }
+
+  words
+}
 
 // A line this long that stops without punctuation was probably wrapped, and isn't a list's item.
 const wrapped_line_bytes = 60
@@ -67,14 +83,24 @@ pub fn split(text: Str) -> List<Passage> {
   lines = text.split_inclusive('\n')
   prove lines.sum(line => line.size) == text.size
   var passages = List<Passage>(), start: Size = 0, end: Size = 0, first_line = 1
+  var stop: Size? = none
   for index, line in lines {
     invariant end == lines[..index].sum(done => done.size)
     invariant start <= end <= text.size and (index < lines.size or start == end)
     invariant passages.flat_map(passage => passage.text.bytes) == text.bytes[..start]
 
     end += line.size
-    if lines.get(index + 1) is some(next) and continues(line, next) { continue }
-    passages.push(Passage { text: text[start..end], line: first_line })
+    if lines.get(index + 1) is some(next) {
+      if continues(line, next) { continue }
+      above = text[start..end]
+      if stop is none and (totals.is_total_of(next, above) or totals.is_total_of(above, next)) {
+        stop = above.size
+        continue
+      }
+    }
+
+    passages.push(Passage { text: text[start..end], line: first_line, stop })
+    stop = none
     start = end
     first_line = index + 2
   }

@@ -42,3 +42,20 @@ test "a limit and a chain reach across the break" {
   expect converted("no more than\n100 mm") == "no more than\n3 7/8\" [100 mm, down]"
   expect converted("4 +\n4 mm").starts_with("3/16\" [4] +\n1/8\" [4 mm]\n")
 }
+
+test "a total on a line of its own goes with the row or the chain that comes to it" {
+  (parts, total) =
+    (each("4 risers @ 190 mm", "380 +\n380 mm"), each("Total rise 760 mm", "- 0.76 m OVERALL"))
+  expect split("{parts}\n{total}\n{parts}\n{total}").size == 2
+  expect split("{total}\n4 risers @ 190 mm").size == 1
+  expect split("{parts}\n{each("Total 990 mm", "Post 760 mm", "Total 760 mm, 900 mm wide")}").size
+    == 2
+  expect split("4 risers @ 190 mm = 760 mm\n{total}").size == 2
+}
+
+test "a row and a total on separate lines add up, and each keeps its own limit" {
+  expect converted("2 @ 100 mm\nMax total 200 mm")
+    .starts_with("7 13/16\" [2 @ 100 mm]\nMax total 7 13/16\" [200 mm, down]\n")
+  expect converted("Total 200 mm max\n2 @ 100 mm")
+    .starts_with("Total 7 13/16\" [200 mm, down] max\n7 13/16\" [2 @ 100 mm]\n")
+}

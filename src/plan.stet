@@ -38,7 +38,7 @@ fn Heading.after(take self, text: Str, line: [Token], found: [Figure]) -> Headin
 pub fn convert(text: Str, shop: Shop) -> Converted {
   var converted = Converted {}, heading = Heading {}
   for passage in passages.split(text) {
-    var words = tokens.split(passage.text)
+    var words = passage.tokens()
     if shop.assumes_mm { unitless.assume_millimetres(edit words, shop.lumber) }
     found = figures.find(words, shop.lumber)
     var line = Line(passage.text, words, heading.cues, shop.tape)

@@ -3,6 +3,7 @@
 import ./chains { Chain }
 import ./cues { ends_clause, ends_sentence }
 import ./figures { Figure, Shape }
+import ./lumber { Names }
 import ./number { Number, Unit }
 import ./rows { Repeat, could_be_length, has_unit, is_before_plural, is_short_label }
 import ./tokens { Span, Token, is_times, number_at, spelling_at }
@@ -235,12 +236,17 @@ fn Scene.broken_ties(self, sums: [Sum], totals: [Total], confirmed: [Tie]) -> Li
   })
 }
 
-fn Scene.ties(self) -> List<Tie> {
+fn Scene.numbers(self) -> List<Int> {
   var numbers = List<Int>()
   for at, token in @tokens {
     if token.kind is :number(_) { numbers.push(at) }
   }
 
+  numbers
+}
+
+fn Scene.ties(self) -> List<Tie> {
+  numbers = @numbers()
   if numbers.size < 3 { return [] }
   sums = @sums(numbers)
   if sums.is_empty() { return [] }
@@ -253,6 +259,19 @@ fn Scene.ties(self) -> List<Tie> {
 pub fn counts(tokens: [Token]) -> Set<Int> {
   ties = Scene { tokens, found: [], assumed: :mm }.ties()
   Set.of(ties.filter_map(found => if found.sum is :row(repeat) { repeat.count } else { none }))
+}
+
+// Whether a line's only number is a total, which a row or a chain on another line comes to.
+pub fn is_total_of(line: Str, other: Str) -> Bool {
+  lower = line.lower_ascii()
+  if not (lower.contains("total") or lower.contains("overall")) { return false }
+  if tokens.split(line).count(token => token.kind is :number(_)) != 1 { return false }
+
+  both = tokens.split("{line} . {other}")
+  scene = Scene { tokens: both, found: figures.find_apart(both, Names()), assumed: :mm }
+  numbers = scene.numbers()
+  sums = scene.sums(numbers)
+  scene.confirmed_ties(sums, scene.totals(numbers, sums)).any(found => found.total == numbers[0])
 }
 
 fn Tie.figure(self, tokens: [Token]) -> Figure {
