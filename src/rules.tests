@@ -638,6 +638,19 @@ test "nothing is lost from any notes" (picks: List<u8>, assumes_mm: Bool) {
   expect keeps_originals(text, plan.convert(text, shop).text)
 }
 
+// These often come to one another, so that rows, chains and totals compete for the same numbers.
+const sum_scraps: List<Text> = [
+  "1", "2", "100", "200", "0 mm", "100 mm", "200 mm", "0.4 m", "2 @ 100 mm", "2 x (100 mm)",
+  "100 + 100 mm", "38x89", "@", "x", "+", "=", "(", ")", ",", ":", ".", "-", "\n", "bays of", "at",
+  "total", "wide", "min", "max",
+]
+
+test "nothing is lost from notes that are crowded with totals" (picks: List<u8>, assumes_mm: Bool) {
+  text = picks.map(pick => sum_scraps[Int(pick) % sum_scraps.size]).join(" ")
+  shop = Shop { lumber: lumber.parse_table("38x89 = NAME"), assumes_mm }
+  expect keeps_originals(text, plan.convert(text, shop).text)
+}
+
 test "any text can be converted" (text: Text) { _ = plan.convert(text, Shop {}) }
 
 test "the check for lost text notices some" {
