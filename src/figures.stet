@@ -116,7 +116,10 @@ fn read_figure(edit figures: List<Figure>, tokens: [Token], first: Int) -> Int {
   is_joiner = joiner is "-" | "to" | "/" | "or"
     or (joiner == "and" and spelling_at(tokens, first - 1) == "between")
   var run = read_run(tokens, first, at => {
-    is_joiner and spelling_at(tokens, at) == joiner and not starts_size(tokens, at + 1)
+    is_joiner
+      and spelling_at(tokens, at) == joiner
+      and not starts_size(tokens, at + 1)
+      and not totals.is_before_total(tokens, at)
   })
 
   last = run.numbers.find_last_where(number => number.unit is not none) else return run.span().end

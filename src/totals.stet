@@ -174,7 +174,9 @@ fn Scene.could_belong(self, sum: Sum, total: Total) -> Bool {
     if total.at == repeat.count or total.at == repeat.size { return false }
 
     // The number may be a label, as in "Post 2 height 900 mm, length 1800 mm".
-    is_count = @is_joined(repeat) or is_before_plural(@tokens, repeat.count)
+    is_count = @is_joined(repeat)
+      or is_before_plural(@tokens, repeat.count)
+      or spelling_at(@tokens, repeat.count - 1) is "/" | "÷"
     is_one = @number(repeat.count).digits == "1"
     is_label = spelling_at(@tokens, repeat.count + 1) == ":" and repeat.count < repeat.size
     if is_label or (is_one and not @is_joined(repeat)) { return false }
@@ -186,7 +188,10 @@ fn Scene.could_belong(self, sum: Sum, total: Total) -> Bool {
     (ends_phrase(token) and token.spelling != "|") or token.spelling is "and" | "or"
   })
 
-  (total.dimension is not none or not is_apart) and not @is_spacing(sum)
+  // In a cut list, "2 @ 1200 mm, 2400 mm" is three pieces.
+  is_stair = @phrase(sum.span()).any(word => word.spelling is "risers" | "treads" | "goings")
+  is_equated = @between(sum.span(), total.at) is [_, sign] and sign.spelling == "="
+  (total.dimension is not none or is_stair or is_equated or not is_apart) and not @is_spacing(sum)
 }
 
 // A sum, and the token of its total.
@@ -255,10 +260,29 @@ fn Scene.ties(self) -> List<Tie> {
   confirmed + @broken_ties(sums, totals, confirmed)
 }
 
-// The tokens that count a row's parts, in a line whose lengths are millimetres with no unit.
+// The tokens of counts such as that of "120 boards at 127, total 15240", in a line whose lengths
+// are millimetres with no unit. One with no noun after it is plainly a count anyway.
 pub fn counts(tokens: [Token]) -> Set<Int> {
+  has_noun = any at in 1..tokens.size {
+    tokens[at].kind is :word
+      and tokens[at - 1].kind is :number(Number { unit: none, .. })
+      and not is_times(tokens[at].spelling)
+  }
+
+  if not has_noun { return Set() }
   ties = Scene { tokens, found: [], assumed: :mm }.ties()
   Set.of(ties.filter_map(found => if found.sum is :row(repeat) { repeat.count } else { none }))
+}
+
+// Whether the sign at `at` sets off a row's total, as in "4 @ 190 mm - 760 mm total", and so makes
+// no range or pair of its two lengths.
+pub fn is_before_total(tokens: [Token], at: Int) -> Bool {
+  if not (has_unit(tokens, at - 1) and has_unit(tokens, at + 1)) { return false }
+  count = tokens[..at - 1].find_last_where(ends_phrase) else return false
+  scene = Scene { tokens, found: [] }
+  tokens[count].kind is :number(Number { unit: none, .. })
+    and names_total(scene.phrase(Span.at(at + 1)))
+    and scene.comes_to(:row(Repeat { count, size: at - 1 }), at + 1)
 }
 
 // Whether a line's only number is a total, which a row or a chain on another line comes to.

@@ -5,7 +5,13 @@ import ./plan { Shop }
 fn first_line(text: Str) -> Text { converted(text).lines()[0] }
 
 test "a row adds up to a total that no equals sign joins it to" {
-  words = each("ROW, total = TOTAL", "ROW (TOTAL total)")
+  words = each(
+    "ROW, total = TOTAL",
+    "ROW (TOTAL total)",
+    "ROW - TOTAL total",
+    "ROW / TOTAL overall",
+    "ROW, TOTAL",
+  )
   text = words.replace("ROW", "4 risers @ 190 mm").replace("TOTAL", "760 mm")
   line =
     words.replace("ROW", `2' 5 15/16" [4 risers @ 190 mm]`).replace("TOTAL", `2' 5 15/16" [760 mm]`)
@@ -25,6 +31,12 @@ test "a row and its total share a unit" {
   expect first_line("2 @ 127, total 254 mm") == `10" [2 @ 127], total 10" [254 mm]`
   expect first_line("2 @ 127 mm, total 254") == `10" [2 @ 127 mm], total 10" [254]`
   expect first_line("2 x (12.7) cm, total 254 mm") == `10" [2 x (12.7) cm], total 10" [254 mm]`
+}
+
+test "a comma before an equals sign, or a division, doesn't hide a total" {
+  expect first_line("2 @ 127 mm, = 254 mm") == `10" [2 @ 127 mm], = 10" [254 mm]`
+  expect refusal(each("760 mm / 4 = 190 mm", "4 risers, 190 mm each, total 760 mm"))
+    == :unclear_chain
 }
 
 test "each row finds its own total" {
@@ -84,6 +96,8 @@ test "what only looks like a row and its total gets no marks" {
     "13 @ 3560 mm 38x184, total 46280 mm",
     "Posts 100x100, total 10 m",
     "2x4, total 8 m",
+    "2 gaps @ 5 mm - 10 mm",
+    "2 guards @ 900 mm - 1000 mm overall",
     "140 = 140 total of 0 mm",
     "2 gaps 0 mm",
     "4 treads @ 250 mm, total rise 950 mm",
