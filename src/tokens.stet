@@ -188,7 +188,8 @@ pub fn split(text: Str) -> List<Token> {
 
     is_point = c == '.'
       and leading_digits(text[at + 1..]) > 0
-      and not is_alphanumeric(last_char(text[..at]))
+      and (not is_alphanumeric(last_char(text[..at]))
+        or spelling_at(tokens, tokens.size - 1) == "x")
       and last_char(text[..at]) != '.'
     token = if c.is_digit() or is_point {
       read_number(text, at, tokens)

@@ -11,6 +11,7 @@ fn shown(text: Str) -> Text {
 
 test "a number takes the unit after it" {
   expect shown("Cut 2400mm, 2.4 M and .5 metres.") == "cut <2400 mm> , <2.4 m> and <.5 m> ."
+  expect shown("38x89x.9 m") == "<38> x <89> x <.9 m>"
   expect shown("a 900-mm guard") == "a <900 mm> guard"
   expect shown("38mmx89mm × 2") == "<38 mm> x <89 mm> x <2>"
 }
