@@ -69,6 +69,36 @@ test "ways to write a maximum" {
   ) == "down"
 }
 
+// A word that was dropped or misplaced would lose its limit without a warning.
+test "every comparison is a limit, which a \"not\" turns round" {
+  (words, rounding, opposite) = each(
+    ("less fewer smaller shorter narrower lower closer nearer thinner shallower", "down", "up"),
+    ("more greater larger bigger longer wider higher taller deeper thicker", "up", "down"),
+    ("further farther", "up", "down"),
+  )
+
+  for word in words.words() {
+    expect roundings("{word} than 25 mm") == rounding
+    expect roundings("25 mm or {word}") == rounding
+    expect roundings("not {word} than 25 mm") == opposite
+  }
+}
+
+test "every other limit word is known" {
+  for word in "minimums minima clearances > >= exceeds exceeding".words() {
+    expect roundings("{word} 25 mm") == "up"
+  }
+
+  for word in "maximums maxima limited spacings spaced centers ctrs cts intervals".words() {
+    expect roundings("25 mm {word}") == "down"
+  }
+
+  for word in "not never cannot nor avoid nothing no don't".words() {
+    expect roundings("{word} below 25 mm") == "up"
+    expect roundings("{word} above 25 mm") == "down"
+  }
+}
+
 test "words that only look like limits" {
   expect roundings(
     each(

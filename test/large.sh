@@ -18,3 +18,8 @@ tail -n 1 out | grep -qF "23786' 1 1/16\" [7250000 mm]"
 echo '100000 boards at 72.5 mm = 7250 m' | "$PROGRAM" > out
 [ "$(wc -l < out)" -eq 100003 ]
 tail -n 1 out | grep -qF "23786' 1 1/16\" [7250000 mm]"
+
+# Each of many rows on one line finds its total.
+awk 'BEGIN { for (i = 0; i < 20000; i++) printf "4 risers @ 190 mm, total 760 mm, " }' > plan
+"$PROGRAM" plan > out
+[ "$(grep -c '^    total .*15/16" \[760 mm\]' out)" = 20000 ]
