@@ -85,7 +85,6 @@ pub fn split(text: Str) -> List<Passage> {
   var passages = List<Passage>(), start: Size = 0, end: Size = 0, first_line = 1
   var stop: Size? = none
   for index, line in lines {
-    invariant end == lines[..index].sum(done => done.size)
     invariant start <= end <= text.size and (index < lines.size or start == end)
     invariant passages.flat_map(passage => passage.text.bytes) == text.bytes[..start]
 

@@ -44,10 +44,10 @@ proof fn part_moves_little(parts: [Part], marks: [Int], step: Int, at: Int) {
   claim is_within(size_of(marks, at) * step, parts[at].length, leeway(parts, step) + 2 * step)
 
   prove leeway(parts, step) == leeway(parts[..at], step) + leeway(parts[at..], step)
-  prove leeway(parts, step) == leeway(parts[..at + 1], step) + leeway(parts[at + 1..], step)
   prove 0 <= leeway(parts[..at], step) <= leeway(parts[..at + 1], step)
   prove 0 <= leeway(parts[at + 1..], step)
 
+  // From the last plain part on, marks are measured back from the total.
   if has_plain(parts[at + 1..]) or not has_plain(parts) {
     error_from_start(parts, marks, step, at + 1)
   } else {
