@@ -5,6 +5,16 @@
   `Stringer 38x286: 13 risers @ 190 = 2470 mm` is a chain, and not a cut list's line.
 - Should each part of `10 @ 400 mm o.c. = 4000 mm` be a maximum? It isn't, since "centres" alone
   around a chain is no limit, so a part can be 15 3/4", or 400.05 mm. Writing "max" makes it one.
+  With `, total 4000 mm` in place of the `=`, each part is a maximum, and the total falls short with
+  a warning.
+- Should each part of `Maximum risers: 4 @ 190 = 760 mm` be a maximum? Only the total is, since the
+  limit is around the chain, so a riser can be 7 1/2", or 190.5 mm.
+- How far from its row can a total be, for rule 7? It's found on the row's line, or alone on the line
+  above or below, which then counts as the same note for rule 8. One that's further off, one that's
+  wrong on another line, and the columns of `| 4 | 190 mm | 760 mm |` are converted figure by
+  figure, with no warning.
+- Is `3 boards @ 140 mm, 2 gaps @ 5 mm, total 430 mm` a chain? With no plus it isn't, so its last row
+  and the total are left, with a warning that they don't agree.
 - Should `Bolts M12 min.` and `#10 screws @ 400 o/c` be notes? By the rule in README.md they're
   headings, since M12 is a name and not a number, and the second begins with `#`.
 
@@ -27,6 +37,9 @@
 - A plain length that's halfway between two marks goes up.
 - If the shop's fraction would round a length or a part to nothing, or has no mark between a minimum
   and its maximum, a finer one is used, with a warning. If 1/64 won't do, the figure is left.
+- Any larger maximum in the same passage counts as a minimum's own, outside of chains and ranges. An
+  equal one doesn't, so the two can cross.
+- A range is rounded inward, even under a heading, unless it has a limit word of its own.
 - A limit word before a figure holds for the rest of its sentence. It stops at a semicolon, unless
   it's in a label with a colon. A word such as "spacing" holds only for its clause or label.
 - A limit word between two figures may go to both. It passes over a figure that only describes
@@ -52,11 +65,22 @@
   `3 boards x 140` and `3 boards at 140` are repeats only if a stated total confirms it, and then
   even if the lumber table has that size. The first number is the count.
 - A row in other words whose total confirms it, such as `140 mm x 3 = 420 mm`, is left whole.
+- With no `=` to join them, a length that a row or a chain comes to exactly is its total if it has a
+  word such as "total" or "overall", or one such as "rise" or "wide", or if no other number, comma or
+  "and" comes between them, or if the row is of risers or treads. A row of spacings, or of one part,
+  needs a word such as "total". On another line, it has to be "total" or "overall".
+- Such a row's length, and its total, each keep the limit that they'd have alone. Two rows can share
+  a total, but the second is left if it comes to a different mark.
+- Such a total doesn't make a row of what looks like lumber (`13 x 190 mm, total 2470 mm`). A chain
+  with plus signs and only a bracket before its total is left, since that could be a product.
+- A named total that's next to a chain, or to a repeat with `@`, "of" or brackets, is wrong if it
+  isn't their sum. It's let be if it's another row's, measures something else (treads and a "total
+  rise"), or is beside a row of spacings.
 - A limit in a repeat's own words is on each part, as in `3 clearances of 5` or `3 spacings of 400`.
 - A chain whose stated total is wrong, or that's part of some other arithmetic, is left whole.
-- A limit around a chain is on its total, and "max spacing" is on each part too. "Spacing" or
-  "centres" alone around a chain isn't a limit. Limits that put a mark more than a step from the
-  plan's position get a warning.
+- A limit around a chain, such as "Clearance:", is on its total, and "max spacing" is on each part
+  too. "Spacing" or "centres" alone around a chain isn't a limit. Limits that put a mark more than a
+  step from the plan's position get a warning.
 - A sentence or a chain carries on to the next line after a plus, a word such as "than", or 60 bytes
   of unfinished prose. Prose doesn't run on into a list's item, nor a closing "at least" into a
   capitalized word. A warning names the first of those lines.
