@@ -150,3 +150,9 @@ test "cues that disagree aren't settled by a guess" {
     == "?"
   expect roundings("min 50 mm centres for M10, 60 mm centres for M12") == "up ?"
 }
+
+test "a limit isn't turned round by where its \"not\" is" {
+  expect roundings("Openings greater than 100 mm are not permitted") == "down"
+  expect roundings("Guard not less than 900 mm high and gaps less than 100 mm") == "up down"
+  expect roundings("No gap, hole or opening shall exceed 100 mm") == "?"
+}
