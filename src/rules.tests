@@ -98,6 +98,11 @@ fn mark_for(tenths: Int, side: Int, step: Int) -> Int {
   length - past + (if goes_up { step } else { 0 })
 }
 
+// Millimetres that the usual tape never rounds to nothing.
+type OverAStep = Int where 2 <= it <= 6000
+
+fn sixteenth(millimetres: Int, side: Int) -> Int { mark_for(10 * millimetres, side, per_inch / 16) }
+
 fn problems_in(result: plan.Converted) -> List<Problem> {
   result.warnings.map(warning => warning.problem)
 }
@@ -183,6 +188,61 @@ test "two lengths that share their words are each rounded as those say" (
     .replace("SECOND", notations.1.written(second))
   expect figures_in(helpers.converted(text, Shop { tape }))
     == [first, second].map(tenths => mark_for(tenths, wording.side, per_inch / tape.fraction))
+}
+
+// Ways to forbid what a comparison says. One that isn't sure has the shape of a sentence that asks
+// for it, as "No nails, gaps less than 5 mm" does.
+table Ban     | words: Str                                      | is_sure: Bool {
+  verb        | "Gaps shall not be SIZE"                        | true
+  subject     | "No gap may be SIZE"                            | true
+  not_allowed | "Gaps SIZE are not allowed"                     | true
+  not_used    | "Boards SIZE wide must not be used"             | true
+  prohibited  | "Gaps SIZE in the guard are prohibited"         | true
+  aside       | "Gaps shall not, in any case, be SIZE"          | false
+  subjects    | "No gap, hole or opening may be SIZE"           | false
+  two_things  | "No gap between post and wall may be SIZE"      | false
+  late_aside  | "Gaps SIZE, in any direction, aren't permitted" | false
+}
+
+table Comparison | words: Str   | side: Int {
+  more           | "more than"  | 1
+  wider          | "wider than" | 1
+  exceeding      | "exceeding"  | 1
+  less           | "less than"  | -1
+  under          | "under"      | -1
+}
+
+test "a size that's forbidden is never allowed by rounding" (
+  size: OverAStep,
+  comparison: Comparison,
+) {
+  ban = each(Ban.all)
+  text = ban.words.replace("SIZE", "{comparison.words} {size} mm")
+  if ban.is_sure {
+    expect figures_in(helpers.converted(text)) == [sixteenth(size, -comparison.side)]
+  } else {
+    expect helpers.refusal(text) == :unclear_limit
+  }
+}
+
+test "a \"not\" that has its comparison turns a second one round only after an \"or\"" (
+  size: OverAStep,
+  first: Comparison,
+  second: Comparison,
+) {
+  (link, sign) = each(
+    (" or", -1),
+    (", or be", -1),
+    (" and", 1),
+    (" high and gaps", 1),
+    (" with gaps", 1),
+    (", gaps", 1),
+    (" but", 1),
+  )
+
+  text = "Rail shall not be {first.words} 9000 mm{link} {second.words} {size} mm"
+  expect figures_in(helpers.converted(text))
+    == [sixteenth(9000, -first.side), sixteenth(size, sign * second.side)]
 }
 
 // Checks that a chain's line and its table add up, and returns the sizes and the marks.
