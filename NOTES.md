@@ -44,6 +44,9 @@
   it's in a label with a colon. A word such as "spacing" holds only for its clause or label.
 - A limit word between two figures may go to both. It passes over a figure that only describes
   something, as in "max span for 25 mm boards".
+- A comparison is turned round by a "no" or "not" before it, or by words such as "not allowed" after
+  it. With a comma, an "and" or a word such as "needed" between them, the figure is left. The "not"
+  of "not less than" reaches a second comparison only by an "or", and "not required" turns nothing.
 - Under a heading, a table's columns aren't told apart.
 - A label that opens a heading is `3.`, `3)`, `3:`, a word and a number with a colon, or a number
   after a word such as "Table" or "Note". So is `3.1` before a capital, and `3` before "Maximum".

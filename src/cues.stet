@@ -27,7 +27,11 @@ table comparison(word: Str) -> Rounding? {
   else                   => none
 }
 
-// Reads a comparison, which a "not" earlier in its clause turns round.
+fn opposite(limit: Rounding) -> Rounding {
+  if limit is :up { :down } else { :up }
+}
+
+// Reads a comparison, which a "not" turns round.
 fn comparison_at(tokens: [Token], at: Int, is_negated: Bool) -> Cue? {
   word = spelling_at(tokens, at)
   has_than = spelling_at(tokens, at + 1) == "than"
@@ -45,7 +49,7 @@ fn comparison_at(tokens: [Token], at: Int, is_negated: Bool) -> Cue? {
   span = Span { first: at, end: at + (if has_than { 2 } else { 1 }) }
   if not is_negated { return Cue { span, rounding, side: :next_token } }
   side: Side = if has_than or word.starts_with("exceed") { :later } else { :next_token }
-  Cue { span, rounding: if rounding is :up { :down } else { :up }, side }
+  Cue { span, rounding: opposite(rounding), side }
 }
 
 fn cue_at(tokens: [Token], at: Int, is_negated: Bool) -> Cue? {
@@ -63,8 +67,15 @@ fn cue_at(tokens: [Token], at: Int, is_negated: Bool) -> Cue? {
       Cue { span: one, rounding: if is_lower { :up } else { :down } }
     }
     "±" => Cue { span: one, rounding: :down, side: :next_token }
-    "or" if spelling_at(tokens, at + 2) != "than" => {
-      Cue { span: two, rounding: try comparison(next), side: :earlier }
+    "or"
+        if spelling_at(tokens, at + 2) != "than"
+          and not (next is "under" | "over" and number_at(tokens, at + 2) is not none) => {
+      rounding = try comparison(next)
+      Cue {
+        span: two,
+        rounding: if is_negated { opposite(rounding) } else { rounding },
+        side: :earlier,
+      }
     }
     "clearance" | "clearances" => Cue { span: one, rounding: :up, is_stated: false }
     "spacing" | "spacings" | "spaced" | "centres" | "centers" | "oc" | "crs" | "ctrs" | "cts" => {
@@ -81,7 +92,13 @@ fn cue_at(tokens: [Token], at: Int, is_negated: Bool) -> Cue? {
   }
 }
 
+fn says_needed(word: Str) -> Bool {
+  word is "need" | "needs" | "needed" | "required" | "necessary"
+}
+
 fn is_negation(tokens: [Token], at: Int) -> Bool {
+  // "Not required under 600 mm" forbids nothing.
+  if spelling_at(tokens, at) == "not" and says_needed(spelling_at(tokens, at + 1)) { return false }
   match spelling_at(tokens, at) {
     "not" | "never" | "cannot" | "nor" | "avoid" | "nothing" => true
 
@@ -95,21 +112,77 @@ pub fn ends_sentence(spelling: Str) -> Bool { spelling is "." | "!" | "?" }
 
 pub fn ends_clause(spelling: Str) -> Bool { spelling is "," | ";" | "|" or ends_sentence(spelling) }
 
+// Whether a "not" elsewhere in a sentence turns a comparison round.
+type Negation =
+  | absent
+  | sure
+  | spent     // by a comparison right after it, as in "not less than"
+  | doubtful  // as in "No gap, hole or slot over" and "No nails, gaps under"
+
+// What's left of a negation on the other side of a word.
+fn Negation.past(self, spelling: Str) -> Negation {
+  if spelling is ";" | "|" | "but" or ends_sentence(spelling) { return :absent }
+  match self {
+    :sure if spelling is "," | "and" or says_needed(spelling) => :doubtful
+    :spent if spelling == "or" => :doubtful
+    else => self
+  }
+}
+
+// The word before a token, leaving out "to" and "be".
+fn word_before(tokens: [Token], at: Int) -> Int {
+  tokens[..at].find_last_where(token => token.spelling is not "to" | "be") else -1
+}
+
+fn is_ban(tokens: [Token], at: Int) -> Bool {
+  match tokens[at].spelling {
+    "prohibited" | "forbidden" | "unacceptable" | "avoided" | "rejected" => true
+    "allowed" | "permitted" | "acceptable" | "accepted" | "used" =>
+      is_negation(tokens, word_before(tokens, at))
+    else => false
+  }
+}
+
+// For each token, whether it's negated by later words such as "are not allowed".
+fn find_bans(tokens: [Token]) -> List<Negation> {
+  var bans = List.filled(tokens.size, Negation.absent), ban: Negation = :absent
+  for at, token in reverse tokens {
+    ban = if is_ban(tokens, at) { :sure } else { ban.past(token.spelling) }
+    bans[at] = ban
+  }
+
+  bans
+}
+
+// A comparison that may or may not be negated gives a cue for each reading.
 pub fn find(tokens: [Token]) -> List<Cue> {
-  var cues = List<Cue>(), is_negated = false, at = 0
+  bans = find_bans(tokens)
+  var cues = List<Cue>(), earlier: Negation = :absent, was_negated = false, at = 0
   while at < tokens.size {
-    if cue_at(tokens, at, is_negated) is some(cue) {
-      // "Not less than 5 mm or more than 8 mm" negates both, but "and" starts afresh.
-      if spelling_at(tokens, cue.span.end + 1) == "and" { is_negated = false }
-      at = cue.span.end
-      cues.push(cue)
+    negated = cue_at(tokens, at, is_negated: true) else {
+      earlier = if is_negation(tokens, at) { :sure } else { earlier.past(tokens[at].spelling) }
+      if earlier is :absent { was_negated = false }
+      at += 1
       continue
     }
 
-    spelling = tokens[at].spelling
-    if is_negation(tokens, at) { is_negated = true }
-    if ends_clause(spelling) or spelling == "but" { is_negated = false }
-    at += 1
+    plain = cue_at(tokens, at, is_negated: false)
+    if plain == negated {
+      cues.push(negated)
+    } else {
+      // "Not less than 5 mm or more than 8 mm" negates both.
+      before = word_before(tokens, at)
+      if was_negated and spelling_at(tokens, before) == "or" { earlier = :sure }
+      negation = if earlier is :sure | :doubtful { earlier } else { bans[at] }
+      if negation is not :absent { cues.push(negated) }
+      if negation is not :sure and plain is some(cue) { cues.push(cue) }
+      was_negated = earlier is :sure
+      if was_negated and (is_negation(tokens, before) or spelling_at(tokens, before) == "or") {
+        earlier = :spent
+      }
+    }
+
+    at = negated.span.end
   }
 
   cues

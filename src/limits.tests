@@ -156,3 +156,13 @@ test "a limit isn't turned round by where its \"not\" is" {
   expect roundings("Guard not less than 900 mm high and gaps less than 100 mm") == "up down"
   expect roundings("No gap, hole or opening shall exceed 100 mm") == "?"
 }
+
+test "a \"not\" turns \"or more\" round too, unless it only says that something isn't needed" {
+  expect roundings(each("No gaps of 100 mm or more", "Gaps of 100 mm or more aren't allowed"))
+    == "down"
+  expect roundings("Guard not required for decks {each("600 mm or less", "under 600 mm")}")
+    == "down"
+  expect roundings("Boards not painted need a gap of more than 5 mm") == "?"
+  expect roundings("No gap wider than 5 mm, or longer than 8 mm") == "down down"
+  expect roundings("No nails; gaps under 5 mm. Glue is not allowed") == "down"
+}
