@@ -97,3 +97,9 @@ test "a heading that leaves a figure in doubt" {
   expect refusal("Gap | Min | Max\nboards | 5 mm") == :unclear_limit
   expect refusal("Minimum sizes:\njoists at 400 mm centres") == :unclear_limit
 }
+
+test "a fraction doesn't run into the number before it" {
+  expect converted("4 12 mm bolts") == `4 (1/2" [12 mm]) bolts`
+  expect converted("Shim S1-5 mm") == `Shim S1-(3/16" [5 mm])`
+  expect converted("4 2540 mm joists") == `4 8' 4" [2540 mm] joists`
+}
