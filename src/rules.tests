@@ -124,6 +124,29 @@ test "a length in any unit gets its mark on the coarsest tape that doesn't lose 
   expect result.warnings.is_empty() == (step == per_inch / tape.fraction)
 }
 
+test "a length reads the same whatever number comes before it" (size: OverAStep, tape: Tape) {
+  lead = each(
+    "4 ",
+    "12  ",
+    "4\t",
+    "4\u{a0}",
+    "Step 2 ",
+    "M12 ",
+    "B1-",
+    "B1 - ",
+    "2x4 ",
+    "38x89 ",
+    "No. 10 ",
+  )
+  shop = Shop { tape, lumber: lumber.parse_table("38x89 = 2x4") }
+
+  // It's in metres, since the 2 400 of "Step 2 400 mm" may be one number.
+  length = Notation.m.written(10 * size)
+  expect figures_in(
+    plan.convert(lead + length, shop).text.replace("B1-", "1 ").replace("\u{a0}", " ")
+  ) == figures_in(plan.convert(length, shop).text)
+}
+
 table Bounds | words: Str                             | shares_unit: Bool {
   dash       | "LOW-HIGH"                             | true
   between    | "between LOW and HIGH"                 | true
