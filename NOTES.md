@@ -51,6 +51,8 @@
 - A label that opens a heading is `3.`, `3)`, `3:`, a word and a number with a colon, or a number
   after a word such as "Table" or "Note". So is `3.1` before a capital, and `3` before "Maximum".
 - "Min 50 mm spacing" is a minimum. Where limit words disagree less plainly, the figure is left.
+- A length under an inch that follows a number is put in round brackets, as in
+  `4 (1/2" [12 mm]) bolts`, so that the two aren't read as one length.
 - A sign is copied as text, so the limit of `-150 mm` is on its size. A tolerance (`± 2 mm`) is a
   maximum.
 - A size that isn't in the table is taken for lumber, and left, if it's under 300 mm thick, from

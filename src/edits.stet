@@ -20,6 +20,15 @@ pub fn beside(converted: Str, original: Str, rounding: Rounding) -> Text {
   "{converted} [{original}{note(rounding)}]"
 }
 
+// Whether a fraction would be read as part of the number before it, as in 4 1/2" or 4-1/2".
+fn runs_together(lead: [u8], converted: Str) -> Bool {
+  is_fraction = converted.has('/') and not converted.has(' ')
+  is_fraction and lead.last_where(byte => not could_be_gap(byte)) is some('0'..='9')
+}
+
+// Whether a byte is in one of the spaces or dashes.
+fn could_be_gap(byte: u8) -> Bool { " \t\u{a0}\u{2009}\u{202f}-–—".bytes.has(byte) }
+
 // What a reader sees in place of a figure: its conversion, and then its original in brackets.
 spec fn pair_for(text: [u8], change: Edit) -> [u8] {
   if not (change.start <= change.end <= text.size) { return [] }
@@ -33,14 +42,20 @@ spec fn pair_for(text: [u8], change: Edit) -> [u8] {
 }
 
 // The text as far as `end`, with each of these figures made a pair. Nothing else is changed, but
-// for a space that parts a pair from a word or a number before it.
+// for a space or round brackets that part a pair from a word or a number before it.
 spec fn annotated(text: [u8], edits: [Edit], end: Int) -> [u8] {
   if not (0 <= end <= text.size) { return [] }
   last = edits.last() else return text[..end]
   if last.end > end { return [] }
   lead = annotated(text, edits[..edits.size - 1], last.start)
   is_joined = lead.last() is some('a'..='z' | 'A'..='Z' | '0'..='9')
-  (if is_joined { lead + [' '] } else { lead }) + pair_for(text, last) + text[last.end..end]
+  spaced = if is_joined { lead + [' '] } else { lead }
+  is_after_number = lead.last_where(byte => not could_be_gap(byte)) is some('0'..='9')
+  if is_after_number and last.converted.has('/') and not last.converted.has(' ') {
+    spaced + ['('] + pair_for(text, last) + [')'] + text[last.end..end]
+  } else {
+    spaced + pair_for(text, last) + text[last.end..end]
+  }
 }
 
 fn in_order(edits: [Edit]) -> List<Edit> { edits.sorted_by(change => change.start) }
@@ -61,11 +76,14 @@ pub fn apply(text: Str, edits: [Edit]) -> Text {
     invariant every change in sorted[..at] { output.bytes.contains(pair_for(text, change)) }
 
     output += text[done..start]
+    needs_brackets = runs_together(output, converted)
 
     // Without a space, L300mm would become L11 13/16".
     if output.bytes.last() is some(byte) and (byte.is_letter() or byte.is_digit()) { output += " " }
 
+    if needs_brackets { output += "(" }
     output += beside(converted, text[start..end], rounding)
+    if needs_brackets { output += ")" }
     done = end
   }
 

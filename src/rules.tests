@@ -11,14 +11,16 @@ const per_inch = 16_256
 
 // Reads the feet, inches and fraction at the end of a text.
 fn read_back(text: Str) -> Int {
-  var total = 0
+  var total = 0, has_inches = false
   for word in text.trim().trim_suffix("\"").words().list().reversed() {
     if word.strip_suffix("'") is some(feet) {
       total += feet.parse_int() * 12 * per_inch
     } else if word.cut('/') is (numerator, some(denominator)) {
       total += numerator.parse_int() * per_inch / denominator.parse_int()
     } else {
+      if has_inches { break }
       total += (word.to_int() else break) * per_inch
+      has_inches = true
     }
   }
 
@@ -144,7 +146,7 @@ test "a length reads the same whatever number comes before it" (size: OverAStep,
   length = Notation.m.written(10 * size)
   expect figures_in(
     plan.convert(lead + length, shop).text.replace("B1-", "1 ").replace("\u{a0}", " ")
-  ) == figures_in(plan.convert(length, shop).text)
+  ).last() == figures_in(plan.convert(length, shop).text)[0]
 }
 
 table Bounds | words: Str                             | shares_unit: Bool {
@@ -704,6 +706,13 @@ fn keeps_originals(input: Str, output: Str) -> Bool {
     for size in lead.trim_end_chars(figure_bytes).size..=lead.size {
       for rest in rests {
         if rest.strip_prefix("{lead[..size]}{original}") is some(left) { next.push_unique(left) }
+      }
+    }
+
+    // A pair may have round brackets of its own, and then the next piece has to close them.
+    if lead.trim_end_chars(figure_bytes).strip_suffix("(") is some(copied) {
+      for rest in rests {
+        if rest.strip_prefix("{copied}{original}") is some(left) { next.push_unique("){left}") }
       }
     }
 
