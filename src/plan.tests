@@ -103,3 +103,10 @@ test "a fraction doesn't run into the number before it" {
   expect converted("Shim S1-5 mm") == `Shim S1-(3/16" [5 mm])`
   expect converted("4 2540 mm joists") == `4 8' 4" [2540 mm] joists`
 }
+
+test "an abbreviation's dot doesn't end a sentence" {
+  expect directions(each("Max. ht. 190 mm", "Joists 400 mm. o.c.", "Hole 100 mm DIA. MAX."))
+    == "down"
+  expect converted("4 mm. + 4 mm. = 8 mm.")
+    .starts_with(`3/16" [4 mm.] + 1/8" [4 mm.] = 5/16" [8 mm].`)
+}
