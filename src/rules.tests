@@ -573,6 +573,33 @@ test "each repeat in a chain's line is the sum of its own rows in the table" (
   expect left.is_empty() and figures_in(output.lines()[0]) == sums
 }
 
+test "a note means the same with dots after its abbreviations" (a: OverAStep, b: OverAStep) {
+  // Each ~ is where a dot can go.
+  words = each(
+    "Max~ ht~ FIRST mm",
+    "Min~ dist~ from edge FIRST mm",
+    "MIN~ CLR~ HT~ ABOVE GRADE FIRST mm",
+    "Max~ cantil~ FIRST mm",
+    "Min~ post embed~: FIRST mm",
+    "Gap FIRST mm~ min~",
+    "Guard FIRST mm~ min~ above the deck; posts SECOND mm",
+    "GUARD FIRST MM~ HT~ MIN~",
+    "Hole FIRST mm DIA~ MAX~, post SECOND mm",
+    "Joists FIRST mm~ O.C~ throughout",
+    "Max FIRST mm~, SECOND mm for oak",
+    "FIRST mm~ + SECOND mm~ = TOTAL mm",
+    "FIRST mm MIN~ GAP + SECOND mm MAX~ BAY = TOTAL mm",
+    "38 mm~ x 89 mm~ x FIRST mm",
+  )
+
+  text = words.replace("FIRST", "{a}").replace("SECOND", "{b}").replace("TOTAL", "{a + b}")
+  shop = Shop { lumber: lumber.parse_table("38x89 = 2x4") }
+  (dotted, bare) =
+    (plan.convert(text.replace("~", "."), shop), plan.convert(text.replace("~", ""), shop))
+  expect without_spaces(dotted.text.replace(".", "")) == without_spaces(bare.text.replace(".", ""))
+  expect problems_in(dotted) == problems_in(bare)
+}
+
 // There are few sides, so that a table and a plan often have a size in common.
 type Side = Int where it is 19 | 38 | 89 | 140
 type Name = Int where 1 <= it <= 3
