@@ -42,6 +42,8 @@
 - A range is rounded inward, even under a heading, unless it has a limit word of its own.
 - A limit word before a figure holds for the rest of its sentence. It stops at a semicolon, unless
   it's in a label with a colon. A word such as "spacing" holds only for its clause or label.
+- A full stop ends no sentence after a common abbreviation such as "ht.", or before `+`, `=`, "o.c."
+  or a lone "max". After a figure's "min." it does if a capital follows, outside of a chain.
 - A limit word between two figures may go to both. It passes over a figure that only describes
   something, as in "max span for 25 mm boards".
 - A comparison is turned round by a "no" or "not" before it, or by words such as "not allowed" after

@@ -166,3 +166,10 @@ test "a \"not\" turns \"or more\" round too, unless it only says that something 
   expect roundings("No gap wider than 5 mm, or longer than 8 mm") == "down down"
   expect roundings("No nails; gaps under 5 mm. Glue is not allowed") == "down"
 }
+
+test "a limit that opens a sentence isn't the last one's" {
+  expect roundings("Spacing 400 mm. {each("Min. two screws.", "MIN. TWO SCREWS", "min. 2 screws")}")
+    == "down"
+  expect roundings("Clearance 5 mm. {each("max. span", "max. ht.", "Max.", "MAX. =", "max")} 3 m")
+    == "up down"
+}

@@ -140,6 +140,7 @@ const spellings: List<(Text, Text)> = [
 
 const abbreviations: List<Text> = [
   "min", "max", "approx", "no", "oc", "crs", "ctrs", "cts", "dia", "nom", "incl", "typ", "e", "g",
+  "ht", "hgt", "dist", "clr", "thk", "horiz", "vert", "req", "reqd", "embed", "diam", "ctr",
 ]
 
 fn read_word_or_symbol(text: Str, start: Size) -> Token {
@@ -161,13 +162,62 @@ fn read_word_or_symbol(text: Str, start: Size) -> Token {
   Token { kind: :symbol, spelling: symbol, start, end: start + symbol.size }
 }
 
+const end_of_part = ascii_set("0123456789+=.,;|")
+const end_of_phrase = ascii_set_where(c => c is '0'..='9' | 'A'..='Z' | ',' | ';' | '|')
+
+fn first_byte_in(text: Str, set: AsciiSet) -> u8? { text[try text.find_in(set)] }
+
+// The spelling of a text's first word or symbol, and what follows that and its dot.
+fn cut_word(text: Str) -> (Text, Str) {
+  if text.is_empty() { return ("", text) }
+  word = read_word_or_symbol(text, 0)
+  (word.spelling, text[word.end..].trim_prefix(".").trim_start())
+}
+
+fn starts_with_lone_limit(text: Str) -> Bool {
+  (word, rest) = cut_word(text)
+  word is "min" | "max" | "minimum" | "maximum"
+    and first_char(rest) is none | some(',' | ';' | '|' | ')' | '+')
+}
+
+// Whether a text can only be the rest of a sentence, as "+ 5 mm", "o.c." and a lone "MAX." are.
+fn is_continuation(text: Str) -> Bool {
+  if starts_with_lone_limit(text) { return true }
+  (word, rest) = cut_word(text)
+  if text.starts_with("min.") or text.starts_with("max.") {
+    return first_byte_in(rest, end_of_phrase) is not some('0'..='9')
+  }
+
+  word is "+" | "=" | "@" | "," | "oc" | "crs" | "ctrs" | "cts"
+    or (word == "x" and leading_digits(rest) > 0)
+    or (abbreviations.has(word) and starts_with_lone_limit(rest))
+}
+
 // Whether a full stop only shortens the word before it. The one in "5 mm min. Boards" also ends a
 // sentence, and the one in "Max. Span" doesn't.
 fn is_abbreviation_dot(text: Str, token: Token, before: [Token]) -> Bool {
   if token.spelling != "." { return false }
-  if not abbreviations.has(spelling_at(before, before.size - 1)) { return false }
-  is_before_capital = first_char(text[token.end..].trim_start()) is some('A'..='Z')
-  not (is_before_capital and number_at(before, before.size - 2) is not none)
+  word = before.last() else return false
+  rest = text[token.end..].trim_start()
+  if word.kind is not :symbol and is_continuation(rest) { return true }
+  is_before_capital = first_char(rest) is some('A'..='Z')
+  if not abbreviations.has(word.spelling) {
+    // Any word can be shortened on the way from a limit to its figure, as in "Max. cantil. 600 mm".
+    return word.kind is :word
+      and spelling_at(before, before.size - 2) is "min" | "max"
+      and number_at(before, before.size - 3) is none
+      and not is_before_capital
+  }
+
+  if not is_before_capital or number_at(before, before.size - 2) is none { return true }
+
+  // A chain goes on, as in "5 mm MIN. GAP + 90 mm MAX. BAY = 95 mm".
+  match first_byte_in(rest, end_of_part) {
+    some('+') => true
+    some('=') =>
+      before[..before.size - 2].last_where(other => other.kind is not :word)?.spelling == "+"
+    else => false
+  }
 }
 
 // Whether a number with no unit is the end of a name, such as M12 or H3.2.
