@@ -173,3 +173,21 @@ test "a limit that opens a sentence isn't the last one's" {
   expect roundings("Clearance 5 mm. {each("max. span", "max. ht.", "Max.", "MAX. =", "max")} 3 m")
     == "up down"
 }
+
+test "a limit after a size or a list is on all of it" {
+  expect roundings("Opening 100 mm wide x 200 mm high max") == "down down"
+  expect roundings("Joists at 300 mm, 400 mm and 600 mm centres") == "down down down"
+  expect roundings("Joists 3600 mm{each(", 400 mm centres", " (400 mm centres)")}")
+    == "nearest down"
+}
+
+test "a limit word in one cell is about the figure in the next" {
+  expect roundings("| Clearance | 5 mm |") == "up"
+  expect roundings("| Joist spacing | 400 mm | Length | 3600 mm |") == "down nearest"
+  expect roundings(each("Joists @ 400 o/c, 3600 mm", "Check the spacing, 140 mm boards"))
+    == "nearest"
+}
+
+test "a figure that ends its clause describes nothing" {
+  expect roundings("Min clearance all around 5 mm") == "up"
+}
