@@ -215,6 +215,32 @@ test "two lengths that share their words are each rounded as those say" (
     == [first, second].map(tenths => mark_for(tenths, wording.side, per_inch / tape.fraction))
 }
 
+test "a limit word reaches each of its figures, however the note is laid out" (
+  a: OverAStep,
+  b: OverAStep,
+) {
+  (word, side) =
+    each(("min", 1), ("maximum", -1), ("clearance", 1), ("spacing", -1), ("min spacing", 1))
+  words = each(
+    "Opening FIRST wide x SECOND high LIMIT",
+    "FIRST long by SECOND deep, LIMIT",
+    "Rails at FIRST and SECOND LIMIT",
+    "Rails FIRST high or SECOND wide (LIMIT)",
+    "Gap FIRST (SECOND) LIMIT",
+    "| Rail LIMIT | FIRST | SECOND |",
+    "| 3 | LIMIT of rails | FIRST | SECOND |",
+    "LIMIT;FIRST;SECOND",
+    "Rail LIMIT, FIRST, SECOND",
+    "LIMIT\tFIRST\tSECOND",
+    "LIMIT above FIRST, below SECOND",
+    "LIMIT:\nall around FIRST\nin between SECOND.",
+  )
+
+  text = words.replace("LIMIT", word).replace("FIRST", "{a} mm").replace("SECOND", "{b} mm")
+  expect figures_in(helpers.converted(text).replace(";", " "))
+    == [sixteenth(a, side), sixteenth(b, side)]
+}
+
 // Ways to forbid what a comparison says. One that isn't sure has the shape of a sentence that asks
 // for it, as "No nails, gaps less than 5 mm" does.
 table Ban     | words: Str                                      | is_sure: Bool {
