@@ -45,7 +45,10 @@
 - A full stop ends no sentence after a common abbreviation such as "ht.", or before `+`, `=`, "o.c."
   or a lone "max". After a figure's "min." it does if a capital follows, outside of a chain.
 - A limit word between two figures may go to both. It passes over a figure that only describes
-  something, as in "max span for 25 mm boards".
+  something, as in "max span for 25 mm boards", unless "and" or its clause's end comes next.
+- A limit word after a size or a list (`100 mm wide x 200 mm high max`, `400 mm and 600 mm centres`)
+  is on each figure that has none of its own. One in a cell (`| Clearance | 5 mm |`) is on the figures
+  that fill the next cells. If a heading or an earlier "min" or "max" says otherwise, they're left.
 - A comparison is turned round by a "no" or "not" before it, or by words such as "not allowed" after
   it. With a comma, an "and" or a word such as "needed" between them, the figure is left. The "not"
   of "not less than" reaches a second comparison only by an "or", and "not required" turns nothing.

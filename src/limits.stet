@@ -5,7 +5,7 @@
 // way costs less than a step, and rounding a limit the wrong way breaks it.
 import ./cues { Cue, ends_clause, ends_sentence }
 import ./tape { Rounding }
-import ./tokens { Span, Token, number_at, spelling_at }
+import ./tokens { Span, Token, is_times, number_at, spelling_at }
 
 pub type Reading =
   | plain
@@ -33,7 +33,12 @@ data Vote { rounding: Rounding, is_stated: Bool, grip: Grip, force: Force }
 // A vote that goes to every figure from the cue's own up to the token `end`.
 data Carry { vote: Vote, end: Int }
 
-data Ballot { votes: List<Vote> = [], carries: List<Carry> = [] }
+data Ballot {
+  votes: List<Vote> = [],
+  carries: List<Carry> = [],
+  from_cell: List<Vote> = [],  // of the cell before the figure's, as in "| Clearance | 5 mm |"
+  has_cue_after: Bool = false,
+}
 
 // For each token, where the next token of some kind is.
 fn next_positions(tokens: [Token], is_wanted: fn(Str) -> Bool) -> List<Int> {
@@ -67,8 +72,20 @@ fn touches(tokens: [Token], left: Span, right: Span) -> Bool {
   tokens[left.end..right.first].all(token => token.spelling is "(" | ")" | ":" | "=" | "-" | "of")
 }
 
+fn is_last_in_clause(tokens: [Token], figure: Span) -> Bool {
+  figure.end == tokens.size or ends_clause(tokens[figure.end].spelling)
+}
+
+// Whether a figure is all that's in the cell after the bar, comma or semicolon at `at`.
+fn fills_cell_after(tokens: [Token], at: Int, figure: Span) -> Bool {
+  spelling_at(tokens, at) is "|" | "," | ";"
+    and figure.first == at + 1
+    and is_last_in_clause(tokens, figure)
+}
+
 // Whether a figure only describes something else, as in "max span for 25 mm boards".
 fn is_description(tokens: [Token], figure: Span) -> Bool {
+  if is_last_in_clause(tokens, figure) or tokens[figure.end].spelling == "and" { return false }
   has_article = spelling_at(tokens, figure.first - 1) is "the" | "a" | "an" | "each"
   spelling_at(tokens, figure.first - (if has_article { 2 } else { 1 })) is "for" | "from" | "with"
     | "between" | "using" | "on" | "onto" | "into" | "above" | "below" | "around" | "against"
@@ -138,6 +155,15 @@ fn cast_votes(
 
   if goes_before {
     ballots[next - 1].votes.push(if touches_before { Vote { ..vote, force: :wins } } else { vote })
+    ballots[next - 1].has_cue_after = true
+  }
+
+  has_number = [at - 1, cue.span.end].any(beside => number_at(tokens, beside) is not none)
+  is_unused = cue.side is :either_side and not (is_with_before or goes_after or has_number)
+  if is_unused
+      and figures.get(next) is some(figure)
+      and fills_cell_after(tokens, stops.clause_end[at], figure) {
+    ballots[next].from_cell.push(vote)
   }
 
   if not goes_after { return }
@@ -211,14 +237,73 @@ fn collect_ballots(tokens: [Token], figures: [Span]) -> List<Ballot> {
   ballots
 }
 
+// Adds a limit that's a neighbor's. It gives way to a figure's own, but not to one that's carried.
+fn Reading.sharing(self, other: Reading) -> Reading {
+  match self {
+    :plain => if other is :stated(rounding) { :carried(rounding) } else { other }
+    :carried(rounding) if other is not :plain and other.rounding() != rounding => :unclear
+    else => self
+  }
+}
+
+// Gives the limit of "| Spacing | 400 mm | 600 mm |" to each cell that follows it.
+fn share_along_cells(
+  edit readings: [Reading],
+  tokens: [Token],
+  figures: [Span],
+  ballots: [Ballot],
+) {
+  var label: Reading = :plain
+  for index, figure in figures {
+    is_next_cell =
+      figures.get(index - 1) is some(last) and fills_cell_after(tokens, last.end, figure)
+    if not is_next_cell {
+      // The "min" of "| Min spacing |" has reached the figure already, and has the last word.
+      label = if readings[index] is :stated(_) { :plain } else { decide(ballots[index].from_cell) }
+    }
+
+    readings[index] = readings[index].sharing(label)
+  }
+}
+
+// Whether the words between two figures make them one size or one list.
+fn is_link(words: [Token]) -> Bool {
+  joiner = words.last() else return false
+  (is_times(joiner.spelling) or joiner.spelling is "and" | "&" | "or")
+    and words[..words.size - 1].all(
+      word => word.spelling is "," | "wide" | "high" | "deep" | "long" | "tall" | "thick" | "dia"
+        | "w" | "h" | "d" | "l"
+    )
+}
+
+// Gives the limit at the end of "100 mm wide x 200 mm high max" to the figures before it.
+fn share_backward(edit readings: [Reading], tokens: [Token], figures: [Span], ballots: [Ballot]) {
+  var is_in_list = false
+  for index in reverse 1..figures.size {
+    (left, right) = (figures[index - 1], figures[index])
+    words = tokens[left.end..max(left.end, right.first)]
+    is_linked = match words {
+      [sign] if sign.spelling == "," => is_in_list
+      [sign] if sign.spelling == "(" => spelling_at(tokens, right.end) == ")"
+      else => is_link(words)
+    }
+
+    is_in_list = is_linked and (is_in_list or ballots[index].has_cue_after)
+    if is_in_list {
+      readings[index - 1] = readings[index - 1].sharing(readings[index])
+    }
+  }
+}
+
 // Returns a reading for each figure. The figures have to be in order.
 pub fn read(tokens: [Token], figures: [Span], heading: [Cue] = []) -> List<Reading> {
   inherited = heading.map(cue => {
     Vote { rounding: cue.rounding, is_stated: cue.is_stated, grip: :heading, force: :ties }
   })
 
+  ballots = collect_ballots(tokens, figures)
   var readings = List<Reading>(), carries = List<Carry>()
-  for index, ballot in collect_ballots(tokens, figures) {
+  for index, ballot in ballots {
     figure = figures[index]
     carries.retain(carry => {
       carry.end > figure.first
@@ -244,5 +329,7 @@ pub fn read(tokens: [Token], figures: [Span], heading: [Cue] = []) -> List<Readi
     readings.push(reading)
   }
 
+  share_along_cells(edit readings, tokens, figures, ballots)
+  share_backward(edit readings, tokens, figures, ballots)
   readings
 }

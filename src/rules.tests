@@ -232,7 +232,7 @@ test "a limit word reaches each of its figures, however the note is laid out" (
     "LIMIT;FIRST;SECOND",
     "Rail LIMIT, FIRST, SECOND",
     "LIMIT\tFIRST\tSECOND",
-    "LIMIT above FIRST, below SECOND",
+    "LIMIT above FIRST and below SECOND",
     "LIMIT:\nall around FIRST\nin between SECOND.",
   )
 
