@@ -110,3 +110,10 @@ test "an abbreviation's dot doesn't end a sentence" {
   expect converted("4 mm. + 4 mm. = 8 mm.")
     .starts_with(`3/16" [4 mm.] + 1/8" [4 mm.] = 5/16" [8 mm].`)
 }
+
+test "the trade's other words for a limit are known" {
+  expect directions(
+    each("Joists 400 mm on-center", "400 mm centre to centre", "Gaps 100 mm and under")
+  ) == "down"
+  expect directions(each("Lay 140 mm and over the beam", "Holes 50 mm from the centre")) == "-"
+}
