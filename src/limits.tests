@@ -191,3 +191,33 @@ test "a limit word in one cell is about the figure in the next" {
 test "a figure that ends its clause describes nothing" {
   expect roundings("Min clearance all around 5 mm") == "up"
 }
+
+test "a limit is the same with spaces, hyphens or dots, and in capitals" {
+  (phrases, gaps, rounding) = each(
+    ("on center,on centre,center to center,centre to centre,at most", " -", "down"),
+    ("o c,c c", "./-", "down"),
+    ("or less,or under,or below,and less,and under,and below", " ", "down"),
+    ("or more,or over,or above,and more,and over,and above,and up", " ", "up"),
+    ("at least", " -", "up"),
+  )
+
+  for words in phrases.split(',') {
+    for gap in gaps.chars {
+      written = words.replace(" ", "{gap}")
+      for form in [written, written.upper_ascii(), written.replace(".", ". ") + "."] {
+        expect roundings("25 mm {form}") == rounding
+      }
+    }
+  }
+}
+
+test "a limit is the same with any sign" {
+  expect roundings("Gap {each("<", "<=", "=<", "≤", "≦", "⩽", "NTE")} 25 mm") == "down"
+  expect roundings("Gap {each(">", ">=", "≥", "≧", "⩾")} 25 mm") == "up"
+}
+
+test "a limit is the same with its sign after its figure" {
+  expect roundings("5 mm ≤ gap ≤ 10 mm") == "up down"
+  expect roundings("10 mm > gap > 5 mm") == "down up"
+  expect roundings("Span 2400 mm < 3000 mm") == "nearest down"
+}
