@@ -52,13 +52,40 @@ fn comparison_at(tokens: [Token], at: Int, is_negated: Bool) -> Cue? {
   Cue { span, rounding: opposite(rounding), side }
 }
 
+// Reads an "or less" or an "and over", but not that of "or over 5 mm" or "and over the beam".
+fn closing_comparison(tokens: [Token], at: Int) -> Rounding? {
+  (word, after) = (spelling_at(tokens, at + 1), spelling_at(tokens, at + 2))
+  if at + 2 == tokens.size or ends_clause(after) or after == ")" {
+    return match word {
+      "above" | "up" => :up
+      "below" => :down
+      else => comparison(word)
+    }
+  }
+
+  is_opening =
+    after == "than" or (word is "under" | "over" and number_at(tokens, at + 2) is not none)
+  if is_opening or tokens[at].spelling == "and" { none } else { comparison(word) }
+}
+
+// Whether the sign at `at` has a length before it and a word after it.
+fn is_before_name(tokens: [Token], at: Int) -> Bool {
+  number_at(tokens, at - 1)?.unit is not none and tokens.get(at + 1)?.kind is some(:word)
+}
+
+// The word after the one at `at`, which a hyphen may join to it.
+fn word_after(tokens: [Token], at: Int) -> Int {
+  if spelling_at(tokens, at + 1) == "-" { at + 2 } else { at + 1 }
+}
+
 fn cue_at(tokens: [Token], at: Int, is_negated: Bool) -> Cue? {
   one = Span.at(at)
-  two = Span { first: at, end: at + 2 }
-  next = spelling_at(tokens, at + 1)
+  second = word_after(tokens, at)
+  two = Span { first: at, end: second + 1 }
+  next = spelling_at(tokens, second)
   match spelling_at(tokens, at) {
     "min" | "minimum" | "minimums" | "minima" => Cue { span: one, rounding: :up }
-    "max" | "maximum" | "maximums" | "maxima" => Cue { span: one, rounding: :down }
+    "max" | "maximum" | "maximums" | "maxima" | "nte" => Cue { span: one, rounding: :down }
     "at" if next == "least" => Cue { span: two, rounding: :up }
     "at" if next == "most" => Cue { span: two, rounding: :down }
     "up" if next == "to" => Cue { span: two, rounding: :down, side: :next_token }
@@ -67,13 +94,20 @@ fn cue_at(tokens: [Token], at: Int, is_negated: Bool) -> Cue? {
       Cue { span: one, rounding: if is_lower { :up } else { :down } }
     }
     "±" => Cue { span: one, rounding: :down, side: :next_token }
-    "or"
-        if spelling_at(tokens, at + 2) != "than"
-          and not (next is "under" | "over" and number_at(tokens, at + 2) is not none) => {
-      rounding = try comparison(next)
+    "or" | "and" => {
+      rounding = try closing_comparison(tokens, at)
       Cue {
         span: two,
         rounding: if is_negated { opposite(rounding) } else { rounding },
+        side: :earlier,
+      }
+    }
+
+    // The first sign of "5 mm < gap < 8 mm" is about the figure before it.
+    "<" | ">" if is_before_name(tokens, at) => {
+      Cue {
+        span: one,
+        rounding: if tokens[at].spelling == "<" { :up } else { :down },
         side: :earlier,
       }
     }
@@ -87,6 +121,16 @@ fn cue_at(tokens: [Token], at: Int, is_negated: Bool) -> Cue? {
     // Building codes give a guard's largest opening as a sphere that mustn't pass through.
     "sphere" => Cue { span: one, rounding: :down, is_stated: false }
     "on" if next is "centre" | "center" => Cue { span: two, rounding: :down, is_stated: false }
+    "centre" | "center" if next == "to" => {
+      third = word_after(tokens, second)
+      if spelling_at(tokens, third) is not "centre" | "center" { return none }
+      Cue { span: Span { first: at, end: third + 1 }, rounding: :down, is_stated: false }
+    }
+
+    // With no length before it, C-C is the name of a section.
+    "c" if next == "c" and number_at(tokens, at - 1) is not none => {
+      Cue { span: two, rounding: :down, side: :earlier, is_stated: false }
+    }
     "every" => Cue { span: one, rounding: :down, side: :next_token, is_stated: false }
     else => comparison_at(tokens, at, is_negated)
   }

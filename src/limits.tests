@@ -107,6 +107,7 @@ test "words that only look like limits" {
       "Use min 2 screws. Boards 140 mm",
       "Run up to the wall, 300 mm",
       "A -> 300 mm",
+      "Section C-C: 300 mm",
       "The minimalist 300 mm step",
     )
   ) == "nearest"

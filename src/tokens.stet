@@ -127,13 +127,21 @@ const spellings: List<(Text, Text)> = [
   ("=>", "→"),
   ("<=", "<"),
   ("≤", "<"),
+  ("≦", "<"),
+  ("⩽", "<"),
   (">=", ">"),
   ("≥", ">"),
+  ("≧", ">"),
+  ("⩾", ">"),
   ("+/-", "±"),
   ("+-", "±"),
   ("o.c", "oc"),
   ("o/c", "oc"),
+  ("o. c", "oc"),
+  ("o-c", "oc"),
   ("c/c", "oc"),
+  ("c.c", "oc"),
+  ("c. c", "oc"),
   ("'t", "not"),
   ("’t", "not"),
 ]
