@@ -145,3 +145,14 @@ test "a row that's part of some other arithmetic is left whole" {
     )
   ) == :unclear_chain
 }
+
+test "a limit before a row is on each of its parts, unless it's about the whole" {
+  expect not plan.convert("Maximum risers: 4 @ 190 = 760 mm", shop()).text.contains(`7 1/2"`)
+  expect first_line(
+    each(
+      "Max width: 4 @ 190 = 760 mm",
+      "Max total of risers: 4 @ 190 = 760 mm",
+      "Stair: max 760 mm = 4 @ 190",
+    )
+  ).contains(`2' 5 7/8" [4 @ 190]`)
+}
