@@ -585,6 +585,25 @@ test "a row's parts keep their limit however its total is stated" (
   expect in_line == [sizes.sum(), sizes.sum()]
 }
 
+test "stating a total never takes a label's or a heading's limit off a row's parts" (
+  count: Count,
+  size: OverAStep,
+  stated: Stated,
+) {
+  (label, side) = each(
+    ("Maximum risers: ", -1),
+    ("Max riser height: ", -1),
+    ("Min gap: ", 1),
+    ("Clearances: ", 1),
+    ("Maximum spans\n", -1),
+    ("Clearances\n", 1),
+  )
+
+  row = stated.written("{count + 1} @ {size} mm", "{(count + 1) * size} mm")
+  output = plan.convert(label + row, Shop {}).text
+  expect read_table(output.trim_prefix(label)) == List.filled(count + 1, sixteenth(size, side))
+}
+
 test "each repeat in a chain's line is the sum of its own rows in the table" (
   groups: [(Count, Millimetres, Millimetres); 3],
 ) {
