@@ -7,8 +7,8 @@
   around a chain is no limit, so a part can be 15 3/4", or 400.05 mm. Writing "max" makes it one.
   With `, total 4000 mm` in place of the `=`, each part is a maximum, and the total falls short with
   a warning.
-- Should each part of `Maximum risers: 4 @ 190 = 760 mm` be a maximum? Only the total is, since the
-  limit is around the chain, so a riser can be 7 1/2", or 190.5 mm.
+- Should each part of `Max risers: 190 + 185 + 190 mm` be a maximum? With plus signs only the total
+  is, as in `Max width: …`, so a riser can be 7 1/2", or 190.5 mm.
 - How far from its row can a total be, for rule 7? It's found on the row's line, or alone on the line
   above or below, which then counts as the same note for rule 8. One that's further off, one that's
   wrong on another line, and the columns of `| 4 | 190 mm | 760 mm |` are converted figure by
@@ -91,6 +91,8 @@
 - A limit around a chain, such as "Clearance:", is on its total, and "max spacing" is on each part
   too. "Spacing" or "centres" alone around a chain isn't a limit. Limits that put a mark more than a
   step from the plan's position get a warning.
+- A label's or a heading's limit is on each part of a row too (`Max risers: 4 @ 190 = 760 mm`),
+  unless the label is about the whole, as "Max width" and "Max total" are.
 - A sentence or a chain carries on to the next line after a plus, a word such as "than", or 60 bytes
   of unfinished prose. Prose doesn't run on into a list's item, nor a closing "at least" into a
   capitalized word. A warning names the first of those lines.

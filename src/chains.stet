@@ -25,6 +25,8 @@ pub fn Chain.context(self) -> Span {
   }
 }
 
+pub fn Chain.is_row(self) -> Bool { @terms is [term] and term.pieces.size == 1 }
+
 type Parser {
   tokens: [Token],
   clause: Span,

@@ -8,6 +8,7 @@ import ./marks { Marked, Surroundings }
 import ./problem { Problem }
 import ./tape { Length, Rounding, Tape }
 import ./tokens { Span, Token }
+import ./totals { ends_phrase, names_whole }
 
 pub type Line {
   text: Str,
@@ -76,7 +77,7 @@ fn Line.add_chain(edit self, chain: Chain, reading: Reading) {
     reading,
     beyond: @beyond[chain.span],
     total: @total_reading(chain),
-    is_spacing: @is_spacing(chain),
+    is_about_parts: @is_spacing(chain) or @limits_row(chain),
   }
 
   @add_marked(chain, marks.convert(@text, @tokens, chain, around, @tape))
@@ -101,6 +102,27 @@ fn Line.add_marked(edit self, chain: Chain, marked: Marked) {
 fn Line.is_spacing(self, chain: Chain) -> Bool {
   @heading.any(cue => cue.is_spacing())
     or @spacings.any(cue => cue.end <= chain.span.first or cue.first >= chain.span.end)
+}
+
+// Whether a chain is a row of equal parts, and the limit around it isn't just its total's.
+fn Line.limits_row(self, chain: Chain) -> Bool {
+  total = chain.stated_total else return false
+  if not chain.is_row() { return false }
+  start = (@tokens[..chain.span.first].find_last_where(ends_phrase) else -1) + 1
+  var label = @tokens[start..chain.span.first]
+  var beside_total = @tokens[total.context.first..total.context.end]
+
+  // The words before a total that comes first are its own, as far back as a colon.
+  if total.at == chain.span.first {
+    label = label[..label.find_last_where(word => word.spelling == ":") else 0]
+    beside_total = @tokens[start + label.size..total.context.end]
+  }
+
+  if cues.find(label).is_empty() {
+    cues.find(beside_total).is_empty()
+  } else {
+    not names_whole(label)
+  }
 }
 
 fn Line.add_figure(edit self, figure: Figure, reading: Reading, tape: Tape) {

@@ -12,10 +12,10 @@ pub data Marked { edits: List<Edit>, total: Edit?, table: Text, problems: List<P
 
 // What the rest of a line says about a chain.
 pub data Surroundings {
-  reading: Reading,  // by the words outside its first and last numbers
-  beyond: Reading,   // by just those that aren't its end parts' own
-  total: Reading,    // of its total, if that's a figure of its own
-  is_spacing: Bool,  // they're about each part too, as in "max spacing: 400 + 400 + 380 mm"
+  reading: Reading,      // by the words outside its first and last numbers
+  beyond: Reading,       // by just those that aren't its end parts' own
+  total: Reading,        // of its total, if that's a figure of its own
+  is_about_parts: Bool,  // they're about each part too, as in "max spacing: 400 + 400 + 380 mm"
 }
 
 // How a figure is limited by the words of `context` alone.
@@ -174,7 +174,7 @@ pub fn convert(
 ) -> Marked {
   outer = outer_rounding(tokens, chain, around)
   rounding = total_rounding(tokens, chain, outer, around.total)
-  expanded = expand(text, tokens, chain, if around.is_spacing { outer } else { :nearest })
+  expanded = expand(text, tokens, chain, if around.is_about_parts { outer } else { :nearest })
   mark_out(tokens, chain, expanded, rounding, shop_tape)
 }
 

@@ -30,6 +30,17 @@ table dimension(word: Str) -> Dimension? {
   else                                        => none
 }
 
+fn names_part(word: Str) -> Bool {
+  word.trim_suffix("s") is "riser" | "tread" | "going" | "step" | "span" | "gap" | "opening" | "bay"
+    | "board" | "each" | "per"
+}
+
+// Whether a label is about the whole of a row, as "width" is and "riser height" isn't.
+pub fn names_whole(words: [Token]) -> Bool {
+  names_total(words)
+    or (dimension_of(words) is not none and not words.any(word => names_part(word.spelling)))
+}
+
 // A line's tokens, and the figures that they'd be if no total were tied to anything.
 // `assumed` is the unit of a plan that leaves its units out.
 data Scene { tokens: [Token], found: [Figure], assumed: Unit? = none }
@@ -61,7 +72,7 @@ fn Scene.phrase(self, span: Span) -> [Token] {
   @tokens[before + 1..span.end + after]
 }
 
-fn ends_phrase(token: Token) -> Bool { token.kind is :number(_) or ends_clause(token.spelling) }
+pub fn ends_phrase(token: Token) -> Bool { token.kind is :number(_) or ends_clause(token.spelling) }
 
 fn Scene.between(self, span: Span, at: Int) -> [Token] {
   if at < span.first { @tokens[at + 1..span.first] } else { @tokens[span.end..at] }
