@@ -41,3 +41,7 @@ test "other numbers are left alone" {
   expect assumed(text) == text
   expect assumed("300 x 400 cm") == converted("300 x 400 cm")
 }
+
+test "a unit outside a repeat's brackets isn't replaced by millimetres" {
+  expect assumed("2 x (14 + 5) cm").starts_with(`1' 2 15/16" [2 x (14 + 5) cm]`)
+}
