@@ -618,6 +618,32 @@ test "each repeat in a chain's line is the sum of its own rows in the table" (
   expect left.is_empty() and figures_in(output.lines()[0]) == sums
 }
 
+test "assuming millimetres changes no figure that has a unit to share" (a: Count, more: Count) {
+  words = each(
+    "between FIRST and SECOND UNIT",
+    "FIRST to SECOND UNIT",
+    "FIRST or SECOND UNIT",
+    "FIRST + SECOND UNIT",
+    "board FIRST + gap SECOND UNIT",
+    "FIRST wide + SECOND UNIT",
+    "FIRST + SECOND = SUM UNIT",
+    "SUM UNIT = FIRST + SECOND",
+    "FIRST + SECOND UNIT = SUM",
+    "2 x (FIRST + SECOND) UNIT",
+    "2 @ FIRST = TWICE UNIT",
+    "2 @ FIRST, total TWICE UNIT",
+  )
+
+  (first, second) = (a + 20, a + 20 + more)
+  text = words
+    .replace("FIRST", "{first}")
+    .replace("SECOND", "{second}")
+    .replace("SUM", "{first + second}")
+    .replace("TWICE", "{2 * first}")
+    .replace("UNIT", each("mm", "cm"))
+  expect plan.convert(text, Shop { assumes_mm: true }) == plan.convert(text, Shop {})
+}
+
 test "a note means the same with dots after its abbreviations" (a: OverAStep, b: OverAStep) {
   // Each ~ is where a dot can go.
   words = each(
