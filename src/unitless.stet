@@ -1,6 +1,8 @@
 // For plans that leave out their units, as many do: picks the numbers that are in millimetres.
 import ./chains
+import ./figures
 import ./lumber { Names }
+import ./number { Unit }
 import ./rows { Row }
 import ./tape
 import ./tokens { Token, is_times, number_at, spelling_at }
@@ -40,8 +42,25 @@ fn give_millimetres(edit token: Token) {
   if edit token.kind is :number(number) { number.unit = :mm }
 }
 
+// The tokens of the figures that can be read with the units that the plan gives them.
+fn already_measured(tokens: [Token], names: Names) -> Set<Int> {
+  var measured = Set<Int>()
+  has_larger_unit = tokens.any(token => {
+    unit = if token.kind is :number(number) { number.unit } else { Unit.from_word(token.spelling) }
+    unit is some(:cm | :m)
+  })
+
+  if not has_larger_unit { return measured }
+  for figure in figures.find(tokens, names) {
+    if figure.shape is :unreadable(_) | :total { continue }
+    for at in figure.span.first..figure.span.end { measured.add(at) }
+  }
+
+  measured
+}
+
 pub fn assume_millimetres(edit tokens: [Token], names: Names) {
-  counts = totals.counts(tokens)
+  settled = totals.counts(tokens).union(already_measured(tokens, names))
   var first = 0
   while first < tokens.size {
     clause = chains.clause_at(tokens, first)
@@ -50,7 +69,7 @@ pub fn assume_millimetres(edit tokens: [Token], names: Names) {
     // A row's count is no length however large it is, and its total is one however small.
     found: Row? = if is_sum { none } else { rows.find(tokens, clause, names, assumed: :mm) }
     for at in clause.first..clause.end {
-      if at == found?.count or counts.has(at) { continue }
+      if at == found?.count or settled.has(at) { continue }
       if is_millimetres(tokens, at) { give_millimetres(edit tokens[at]) }
     }
 
