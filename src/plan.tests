@@ -117,3 +117,7 @@ test "the trade's other words for a limit are known" {
   ) == "down"
   expect directions(each("Lay 140 mm and over the beam", "Holes 50 mm from the centre")) == "-"
 }
+
+test "the end of a grouped number isn't converted by itself" {
+  expect refusal("1'200 mm") == :unclear_number
+}
