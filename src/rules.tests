@@ -149,6 +149,26 @@ test "a length reads the same whatever number comes before it" (size: OverAStep,
   ).last() == figures_in(plan.convert(length, shop).text)[0]
 }
 
+type Thousands = Int where 1000 <= it <= 99_999
+
+test "a number with its thousands set off is read whole, or is left" (size: Thousands) {
+  (separator, is_sure) = each(
+    (",", true),
+    ("\u{a0}", true),
+    ("\u{202f}", true),
+    (".", false),
+    (" ", false),
+    ("'", false),
+    ("’", false),
+  )
+  text = "Span {size.with_commas().replace(",", separator)} mm"
+  if is_sure {
+    expect figures_in(helpers.converted(text)) == [sixteenth(size, 0)]
+  } else {
+    expect helpers.refusal(text) == :unclear_number
+  }
+}
+
 table Bounds | words: Str                             | shares_unit: Bool {
   dash       | "LOW-HIGH"                             | true
   between    | "between LOW and HIGH"                 | true
