@@ -65,7 +65,7 @@
   converted, write `40 mm deep x 90 mm wide`.
 - In `12 x 3600 mm`, a whole number under 300 is a count. `4 x 5 m` could be either, and is left.
 - `2,400 mm` has a thousands separator, and `2,4 m` has a decimal comma. `2,400 m`, `2.400 mm`,
-  `2 400 mm` with an ordinary space, `1/2 m` and `3M` are left.
+  `2 400 mm` with an ordinary space, `2'400 mm`, `1/2 m` and `3M` are left.
 - Plus signs make a chain, and so does a repeat with a stated total on either side of its `=`. A
   chain ends at a comma, a semicolon, a bar or a full stop, and two with none between are left.
 - A number with no unit takes the next one in the chain. Before the `=` it's a label, unless it has

@@ -92,7 +92,7 @@ fn read_number(text: Str, start: Size, before: [Token]) -> Token {
       if may_end_field and group > 3 { break }
       if may_end_field { is_unclear = true }
       digits.push_char(next)
-    } else if is_fraction_sign(next) {
+    } else if is_fraction_sign(next) or (next is '\'' | '’' and group == 3) {
       is_unclear = true
     } else if next == ' ' and group == 3 and could_have_group(digits, is_after_times) {
       if is_alphanumeric(previous) and not is_after_times { break }
