@@ -112,3 +112,14 @@ test "what only looks like a row and its total gets no marks" {
   shop = Shop { lumber: lumber.parse_table("38x184 = 2x8\n100x100 = 4x4") }
   expect converted(text, shop).lines().size == 1
 }
+
+test "a list that comes to its total is left whole" {
+  expect refusal(
+    each(
+      "140 mm, 4 mm, 140 mm, 4 mm, total 288 mm",
+      "4 mm plus 4 mm = 8 mm",
+      "4 mm +4 mm = 8 mm",
+      "2 @ 3 m, 4 @ 2 m, total 14 m",
+    )
+  ) == :unclear_chain
+}
