@@ -581,6 +581,25 @@ test "a chain in mixed units adds up to its total however that's stated, and kee
   }
 }
 
+test "parts that are listed with their total are never converted one by one" (
+  first: Millimetres,
+  rest: List<(Count?, Millimetres)>,
+  last: (Count?, Millimetres),
+  stated: Stated,
+) {
+  if not stated.is_named { return }
+  parts: List<(Count?, Millimetres)> = [(none, first)] + rest + [last]
+  list = parts
+    .map(((count, size)) => if count is some(times) {
+      "{times} bays @ {size} mm"
+    } else {
+      "bay {size} mm"
+    })
+    .join(each(", ", "; ", " and ", " plus ", " | ", " "))
+  whole = parts.sum(((count, size)) => (count else 1) * size)
+  _ = helpers.refusal(stated.written(list, "{whole} mm"))
+}
+
 test "a row's parts keep their limit however its total is stated" (
   count: Count,
   size: Millimetres,
