@@ -13,8 +13,8 @@
   above or below, which then counts as the same note for rule 8. One that's further off, one that's
   wrong on another line, and the columns of `| 4 | 190 mm | 760 mm |` are converted figure by
   figure, with no warning.
-- Is `3 boards @ 140 mm, 2 gaps @ 5 mm, total 430 mm` a chain? With no plus it isn't, so its last row
-  and the total are left, with a warning that they don't agree.
+- Is `3 boards @ 140 mm, 2 gaps @ 5 mm, total 430 mm` a chain? With no plus it isn't. Any list on one
+  line that comes to its total is left whole, with a warning, even if it's only a cut list.
 - Should `Bolts M12 min.` and `#10 screws @ 400 o/c` be notes? By the rule in README.md they're
   headings, since M12 is a name and not a number, and the second begins with `#`.
 

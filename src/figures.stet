@@ -2,6 +2,7 @@
 part sizes
 
 import ./chains { Chain }
+import ./lists
 import ./lumber { Names, Section }
 import ./number { Number, Unit }
 import ./problem { Problem }
@@ -26,6 +27,12 @@ pub data Figure { span: Span, shape: Shape }
 
 // A lumber name isn't rounded, so it can't be a limit.
 pub fn Figure.is_lumber(self) -> Bool { @shape is :lumber(_) | :unreadable(:unknown_lumber) }
+
+// The figure that a token is in. The figures have to be in order.
+pub fn figure_at(found: [Figure], at: Int) -> read Figure? {
+  figure = try found.get(found.partition_point(earlier => earlier.span.end <= at))
+  if figure.span.first <= at { figure } else { none }
+}
 
 // Whether the table has this name for a size of `a` by `b`. With no unit, that's in mm or cm.
 spec fn is_name_for(name: Text, a: Number, b: Number, names: Names) -> Bool {
@@ -204,5 +211,5 @@ pub fn find(tokens: [Token], names: Names) -> List<Figure> {
   // A lumber size is renamed only to what the table says.
   claim are_named_by_table(result, tokens, names)
 
-  totals.tie(tokens, find_apart(tokens, names))
+  totals.tie(tokens, lists.leave_whole(tokens, find_apart(tokens, names)))
 }

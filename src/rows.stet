@@ -1,6 +1,6 @@
 // Finds a row of equal parts with a stated total, such as "13 risers @ 190 mm = 2470 mm".
 // It has no plus sign to show that it's a chain, so it has to be told from a cut list's line.
-import ./cues
+import ./cues { ends_clause }
 import ./figures
 import ./lumber { Names }
 import ./number { Unit }
@@ -59,6 +59,16 @@ pub fn Repeat.of(tokens: [Token], left: Int, right: Int) -> Repeat? {
   }
 
   Repeat { count, size }
+}
+
+// Whether a sign or a word ties a count to a length. "4 risers of" does, and "2 has a rise of" not.
+pub fn Repeat.is_joined(self, tokens: [Token]) -> Bool {
+  span = @span()
+  words = tokens[span.first + 1..span.end - 1]
+  if words.any(word => ends_clause(word.spelling) or word.spelling is ":" | "=") { return false }
+  if words.any(word => is_times(word.spelling) or word.spelling is "@" | "at") { return true }
+  of = words.find_where(word => word.spelling == "of") else return false
+  of == 0 or words[of - 1].spelling.ends_with("s") or words[of - 1].spelling == "each"
 }
 
 // Whether its words alone make it a repeat.

@@ -2,7 +2,7 @@
 // "4 risers @ 190 mm (760 mm total)". Converted one by one, the figures wouldn't add up.
 import ./chains { Chain }
 import ./cues { ends_clause, ends_sentence }
-import ./figures { Figure, Shape }
+import ./figures { Figure, Shape, figure_at }
 import ./lumber { Names }
 import ./number { Number, Unit }
 import ./rows { Repeat, could_be_length, has_unit, is_before_plural, is_short_label }
@@ -11,7 +11,7 @@ import ./tokens { Span, Token, is_times, number_at, spelling_at }
 // How many possible totals are tried on each side of a sum. This keeps a long line quick.
 const totals_tried = 8
 
-fn names_total(words: [Token]) -> Bool {
+pub fn names_total(words: [Token]) -> Bool {
   any at, word in words {
     word.spelling.starts_with("total")
       or word.spelling is "tot" | "overall" | "altogether" | "sum"
@@ -49,15 +49,10 @@ fn Scene.number(self, at: Int) -> Number {
   number_at(@tokens, at) else panic("counts, sizes and totals are numbers")
 }
 
-fn Scene.figure_at(self, at: Int) -> read Figure? {
-  figure = try @found.get(@found.partition_point(earlier => earlier.span.end <= at))
-  if figure.span.first <= at { figure } else { none }
-}
-
 // Whether a span's numbers are no part of a lumber size, a range, a chain or a larger figure.
 fn Scene.is_free(self, span: Span) -> Bool {
   [span.first, span.end - 1].all(at => {
-    figure = @figure_at(at) else return true
+    figure = figure_at(@found, at) else return true
     span.first <= figure.span.first
       and figure.span.end <= span.end
       and figure.shape is :lengths(_) | :unreadable(_)
@@ -66,10 +61,10 @@ fn Scene.is_free(self, span: Span) -> Bool {
 }
 
 // A span's tokens, and those on each side as far as another number or the end of the clause.
-fn Scene.phrase(self, span: Span) -> [Token] {
-  before = @tokens[..span.first].find_last_where(ends_phrase) else -1
-  after = @tokens[span.end..].find_where(ends_phrase) else (@tokens.size - span.end)
-  @tokens[before + 1..span.end + after]
+pub fn phrase(tokens: [Token], span: Span) -> [Token] {
+  before = tokens[..span.first].find_last_where(ends_phrase) else -1
+  after = tokens[span.end..].find_where(ends_phrase) else (tokens.size - span.end)
+  tokens[before + 1..span.end + after]
 }
 
 pub fn ends_phrase(token: Token) -> Bool { token.kind is :number(_) or ends_clause(token.spelling) }
@@ -78,20 +73,10 @@ fn Scene.between(self, span: Span, at: Int) -> [Token] {
   if at < span.first { @tokens[at + 1..span.first] } else { @tokens[span.end..at] }
 }
 
-// Whether a sign or a word ties a count to a length. "4 risers of" does, and "2 has a rise of" not.
-fn Scene.is_joined(self, repeat: Repeat) -> Bool {
-  span = repeat.span()
-  words = @tokens[span.first + 1..span.end - 1]
-  if words.any(word => ends_clause(word.spelling) or word.spelling is ":" | "=") { return false }
-  if words.any(word => is_times(word.spelling) or word.spelling is "@" | "at") { return true }
-  of = words.find_where(word => word.spelling == "of") else return false
-  of == 0 or words[of - 1].spelling.ends_with("s") or words[of - 1].spelling == "each"
-}
-
 fn Scene.could_be_row(self, repeat: Repeat) -> Bool {
   span = repeat.span()
   is_of_lumber = is_times(spelling_at(@tokens, span.end))
-    or (@figure_at(span.end) is some(next) and next.is_lumber())
+    or (figure_at(@found, span.end) is some(next) and next.is_lumber())
 
   // The 4 of "2x4, total 8 m" is no length.
   could_be_name = is_short_label(@tokens, repeat.size) and not repeat.is_sure(@tokens)
@@ -134,13 +119,15 @@ data Total {
 fn Scene.totals(self, numbers: [Int], sums: [Sum]) -> List<Total> {
   var counted = Set<Int>()
   for sum in sums {
-    if sum is :row(repeat) and @is_joined(repeat) { counted.extend([repeat.count, repeat.size]) }
+    if sum is :row(repeat) and repeat.is_joined(@tokens) {
+      counted.extend([repeat.count, repeat.size])
+    }
   }
 
   var totals = List<Total>()
   for at in numbers {
     if counted.has(at) or not @is_free(Span.at(at)) { continue }
-    words = @phrase(Span.at(at))
+    words = phrase(@tokens, Span.at(at))
     is_named = names_total(words)
     is_length = could_be_length(@tokens, at, could_count: true) and not is_short_label(@tokens, at)
     if is_length and (is_named or has_unit(@tokens, at) or @assumed is not none) {
@@ -176,7 +163,7 @@ fn Scene.comes_to(self, sum: Sum, at: Int) -> Bool {
 
 // Ten joists at 400 mm centres don't span 4000 mm.
 fn Scene.is_spacing(self, sum: Sum) -> Bool {
-  sum is :row(repeat) and cues.find(@phrase(repeat.span())).any(cue => cue.is_spacing())
+  sum is :row(repeat) and cues.find(phrase(@tokens, repeat.span())).any(cue => cue.is_spacing())
 }
 
 // Whether the words let a length that a sum comes to be its total, and not an accident.
@@ -185,12 +172,12 @@ fn Scene.could_belong(self, sum: Sum, total: Total) -> Bool {
     if total.at == repeat.count or total.at == repeat.size { return false }
 
     // The number may be a label, as in "Post 2 height 900 mm, length 1800 mm".
-    is_count = @is_joined(repeat)
+    is_count = repeat.is_joined(@tokens)
       or is_before_plural(@tokens, repeat.count)
       or spelling_at(@tokens, repeat.count - 1) is "/" | "÷"
     is_one = @number(repeat.count).digits == "1"
     is_label = spelling_at(@tokens, repeat.count + 1) == ":" and repeat.count < repeat.size
-    if is_label or (is_one and not @is_joined(repeat)) { return false }
+    if is_label or (is_one and not repeat.is_joined(@tokens)) { return false }
     if is_one or not is_count { return total.is_named }
   }
 
@@ -200,7 +187,8 @@ fn Scene.could_belong(self, sum: Sum, total: Total) -> Bool {
   })
 
   // In a cut list, "2 @ 1200 mm, 2400 mm" is three pieces.
-  is_stair = @phrase(sum.span()).any(word => word.spelling is "risers" | "treads" | "goings")
+  is_stair =
+    phrase(@tokens, sum.span()).any(word => word.spelling is "risers" | "treads" | "goings")
   is_equated = @between(sum.span(), total.at) is [_, sign] and sign.spelling == "="
   (total.dimension is not none or is_stair or is_equated or not is_apart) and not @is_spacing(sum)
 }
@@ -228,14 +216,17 @@ fn Scene.confirmed_ties(self, sums: [Sum], totals: [Total]) -> List<Tie> {
 // Whether the words alone make a length a sum's total, so that it's a mistake if they disagree.
 fn Scene.surely_belongs(self, sum: Sum, total: Total) -> Bool {
   if not total.is_named or not has_unit(@tokens, total.at) or @is_spacing(sum) { return false }
-  if sum is :row(repeat) and not (repeat.is_sure(@tokens) and @is_joined(repeat)) { return false }
+  if sum is :row(repeat) and not (repeat.is_sure(@tokens) and repeat.is_joined(@tokens)) {
+    return false
+  }
+
   span = sum.span()
   is_apart = @between(span, total.at).any(token => {
     token.kind is :number(_) or (total.at < span.first and ends_sentence(token.spelling))
   })
 
   // Treads don't add up to a total rise, nor the boards' lengths to an overall width.
-  measured = dimension_of(@phrase(span)) else :length
+  measured = dimension_of(phrase(@tokens, span)) else :length
   not is_apart and (total.dimension else measured) == measured
 }
 
@@ -292,7 +283,7 @@ pub fn is_before_total(tokens: [Token], at: Int) -> Bool {
   count = tokens[..at - 1].find_last_where(ends_phrase) else return false
   scene = Scene { tokens, found: [] }
   tokens[count].kind is :number(Number { unit: none, .. })
-    and names_total(scene.phrase(Span.at(at + 1)))
+    and names_total(phrase(tokens, Span.at(at + 1)))
     and scene.comes_to(:row(Repeat { count, size: at - 1 }), at + 1)
 }
 

@@ -123,3 +123,16 @@ test "a list that comes to its total is left whole" {
     )
   ) == :unclear_chain
 }
+
+test "only the list is left, and only if its words name a total" {
+  expect converted_despite(:unclear_chain, "Post 254 mm, 4 mm, 4 mm, total 8 mm, rail 254 mm")
+    == `Post 10" [254 mm], 4 mm, 4 mm, total 8 mm, rail 10" [254 mm]`
+  _ = converted(
+    each(
+      "1200 mm, 2400 mm, 3600 mm",
+      "1200 mm, 2400 mm, overall 3700 mm",
+      "3600 mm = 3.6 m",
+      "100 mm, 154 mm, 2 @ 127 mm, total 254 mm",
+    )
+  )
+}

@@ -1,0 +1,97 @@
+// Finds lengths that come to a total with no plus signs between them, as in
+// "140 mm, 4 mm, 140 mm, total 284 mm". Converted one by one, they wouldn't add up. They aren't
+// made a chain, since a limit before a list is on each length, and one before a chain is on its
+// total.
+import ./figures { Figure, figure_at }
+import ./rows { Repeat, has_unit }
+import ./tape { Length }
+import ./tokens { Span, Token, number_at }
+import ./totals { names_total, phrase }
+
+// A length, or a repeat of one, and what it comes to.
+data Item { span: Span, length: Length, could_be_total: Bool = false }
+
+// `previous` is the token of the number before the one at `at`.
+fn read_item(tokens: [Token], previous: Int?, at: Int) -> Item? {
+  number = try number_at(tokens, at)
+  length = number.length(try number.unit) catch _ { return none }
+  if previous is some(count) and not has_unit(tokens, count) {
+    repeat = Repeat { count, size: at }
+    if repeat.is_joined(tokens) {
+      times = try (try number_at(tokens, count)).digits.to_int()
+      return Item { span: repeat.span(), length: try Length.of(try times.checked_mul(length)) }
+    }
+  }
+
+  words = phrase(tokens, Span.at(at))
+  could_be_total = names_total(words) or words.any(word => word.spelling == "=")
+  Item { span: Span.at(at), length, could_be_total }
+}
+
+// A lumber size, a range or a chain ends a list.
+fn read_lists(tokens: [Token], found: [Figure]) -> List<List<Item>> {
+  var lists: List<List<Item>> = [[]], previous: Int? = none
+  for at, token in tokens {
+    :number(number) = token.kind else continue
+    is_free = if figure_at(found, at) is some(figure) {
+      figure.shape is :lengths([_]) | :unreadable(_) and not figure.is_lumber()
+    } else {
+      true
+    }
+
+    if is_free and read_item(tokens, previous, at) is some(item) {
+      lists[lists.size - 1].push(item)
+    } else if number.unit is not none or not is_free {
+      lists.push([])
+    }
+
+    previous = at
+  }
+
+  lists
+}
+
+// The span of a total and of two or more items beside it that come to it. `step` says which side.
+fn sum_beside(items: [Item], total: Int, step: Int) -> Span? {
+  var left: Int = items[total].length, at = total
+  while left > 0 {
+    at += step
+    left -= (try items.get(at)).length
+  }
+
+  if left < 0 or (at - total).abs() < 2 { return none }
+  Span { first: items[min(at, total)].span.first, end: items[max(at, total)].span.end }
+}
+
+fn find_sums(tokens: [Token], found: [Figure]) -> List<Span> {
+  var sums = List<Span>()
+  if not (names_total(tokens) or tokens.any(token => token.spelling == "=")) { return sums }
+  for items in read_lists(tokens, found) {
+    for at, item in items {
+      if not item.could_be_total { continue }
+      sums.push(sum_beside(items, at, -1) else sum_beside(items, at, 1) else continue)
+    }
+  }
+
+  sums
+}
+
+// Returns a line's figures in order, with each such list and its total as one that can't be read.
+pub fn leave_whole(tokens: [Token], take found: List<Figure>) -> List<Figure> {
+  // It names no lumber.
+  claim every figure in result { figure.shape is not :lumber(_) or (old found).has(figure) }
+
+  sums = find_sums(tokens, found).map(span => Figure { span, shape: :unreadable(:unclear_chain) })
+  if sums.is_empty() { return found }
+  var merged = List<Figure>()
+  for figure in (found + sums).sorted_by(other => other.span.first) {
+    if edit merged.last() is some(last) and figure.span.first < last.span.end {
+      last.span.end = max(last.span.end, figure.span.end)
+      last.shape = :unreadable(:unclear_chain)
+    } else {
+      merged.push(figure)
+    }
+  }
+
+  merged
+}
