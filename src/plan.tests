@@ -121,3 +121,13 @@ test "the trade's other words for a limit are known" {
 test "the end of a grouped number isn't converted by itself" {
   expect refusal("1'200 mm") == :unclear_number
 }
+
+test "a row isn't converted without a word when its total is on another line" {
+  text = each(
+    "4 risers @ 190 mm\n3 treads @ 250 mm\nTotal rise 760 mm\nTotal run 750 mm",
+    "4 risers @ 190 mm\nTotal rise 790 mm",
+  )
+
+  result = convert(text, Shop {})
+  expect result.text.starts_with("4 risers @ 190 mm\n") and result.warnings.first()?.line == 1
+}
