@@ -531,6 +531,26 @@ test "a row of equal parts adds up to its total, or is left whole with a warning
   }
 }
 
+test "risers add up to a total rise anywhere in their notes, or are left with a warning" (
+  count: Count,
+  size: OverAStep,
+  error: Millimetres?,
+  between: List<(Wording, OverAStep)>,
+  is_total_first: Bool,
+) {
+  row = "{count + 1} risers {each("@", "of", "at")} {size} mm"
+  whole = (count + 1) * size + (error else 0)
+  total = each("Total rise {whole} mm", "2. Overall rise: {whole} mm, width 1 m")
+  var lines = [row] + between.map(((wording, length)) => written(wording, length)) + [total]
+  if is_total_first { lines.reverse() }
+  result = plan.convert(lines.join("\n"), Shop {})
+  if result.text.cut_text(" [{row}]") is (lead, some(_)) {
+    expect read_back(lead) == read_back(result.text.cut_text(" [{whole} mm]").0)
+  } else {
+    expect result.text.lines().has(row) and not result.warnings.is_empty()
+  }
+}
+
 test "a row with a wrong total is never a chain" (row: EqualParts, total: Millimetres) {
   if total == row.count * row.size { return }
   text = row.written(total)
