@@ -9,10 +9,9 @@
   a warning.
 - Should each part of `Max risers: 190 + 185 + 190 mm` be a maximum? With plus signs only the total
   is, as in `Max width: …`, so a riser can be 7 1/2", or 190.5 mm.
-- How far from its row can a total be, for rule 7? It's found on the row's line, or alone on the line
-  above or below, which then counts as the same note for rule 8. One that's further off, one that's
-  wrong on another line, and the columns of `| 4 | 190 mm | 760 mm |` are converted figure by
-  figure, with no warning.
+- Are the columns of `| 4 | 190 mm | 760 mm |`, or lengths on separate lines above their total, a
+  chain? They're taken for a cut list, which looks the same, and are converted figure by figure with
+  no warning. So they may not add up.
 - Is `3 boards @ 140 mm, 2 gaps @ 5 mm, total 430 mm` a chain? With no plus it isn't. Any list on one
   line that comes to its total is left whole, with a warning, even if it's only a cut list.
 - Should `Bolts M12 min.` and `#10 screws @ 400 o/c` be notes? By the rule in README.md they're
@@ -79,6 +78,9 @@
   word such as "total" or "overall", or one such as "rise" or "wide", or if no other number, comma or
   "and" comes between them, or if the row is of risers or treads. A row of spacings, or of one part,
   needs a word such as "total". On another line, it has to be "total" or "overall".
+- A total that's alone on the line above or below is part of its row's note. For any other line, the
+  row is left with a warning: if it comes to a total below it with no blank line between, or if it's
+  risers or treads that come to a total anywhere, or share their block with a total rise or run.
 - Such a row's length, and its total, each keep the limit that they'd have alone. Two rows can share
   a total, but the second is left if it comes to a different mark.
 - Such a total doesn't make a row of what looks like lumber (`13 x 190 mm, total 2470 mm`). A chain

@@ -1,13 +1,15 @@
 // Converts a whole plan, a passage at a time.
 import ./cues { Cue }
+import ./far_totals { FarTotals, Place }
 import ./figures { Figure }
 import ./headings
 import ./line { Line }
 import ./lumber { Names }
-import ./passages
+import ./passages { Passage }
 import ./problem { Problem }
 import ./tape { Tape }
 import ./tokens { Token }
+import ./totals
 import ./unitless
 
 // How the shop wants its figures.
@@ -35,12 +37,42 @@ fn Heading.after(take self, text: Str, line: [Token], found: [Figure]) -> Headin
   Heading { ..self, has_lines: @has_lines or line.any(token => token.kind is not :symbol) }
 }
 
+fn read_words(passage: Passage, shop: Shop) -> List<Token> {
+  var words = passage.tokens()
+  if shop.assumes_mm { unitless.assume_millimetres(edit words, shop.lumber) }
+  words
+}
+
+fn places_of(notes: [Passage]) -> List<Place> {
+  var places = List<Place>(), block = 0
+  for passage in notes {
+    if passage.text.is_blank() { block += 1 }
+    places.push(Place { block, line: passage.line })
+  }
+
+  places
+}
+
+fn find_far_totals(notes: [Passage], places: [Place], shop: Shop) -> FarTotals {
+  var far = FarTotals()
+  for index, passage in notes {
+    if not totals.mentions_total(passage.text) { continue }
+    words = read_words(passage, shop)
+    far.add(places[index], words, figures.find(words, shop.lumber))
+  }
+
+  far
+}
+
 pub fn convert(text: Str, shop: Shop) -> Converted {
+  notes = passages.split(text)
+  places = places_of(notes)
+  far = find_far_totals(notes, places, shop)
   var converted = Converted {}, heading = Heading {}
-  for passage in passages.split(text) {
-    var words = passage.tokens()
-    if shop.assumes_mm { unitless.assume_millimetres(edit words, shop.lumber) }
-    found = figures.find(words, shop.lumber)
+  for index, passage in notes {
+    words = read_words(passage, shop)
+    var found = figures.find(words, shop.lumber)
+    far.leave_rows(places[index], words, edit found)
     var line = Line(passage.text, words, heading.cues, shop.tape)
     converted.text += line.convert(found)
     for (figure, problem) in line.problems {

@@ -10,6 +10,7 @@ pub table Problem | message: Str {
   unknown_lumber  | "left as it is: it looks like a lumber size, and isn't in the lumber table"
   unclear_chain   | "left as it is: write a chain as 140 + 5 mm, 3 @ 140 + 5 mm or 3 x (140 + 5) mm"
   wrong_total     | "left as it is: the parts don't add up to the stated total"
+  far_total       | "left as it is: put the row's total on its line, as in 4 @ 190 = 760 mm"
   too_many_parts  | "left as it is: its repeats come to more than 100,000 parts"
   drift           | "its limits put a mark more than one step away from the plan's position"
 }

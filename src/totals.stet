@@ -2,10 +2,11 @@
 // "4 risers @ 190 mm (760 mm total)". Converted one by one, the figures wouldn't add up.
 import ./chains { Chain }
 import ./cues { ends_clause, ends_sentence }
-import ./figures { Figure, Shape, figure_at }
+import ./figures { Figure, Measure, Shape, figure_at }
 import ./lumber { Names }
 import ./number { Number, Unit }
 import ./rows { Repeat, could_be_length, has_unit, is_before_plural, is_short_label }
+import ./tape { Length }
 import ./tokens { Span, Token, is_times, number_at, spelling_at }
 
 // How many possible totals are tried on each side of a sum. This keeps a long line quick.
@@ -276,6 +277,37 @@ pub fn counts(tokens: [Token]) -> Set<Int> {
   Set.of(ties.filter_map(found => if found.sum is :row(repeat) { repeat.count } else { none }))
 }
 
+// The length at `at`, if it's converted by itself.
+fn lone_measure(found: [Figure], at: Int) -> Measure? {
+  :lengths([measure]) = (try figure_at(found, at)).shape else return none
+  if measure.at == at { measure } else { none }
+}
+
+// The rows that have been tied to no total, each with the length of its parts.
+pub fn loose_rows(tokens: [Token], found: [Figure]) -> List<(Repeat, Length)> {
+  scene = Scene { tokens, found }
+  scene.sums(scene.numbers()).filter_map(sum => {
+    :row(repeat) = sum else return none
+    if not repeat.is_joined(tokens) { return none }
+    (repeat, (try lone_measure(found, repeat.size)).length)
+  })
+}
+
+// The named totals that have been tied to no sum.
+pub fn loose_totals(tokens: [Token], found: [Figure]) -> List<Measure> {
+  scene = Scene { tokens, found }
+  numbers = scene.numbers()
+  scene.totals(numbers, scene.sums(numbers))
+    .filter(total => total.is_named)
+    .filter_map(total => lone_measure(found, total.at))
+}
+
+// A total on another line has to have one of these words.
+pub fn mentions_total(line: Str) -> Bool {
+  lower = line.lower_ascii()
+  lower.contains("total") or lower.contains("overall")
+}
+
 // Whether the sign at `at` sets off a row's total, as in "4 @ 190 mm - 760 mm total", and so makes
 // no range or pair of its two lengths.
 pub fn is_before_total(tokens: [Token], at: Int) -> Bool {
@@ -289,8 +321,7 @@ pub fn is_before_total(tokens: [Token], at: Int) -> Bool {
 
 // Whether a line's only number is a total, which a row or a chain on another line comes to.
 pub fn is_total_of(line: Str, other: Str) -> Bool {
-  lower = line.lower_ascii()
-  if not (lower.contains("total") or lower.contains("overall")) { return false }
+  if not mentions_total(line) { return false }
   if tokens.split(line).count(token => token.kind is :number(_)) != 1 { return false }
 
   both = tokens.split("{line} . {other}")
