@@ -131,3 +131,36 @@ test "a row isn't converted without a word when its total is on another line" {
   result = convert(text, Shop {})
   expect result.text.starts_with("4 risers @ 190 mm\n") and result.warnings.first()?.line == 1
 }
+
+test "a \"not\" about something else never turns a limit round" {
+  (limit, rounding) =
+    each(("longer than 75 mm", "up"), ("75 mm or more", "up"), ("under 75 mm", "down"))
+  words = each(
+    "Screws LIMIT as nails are not permitted",
+    "Screws LIMIT (nails not allowed)",
+    "Screws LIMIT so splits are avoided",
+  )
+  expect refusal(words.replace("LIMIT", limit)) == :unclear_limit
+  expect directions("Screws (not nails) {limit}") == rounding
+  expect refusal("Guard with no footholds 1070 mm or higher") == :unclear_limit
+}
+
+test "a limit about something else is kept off a plain length" {
+  expect directions(
+    each(
+      "Fascia 140 mm above and below",
+      "Posts 600 mm deep, at the frost line or below",
+      "Posts 2400 mm C.C.A. treated",
+      "Keep to a min size. 140 mm boards",
+      "Check max post ht. Boards 4800 mm long",
+      "Max gap as req. Guard 1070 mm",
+    )
+  ) == "-"
+  expect converted("Gap 5 mm max. Glue + screw 140 mm boards").lines().size == 1
+  expect converted("Joists 3600 mm long and 400 mm o.c.").contains("[3600 mm]")
+  expect converted("Minimum sizes\n2 @ 400 mm o.c. = 800 mm").contains("[2 @ 400 mm]")
+}
+
+test "a list that ends in a choice shares its limit" {
+  expect converted("Joists at 300 mm, 400 mm or 600 mm centres").count(", down]") == 3
+}

@@ -45,3 +45,7 @@ test "other numbers are left alone" {
 test "a unit outside a repeat's brackets isn't replaced by millimetres" {
   expect assumed("2 x (14 + 5) cm").starts_with(`1' 2 15/16" [2 x (14 + 5) cm]`)
 }
+
+test "a bare number among parts that have their own units is in millimetres" {
+  expect assumed("1.2 m + 90 post + 1.2 m").contains(`3 1/2" [90] post`)
+}
