@@ -48,9 +48,11 @@
 - A limit word after a size or a list (`100 mm wide x 200 mm high max`, `400 mm and 600 mm centres`)
   is on each figure that has none of its own. One in a cell (`| Clearance | 5 mm |`) is on the figures
   that fill the next cells. If a heading or an earlier "min" or "max" says otherwise, they're left.
-- A comparison is turned round by a "no" or "not" before it, or by words such as "not allowed" after
-  it. With a comma, an "and" or a word such as "needed" between them, the figure is left. The "not"
-  of "not less than" reaches a second comparison only by an "or", and "not required" turns nothing.
+- A comparison is turned round by a "no" or "not" before it, or by "are not allowed" or the like
+  right after its figure. It's left if those could be about something else: a "not" that's beyond a
+  comma, an "and" or a "needed", or before "or more", or a ban that comes later in the sentence.
+- The "not" of "not less than" reaches a second comparison only by an "or". That of "not required",
+  or of an aside such as "(not nails)", reaches none.
 - Under a heading, a table's columns aren't told apart.
 - A label that opens a heading is `3.`, `3)`, `3:`, a word and a number with a colon, or a number
   after a word such as "Table" or "Note". So is `3.1` before a capital, and `3` before "Maximum".

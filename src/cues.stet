@@ -52,10 +52,16 @@ fn comparison_at(tokens: [Token], at: Int, is_negated: Bool) -> Cue? {
   Cue { span, rounding: opposite(rounding), side }
 }
 
+// Whether a word says which way a length is measured.
+pub fn is_extent(word: Str) -> Bool {
+  word is "wide" | "high" | "deep" | "long" | "tall" | "thick" | "dia" | "w" | "h" | "d" | "l"
+}
+
 // Reads an "or less" or an "and over", but not that of "or over 5 mm" or "and over the beam".
 fn closing_comparison(tokens: [Token], at: Int) -> Rounding? {
   (word, after) = (spelling_at(tokens, at + 1), spelling_at(tokens, at + 2))
-  if at + 2 == tokens.size or ends_clause(after) or after == ")" {
+  is_after_length = number_at(tokens, at - 1) is not none or is_extent(spelling_at(tokens, at - 1))
+  if is_after_length and (at + 2 == tokens.size or ends_clause(after) or after == ")") {
     return match word {
       "above" | "up" => :up
       "below" => :down
@@ -187,10 +193,24 @@ fn is_ban(tokens: [Token], at: Int) -> Bool {
   }
 }
 
+// Whether a token can be in "wider than 5 mm or over 8 mm deep are not", just before "allowed".
+// After any other, the ban may be about something else.
+fn leads_to_ban(token: Token) -> Bool {
+  word = token.spelling
+  token.kind is :number(_)
+    or comparison(word) is not none
+    or is_extent(word)
+    or word.starts_with("exceed")
+    or word is "than" | "or" | "<" | ">" | "above" | "below" | "within"
+    or word is "is" | "isn" | "are" | "aren" | "must" | "mustn" | "shall" | "should" | "may"
+      | "cannot" | "not" | "never" | "to" | "be"
+}
+
 // For each token, whether it's negated by later words such as "are not allowed".
 fn find_bans(tokens: [Token]) -> List<Negation> {
   var bans = List.filled(tokens.size, Negation.absent), ban: Negation = :absent
   for at, token in reverse tokens {
+    if ban is :sure and not leads_to_ban(token) { ban = :doubtful }
     ban = if is_ban(tokens, at) { :sure } else { ban.past(token.spelling) }
     bans[at] = ban
   }
@@ -202,9 +222,22 @@ fn find_bans(tokens: [Token]) -> List<Negation> {
 pub fn find(tokens: [Token]) -> List<Cue> {
   bans = find_bans(tokens)
   var cues = List<Cue>(), earlier: Negation = :absent, was_negated = false, at = 0
+
+  // The "not" of "screws (not nails)" stays in its brackets.
+  var is_aside = false, outside: Negation = :absent
   while at < tokens.size {
     negated = cue_at(tokens, at, is_negated: true) else {
-      earlier = if is_negation(tokens, at) { :sure } else { earlier.past(tokens[at].spelling) }
+      if is_negation(tokens, at) {
+        earlier = :sure
+        is_aside = spelling_at(tokens, at - 1) == "("
+      } else if is_aside and tokens[at].spelling == ")" {
+        earlier = outside
+        is_aside = false
+      } else {
+        earlier = earlier.past(tokens[at].spelling)
+        if tokens[at].spelling == "(" { outside = earlier }
+      }
+
       if earlier is :absent { was_negated = false }
       at += 1
       continue
@@ -217,6 +250,9 @@ pub fn find(tokens: [Token]) -> List<Cue> {
       // "Not less than 5 mm or more than 8 mm" negates both.
       before = word_before(tokens, at)
       if was_negated and spelling_at(tokens, before) == "or" { earlier = :sure }
+
+      // "No gaps of 5 mm or more" is negated, but "guard with no gaps 900 mm or more" isn't.
+      if earlier is :sure and negated.side is :earlier { earlier = :doubtful }
       negation = if earlier is :sure | :doubtful { earlier } else { bans[at] }
       if negation is not :absent { cues.push(negated) }
       if negation is not :sure and plain is some(cue) { cues.push(cue) }

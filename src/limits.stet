@@ -3,7 +3,7 @@
 // Each cue votes for the figures that it could be describing, and the votes with the best grip
 // decide. A cue is given to too many figures rather than too few, since rounding a plain length one
 // way costs less than a step, and rounding a limit the wrong way breaks it.
-import ./cues { Cue, ends_clause, ends_sentence }
+import ./cues { Cue, ends_clause, ends_sentence, is_extent }
 import ./tape { Rounding }
 import ./tokens { Span, Token, is_times, number_at, spelling_at }
 
@@ -266,14 +266,14 @@ fn share_along_cells(
   }
 }
 
-// Whether the words between two figures make them one size or one list.
-fn is_link(words: [Token]) -> Bool {
+// Whether the words between two figures make them one size or one list. `next` is the word after
+// the second, which tells "long and 90 mm wide" from "long and 400 mm apart".
+fn is_link(words: [Token], next: Str) -> Bool {
   joiner = words.last() else return false
-  (is_times(joiner.spelling) or joiner.spelling is "and" | "&" | "or")
-    and words[..words.size - 1].all(
-      word => word.spelling is "," | "wide" | "high" | "deep" | "long" | "tall" | "thick" | "dia"
-        | "w" | "h" | "d" | "l"
-    )
+  is_size = is_times(joiner.spelling)
+  (is_size or joiner.spelling is "and" | "&" | "or") and words[..words.size - 1].all(word => {
+    word.spelling == "," or (is_extent(word.spelling) and (is_size or is_extent(next)))
+  })
 }
 
 // Gives the limit at the end of "100 mm wide x 200 mm high max" to the figures before it.
@@ -283,9 +283,10 @@ fn share_backward(edit readings: [Reading], tokens: [Token], figures: [Span], ba
     (left, right) = (figures[index - 1], figures[index])
     words = tokens[left.end..max(left.end, right.first)]
     is_linked = match words {
-      [sign] if sign.spelling == "," => is_in_list
+      [sign] if sign.spelling == "," =>
+        is_in_list or (right.end > right.first + 1 and tokens[right.first + 1].spelling == "or")
       [sign] if sign.spelling == "(" => spelling_at(tokens, right.end) == ")"
-      else => is_link(words)
+      else => is_link(words, spelling_at(tokens, right.end))
     }
 
     is_in_list = is_linked and (is_in_list or ballots[index].has_cue_after)

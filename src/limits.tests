@@ -159,10 +159,10 @@ test "a limit isn't turned round by where its \"not\" is" {
 }
 
 test "a \"not\" turns \"or more\" round too, unless it only says that something isn't needed" {
-  expect roundings(each("No gaps of 100 mm or more", "Gaps of 100 mm or more aren't allowed"))
-    == "down"
+  expect roundings("Gaps of 100 mm or more aren't allowed") == "down"
   expect roundings("Guard not required for decks {each("600 mm or less", "under 600 mm")}")
     == "down"
+  expect roundings("No gaps of 100 mm or more") == "?"
   expect roundings("Boards not painted need a gap of more than 5 mm") == "?"
   expect roundings("No gap wider than 5 mm, or longer than 8 mm") == "down down"
   expect roundings("No nails; gaps under 5 mm. Glue is not allowed") == "down"

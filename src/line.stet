@@ -107,7 +107,7 @@ fn Line.is_spacing(self, chain: Chain) -> Bool {
 // Whether a chain is a row of equal parts, and the limit around it isn't just its total's.
 fn Line.limits_row(self, chain: Chain) -> Bool {
   total = chain.stated_total else return false
-  if not chain.is_row() { return false }
+  if not chain.is_row() or not @spacings.is_empty() { return false }
   start = (@tokens[..chain.span.first].find_last_where(ends_phrase) else -1) + 1
   var label = @tokens[start..chain.span.first]
   var beside_total = @tokens[total.context.first..total.context.end]

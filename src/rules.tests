@@ -268,7 +268,8 @@ table Ban     | words: Str                                      | is_sure: Bool 
   subject     | "No gap may be SIZE"                            | true
   not_allowed | "Gaps SIZE are not allowed"                     | true
   not_used    | "Boards SIZE wide must not be used"             | true
-  prohibited  | "Gaps SIZE in the guard are prohibited"         | true
+  prohibited  | "Gaps SIZE are prohibited"                      | true
+  late_noun   | "Gaps SIZE in the guard are prohibited"         | false
   aside       | "Gaps shall not, in any case, be SIZE"          | false
   subjects    | "No gap, hole or opening may be SIZE"           | false
   two_things  | "No gap between post and wall may be SIZE"      | false

@@ -148,8 +148,12 @@ const spellings: List<(Text, Text)> = [
 
 const abbreviations: List<Text> = [
   "min", "max", "approx", "no", "oc", "crs", "ctrs", "cts", "dia", "nom", "incl", "typ", "e", "g",
-  "ht", "hgt", "dist", "clr", "thk", "horiz", "vert", "req", "reqd", "embed", "diam", "ctr",
 ]
+
+// These often end a sentence too.
+fn is_short_noun(word: Str) -> Bool {
+  word is "ht" | "hgt" | "dist" | "clr" | "thk" | "horiz" | "vert" | "diam" | "ctr"
+}
 
 fn read_word_or_symbol(text: Str, start: Size) -> Token {
   rest = text[start..]
@@ -157,6 +161,7 @@ fn read_word_or_symbol(text: Str, start: Size) -> Token {
     if not rest.first_bytes(written.size).equals_no_case_ascii(written) { continue }
     is_word = spelling is "oc" | "not"
     if is_word and is_alphanumeric(first_char(rest[written.size..])) { continue }
+    if rest.first_bytes("c.c.a".size).equals_no_case_ascii("c.c.a") { continue }  // a preservative
     kind: Kind = if is_word { :word } else { :symbol }
     return Token { kind, spelling, start, end: start + written.size }
   }
@@ -196,9 +201,9 @@ fn is_continuation(text: Str) -> Bool {
     return first_byte_in(rest, end_of_phrase) is not some('0'..='9')
   }
 
-  word is "+" | "=" | "@" | "," | "oc" | "crs" | "ctrs" | "cts"
+  word is "+" | "=" | "@" | "," | ":" | "oc" | "crs" | "ctrs" | "cts"
     or (word == "x" and leading_digits(rest) > 0)
-    or (abbreviations.has(word) and starts_with_lone_limit(rest))
+    or ((abbreviations.has(word) or is_short_noun(word)) and starts_with_lone_limit(rest))
 }
 
 // Whether a full stop only shortens the word before it. The one in "5 mm min. Boards" also ends a
@@ -209,15 +214,19 @@ fn is_abbreviation_dot(text: Str, token: Token, before: [Token]) -> Bool {
   rest = text[token.end..].trim_start()
   if word.kind is not :symbol and is_continuation(rest) { return true }
   is_before_capital = first_char(rest) is some('A'..='Z')
-  if not abbreviations.has(word.spelling) {
+  is_new_sentence = is_before_capital and text[word.start] is 'a'..='z'
+  if not abbreviations.has(word.spelling)
+      and (is_new_sentence or not is_short_noun(word.spelling)) {
     // Any word can be shortened on the way from a limit to its figure, as in "Max. cantil. 600 mm".
     return word.kind is :word
       and spelling_at(before, before.size - 2) is "min" | "max"
+      and text[..word.start].trim_end().ends_with(".")
       and number_at(before, before.size - 3) is none
       and not is_before_capital
   }
 
   if not is_before_capital or number_at(before, before.size - 2) is none { return true }
+  if is_new_sentence { return false }
 
   // A chain goes on, as in "5 mm MIN. GAP + 90 mm MAX. BAY = 95 mm".
   match first_byte_in(rest, end_of_part) {

@@ -53,6 +53,13 @@ fn already_measured(tokens: [Token], names: Names) -> Set<Int> {
   if not has_larger_unit { return measured }
   for figure in figures.find(tokens, names) {
     if figure.shape is :unreadable(_) | :total { continue }
+
+    // In "1.2 m + 90 post + 1.2 m", the plan gives its unit to each part that has it.
+    own = tokens[figure.span.first..figure.span.end]
+    if own.count(token => token.kind is :number(number) and number.unit is not none) > 1 {
+      continue
+    }
+
     for at in figure.span.first..figure.span.end { measured.add(at) }
   }
 

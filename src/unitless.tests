@@ -47,5 +47,5 @@ test "a unit outside a repeat's brackets isn't replaced by millimetres" {
 }
 
 test "a bare number among parts that have their own units is in millimetres" {
-  expect assumed("1.2 m + 90 post + 1.2 m").contains(`3 1/2" [90] post`)
+  expect assumed("1.2 m + 90 post + 1.2 m").contains(`3 9/16" [90] post`)
 }
