@@ -2,6 +2,7 @@
 // "140 mm, 4 mm, 140 mm, total 284 mm". Converted one by one, they wouldn't add up. They aren't
 // made a chain, since a limit before a list is on each length, and one before a chain is on its
 // total.
+import ./cues { ends_clause }
 import ./figures { Figure, figure_at }
 import ./rows { Repeat, has_unit }
 import ./tape { Length }
@@ -9,7 +10,7 @@ import ./tokens { Span, Token, number_at }
 import ./totals { names_total, phrase }
 
 // A length, or a repeat of one, and what it comes to.
-data Item { span: Span, length: Length, could_be_total: Bool = false }
+data Item { span: Span, length: Length }
 
 // `previous` is the token of the number before the one at `at`.
 fn read_item(tokens: [Token], previous: Int?, at: Int) -> Item? {
@@ -23,9 +24,7 @@ fn read_item(tokens: [Token], previous: Int?, at: Int) -> Item? {
     }
   }
 
-  words = phrase(tokens, Span.at(at))
-  could_be_total = names_total(words) or words.any(word => word.spelling == "=")
-  Item { span: Span.at(at), length, could_be_total }
+  Item { span: Span.at(at), length }
 }
 
 // A lumber size, a range or a chain ends a list.
@@ -51,8 +50,21 @@ fn read_lists(tokens: [Token], found: [Figure]) -> List<List<Item>> {
   lists
 }
 
+// Whether an item is named as a total, or an equals sign joins it to the one on the side of `step`.
+// That of "A = 5 mm, B = 10 mm" doesn't.
+fn is_total(tokens: [Token], items: [Item], at: Int, step: Int) -> Bool {
+  own = items[at].span
+  other = (items.get(at + step) else return false).span
+  if own != Span.at(own.first) { return false }
+  between = tokens[min(own.end, other.end)..max(own.first, other.first)]
+  names_total(phrase(tokens, own))
+    or (between.any(word => word.spelling == "=")
+      and not between.any(word => ends_clause(word.spelling)))
+}
+
 // The span of a total and of two or more items beside it that come to it. `step` says which side.
-fn sum_beside(items: [Item], total: Int, step: Int) -> Span? {
+fn sum_beside(tokens: [Token], items: [Item], total: Int, step: Int) -> Span? {
+  if not is_total(tokens, items, total, step) { return none }
   var left: Int = items[total].length, at = total
   while left > 0 {
     at += step
@@ -67,9 +79,10 @@ fn find_sums(tokens: [Token], found: [Figure]) -> List<Span> {
   var sums = List<Span>()
   if not (names_total(tokens) or tokens.any(token => token.spelling == "=")) { return sums }
   for items in read_lists(tokens, found) {
-    for at, item in items {
-      if not item.could_be_total { continue }
-      sums.push(sum_beside(items, at, -1) else sum_beside(items, at, 1) else continue)
+    for at in 0..items.size {
+      sums.push(
+        sum_beside(tokens, items, at, -1) else sum_beside(tokens, items, at, 1) else continue
+      )
     }
   }
 

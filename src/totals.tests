@@ -132,6 +132,7 @@ test "only the list is left, and only if its words name a total" {
       "1200 mm, 2400 mm, 3600 mm",
       "1200 mm, 2400 mm, overall 3700 mm",
       "3600 mm = 3.6 m",
+      "A = 100 mm, B = 200 mm, C = 300 mm",
       "100 mm, 154 mm, 2 @ 127 mm, total 254 mm",
     )
   )
