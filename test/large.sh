@@ -23,3 +23,10 @@ tail -n 1 out | grep -qF "23786' 1 1/16\" [7250000 mm]"
 awk 'BEGIN { for (i = 0; i < 20000; i++) printf "4 risers @ 190 mm, total 760 mm, " }' > plan
 "$PROGRAM" plan > out
 [ "$(grep -c '^    total .*15/16" \[760 mm\]' out)" = 20000 ]
+
+# A long run of numbers is quick, whatever joins them.
+for joiner in ' - ' '-' ' to ' '/' ', ' ' '; do
+  awk -v joiner="$joiner" 'BEGIN { for (i = 0; i < 100000; i++) printf "5%s", joiner }' > plan
+  echo '254 mm; post 508 mm' >> plan
+  timeout 20 "$PROGRAM" plan 2> /dev/null | tail -c 20 | grep -qF '8" [508 mm]'
+done
