@@ -102,13 +102,19 @@ fn read_range(run: Run) -> Shape? {
   :range(low, high)
 }
 
+// Whether the number at `at` could be a label, as in "Post 1 - 2400 mm".
+fn could_be_label(tokens: [Token], at: Int) -> Bool {
+  number_at(tokens, at) is some(Number { unit: none, .. })
+    and spelling_at(tokens, at + 1) == "-"
+    and tokens[at].end < tokens[at + 1].start
+}
+
 // Reads numbers that are joined by `joiner`. Returns none if the first is only a label.
 fn read_joined(tokens: [Token], run: Run, joiner: Str) -> Shape? {
   if joiner == "or" or run.numbers.size == 1 { return run.measure_all() }
   if joiner != "/" and read_range(run) is some(range) { return range }
   if run.numbers.all(number => number.unit is not none) { return run.measure_all() }
-  is_spaced_dash = joiner == "-" and tokens[run.first].end < tokens[run.first + 1].start
-  if is_spaced_dash and run.numbers[0].unit is none { return none }
+  if could_be_label(tokens, run.first) { return none }
 
   // 2-2400 mm and 2/2400 mm may be a count and a length, and 1/2 m may be a fraction.
   fail Problem.unclear_unit
@@ -118,6 +124,9 @@ fn read_joined(tokens: [Token], run: Run, joiner: Str) -> Shape? {
 fn read_figure(edit figures: List<Figure>, tokens: [Token], first: Int) -> Int {
   claim (old figures).is_prefix_of(figures)
   claim every figure in figures[(old figures).size..] { figure.shape is not :lumber(_) }
+
+  // A label before another is in no range, so the rest of the run needn't be read for it.
+  if could_be_label(tokens, first) and could_be_label(tokens, first + 2) { return first + 1 }
 
   joiner = spelling_at(tokens, first + 1)
   is_joiner = joiner is "-" | "to" | "/" | "or"
