@@ -14,6 +14,12 @@
   no warning. So they may not add up.
 - Is `3 boards @ 140 mm, 2 gaps @ 5 mm, total 430 mm` a chain? With no plus it isn't. Any list on one
   line that comes to its total is left whole, with a warning, even if it's only a cut list.
+- Are `50 mm clear`, `900 mm+` and `Joists @ 400 mm` limits? They're plain lengths, since "clear" is
+  a maximum between balusters, a plus may add, and `@` also gives a cut list's lengths.
+- Should `min 5 mm, max 5 mm` get a warning? They cross, to 1/4" and 3/16", and get none, since equal
+  limits are usually on different things.
+- Should `#2 pine` or `See joist spacing table` end the heading above it? By the rule in README.md
+  each is a new heading, so the lines below it lose the old one's limit, with no warning.
 - Should `Bolts M12 min.` and `#10 screws @ 400 o/c` be notes? By the rule in README.md they're
   headings, since M12 is a name and not a number, and the second begins with `#`.
 
@@ -41,8 +47,8 @@
 - A range is rounded inward, even under a heading, unless it has a limit word of its own.
 - A limit word before a figure holds for the rest of its sentence. It stops at a semicolon, unless
   it's in a label with a colon. A word such as "spacing" holds only for its clause or label.
-- A full stop ends no sentence after a common abbreviation such as "ht.", or before `+`, `=`, "o.c."
-  or a lone "max". After a figure's "min." it does if a capital follows, outside of a chain.
+- A full stop ends no sentence after a common abbreviation, or before `+`, `=`, "o.c." or a lone
+  "max". Those of `5 mm min. Boards` and `post ht. Boards` do.
 - A limit word between two figures may go to both. It passes over a figure that only describes
   something, as in "max span for 25 mm boards", unless "and" or its clause's end comes next.
 - A limit word after a size or a list (`100 mm wide x 200 mm high max`, `400 mm and 600 mm centres`)
