@@ -12,12 +12,12 @@
 - Are the columns of `| 4 | 190 mm | 760 mm |`, or lengths on separate lines above their total, a
   chain? They're taken for a cut list, which looks the same, and are converted figure by figure with
   no warning. So they may not add up.
-- Is `3 boards @ 140 mm, 2 gaps @ 5 mm, total 430 mm` a chain? With no plus it isn't. Any list on one
-  line that comes to its total is left whole, with a warning, even if it's only a cut list.
+- Is `3 boards @ 140 mm, 2 gaps @ 5 mm, total 430 mm` a chain? With no plus it isn't. Any list on
+  one line that comes to its total is left whole, with a warning, even if it's only a cut list.
 - Are `50 mm clear`, `900 mm+` and `Joists @ 400 mm` limits? They're plain lengths, since "clear" is
   a maximum between balusters, a plus may add, and `@` also gives a cut list's lengths.
-- Should `min 5 mm, max 5 mm` get a warning? They cross, to 1/4" and 3/16", and get none, since equal
-  limits are usually on different things.
+- Should `min 5 mm, max 5 mm` get a warning? They cross, to 1/4" and 3/16", and get none, since
+  equal limits are usually on different things.
 - Should `#2 pine` or `See joist spacing table` end the heading above it? By the rule in README.md
   each is a new heading, so the lines below it lose the old one's limit, with no warning.
 - Should `Bolts M12 min.` and `#10 screws @ 400 o/c` be notes? By the rule in README.md they're
@@ -52,8 +52,9 @@
 - A limit word between two figures may go to both. It passes over a figure that only describes
   something, as in "max span for 25 mm boards", unless "and" or its clause's end comes next.
 - A limit word after a size or a list (`100 mm wide x 200 mm high max`, `400 mm and 600 mm centres`)
-  is on each figure that has none of its own. One in a cell (`| Clearance | 5 mm |`) is on the figures
-  that fill the next cells. If a heading or an earlier "min" or "max" says otherwise, they're left.
+  is on each figure that has none of its own. One in a cell (`| Clearance | 5 mm |`) is on the
+  figures that fill the next cells. If a heading or an earlier "min" or "max" says otherwise,
+  they're left.
 - A comparison is turned round by a "no" or "not" before it, or by "are not allowed" or the like
   right after its figure. It's left if those could be about something else: a "not" that's beyond a
   comma, an "and" or a "needed", or before "or more", or a ban that comes later in the sentence.
@@ -76,16 +77,16 @@
 - Plus signs make a chain, and so does a repeat with a stated total on either side of its `=`. A
   chain ends at a comma, a semicolon, a bar or a full stop, and two with none between are left.
 - A number with no unit takes the next one in the chain. Before the `=` it's a label, unless it has
-  three digits or more and is exactly a lone repeat's total. A price, a weight, an area or a count of
-  things (`= 4 bays`) is no total for a lone repeat.
+  three digits or more and is exactly a lone repeat's total. A price, a weight, an area or a count
+  of things (`= 4 bays`) is no total for a lone repeat.
 - A repeat is `3 @ 140`, `3 boards @ 140`, `3 boards of 140` or `3 x (140 + 5)`. `3 x 140`,
   `3 boards x 140` and `3 boards at 140` are repeats only if a stated total confirms it, and then
   even if the lumber table has that size. The first number is the count.
 - A row in other words whose total confirms it, such as `140 mm x 3 = 420 mm`, is left whole.
 - With no `=` to join them, a length that a row or a chain comes to exactly is its total if it has a
-  word such as "total" or "overall", or one such as "rise" or "wide", or if no other number, comma or
-  "and" comes between them, or if the row is of risers or treads. A row of spacings, or of one part,
-  needs a word such as "total". On another line, it has to be "total" or "overall".
+  word such as "total" or "overall", or one such as "rise" or "wide", or if no other number, comma
+  or "and" comes between them, or if the row is of risers or treads. A row of spacings, or of one
+  part, needs a word such as "total". On another line, it has to be "total" or "overall".
 - A total that's alone on the line above or below is part of its row's note. For any other line, the
   row is left with a warning: if it comes to a total below it with no blank line between, or if it's
   risers or treads that come to a total anywhere, or share their block with a total rise or run.
