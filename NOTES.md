@@ -1,28 +1,5 @@
 # Notes
 
-## Open questions
-- Is a lumber size that comes before the count "in" it? It's taken not to be, so
-  `Stringer 38x286: 13 risers @ 190 = 2470 mm` is a chain, and not a cut list's line.
-- Should each part of `10 @ 400 mm o.c. = 4000 mm` be a maximum? It isn't, since "centres" alone
-  around a chain is no limit, so a part can be 15 3/4", or 400.05 mm. Writing "max" makes it one.
-  With `, total 4000 mm` in place of the `=`, each part is a maximum, and the total falls short with
-  a warning.
-- Should each part of `Max risers: 190 + 185 + 190 mm` be a maximum? With plus signs only the total
-  is, as in `Max width: …`, so a riser can be 7 1/2", or 190.5 mm.
-- Are the columns of `| 4 | 190 mm | 760 mm |`, or lengths on separate lines above their total, a
-  chain? They're taken for a cut list, which looks the same, and are converted figure by figure with
-  no warning. So they may not add up.
-- Is `3 boards @ 140 mm, 2 gaps @ 5 mm, total 430 mm` a chain? With no plus it isn't. Any list on
-  one line that comes to its total is left whole, with a warning, even if it's only a cut list.
-- Are `50 mm clear`, `900 mm+` and `Joists @ 400 mm` limits? They're plain lengths, since "clear" is
-  a maximum between balusters, a plus may add, and `@` also gives a cut list's lengths.
-- Should `min 5 mm, max 5 mm` get a warning? They cross, to 1/4" and 3/16", and get none, since
-  equal limits are usually on different things.
-- Should `#2 pine` or `See joist spacing table` end the heading above it? By the rule in README.md
-  each is a new heading, so the lines below it lose the old one's limit, with no warning.
-- Should `Bolts M12 min.` and `#10 screws @ 400 o/c` be notes? By the rule in README.md they're
-  headings, since M12 is a name and not a number, and the second begins with `#`.
-
 ## Rules that must always hold
 1. The converted parts of a chain add up exactly to its converted total.
 2. Errors don't pile up along a chain: each mark is the nearest one to the plan's running position,
@@ -63,6 +40,7 @@
 - Under a heading, a table's columns aren't told apart.
 - A label that opens a heading is `3.`, `3)`, `3:`, a word and a number with a colon, or a number
   after a word such as "Table" or "Note". So is `3.1` before a capital, and `3` before "Maximum".
+- A name such as M12 isn't a number, so `Bolts M12 min` is a heading.
 - "Min 50 mm spacing" is a minimum. Where limit words disagree less plainly, the figure is left.
 - A length under an inch that follows a number is put in round brackets, as in
   `4 (1/2" [12 mm]) bolts`, so that the two aren't read as one length.
@@ -74,6 +52,7 @@
 - In `12 x 3600 mm`, a whole number under 300 is a count. `4 x 5 m` could be either, and is left.
 - `2,400 mm` has a thousands separator, and `2,4 m` has a decimal comma. `2,400 m`, `2.400 mm`,
   `2 400 mm` with an ordinary space, `2'400 mm`, `1/2 m` and `3M` are left.
+- `120 500 mm` is two numbers.
 - Plus signs make a chain, and so does a repeat with a stated total on either side of its `=`. A
   chain ends at a comma, a semicolon, a bar or a full stop, and two with none between are left.
 - A number with no unit takes the next one in the chain. Before the `=` it's a label, unless it has
@@ -82,6 +61,8 @@
 - A repeat is `3 @ 140`, `3 boards @ 140`, `3 boards of 140` or `3 x (140 + 5)`. `3 x 140`,
   `3 boards x 140` and `3 boards at 140` are repeats only if a stated total confirms it, and then
   even if the lumber table has that size. The first number is the count.
+- A lumber size before a row's count isn't in the row, so `Stringer 38x286: 13 @ 190 = 2470 mm` is a
+  chain, and not a cut list's line.
 - A row in other words whose total confirms it, such as `140 mm x 3 = 420 mm`, is left whole.
 - With no `=` to join them, a length that a row or a chain comes to exactly is its total if it has a
   word such as "total" or "overall", or one such as "rise" or "wide", or if no other number, comma
