@@ -97,3 +97,32 @@ test "other figures can share a chain's clause" {
   expect first_line("At 254 mm lay 127 + 127 mm over 508 mm")
     == `At 10" [254 mm] lay 5" [127] + 5" [127 mm] over 1' 8" [508 mm]`
 }
+
+test "a label's maximum is on each part of a chain" {
+  expect converted_despite(:drift, "Max risers: 190 + 185 + 190 = 565 mm\n") == """
+    Max risers: 7 7/16" [190, down] + 7 1/4" [185, down] + 7 7/16" [190, down] = 1' 10 1/8" [565 mm, down]
+        part   size                       mark from start
+        1      7 7/16" [190 mm, down]     7 7/16" [190 mm]
+        2      7 1/4" [185 mm, down]      1' 2 11/16" [375 mm]
+        3      7 7/16" [190 mm, down]     1' 10 1/8" [565 mm]
+        total  1' 10 1/8" [565 mm, down]
+
+    """
+}
+
+test "a label's or a heading's minimum is on each part of a chain" {
+  label = each("Min gaps: ", "Minimum gaps\n")
+  expect converted("{label}5 + 11 = 16 mm\n") == """
+    {label}1/4" [5, up] + 7/16" [11, up] = 11/16" [16 mm, up]
+        part   size                mark from start
+        1      1/4" [5 mm, up]     1/4" [5 mm]
+        2      7/16" [11 mm, up]   11/16" [16 mm]
+        total  11/16" [16 mm, up]
+
+    """
+}
+
+test "a maximum width isn't on each part of a chain" {
+  expect first_line("Max width: 190 + 190 + 190 = 570 mm")
+    == `Max width: 7 1/2" [190] + 7 7/16" [190] + 7 1/2" [190] = 1' 10 7/16" [570 mm, down]`
+}
