@@ -664,6 +664,83 @@ test "stating a total never takes a label's or a heading's limit off a row's par
   expect read_table(output.trim_prefix(label)) == List.filled(count + 1, sixteenth(size, side))
 }
 
+// `side` is that of the limit on each part.
+table Label     | words: Str                  | side: Int {
+  risers        | "Max risers: "              | -1
+  riser_height  | "Riser height (max): "      | -1
+  clearance     | "Clearance: "               | 1
+  no_colon      | "Min gaps "                 | 1
+  singular      | "Max riser height "         | -1
+  limit_last    | "Risers max "               | -1
+  cell          | "| Min gaps | "             | 1
+  two_labels    | "Max risers: north stair: " | -1
+  heading       | "Maximum spans\n"           | -1
+  rise_heading  | "Maximum rise\n"            | -1
+  clearances    | "Clearances\n"              | 1
+  over_heading  | "Maximum spans\nMin gaps: " | 1
+  under_width   | "Max width\nMax boards: "   | -1
+  width         | "Max width: "               | 0
+  total         | "Min total: "               | 0
+  bare_width    | "Max width "                | 0
+  width_cell    | "| Max width | "            | 0
+  width_heading | "Max width\n"               | 0
+  total_heading | "Minimum total:\n"          | 0
+}
+
+// The sizes in the table of a chain that has this label.
+fn Label.sizes(self, chain: Str) -> List<Int> {
+  output = plan.convert("{@words}{chain}", Shop {}).text
+  read_table(if @words.has('\n') { output.cut('\n').1 else "" } else { output })
+}
+
+type Few = Int where 2 <= it <= 6
+
+test "a label protects the same parts with plus signs as in a row" (
+  count: Few,
+  size: OverAStep,
+  stated: Stated,
+) {
+  label = each(Label.all)
+
+  // With no sign after it, a label would be the own words of a total that came first.
+  if label is :no_colon | :singular | :limit_last and not stated.words.starts_with("PARTS") {
+    return
+  }
+
+  (parts, total) = (List.filled(count, "{size} mm"), "{count * size} mm")
+  row = label.sizes(stated.written("{count} @ {size} mm", total))
+  if label.side != 0 {
+    expect row == List.filled(count, sixteenth(size, label.side))
+  } else {
+    for end in 1..count { expect row[..end].sum() == sixteenth(end * size, 0) }
+  }
+
+  // A chain with only a bracket between it and its total is refused.
+  if stated is :bare | :brackets | :bare_first { return }
+  expect label.sizes(stated.written(parts.join(" + "), total)) == row
+}
+
+test "a label protects each part that has no limit of its own" (
+  label: Label,
+  sizes: [OverAStep; 2],
+  own: Wording,
+  has_total: Bool,
+) {
+  if label is :no_colon | :singular | :limit_last or label.side == 0 { return }
+
+  // The part with its own words is on a mark, so that it can't break the total's limit.
+  at = each(0..=2)
+  var parts = sizes.map(size => "{size} mm")
+  var expected = sizes.map(size => sixteenth(size, label.side))
+  parts.insert(at, written(own, 254))
+  expected.insert(at, 10 * per_inch)
+
+  // With no total after them, the last part's words may be the total's, and be at odds with a
+  // label.
+  total = if has_total or at == 2 { " = {sizes.sum() + 254} mm" } else { "" }
+  expect label.sizes(parts.join(" + ") + total) == expected
+}
+
 test "each repeat in a chain's line is the sum of its own rows in the table" (
   groups: [(Count, Millimetres, Millimetres); 3],
 ) {
