@@ -11,6 +11,8 @@
 7. A row of equal parts with a stated total adds up exactly to its converted total, or is left whole
    with a warning.
 8. A note that isn't a heading never changes how the notes below it are rounded.
+9. A limit in a label or a heading protects the same parts, whether they're written with plus signs
+   or as a row.
 
 ## Other rules
 - A figure that could be read in two ways is left in metric, with a warning.
@@ -80,11 +82,15 @@
   rise"), or is beside a row of spacings.
 - A limit in a repeat's own words is on each part, as in `3 clearances of 5` or `3 spacings of 400`.
 - A chain whose stated total is wrong, or that's part of some other arithmetic, is left whole.
-- A limit around a chain, such as "Clearance:", is on its total, and "max spacing" is on each part
-  too. "Spacing" or "centres" alone around a chain isn't a limit. Limits that put a mark more than a
-  step from the plan's position get a warning.
-- A label's or a heading's limit is on each part of a row too (`Max risers: 4 @ 190 = 760 mm`),
-  unless the label is about the whole, as "Max width" and "Max total" are.
+- A limit around a chain is on its total, and "max spacing" is on each part too. "Spacing" or
+  "centres" alone around a chain isn't a limit. Limits that put a mark more than a step from the
+  plan's position get a warning.
+- Any label that's about the whole, such as "Max height:" but not "Max riser height:", limits only
+  the total if it's right before a chain with an `=` or with no total. As a heading, with no colon,
+  or with the total set apart, only one with "width" or a word such as "total" does.
+- A label needs no colon (`Max risers 190 + 185 mm`). Its words are the first part's own if another
+  part has a name (`min gap 5 + board 140 mm`), or if they end in the limit word and have no plural.
+- A limit word beside a total with an `=` takes a heading's limit off the parts.
 - A sentence or a chain carries on to the next line after a plus, a word such as "than", or 60 bytes
   of unfinished prose. Prose doesn't run on into a list's item, nor a closing "at least" into a
   capitalized word. A warning names the first of those lines.

@@ -36,8 +36,8 @@ data Carry { vote: Vote, end: Int }
 data Ballot {
   votes: List<Vote> = [],
   carries: List<Carry> = [],
-  from_cell: List<Vote> = [],  // of the cell before the figure's, as in "| Clearance | 5 mm |"
-  has_cue_after: Bool = false,
+  from_cell: List<Vote> = [],   // of the cell before the figure's, as in "| Clearance | 5 mm |"
+  from_after: List<Vote> = [],  // of the cues that come after the figure
 }
 
 // For each token, where the next token of some kind is.
@@ -68,7 +68,7 @@ fn Punctuation.new(tokens: [Token]) -> Punctuation {
 }
 
 // Whether nothing that matters comes between two spans.
-fn touches(tokens: [Token], left: Span, right: Span) -> Bool {
+pub fn touches(tokens: [Token], left: Span, right: Span) -> Bool {
   tokens[left.end..right.first].all(token => token.spelling is "(" | ")" | ":" | "=" | "-" | "of")
 }
 
@@ -154,8 +154,9 @@ fn cast_votes(
   }
 
   if goes_before {
-    ballots[next - 1].votes.push(if touches_before { Vote { ..vote, force: :wins } } else { vote })
-    ballots[next - 1].has_cue_after = true
+    ballots[next - 1].from_after.push(
+      if touches_before { Vote { ..vote, force: :wins } } else { vote }
+    )
   }
 
   has_number = [at - 1, cue.span.end].any(beside => number_at(tokens, beside) is not none)
@@ -289,20 +290,23 @@ fn share_backward(edit readings: [Reading], tokens: [Token], figures: [Span], ba
       else => is_link(words, spelling_at(tokens, right.end))
     }
 
-    is_in_list = is_linked and (is_in_list or ballots[index].has_cue_after)
+    is_in_list = is_linked and (is_in_list or not ballots[index].from_after.is_empty())
     if is_in_list {
       readings[index - 1] = readings[index - 1].sharing(readings[index])
     }
   }
 }
 
-// Returns a reading for each figure. The figures have to be in order.
-pub fn read(tokens: [Token], figures: [Span], heading: [Cue] = []) -> List<Reading> {
+fn read_ballots(
+  tokens: [Token],
+  figures: [Span],
+  heading: [Cue],
+  ballots: [Ballot],
+) -> List<Reading> {
   inherited = heading.map(cue => {
     Vote { rounding: cue.rounding, is_stated: cue.is_stated, grip: :heading, force: :ties }
   })
 
-  ballots = collect_ballots(tokens, figures)
   var readings = List<Reading>(), carries = List<Carry>()
   for index, ballot in ballots {
     figure = figures[index]
@@ -313,7 +317,7 @@ pub fn read(tokens: [Token], figures: [Span], heading: [Cue] = []) -> List<Readi
 
     carries.extend(ballot.carries)
 
-    var votes = copy ballot.votes
+    var votes = ballot.votes + ballot.from_after
     if not is_description(tokens, figure) {
       votes.append(carries.map(carry => carry.vote))
       votes.extend(inherited)
@@ -333,4 +337,16 @@ pub fn read(tokens: [Token], figures: [Span], heading: [Cue] = []) -> List<Readi
   share_along_cells(edit readings, tokens, figures, ballots)
   share_backward(edit readings, tokens, figures, ballots)
   readings
+}
+
+// Returns a reading for each figure. The figures have to be in order.
+pub fn read(tokens: [Token], figures: [Span], heading: [Cue] = []) -> List<Reading> {
+  read_ballots(tokens, figures, heading, collect_ballots(tokens, figures))
+}
+
+// The same, by only the heading and the words that come before each figure.
+pub fn read_before(tokens: [Token], figures: [Span], heading: [Cue]) -> List<Reading> {
+  var ballots = collect_ballots(tokens, figures)
+  for edit ballot in ballots { ballot.from_after.clear() }
+  read_ballots(tokens, figures, heading, ballots)
 }

@@ -3,20 +3,22 @@ import ./chains { Chain }
 import ./cues { Cue }
 import ./edits { Edit }
 import ./figures { Figure, Measure }
+import ./labels
 import ./limits { Reading }
 import ./marks { Marked, Surroundings }
 import ./problem { Problem }
 import ./tape { Length, Rounding, Tape }
 import ./tokens { Span, Token }
-import ./totals { ends_phrase, names_whole }
 
 pub type Line {
   text: Str,
   tokens: [Token],
   tape: Tape,
   heading: [Cue],
-  spacings: List<Span>,                       // words such as "centres"
-  beyond: Map<Span, Reading> = Map(),         // for each chain, what's said outside its own words
+  part_heading: [Cue],                 // as much of the heading as is about a chain's parts
+  spacings: List<Span>,                // words such as "centres"
+  beyond: Map<Span, Reading> = Map(),  // for each chain, what's said outside its own words
+  parts: PartLimits = PartLimits {},
   total_readings: Map<Int, Reading> = Map(),  // of the totals that are figures, by their tokens
   totals: Map<Size, Edit> = Map(),            // the chains' totals, by where they start
   edits: List<Edit> = [],
@@ -24,9 +26,15 @@ pub type Line {
   pub readonly problems: List<(Text, Problem)> = [],  // each with the figure that it's about
 }
 
-pub fn Line.new(text: Str, tokens: [Token], heading: [Cue], tape: Tape) -> Line {
+pub fn Line.new(
+  text: Str,
+  tokens: [Token],
+  heading: [Cue],
+  part_heading: [Cue],
+  tape: Tape,
+) -> Line {
   spacings = cues.find(tokens).filter(cue => cue.is_spacing()).map(cue => cue.span)
-  Line { text, tokens, tape, heading, spacings }
+  Line { text, tokens, tape, heading, part_heading, spacings }
 }
 
 fn Line.warn(edit self, span: Span, problem: Problem) {
@@ -73,18 +81,26 @@ fn Line.total_reading(self, chain: Chain) -> Reading {
 }
 
 fn Line.add_chain(edit self, chain: Chain, reading: Reading) {
+  is_limited = @parts.around[chain.span] is not :plain | :implied(:down)
+  has_label = is_limited and not labels.limits_only_total(@tokens, chain)
+  label = if chain.is_row() { @parts.around[chain.span] } else { @parts.before[chain.span] }
   around = Surroundings {
     reading,
     beyond: @beyond[chain.span],
     total: @total_reading(chain),
-    is_about_parts: @is_spacing(chain) or @limits_row(chain),
+    label: if has_label { label } else { :plain },
+    is_spacing: is_limited and @is_spacing(chain),
   }
 
-  @add_marked(chain, marks.convert(@text, @tokens, chain, around, @tape))
+  @add_marked(chain, marks.convert(@text, @parts.tokens, chain, around, @tape))
 }
 
-fn Line.add_row(edit self, row: Chain, reading: Reading) {
-  @add_marked(row, marks.convert_row(@tokens, row, reading, @total_reading(row), @tape))
+// `reading` is that of the row's length, with any limit that's about the whole row.
+fn Line.add_row(edit self, row: Chain, size: Span, reading: Reading) {
+  each_part = @parts.around[size]
+  var total = @total_reading(row)
+  if total is :plain and reading != each_part { total = reading }
+  @add_marked(row, marks.convert_row(@tokens, row, each_part, total, @tape))
 }
 
 fn Line.add_marked(edit self, chain: Chain, marked: Marked) {
@@ -104,34 +120,13 @@ fn Line.is_spacing(self, chain: Chain) -> Bool {
     or @spacings.any(cue => cue.end <= chain.span.first or cue.first >= chain.span.end)
 }
 
-// Whether a chain is a row of equal parts, and the limit around it isn't just its total's.
-fn Line.limits_row(self, chain: Chain) -> Bool {
-  total = chain.stated_total else return false
-  if not chain.is_row() or not @spacings.is_empty() { return false }
-  start = (@tokens[..chain.span.first].find_last_where(ends_phrase) else -1) + 1
-  var label = @tokens[start..chain.span.first]
-  var beside_total = @tokens[total.context.first..total.context.end]
-
-  // The words before a total that comes first are its own, as far back as a colon.
-  if total.at == chain.span.first {
-    label = label[..label.find_last_where(word => word.spelling == ":") else 0]
-    beside_total = @tokens[start + label.size..total.context.end]
-  }
-
-  if cues.find(label).is_empty() {
-    cues.find(beside_total).is_empty()
-  } else {
-    not names_whole(label)
-  }
-}
-
 fn Line.add_figure(edit self, figure: Figure, reading: Reading, tape: Tape) {
   match figure.shape {
     :lengths(measures) => @add_lengths(figure.span, round_each(measures, reading, tape))
     :range(low, high) => @add_lengths(figure.span, round_range(low, high, reading, tape))
     :lumber(name) => @edits.push(Edit(@tokens, figure.span, name, :nearest))
     :chain(chain) => @add_chain(chain, reading)
-    :row(row) => @add_row(row, reading)
+    :row(row) => @add_row(row, figure.span, reading)
     :total => {}
     :unreadable(problem) => fail problem
   }
@@ -186,6 +181,29 @@ fn read_beyond_chains(tokens: [Token], found: [Figure], heading: [Cue]) -> Map<S
   Map.of_pairs(List.filled_by(lengths.size, index => (lengths[index].span, readings[index])))
 }
 
+// What a line says about the parts of its rows and chains, by their figures' spans.
+data PartLimits {
+  tokens: List<Token> = [],  // without the limits that are about a whole chain
+  around: Map<Span, Reading> = Map(),
+  before: Map<Span, Reading> = Map(),  // by just a label or a heading
+}
+
+fn PartLimits.new(line: [Token], found: [Figure], heading: [Cue]) -> PartLimits {
+  if not found.any(figure => figure.shape is :chain(_) | :row(_)) { return PartLimits {} }
+  tokens = labels.seen_by_parts(line, found)
+  lengths = found.filter(figure => not figure.is_lumber())
+  around = limits.read(tokens, lengths.map(figure => figure.span), heading)
+  before =
+    limits.read_before(tokens, lengths.map(figure => labels.with_own_words(line, figure)), heading)
+  var parts = PartLimits { tokens }
+  for index, figure in lengths {
+    parts.around[figure.span] = around[index]
+    parts.before[figure.span] = before[index]
+  }
+
+  parts
+}
+
 // Returns the line with its figures converted, and the marks for each chain below it.
 pub fn Line.convert(edit self, found: [Figure]) -> Text {
   // The line is changed only by edits, which keep their originals.
@@ -193,6 +211,7 @@ pub fn Line.convert(edit self, found: [Figure]) -> Text {
 
   readings = read_limits(@tokens, found, @heading)
   @beyond = read_beyond_chains(@tokens, found, @heading)
+  @parts = PartLimits(@tokens, found, @part_heading)
   for index, figure in found {
     if figure.shape is :total { @total_readings[figure.span.first] = readings[index] }
   }

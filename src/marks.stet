@@ -12,10 +12,11 @@ pub data Marked { edits: List<Edit>, total: Edit?, table: Text, problems: List<P
 
 // What the rest of a line says about a chain.
 pub data Surroundings {
-  reading: Reading,      // by the words outside its first and last numbers
-  beyond: Reading,       // by just those that aren't its end parts' own
-  total: Reading,        // of its total, if that's a figure of its own
-  is_about_parts: Bool,  // they're about each part too, as in "max spacing: 400 + 400 + 380 mm"
+  reading: Reading,  // by the words outside its first and last numbers
+  beyond: Reading,   // by just those that aren't its end parts' own
+  total: Reading,    // of its total, if that's a figure of its own
+  label: Reading,    // of each part, by a label or a heading such as "Max risers"
+  is_spacing: Bool,  // its parts are spacings, so any limit around it is on each of them
 }
 
 // How a figure is limited by the words of `context` alone.
@@ -39,30 +40,43 @@ fn label(text: Str, tokens: [Token], piece: Piece) -> Text {
 
 data Parts { parts: List<Part> = [], labels: List<Text> = [] }
 
-// Lists a chain's parts, with each repeat written out. `shared` is for those with no limit of
-// their own.
-fn expand(text: Str, tokens: [Token], chain: Chain, shared: Rounding) -> Parts {
-  // In "400 + 400 + 400 mm centres", the last word isn't about the last part alone.
+// The limit that each piece's own words give it, term by term. It's none if they only say that the
+// chain is of spacings: the last word of "400 + 400 + 400 mm centres" isn't about one part alone.
+fn read_pieces(text: Str, tokens: [Token], chain: Chain) -> List<List<Reading?>> {
   pieces = chain.terms.flat_map(term => term.pieces)
   is_labeled = pieces.count(piece => not label(text, tokens, piece).is_empty()) > 1
-  var expanded = Parts {}
-  for index, term in chain.terms {
-    var once = Parts {}
+  List.filled_by(chain.terms.size, index => {
+    term = chain.terms[index]
     outer = read_term(tokens, term)
-    for piece in term.pieces {
+    is_at_end = index == 0 or index == chain.terms.size - 1
+    term.pieces.map(piece => {
       // All the words of "3 clearances of 5 mm" are about its one piece.
       context = if term.pieces.size == 1 { term.context } else { piece.context }
       inner = read_within(tokens, context, Span.at(piece.at))
       reading = if inner is :plain { outer } else { inner }
-      is_at_end = index == 0 or index == chain.terms.size - 1
       is_about_chain =
         outer is :implied(:down) and reading == outer and is_at_end and not is_labeled
-      rounding = if reading is :plain or is_about_chain {
-        shared
-      } else {
-        reading.rounding() else fail Problem.unclear_limit
-      }
+      if is_about_chain { none } else { some(reading) }
+    })
+  })
+}
 
+// Lists a chain's parts, with each repeat written out. `shared` is for those with no limit of
+// their own.
+fn expand(
+  text: Str,
+  tokens: [Token],
+  chain: Chain,
+  own: [List<Reading?>],
+  shared: Reading,
+) -> Parts {
+  var expanded = Parts {}
+  for index, term in chain.terms {
+    var once = Parts {}
+    for position, piece in term.pieces {
+      reading = own[index][position] else :plain
+      rounding = (if reading is :plain { shared } else { reading }).rounding()
+        else fail Problem.unclear_limit
       once.parts.push(Part { length: piece.length, rounding })
       once.labels.push(label(text, tokens, piece))
     }
@@ -172,9 +186,31 @@ pub fn convert(
   around: Surroundings,
   shop_tape: Tape,
 ) -> Marked {
-  outer = outer_rounding(tokens, chain, around)
+  own = read_pieces(text, tokens, chain)
+  readings = own.flat_map(term => term)
+
+  // "Minimum sizes" isn't about spacings, which are never minimums unless they're called so.
+  has_label = around.label is not :plain | :implied(:down)
+    and not (around.label.rounding() == :up and readings.has(none))
+
+  // Where a heading limits the other parts, the "min" of "min 5 + 190 mm" isn't the total's.
+  is_first_parts_own = has_label
+    and around.beyond.rounding() == around.label.rounding()
+    and readings[0] is not some(:plain)
+    and readings.has(some(:plain))
+    and (around.reading == readings[0] or around.reading is :unclear)
+  reading = if is_first_parts_own { around.beyond } else { around.reading }
+  outer = outer_rounding(tokens, chain, Surroundings { ..around, reading })
+  shared: Reading = if has_label {
+    around.label
+  } else if around.is_spacing {
+    :carried(outer)
+  } else {
+    :plain
+  }
+
   rounding = total_rounding(tokens, chain, outer, around.total)
-  expanded = expand(text, tokens, chain, if around.is_about_parts { outer } else { :nearest })
+  expanded = expand(text, tokens, chain, own, shared)
   mark_out(tokens, chain, expanded, rounding, shop_tape)
 }
 

@@ -62,8 +62,8 @@ test "a limit around a chain is on its total" {
 }
 
 test "a clearance is a chain's minimum, unless it's one of the parts" {
-  expect first_line("Clearance: 5 + 5 = 10 mm")
-    == `Clearance: 3/16" [5] + 1/4" [5] = 7/16" [10 mm, up]`
+  expect converted_despite(:drift, "Clearance: 5 + 5 = 10 mm").lines()[0]
+    == `Clearance: 1/4" [5, up] + 1/4" [5, up] = 1/2" [10 mm, up]`
   expect first_line("clearance 5 + 5 = 10 mm") == `clearance 1/4" [5, up] + 1/8" [5] = 3/8" [10 mm]`
 }
 
@@ -125,4 +125,29 @@ test "a label's or a heading's minimum is on each part of a chain" {
 test "a maximum width isn't on each part of a chain" {
   expect first_line("Max width: 190 + 190 + 190 = 570 mm")
     == `Max width: 7 1/2" [190] + 7 7/16" [190] + 7 1/2" [190] = 1' 10 7/16" [570 mm, down]`
+}
+
+test "a label with no colon is on each part and on the total" {
+  expect first_line("Min gap 5 + 11 = 16 mm")
+    == `Min gap 1/4" [5, up] + 7/16" [11, up] = 11/16" [16 mm, up]`
+}
+
+test "a part's own words are no label, and don't change what a label is about" {
+  expect first_line(
+    each(
+      "- min 5 + 140 + 5 mm",
+      "Min gap 5 + board 140 + gap 5 mm",
+      "Min gap 5 + 140 mm board",
+      "Max width: board 140 + gap 5 + board 140 = 285 mm",
+      "Max height: board 140 + gap 5 + board 140 = 285 mm",
+    )
+  )
+    .replace(" mm]", "]")
+    .contains("[140]")
+}
+
+test "a maximum is on each of a row's spacings, unless it's about the whole" {
+  row = each("2 @ 50 mm o.c. = 100 mm", "50 + 50 mm o.c. = 100 mm")
+  expect converted("Max bays: {row}").contains("[50 mm, down]")
+  expect not converted("Max width: {row}").contains("[50 mm, down]")
 }

@@ -3,6 +3,7 @@ import ./cues { Cue }
 import ./far_totals { FarTotals, Place }
 import ./figures { Figure }
 import ./headings
+import ./labels
 import ./line { Line }
 import ./lumber { Names }
 import ./passages { Passage }
@@ -20,7 +21,7 @@ pub data Warning { line: Int, figure: Text, problem: Problem }
 pub data Converted { text: Text = "", warnings: List<Warning> = [] }
 
 // The limit that a heading puts on the lines below it, as far as the next blank line.
-data Heading { cues: List<Cue> = [], has_lines: Bool = false }
+data Heading { cues: List<Cue> = [], is_about_whole: Bool = false, has_lines: Bool = false }
 
 fn Heading.after(take self, text: Str, line: [Token], found: [Figure]) -> Heading {
   // A blank line may set a heading off from its own list.
@@ -30,7 +31,9 @@ fn Heading.after(take self, text: Str, line: [Token], found: [Figure]) -> Headin
 
   if found.all(figure => figure.is_lumber()) {
     new_cues = headings.cues_of(text, line)
-    if not new_cues.is_empty() or line[0].spelling == "#" { return Heading { cues: new_cues } }
+    if not new_cues.is_empty() or line[0].spelling == "#" {
+      return Heading { cues: new_cues, is_about_whole: labels.is_about_whole(line) }
+    }
   }
 
   // The rule under a title isn't one of its lines.
@@ -73,7 +76,8 @@ pub fn convert(text: Str, shop: Shop) -> Converted {
     words = read_words(passage, shop)
     var found = figures.find(words, shop.lumber)
     far.leave_rows(places[index], words, edit found)
-    var line = Line(passage.text, words, heading.cues, shop.tape)
+    part_cues: [Cue] = if heading.is_about_whole { [] } else { heading.cues }
+    var line = Line(passage.text, words, heading.cues, part_cues, shop.tape)
     converted.text += line.convert(found)
     for (figure, problem) in line.problems {
       converted.warnings.push(Warning { line: passage.line, figure, problem })

@@ -35,12 +35,13 @@ pub fn is_short_label(tokens: [Token], at: Int) -> Bool {
   number_at(tokens, at) is some(number) and number.unit is none and number.digits.size <= 2
 }
 
+pub fn is_plural(word: Str) -> Bool {
+  word.ends_with("s") and word is not "as" | "is" | "plus" | "minus" | "less" | "across" | "gross"
+}
+
 // Whether a number counts things, as in "4 bays" but not "400 centres" or "950 across".
 pub fn is_before_plural(tokens: [Token], at: Int) -> Bool {
-  word = spelling_at(tokens, at + 1)
-  word.ends_with("s")
-    and word is not "as" | "is" | "plus" | "minus" | "less" | "across" | "gross"
-    and cues.find(tokens[at + 1..at + 2]).is_empty()
+  is_plural(spelling_at(tokens, at + 1)) and cues.find(tokens[at + 1..at + 2]).is_empty()
 }
 
 pub fn could_be_length(tokens: [Token], at: Int, could_count: Bool) -> Bool {

@@ -414,7 +414,14 @@ test "a chain's total keeps the limit that's around the chain" (
   output = plan.convert(text, Shop { tape }).text
   total = output.lines().last() else panic("there's a table")
   error = figures_in(total)[0] - (first + second + 100) * per_millimetre
-  expect 0 <= error * around.side < per_inch / tape.fraction
+  step = per_inch / tape.fraction
+  if around is :heading | :clearance | :clearance_is | :clearances {
+    // These are on each part too.
+    expect figures_in(total)
+      == [mark_for(10 * first, 1, step) + mark_for(10 * (second + 100), 1, step)]
+  } else {
+    expect 0 <= error * around.side < step
+  }
 }
 
 type Count = Int where 1 <= it <= 150
@@ -708,11 +715,24 @@ test "a label protects the same parts with plus signs as in a row" (
   }
 
   (parts, total) = (List.filled(count, "{size} mm"), "{count * size} mm")
+
+  // A total in a sentence of its own has the heading's maximum, which the minimums would break.
+  if label is :over_heading and stated is :sentence and size % 127 != 0 {
+    text = label.words + stated.written(each("{count} @ {size} mm", parts.join(" + ")), total)
+    expect helpers.refusal(text) == :too_fine
+    return
+  }
+
   row = label.sizes(stated.written("{count} @ {size} mm", total))
   if label.side != 0 {
     expect row == List.filled(count, sixteenth(size, label.side))
   } else {
-    for end in 1..count { expect row[..end].sum() == sixteenth(end * size, 0) }
+    // The total's limit can squeeze out a last part that's under two steps, so the tape gets finer.
+    step =
+      per_inch / (if size <= 3 and row.any(part => part % (per_inch / 16) != 0) { 32 } else { 16 })
+    for end in 1..count {
+      expect row[..end].sum() == mark_for(10 * end * size, 0, step)
+    }
   }
 
   // A chain with only a bracket between it and its total is refused.

@@ -31,7 +31,7 @@ table dimension(word: Str) -> Dimension? {
   else                                        => none
 }
 
-fn names_part(word: Str) -> Bool {
+pub fn names_part(word: Str) -> Bool {
   word.trim_suffix("s") is "riser" | "tread" | "going" | "step" | "span" | "gap" | "opening" | "bay"
     | "board" | "each" | "per"
 }
@@ -40,6 +40,11 @@ fn names_part(word: Str) -> Bool {
 pub fn names_whole(words: [Token]) -> Bool {
   names_total(words)
     or (dimension_of(words) is not none and not words.any(word => names_part(word.spelling)))
+}
+
+pub fn names_width_or_total(words: [Token]) -> Bool {
+  dimensions = words.filter_map(word => dimension(word.spelling))
+  names_total(words) or (not dimensions.is_empty() and dimensions.all(named => named is :width))
 }
 
 // A line's tokens, and the figures that they'd be if no total were tied to anything.

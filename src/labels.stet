@@ -1,0 +1,122 @@
+// Tells a label or a heading that limits each part of a row or a chain, as "Max risers" does, from
+// one that limits only its total, as "Max width" does.
+import ./chains { Chain }
+import ./cues { ends_clause }
+import ./figures { Figure }
+import ./limits
+import ./rows
+import ./tokens { Span, Token, is_times }
+import ./totals { ends_phrase, names_part, names_whole, names_width_or_total }
+
+fn erase_limits(edit words: [Token]) {
+  for cue in cues.find(words) {
+    for at in cue.span.first..cue.span.end { words[at].spelling = "" }
+  }
+}
+
+// The words that aren't limit words.
+fn names_in(words: [Token]) -> List<Text> {
+  var rest = copy words
+  erase_limits(edit rest)
+  rest.retain(word => word.kind is :word and word.spelling is not "" | "no" | "not" | "of")
+  rest.map(word => copy word.spelling).filter(word => not is_times(word))
+}
+
+// Whether a part after the first has a name, as in "board 140 + gap 5".
+fn has_named_parts(tokens: [Token], chain: Chain) -> Bool {
+  [first, .., last] = chain.terms else return false
+  not names_in(tokens[first.span.end..last.span.end]).is_empty()
+    or tokens[last.span.end..last.context.end].any(word => {
+      names_part(word.spelling) and word.spelling != "each"
+    })
+}
+
+// Where the first part's own words begin. Those of "Max risers 190 + 185" are a label, though it
+// has no colon. Those of "min 5 + 140" and "min gap 5 + board 140" aren't.
+fn first_own_word(tokens: [Token], chain: Chain) -> Int {
+  term = chain.terms[0]
+  lead = tokens[term.context.first..term.span.first]
+  found = cues.find(lead)
+  cue = found.last() else return term.context.first
+  is_label = not limits.touches(lead, cue.span, Span.at(lead.size))
+    or lead[cue.span.end..].any(word => word.spelling == "-")
+    or lead.any(word => rows.is_plural(word.spelling))
+  if is_label and not has_named_parts(tokens, chain) { term.span.first } else { term.context.first }
+}
+
+// Where the words before the token `at` begin, after any number, clause or colon.
+fn after_colon(tokens: [Token], at: Int) -> Int {
+  (tokens[..at].find_last_where(token => ends_phrase(token) or token.spelling == ":") else -1) + 1
+}
+
+// A figure, with any words that are a part's or a total's own and so are no label.
+pub fn with_own_words(tokens: [Token], figure: Figure) -> Span {
+  first = figure.span.first
+  match figure.shape {
+    :chain(chain) if chain.stated_total?.at == first => Span {
+      ..chain.context(),
+      first: after_colon(tokens, first),
+    }
+    :chain(chain) => Span { ..chain.context(), first: first_own_word(tokens, chain) }
+    :total => {
+      after = tokens[first + 1..].find_where(token => ends_phrase(token) or token.spelling == ":")
+      Span { first: after_colon(tokens, first), end: first + 1 + (after else 0) }
+    }
+    else => figure.span
+  }
+}
+
+// Whether a chain's limit is just its total's, by the label or the equals sign's other side. A
+// total that's set apart takes no limit off the parts.
+pub fn limits_only_total(tokens: [Token], chain: Chain) -> Bool {
+  start = (tokens[..chain.span.first].find_last_where(ends_phrase) else -1) + 1
+  own = chain.terms[0].context.first
+  var end = if has_named_parts(tokens, chain) { own } else { chain.span.first }
+  var has_own_limit = false
+  if chain.stated_total is some(total) {
+    if not (chain.span.first <= total.at < chain.span.end) { return false }
+
+    // The words before a total that comes first are its own, as far back as a colon.
+    if total.at == chain.span.first { end = after_colon(tokens, total.at) }
+    has_own_limit =
+      not cues.find(tokens[max(end, total.context.first)..total.context.end]).is_empty()
+  }
+
+  if cues.find(tokens[start..min(own, end)]).is_empty() {
+    has_own_limit and cues.find(tokens[start..end]).is_empty()
+  } else {
+    names_whole(tokens[start..end])
+  }
+}
+
+// Whether a label or a heading says "Max width" or "Max total", and puts no limit on anything else.
+pub fn is_about_whole(words: [Token]) -> Bool {
+  not words.any(word => names_part(word.spelling))
+    and words
+      .split_where(word => ends_clause(word.spelling) or word.spelling == ":")
+      .all(clause => {
+        found = cues.find(clause)
+        found.is_empty()
+          or (names_width_or_total(clause) and not found.any(cue => cue.is_spacing()))
+      })
+}
+
+// A line as the parts of its rows and chains see it, which is without the limits of such labels.
+pub fn seen_by_parts(tokens: [Token], found: [Figure]) -> List<Token> {
+  var seen = copy tokens, start = 0
+  for figure in found {
+    if figure.is_lumber() { continue }
+    end = match figure.shape {
+      :chain(chain) | :row(chain) => min(chain.span.first, first_own_word(tokens, chain))
+      :total => figure.span.first
+      else => start
+    }
+
+    // The rest of the last figure's clause is no label.
+    while 0 < start < end and not ends_clause(tokens[start].spelling) { start += 1 }
+    if start < end and is_about_whole(tokens[start..end]) { erase_limits(edit seen[start..end]) }
+    start = figure.span.end
+  }
+
+  seen
+}
