@@ -137,3 +137,15 @@ test "only the list is left, and only if its words name a total" {
     )
   )
 }
+
+test "the last of a row's centres lands on its total" {
+  expect converted("3 @ 400 mm o.c., total 1200 mm\n") == """
+    3' 11 1/4" [3 @ 400 mm] o.c., total 3' 11 1/4" [1200 mm]
+        part   size                  mark from start
+        1      1' 3 3/4" [400 mm]    1' 3 3/4" [400 mm]
+        2      1' 3 3/4" [400 mm]    2' 7 1/2" [800 mm]
+        3      1' 3 3/4" [400 mm]    3' 11 1/4" [1200 mm]
+        total  3' 11 1/4" [1200 mm]
+
+    """
+}
