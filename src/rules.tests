@@ -761,6 +761,35 @@ test "a label protects each part that has no limit of its own" (
   expect label.sizes(parts.join(" + ") + total) == expected
 }
 
+test "a row of centres lands on its total however that's stated, unless it says max" (
+  count: Few,
+  size: OverAStep,
+  stated: Stated,
+) {
+  // Only a named total is that of a row of spacings.
+  if not stated.is_named { return }
+  (words, side) = each(
+    ("COUNT @ SIZE o/c", 0),
+    ("COUNT joists @ SIZE O.C", 0),
+    ("COUNT joists at SIZE centres", 0),
+    ("COUNT @ SIZE on center", 0),
+    ("COUNT joists at centres of SIZE", 0),
+    ("Centres: COUNT @ SIZE", 0),
+    ("Joist spacing: COUNT @ SIZE", 0),
+    ("COUNT spacings of SIZE", -1),
+    ("COUNT @ SIZE o/c max", -1),
+    ("COUNT @ max SIZE centres", -1),
+  )
+
+  row = words.replace("COUNT", "{count}").replace("SIZE", "{size} mm")
+  sizes = read_table(plan.convert(stated.written(row, "{count * size} mm"), Shop {}).text)
+  expect sizes.size == count
+  for end in 1..=count {
+    mark = if side == 0 { sixteenth(end * size, 0) } else { end * sixteenth(size, side) }
+    expect sizes[..end].sum() == mark
+  }
+}
+
 test "each repeat in a chain's line is the sum of its own rows in the table" (
   groups: [(Count, Millimetres, Millimetres); 3],
 ) {
