@@ -73,14 +73,16 @@
 - A total that's alone on the line above or below is part of its row's note. For any other line, the
   row is left with a warning: if it comes to a total below it with no blank line between, or if it's
   risers or treads that come to a total anywhere, or share their block with a total rise or run.
-- Such a row's length, and its total, each keep the limit that they'd have alone. Two rows can share
-  a total, but the second is left if it comes to a different mark.
+- Such a row's length, and its total, each keep the limit that they'd have alone, but for "centres",
+  "spacing" and "Max width". Two rows can share a total, but the second is left if it comes to a
+  different mark.
 - Such a total doesn't make a row of what looks like lumber (`13 x 190 mm, total 2470 mm`). A chain
   with plus signs and only a bracket before its total is left, since that could be a product.
 - A named total that's next to a chain, or to a repeat with `@`, "of" or brackets, is wrong if it
   isn't their sum. It's let be if it's another row's, measures something else (treads and a "total
   rise"), or is beside a row of spacings.
 - A limit in a repeat's own words is on each part, as in `3 clearances of 5` or `3 spacings of 400`.
+  In a row, "centres" is no limit even there.
 - A chain whose stated total is wrong, or that's part of some other arithmetic, is left whole.
 - A limit around a chain is on its total, and "max spacing" is on each part too. "Spacing" or
   "centres" alone around a chain isn't a limit. Limits that put a mark more than a step from the

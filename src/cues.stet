@@ -18,6 +18,12 @@ pub data Cue {
 
 pub fn Cue.is_spacing(self) -> Bool { not @is_stated and @rounding is :down }
 
+// Whether a cue among these tokens is one of the ways to write "centres".
+pub fn Cue.is_centres(self, tokens: [Token]) -> Bool {
+  tokens[@span.end - 1].spelling is "centres" | "centers" | "centre" | "center" | "oc" | "c" | "crs"
+    | "ctrs" | "cts"
+}
+
 table comparison(word: Str) -> Rounding? {
   "less" or "fewer" or "smaller" or "shorter" or "narrower" or "lower" => :down
   "closer" or "nearer" or "thinner" or "shallower" or "under" => :down

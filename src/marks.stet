@@ -1,6 +1,7 @@
 // Converts a chain, and writes the table of marks to make from its first end.
 import unicode
 import ./chains { Chain, Piece, Term }
+import ./cues
 import ./edits { Edit, beside }
 import ./layout { Layout, Part }
 import ./limits { Reading }
@@ -40,6 +41,12 @@ fn label(text: Str, tokens: [Token], piece: Piece) -> Text {
 
 data Parts { parts: List<Part> = [], labels: List<Text> = [] }
 
+// Whether a repeat calls its parts spacings, as "3 spacings of 400" does. Centres don't count.
+fn counts_spacings(tokens: [Token], term: Term) -> Bool {
+  words = tokens[term.span.first..term.span.end]
+  cues.find(words).any(cue => cue.is_spacing() and not cue.is_centres(words))
+}
+
 // The limit that each piece's own words give it, term by term. It's none if they only say that the
 // chain is of spacings: the last word of "400 + 400 + 400 mm centres" isn't about one part alone.
 fn read_pieces(text: Str, tokens: [Token], chain: Chain) -> List<List<Reading?>> {
@@ -54,8 +61,9 @@ fn read_pieces(text: Str, tokens: [Token], chain: Chain) -> List<List<Reading?>>
       context = if term.pieces.size == 1 { term.context } else { piece.context }
       inner = read_within(tokens, context, Span.at(piece.at))
       reading = if inner is :plain { outer } else { inner }
-      is_about_chain =
-        outer is :implied(:down) and reading == outer and is_at_end and not is_labeled
+      is_about_chain = reading is :implied(:down)
+        and ((reading == outer and is_at_end and not is_labeled)
+          or (chain.is_row() and not counts_spacings(tokens, term)))
       if is_about_chain { none } else { some(reading) }
     })
   })
@@ -222,9 +230,21 @@ pub fn convert_row(
   total: Reading,
   shop_tape: Tape,
 ) -> Marked {
-  (some(each_part), some(whole)) =
-    (size.rounding(), total.rounding()) else fail Problem.unclear_limit
   term = row.terms[0]
+
+  // As with an equals sign, "centres" alone limits neither the parts nor the total. The "max" of
+  // "400 mm o.c. max (800 mm total)" has been read as the total's, but may be the parts'.
+  has_max = cues.find(tokens[term.context.first..term.context.end])
+    .any(cue => cue.is_stated and cue.rounding is :down)
+  is_centres = size is :implied(:down) and not (has_max or counts_spacings(tokens, term))
+  [some(each_part), some(whole)] = [size, total].map(reading => {
+    if is_centres and reading is :implied(:down) {
+      Reading.plain.rounding()
+    } else {
+      reading.rounding()
+    }
+  }) else fail Problem.unclear_limit
+
   part = Part { length: term.pieces[0].length, rounding: each_part }
   expanded = Parts { parts: List.filled(term.count, part), labels: List.filled(term.count, "") }
   mark_out(tokens, row, expanded, whole, shop_tape)

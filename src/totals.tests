@@ -56,9 +56,11 @@ test "a chain adds up to such a total too, and takes its limit" {
     == `3 15/16" [100] + 3 7/8" [100 mm], total 7 13/16" [200 mm, down] max`
 }
 
-test "a row's length keeps the limit that it would have with no total" {
+test "a row's length keeps the limit that it would have with no total, but for centres" {
   expect first_line("2 @ 50 mm centres, total 100 mm")
-    == `3 7/8" [2 @ 50 mm, down] centres, total 3 7/8" [100 mm]`
+    == `3 15/16" [2 @ 50 mm] centres, total 3 15/16" [100 mm]`
+  expect first_line("2 @ 50 mm max centres, total 100 mm")
+    == `3 7/8" [2 @ 50 mm, down] max centres, total 3 7/8" [100 mm]`
   expect first_line("Clearances: 2 @ 6 mm (12 mm total)")
     == `Clearances: 1/2" [2 @ 6 mm, up] (1/2" [12 mm, up] total)`
 }
@@ -148,4 +150,9 @@ test "the last of a row's centres lands on its total" {
         total  3' 11 1/4" [1200 mm]
 
     """
+}
+
+test "a max between a row's centres and its total is on each part" {
+  expect plan.convert("2 @ 1195 mm o/c max (2390 mm total)", Shop {}).text
+    .contains("[1195 mm, down]")
 }
