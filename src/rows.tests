@@ -156,3 +156,22 @@ test "a limit before a row is on each of its parts, unless it's about the whole"
     )
   ).contains(`2' 5 7/8" [4 @ 190]`)
 }
+
+test "a label that opens a line is no part of its row or chain" {
+  expect converted("1) 3 risers @ 190 mm = 570 mm\n\n(2) 140 + 5 + 140 = 285 mm\n") == """
+    1) 1' 10 7/16" [3 risers @ 190 mm] = 1' 10 7/16" [570 mm]
+        part   size                  mark from start
+        1      7 1/2" [190 mm]       7 1/2" [190 mm]
+        2      7 7/16" [190 mm]      1' 2 15/16" [380 mm]
+        3      7 1/2" [190 mm]       1' 10 7/16" [570 mm]
+        total  1' 10 7/16" [570 mm]
+
+    (2) 5 1/2" [140] + 3/16" [5] + 5 9/16" [140] = 11 1/4" [285 mm]
+        part   size              mark from start
+        1      5 1/2" [140 mm]   5 1/2" [140 mm]
+        2      3/16" [5 mm]      5 11/16" [145 mm]
+        3      5 9/16" [140 mm]  11 1/4" [285 mm]
+        total  11 1/4" [285 mm]
+
+    """
+}
