@@ -790,6 +790,34 @@ test "a row of centres lands on its total however that's stated, unless it says 
   }
 }
 
+test "a note converts the same with a label that opens its line" (
+  count: Few,
+  other: Count?,
+  size: Millimetres,
+  stated: Stated,
+) {
+  // The label is often the number that would make a row of a single length.
+  number = other else count
+  label = each("{number}. ", "{number}) ", "({number}) ", "  - {number}) ", "#{number}  ")
+  above = each("", "The stairs are\n")
+
+  // It's over an inch, or it would get round brackets after a number.
+  length = size + 26
+  parts = each(
+    "{count} risers @ {length} mm",
+    "risers @ {length} mm",
+    "{count} x ({length} mm)",
+    "{(count - 1) * length} + {length} mm",
+    "boards of {(count - 1) * length} + {length} mm",
+  )
+
+  note = stated.written(parts, "{count * length} mm")
+  bare = plan.convert(note, Shop {})
+  labeled = plan.convert("{above}{label}{note}", Shop {})
+  expect labeled.text == "{above}{label}{bare.text}"
+  expect problems_in(labeled) == problems_in(bare)
+}
+
 test "each repeat in a chain's line is the sum of its own rows in the table" (
   groups: [(Count, Millimetres, Millimetres); 3],
 ) {
