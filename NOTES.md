@@ -40,6 +40,8 @@
 - The "not" of "not less than" reaches a second comparison only by an "or". That of "not required",
   or of an aside such as "(not nails)", reaches none.
 - Under a heading, a table's columns aren't told apart.
+- An opening `(3)` before `+`, `=`, `@` or `x` is arithmetic and no label, as `3.` is there. So is
+  `#10` before `x`. With `--assume-mm`, an opening `(2400)` is a length.
 - A label that opens a heading is `3.`, `3)`, `3:`, a word and a number with a colon, or a number
   after a word such as "Table" or "Note". So is `3.1` before a capital, and `3` before "Maximum".
 - A name such as M12 isn't a number, so `Bolts M12 min` is a heading.

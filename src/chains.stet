@@ -4,7 +4,7 @@ import ./number { Number, Unit }
 import ./problem { Problem }
 import ./rows { Repeat, Row }
 import ./tape { Length }
-import ./tokens { Span, Token, is_times, number_at, spelling_at }
+import ./tokens { Span, Token, is_opening_label, is_times, number_at, spelling_at }
 
 // A repeat lets a few characters ask for any number of rows, so a slip could use up the memory.
 const max_repeated_parts = 100_000
@@ -220,10 +220,15 @@ fn Parser.measure(self, edit chain: Chain) {
   }
 }
 
-// The clause that starts at `first`.
+// The clause that starts at `first`. A label that opens a line ends one, and so is in no chain.
 pub fn clause_at(tokens: [Token], first: Int) -> Span {
-  size = tokens[first..].find_where(token => ends_clause(token.spelling))
-  Span { first, end: size.map(offset => first + offset) else tokens.size }
+  var end = first
+  while end < tokens.size
+      and not (ends_clause(tokens[end].spelling) or is_opening_label(tokens, end)) {
+    end += 1
+  }
+
+  Span { first, end }
 }
 
 // Returns none if a clause doesn't add numbers.

@@ -89,3 +89,9 @@ test "a chain that's too large is refused" {
   ) fails Problem.too_many_parts
   expect shown("100000000 m + 1 mm") fails Problem.out_of_range
 }
+
+test "a chain's own brackets make no label" {
+  expect shown("2 x (140 +\n5) mm") == "2(140 5) = 290"
+  expect shown("2 x\n(140) + 5 mm") == "2(140) 5 = 285"
+  expect shown(each("(140) + 5 mm", "140 mm +\n(5) gap = 145 mm")) == "140 5 = 145"
+}

@@ -6,7 +6,7 @@ import ./cues { ends_clause }
 import ./figures { Figure, figure_at }
 import ./rows { Repeat, has_unit }
 import ./tape { Length }
-import ./tokens { Span, Token, number_at }
+import ./tokens { Span, Token, is_opening_label, number_at }
 import ./totals { names_total, phrase }
 
 // A length, or a repeat of one, and what it comes to.
@@ -16,7 +16,7 @@ data Item { span: Span, length: Length }
 fn read_item(tokens: [Token], previous: Int?, at: Int) -> Item? {
   number = try number_at(tokens, at)
   length = number.length(try number.unit) catch _ { return none }
-  if previous is some(count) and not has_unit(tokens, count) {
+  if previous is some(count) and not (has_unit(tokens, count) or is_opening_label(tokens, count)) {
     repeat = Repeat { count, size: at }
     if repeat.is_joined(tokens) {
       times = try (try number_at(tokens, count)).digits.to_int()

@@ -24,6 +24,7 @@ pub data Number {
   digits: Text,
   unit: Unit?,
   is_unclear: Bool = false,  // what's around it gives it a second reading
+  opens_line: Bool = false,  // it's written as a list's number is, such as 3) or #3
 }
 
 // Returns the digits before and after the decimal point.

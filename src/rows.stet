@@ -4,7 +4,7 @@ import ./cues { ends_clause }
 import ./figures
 import ./lumber { Names }
 import ./number { Unit }
-import ./tokens { Span, Token, is_times, number_at, spelling_at }
+import ./tokens { Span, Token, is_opening_label, is_times, number_at, spelling_at }
 import ./unitless { is_other_quantity }
 
 // The tokens of two numbers that may be a count and a length.
@@ -52,6 +52,7 @@ pub fn could_be_length(tokens: [Token], at: Int, could_count: Bool) -> Bool {
 
 // Pairs a number with the next one, if they could be a count and a length.
 pub fn Repeat.of(tokens: [Token], left: Int, right: Int) -> Repeat? {
+  if is_opening_label(tokens, left) { return none }
   is_count_last = has_unit(tokens, left) and is_times(spelling_at(tokens, right - 1))
   (count, size) = if is_count_last { (right, left) } else { (left, right) }
   is_after_of = spelling_at(tokens, size - 1) == "of"

@@ -27,6 +27,12 @@ pub fn number_at(tokens: [Token], at: Int) -> Number? {
   number
 }
 
+// Whether the token at `at` is the number of a label such as "3.", "3)", "(3)" or "#3".
+pub fn is_opening_label(tokens: [Token], at: Int) -> Bool {
+  tokens.get(at) is some(token)
+    and token.kind is :number(Number { opens_line: true, unit: none, .. })
+}
+
 pub fn is_times(spelling: Str) -> Bool { spelling is "x" | "by" | "*" }
 
 const digit = ascii_set("0123456789")
@@ -245,6 +251,37 @@ fn is_part_of_name(token: Token, previous: Token) -> Bool {
     and previous.spelling != "x"
 }
 
+fn is_operator(spelling: Str) -> Bool { is_times(spelling) or spelling is "+" | "=" | "@" }
+
+// Whether the number at `at` is set off as a label, with nothing but bullets before it on its line.
+fn opens_line(text: Str, tokens: [Token], at: Int) -> Bool {
+  is_set_off = if spelling_at(tokens, at - 1) == "#" and tokens[at - 1].end == tokens[at].start {
+    not is_times(spelling_at(tokens, at + 1))
+  } else {
+    spelling_at(tokens, at + 1) is "." | ")" and not is_operator(spelling_at(tokens, at + 2))
+  }
+
+  if not is_set_off { return false }
+  last = tokens[..at].last_where(
+    token => token.spelling is not "(" | "#" | "-" | "*" | "•" | "\u{feff}"
+  ) else return true
+  text[last.end..tokens[at].start].has('\n') and not is_operator(last.spelling)
+}
+
+fn mark_labels(text: Str, edit tokens: [Token]) {
+  var depth = 0
+  for at in 0..tokens.size {
+    if tokens[at].spelling == "(" { depth += 1 }
+    if tokens[at].spelling == ")" and depth > 0 { depth -= 1 }
+    if tokens[at].kind is not :number(Number { unit: none, is_unclear: false, .. }) { continue }
+
+    // The "5)" of "2 x (140 + 5)" is no label, even if it has been wrapped onto a new line.
+    is_label = depth == (if spelling_at(tokens, at - 1) == "(" { 1 } else { 0 })
+      and opens_line(text, tokens, at)
+    if is_label and edit tokens[at].kind is :number(number) { number.opens_line = true }
+  }
+}
+
 pub fn split(text: Str) -> List<Token> {
   var tokens = List<Token>(), at: Size = 0
   while first_char(text[at..]) is some(c) {
@@ -273,5 +310,6 @@ pub fn split(text: Str) -> List<Token> {
     }
   }
 
+  mark_labels(text, edit tokens)
   tokens
 }

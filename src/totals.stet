@@ -329,7 +329,7 @@ pub fn is_total_of(line: Str, other: Str) -> Bool {
   if not mentions_total(line) { return false }
   if tokens.split(line).count(token => token.kind is :number(_)) != 1 { return false }
 
-  both = tokens.split("{line} . {other}")
+  both = tokens.split("{line} .\n{other}")
   scene = Scene { tokens: both, found: figures.find_apart(both, Names()), assumed: :mm }
   numbers = scene.numbers()
   sums = scene.sums(numbers)

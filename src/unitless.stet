@@ -75,7 +75,9 @@ pub fn assume_millimetres(edit tokens: [Token], names: Names) {
 
     // A row's count is no length however large it is, and its total is one however small.
     found: Row? = if is_sum { none } else { rows.find(tokens, clause, names, assumed: :mm) }
-    for at in clause.first..clause.end {
+
+    // What ends the clause may only look like a label, as "(2400)" does.
+    for at in clause.first..=clause.end {
       if at == found?.count or settled.has(at) { continue }
       if is_millimetres(tokens, at) { give_millimetres(edit tokens[at]) }
     }

@@ -49,3 +49,8 @@ test "a unit outside a repeat's brackets isn't replaced by millimetres" {
 test "a bare number among parts that have their own units is in millimetres" {
   expect assumed("1.2 m + 90 post + 1.2 m").contains(`3 9/16" [90] post`)
 }
+
+test "a large number in brackets is a length, even if it opens a line" {
+  expect assumed("(254) beam") == `(10" [254]) beam`
+  expect assumed("1) 2 @ 127 = 254").starts_with(`1) 10" [2 @ 127] = 10" [254]`)
+}
