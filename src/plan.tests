@@ -164,3 +164,22 @@ test "a limit about something else is kept off a plain length" {
 test "a list that ends in a choice shares its limit" {
   expect converted("Joists at 300 mm, 400 mm or 600 mm centres").count(", down]") == 3
 }
+
+test "false headings: a # before a digit is a label, and no mark" {
+  expect converted("Maximum spans\n#2 pine\nJoist 3000 mm")
+    == "Maximum spans\n#2 pine\nJoist 9' 10 1/16\" [3000 mm, down]"
+  expect converted("#10 screws @ 400 o/c\nGuard 900 mm")
+    == "#10 screws @ 400 o/c\nGuard 2' 11 7/16\" [900 mm]"
+  expect converted("#2 pine maximum spans\nJoist 3000 mm")
+    == "#2 pine maximum spans\nJoist 9' 10 1/16\" [3000 mm, down]"
+}
+
+test "false headings: a reference is a note" {
+  expect converted("Minimum heights\nSee baluster spacing table\nGuard 1070 mm")
+    == "Minimum heights\nSee baluster spacing table\nGuard 3' 6 3/16\" [1070 mm, up]"
+}
+
+test "false headings: a mark ends the old heading, even on a line with lengths" {
+  expect converted("Maximum spans\n# Guards 900 mm\nPost 3000 mm")
+    == "Maximum spans\n# Guards 2' 11 7/16\" [900 mm]\nPost 9' 10 1/8\" [3000 mm]"
+}
