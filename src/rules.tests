@@ -798,7 +798,7 @@ test "a note converts the same with a label that opens its line" (
 ) {
   // The label is often the number that would make a row of a single length.
   number = other else count
-  label = each("{number}. ", "{number}) ", "({number}) ", "  - {number}) ", "#{number}  ")
+  label = each("{number}. ", "{number}) ", "({number}) ", "  - {number}) ", "#{number} ")
   above = each("", "The stairs are\n")
 
   // It's over an inch, or it would get round brackets after a number.
@@ -956,7 +956,7 @@ test "a plan's lumber gets the names in its table, and no others" (
 
 // The parts of a note whose limit comes after a number.
 const note_parts: List<List<Text>> = [
-  ["", "- ", "3. ", "b) ", "(4) ", "Note 5: "],
+  ["", "- ", "3. ", "b) ", "(4) ", "Note 5: ", "#6 ", "  #10 screws, "],
   [
     "Joists 38x184 @ 400",
     "Posts 140x140",
@@ -984,6 +984,42 @@ test "a note never changes how the notes below it are rounded" (
   rest = below.map(((wording, size)) => "{parts[0]}North {written(wording, size)}\n").join("")
   without = plan.convert("{heading}{rest}", Shop {}).text.trim_prefix(heading)
   expect plan.convert("{heading}{parts.join("")}\n{rest}", Shop {}).text.ends_with("\n{without}")
+}
+
+test "a reference or a grade never changes how the notes below it are rounded" (
+  number: Count,
+  below: (Wording, OverAStep),
+) {
+  heading = each("", "Maximum spans\n", "Minimum heights\n")
+  note = each(
+    "#{number} pine",
+    "#{number}",
+    "#{number}a pine:",
+    "See LIMIT table",
+    "SEE LIMIT:",
+    "refer to LIMIT",
+    "- Refer to table {number} for LIMIT:",
+    "{number}. See LIMIT",
+    "b) (see LIMIT)",
+    "All of the guards are to be built from treated pine throughout,\nsee LIMIT",
+  ).replace("LIMIT", each("spacing", "maximum spans", "min clearances"))
+
+  rest = written(below.0, below.1)
+  without = plan.convert("{heading}{rest}", Shop {}).text.trim_prefix(heading)
+  expect plan.convert("{heading}{note}\n{rest}", Shop {}).text == "{heading}{note}\n{without}"
+}
+
+test "what's above a heading mark never changes how the notes below it are rounded" (
+  own: (Wording, OverAStep)?,
+  below: (Wording, OverAStep),
+) {
+  above = each("Maximum spans\n", "Clearances:\n")
+    + each("", "Joist 3000 mm\n", "Joists and\n", "2 @ 100 mm\n")
+  title = if own is some((wording, size)) { written(wording, size) } else { "" }
+  mark =
+    each("# Guards {title}", "#Guards {title}", " ## 2. {title}", "##2. {title}", "# Total 200 mm")
+  rest = "{mark}\n{written(below.0, below.1)}"
+  expect plan.convert(above + rest, Shop {}).text.ends_with("\n{plan.convert(rest, Shop {}).text}")
 }
 
 // Pieces of notes, to be put together in any order. None has a square bracket or a quote.
