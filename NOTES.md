@@ -42,8 +42,11 @@
 - Under a heading, a table's columns aren't told apart.
 - An opening `(3)` before `+`, `=`, `@` or `x` is arithmetic and no label, as `3.` is there. So is
   `#10` before `x`. With `--assume-mm`, an opening `(2400)` is a length.
-- A label that opens a heading is `3.`, `3)`, `3:`, a word and a number with a colon, or a number
-  after a word such as "Table" or "Note". So is `3.1` before a capital, and `3` before "Maximum".
+- A label that opens a heading is `3.`, `3)`, `3:`, `#3`, a word and a number with a colon, or a
+  number after a word such as "Table" or "Note". So is `3.1` before a capital, and `3` before
+  "Maximum".
+- No sentence, chain or total carries on into a line with a heading mark. If that line has lengths,
+  or says "See", it ends the old heading and starts none. "See-through" isn't the word "See".
 - A name such as M12 isn't a number, so `Bolts M12 min` is a heading.
 - "Min 50 mm spacing" is a minimum. Where limit words disagree less plainly, the figure is left.
 - A length under an inch that follows a number is put in round brackets, as in

@@ -1,7 +1,14 @@
 // Tells a heading, whose limit is for the lines below it, from a note that has a limit of its own.
+import unicode
 import ./cues { Cue, ends_sentence }
-import ./tokens { Token, number_at, spelling_at }
+import ./tokens { Token, is_opening_label, number_at, spelling_at }
 import ./unitless { is_other_quantity }
+
+// Whether a line begins with a heading's mark. The # of "#2 pine" is none.
+pub fn has_mark(line: Str) -> Bool {
+  unicode.trim(line.trim_prefix("\u{feff}")).strip_prefix("#") is some(rest)
+    and rest.get(0) is not some('0'..='9')
+}
 
 // The token after a label's number, which may go on as in 2-1 or 3a.
 fn after_label_number(tokens: [Token], at: Int) -> Int {
@@ -30,6 +37,10 @@ table is_label_word(word: Str, is_small: Bool) -> Bool {
 
 // Whether a line's first number, which is at `at`, only labels the line.
 fn is_label(text: Str, tokens: [Token], at: Int) -> Bool {
+  if is_opening_label(tokens, at) and tokens[..at].all(token => token.kind is :symbol) {
+    return true
+  }
+
   number = number_at(tokens, at) else panic("a label has a number")
   is_small = number.digits.size <= 2
   end = after_label_number(tokens, at)
@@ -59,16 +70,31 @@ fn first_number(text: Str, tokens: [Token]) -> Int? {
   end + try tokens[end..].find_where(token => token.kind is :number(_))
 }
 
+// The token of a "See" or "Refer" that's the first word of its line, leaving out a label's letter.
+fn find_reference(text: Str, tokens: [Token]) -> Int? {
+  var last_end: Size = 0
+  for at, token in tokens {
+    if token.kind is not :word or token.spelling.size == 1 { continue }
+    is_first = last_end == 0 or text[last_end..token.start].has('\n')
+    is_compound = text[token.end..].bytes is ['-', next, ..] and next.is_letter()  // see-through
+    if is_first and token.spelling is "see" | "refer" and not is_compound { return at }
+    last_end = token.end
+  }
+
+  none
+}
+
 // Returns the cues of a line that has no lengths, such as "Maximum spans:", for the lines below it.
-// A whole sentence isn't a heading. The cue of "min 2 screws" is spent, and so is that of
-// "25 MPa min" unless the line is marked as a heading.
+// A whole sentence isn't a heading, nor is a reference. The cue of "min 2 screws" is spent, and so
+// is that of "25 MPa min" unless the line is marked as a heading.
 pub fn cues_of(text: Str, tokens: [Token]) -> List<Cue> {
   last = spelling_at(tokens, tokens.size - 1)
   if ends_sentence(last) { return [] }
-  is_marked = last == ":" or text.trim_prefix("\u{feff}").trim_start().starts_with("#")
+  is_marked = last == ":" or has_mark(text)
   end = if is_marked { tokens.size } else { first_number(text, tokens) else tokens.size }
+  reference = find_reference(text, tokens) else tokens.size
   cues.find(tokens).filter(cue => {
-    cue.span.first < end
+    cue.span.first < min(end, reference)
       and cue.side is :either_side | :later
       and number_at(tokens, cue.span.end) is none
   })

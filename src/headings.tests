@@ -7,6 +7,8 @@ test "a label that opens a line isn't a number" {
     "3.",
     "3)",
     "(3)",
+    "#3",
+    "#2 pine",
     "- 3a.",
     "3",
     "3 -",
@@ -49,4 +51,9 @@ test "a colon or a # keeps a limit that comes after a number" {
 
 test "only the limit words before a number make the heading" {
   expect limits_of("Clearances for 38x184 @ 400 o/c") == "up"
+}
+
+test "only a first word of See or Refer makes a reference" {
+  expect limits_of(each("See-through panel spacing", "Reference spacing", "Spacing (see plan)"))
+    == "down"
 }

@@ -1,5 +1,6 @@
 // Splits a plan into passages, which are converted one at a time. A passage is a line, together
 // with any lines that its sentence or its chain wraps onto, or that has its total.
+import ./headings
 import ./lumber { Names }
 import ./rows
 import ./tokens { Span, Token }
@@ -89,7 +90,7 @@ pub fn split(text: Str) -> List<Passage> {
     invariant passages.flat_map(passage => passage.text.bytes) == text.bytes[..start]
 
     end += line.size
-    if lines.get(index + 1) is some(next) {
+    if lines.get(index + 1) is some(next) and not headings.has_mark(next) {
       if continues(line, next) { continue }
       above = text[start..end]
       if stop is none and (totals.is_total_of(next, above) or totals.is_total_of(above, next)) {

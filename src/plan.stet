@@ -31,7 +31,7 @@ fn Heading.after(take self, text: Str, line: [Token], found: [Figure]) -> Headin
 
   if found.all(figure => figure.is_lumber()) {
     new_cues = headings.cues_of(text, line)
-    if not new_cues.is_empty() or line[0].spelling == "#" {
+    if not new_cues.is_empty() {
       return Heading { cues: new_cues, is_about_whole: labels.is_about_whole(line) }
     }
   }
@@ -73,6 +73,7 @@ pub fn convert(text: Str, shop: Shop) -> Converted {
   far = find_far_totals(notes, places, shop)
   var converted = Converted {}, heading = Heading {}
   for index, passage in notes {
+    if headings.has_mark(passage.text) { heading = Heading {} }
     words = read_words(passage, shop)
     var found = figures.find(words, shop.lumber)
     far.leave_rows(places[index], words, edit found)

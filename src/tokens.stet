@@ -102,6 +102,7 @@ fn read_number(text: Str, start: Size, before: [Token]) -> Token {
       is_unclear = true
     } else if next == ' ' and group == 3 and could_have_group(digits, is_after_times) {
       if is_alphanumeric(previous) and not is_after_times { break }
+      if previous == '#' and is_first_on_line(text, start, before) { break }
       is_unclear = true
     } else if not (is_group_space(next) and group == 3) {
       break
@@ -253,7 +254,14 @@ fn is_part_of_name(token: Token, previous: Token) -> Bool {
 
 fn is_operator(spelling: Str) -> Bool { is_times(spelling) or spelling is "+" | "=" | "@" }
 
-// Whether the number at `at` is set off as a label, with nothing but bullets before it on its line.
+// Whether only bullets come before `start` on its line, and no sum runs on from the line above.
+fn is_first_on_line(text: Str, start: Size, before: [Token]) -> Bool {
+  last = before.last_where(token => token.spelling is not "(" | "#" | "-" | "*" | "•" | "\u{feff}")
+    else return true
+  text[last.end..start].has('\n') and not is_operator(last.spelling)
+}
+
+// Whether the number at `at` is set off as a label at the start of its line.
 fn opens_line(text: Str, tokens: [Token], at: Int) -> Bool {
   is_set_off = if spelling_at(tokens, at - 1) == "#" and tokens[at - 1].end == tokens[at].start {
     not is_times(spelling_at(tokens, at + 1))
@@ -261,11 +269,7 @@ fn opens_line(text: Str, tokens: [Token], at: Int) -> Bool {
     spelling_at(tokens, at + 1) is "." | ")" and not is_operator(spelling_at(tokens, at + 2))
   }
 
-  if not is_set_off { return false }
-  last = tokens[..at].last_where(
-    token => token.spelling is not "(" | "#" | "-" | "*" | "•" | "\u{feff}"
-  ) else return true
-  text[last.end..tokens[at].start].has('\n') and not is_operator(last.spelling)
+  is_set_off and is_first_on_line(text, tokens[at].start, tokens[..at])
 }
 
 fn mark_labels(text: Str, edit tokens: [Token]) {
