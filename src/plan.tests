@@ -183,3 +183,11 @@ test "false headings: a mark ends the old heading, even on a line with lengths" 
   expect converted("Maximum spans\n# Guards 900 mm\nPost 3000 mm")
     == "Maximum spans\n# Guards 2' 11 7/16\" [900 mm]\nPost 9' 10 1/8\" [3000 mm]"
 }
+
+test "a comparison beyond a comma from its \"no\" is left" {
+  expect refusal(
+    each("No nails, lay boards over 38 mm battens.", "No gap, hole or opening over 100 mm.")
+  ) == :unclear_limit
+  expect converted("No opening over 100 mm.") == `No opening over 3 7/8" [100 mm, down].`
+  expect converted("Lay boards over 38 mm battens.") == `Lay boards over 1 1/2" [38 mm] battens.`
+}
