@@ -317,6 +317,30 @@ test "a \"not\" that has its comparison turns a second one round only after an \
     == [sixteenth(9000, -first.side), sixteenth(size, sign * second.side)]
 }
 
+test "any figure is left if a comma parts its comparison from a \"no\"" (size: OverAStep) {
+  words = each(
+    "No nails, lay boards SIZE battens",
+    "No gap, hole or opening SIZE",
+    "Do not glue and screw, fix SIZE",
+    "Gaps shall not, in any case, be SIZE",
+    "No gap over 9 m, rails at or SIZE",
+    "Lay boards SIZE, nails are not allowed",
+  )
+
+  comparison = each("over", "above", "below", "under", "within", "more than", "exceeding", "<")
+  figure = each(
+    "{size} mm",
+    "{size}-{2 * size} mm",
+    "{size} + {size} mm",
+    "2 @ {size} = {2 * size} mm",
+    "2 @ {size} mm ({2 * size} mm total)",
+  )
+
+  result = plan.convert(words.replace("SIZE", "{comparison} {figure}"), Shop {})
+  expect result.text.contains("{comparison} {figure}")
+  expect problems_in(result) == [:unclear_limit]
+}
+
 // Checks that a chain's line and its table add up, and returns the sizes and the marks.
 fn read_chain(text: Str, count: Int) -> (List<Int>, List<Int>) {
   lines = text.lines()
