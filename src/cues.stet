@@ -13,7 +13,8 @@ pub data Cue {
   span: Span,
   rounding: Rounding,
   side: Side = :either_side,
-  is_stated: Bool = true,  // "min" states a limit, and "clearance" only implies one
+  is_stated: Bool = true,         // "min" states a limit, and "clearance" only implies one
+  is_beyond_comma: Bool = false,  // from the "not" that it needs
 }
 
 pub fn Cue.is_spacing(self) -> Bool { not @is_stated and @rounding is :down }
@@ -172,15 +173,20 @@ pub fn ends_clause(spelling: Str) -> Bool { spelling is "," | ";" | "|" or ends_
 type Negation =
   | absent
   | sure
-  | spent     // by a comparison right after it, as in "not less than"
-  | doubtful  // as in "No gap, hole or slot over" and "No nails, gaps under"
+  | spent  // by a comparison right after it, as in "not less than"
+  | spent_before_comma
+  | doubtful      // as in "No gap between post and wall over" and "No nails and gaps under"
+  | beyond_comma  // as in "No gap, hole or slot over" and "No nails, boards over"
 
 // What's left of a negation on the other side of a word.
 fn Negation.past(self, spelling: Str) -> Negation {
   if spelling is ";" | "|" | "but" or ends_sentence(spelling) { return :absent }
   match self {
-    :sure if spelling is "," | "and" or says_needed(spelling) => :doubtful
+    :sure | :doubtful if spelling == "," => :beyond_comma
+    :sure if spelling == "and" or says_needed(spelling) => :doubtful
+    :spent if spelling == "," => :spent_before_comma
     :spent if spelling == "or" => :doubtful
+    :spent_before_comma if spelling == "or" => :beyond_comma
     else => self
   }
 }
@@ -253,14 +259,19 @@ pub fn find(tokens: [Token]) -> List<Cue> {
     if plain == negated {
       cues.push(negated)
     } else {
-      // "Not less than 5 mm or more than 8 mm" negates both.
+      // "Not less than 5 mm or more than 8 mm" negates both. After a comma, only ", or" is sure to.
       before = word_before(tokens, at)
-      if was_negated and spelling_at(tokens, before) == "or" { earlier = :sure }
+      is_linked = spelling_at(tokens, before) == "or"
+        and (earlier is not :beyond_comma or spelling_at(tokens, before - 1) == ",")
+      if was_negated and is_linked { earlier = :sure }
 
       // "No gaps of 5 mm or more" is negated, but "guard with no gaps 900 mm or more" isn't.
       if earlier is :sure and negated.side is :earlier { earlier = :doubtful }
-      negation = if earlier is :sure | :doubtful { earlier } else { bans[at] }
-      if negation is not :absent { cues.push(negated) }
+      negation = if earlier is :sure | :doubtful | :beyond_comma { earlier } else { bans[at] }
+      if negation is not :absent {
+        cues.push(Cue { ..negated, is_beyond_comma: negation is :beyond_comma })
+      }
+
       if negation is not :sure and plain is some(cue) { cues.push(cue) }
       was_negated = earlier is :sure
       if was_negated and (is_negation(tokens, before) or spelling_at(tokens, before) == "or") {

@@ -17,6 +17,7 @@ pub type Line {
   heading: [Cue],
   part_heading: [Cue],                 // as much of the heading as is about a chain's parts
   spacings: List<Span>,                // words such as "centres"
+  doubted: List<Int>,                  // in order, the tokens compared beyond a "not"'s comma
   beyond: Map<Span, Reading> = Map(),  // for each chain, what's said outside its own words
   parts: PartLimits = PartLimits {},
   total_readings: Map<Int, Reading> = Map(),  // of the totals that are figures, by their tokens
@@ -33,8 +34,12 @@ pub fn Line.new(
   part_heading: [Cue],
   tape: Tape,
 ) -> Line {
-  spacings = cues.find(tokens).filter(cue => cue.is_spacing()).map(cue => cue.span)
-  Line { text, tokens, tape, heading, part_heading, spacings }
+  found = cues.find(tokens)
+  spacings = found.filter(cue => cue.is_spacing()).map(cue => cue.span)
+  doubted = found
+    .filter(cue => cue.is_beyond_comma)
+    .map(cue => if cue.side is :earlier { cue.span.first - 1 } else { cue.span.end })
+  Line { text, tokens, tape, heading, part_heading, spacings, doubted }
 }
 
 fn Line.warn(edit self, span: Span, problem: Problem) {
@@ -120,7 +125,23 @@ fn Line.is_spacing(self, chain: Chain) -> Bool {
     or @spacings.any(cue => cue.end <= chain.span.first or cue.first >= chain.span.end)
 }
 
+// Whether a figure is like that of "No nails, lay boards over 38 mm battens". Words alone can't
+// tell that from "No gap, hole or opening over 100 mm".
+fn Line.is_doubted(self, figure: Figure) -> Bool {
+  match figure.shape {
+    :lengths(_) | :range(_, _) => @has_doubt_in(figure.span)
+    :chain(chain) | :row(chain) => @has_doubt_in(chain.span)
+      or (chain.stated_total is some(total) and @has_doubt_in(Span.at(total.at)))
+    :lumber(_) | :total | :unreadable(_) => false
+  }
+}
+
+fn Line.has_doubt_in(self, span: Span) -> Bool {
+  @doubted.get(@doubted.partition_point(at => at < span.first)) is some(next) and next < span.end
+}
+
 fn Line.add_figure(edit self, figure: Figure, reading: Reading, tape: Tape) {
+  if @is_doubted(figure) { fail Problem.unclear_limit }
   match figure.shape {
     :lengths(measures) => @add_lengths(figure.span, round_each(measures, reading, tape))
     :range(low, high) => @add_lengths(figure.span, round_range(low, high, reading, tape))
