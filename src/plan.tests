@@ -191,3 +191,12 @@ test "a comparison beyond a comma from its \"no\" is left" {
   expect converted("No opening over 100 mm.") == `No opening over 3 7/8" [100 mm, down].`
   expect converted("Lay boards over 38 mm battens.") == `Lay boards over 1 1/2" [38 mm] battens.`
 }
+
+test "a limit word can be joined to its unit" {
+  expect converted("Joists 400mmOC\nJoists 400mmO.C.\nGap 100mmMAX\nGuard 1070mmMIN") == """
+    Joists 1' 3 11/16" [400mm, down]OC
+    Joists 1' 3 11/16" [400mm, down]O.C.
+    Gap 3 7/8" [100mm, down]MAX
+    Guard 3' 6 3/16" [1070mm, up]MIN
+    """
+}
