@@ -909,6 +909,31 @@ test "a note means the same with dots after its abbreviations" (a: OverAStep, b:
   expect problems_in(dotted) == problems_in(bare)
 }
 
+test "a note means the same with no space between a unit and a limit word" (
+  tenths: Tenths,
+  notation: Notation,
+  is_in_capitals: Bool,
+) {
+  // The ~ is where the space can go.
+  words = each(
+    "Gap SIZE~LIMIT",
+    "SIZE~LIMIT, post 1 m",
+    "SIZE~LIMIT + 90 mm",
+    "2 x (9 + 5) cm~LIMIT + SIZE",
+  )
+  limits = "min,max.,minimum,maximum,nte,oc,o.c.,o/c,c/c,c-c,crs,centres,on center,spacing,apart,"
+    + "clearance,at least,or less"
+  for limit in limits.split(',') {
+    note = words.replace("SIZE", notation.written(tenths)).replace("LIMIT", limit)
+    text = if is_in_capitals { note.upper_ascii() } else { note }
+    (joined, spaced) =
+      (plan.convert(text.replace("~", ""), Shop {}), plan.convert(text.replace("~", " "), Shop {}))
+    expect without_spaces(joined.text) == without_spaces(spaced.text)
+    expect joined.text.size == spaced.text.size - 1
+    expect problems_in(joined) == problems_in(spaced)
+  }
+}
+
 // There are few sides, so that a table and a plan often have a size in common.
 type Side = Int where it is 19 | 38 | 89 | 140
 type Name = Int where 1 <= it <= 3
