@@ -53,6 +53,7 @@
 - "Min 50 mm spacing" is a minimum. Where limit words disagree less plainly, the figure is left.
 - A length under an inch that follows a number is put in round brackets, as in
   `4 (1/2" [12 mm]) bolts`, so that the two aren't read as one length.
+- A limit word that's joined to its unit is read as if a space came between, so `2mmax` is 2 m.
 - A sign is copied as text, so the limit of `-150 mm` is on its size. A tolerance (`± 2 mm`) is a
   maximum.
 - A size that isn't in the table is taken for lumber, and left, if it's under 300 mm thick, from

@@ -1,6 +1,7 @@
 // Splits a plan's text into numbers, words and symbols. A number includes its unit.
 import scan { Scanner }
 import unicode
+import ./cues
 import ./number { Number, Unit }
 
 pub type Kind = number(Number) | word | symbol
@@ -36,6 +37,7 @@ pub fn is_opening_label(tokens: [Token], at: Int) -> Bool {
 pub fn is_times(spelling: Str) -> Bool { spelling is "x" | "by" | "*" }
 
 const digit = ascii_set("0123456789")
+const letter = ascii_set_where(c => c is 'a'..='z' | 'A'..='Z')
 
 // No-break and thin spaces, which only ever group digits.
 fn is_group_space(c: Char) -> Bool { c is '\u{a0}' | '\u{2009}' | '\u{202f}' }
@@ -56,12 +58,47 @@ fn last_char(text: Str) -> Char? {
   rest.next_back()
 }
 
+// The most tokens that a limit takes, as "centre-to-centre" does.
+const longest_limit = 5
+
+// Whether a text that comes right after a length starts with a limit word.
+fn starts_with_limit(text: Str) -> Bool {
+  length = Token {
+    kind: :number(Number { digits: "1", unit: :mm }),
+    spelling: "",
+    start: 0,
+    end: 0,
+  }
+
+  var words: List<Token> = [length], rest = text
+  while words.size <= longest_limit and not rest.is_empty() {
+    word = read_word_or_symbol(rest, 0)
+    rest = rest[word.end..].trim_start()
+    words.push(word)
+  }
+
+  cues.find(words).any(cue => cue.span.first == 1)
+}
+
+// Reads a unit that has a limit word joined to it, as in "mmMAX", and returns it with its size.
+fn read_joined_unit(text: Str) -> (Unit, Int)? {
+  for size in 1..min(text.skip(0, letter), "millimetres".size + 1) {
+    unit = Unit.from_word(text[..size].lower_ascii()) else continue
+    if starts_with_limit(text[size..]) { return (unit, size) }
+  }
+
+  none
+}
+
 // Reads the unit at the start of `text`, and returns it with the number of bytes that it takes.
 fn read_unit(text: Str) -> (Unit, Int)? {
   var scanner = scan.new(text)
   if not scanner.eat("-") {
     _ = scanner.eat_chars_while(c => c == ' ' or is_group_space(c))
   }
+
+  start = scanner.offset()
+  if read_joined_unit(text[start..]) is some((joined, size)) { return (joined, start + size) }
 
   // The x of 38mmx89mm isn't part of the word.
   word = scanner.eat_chars_while(c => unicode.is_letter(c) and c is not 'x' | 'X')
@@ -301,6 +338,9 @@ pub fn split(text: Str) -> List<Token> {
       and last_char(text[..at]) != '.'
     token = if c.is_digit() or is_point {
       read_number(text, at, tokens)
+    } else if spelling_at(tokens, tokens.size - 1) == ")"
+        and read_joined_unit(text[at..]) is some((_, size)) {
+      read_word_or_symbol(text[..at + size], at)  // the unit of "2 x (140 + 5) mmMAX"
     } else {
       read_word_or_symbol(text, at)
     }

@@ -20,6 +20,12 @@ test "other units aren't lengths" {
   expect shown("20 m2 5 m² 30 min 40 m/s 2 mx") == "<20> m <5> m ² <30> min <40> m / s <2> mx"
 }
 
+test "only a limit word is parted from a unit" {
+  expect shown("5 mins 2 members 4mmxl 9mmOCTAGON 2 max")
+    == "<5> mins <2> members <4> mmxl <9> mmoctagon <2> max"
+  expect shown("2mmin 2mmmin") == "<2 m> min <2 mm> min"
+}
+
 test "a name keeps its digits" {
   expect shown("4 M12 bolts in H3.2") == "<4> m bolts in h"
   expect shown("J1 900 mm") == "j <900 mm>"
