@@ -200,3 +200,12 @@ test "a limit word can be joined to its unit" {
     Guard 3' 6 3/16" [1070mm, up]MIN
     """
 }
+
+test "a number that's listed before a length, with no unit, gets a warning" {
+  result = convert("Lengths 2400, 3000, 3600 mm", Shop {})
+  expect result.text == `Lengths 2400, 3000, 11' 9 3/4" [3600 mm]`
+  expect result.warnings
+    == ["2400", "3000"].map(figure => Warning { line: 1, figure, problem: :unclear_unit })
+  expect convert("2400 and 3600 mm", Shop {}).warnings.size == 1
+  expect convert("2.4, 3.0, 3.6 m", Shop {}).warnings.size == 2
+}
