@@ -62,7 +62,8 @@
 - In `12 x 3600 mm`, a whole number under 300 is a count. `4 x 5 m` could be either, and is left.
 - `2,400 mm` has a thousands separator, and `2,4 m` has a decimal comma. `2,400 m`, `2.400 mm`,
   `2 400 mm` with an ordinary space, `2'400 mm`, `1/2 m` and `3M` are left.
-- `120 500 mm` is two numbers.
+- `120 500 mm` is two numbers, and the first gets the warning for a bare number. So does a number
+  with a decimal comma. A price, `No. 120`, `#120` and `9.8.7` don't.
 - Plus signs make a chain, and so does a repeat with a stated total on either side of its `=`. A
   chain ends at a comma, a semicolon, a bar or a full stop, and two with none between are left.
 - A number with no unit takes the next one in the chain. Before the `=` it's a label, unless it has

@@ -58,15 +58,20 @@ fn is_label(text: Str, tokens: [Token], at: Int) -> Bool {
   word = tokens.get(title) else return false
   is_limit = not cues.find(tokens[title..title + 1]).is_empty()
   text[word.start] is 'A'..='Z'
+    and word.spelling is not "and" | "or"
     and not is_other_quantity(tokens, at)
     and (number.digits.has('.') or (is_small and is_limit))
 }
 
+// The token after the number of a label that opens a line, or 0 if there's none.
+pub fn after_label(text: Str, tokens: [Token]) -> Int {
+  at = tokens.find_where(token => token.kind is :number(_)) else return 0
+  if is_label(text, tokens, at) { after_label_number(tokens, at) } else { 0 }
+}
+
 // The token of a line's first number, apart from a label that opens the line.
 fn first_number(text: Str, tokens: [Token]) -> Int? {
-  at = try tokens.find_where(token => token.kind is :number(_))
-  if not is_label(text, tokens, at) { return at }
-  end = after_label_number(tokens, at)
+  end = after_label(text, tokens)
   end + try tokens[end..].find_where(token => token.kind is :number(_))
 }
 

@@ -9,6 +9,7 @@ import ./marks { Marked, Surroundings }
 import ./problem { Problem }
 import ./tape { Length, Rounding, Tape }
 import ./tokens { Span, Token }
+import ./unitless
 
 pub type Line {
   text: Str,
@@ -235,6 +236,10 @@ pub fn Line.convert(edit self, found: [Figure]) -> Text {
   @parts = PartLimits(@tokens, found, @part_heading)
   for index, figure in found {
     if figure.shape is :total { @total_readings[figure.span.first] = readings[index] }
+  }
+
+  for at in unitless.listed_before_lengths(@text, @tokens, found) {
+    @warn(Span.at(at), :unclear_unit)
   }
 
   bounds = Bounds(found, readings)
