@@ -209,3 +209,11 @@ test "a number that's listed before a length, with no unit, gets a warning" {
   expect convert("2400 and 3600 mm", Shop {}).warnings.size == 1
   expect convert("2.4, 3.0, 3.6 m", Shop {}).warnings.size == 2
 }
+
+test "an \"above\" with no figure leaves no chain in doubt" {
+  expect converted("No nails, 127 above grade + 127 mm").starts_with(`No nails, 5" [127] above`)
+}
+
+test "a note doesn't wrap onto a line that opens with a label" {
+  expect directions("Concrete 25 MPa at least\n{each("2.", "#2")} pine 140 mm") == "-"
+}

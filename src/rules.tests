@@ -716,6 +716,8 @@ table Label     | words: Str                  | side: Int {
   width_cell    | "| Max width | "            | 0
   width_heading | "Max width\n"               | 0
   total_heading | "Minimum total:\n"          | 0
+  spacing       | "Joist spacing: "           | 0
+  centres       | "Centres\n"                 | 0
 }
 
 // The sizes in the table of a chain that has this label.
@@ -790,8 +792,8 @@ test "a row of centres lands on its total however that's stated, unless it says 
   size: OverAStep,
   stated: Stated,
 ) {
-  // Only a named total is that of a row of spacings.
-  if not stated.is_named { return }
+  // A length that's only beside a row of spacings may be that of the joists.
+  if stated is :verb | :columns | :dimension { return }
   (words, side) = each(
     ("COUNT @ SIZE o/c", 0),
     ("COUNT joists @ SIZE O.C", 0),

@@ -91,6 +91,7 @@ test "what only looks like a row and its total gets no marks" {
     "2 @ 1200 mm, 2400 mm, 900 mm",
     "2 @ 1200 mm long, 4 @ 2400 mm long",
     "Deck 4000 mm wide, 10 joists @ 400 mm centres",
+    "Joists 4000 mm long (10 @ 400 mm centres)",
     "Post 2 height 900 mm, length 1800 mm",
     "Post 1 height 900 mm, overall 0.9 m",
     "1 @ 900 mm (0.9 m)",
