@@ -78,7 +78,8 @@
 - With no `=` to join them, a length that a row or a chain comes to exactly is its total if it has a
   word such as "total" or "overall", or one such as "rise" or "wide", or if no other number, comma
   or "and" comes between them, or if the row is of risers or treads. A row of spacings, or of one
-  part, needs a word such as "total". On another line, it has to be "total" or "overall".
+  part, needs a word such as "total". For spacings, a bracket, an arrow or `, =` will do, unless the
+  figure is called "long" or the like. On another line, it has to be "total" or "overall".
 - A total that's alone on the line above or below is part of its row's note. For any other line, the
   row is left with a warning: if it comes to a total below it with no blank line between, or if it's
   risers or treads that come to a total anywhere, or share their block with a total rise or run.

@@ -25,6 +25,12 @@ pub fn Cue.is_centres(self, tokens: [Token]) -> Bool {
     | "ctrs" | "cts"
 }
 
+// The token of the number that a comparison touches, on the side where its figure is.
+pub fn Cue.number_beside(self, tokens: [Token]) -> Int? {
+  at = if @side is :earlier { @span.first - 1 } else { @span.end }
+  if number_at(tokens, at) is none { none } else { at }
+}
+
 table comparison(word: Str) -> Rounding? {
   "less" or "fewer" or "smaller" or "shorter" or "narrower" or "lower" => :down
   "closer" or "nearer" or "thinner" or "shallower" or "under" => :down

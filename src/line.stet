@@ -37,9 +37,8 @@ pub fn Line.new(
 ) -> Line {
   found = cues.find(tokens)
   spacings = found.filter(cue => cue.is_spacing()).map(cue => cue.span)
-  doubted = found
-    .filter(cue => cue.is_beyond_comma)
-    .map(cue => if cue.side is :earlier { cue.span.first - 1 } else { cue.span.end })
+  doubted =
+    found.filter(cue => cue.is_beyond_comma).filter_map(cue => cue.number_beside(tokens)).sorted()
   Line { text, tokens, tape, heading, part_heading, spacings, doubted }
 }
 

@@ -217,7 +217,8 @@ pub fn convert(
     :plain
   }
 
-  rounding = total_rounding(tokens, chain, outer, around.total)
+  is_centres = reading is :implied(:down) and around.total == reading
+  rounding = total_rounding(tokens, chain, outer, if is_centres { :plain } else { around.total })
   expanded = expand(text, tokens, chain, own, shared)
   mark_out(tokens, chain, expanded, rounding, shop_tape)
 }

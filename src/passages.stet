@@ -31,9 +31,9 @@ fn is_connecting_word(word: Str) -> Bool {
     | "or" | "with" | "x" | "exceed"
 }
 
-const label_punctuation = ascii_set("().")
+const label_punctuation = ascii_set("().#")
 
-// Whether a word is a list's bullet, or a label such as "3." or "(b)".
+// Whether a word is a list's bullet, or a label such as "3.", "#3" or "(b)".
 fn is_list_marker(word: Str) -> Bool {
   if word is "-" | "*" | "•" { return true }
   label = word.trim_chars(label_punctuation)

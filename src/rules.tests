@@ -740,6 +740,8 @@ test "a label protects the same parts with plus signs as in a row" (
     return
   }
 
+  // A length that's only beside a row of spacings isn't its total.
+  if label is :spacing and stated is :verb | :dimension { return }
   (parts, total) = (List.filled(count, "{size} mm"), "{count * size} mm")
 
   // A total in a sentence of its own has the heading's maximum, which the minimums would break.

@@ -196,7 +196,17 @@ fn Scene.could_belong(self, sum: Sum, total: Total) -> Bool {
   is_stair =
     phrase(@tokens, sum.span()).any(word => word.spelling is "risers" | "treads" | "goings")
   is_equated = @between(sum.span(), total.at) is [_, sign] and sign.spelling == "="
-  (total.dimension is not none or is_stair or is_equated or not is_apart) and not @is_spacing(sum)
+  if @is_spacing(sum) {
+    beside =
+      spelling_at(@tokens, if total.at < sum.span().first { total.at + 1 } else { total.at - 1 })
+    is_set_off = (beside is "(" | "→" and not is_apart)
+      or (@between(sum.span(), total.at) is [.., comma, _]
+        and comma.spelling == ","
+        and beside == "=")
+    return is_set_off and total.dimension != :length
+  }
+
+  total.dimension is not none or is_stair or is_equated or not is_apart
 }
 
 // A sum, and the token of its total.

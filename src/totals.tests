@@ -35,6 +35,7 @@ test "a row and its total share a unit" {
 
 test "a comma before an equals sign, or a division, doesn't hide a total" {
   expect first_line("2 @ 127 mm, = 254 mm") == `10" [2 @ 127 mm], = 10" [254 mm]`
+  expect first_line("2 @ 127 mm o.c., = 254 mm") == `10" [2 @ 127 mm] o.c., = 10" [254 mm]`
   expect refusal(each("760 mm / 4 = 190 mm", "4 risers, 190 mm each, total 760 mm"))
     == :unclear_chain
 }
@@ -92,6 +93,7 @@ test "what only looks like a row and its total gets no marks" {
     "2 @ 1200 mm long, 4 @ 2400 mm long",
     "Deck 4000 mm wide, 10 joists @ 400 mm centres",
     "Joists 4000 mm long (10 @ 400 mm centres)",
+    "10 joists @ 400 mm centres (4000 mm long)",
     "Post 2 height 900 mm, length 1800 mm",
     "Post 1 height 900 mm, overall 0.9 m",
     "1 @ 900 mm (0.9 m)",
