@@ -768,6 +768,15 @@ test "a label protects the same parts with plus signs as in a row" (
   expect label.sizes(stated.written(parts.join(" + "), total)) == row
 }
 
+test "a label that's taken off the parts stays on the total" (count: Few, size: Millimetres) {
+  (label, side) = each(("Max width", -1), ("Min total", 1), ("Clearance overall", 1))
+  (part, whole) = (size + 10, count * (size + 10))
+  parts = each("{count} @ {part} mm", List.filled(count, "{part} mm").join(" + "))
+  text = "{label}{each(": ", " ", " | ", "\n")}{parts}{each(" =", ", in all", ". Sum")} {whole} mm"
+  total = helpers.converted(text).lines().last() else panic("there's a table")
+  expect figures_in(total) == [sixteenth(whole, side)]
+}
+
 test "a label protects each part that has no limit of its own" (
   label: Label,
   sizes: [OverAStep; 2],
