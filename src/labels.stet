@@ -58,6 +58,7 @@ pub fn with_own_words(tokens: [Token], figure: Figure) -> Span {
       first: after_colon(tokens, first),
     }
     :chain(chain) => Span { ..chain.context(), first: first_own_word(tokens, chain) }
+    :row(row) => row.span
     :total => {
       after = tokens[first + 1..].find_where(token => ends_phrase(token) or token.spelling == ":")
       Span { first: after_colon(tokens, first), end: first + 1 + (after else 0) }

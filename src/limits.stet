@@ -22,6 +22,10 @@ pub fn Reading.rounding(self) -> Rounding? {
   }
 }
 
+pub fn Reading.or_else(self, other: Reading) -> Reading {
+  if self is :plain { other } else { self }
+}
+
 // How surely a cue belongs to a figure, from least to most.
 type Grip = heading | carried | shared | own
 

@@ -102,9 +102,10 @@ fn Line.add_chain(edit self, chain: Chain, reading: Reading) {
 
 // `reading` is that of the row's length, with any limit that's about the whole row.
 fn Line.add_row(edit self, row: Chain, size: Span, reading: Reading) {
-  each_part = @parts.around[size]
-  var total = @total_reading(row)
-  if total is :plain and reading != each_part { total = reading }
+  // The label of "| Clearance | 2 @ 5 mm |" reaches the whole repeat, and not its length alone.
+  each_part = @parts.around[size].or_else(@parts.before[size])
+  whole = reading.or_else(@beyond[size])
+  total = @total_reading(row).or_else(if whole == each_part { :plain } else { whole })
   @add_marked(row, marks.convert_row(@tokens, row, each_part, total, @tape))
 }
 
@@ -193,11 +194,23 @@ fn read_limits(tokens: [Token], found: [Figure], heading: [Cue]) -> List<Reading
   })
 }
 
-fn read_beyond_chains(tokens: [Token], found: [Figure], heading: [Cue]) -> Map<Span, Reading> {
-  if not found.any(figure => figure.shape is :chain(_)) { return Map() }
+// `seen` is the line as the parts see it. A limit that isn't there is no part's own.
+fn read_beyond_chains(
+  tokens: [Token],
+  seen: [Token],
+  found: [Figure],
+  heading: [Cue],
+) -> Map<Span, Reading> {
+  if not found.any(figure => figure.shape is :chain(_) | :row(_)) { return Map() }
   lengths = found.filter(figure => not figure.is_lumber())
-  spans =
-    lengths.map(figure => if figure.shape is :chain(chain) { chain.context() } else { figure.span })
+  spans = lengths.map(figure => {
+    if figure.shape is :row(row) { return row.span }
+    :chain(chain) = figure.shape else return figure.span
+    Span { first, end } = chain.context()
+    is_own = seen[first..chain.span.first] == tokens[first..chain.span.first]
+    Span { first: if is_own { first } else { chain.span.first }, end }
+  })
+
   readings = limits.read(tokens, spans, heading)
   Map.of_pairs(List.filled_by(lengths.size, index => (lengths[index].span, readings[index])))
 }
@@ -231,8 +244,8 @@ pub fn Line.convert(edit self, found: [Figure]) -> Text {
   claim result.starts_with(edits.apply(old @text, @edits))
 
   readings = read_limits(@tokens, found, @heading)
-  @beyond = read_beyond_chains(@tokens, found, @heading)
   @parts = PartLimits(@tokens, found, @part_heading)
+  @beyond = read_beyond_chains(@tokens, @parts.tokens, found, @heading)
   for index, figure in found {
     if figure.shape is :total { @total_readings[figure.span.first] = readings[index] }
   }

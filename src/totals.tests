@@ -159,3 +159,7 @@ test "a max between a row's centres and its total is on each part" {
   expect plan.convert("2 @ 1195 mm o/c max (2390 mm total)", Shop {}).text
     .contains("[1195 mm, down]")
 }
+
+test "a row that fills its cell has the limit of the cell before it" {
+  expect first_line("| Clearance | 2 @ 6 mm | total 12 mm |").contains("[2 @ 6 mm, up]")
+}
