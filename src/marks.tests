@@ -151,3 +151,20 @@ test "a maximum is on each of a row's spacings, unless it's about the whole" {
   expect converted("Max bays: {row}").contains("[50 mm, down]")
   expect not converted("Max width: {row}").contains("[50 mm, down]")
 }
+
+test "a dash sets a label off from parts that have names" {
+  expect first_line("Min gaps - wall 11 + post 5 mm")
+    == `Min gaps - wall 7/16" [11, up] + post 1/4" [5 mm, up]`
+  expect first_line("Min-gap 5 + board 140 mm").ends_with("[140 mm]")
+}
+
+test "a label with no colon limits the same parts in a row as in a chain" {
+  (words, part) = each(
+    ("Min spacing PARTS o.c. = 12 mm", `1/4" [6 mm, up]`),
+    ("Min gaps = 12 mm = PARTS", `1/4" [6 mm, up]`),
+    ("Min width PARTS = 12 mm min", `1/4" [6 mm]`),
+  )
+
+  output = converted(words.replace("PARTS", each("2 @ 6 mm", "6 + 6 mm")))
+  expect output.count("{part}  ") == 2
+}

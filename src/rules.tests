@@ -710,6 +710,7 @@ table Label     | words: Str                  | side: Int {
   clearances    | "Clearances\n"              | 1
   over_heading  | "Maximum spans\nMin gaps: " | 1
   under_width   | "Max width\nMax boards: "   | -1
+  part_width    | "Max baluster width\n"      | -1
   width         | "Max width: "               | 0
   total         | "Min total: "               | 0
   bare_width    | "Max width "                | 0
