@@ -99,9 +99,11 @@
   plan's position get a warning.
 - Any label that's about the whole, such as "Max height:" but not "Max riser height:", limits only
   the total if it's right before a chain with an `=` or with no total. As a heading, with no colon,
-  or with the total set apart, only one with "width" or a word such as "total" does.
-- A label needs no colon (`Max risers 190 + 185 mm`). Its words are the first part's own if another
-  part has a name (`min gap 5 + board 140 mm`), or if they end in the limit word and have no plural.
+  or with the total set apart, it needs a word such as "total", or "width" alone or as that of the
+  deck, stair, landing or row.
+- A label needs no colon (`Max risers 190 + 185 mm`). With no dash either, its words are the first
+  part's own if another part has a name (`min gap 5 + board 140 mm`), or if they end in a lone limit
+  word and have no plural. A limit from earlier in the sentence is on each part, as a label's is.
 - A limit word beside a total with an `=` takes a heading's limit off the parts.
 - A sentence or a chain carries on to the next line after a plus, a word such as "than", or 60 bytes
   of unfinished prose. Prose doesn't run on into a list's item, nor a closing "at least" into a

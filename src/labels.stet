@@ -6,7 +6,7 @@ import ./figures { Figure }
 import ./limits
 import ./rows
 import ./tokens { Span, Token, is_times }
-import ./totals { ends_phrase, names_part, names_whole, names_width_or_total }
+import ./totals { ends_phrase, names_part, names_total, names_whole }
 
 fn erase_limits(edit words: [Token]) {
   for cue in cues.find(words) {
@@ -33,15 +33,20 @@ fn has_named_parts(tokens: [Token], chain: Chain) -> Bool {
 
 // Where the first part's own words begin. Those of "Max risers 190 + 185" are a label, though it
 // has no colon. Those of "min 5 + 140" and "min gap 5 + board 140" aren't.
-fn first_own_word(tokens: [Token], chain: Chain) -> Int {
+pub fn first_own_word(tokens: [Token], chain: Chain) -> Int {
   term = chain.terms[0]
   lead = tokens[term.context.first..term.span.first]
   found = cues.find(lead)
   cue = found.last() else return term.context.first
-  is_label = not limits.touches(lead, cue.span, Span.at(lead.size))
-    or lead[cue.span.end..].any(word => word.spelling == "-")
+  has_dash = any at in cue.span.end..lead.size {
+    lead[at].spelling == "-" and lead[at - 1].end < lead[at].start
+  }
+
+  could_be_label = not limits.touches(lead, cue.span, Span.at(lead.size))
+    or (cue.is_spacing() and found.size > 1)
     or lead.any(word => rows.is_plural(word.spelling))
-  if is_label and not has_named_parts(tokens, chain) { term.span.first } else { term.context.first }
+  is_label = has_dash or (could_be_label and not has_named_parts(tokens, chain))
+  if is_label { term.span.first } else { term.context.first }
 }
 
 // Where the words before the token `at` begin, after any number, clause or colon.
@@ -53,9 +58,9 @@ fn after_colon(tokens: [Token], at: Int) -> Int {
 pub fn with_own_words(tokens: [Token], figure: Figure) -> Span {
   first = figure.span.first
   match figure.shape {
-    :chain(chain) if chain.stated_total?.at == first => Span {
+    :chain(chain) if chain.stated_total is some(total) and total.at == first => Span {
       ..chain.context(),
-      first: after_colon(tokens, first),
+      first: max(total.context.first, after_colon(tokens, first)),
     }
     :chain(chain) => Span { ..chain.context(), first: first_own_word(tokens, chain) }
     :row(row) => row.span
@@ -69,7 +74,7 @@ pub fn with_own_words(tokens: [Token], figure: Figure) -> Span {
 
 // Whether a chain's limit is just its total's, by the label or the equals sign's other side. A
 // total that's set apart takes no limit off the parts.
-pub fn limits_only_total(tokens: [Token], chain: Chain) -> Bool {
+pub fn limits_only_total(tokens: [Token], seen: [Token], chain: Chain) -> Bool {
   start = (tokens[..chain.span.first].find_last_where(ends_phrase) else -1) + 1
   own = chain.terms[0].context.first
   var end = if has_named_parts(tokens, chain) { own } else { chain.span.first }
@@ -84,10 +89,17 @@ pub fn limits_only_total(tokens: [Token], chain: Chain) -> Bool {
   }
 
   if cues.find(tokens[start..min(own, end)]).is_empty() {
-    has_own_limit and cues.find(tokens[start..end]).is_empty()
+    has_own_limit and cues.find(seen[start..end]).is_empty()
   } else {
     names_whole(tokens[start..end])
   }
+}
+
+// The width of anything else may be each part's, as in "Max baluster width".
+fn names_width_or_total(words: [Token]) -> Bool {
+  names =
+    names_in(words).filter(word => word is not "the" | "for" | "deck" | "stair" | "landing" | "row")
+  names_total(words) or names == ["width"]
 }
 
 // Whether a label or a heading says "Max width" or "Max total", and puts no limit on anything else.

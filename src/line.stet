@@ -87,7 +87,7 @@ fn Line.total_reading(self, chain: Chain) -> Reading {
 
 fn Line.add_chain(edit self, chain: Chain, reading: Reading) {
   is_limited = @parts.around[chain.span] is not :plain | :implied(:down)
-  has_label = is_limited and not labels.limits_only_total(@tokens, chain)
+  has_label = is_limited and not labels.limits_only_total(@tokens, @parts.tokens, chain)
   label = if chain.is_row() { @parts.around[chain.span] } else { @parts.before[chain.span] }
   around = Surroundings {
     reading,

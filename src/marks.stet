@@ -3,6 +3,7 @@ import unicode
 import ./chains { Chain, Piece, Term }
 import ./cues
 import ./edits { Edit, beside }
+import ./labels
 import ./layout { Layout, Part }
 import ./limits { Reading }
 import ./problem { Problem }
@@ -51,7 +52,11 @@ fn counts_spacings(tokens: [Token], term: Term) -> Bool {
 // chain is of spacings: the last word of "400 + 400 + 400 mm centres" isn't about one part alone.
 fn read_pieces(text: Str, tokens: [Token], chain: Chain) -> List<List<Reading?>> {
   pieces = chain.terms.flat_map(term => term.pieces)
+
+  // The "Min spacing" of "Min spacing 50 + 50 mm o.c." names no part.
+  title = tokens[chain.terms[0].context.first..labels.first_own_word(tokens, chain)]
   is_labeled = pieces.count(piece => not label(text, tokens, piece).is_empty()) > 1
+    and not cues.find(title).any(cue => cue.is_spacing())
   List.filled_by(chain.terms.size, index => {
     term = chain.terms[index]
     outer = read_term(tokens, term)

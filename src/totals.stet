@@ -42,11 +42,6 @@ pub fn names_whole(words: [Token]) -> Bool {
     or (dimension_of(words) is not none and not words.any(word => names_part(word.spelling)))
 }
 
-pub fn names_width_or_total(words: [Token]) -> Bool {
-  dimensions = words.filter_map(word => dimension(word.spelling))
-  names_total(words) or (not dimensions.is_empty() and dimensions.all(named => named is :width))
-}
-
 // A line's tokens, and the figures that they'd be if no total were tied to anything.
 // `assumed` is the unit of a plan that leaves its units out.
 data Scene { tokens: [Token], found: [Figure], assumed: Unit? = none }
