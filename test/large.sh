@@ -30,3 +30,11 @@ for joiner in ' - ' '-' ' to ' '/' ', ' ' '; do
   echo '254 mm; post 508 mm' >> plan
   timeout 20 "$PROGRAM" plan 2> /dev/null | tail -c 20 | grep -qF '8" [508 mm]'
 done
+
+# Each number of a long list gets its warning.
+awk 'BEGIN { for (i = 0; i < 100000; i++) printf "2400, "; print "3600 mm" }' > plan
+[ "$(timeout 20 "$PROGRAM" plan 2>&1 > /dev/null | grep -c 'its own unit')" = 100000 ]
+
+# Each of many chains on one line gets its label's limit.
+awk 'BEGIN { for (i = 0; i < 20000; i++) printf "Min gaps: 5 + 11 = 16 mm; " }' > plan
+[ "$(timeout 20 "$PROGRAM" plan | grep -cF '1/4" [5 mm, up]')" = 20000 ]
