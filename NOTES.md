@@ -37,10 +37,11 @@
 - A comparison is turned round by a "no" or "not" before it, or by "are not allowed" or the like
   right after its figure. It's left if those could be about something else: a "not" that's beyond a
   comma, an "and" or a "needed", or before "or more", or a ban that comes later in the sentence.
-- "Over", "above" and "below" are limits only with such a "not". They're left if it's beyond a comma,
-  and are turned round by any other.
-- The "not" of "not less than" reaches a second comparison only by an "or", even `, or`. That of "not
-  required", or of an aside such as "(not nails)", reaches none. A comma after those gives no warning.
+- "Over", "above" and "below" are limits only with such a "not". They're left if it's beyond a
+  comma, and are turned round by any other.
+- The "not" of "not less than" reaches a second comparison only by an "or", even `, or`. That of
+  "not required", or of an aside such as "(not nails)", reaches none. A comma after those gives no
+  warning.
 - Under a heading, a table's columns aren't told apart.
 - An opening `(3)` before `+`, `=`, `@` or `x` is arithmetic and no label, as `3.` is there. So is
   `#10` before `x`. With `--assume-mm`, an opening `(2400)` is a length.

@@ -1,9 +1,9 @@
 // Tells a label or a heading that limits each part of a row or a chain, as "Max risers" does, from
 // one that limits only its total, as "Max width" does.
 import ./chains { Chain }
-import ./cues { ends_clause }
+import ./cues { Cue, ends_clause }
 import ./figures { Figure }
-import ./limits
+import ./limits { Reading }
 import ./rows
 import ./tokens { Span, Token, is_times }
 import ./totals { ends_phrase, names_part, names_total, names_whole }
@@ -55,7 +55,7 @@ fn after_colon(tokens: [Token], at: Int) -> Int {
 }
 
 // A figure, with any words that are a part's or a total's own and so are no label.
-pub fn with_own_words(tokens: [Token], figure: Figure) -> Span {
+fn with_own_words(tokens: [Token], figure: Figure) -> Span {
   first = figure.span.first
   match figure.shape {
     :chain(chain) if chain.stated_total is some(total) and total.at == first => Span {
@@ -72,9 +72,10 @@ pub fn with_own_words(tokens: [Token], figure: Figure) -> Span {
   }
 }
 
-// Whether a chain's limit is just its total's, by the label or the equals sign's other side. A
-// total that's set apart takes no limit off the parts.
-pub fn limits_only_total(tokens: [Token], seen: [Token], chain: Chain) -> Bool {
+// Whether a chain's limit is just its total's, as in "Max height: 5 + 5 mm" and "5 + 5 = 10 mm
+// max". A total that's set apart takes no limit off the parts. `seen` is the line as the parts see
+// it.
+fn limits_only_total(tokens: [Token], seen: [Token], chain: Chain) -> Bool {
   start = (tokens[..chain.span.first].find_last_where(ends_phrase) else -1) + 1
   own = chain.terms[0].context.first
   var end = if has_named_parts(tokens, chain) { own } else { chain.span.first }
@@ -115,7 +116,7 @@ pub fn is_about_whole(words: [Token]) -> Bool {
 }
 
 // A line as the parts of its rows and chains see it, which is without the limits of such labels.
-pub fn seen_by_parts(tokens: [Token], found: [Figure]) -> List<Token> {
+fn seen_by_parts(tokens: [Token], found: [Figure]) -> List<Token> {
   var seen = copy tokens, start = 0
   for figure in found {
     if figure.is_lumber() { continue }
@@ -132,4 +133,37 @@ pub fn seen_by_parts(tokens: [Token], found: [Figure]) -> List<Token> {
   }
 
   seen
+}
+
+// What a line says about the parts of its rows and chains, by their figures' spans.
+pub data PartLimits {
+  tokens: List<Token> = [],  // without the limits that are about a whole chain
+  around: Map<Span, Reading> = Map(),
+  before: Map<Span, Reading> = Map(),  // by just a label or a heading
+}
+
+pub fn PartLimits.new(line: [Token], found: [Figure], heading: [Cue]) -> PartLimits {
+  if not found.any(figure => figure.shape is :chain(_) | :row(_)) { return PartLimits {} }
+  tokens = seen_by_parts(line, found)
+  lengths = found.filter(figure => not figure.is_lumber())
+  around = limits.read(tokens, lengths.map(figure => figure.span), heading)
+  before = limits.read_before(tokens, lengths.map(figure => with_own_words(line, figure)), heading)
+  var parts = PartLimits { tokens }
+  for index, figure in lengths {
+    parts.around[figure.span] = around[index]
+    parts.before[figure.span] = before[index]
+  }
+
+  parts
+}
+
+// Whether any limit is left around a chain, once those about the whole are taken away.
+pub fn PartLimits.has_limit(self, chain: Chain) -> Bool {
+  @around[chain.span] is not :plain | :implied(:down)
+}
+
+// The limit that a label or a heading puts on each part of a chain.
+pub fn PartLimits.label_of(self, line: [Token], chain: Chain) -> Reading {
+  if not @has_limit(chain) or limits_only_total(line, @tokens, chain) { return :plain }
+  if chain.is_row() { @around[chain.span] } else { @before[chain.span] }
 }

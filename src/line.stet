@@ -3,7 +3,7 @@ import ./chains { Chain }
 import ./cues { Cue }
 import ./edits { Edit }
 import ./figures { Figure, Measure }
-import ./labels
+import ./labels { PartLimits }
 import ./limits { Reading }
 import ./marks { Marked, Surroundings }
 import ./problem { Problem }
@@ -18,7 +18,7 @@ pub type Line {
   heading: [Cue],
   part_heading: [Cue],                 // as much of the heading as is about a chain's parts
   spacings: List<Span>,                // words such as "centres"
-  doubted: List<Int>,                  // in order, the tokens compared beyond a "not"'s comma
+  doubted: List<Int>,                  // in order, the numbers that is_doubted looks for
   beyond: Map<Span, Reading> = Map(),  // for each chain, what's said outside its own words
   parts: PartLimits = PartLimits {},
   total_readings: Map<Int, Reading> = Map(),  // of the totals that are figures, by their tokens
@@ -86,15 +86,12 @@ fn Line.total_reading(self, chain: Chain) -> Reading {
 }
 
 fn Line.add_chain(edit self, chain: Chain, reading: Reading) {
-  is_limited = @parts.around[chain.span] is not :plain | :implied(:down)
-  has_label = is_limited and not labels.limits_only_total(@tokens, @parts.tokens, chain)
-  label = if chain.is_row() { @parts.around[chain.span] } else { @parts.before[chain.span] }
   around = Surroundings {
     reading,
     beyond: @beyond[chain.span],
     total: @total_reading(chain),
-    label: if has_label { label } else { :plain },
-    is_spacing: is_limited and @is_spacing(chain),
+    label: @parts.label_of(@tokens, chain),
+    is_spacing: @parts.has_limit(chain) and @is_spacing(chain),
   }
 
   @add_marked(chain, marks.convert(@text, @parts.tokens, chain, around, @tape))
@@ -213,29 +210,6 @@ fn read_beyond_chains(
 
   readings = limits.read(tokens, spans, heading)
   Map.of_pairs(List.filled_by(lengths.size, index => (lengths[index].span, readings[index])))
-}
-
-// What a line says about the parts of its rows and chains, by their figures' spans.
-data PartLimits {
-  tokens: List<Token> = [],  // without the limits that are about a whole chain
-  around: Map<Span, Reading> = Map(),
-  before: Map<Span, Reading> = Map(),  // by just a label or a heading
-}
-
-fn PartLimits.new(line: [Token], found: [Figure], heading: [Cue]) -> PartLimits {
-  if not found.any(figure => figure.shape is :chain(_) | :row(_)) { return PartLimits {} }
-  tokens = labels.seen_by_parts(line, found)
-  lengths = found.filter(figure => not figure.is_lumber())
-  around = limits.read(tokens, lengths.map(figure => figure.span), heading)
-  before =
-    limits.read_before(tokens, lengths.map(figure => labels.with_own_words(line, figure)), heading)
-  var parts = PartLimits { tokens }
-  for index, figure in lengths {
-    parts.around[figure.span] = around[index]
-    parts.before[figure.span] = before[index]
-  }
-
-  parts
 }
 
 // Returns the line with its figures converted, and the marks for each chain below it.
