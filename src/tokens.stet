@@ -98,11 +98,14 @@ fn read_unit(text: Str) -> (Unit, Int)? {
   }
 
   start = scanner.offset()
-  if read_joined_unit(text[start..]) is some((joined, size)) { return (joined, start + size) }
 
   // The x of 38mmx89mm isn't part of the word.
   word = scanner.eat_chars_while(c => unicode.is_letter(c) and c is not 'x' | 'X')
-  unit = try Unit.from_word(word.lower_ascii())
+  unit = Unit.from_word(word.lower_ascii()) else {
+    (joined, size) = try read_joined_unit(text[start..])
+    return (joined, start + size)
+  }
+
   rest = text[scanner.offset()..]
   is_before_times =
     first_char(rest) is some('x' | 'X') and leading_digits(rest[1..].trim_start()) > 0
