@@ -1,11 +1,16 @@
 # Notes
 
+## Open questions
+- When a chain with stock needs a finer fraction, which tape is "what the total would be alone" on?
+  It's taken to be the finer one, which the marks are on. So such a total can differ from a lone one
+  on the shop's tape, with only the warning about the fraction.
+
 ## Rules that must always hold
 1. The converted parts of a chain add up exactly to its converted total.
 2. Errors don't pile up along a chain: each mark is the nearest one to the plan's running position,
-   unless a limit forces it away.
+   unless a limit forces it away. With stock, it's the nearest to its position after the sharing.
 3. A minimum never comes out smaller than the plan's, and a maximum never comes out larger.
-4. Any other length goes to the nearest mark of the shop's tape.
+4. Any other length goes to the nearest mark of the shop's tape, unless it's in a chain with stock.
 5. A lumber name changes only to what the supplied table says.
 6. Every converted figure keeps its original beside it, and nothing in the plan is lost.
 7. A row of equal parts with a stated total adds up exactly to its converted total, or is left whole
@@ -13,6 +18,10 @@
 8. A note that isn't a heading never changes how the notes below it are rounded.
 9. A limit in a label or a heading protects the same parts, whether they're written with plus signs
    or as a row.
+10. A stock part is exactly the table's size, and a part with a limit is never stock.
+11. Parts that share a chain's difference, and are equal in the plan, differ by one step at most.
+12. The total of a chain with stock is what it would be alone, or a warning says by how much it
+    misses.
 
 ## Other rules
 - A figure that could be read in two ways is left in metric, with a warning.
@@ -109,6 +118,13 @@
 - A sentence or a chain carries on to the next line after a plus, a word such as "than", or 60 bytes
   of unfinished prose. Prose doesn't run on into a list's item, nor a closing "at least" into a
   capitalized word. A warning names the first of those lines.
+- In a stock table, the millimetres may have decimals and "mm", but no other unit. The word is a
+  single one, with no hyphen. A fraction needn't be in lowest terms, or under 1.
+- For stock, a part's own words are those on both sides of its length, as far as a number, `+`, `=`,
+  the clause's end or its repeat's bracket, and back no further than a colon. A repeat's are those
+  outside its brackets, and count for each part inside.
+- "Centres" that are no limit don't keep a part from being stock, and nor does a total's limit.
+- A part of 0 mm takes its share like any other. It may stay at nothing, but can't go below it.
 - A figure is left if it's over 100,000 km or finer than a nanometre, and so is a chain whose
   repeats come to more than 100,000 parts. These keep a slip from overflowing or using up memory.
 - The output isn't meant to be converted again: its originals would be converted a second time.
