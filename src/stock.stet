@@ -1,0 +1,98 @@
+// The shop's table of stock: the real size of a board or a post that a plan draws in millimetres.
+import unicode
+import ./tape { Fraction, Length, inch }
+import ./tokens { Token, number_at }
+
+// `word` is in lower case.
+data Item { word: Text?, drawn: Length, real: Length }
+
+pub type Stock { items: List<Item> }
+
+pub fn Stock.new() -> Stock { Stock { items: [] } }
+
+// A token's spelling won't do, since it's the same for P1 and P2, and keeps a capital such as Ä.
+fn word_of(text: Str, token: Token) -> Text {
+  unicode.fold_simple(text[token.start..token.end].trim_suffix("."))
+}
+
+// The table's words that are among these tokens, in any case, with or without a final "s".
+pub fn Stock.words_in(self, text: Str, found: [Token]) -> List<Text> {
+  if @items.is_empty() { return [] }
+  written = Set.of(found.filter(token => token.kind is :word).map(token => word_of(text, token)))
+  @items
+    .filter_map(item => item.word)
+    .filter(
+      word => written.has(word) or written.has("{word}s") or written.has(word.trim_suffix("s"))
+    )
+}
+
+// The real size of a part that has these of the table's words, or none if it isn't stock.
+pub fn Stock.size_of(self, length: Length, words: [Text]) -> Length? {
+  @items.first_where(item => {
+    item.drawn == length and (if item.word is some(word) { words.has(word) } else { true })
+  })?.real
+}
+
+pub table Mistake | message: Str {
+  bad_line        | "expected millimetres and inches, such as 140 = 5 1/2 or post 90 = 3 1/2"
+  zero            | "a size can't be zero"
+  far_apart       | "the two sizes are more than an inch apart"
+}
+
+pub data TableError { line: Int, mistake: Mistake }
+
+// Reads "140" or "post 90".
+fn parse_drawn(text: Str) -> (Text?, Length)? {
+  found = tokens.split(text)
+  word: Text? = match found {
+    [_] => none
+    [first, _] if first.kind is :word => word_of(text, first)
+    else => return none
+  }
+
+  number = try number_at(found, found.size - 1)
+  if number.unit is some(:cm | :m) { return none }
+  length = number.length(:mm) catch _ { return none }
+  (word, length)
+}
+
+fn parse_multiple(digits: Str, unit: Int) -> Length? {
+  count = try Length.of(try digits.parse_digits(10))
+  Length.of(try count.checked_mul(unit))
+}
+
+fn parse_fraction(text: Str) -> Length? {
+  (numerator, some(denominator)) = text.cut('/') else return none
+  fraction = try Fraction.of(try denominator.parse_digits(10))
+  if fraction == 1 { none } else { parse_multiple(numerator, inch / fraction) }
+}
+
+fn parse_inches(text: Str) -> Length? {
+  match text.trim().trim_suffix("\"").words().list() {
+    [only] => parse_multiple(only, inch) else parse_fraction(only)
+    [whole, fraction] =>
+      Length.of((try parse_multiple(whole, inch)) + (try parse_fraction(fraction)))
+    else => none
+  }
+}
+
+fn parse_item(line: Str) -> Item {
+  (left, some(right)) = line.cut('=') else fail Mistake.bad_line
+  (word, drawn) = parse_drawn(left) else fail Mistake.bad_line
+  real = parse_inches(right) else fail Mistake.bad_line
+  if drawn == 0 or real == 0 { fail Mistake.zero }
+  if (drawn - real).abs() > inch { fail Mistake.far_apart }
+  Item { word, drawn, real }
+}
+
+// Reads lines such as "post 90 = 3 1/2". A line that starts with # is a comment.
+pub fn parse_table(text: Str) -> Stock {
+  var items = List<Item>()
+  for index, line in text.trim_prefix("\u{feff}").lines() {
+    if line.is_blank() or line.trim().starts_with("#") { continue }
+    item = parse_item(line) catch mistake { fail TableError { line: index + 1, mistake } }
+    items.push(item)
+  }
+
+  Stock { items }
+}
