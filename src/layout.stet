@@ -3,7 +3,10 @@ part proofs/layout
 
 import ./tape { Length, Rounding, Tape, is_as_fine }
 
-pub data Part { length: Length, rounding: Rounding = :nearest }
+// `stock` is the real size of a part that's stock. A chain that has one is laid out by
+// sharing.stet.
+pub data Part { length: Length, rounding: Rounding = :nearest, stock: Length? = none }
+  where stock is none or rounding is :nearest
 
 pub fn Part.is_plain(self) -> Bool {
   claim result == (@rounding is not :up | :down)  // The claims below rely on this.
