@@ -2,22 +2,29 @@
 import ./tape { Rounding }
 import ./tokens { Span, Token }
 
-// A figure at start..end of the text, and what it has been converted to.
-pub data Edit { start: Size, end: Size, converted: Text, rounding: Rounding }
-
-pub fn Edit.new(tokens: [Token], figure: Span, converted: Str, rounding: Rounding) -> Edit {
-  Edit { start: tokens[figure.first].start, end: tokens[figure.end - 1].end, converted, rounding }
+// What follows a figure's original.
+pub table Note | suffix: Str {
+  plain        | ""
+  up           | ", up"
+  down         | ", down"
 }
 
-table note(rounding: Rounding) -> Str {
-  :nearest => ""
-  :up      => ", up"
-  :down    => ", down"
+pub table note_for(rounding: Rounding) -> Note {
+  :nearest => :plain
+  :up      => :up
+  :down    => :down
+}
+
+// A figure at start..end of the text, and what it has been converted to.
+pub data Edit { start: Size, end: Size, converted: Text, note: Note }
+
+pub fn Edit.new(tokens: [Token], figure: Span, converted: Str, note: Note) -> Edit {
+  Edit { start: tokens[figure.first].start, end: tokens[figure.end - 1].end, converted, note }
 }
 
 // Writes a converted figure with its original beside it, as in 1" [25 mm, up].
-pub fn beside(converted: Str, original: Str, rounding: Rounding) -> Text {
-  "{converted} [{original}{note(rounding)}]"
+pub fn beside(converted: Str, original: Str, note: Note) -> Text {
+  "{converted} [{original}{note.suffix}]"
 }
 
 // Whether a fraction would be read as part of the number before it, as in 4 1/2" or 4-1/2".
@@ -32,8 +39,8 @@ fn could_be_gap(byte: u8) -> Bool { " \t\u{a0}\u{2009}\u{202f}-–—".bytes.has
 // What a reader sees in place of a figure: its conversion, and then its original in brackets.
 spec fn pair_for(text: [u8], change: Edit) -> [u8] {
   if not (change.start <= change.end <= text.size) { return [] }
-  closing = match change.rounding {
-    :nearest => "]"
+  closing = match change.note {
+    :plain => "]"
     :up => ", up]"
     :down => ", down]"
   }
@@ -70,7 +77,7 @@ pub fn apply(text: Str, edits: [Edit]) -> Text {
 
   sorted = in_order(edits)
   var output = "", done: Size = 0
-  for at, Edit { start, end, converted, rounding } in sorted {
+  for at, Edit { start, end, converted, note } in sorted {
     invariant done <= text.size and done == (if at == 0 { 0 } else { sorted[at - 1].end })
     invariant output.bytes == annotated(text, sorted[..at], done)
     invariant every change in sorted[..at] { output.bytes.contains(pair_for(text, change)) }
@@ -82,7 +89,7 @@ pub fn apply(text: Str, edits: [Edit]) -> Text {
     if output.bytes.last() is some(byte) and (byte.is_letter() or byte.is_digit()) { output += " " }
 
     if needs_brackets { output += "(" }
-    output += beside(converted, text[start..end], rounding)
+    output += beside(converted, text[start..end], note)
     if needs_brackets { output += ")" }
     done = end
   }

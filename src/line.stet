@@ -1,7 +1,7 @@
 // Converts the figures of one line, which may have been wrapped.
 import ./chains { Chain }
 import ./cues { Cue }
-import ./edits { Edit }
+import ./edits { Edit, note_for }
 import ./figures { Figure, Measure }
 import ./labels { PartLimits }
 import ./limits { Reading }
@@ -74,7 +74,7 @@ fn round_each(measures: [Measure], reading: Reading, tape: Tape) -> List<Rounded
 fn Line.add_lengths(edit self, span: Span, lengths: [Rounded]) {
   for Rounded { measure, rounding, tape } in lengths {
     converted = tape.show(tape.round(measure.length, rounding))
-    @edits.push(Edit(@tokens, Span.at(measure.at), converted, rounding))
+    @edits.push(Edit(@tokens, Span.at(measure.at), converted, note_for(rounding)))
   }
 
   if lengths.any(rounded => rounded.tape != @tape) { @warn(span, :finer_fraction) }
@@ -143,7 +143,7 @@ fn Line.add_figure(edit self, figure: Figure, reading: Reading, tape: Tape) {
   match figure.shape {
     :lengths(measures) => @add_lengths(figure.span, round_each(measures, reading, tape))
     :range(low, high) => @add_lengths(figure.span, round_range(low, high, reading, tape))
-    :lumber(name) => @edits.push(Edit(@tokens, figure.span, name, :nearest))
+    :lumber(name) => @edits.push(Edit(@tokens, figure.span, name, :plain))
     :chain(chain) => @add_chain(chain, reading)
     :row(row) => @add_row(row, figure.span, reading)
     :total => {}

@@ -2,7 +2,7 @@
 import unicode
 import ./chains { Chain, Piece, Term }
 import ./cues
-import ./edits { Edit, beside }
+import ./edits { Edit, Note, beside, note_for }
 import ./labels
 import ./layout { Layout, Part }
 import ./limits { Reading }
@@ -134,18 +134,23 @@ fn in_millimetres(length: Int) -> Text {
   "{"{length / millimetre}.{decimals}".without_trailing_zeros()} mm"
 }
 
+fn note_of(part: Part) -> Note { note_for(part.rounding) }
+
 fn write_table(expanded: Parts, laid_out: Layout, rounding: Rounding, tape: Tape) -> Text {
   var rows: List<List<Text>> = [["part", "size", "mark from start"]], position = 0
   for at, part in expanded.parts {
     position += part.length
     rows.push([
       "{at + 1} {expanded.labels[at]}".trim_end(),
-      beside(tape.show(laid_out.sizes[at]), in_millimetres(part.length), part.rounding),
-      beside(tape.show(laid_out.marks[at]), in_millimetres(position), :nearest),
+      beside(tape.show(laid_out.sizes[at]), in_millimetres(part.length), note_of(part)),
+      beside(tape.show(laid_out.marks[at]), in_millimetres(position), :plain),
     ])
   }
 
-  rows.push(["total", beside(tape.show(laid_out.total), in_millimetres(position), rounding)])
+  rows.push([
+    "total",
+    beside(tape.show(laid_out.total), in_millimetres(position), note_for(rounding)),
+  ])
   unicode.format_table(rows, [])
 }
 
@@ -160,9 +165,9 @@ fn edit_terms(
   var changes = List<Edit>(), first = 0
   for term in chain.terms {
     end = first + term.count * term.pieces.size
-    is_uniform = parts[first..end].all(part => part.rounding == parts[first].rounding)
-    rounding: Rounding = if is_uniform { parts[first].rounding } else { :nearest }
-    changes.push(Edit(tokens, term.span, tape.show(sizes[first..end].sum()), rounding))
+    is_uniform = parts[first..end].all(part => note_of(part) == note_of(parts[first]))
+    note: Note = if is_uniform { note_of(parts[first]) } else { :plain }
+    changes.push(Edit(tokens, term.span, tape.show(sizes[first..end].sum()), note))
     first = end
   }
 
@@ -185,7 +190,7 @@ fn mark_out(
   Marked {
     edits: edit_terms(tokens, chain, expanded.parts, laid_out.sizes, tape),
     total: chain.stated_total.map(
-      total => Edit(tokens, Span.at(total.at), tape.show(laid_out.total), rounding)
+      total => Edit(tokens, Span.at(total.at), tape.show(laid_out.total), note_for(rounding))
     ),
     table: write_table(expanded, laid_out, rounding, tape),
     problems,
