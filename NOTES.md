@@ -121,8 +121,9 @@
 - In a stock table, the millimetres may have decimals and "mm", but no other unit. The word is a
   single one, with no hyphen. A fraction needn't be in lowest terms, or under 1.
 - For stock, a part's own words are those on both sides of its length, as far as a number, `+`, `=`,
-  the clause's end or its repeat's bracket, and back no further than a colon. A repeat's are those
-  outside its brackets, and count for each part inside.
+  a colon, the clause's end or its repeat's bracket. A repeat's are those outside its brackets, and
+  count for each part inside. After a length, a label with a colon starts at a bracket, a dash or a
+  slash, so the "posts" of `2 @ 90 mm posts: 180 mm total` count.
 - "Centres" that are no limit don't keep a part from being stock, and nor does a total's limit.
 - A part of 0 mm takes its share like any other. It may stay at nothing, but can't go below it.
 - A figure is left if it's over 100,000 km or finer than a nanometre, and so is a chain whose

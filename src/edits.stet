@@ -7,6 +7,7 @@ pub table Note | suffix: Str {
   plain        | ""
   up           | ", up"
   down         | ", down"
+  stock        | ", stock"
 }
 
 pub table note_for(rounding: Rounding) -> Note {
@@ -43,6 +44,7 @@ spec fn pair_for(text: [u8], change: Edit) -> [u8] {
     :plain => "]"
     :up => ", up]"
     :down => ", down]"
+    :stock => ", stock]"
   }
 
   change.converted.bytes + " [".bytes + text[change.start..change.end] + closing.bytes

@@ -7,6 +7,7 @@ import ./labels { PartLimits }
 import ./limits { Reading }
 import ./marks { Marked, Surroundings }
 import ./problem { Problem }
+import ./stock { Stock }
 import ./tape { Length, Rounding, Tape }
 import ./tokens { Span, Token }
 import ./unitless
@@ -15,6 +16,7 @@ pub type Line {
   text: Str,
   tokens: [Token],
   tape: Tape,
+  stock: read Stock,
   heading: [Cue],
   part_heading: [Cue],                 // as much of the heading as is about a chain's parts
   spacings: List<Span>,                // words such as "centres"
@@ -34,12 +36,13 @@ pub fn Line.new(
   heading: [Cue],
   part_heading: [Cue],
   tape: Tape,
+  stock: Stock,
 ) -> Line {
   found = cues.find(tokens)
   spacings = found.filter(cue => cue.is_spacing()).map(cue => cue.span)
   doubted =
     found.filter(cue => cue.is_beyond_comma).filter_map(cue => cue.number_beside(tokens)).sorted()
-  Line { text, tokens, tape, heading, part_heading, spacings, doubted }
+  Line { text, tokens, tape, stock, heading, part_heading, spacings, doubted }
 }
 
 fn Line.warn(edit self, span: Span, problem: Problem) {
@@ -94,7 +97,7 @@ fn Line.add_chain(edit self, chain: Chain, reading: Reading) {
     is_spacing: @parts.has_limit(chain) and @is_spacing(chain),
   }
 
-  @add_marked(chain, marks.convert(@text, @parts.tokens, chain, around, @tape))
+  @add_marked(chain, marks.convert(@text, @parts.tokens, chain, around, @tape, @stock))
 }
 
 // `reading` is that of the row's length, with any limit that's about the whole row.
@@ -103,7 +106,7 @@ fn Line.add_row(edit self, row: Chain, size: Span, reading: Reading) {
   each_part = @parts.around[size].or_else(@parts.before[size])
   whole = reading.or_else(@beyond[size])
   total = @total_reading(row).or_else(if whole == each_part { :plain } else { whole })
-  @add_marked(row, marks.convert_row(@tokens, row, each_part, total, @tape))
+  @add_marked(row, marks.convert_row(@text, @tokens, row, each_part, total, @tape, @stock))
 }
 
 fn Line.add_marked(edit self, chain: Chain, marked: Marked) {

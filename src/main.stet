@@ -4,6 +4,7 @@ import io
 import system
 import ./lumber { Names }
 import ./plan { Shop }
+import ./stock { Stock }
 import ./tape { Fraction, Tape }
 
 // Converts the metric figures in a deck plan to feet, inches and fractions.
@@ -11,6 +12,7 @@ import ./tape { Fraction, Tape }
 data Options {
   file: cli.FileOrDash?,    // the plan, or standard input if there's none
   lumber: cli.File?,        // the table of lumber names, with lines such as 38x89 = 2x4
+  stock: cli.File?,         // the table of real sizes for chains, with lines such as 140 = 5 1/2
   fraction: Fraction = 16,  // round to 1/N of an inch
   inches: Bool,             // write 94 1/2" and not 7' 10 1/2"
   assume_mm: Bool,          // read numbers from 100 up that have no unit as millimetres
@@ -19,6 +21,7 @@ data Options {
 Options is cli.Cli {
   file as "FILE",
   lumber as "-l --lumber TABLE",
+  stock as "-s --stock TABLE",
   fraction as "-f --fraction N",
   inches as "-i --inches"
 }
@@ -37,10 +40,18 @@ fn read_lumber(file: cli.File) -> Names {
   }
 }
 
+fn read_stock(file: cli.File) -> Stock {
+  text = io.read_text(file.path()) catch e { fail BadInput { message: "{e}" } }
+  stock.parse_table(text) catch e {
+    fail BadInput { message: "{file.text()}: line {e.line}: {e.mistake.message}" }
+  }
+}
+
 fn read_shop(options: Options) -> Shop {
   Shop {
     tape: Tape { fraction: options.fraction, shows_feet: not options.inches },
     lumber: if options.lumber is some(file) { read_lumber(file) } else { Names() },
+    stock: if options.stock is some(file) { read_stock(file) } else { Stock() },
     assumes_mm: options.assume_mm,
   }
 }
@@ -60,7 +71,7 @@ fn main() -> u8 {
 
   for warning in converted.warnings {
     figure = warning.figure.words().list().join(" ")  // It may have been wrapped.
-    _ = report(1, "line {warning.line}: {figure}: {warning.problem.message}")
+    _ = report(1, "line {warning.line}: {figure}: {warning.problem.message()}")
   }
 
   if converted.warnings.is_empty() { 0 } else { 1 }

@@ -7,6 +7,8 @@ import ./labels
 import ./layout { Layout, Part }
 import ./limits { Reading }
 import ./problem { Problem }
+import ./sharing
+import ./stock { Stock }
 import ./tape { Length, Rounding, Tape, millimetre }
 import ./tokens { Span, Token, is_times }
 
@@ -74,6 +76,11 @@ fn read_pieces(text: Str, tokens: [Token], chain: Chain) -> List<List<Reading?>>
   })
 }
 
+// `real` is the size that the stock table has for the part. A part with a limit is never stock.
+fn part_of(length: Length, rounding: Rounding, real: Length?) -> Part {
+  Part { length, rounding, stock: if rounding is :nearest { real } else { none } }
+}
+
 // Lists a chain's parts, with each repeat written out. `shared` is for those with no limit of
 // their own.
 fn expand(
@@ -82,15 +89,17 @@ fn expand(
   chain: Chain,
   own: [List<Reading?>],
   shared: Reading,
+  stock: Stock,
 ) -> Parts {
   var expanded = Parts {}
   for index, term in chain.terms {
+    real_sizes = stock.sizes_for(text, tokens, term)
     var once = Parts {}
     for position, piece in term.pieces {
       reading = own[index][position] else :plain
       rounding = (if reading is :plain { shared } else { reading }).rounding()
         else fail Problem.unclear_limit
-      once.parts.push(Part { length: piece.length, rounding })
+      once.parts.push(part_of(piece.length, rounding, real_sizes[position]))
       once.labels.push(label(text, tokens, piece))
     }
 
@@ -134,7 +143,9 @@ fn in_millimetres(length: Int) -> Text {
   "{"{length / millimetre}.{decimals}".without_trailing_zeros()} mm"
 }
 
-fn note_of(part: Part) -> Note { note_for(part.rounding) }
+fn note_of(part: Part) -> Note {
+  if part.stock is none { note_for(part.rounding) } else { :stock }
+}
 
 fn write_table(expanded: Parts, laid_out: Layout, rounding: Rounding, tape: Tape) -> Text {
   var rows: List<List<Text>> = [["part", "size", "mark from start"]], position = 0
@@ -174,6 +185,31 @@ fn edit_terms(
   changes
 }
 
+data Placed { tape: Tape, laid_out: Layout, warning: Problem? }
+
+fn place_as_drawn(parts: [Part], whole: Length, rounding: Rounding, shop_tape: Tape) -> Placed {
+  (tape, laid_out) = layout.fit(parts, whole, rounding, shop_tape) else fail Problem.too_fine
+  has_drifted = layout.has_drifted(parts, laid_out.marks, tape)
+  Placed { tape, laid_out, warning: if has_drifted { :drift } else { none } }
+}
+
+fn place_with_stock(parts: [Part], whole: Length, rounding: Rounding, shop_tape: Tape) -> Placed {
+  fitted = sharing.fit(parts, whole, rounding, shop_tape) else fail Problem.stock_misfit
+
+  // A total misses only if no part has a share, so there's one warning at most.
+  warning: Problem? = if fitted.excess < 0 {
+    :total_short(fitted.tape.show(-fitted.excess))
+  } else if fitted.excess > 0 {
+    :total_long(fitted.tape.show(fitted.excess))
+  } else if fitted.changes_spacing {
+    :stock_spacing
+  } else {
+    none
+  }
+
+  Placed { tape: fitted.tape, laid_out: fitted.layout, warning }
+}
+
 // `rounding` is the total's.
 fn mark_out(
   tokens: [Token],
@@ -182,11 +218,15 @@ fn mark_out(
   rounding: Rounding,
   shop_tape: Tape,
 ) -> Marked {
-  (tape, laid_out) =
-    layout.fit(expanded.parts, chain.whole, rounding, shop_tape) else fail Problem.too_fine
+  Placed { tape, laid_out, warning } = if expanded.parts.all(part => part.stock is none) {
+    place_as_drawn(expanded.parts, chain.whole, rounding, shop_tape)
+  } else {
+    place_with_stock(expanded.parts, chain.whole, rounding, shop_tape)
+  }
+
   var problems = List<Problem>()
   if tape != shop_tape { problems.push(:finer_fraction) }
-  if layout.has_drifted(expanded.parts, laid_out.marks, tape) { problems.push(:drift) }
+  if warning is some(problem) { problems.push(problem) }
   Marked {
     edits: edit_terms(tokens, chain, expanded.parts, laid_out.sizes, tape),
     total: chain.stated_total.map(
@@ -203,6 +243,7 @@ pub fn convert(
   chain: Chain,
   around: Surroundings,
   shop_tape: Tape,
+  stock: Stock,
 ) -> Marked {
   own = read_pieces(text, tokens, chain)
   readings = own.flat_map(term => term)
@@ -229,17 +270,19 @@ pub fn convert(
 
   is_centres = reading is :implied(:down) and around.total == reading
   rounding = total_rounding(tokens, chain, outer, if is_centres { :plain } else { around.total })
-  expanded = expand(text, tokens, chain, own, shared)
+  expanded = expand(text, tokens, chain, own, shared, stock)
   mark_out(tokens, chain, expanded, rounding, shop_tape)
 }
 
 // Converts a row whose length and total have each been read as a figure of its own.
 pub fn convert_row(
+  text: Str,
   tokens: [Token],
   row: Chain,
   size: Reading,
   total: Reading,
   shop_tape: Tape,
+  stock: Stock,
 ) -> Marked {
   term = row.terms[0]
 
@@ -256,7 +299,7 @@ pub fn convert_row(
     }
   }) else fail Problem.unclear_limit
 
-  part = Part { length: term.pieces[0].length, rounding: each_part }
+  part = part_of(term.pieces[0].length, each_part, stock.sizes_for(text, tokens, term)[0])
   expanded = Parts { parts: List.filled(term.count, part), labels: List.filled(term.count, "") }
   mark_out(tokens, row, expanded, whole, shop_tape)
 }

@@ -8,13 +8,19 @@ import ./line { Line }
 import ./lumber { Names }
 import ./passages { Passage }
 import ./problem { Problem }
+import ./stock { Stock }
 import ./tape { Tape }
 import ./tokens { Token }
 import ./totals
 import ./unitless
 
 // How the shop wants its figures.
-pub data Shop { tape: Tape = Tape {}, lumber: Names = Names(), assumes_mm: Bool = false }
+pub data Shop {
+  tape: Tape = Tape {},
+  lumber: Names = Names(),
+  stock: Stock = Stock(),
+  assumes_mm: Bool = false,
+}
 
 pub data Warning { line: Int, figure: Text, problem: Problem }
 
@@ -78,7 +84,7 @@ pub fn convert(text: Str, shop: Shop) -> Converted {
     var found = figures.find(words, shop.lumber)
     far.leave_rows(places[index], words, edit found)
     part_cues: [Cue] = if heading.is_about_whole { [] } else { heading.cues }
-    var line = Line(passage.text, words, heading.cues, part_cues, shop.tape)
+    var line = Line(passage.text, words, heading.cues, part_cues, shop.tape, shop.stock)
     converted.text += line.convert(found)
     for (figure, problem) in line.problems {
       converted.warnings.push(Warning { line: passage.line, figure, problem })

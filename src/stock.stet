@@ -1,7 +1,9 @@
 // The shop's table of stock: the real size of a board or a post that a plan draws in millimetres.
 import unicode
+import ./chains { Term }
 import ./tape { Fraction, Length, inch }
 import ./tokens { Token, number_at }
+import ./totals { ends_phrase }
 
 // `word` is in lower case.
 data Item { word: Text?, drawn: Length, real: Length }
@@ -16,8 +18,7 @@ fn word_of(text: Str, token: Token) -> Text {
 }
 
 // The table's words that are among these tokens, in any case, with or without a final "s".
-pub fn Stock.words_in(self, text: Str, found: [Token]) -> List<Text> {
-  if @items.is_empty() { return [] }
+fn Stock.words_in(self, text: Str, found: [Token]) -> List<Text> {
   written = Set.of(found.filter(token => token.kind is :word).map(token => word_of(text, token)))
   @items
     .filter_map(item => item.word)
@@ -27,10 +28,40 @@ pub fn Stock.words_in(self, text: Str, found: [Token]) -> List<Text> {
 }
 
 // The real size of a part that has these of the table's words, or none if it isn't stock.
-pub fn Stock.size_of(self, length: Length, words: [Text]) -> Length? {
+fn Stock.size_of(self, length: Length, words: [Text]) -> Length? {
   @items.first_where(item => {
     item.drawn == length and (if item.word is some(word) { words.has(word) } else { true })
   })?.real
+}
+
+fn ends_own_words(token: Token) -> Bool { ends_phrase(token) or token.spelling is ":" | "+" | "=" }
+
+// The words that lead up to the token `at`, without any label that has a colon.
+fn words_before(line: [Token], at: Int) -> [Token] {
+  line[(line[..at].find_last_where(ends_own_words) else -1) + 1..at]
+}
+
+// The words after a length can run on past its clause, if its total is set apart, or into a label,
+// as in "90 mm (post to post: 270 mm)".
+fn words_after(rest: [Token]) -> [Token] {
+  end = rest.find_where(ends_own_words) else return rest
+  label = rest[..end].find_where(token => token.spelling is "(" | "-" | "/")
+  if rest[end].spelling == ":" and label is some(start) { rest[..start] } else { rest[..end] }
+}
+
+// The real size of each of a term's pieces, by its length and its own or its repeat's words.
+pub fn Stock.sizes_for(self, text: Str, line: [Token], term: Term) -> List<Length?> {
+  if @items.is_empty() { return List.filled(term.pieces.size, none) }
+  (first, last) = (term.pieces[0], term.pieces[term.pieces.size - 1])
+  of_repeat = @words_in(text, words_before(line, term.span.first))
+    + @words_in(text, words_before(line, first.context.first))
+    + @words_in(text, words_after(line[last.context.end..term.context.end]))
+  term.pieces.map(piece => {
+    var words = @words_in(text, words_before(line, piece.at))
+      + @words_in(text, words_after(line[piece.at + 1..piece.context.end]))
+    words.extend(of_repeat)
+    @size_of(piece.length, words)
+  })
 }
 
 pub table Mistake | message: Str {

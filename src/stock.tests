@@ -1,3 +1,6 @@
+import ./helpers { converted_despite, refusal }
+import ./lumber
+import ./plan { Shop }
 import ./tape { millimetre }
 
 // The size, in 64ths of an inch, that a table gives to a part with these words.
@@ -76,4 +79,84 @@ test "a size can't be zero, or more than an inch from the plan's" {
   }
 
   expect parse_table("127 = 4\n127 = 6") succeeds
+}
+
+fn shop() -> Shop {
+  Shop {
+    lumber: lumber.parse_table("38x140 = 2x6"),
+    stock: parse_table("post 90 = 3 1/2\n140 = 5 1/2\n145 = 5 1/2\n135 = 5 1/2"),
+  }
+}
+
+// Which rows of a chain's table are stock.
+fn stock_rows(text: Str) -> Text {
+  rows = plan.convert(text, shop()).text.lines().filter(row => row.starts_with("    "))
+  expect not rows.is_empty()
+  rows.filter(row => row.contains(", stock]")).map(row => copy row.trim().cut(' ').0).join(" ")
+}
+
+test stock_rows {
+  "0.14 m + 90.1 mm post"                      => "1"
+  "Post 90 + 90 mm + 9 cm post"                => "1 3"
+  "2 x (post 90 + 90) + 2 x (90 + 90 mm post)" => "1 3 6 8"
+  "2 posts @ (5 + 90) + 90 mm"                 => "2 4"
+  "2 x (90 + 5) mm posts + 90 mm"              => "1 3"
+  "Posts: 90 + post: 90 + post 90 mm"          => "3"
+  "Posts 180 mm = 90 + 90"                     => ""
+  "90 + 90 = 180 mm posts"                     => ""
+  "2 @ 90 mm, total between posts 180 mm"      => ""
+  "Total 180 mm, 2 @ 90 mm. Posts are cedar."  => ""
+  "2 gaps @ 90 mm (post to post: 180 mm)"      => ""
+  "2 @ 90 mm posts: 180 mm total"              => "1 2"
+  "140 + 140 max + clearance 140 mm"           => "1"
+}
+
+test "a row has the same stock however its total is written" {
+  total = each(" = 180 mm", ", total 180 mm", " (180 mm overall)", "\nTotal 180 mm")
+  (row, rows) = each(
+    ("2 posts @ 90 mm", "1 2"),
+    ("2 posts at 9 cm", "1 2"),
+    ("2 @ 90 mm posts", "1 2"),
+    ("Posts 2 @ 90 mm", "1 2"),
+    ("Max width: 2 posts @ 90 mm", "1 2"),
+    ("Posts: 2 @ 90 mm", ""),
+    ("Max sizes: 2 posts @ 90 mm", ""),
+    ("Minimum sizes\n2 posts @ 90 mm", ""),
+  )
+
+  expect stock_rows(row + total) == rows
+}
+
+test "a label's or a heading's limit keeps a chain's parts from being stock" {
+  expect stock_rows(each("Max risers: ", "Minimum sizes\n") + "140 + 145 = 285 mm") == ""
+}
+
+test "a repeat is called stock if all of its parts are, and a total never is" {
+  expect converted_despite(:total_short(`1/8"`), "2 x (140 + post 90) = 460 mm", shop()).lines()[0]
+    == `1' 6" [2 x (140 + post 90), stock] = 1' 6" [460 mm]`
+}
+
+test "a total that's long says by how much, even if it isn't stated" {
+  expect plan.convert("135 + 135 mm", shop()).warnings.map(warning => warning.problem.message())
+    == [`with this stock, the total is 3/8" long`]
+}
+
+test "a stated total is checked against the plan's own figures" {
+  expect refusal("140 + 140 = 279.4 mm", shop()) == :wrong_total
+}
+
+test "a total that's set apart is left with a row whose stock doesn't fit" {
+  expect refusal("2 @ 135 mm, total 270 mm max", shop()) == :stock_misfit
+}
+
+test "a stock table changes nothing but chains that have stock" {
+  text = each(
+    "Cut a post 90 mm wide, 140 mm long.",
+    "13 @ 140 mm",
+    "2 @ 38x140 x 140 mm = 280 mm",
+    "Gap 135-145 mm",
+    "Max spacing: 400 + 400 + 400 + 140 mm",
+  )
+
+  expect plan.convert(text, shop()) == plan.convert(text, Shop { ..shop(), stock: Stock() })
 }
