@@ -18,7 +18,7 @@ pub fn Part.is_plain(self) -> Bool {
 pub data Layout { sizes: List<Int>, marks: List<Int>, total: Int }
 
 // Whether a converted length is on the right side of its limit, if it has one.
-spec fn keeps_limit(converted: Int, length: Int, rounding: Rounding) -> Bool {
+pub spec fn keeps_limit(converted: Int, length: Int, rounding: Rounding) -> Bool {
   match rounding {
     :up => converted >= length
     :down => converted <= length
