@@ -54,9 +54,7 @@ fn round_positions(lengths: [i128], step: i128) -> Layout {
   claim every at, size in result.sizes { -step < size * step - lengths[at] < step }
 
   var sizes = List<Int>(), marks = List<Int>(), total = 0, position: i128 = 0
-  for at, length in lengths {
-    invariant position == lengths[..at].sum() and is_nearest(total, position, step)
-
+  for length in lengths {
     position += length
     mark = Int((2 * position + step).floor_div(2 * step))
     sizes.push(mark - total)

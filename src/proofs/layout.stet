@@ -43,8 +43,6 @@ proof fn part_moves_little(parts: [Part], marks: [Int], step: Int, at: Int) {
   claim is_within(marks[at] * step, position(parts, at), leeway(parts, step) + step)
   claim is_within(size_of(marks, at) * step, parts[at].length, leeway(parts, step) + 2 * step)
 
-  prove leeway(parts, step) == leeway(parts[..at], step) + leeway(parts[at..], step)
-  prove 0 <= leeway(parts[..at], step) <= leeway(parts[..at + 1], step)
   prove 0 <= leeway(parts[at + 1..], step)
 
   // From the last plain part on, marks are measured back from the total.

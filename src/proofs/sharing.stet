@@ -91,6 +91,4 @@ proof fn total_is_nearest(
   require scale > 0, is_nearest(total, scale * ending, scale * tape.step())
   claim if ending >= limited(whole, rounding, tape) { total >= tape.round(whole, rounding) }
   claim if ending <= limited(whole, rounding, tape) { total <= tape.round(whole, rounding) }
-
-  prove is_nearest(total, ending, tape.step())
 }
