@@ -19,6 +19,20 @@ echo '100000 boards at 72.5 mm = 7250 m' | "$PROGRAM" > out
 [ "$(wc -l < out)" -eq 100003 ]
 tail -n 1 out | grep -qF "23786' 1 1/16\" [7250000 mm]"
 
+# So has the longest repeat with stock, and every board is the same.
+printf 'board 140 = 5 1/2\n1999990 = 78740\n' > stock
+echo '50000 x (board 140 + 5) mm' | "$PROGRAM" --stock stock > out
+[ "$(grep -cF ' 5 1/2" [140 mm, stock]' out)" = 50000 ]
+tail -n 1 out | grep -qF "23786' 1 1/16\" [7250000 mm]"
+
+# The most shares of the greatest length, 100,000 km, don't overflow.
+echo '50000 x (1999990 + 10) mm' | "$PROGRAM" --stock stock --inches > out
+tail -n 1 out | grep -qF '3937007874" [100000000000 mm]'
+
+# Each part of a long chain has its words looked up.
+awk 'BEGIN { for (i = 0; i < 50000; i++) printf "board 140 + gap 5 + "; print "5 mm" }' > plan
+[ "$(timeout 20 "$PROGRAM" plan --stock stock | grep -cF '[140 mm, stock]')" = 50000 ]
+
 # Each of many rows on one line finds its total.
 awk 'BEGIN { for (i = 0; i < 20000; i++) printf "4 risers @ 190 mm, total 760 mm, " }' > plan
 "$PROGRAM" plan > out
