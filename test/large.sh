@@ -20,13 +20,13 @@ echo '100000 boards at 72.5 mm = 7250 m' | "$PROGRAM" > out
 tail -n 1 out | grep -qF "23786' 1 1/16\" [7250000 mm]"
 
 # So has the longest repeat with stock, and every board is the same.
-printf 'board 140 = 5 1/2\n1999990 = 78740\n' > stock
+printf 'board 140 = 5 1/2\n1999995 = 78740\n' > stock
 echo '50000 x (board 140 + 5) mm' | "$PROGRAM" --stock stock > out
 [ "$(grep -cF ' 5 1/2" [140 mm, stock]' out)" = 50000 ]
 tail -n 1 out | grep -qF "23786' 1 1/16\" [7250000 mm]"
 
 # The most shares of the greatest length, 100,000 km, don't overflow.
-echo '50000 x (1999990 + 10) mm' | "$PROGRAM" --stock stock --inches > out
+echo '50000 x (1999995 + 5) mm' | "$PROGRAM" --stock stock --inches > out
 tail -n 1 out | grep -qF '3937007874" [100000000000 mm]'
 
 # Each part of a long chain has its words looked up.
