@@ -17,20 +17,19 @@ fn word_of(text: Str, token: Token) -> Text {
   unicode.fold_simple(text[token.start..token.end].trim_suffix("."))
 }
 
-// The table's words that are among these tokens, in any case, with or without a final "s".
-fn Stock.words_in(self, text: Str, found: [Token]) -> List<Text> {
-  written = Set.of(found.filter(token => token.kind is :word).map(token => word_of(text, token)))
-  @items
-    .filter_map(item => item.word)
-    .filter(
-      word => written.has(word) or written.has("{word}s") or written.has(word.trim_suffix("s"))
-    )
+fn words_in(text: Str, found: [Token]) -> Set<Text> {
+  Set.of(found.filter(token => token.kind is :word).map(token => word_of(text, token)))
 }
 
-// The real size of a part that has these of the table's words, or none if it isn't stock.
-fn Stock.size_of(self, length: Length, words: [Text]) -> Length? {
+// Whether a word is among these, with or without a final "s".
+fn is_among(word: Str, words: Set<Text>) -> Bool {
+  words.has(word) or words.has("{word}s") or words.has(word.trim_suffix("s"))
+}
+
+// The real size of a part, or none if it isn't stock.
+fn Stock.size_of(self, length: Length, has_word: fn(Str) -> Bool) -> Length? {
   @items.first_where(item => {
-    item.drawn == length and (if item.word is some(word) { words.has(word) } else { true })
+    item.drawn == length and (if item.word is some(word) { has_word(word) } else { true })
   })?.real
 }
 
@@ -53,14 +52,13 @@ fn words_after(rest: [Token]) -> [Token] {
 pub fn Stock.sizes_for(self, text: Str, line: [Token], term: Term) -> List<Length?> {
   if @items.is_empty() { return List.filled(term.pieces.size, none) }
   (first, last) = (term.pieces[0], term.pieces[term.pieces.size - 1])
-  of_repeat = @words_in(text, words_before(line, term.span.first))
-    + @words_in(text, words_before(line, first.context.first))
-    + @words_in(text, words_after(line[last.context.end..term.context.end]))
+  of_repeat = words_in(text, words_before(line, term.span.first))
+    .union(words_in(text, words_before(line, first.context.first)))
+    .union(words_in(text, words_after(line[last.context.end..term.context.end])))
   term.pieces.map(piece => {
-    var words = @words_in(text, words_before(line, piece.at))
-      + @words_in(text, words_after(line[piece.at + 1..piece.context.end]))
-    words.extend(of_repeat)
-    @size_of(piece.length, words)
+    own = words_in(text, words_before(line, piece.at))
+      .union(words_in(text, words_after(line[piece.at + 1..piece.context.end])))
+    @size_of(piece.length, word => is_among(word, own) or is_among(word, of_repeat))
   })
 }
 

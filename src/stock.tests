@@ -6,8 +6,10 @@ import ./tape { millimetre }
 // The size, in 64ths of an inch, that a table gives to a part with these words.
 fn size_in(lines: Str, millimetres: u16, words: Str = "") -> Int? {
   stock = parse_table(lines)
-  named = stock.words_in(words, tokens.split(words))
-  stock.size_of(Int(millimetres) * millimetre, named).map(size => size * 64 / inch)
+  named = words_in(words, tokens.split(words))
+  stock
+    .size_of(Int(millimetres) * millimetre, word => is_among(word, named))
+    .map(size => size * 64 / inch)
 }
 
 test "inches are a whole number, a fraction or both" {
