@@ -1,9 +1,8 @@
 # Notes
 
 ## Open questions
-- When a chain with stock needs a finer fraction, which tape is "what the total would be alone" on?
-  It's taken to be the finer one, which the marks are on. So such a total can differ from a lone one
-  on the shop's tape, with only the warning about the fraction.
+- In `Max risers: 3 @ 179 = 538.2 mm`, is the maximum the printed 179 mm, or the exact 179.4 mm?
+  It's taken to be the stricter of the two, so that rule 3 holds either way. A minimum is too.
 
 ## Rules that must always hold
 1. The converted parts of a chain add up exactly to its converted total.
@@ -21,7 +20,12 @@
 10. A stock part is exactly the table's size, and a part with a limit is never stock.
 11. Parts that share a chain's difference, and are equal in the plan, differ by one step at most.
 12. The total of a chain with stock is what it would be alone, or a warning says by how much it
-    misses.
+    misses. If the chain needs a finer fraction, the total is rounded to that fraction too.
+13. A row of two or more equal parts that doesn't add up to its stated total is accepted exactly
+    when its printed size is the total divided by the count, rounded to the size's last written
+    digit (a tie either way), and is within 0.5 mm of the exact result, inclusive.
+14. The rounding of such a size never piles up: the plan's position after K of N parts is exactly
+    K/N of the total.
 
 ## Other rules
 - A figure that could be read in two ways is left in metric, with a warning.
@@ -103,6 +107,10 @@
   rise"), or is beside a row of spacings.
 - A limit in a repeat's own words is on each part, as in `3 clearances of 5` or `3 spacings of 400`.
   In a row, "centres" is no limit even there.
+- A rounded size never shows that words are a row, or that a length is its total. Between two named
+  totals, such a row takes the one that it fits, or the nearer if it fits both. If it fits neither,
+  or only one that an earlier row took, it's checked against the later one.
+- A size's last written digit may be a zero, so `180` is to the millimetre, and `18.0 cm` is too.
 - A chain whose stated total is wrong, or that's part of some other arithmetic, is left whole.
 - A limit around a chain is on its total, and "max spacing" is on each part too. "Spacing" or
   "centres" alone around a chain isn't a limit. Limits that put a mark more than a step from the
