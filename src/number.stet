@@ -73,3 +73,12 @@ pub fn Number.length(self, shared_unit: Unit) -> Length {
 
   Length.of(nanometres) else fail Problem.out_of_range
 }
+
+// How finely a number is written. Its decimals include any trailing zeros.
+pub data Precision { unit: Unit, decimals: Size }
+
+pub fn Number.precision(self, shared_unit: Unit) -> Precision {
+  unit = @unit else shared_unit
+  (_, decimals) = split_at_point(@digits, unit)
+  Precision { unit, decimals: decimals.size }
+}

@@ -1,0 +1,32 @@
+// Rows such as "14 risers @ 178.6 = 2500 mm", whose size is their total divided and rounded.
+import ./number { Precision }
+import ./tape { Length, millimetre }
+
+spec fn ten_to_the(power: Int) -> Int {
+  claim result >= 1
+
+  if power <= 0 { 1 } else { 10 * ten_to_the(power - 1) }
+}
+
+// Whether `size` is `total / count` rounded to its last digit, with a tie going either way, and is
+// within 0.5 mm of that.
+pub fn is_rounded_size(size: Length, precision: Precision, count: Int, total: Length) -> Bool {
+  claim result
+    == (count >= 2
+      and 2 * (count * size - total).abs() * ten_to_the(precision.decimals)
+        <= count * precision.unit.nanometres
+      and count * (size - 500_000) <= total <= count * (size + 500_000))
+
+  // The last digit may be finer than a nanometre, so it's multiplied by the count first.
+  var last_digits = i128(count) * precision.unit.nanometres
+  for done in 0..precision.decimals {
+    invariant if count >= 0 {
+      0 <= count * precision.unit.nanometres - last_digits * ten_to_the(done) < ten_to_the(done)
+    }
+
+    last_digits /= 10
+  }
+
+  error = (i128(count) * size - total).abs()
+  count >= 2 and 2 * error <= min(last_digits, i128(count) * millimetre)
+}
