@@ -30,8 +30,21 @@ spec fn is_within_half_step(converted: Int, length: Int, step: Int) -> Bool {
   -step <= 2 * (converted - length) <= step
 }
 
-// Where the plan ends the part at `at`.
+// Where the plan ends the part at `at`, if its parts add up to its total.
 spec fn position(parts: [Part], at: Int) -> Int { parts[..at + 1].sum(part => part.length) }
+
+// Where any plan ends that part, times the number of parts.
+spec fn scaled_position(parts: [Part], whole: Int, at: Int) -> Int {
+  parts.size * position(parts, at) + (at + 1) * (whole - parts.sum(part => part.length))
+}
+
+spec fn is_nearest_mark(mark: Int, parts: [Part], whole: Int, at: Int, step: Int) -> Bool {
+  is_within_half_step(
+    mark * step * parts.size,
+    scaled_position(parts, whole, at),
+    step * parts.size,
+  )
+}
 
 // The mark at which the part at `at` starts, or the last mark if `at` is past the end.
 spec fn start_of(marks: [Int], at: Int) -> Int {
@@ -66,11 +79,27 @@ spec fn has_room(parts: [Part], rounding: Rounding, step: Int) -> Bool {
     and (rounding is :nearest or has_plain(parts) or parts.all(part => part.rounding == rounding))
 }
 
+// Returns the plan's position at the end of each part, times the number of parts so that it's
+// exact. Parts whose size was printed rounded don't come to `whole`, and get equal shares of the
+// rest.
+fn scaled_positions(parts: [Part], whole: Length) -> List<i128> {
+  claim result.size == parts.size
+  claim every at, scaled in result { scaled == scaled_position(parts, whole, at) }
+
+  difference = whole - parts.sum(part => part.length)
+  var positions = List<i128>(), running = 0
+  for at, part in parts {
+    running += part.length
+    positions.push(i128(parts.size) * running + i128(at + 1) * difference)
+  }
+
+  positions
+}
+
 // Returns the mark at the end of each part. A plain part ends at the mark nearest its running
 // position. A minimum or a maximum is rounded by itself, and the next plain part takes up the
 // difference. The last plain part also does so for the limits after it, so that the total is right.
 fn place_marks(parts: [Part], whole: Length, rounding: Rounding, tape: Tape) -> List<Int> {
-  require whole == parts.sum(part => part.length)
   claim result.size == parts.size
   claim every at, part in parts {
     if not part.is_plain() {
@@ -81,7 +110,7 @@ fn place_marks(parts: [Part], whole: Length, rounding: Rounding, tape: Tape) -> 
 
   claim every at, part in parts {
     if part.is_plain() and parts[at + 1..].any(later => later.is_plain()) {
-      is_within_half_step(result[at] * tape.step(), position(parts, at), tape.step())
+      is_nearest_mark(result[at], parts, whole, at, tape.step())
     }
   }
 
@@ -90,21 +119,22 @@ fn place_marks(parts: [Part], whole: Length, rounding: Rounding, tape: Tape) -> 
   }
 
   last_plain = parts.find_last_where(part => part.is_plain())
-  var marks = List<Int>(), mark = 0, running = 0
+  positions = scaled_positions(parts, whole)
+  scaled_step = i128(tape.step()) * parts.size
+  var marks = List<Int>(), mark = 0
   for at, part in parts {
     invariant if last_plain is some(last) and at > last {
       mark + parts[at..].sum(limit => tape.round(limit.length, limit.rounding))
         == tape.round(whole, rounding)
     }
 
-    running += part.length
     mark = if not part.is_plain() {
       mark + tape.round(part.length, part.rounding)
     } else if at == last_plain {
       tape.round(whole, rounding)
         - parts[at + 1..].sum(limit => tape.round(limit.length, limit.rounding))
     } else {
-      tape.round(running, :nearest)
+      Int((2 * positions[at] + scaled_step).floor_div(2 * scaled_step))
     }
 
     marks.push(mark)
@@ -116,8 +146,9 @@ fn place_marks(parts: [Part], whole: Length, rounding: Rounding, tape: Tape) -> 
 // `whole` is the plan's total, and `rounding` says whether that's a limit. Returns none if the tape
 // is too coarse: a part would vanish, or the parts' limits would break the total's.
 pub fn lay_out(parts: [Part], whole: Length, rounding: Rounding, tape: Tape) -> Layout? {
-  require parts.size > 0, whole == parts.sum(part => part.length)
+  require parts.size > 0
   spec step = tape.step()
+  spec adds_up = whole == parts.sum(part => part.length)
 
   // The parts add up exactly to the total, and to each mark on the way.
   claim if result is some(layout) {
@@ -138,14 +169,22 @@ pub fn lay_out(parts: [Part], whole: Length, rounding: Rounding, tape: Tape) -> 
   // Errors don't pile up: with no limits, every mark is within half a step of the plan's position.
   spec has_no_limits = rounding is :nearest and parts.all(part => part.is_plain())
   claim if has_no_limits and result is some(layout) {
-    every at, mark in layout.marks { is_within_half_step(mark * step, position(parts, at), step) }
+    every at, mark in layout.marks { is_nearest_mark(mark, parts, whole, at, step) }
+  }
+
+  // In a row, that's an exact fraction of the total, whatever size was printed.
+  spec is_row = parts.all(part => part.length == parts[0].length)
+  claim if is_row and has_no_limits and result is some(layout) {
+    every at, mark in layout.marks {
+      is_within_half_step(mark * step * parts.size, (at + 1) * whole, step * parts.size)
+    }
   }
 
   // With limits, that holds for each plain part but the last, which makes the total right.
   claim if result is some(layout) {
     every at, part in parts {
       if part.is_plain() and parts[at + 1..].any(later => later.is_plain()) {
-        is_within_half_step(layout.marks[at] * step, position(parts, at), step)
+        is_nearest_mark(layout.marks[at], parts, whole, at, step)
       }
     }
   }
@@ -158,23 +197,27 @@ pub fn lay_out(parts: [Part], whole: Length, rounding: Rounding, tape: Tape) -> 
   // one more, and a plain part by less than a step each and two more.
   claim if result is some(layout) {
     every at, part in parts {
-      is_within(
-        layout.sizes[at] * step,
-        part.length,
-        if part.is_plain() { leeway(parts, step) + 2 * step } else { step },
-      )
+      if not part.is_plain() {
+        is_within(layout.sizes[at] * step, part.length, step)
+      } else if adds_up {
+        is_within(layout.sizes[at] * step, part.length, leeway(parts, step) + 2 * step)
+      }
     }
   }
 
-  claim if result is some(layout) {
+  claim if adds_up and result is some(layout) {
     every at, mark in layout.marks {
       is_within(mark * step, position(parts, at), leeway(parts, step) + step)
     }
   }
 
   // An ordinary chain is never refused, and nor is one with limits that has room for them.
-  claim if has_room(parts, rounding, step) { result is not none }
-  claim if has_no_limits and parts.all(part => part.length > step) { result is not none }
+  claim if adds_up and has_room(parts, rounding, step) { result is not none }
+  claim if adds_up and has_no_limits and parts.all(part => part.length > step) {
+    result is not none
+  }
+
+  claim if is_row and has_no_limits and whole > parts.size * step { result is not none }
 
   // Any other is refused only if a part would vanish, or the parts' limits would break the total's.
   spec placed = place_marks(parts, whole, rounding, tape)
@@ -184,7 +227,15 @@ pub fn lay_out(parts: [Part], whole: Length, rounding: Rounding, tape: Tape) -> 
   }
 
   marks = place_marks(parts, whole, rounding, tape)
-  proof limits_move_little(parts, marks, step)
+  proof if adds_up { exact_positions(parts, whole, marks, step) }
+  proof if is_row { row_positions(parts, whole) }
+  prove if is_row and has_no_limits and whole > parts.size * step {
+    every at in 0..parts.size { size_of(marks, at) >= 1 }
+  } by {
+    row_keeps_parts(marks, whole, step)
+  }
+
+  proof if adds_up { limits_move_little(parts, marks, step) }
   proof shared_limit_holds(parts, marks, step, rounding, parts.size)
   var sizes = List<Int>(), total = 0
   for at, mark in marks {
@@ -202,7 +253,7 @@ pub fn lay_out(parts: [Part], whole: Length, rounding: Rounding, tape: Tape) -> 
 
 // Lays a chain out on the shop's tape, or on a finer one if that's too coarse.
 pub fn fit(parts: [Part], whole: Length, rounding: Rounding, shop_tape: Tape) -> (Tape, Layout)? {
-  require parts.size > 0, whole == parts.sum(part => part.length)
+  require parts.size > 0
   claim if result is some((tape, layout)) {
     is_as_fine(tape, shop_tape) and lay_out(parts, whole, rounding, tape) == layout
   }
@@ -221,18 +272,18 @@ pub fn fit(parts: [Part], whole: Length, rounding: Rounding, shop_tape: Tape) ->
   none
 }
 
-pub fn has_drifted(parts: [Part], marks: [Int], tape: Tape) -> Bool {
+pub fn has_drifted(parts: [Part], whole: Length, marks: [Int], tape: Tape) -> Bool {
   require marks.size == parts.size
 
   // A mark that's more than a step from the plan's position is always noticed.
   claim result == any at in 0..parts.size {
-    (marks[at] * tape.step() - position(parts, at)).abs() > tape.step()
+    (marks[at] * tape.step() * parts.size - scaled_position(parts, whole, at)).abs()
+      > tape.step() * parts.size
   }
 
-  var position = 0
-  for at, part in parts {
-    position += part.length
-    if (marks[at] * tape.step() - position).abs() > tape.step() { return true }
+  scaled_step = i128(tape.step()) * parts.size
+  for at, scaled in scaled_positions(parts, whole) {
+    if (marks[at] * scaled_step - scaled).abs() > scaled_step { return true }
   }
 
   false

@@ -36,3 +36,20 @@ test "the last mark of a long deck is as true as the first" {
   // 145 m is 91,338.6 sixteenths. Rounding each part alone would give 91,000.
   expect sizes(parts)?.sum() == 91_339
 }
+
+fn marks(count: u16, size: u16, whole: Length, tape: Tape = Tape {}) -> List<Int> {
+  lay_out(List.filled(count, part(size)), whole, :nearest, tape)?.marks else panic("the row fits")
+}
+
+test "equal parts that miss their total take their positions from it" {
+  // Half of 178.4 m is 56,188.98 sixteenths. 500 parts of 178 mm would be 56,063.
+  row = marks(1000, 178, 178_400 * millimetre)
+  expect row[499] == 56_189 and row[999] == 112_378
+}
+
+test "a position that's no whole nanometre is rounded exactly" {
+  // A 128th of 505" is halfway between two 64ths.
+  fine = Tape { fraction: 64 }
+  expect marks(128, 100, 12_827 * millimetre, fine)[0] == 253
+  expect marks(128, 100, 12_827 * millimetre - 1, fine)[0] == 252
+}

@@ -189,7 +189,7 @@ data Placed { tape: Tape, laid_out: Layout, warning: Problem? }
 
 fn place_as_drawn(parts: [Part], whole: Length, rounding: Rounding, shop_tape: Tape) -> Placed {
   (tape, laid_out) = layout.fit(parts, whole, rounding, shop_tape) else fail Problem.too_fine
-  has_drifted = layout.has_drifted(parts, laid_out.marks, tape)
+  has_drifted = layout.has_drifted(parts, whole, laid_out.marks, tape)
   Placed { tape, laid_out, warning: if has_drifted { :drift } else { none } }
 }
 

@@ -78,3 +78,38 @@ proof fn shared_limit_holds(parts: [Part], marks: [Int], step: Int, rounding: Ro
 
   if end > 0 { shared_limit_holds(parts, marks, step, rounding, end - 1) }
 }
+
+proof fn exact_positions(parts: [Part], whole: Int, marks: [Int], step: Int) {
+  require marks.size == parts.size, whole == parts.sum(part => part.length)
+  claim every at, mark in marks {
+    is_nearest_mark(mark, parts, whole, at, step)
+      == is_within_half_step(mark * step, position(parts, at), step)
+  }
+}
+
+proof fn row_length(parts: [Part], length: Int, end: Int) {
+  require parts.all(part => part.length == length), 0 <= end <= parts.size
+  claim parts[..end].sum(part => part.length) == end * length
+  decreases end
+
+  if end > 0 { row_length(parts, length, end - 1) }
+}
+
+// A row's printed size cancels out of its positions.
+proof fn row_positions(parts: [Part], whole: Int) {
+  require parts.size > 0, parts.all(part => part.length == parts[0].length)
+  claim every at in 0..parts.size { scaled_position(parts, whole, at) == (at + 1) * whole } by {
+    row_length(parts, parts[0].length, at + 1)
+    row_length(parts, parts[0].length, parts.size)
+  }
+}
+
+// Positions that are over a step apart can't have the same nearest mark.
+proof fn row_keeps_parts(marks: [Int], whole: Int, step: Int) {
+  require step > 0, whole > marks.size * step
+  require every at, mark in marks {
+    is_within_half_step(mark * step * marks.size, (at + 1) * whole, step * marks.size)
+  }
+
+  claim every at in 0..marks.size { size_of(marks, at) >= 1 }
+}
