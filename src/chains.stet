@@ -1,6 +1,7 @@
 // Reads chains, such as "board 140 + gap 5 + board 140 = 285 mm" and "20 x (140 + 5) + 140 mm".
 import ./cues { ends_clause }
-import ./number { Number, Unit }
+import ./division
+import ./number { Number, Precision, Unit }
 import ./problem { Problem }
 import ./rows { Repeat, Row }
 import ./tape { Length }
@@ -26,6 +27,27 @@ pub fn Chain.context(self) -> Span {
 }
 
 pub fn Chain.is_row(self) -> Bool { @terms is [term] and term.pieces.size == 1 }
+
+// Whether it's a row that doesn't come to its total, since its size was printed rounded.
+pub fn Chain.has_rounded_size(self) -> Bool {
+  @is_row() and @terms[0].count * @terms[0].pieces[0].length != @whole
+}
+
+// Makes a stated total the chain's length. `precision` is that of its last part.
+fn Chain.accept_total(edit self, total: Length, precision: Precision) {
+  // Only a row can miss its total, and only by the rounding of its size.
+  claim succeeds
+    == (total == old @whole
+      or (@terms is [term]
+        and term.pieces is [piece]
+        and division.is_rounded_size(piece.length, precision, term.count, total)))
+  claim if succeeds { @whole == total }
+
+  is_rounded = @is_row()
+    and division.is_rounded_size(@terms[0].pieces[0].length, precision, @terms[0].count, total)
+  if total != @whole and not is_rounded { fail Problem.wrong_total }
+  @whole = total
+}
 
 type Parser {
   tokens: [Token],
@@ -215,8 +237,11 @@ fn Parser.measure(self, edit chain: Chain) {
 
   chain.whole = Length.of(whole) else fail Problem.out_of_range
   if edit chain.stated_total is some(total) {
-    total.length = @number(total).length(last_unit else panic("a chain has a part"))
-    if total.length != chain.whole { fail Problem.wrong_total }
+    shared_unit = last_unit else panic("a chain has a part")
+    total.length = @number(total).length(shared_unit)
+    last_term = chain.terms[chain.terms.size - 1]
+    precision = @number(last_term.pieces[last_term.pieces.size - 1]).precision(shared_unit)
+    chain.accept_total(total.length, precision)
   }
 }
 

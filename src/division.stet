@@ -30,3 +30,18 @@ pub fn is_rounded_size(size: Length, precision: Precision, count: Int, total: Le
   error = (i128(count) * size - total).abs()
   count >= 2 and 2 * error <= min(last_digits, i128(count) * millimetre)
 }
+
+const tenth = millimetre / 10
+
+// The position to print after `done` of such a row's parts. Only the last one is unrounded.
+pub fn shown_position(done: Int, count: Int, total: Length) -> Int {
+  require 0 < done <= count
+  claim if done == count {
+    result == total
+  } else {
+    result % 100_000 == 0 and -50_000 * count < result * count - done * total <= 50_000 * count
+  }
+
+  if done == count { return total }
+  tenth * (total.mul_div(done, count * tenth, :half_up) else panic("it's less than the total"))
+}

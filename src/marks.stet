@@ -2,6 +2,7 @@
 import unicode
 import ./chains { Chain, Piece, Term }
 import ./cues
+import ./division
 import ./edits { Edit, Note, beside, note_for }
 import ./labels
 import ./layout { Layout, Part }
@@ -147,10 +148,21 @@ fn note_of(part: Part) -> Note {
   if part.stock is none { note_for(part.rounding) } else { :stock }
 }
 
-fn write_table(expanded: Parts, laid_out: Layout, rounding: Rounding, tape: Tape) -> Text {
+fn write_table(
+  chain: Chain,
+  expanded: Parts,
+  laid_out: Layout,
+  rounding: Rounding,
+  tape: Tape,
+) -> Text {
   var rows: List<List<Text>> = [["part", "size", "mark from start"]], position = 0
   for at, part in expanded.parts {
-    position += part.length
+    position = if chain.has_rounded_size() {
+      division.shown_position(at + 1, expanded.parts.size, chain.whole)
+    } else {
+      position + part.length
+    }
+
     rows.push([
       "{at + 1} {expanded.labels[at]}".trim_end(),
       beside(tape.show(laid_out.sizes[at]), in_millimetres(part.length), note_of(part)),
@@ -232,7 +244,7 @@ fn mark_out(
     total: chain.stated_total.map(
       total => Edit(tokens, Span.at(total.at), tape.show(laid_out.total), note_for(rounding))
     ),
-    table: write_table(expanded, laid_out, rounding, tape),
+    table: write_table(chain, expanded, laid_out, rounding, tape),
     problems,
   }
 }

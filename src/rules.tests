@@ -584,14 +584,22 @@ test "risers add up to a total rise anywhere in their notes, or are left with a 
   }
 }
 
-test "a row with a wrong total is never a chain" (row: EqualParts, total: Millimetres) {
-  if total == row.count * row.size { return }
+test "a row with a wrong total is a chain only if it's sure, and its size is rounded" (
+  row: EqualParts,
+  other: Millimetres,
+) {
+  sum = row.count * row.size
+  total = each(other, sum + row.count / 2, sum + row.count / 2 + 1)
+  if total == sum { return }
   text = row.written(total)
   result = plan.convert(text, Shop {})
 
   // Only risers are sure to come to a total rise.
   is_its_total = row.stated.is_named and (row.stated is not :far or text.contains("risers"))
-  if row.wording.is_sure and is_its_total {
+  if row.wording.is_sure and is_its_total and 2 * (total - sum).abs() <= row.count {
+    expect read_table(result.text).size == row.count
+    expect not problems_in(result).has(:wrong_total)
+  } else if row.wording.is_sure and is_its_total {
     expect result.text == text
     expect result.warnings.map(warning => warning.problem) == [:wrong_total]
   } else {

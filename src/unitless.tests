@@ -24,7 +24,10 @@ test "a row of equal parts needs no unit" {
   expect assumed("3 x 25 = 75").starts_with(`2 15/16" [3 x 25] = 2 15/16" [75]`)
   expect assumed("15240 = 120 boards at 127")
     .starts_with(`50' 0" [15240] = 50' 0" [120 boards at 127]`)
-  expect refusal(each("3 @ 25 = 76", "15241 = 120 boards of 127"), Shop { assumes_mm: true })
+  expect assumed("3 @ 25 = 76").starts_with(`3" [3 @ 25] = 3" [76]`)
+  expect assumed("15241 = 120 boards of 127")
+    .starts_with(`50' 0 1/16" [15241] = 50' 0 1/16" [120 boards of 127]`)
+  expect refusal(each("3 @ 25 = 77", "15301 = 120 boards of 127"), Shop { assumes_mm: true })
     == :wrong_total
 }
 
