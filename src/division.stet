@@ -1,4 +1,5 @@
 // Rows such as "14 risers @ 178.6 = 2500 mm", whose size is their total divided and rounded.
+import ./layout { Part, keeps_limit }
 import ./number { Precision }
 import ./tape { Length, millimetre }
 
@@ -29,6 +30,26 @@ pub fn is_rounded_size(size: Length, precision: Precision, count: Int, total: Le
 
   error = (i128(count) * size - total).abs()
   count >= 2 and 2 * error <= min(last_digits, i128(count) * millimetre)
+}
+
+// A part of such a row has two lengths, the printed one and the exact one. Returns it with the
+// stricter of them if it's a limit, and with the longer if it's plain, so that it can't vanish.
+pub fn strictest(printed: Part, count: Int, total: Length) -> Part {
+  require count > 0
+  claim result.rounding == printed.rounding
+  claim every converted: Int {
+    keeps_limit(converted, result.length, printed.rounding)
+      == (keeps_limit(converted, printed.length, printed.rounding)
+        and keeps_limit(converted * count, total, printed.rounding))
+  }
+
+  length = if printed.rounding is :down {
+    min(printed.length, total / count)
+  } else {
+    max(printed.length, total.ceil_div(count))
+  }
+
+  Part { ..printed, length }
 }
 
 const tenth = millimetre / 10

@@ -1,4 +1,7 @@
+import ./helpers { converted, converted_despite, refusal }
 import ./number { Number, Unit }
+import ./plan { Shop }
+import ./stock
 
 // `total` is in millimetres.
 fn fits(count: Int, digits: Str, total: Str, unit: Unit = :mm) -> Bool {
@@ -33,4 +36,47 @@ test "a last digit can be finer than a nanometre" {
   expect fits(20, "100.0000000", "2000.000001")
   expect not fits(19, "100.0000000", "1900.000001")
   expect not fits(20, "100.{"0".repeat(50)}", "2000.000001")
+}
+
+test "a part's limit holds for both its printed size and its exact one" {
+  // 7" is 177.8 mm, and 7 1/16" is 179.3875 mm.
+  (size, total, cell) = each(
+    ("179 mm max", "358.8", `7" [179 mm, down]`),
+    ("178 mm max", "355.4", `6 15/16" [178 mm, down]`),
+    ("178 mm min", "355.4", `7 1/16" [178 mm, up]`),
+    ("179 mm min", "358.8", `7 1/8" [179 mm, up]`),
+  )
+
+  text = "2 @ {size}{each(" =", ", total")} {total} mm"
+  expect plan.convert(text, Shop {}).text.count("  {cell}") == 2
+}
+
+test "a total's limit is on the stated total" {
+  // The printed sizes come to 356 mm and 358 mm, which are on the other side of a mark.
+  expect converted("Max width: 2 @ 178 = 355.4 mm").contains(`total  1' 1 15/16" [355.4 mm, down]`)
+  expect converted("2 @ 179 mm, total 358.8 mm min").contains(`total  1' 2 3/16" [358.8 mm, up]`)
+  expect refusal("2 @ 178 mm min, total 355.4 mm max") == :too_fine
+}
+
+test "a limit's drift is measured from the total's positions" {
+  _ = converted("4 @ 178 mm max = 712.7 mm")
+  _ = converted_despite(:drift, "4 @ 178 mm max = 712.8 mm")
+}
+
+test "a part that's printed as nothing doesn't vanish" {
+  expect converted_despite(:finer_fraction, "3 @ 0 = 1 mm").count(`1/64" [0 mm]`) == 3
+}
+
+test "the printed size decides whether a part is stock" {
+  shop = Shop { stock: stock.parse_table("140 = 5 1/2\n88.9 = 3 1/2") }
+  expect not converted("2 @ 89 = 177.8 mm", shop).contains("stock")
+  expect converted_despite(:total_short(`1/16"`), "3 @ 140 = 421 mm\n", shop) == """
+    1' 4 1/2" [3 @ 140, stock] = 1' 4 1/2" [421 mm]
+        part   size                    mark from start
+        1      5 1/2" [140 mm, stock]  5 1/2" [140.3 mm]
+        2      5 1/2" [140 mm, stock]  11" [280.7 mm]
+        3      5 1/2" [140 mm, stock]  1' 4 1/2" [421 mm]
+        total  1' 4 1/2" [421 mm]
+
+    """
 }

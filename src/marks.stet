@@ -230,10 +230,13 @@ fn mark_out(
   rounding: Rounding,
   shop_tape: Tape,
 ) -> Marked {
-  Placed { tape, laid_out, warning } = if expanded.parts.all(part => part.stock is none) {
-    place_as_drawn(expanded.parts, chain.whole, rounding, shop_tape)
-  } else {
+  Placed { tape, laid_out, warning } = if expanded.parts.any(part => part.stock is not none) {
     place_with_stock(expanded.parts, chain.whole, rounding, shop_tape)
+  } else if chain.has_rounded_size() {
+    parts = expanded.parts.map(part => division.strictest(part, expanded.parts.size, chain.whole))
+    place_as_drawn(parts, chain.whole, rounding, shop_tape)
+  } else {
+    place_as_drawn(expanded.parts, chain.whole, rounding, shop_tape)
   }
 
   var problems = List<Problem>()
