@@ -241,17 +241,34 @@ fn Scene.surely_belongs(self, sum: Sum, total: Total) -> Bool {
   not is_apart and (total.dimension else measured) == measured
 }
 
+// Whether a row would be accepted with this total, as one whose size was rounded is.
+fn Scene.fits(self, sum: Sum, total: Total) -> Bool {
+  :row(repeat) = sum else return false
+  _ = chains.read_repeat(@tokens, repeat, total.at) catch _ { return false }
+  true
+}
+
 // Ties each sum that has no total yet to one beside it that it ought to have come to.
-fn Scene.broken_ties(self, sums: [Sum], totals: [Total], confirmed: [Tie]) -> List<Tie> {
+fn Scene.inexact_ties(self, sums: [Sum], totals: [Total], confirmed: [Tie]) -> List<Tie> {
   used = Set.of(confirmed.flat_map(done => [done.sum.span().first, done.total]))
-  sums.filter_map(sum => {
+  var ties = List<Tie>(), divided = Set<Int>()
+  for sum in sums {
     first = sum.span().first
-    if used.has(first) { return none }
+    if used.has(first) { continue }
     next = totals.partition_point(total => total.at < first)
-    beside = totals[max(next - 1, 0)..min(next + 1, totals.size)]
-    wrong = try beside.last_where(total => not used.has(total.at) and @surely_belongs(sum, total))
-    Tie { sum, total: wrong.at }
-  })
+    beside = totals[max(next - 1, 0)..min(next + 1, totals.size)].filter(
+      total => not used.has(total.at) and @surely_belongs(sum, total)
+    )
+    fitting = beside.filter(total => not divided.has(total.at) and @fits(sum, total))
+    if fitting.min_by(total => (@between(sum.span(), total.at).size, -total.at)) is some(own) {
+      divided.add(own.at)
+      ties.push(Tie { sum, total: own.at })
+    } else if beside.last() is some(last) {
+      ties.push(Tie { sum, total: last.at })
+    }
+  }
+
+  ties
 }
 
 fn Scene.numbers(self) -> List<Int> {
@@ -270,7 +287,7 @@ fn Scene.ties(self) -> List<Tie> {
   if sums.is_empty() { return [] }
   totals = @totals(numbers, sums)
   confirmed = @confirmed_ties(sums, totals)
-  confirmed + @broken_ties(sums, totals, confirmed)
+  confirmed + @inexact_ties(sums, totals, confirmed)
 }
 
 // The tokens of counts such as that of "120 boards at 127, total 15240", in a line whose lengths

@@ -163,3 +163,33 @@ test "a max between a row's centres and its total is on each part" {
 test "a row that fills its cell has the limit of the cell before it" {
   expect first_line("| Clearance | 2 @ 6 mm | total 12 mm |").contains("[2 @ 6 mm, up]")
 }
+
+test "a rounded row between two totals takes the one that it fits" {
+  expect first_line("Total 253 mm, 2 @ 127 mm; total 509 mm, 4 @ 127 mm")
+    == `Total 9 15/16" [253 mm], 9 15/16" [2 @ 127 mm]; total 1' 8 1/16" [509 mm], 1' 8 1/16" [4 @ 127 mm]`
+}
+
+test "rounded rows that fit each other's totals keep their own" {
+  words = each("Total TOTAL mm, 2 @ 127 mm", "2 @ 127 mm, total TOTAL mm")
+  notes = ["253", "255"].map(total => words.replace("TOTAL", total))
+  expect first_line(notes.join("; ")) == "{first_line(notes[0])}; {first_line(notes[1])}"
+}
+
+test "a rounded row's total doesn't excuse the next row's wrong one" {
+  text = "2 @ 127 mm, total 253 mm; 2 @ 127 mm, total 900 mm"
+  expect converted_despite(:wrong_total, text).lines()[0].ends_with("; 2 @ 127 mm, total 900 mm")
+}
+
+test "a rounded size doesn't show that a length is a row's total" {
+  text = each(
+    "3 @ 183.3 mm (550 mm)",
+    "3 x 183.3 mm, total 550 mm",
+    "3 @ 183.3 mm - 550 mm total",
+    "3 @ 183.3 mm, total 550",
+    "7 @ 386 mm o.c., total 2700 mm",
+    "3 @ 183.3 mm\nTotal 550 mm",
+  )
+
+  expect converted(text).lines().size == text.lines().size
+  _ = converted_despite(:far_total, "3 risers @ 183.3 mm\nTotal rise 550 mm")
+}
