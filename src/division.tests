@@ -38,6 +38,17 @@ test "a last digit can be finer than a nanometre" {
   expect not fits(20, "100.{"0".repeat(50)}", "2000.000001")
 }
 
+test "the last mark and the total keep all of the total's digits" {
+  expect converted("2 @ 127 = 254.25 mm\n") == """
+    10" [2 @ 127] = 10" [254.25 mm]
+        part   size             mark from start
+        1      5" [127 mm]      5" [127.1 mm]
+        2      5" [127 mm]      10" [254.25 mm]
+        total  10" [254.25 mm]
+
+    """
+}
+
 test "a part's limit holds for both its printed size and its exact one" {
   // 7" is 177.8 mm, and 7 1/16" is 179.3875 mm.
   (size, total, cell) = each(

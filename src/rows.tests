@@ -103,6 +103,8 @@ test "what only looks like a row is read as if it had no total" {
   text = each(
     "5 x 190 mm = 990 mm",
     "5 risers at 190 mm = 990 mm",
+    "3 x 183.3 mm = 550 mm",
+    "3 risers at 183.3 mm = 550 mm",
     "12 boards @ 3600 mm = $540",
     "5 @ 2 m = 10 m²",
     "5 @ 2 m = 10 square metres",

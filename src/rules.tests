@@ -607,6 +607,79 @@ test "a row with a wrong total is a chain only if it's sure, and its size is rou
   }
 }
 
+type Decimals = Int where 0 <= it <= 4
+
+// A row that's drawn by dividing its total. Each part is over two inches, so that no tape is too
+// coarse for it.
+data Divided { more: Count, share: Tenths, rest: Count, notation: Notation, decimals: Decimals }
+
+fn Divided.count(self) -> Int { @more + 1 }
+
+fn Divided.total(self) -> Int { @count() * (@share + 520) + @rest % @count() }
+
+// What the size's last digit stands for, in tenths.
+fn Divided.last_digit(self) -> Int { 10.pow(max(@notation.places - @decimals, 0)) }
+
+// The sizes that can be printed on each side of the exact one.
+fn Divided.sizes(self) -> List<Int> {
+  below = @total() / @count() / @last_digit()
+  [below, below + 1].map(digits => digits * @last_digit())
+}
+
+fn Divided.is_accepted(self, size: Int) -> Bool {
+  error = (@count() * size - @total()).abs()
+  error <= 5 * @count() and @sizes().all(other => (@count() * other - @total()).abs() >= error)
+}
+
+fn Divided.written(self, size: Int, stated: Stated, limit: Str = "") -> Text {
+  scale = 10.pow(@notation.places)
+  decimals = (size % scale).zero_pad(@notation.places)
+  tail = if @decimals == 0 { "" } else { @notation.point + decimals.first_bytes(@decimals) }
+  stated.written(
+    "{@count()} risers @ {size / scale}{tail}{@notation.unit}{limit}",
+    Notation.mm.written(@total()),
+  )
+}
+
+test "a divided total is accepted and marked out as a slow model says" (
+  row: Divided,
+  stated: Stated,
+  tape: Tape,
+) {
+  if not stated.is_named { return }
+  (count, size, step) = (row.count(), each(row.sizes()), per_inch / tape.fraction)
+  text = row.written(size, stated)
+  if not row.is_accepted(size) {
+    expect helpers.refusal(text, Shop { tape }) == :wrong_total
+    return
+  }
+
+  output = helpers.converted(text, Shop { tape })
+  (sizes, lines) = (read_table(output), output.lines())
+  expect sizes.size == count and figures_in(lines[0]) == [sizes.sum(), sizes.sum()]
+  for done in 1..=count {
+    error = sizes[..done].sum() * count - done * row.total() * per_tenth
+    expect -step * count < 2 * error <= step * count
+    position = mark_for(done * row.total(), 0, count * per_tenth) / (count * per_tenth)
+    expect lines[done + 1].contains("[{Notation.mm.written(size)}]  ")
+    expect lines[done + 1].ends_with("[{Notation.mm.written(position)}]")
+  }
+}
+
+test "a divided total's parts get the nearest mark that keeps both sizes' limit" (
+  row: Divided,
+  stated: Stated,
+) {
+  size = each(row.sizes())
+  if not (stated.is_named and row.is_accepted(size)) { return }
+  (word, side) = each((" min", 1), (" max", -1))
+  (count, step) = (row.count(), per_inch / 16)
+  var mark = mark_for(size, side, step)
+  while (mark * count - row.total() * per_tenth) * side < 0 { mark += side * step }
+  output = plan.convert(row.written(size, stated, word), Shop {}).text
+  expect read_table(output) == List.filled(count, mark)
+}
+
 test "a chain in mixed units adds up to its total however that's stated, and keeps its limit" (
   first: (Tenths, Notation),
   rest: List<(Tenths, Notation)>,
@@ -1185,7 +1258,7 @@ test "nothing is lost from any notes" (picks: List<u8>, assumes_mm: Bool) {
 const sum_scraps: List<Text> = [
   "1", "2", "100", "200", "0 mm", "100 mm", "200 mm", "0.4 m", "2 @ 100 mm", "2 x (100 mm)",
   "100 + 100 mm", "38x89", "@", "x", "+", "=", "(", ")", ",", ":", ".", "-", "\n", "bays of", "at",
-  "total", "wide", "min", "max",
+  "total", "wide", "min", "max", "201 mm",
 ]
 
 test "nothing is lost from notes that are crowded with totals" (picks: List<u8>, assumes_mm: Bool) {
