@@ -19,6 +19,11 @@ echo '100000 boards at 72.5 mm = 7250 m' | "$PROGRAM" > out
 [ "$(wc -l < out)" -eq 100003 ]
 tail -n 1 out | grep -qF "23786' 1 1/16\" [7250000 mm]"
 
+# So has one whose rounded size comes to 50 m more, and its middle mark is at half of the total.
+echo '100000 @ 73 = 7250000 mm' | "$PROGRAM" > out
+grep '^    50000 ' out | grep -qF "11893' 0 9/16\" [3625000 mm]"
+tail -n 1 out | grep -qF "23786' 1 1/16\" [7250000 mm]"
+
 # So has the longest repeat with stock, and every board is the same.
 printf 'board 140 = 5 1/2\n1999995 = 78740\n' > stock
 echo '50000 x (board 140 + 5) mm' | "$PROGRAM" --stock stock > out
@@ -29,6 +34,10 @@ tail -n 1 out | grep -qF "23786' 1 1/16\" [7250000 mm]"
 echo '50000 x (1999995 + 5) mm' | "$PROGRAM" --stock stock --inches > out
 tail -n 1 out | grep -qF '3937007874" [100000000000 mm]'
 
+# Nor do the positions of such a length that's been divided.
+echo '100000 @ 1000000 = 99999999999 mm' | "$PROGRAM" --inches > out
+grep '^    50000 ' out | grep -qF '1968503937" [49999999999.5 mm]'
+
 # Each part of a long chain has its words looked up.
 awk 'BEGIN { for (i = 0; i < 50000; i++) printf "board 140 + gap 5 + "; print "5 mm" }' > plan
 [ "$(timeout 20 "$PROGRAM" plan --stock stock | grep -cF '[140 mm, stock]')" = 50000 ]
@@ -37,6 +46,11 @@ awk 'BEGIN { for (i = 0; i < 50000; i++) printf "board 140 + gap 5 + "; print "5
 awk 'BEGIN { for (i = 0; i < 20000; i++) printf "4 risers @ 190 mm, total 760 mm, " }' > plan
 "$PROGRAM" plan > out
 [ "$(grep -c '^    total .*15/16" \[760 mm\]' out)" = 20000 ]
+
+# So does each of many rounded rows.
+awk 'BEGIN { for (i = 9; i < 20009; i++) printf "total %d mm, 4 @ %d mm; ", 4 * i + 1, i }' > plan
+timeout 20 "$PROGRAM" plan > out
+[ "$(grep -c '^    total ' out)" = 20000 ]
 
 # A long run of numbers is quick, whatever joins them.
 for joiner in ' - ' '-' ' to ' '/' ', ' ' '; do
