@@ -306,6 +306,9 @@ pub fn read_row(tokens: [Token], clause: Span, row: Row) -> Chain {
   var chain = parser.read_chain(row.count)
   if chain.stated_total is none { fail Problem.unclear_chain }
   parser.measure(edit chain)
+
+  // In "570 mm = 3 x 190 = 571 mm", it's the other total that shows this to be a row.
+  if chain.has_rounded_size() and not row.repeat().is_sure(tokens) { fail Problem.wrong_total }
   chain
 }
 

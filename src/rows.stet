@@ -17,7 +17,7 @@ pub fn Repeat.span(self) -> Span {
 // The tokens of its three numbers.
 pub data Row { count: Int, size: Int, total: Int }
 
-fn Row.repeat(self) -> Repeat { Repeat { count: @count, size: @size } }
+pub fn Row.repeat(self) -> Repeat { Repeat { count: @count, size: @size } }
 
 // The row, and any number that's attached to it, as in "7200 mm = 2 @ 3600 mm x 38x184".
 fn Row.reach(self, tokens: [Token]) -> Span {

@@ -67,6 +67,10 @@ test "a repeat with a wrong total is left whole" {
   expect refusal("5 risers @ 190 mm = 990 mm") == :wrong_total
 }
 
+test "a repeat that needs an exact total can't have a second one that's only close" {
+  expect refusal("570 mm = 3 x 190 = 571 mm") == :wrong_total
+}
+
 test "a count with no total, or with a lumber size, is a cut list's" {
   expect converted("13 @ 3560 mm") == `13 @ 11' 8 3/16" [3560 mm]`
   expect converted("13 @ 38x184 x 3560 mm", shop()) == `13 @ 2x8 [38x184] x 11' 8 3/16" [3560 mm]`
