@@ -230,6 +230,8 @@ fn mark_out(
   rounding: Rounding,
   shop_tape: Tape,
 ) -> Marked {
+  require chain.has_rounded_size() or chain.whole == expanded.parts.sum(part => part.length)
+
   Placed { tape, laid_out, warning } = if expanded.parts.any(part => part.stock is not none) {
     place_with_stock(expanded.parts, chain.whole, rounding, shop_tape)
   } else if chain.has_rounded_size() {
