@@ -27,13 +27,15 @@ fn read_item(tokens: [Token], previous: Int?, at: Int) -> Item? {
   Item { span: Span.at(at), length }
 }
 
-// A lumber size, a range or a chain ends a list.
+// A lumber size, a range or a chain ends a list. A row with a rounded size doesn't, since the total
+// of "5 mm plus 20 @ 140 mm = 2805 mm" only fits the row by chance.
 fn read_lists(tokens: [Token], found: [Figure]) -> List<List<Item>> {
   var lists: List<List<Item>> = [[]], previous: Int? = none
   for at, token in tokens {
     :number(number) = token.kind else continue
     is_free = if figure_at(found, at) is some(figure) {
-      figure.shape is :lengths([_]) | :unreadable(_) and not figure.is_lumber()
+      (figure.shape is :lengths([_]) | :unreadable(_) and not figure.is_lumber())
+        or (figure.shape is :chain(chain) and chain.has_rounded_size())
     } else {
       true
     }

@@ -125,6 +125,10 @@ test "a list that comes to its total is left whole" {
       "4 mm plus 4 mm = 8 mm",
       "4 mm +4 mm = 8 mm",
       "2 @ 3 m, 4 @ 2 m, total 14 m",
+      "bay 1 mm, 2 bays @ 1 mm = 3 mm",
+      "5 mm plus 20 @ 140 mm = 2805 mm",
+      "2805 mm = 20 @ 140 mm and 5 mm",
+      "Gap 5 mm, 20 @ 140 mm, total 2805 mm",
     )
   ) == :unclear_chain
 }
