@@ -1396,3 +1396,68 @@ test "a chain with stock is laid out as a slow model says" (
 
   expect warnings == expected
 }
+
+table Limit   | words: Str                  | side: Int {
+  min_noun    | "min height SIZE"           | 1
+  min_phrase  | "a minimum bearing of SIZE" | 1
+  min_last    | "guard SIZE high min"       | 1
+  min_after   | "SIZE min"                  | 1
+  clearance   | "clearance SIZE"            | 1
+  at_least    | "rails at least SIZE high"  | 1
+  max_noun    | "max gap SIZE"              | -1
+  max_label   | "max opening: SIZE"         | -1
+  max_last    | "SIZE overhang max"         | -1
+  spacing     | "baluster spacing SIZE"     | -1
+  centres     | "SIZE centres"              | -1
+  min_spacing | "min bolt spacing SIZE"     | 1
+}
+
+fn Limit.written(self, millimetres: Int) -> Text { @words.replace("SIZE", "{millimetres} mm") }
+
+test "each figure keeps its own limit, whatever is in brackets or after \"with\"" (
+  limits: [Limit; 3],
+  size: OverAStep,
+) {
+  words = each(
+    "FIRST (SECOND) (THIRD)",
+    "FIRST (SECOND with THIRD)",
+    "FIRST with SECOND (THIRD)",
+    "Deck with FIRST with SECOND with THIRD",
+  )
+
+  text = words
+    .replace("FIRST", limits[0].written(size))
+    .replace("SECOND", limits[1].written(size))
+    .replace("THIRD", limits[2].written(size))
+  expect figures_in(helpers.converted(text)) == limits.map(limit => sixteenth(size, limit.side))
+}
+
+test "a note rounds the same with a limit on something else in brackets or after \"with\"" (
+  other: Limit,
+  count: Count,
+  size: OverAStep,
+) {
+  // The ~ is where the other limit goes.
+  note = each(
+    "Board SIZE~",
+    "Bolts at SIZE centres~",
+    "Clearance SIZE~",
+    "Max span~ is SIZE",
+    "Joist spacing~: SIZE",
+    "Minimum heights\nGuard SIZE~",
+    "Maximum spans\nJoists~ are SIZE",
+    "board SIZE + gap SIZE~",
+    "2 risers @ SIZE = TWICE~",
+    "2 risers @ SIZE~, total TWICE",
+    "Max risers~: 2 @ SIZE = TWICE",
+  )
+    .replace("SIZE", "{size} mm")
+    .replace("TWICE", "{2 * size} mm")
+
+  // This length is on a mark, and is longer than any of the note's.
+  limit = each(other.written(25_400), "min {count} per board", "{count} screws max")
+  aside = each(" ({limit})", " with {limit}")
+  converted = "83' 4\" [25400 mm, {if other.side > 0 { "up" } else { "down" }}]"
+  output = plan.convert(note.replace("~", aside), Shop {}).text.replace(converted, "25400 mm")
+  expect output.replace(aside, "") == plan.convert(note.replace("~", ""), Shop {}).text
+}
