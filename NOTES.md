@@ -1,6 +1,9 @@
 # Notes
 
 ## Open questions
+- No word outside brackets overrides a limit word inside them. Does that go for
+  `Min spacing (50 mm centres)` and `Bolts (50 mm centres) min`? Rule 3 keeps them minimums, and
+  `(50 mm centres)` under the heading `Minimum spacings` is left with a warning.
 - In `Max risers: 3 @ 179 = 538.2 mm`, is the maximum the printed 179 mm, or the exact 179.4 mm?
   It's taken to be the stricter of the two, so that rule 3 holds either way. A minimum is too.
 
@@ -26,6 +29,7 @@
     digit (a tie either way), and is within 0.5 mm of the exact result, inclusive.
 14. The rounding of such a size never piles up: the plan's position after K of N parts is exactly
     K/N of the total.
+15. A figure's own limit is never reversed by its neighbor's.
 
 ## Other rules
 - A figure that could be read in two ways is left in metric, with a warning.
@@ -43,6 +47,13 @@
   "max". Those of `5 mm min. Boards` and `post ht. Boards` do.
 - A limit word between two figures may go to both. It passes over a figure that only describes
   something, as in "max span for 25 mm boards", unless "and" or its clause's end comes next.
+- In brackets or after "with", a number isn't a limit word's own if it's past a comma, an "if" or a
+  "where", is a reference (`min per Table 9`), only describes something (`max at 400 mm centres`),
+  or is the same limit in inches (`42" min`). A count may be a word, up to "twelve".
+- A limit word that has its own number there still reaches forward, to a figure with no other limit.
+  The words after "with" end with their sentence, at a semicolon or a bar, or at the verb or colon
+  of `Max span with min 2 bolts is 3 m`.
+- A "no" that has had its comparison reaches into brackets only by an "or".
 - A limit word after a size or a list (`100 mm wide x 200 mm high max`, `400 mm and 600 mm centres`)
   is on each figure that has none of its own. One in a cell (`| Clearance | 5 mm |`) is on the
   figures that fill the next cells. If a heading or an earlier "min" or "max" says otherwise,

@@ -116,6 +116,14 @@ fn Parser.after_loose_count(self, at: Int) -> Int? {
   if spelling_at(@tokens, joiner + 1) is "least" | "most" { joiner } else { joiner + 1 }
 }
 
+// The words from `first` to here that go with a figure. Those of an aside beside it don't.
+fn Parser.context(self, first: Int, figure: Span) -> Span {
+  (left, right) = (@tokens[figure.first].aside, @tokens[figure.end - 1].aside)
+  before = @tokens[first..figure.first].find_last_where(token => token.aside > left) else -1
+  after = @tokens[figure.end..@at].find_where(token => token.aside > right) else (@at - figure.end)
+  Span { first: first + before + 1, end: figure.end + after }
+}
+
 // Reads a number and the filler around it, up to `stop` if that comes first.
 fn Parser.read_piece(edit self, stop: Str = "") -> Piece {
   first = @at
@@ -123,7 +131,7 @@ fn Parser.read_piece(edit self, stop: Str = "") -> Piece {
   if not @is_number(at) { fail Problem.unclear_chain }
   @at = at + 1
   while @is_filler(@at) and @next() != stop { @at += 1 }
-  Piece { at, context: Span { first, end: @at } }
+  Piece { at, context: @context(first, Span.at(at)) }
 }
 
 // Reads what follows the opening bracket of a repeat.
@@ -156,7 +164,8 @@ fn Parser.read_term(edit self) -> Term {
   if not is_group and is_times(@tokens[body - 1].spelling) { @has_bare_times = true }
   end = if is_group { @at } else { pieces[0].at + 1 }
   @at = @after_filler(@at)
-  Term { span: Span { first: start, end }, context: Span { first, end: @at }, count, pieces }
+  span = Span { first: start, end }
+  Term { span, context: @context(first, span), count, pieces }
 }
 
 // Finds the chain's first number, which may be the count of a repeat.

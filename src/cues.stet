@@ -248,12 +248,16 @@ pub fn find(tokens: [Token]) -> List<Cue> {
       if is_negation(tokens, at) {
         earlier = :sure
         is_aside = spelling_at(tokens, at - 1) == "("
-      } else if is_aside and tokens[at].spelling == ")" {
-        earlier = outside
+      } else if tokens[at].spelling == ")" {
+        if is_aside or (was_negated and outside is :sure) { earlier = outside }
         is_aside = false
+      } else if tokens[at].spelling == "(" {
+        outside = earlier
+
+        // The "no" of "No gap over 5 mm (rail higher than 1 m)" has its comparison already.
+        if was_negated and earlier is :sure { earlier = :spent }
       } else {
         earlier = earlier.past(tokens[at].spelling)
-        if tokens[at].spelling == "(" { outside = earlier }
       }
 
       if earlier is :absent { was_negated = false }

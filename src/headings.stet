@@ -27,7 +27,7 @@ fn after_label_number(tokens: [Token], at: Int) -> Int {
 }
 
 // A large number after some words is more likely to be a size, as in "Step 190 max".
-table is_label_word(word: Str, is_small: Bool) -> Bool {
+pub table is_label_word(word: Str, is_small: Bool) -> Bool {
   "table" or "note" or "section" or "clause" or "article" or "appendix" | _ => true
   "figure" or "fig" or "detail" or "drawing" or "schedule" or "item" | _ => true
   "step" or "part" or "sheet" or "page" or "option" or "type" | true => true

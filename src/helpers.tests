@@ -22,3 +22,19 @@ pub fn converted_despite(problem: Problem, text: Str, shop: Shop = Shop {}) -> T
   expect result.warnings.map(warning => warning.problem) == [problem]
   result.text
 }
+
+// Shows how each figure of a plan with no warnings was rounded, as "up", "down" or "-".
+pub fn directions(text: Str) -> Text {
+  originals = converted(text).split(']').list()
+  originals[..originals.size - 1]
+    .map(original => {
+      if original.ends_with(", up") {
+        "up"
+      } else if original.ends_with(", down") {
+        "down"
+      } else {
+        "-"
+      }
+    })
+    .join(" ")
+}

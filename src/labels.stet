@@ -15,7 +15,7 @@ fn erase_limits(edit words: [Token]) {
 }
 
 // The words that aren't limit words.
-fn names_in(words: [Token]) -> List<Text> {
+pub fn names_in(words: [Token]) -> List<Text> {
   var rest = copy words
   erase_limits(edit rest)
   rest.retain(word => word.kind is :word and word.spelling is not "" | "no" | "not" | "of")
@@ -76,7 +76,10 @@ fn with_own_words(tokens: [Token], figure: Figure) -> Span {
 // max". A total that's set apart takes no limit off the parts. `seen` is the line as the parts see
 // it.
 fn limits_only_total(tokens: [Token], seen: [Token], chain: Chain) -> Bool {
-  start = (tokens[..chain.span.first].find_last_where(ends_phrase) else -1) + 1
+  aside = tokens[chain.span.first].aside
+  last =
+    tokens[..chain.span.first].find_last_where(word => ends_phrase(word) and word.aside <= aside)
+  start = (last else -1) + 1
   own = chain.terms[0].context.first
   var end = if has_named_parts(tokens, chain) { own } else { chain.span.first }
   var has_own_limit = false
@@ -92,7 +95,7 @@ fn limits_only_total(tokens: [Token], seen: [Token], chain: Chain) -> Bool {
   if cues.find(tokens[start..min(own, end)]).is_empty() {
     has_own_limit and cues.find(seen[start..end]).is_empty()
   } else {
-    names_whole(tokens[start..end])
+    names_whole(tokens[start..end].filter(word => word.aside <= aside))
   }
 }
 

@@ -87,12 +87,16 @@ fn fills_cell_after(tokens: [Token], at: Int, figure: Span) -> Bool {
     and is_last_in_clause(tokens, figure)
 }
 
+pub fn leads_to_description(word: Str) -> Bool {
+  word is "for" | "from" | "with" | "between" | "using" | "on" | "onto" | "into" | "above" | "below"
+    | "around" | "against"
+}
+
 // Whether a figure only describes something else, as in "max span for 25 mm boards".
 fn is_description(tokens: [Token], figure: Span) -> Bool {
   if is_last_in_clause(tokens, figure) or tokens[figure.end].spelling == "and" { return false }
   has_article = spelling_at(tokens, figure.first - 1) is "the" | "a" | "an" | "each"
-  spelling_at(tokens, figure.first - (if has_article { 2 } else { 1 })) is "for" | "from" | "with"
-    | "between" | "using" | "on" | "onto" | "into" | "above" | "below" | "around" | "against"
+  leads_to_description(spelling_at(tokens, figure.first - (if has_article { 2 } else { 1 })))
 }
 
 // Whether a cue has a clause to itself, as in "900 mm high, minimum, and".
@@ -222,9 +226,12 @@ fn decide(votes: [Vote]) -> Reading {
   }
 }
 
-fn collect_ballots(tokens: [Token], figures: [Span]) -> List<Ballot> {
-  stops = Punctuation(tokens)
-  found = cues.find(tokens)
+fn collect_ballots(
+  tokens: [Token],
+  stops: Punctuation,
+  figures: [Span],
+  found: [Cue],
+) -> List<Ballot> {
   var ballots = List.filled(figures.size, Ballot {})
   for index, cue in found {
     next = figures.partition_point(figure => figure.first < cue.span.end)
@@ -343,14 +350,79 @@ fn read_ballots(
   readings
 }
 
+// The figures of one aside, or those that are in none, with their places among the line's.
+data Group { places: List<Int> = [], figures: List<Span> = [], cues: List<Cue> = [] }
+
+fn group_by_aside(tokens: [Token], figures: [Span], found: [Cue]) -> Map<Int, Group> {
+  var groups = Map<Int, Group>()
+  for place, figure in figures {
+    aside = min(tokens[figure.first].aside, tokens[figure.end - 1].aside)
+    edit group = groups.get_or_insert(aside, Group {})
+    group.places.push(place)
+
+    // A figure takes in an aside that follows it, so that it still touches the words after that.
+    var end = figure.end
+    while tokens.get(end) is some(next) and next.aside > aside { end += 1 }
+    group.figures.push(Span { ..figure, end })
+  }
+
+  for cue in found {
+    if edit groups.get(tokens[cue.span.first].aside) is some(group) { group.cues.push(cue) }
+  }
+
+  groups
+}
+
+// Whether a heading is about just what an aside has, as "Minimum spacings" is for "(50 mm
+// centres)".
+fn Group.is_named_by(self, heading: [Cue]) -> Bool {
+  @cues.all(own => {
+    not own.is_stated and heading.any(cue => not cue.is_stated and cue.rounding == own.rounding)
+  })
+}
+
+fn without_later_votes(take ballots: List<Ballot>) -> List<Ballot> {
+  for edit ballot in ballots { ballot.from_after.clear() }
+  ballots
+}
+
+// Each aside is read by itself, and the rest of the line without them. A figure that has no limit
+// then takes that of any earlier word, so a limit reaches forward across a bracket, but not back.
+fn read_groups(
+  tokens: [Token],
+  figures: [Span],
+  heading: [Cue],
+  reads_after: Bool,
+) -> List<Reading> {
+  (stops, found) = (Punctuation(tokens), cues.find(tokens))
+  var readings = List.filled(figures.size, Reading.plain)
+  if tokens.any(token => token.aside != 0) {
+    ballots = without_later_votes(collect_ballots(tokens, stops, figures, found))
+    readings = read_ballots(tokens, figures, heading, ballots)
+  }
+
+  for aside, group in group_by_aside(tokens, figures, found) {
+    var ballots = collect_ballots(tokens, stops, group.figures, group.cues)
+    if not reads_after { ballots = without_later_votes(ballots) }
+    inherited: [Cue] = if aside == 0 or group.is_named_by(heading) { heading } else { [] }
+    for index, own in read_ballots(tokens, group.figures, inherited, ballots) {
+      edit reading = readings[group.places[index]]
+
+      // The length of "Max span with min 2 bolts, 3 m" is in the aside, but has its own word.
+      gives_way = aside != 0 and own is :carried(_) and reading is :stated(_) | :unclear
+      if not gives_way { reading = own.or_else(reading) }
+    }
+  }
+
+  readings
+}
+
 // Returns a reading for each figure. The figures have to be in order.
 pub fn read(tokens: [Token], figures: [Span], heading: [Cue] = []) -> List<Reading> {
-  read_ballots(tokens, figures, heading, collect_ballots(tokens, figures))
+  read_groups(tokens, figures, heading, reads_after: true)
 }
 
 // The same, by only the heading and the words that come before each figure.
 pub fn read_before(tokens: [Token], figures: [Span], heading: [Cue]) -> List<Reading> {
-  var ballots = collect_ballots(tokens, figures)
-  for edit ballot in ballots { ballot.from_after.clear() }
-  read_ballots(tokens, figures, heading, ballots)
+  read_groups(tokens, figures, heading, reads_after: false)
 }

@@ -122,8 +122,10 @@ fn Line.add_marked(edit self, chain: Chain, marked: Marked) {
 
 // Whether the words around a chain say that its parts are spacings.
 fn Line.is_spacing(self, chain: Chain) -> Bool {
-  @heading.any(cue => cue.is_spacing())
-    or @spacings.any(cue => cue.end <= chain.span.first or cue.first >= chain.span.end)
+  @heading.any(cue => cue.is_spacing()) or @spacings.any(cue => {
+    (cue.end <= chain.span.first or cue.first >= chain.span.end)
+      and @tokens[cue.first].aside <= @tokens[chain.span.first].aside
+  })
 }
 
 // Whether a figure is like that of "No nails, lay boards over 38 mm battens". Words alone can't

@@ -1,4 +1,5 @@
 // Converts a whole plan, a passage at a time.
+import ./asides
 import ./cues { Cue }
 import ./far_totals { FarTotals, Place }
 import ./figures { Figure }
@@ -49,6 +50,7 @@ fn Heading.after(take self, text: Str, line: [Token], found: [Figure]) -> Headin
 fn read_words(passage: Passage, shop: Shop) -> List<Token> {
   var words = passage.tokens()
   if shop.assumes_mm { unitless.assume_millimetres(edit words, shop.lumber) }
+  asides.mark(edit words)
   words
 }
 

@@ -1448,7 +1448,7 @@ test "a note rounds the same with a limit on something else in brackets or after
     "Maximum spans\nJoists~ are SIZE",
     "board SIZE + gap SIZE~",
     "2 risers @ SIZE = TWICE~",
-    "2 risers @ SIZE~, total TWICE",
+    "Total TWICE, 2 risers @ SIZE~",
     "Max risers~: 2 @ SIZE = TWICE",
   )
     .replace("SIZE", "{size} mm")
@@ -1457,6 +1457,13 @@ test "a note rounds the same with a limit on something else in brackets or after
   // This length is on a mark, and is longer than any of the note's.
   limit = each(other.written(25_400), "min {count} per board", "{count} screws max")
   aside = each(" ({limit})", " with {limit}")
+
+  // With only a bracket between a chain and a number, it could be a product.
+  if note.find_in(ascii_set("+=")) is not none and note.ends_with("~") and aside[2].is_digit() {
+    expect helpers.refusal(note.replace("~", aside)) == :unclear_chain
+    return
+  }
+
   converted = "83' 4\" [25400 mm, {if other.side > 0 { "up" } else { "down" }}]"
   output = plan.convert(note.replace("~", aside), Shop {}).text.replace(converted, "25400 mm")
   expect output.replace(aside, "") == plan.convert(note.replace("~", ""), Shop {}).text

@@ -11,6 +11,7 @@ pub data Token {
   spelling: Text,  // one spelling for all the ways to write a word or a symbol, and "" for a number
   start: Size,     // where it is in the text, in bytes
   end: Size,
+  aside: Int = 0,  // the same for each token of an aside, larger for one inside it, and 0 outside
 }
 
 // The tokens first..end of a list.

@@ -1,0 +1,70 @@
+import ./helpers { directions }
+import ./plan
+import ./stock
+
+test "a limit with no figure or count of its own in its brackets reaches back" {
+  words = each(
+    "min per Table 9",
+    "min to BS 6180",
+    "min OBC 9.8.8",
+    "NBC 2020 min",
+    "min, 2 places",
+    "min at stair 2",
+    "min for 2 storeys",
+    "42\" min",
+    "min 42 in",
+  )
+
+  expect directions("Guard 1070 mm ({words})") == "up"
+  expect directions("Guard 1070 mm (min, max gap 100 mm)") == "up down"
+  expect directions("Guard 1070 mm (min where the drop exceeds 1800 mm)") == "up up"
+  expect directions("Span 3200 mm (max {each("at 400 mm centres", "for boards of 38 mm")})")
+    == "down down"
+}
+
+test "a limit's own count or figure can be written in many ways" {
+  words = each("at least two per board", "typ, min 2 each", "38 kg min", "min screws per board: 2")
+  expect directions("Joists 400 mm o.c. ({words})") == "down"
+  expect directions("Spacing 100 mm (min distance from edge 50 mm typ.)") == "down up"
+}
+
+test "the words on each side of an aside go together" {
+  expect directions("Joists 400 mm (min bearing 38 mm) o.c.") == "down up"
+  expect directions("Max span 3 m (min bearing 38 mm), 4 m for oak") == "down up down"
+  expect directions("| Spacing | 100 mm (min height 1070 mm) | 90 mm |") == "down up down"
+  expect directions("Max span with min 2 bolts, 3200 mm") == "down"
+}
+
+test "an aside's limit still reaches forward, and so does one before it" {
+  expect directions("Max span 3 m with min bearing 38 mm on wood, 75 mm on brick") == "down up up"
+  expect directions("Guard (max opening 100 mm), 150 mm at stairs") == "down down"
+  expect directions("Max span (pine 2400 mm, min bearing 38 mm)") == "down up"
+}
+
+test "a spacing in brackets is a minimum if the words around them say just that" {
+  expect directions(each("Minimum bolt spacing (50 mm centres)", "Bolts (50 mm centres) min"))
+    == "up"
+  expect directions(each("Min joist size (400 mm centres)", "Bolts (400 mm centres) min 2 each"))
+    == "down"
+  expect helpers.refusal("Minimum spacings\nBolts (50 mm centres)") == :unclear_limit
+}
+
+test "a \"no\" reaches into an aside only if it has had no comparison yet" {
+  expect directions(each("No guard with openings over 100 mm", "No gap (wider than 100 mm)"))
+    == "down"
+  expect directions("No gap wider than 100 mm (guard higher than 1070 mm)") == "down up"
+  expect directions("No gap wider than 100 mm (or longer than 200 mm)") == "down down"
+  expect directions("No gap (height not less than 900 mm) shall exceed 100 mm") == "up down"
+  aside = each("typ", "wood, steel", "wood or steel")
+  expect directions("No deck over 600 mm ({aside}) may have rails under 900 mm") == "down up"
+}
+
+test "an aside's words are no part of a row's label" {
+  expect helpers.converted("Max risers (guard 1 m high min): 2 @ 178 = 356 mm")
+    .contains("178, down]")
+}
+
+test "an aside can open inside a repeat of stock" {
+  shop = plan.Shop { stock: stock.parse_table("bay 127 = 5") }
+  expect helpers.converted("254 mm total 2 (bays of 127 mm min", shop).contains("127 mm, up]")
+}
