@@ -1468,3 +1468,54 @@ test "a note rounds the same with a limit on something else in brackets or after
   output = plan.convert(note.replace("~", aside), Shop {}).text.replace(converted, "25400 mm")
   expect output.replace(aside, "") == plan.convert(note.replace("~", ""), Shop {}).text
 }
+
+test "a wrapped note converts as it does on one line, and so does the note below it" (
+  size: OverAStep,
+  breaks: [Bool; 8],
+) {
+  // Each ~ is where a line can end.
+  words = each(
+    "Guard shall~not~be~less than~SIZE high.",
+    "The~guard must~be~no~less than~SIZE high.",
+    "No~opening in the~guard shall~exceed~SIZE.",
+    "Openings are~not~to~exceed~SIZE",
+    "Rails are~at~least~SIZE high and~gaps SIZE or~less.",
+    "Joists at~SIZE centres with~a minimum~bearing of~SIZE.",
+    "Provide a minimum~SIZE bearing.",
+    "Stair is~2 risers of~SIZE = TWICE",
+    "No opening between the balusters or under the rail of the upper deck~guard shall~exceed SIZE.",
+    "No opening between the balusters or under the rail of the upper deck,~"
+      + "landing or stair, whether it is made of timber, of glass or of steel~wire, may exceed SIZE.",
+  )
+
+  note = words.replace("SIZE", "{size} mm").replace("TWICE", "{2 * size} mm") + "\nPost 900 mm."
+  text = each(note, note.upper_ascii(), note.upper_ascii().replace(" MM", " mm"))
+  ending = each("\n", " \r\n  ")
+  var wrapped = ""
+  for index, piece in text.split('~').list() {
+    if index > 0 {
+      wrapped += if breaks[index] { ending } else { " " }
+    }
+
+    wrapped += piece
+  }
+
+  (result, expected) =
+    (plan.convert(wrapped, Shop {}), plan.convert(text.replace("~", " "), Shop {}))
+  expect without_spaces(result.text) == without_spaces(expected.text)
+  expect problems_in(result) == problems_in(expected)
+}
+
+test "any number that's parted from its unit is left, with a warning" (
+  tenths: Tenths,
+  notation: Notation,
+  assumes_mm: Bool,
+) {
+  words = each("Guard SIZE min.", "(SIZE)", "90 mm + SIZE", "2 @ SIZE", "38x89 x SIZE", "1 to SIZE")
+  parted = notation.digits(10_000 + tenths) + each("\n", " \r\n\t") + notation.unit.trim()
+  length = each(parted, parted.upper_ascii())
+  shop = Shop { lumber: lumber.parse_table("38x89 = 2x4"), assumes_mm }
+  result = plan.convert(words.replace("SIZE", length), shop)
+  expect result.text.contains(length) and not result.text.contains("{length}]")
+  expect result.warnings is [warning] and warning.figure.ends_with(length)
+}
