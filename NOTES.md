@@ -30,6 +30,8 @@
 14. The rounding of such a size never piles up: the plan's position after K of N parts is exactly
     K/N of the total.
 15. A figure's own limit is never reversed by its neighbor's.
+16. A note that's wrapped as README.md describes gets the figures and marks that it gets on one
+    line, and its limit ends where it would there.
 
 ## Other rules
 - A figure that could be read in two ways is left in metric, with a warning.
@@ -134,9 +136,9 @@
   part's own if another part has a name (`min gap 5 + board 140 mm`), or if they end in a lone limit
   word and have no plural. A limit from earlier in the sentence is on each part, as a label's is.
 - A limit word beside a total with an `=` takes a heading's limit off the parts.
-- A sentence or a chain carries on to the next line after a plus, a word such as "than", or 60 bytes
-  of unfinished prose. Prose doesn't run on into a list's item, nor a closing "at least" into a
-  capitalized word. A warning names the first of those lines.
+- A warning about a wrapped note names its first line.
+- A line is in capitals even if its units and the x of `38x89` are small. An abbreviation's dot that
+  ends the next line will do for its full stop.
 - In a stock table, the millimetres may have decimals and "mm", but no other unit. The word is a
   single one, with no hyphen. A fraction needn't be in lowest terms, or under 1.
 - For stock, a part's own words are those on both sides of its length, as far as a number, `+`, `=`,

@@ -236,6 +236,15 @@ fn find_bans(tokens: [Token]) -> List<Negation> {
   bans
 }
 
+// Whether an "or" begins "or under the rail", which says where something is and compares nothing.
+fn is_before_place(tokens: [Token], at: Int) -> Bool {
+  tokens[at].spelling == "or"
+    and spelling_at(tokens, at + 1) is "under" | "over"
+    and spelling_at(tokens, at + 2) is "the" | "a" | "an" | "any" | "each"
+    and number_at(tokens, at - 1) is none
+    and not is_extent(spelling_at(tokens, at - 1))
+}
+
 // A comparison that may or may not be negated gives a cue for each reading.
 pub fn find(tokens: [Token]) -> List<Cue> {
   bans = find_bans(tokens)
@@ -244,6 +253,7 @@ pub fn find(tokens: [Token]) -> List<Cue> {
   // The "not" of "screws (not nails)" stays in its brackets.
   var is_aside = false, outside: Negation = :absent
   while at < tokens.size {
+    if is_before_place(tokens, at) { at += 2 }
     negated = cue_at(tokens, at, is_negated: true) else {
       if is_negation(tokens, at) {
         earlier = :sure

@@ -24,6 +24,7 @@ pub data Number {
   digits: Text,
   unit: Unit?,
   is_unclear: Bool = false,  // what's around it gives it a second reading
+  is_parted: Bool = false,   // from its unit, by a line break
   opens_line: Bool = false,  // it's written as a list's number is, such as 3) or #3
 }
 
@@ -57,6 +58,7 @@ const separators = ascii_set(".,")
 
 // Returns the exact length. `shared_unit` is for a number that has no unit of its own.
 pub fn Number.length(self, shared_unit: Unit) -> Length {
+  if @is_parted { fail Problem.parted_unit }
   if @is_unclear { fail Problem.unclear_number }
   unit = @unit else shared_unit
   (whole, padded) = split_at_point(@digits, unit)

@@ -59,3 +59,30 @@ test "a row and a total on separate lines add up, and each keeps its own limit" 
   expect converted("Total 200 mm max\n2 @ 100 mm")
     .starts_with("Total 7 13/16\" [200 mm, down] max\n7 13/16\" [2 @ 100 mm]\n")
 }
+
+const long_line = "THE GUARD ALONG THE NORTH SIDE OF THE UPPER DECK HAS 38x89 POSTS"
+
+test "a long line in capitals carries on only if its sentence reaches a full stop" {
+  expect split(
+    "{long_line}\n{long_line}\n{each("THROUGHOUT.", "ONLY. GAP 5 mm", "AT\n1 M O.C.")}"
+  ).size == 1
+  expect split("{long_line}\n{long_line}\nGAP 5.5 MM\nPOST 900 MM.").size == 4
+  expect split("{long_line}\n{each("MAX. GAP 5 MM", "B. GAP 5 MM.", "Gap 5 mm.", "# GAPS.")}").size
+    == 2
+}
+
+test "what only looks like a connecting word or a unit carries nothing on" {
+  text = each(
+    "MAX 5 MM AT GRID A\nPOST 900 MM",
+    "MAX 5 MM AT GRID X\n900 MM POST",
+    "GAP 100 MM AT MOST\nBOARD 140 MM.",
+    "100 MM IS THE MAXIMUM\nBOARD 140 MM.",
+    "Joists max 3600 mm, 12 no\nPosts 900 mm",
+    "Gap | 5 mm max | No\nBoard | 140 mm | Yes",
+    "l) bolts 12\nm) rail 900 mm",
+    "Sheet 3\nM. Smith",
+    "Post 2\nM12 bolts",
+  )
+
+  expect split(text).size == 2
+}

@@ -4,6 +4,7 @@ pub type Problem =
   | out_of_range
   | unclear_limit
   | unclear_unit
+  | parted_unit
   | too_fine
   | finer_fraction
   | unclear_count
@@ -24,6 +25,7 @@ pub fn Problem.message(self) -> Text {
     :out_of_range => "left as it is: the number has too many digits"
     :unclear_limit => "left as it is: it could be a minimum or a maximum"
     :unclear_unit => "left as it is: give each number its own unit"
+    :parted_unit => "left as it is: put the number and its unit on one line"
     :too_fine => "left as it is: it needs marks finer than 1/64"
     :finer_fraction => "it needed a finer fraction than the shop's"
     :unclear_count => "left as it is: write 4 @ 5 m for a count, or 4 m x 5 m for a size"

@@ -92,10 +92,15 @@ fn read_joined_unit(text: Str) -> (Unit, Int)? {
 }
 
 // Reads the unit at the start of `text`, and returns it with the number of bytes that it takes.
-fn read_unit(text: Str) -> (Unit, Int)? {
+pub fn read_unit(text: Str) -> (Unit, Int)? {
   var scanner = scan.new(text)
   if not scanner.eat("-") {
     _ = scanner.eat_chars_while(c => c == ' ' or is_group_space(c))
+  }
+
+  gap = text[scanner.offset()..]
+  if gap[..gap.size - gap.trim_start().size].has('\n') {
+    _ = scanner.eat_chars_while(c => c.is_space())
   }
 
   start = scanner.offset()
@@ -163,7 +168,8 @@ fn read_number(text: Str, start: Size, before: [Token]) -> Token {
     }
   }
 
-  Token { kind: :number(Number { digits, unit, is_unclear }), spelling: "", start, end }
+  is_parted = text[start..end].has('\n')
+  Token { kind: :number(Number { digits, unit, is_unclear, is_parted }), spelling: "", start, end }
 }
 
 const spellings: List<(Text, Text)> = [
