@@ -55,7 +55,8 @@
 - A limit word that has its own number there still reaches forward, to a figure with no other limit.
   The words after "with" end with their sentence, at a semicolon or a bar, or at the verb or colon
   of `Max span with min 2 bolts is 3 m`.
-- A "no" that has had its comparison reaches into brackets only by an "or".
+- A "no" that has had its figure doesn't reach into brackets that name something else, as in
+  `No gap over 5 mm (rail higher than 1 m)`. "Or under the rail" is no comparison.
 - A limit word after a size or a list (`100 mm wide x 200 mm high max`, `400 mm and 600 mm centres`)
   is on each figure that has none of its own. One in a cell (`| Clearance | 5 mm |`) is on the
   figures that fill the next cells. If a heading or an earlier "min" or "max" says otherwise,

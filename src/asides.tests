@@ -68,3 +68,9 @@ test "an aside can open inside a repeat of stock" {
   shop = plan.Shop { stock: stock.parse_table("bay 127 = 5") }
   expect helpers.converted("254 mm total 2 (bays of 127 mm min", shop).contains("127 mm, up]")
 }
+
+test "a \"no\" reaches into brackets that go on about the same thing" {
+  expect directions("No opening under the rail (slots wider than 100 mm)") == "down"
+  expect directions("No opening within 900 mm of the floor (wider than 100 mm)") == "up down"
+  expect directions("No deck over 600 mm (with guards lower than 900 mm)") == "down up"
+}

@@ -245,6 +245,12 @@ fn is_before_place(tokens: [Token], at: Int) -> Bool {
     and not is_extent(spelling_at(tokens, at - 1))
 }
 
+// Whether words in brackets are about something new, as "wider than" and "with rails" aren't.
+fn starts_subject(tokens: [Token], at: Int) -> Bool {
+  spelling_at(tokens, at) is not "with" | "and"
+    and comparison_at(tokens, at, is_negated: true) is none
+}
+
 // A comparison that may or may not be negated gives a cue for each reading.
 pub fn find(tokens: [Token]) -> List<Cue> {
   bans = find_bans(tokens)
@@ -264,8 +270,10 @@ pub fn find(tokens: [Token]) -> List<Cue> {
       } else if tokens[at].spelling == "(" {
         outside = earlier
 
-        // The "no" of "No gap over 5 mm (rail higher than 1 m)" has its comparison already.
-        if was_negated and earlier is :sure { earlier = :spent }
+        // The "no" of "No gap over 5 mm (rail higher than 1 m)" has its figure already.
+        has_figure =
+          was_negated and cues.last() is some(cue) and cue.number_beside(tokens) is not none
+        if has_figure and earlier is :sure and starts_subject(tokens, at + 1) { earlier = :spent }
       } else {
         earlier = earlier.past(tokens[at].spelling)
       }
