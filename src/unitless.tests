@@ -57,3 +57,8 @@ test "a large number in brackets is a length, even if it opens a line" {
   expect assumed("(254) beam") == `(10" [254]) beam`
   expect assumed("1) 2 @ 127 = 254").starts_with(`1) 10" [2 @ 127] = 10" [254]`)
 }
+
+test "the count of a chain's second repeat isn't a part" {
+  output = assumed("20 boards @ 140 + 19 gaps @ 5\n")
+  expect output.lines().size == 39 + 3 and output.ends_with("9' 6\" [2895 mm]\n")
+}
