@@ -1519,3 +1519,37 @@ test "any number that's parted from its unit is left, with a warning" (
   expect result.text.contains(length) and not result.text.contains("{length}]")
   expect result.warnings is [warning] and warning.figure.ends_with(length)
 }
+
+test "assuming millimetres gives a chain or a row the marks that it has with its units" (
+  counts: (Count, Count),
+  board: Millimetres,
+  gap: OverAStep,
+  error: Bool,
+) {
+  // Each ~ is where a unit can go.
+  words = each(
+    "BOARDS + GAPS",
+    "BOARDS + GAPS + trim 20~",
+    "post 190~ + GAPS + BOARDS",
+    "BOARDS + GAPS = SUM",
+    "SUM = BOARDS + GAPS",
+    "BOARDS + GAPS, total SUM",
+    "BOARDS = WIDTH",
+    "BOARDS, total WIDTH",
+  )
+
+  joiner = each("@", "boards @", "equal bays of", "boards at")
+
+  // Only a total makes it a repeat.
+  if joiner == "boards at" and (error or not words.has('=')) { return }
+  width = counts.0 * (board + 100) + (if error { 500 } else { 0 })
+  text = words
+    .replace("BOARDS", "{counts.0} {joiner} {board + 100}~")
+    .replace("GAPS", "{counts.1} {joiner} {gap}~")
+    .replace("SUM", "{width + counts.1 * gap}~")
+    .replace("WIDTH", "{width}~")
+  expected = plan.convert(text.replace("~", " mm"), Shop {})
+  result = plan.convert(text.replace("~", each("", " mm")), Shop { assumes_mm: true })
+  expect result.text.replace(" mm", "") == expected.text.replace(" mm", "")
+  expect problems_in(result) == problems_in(expected)
+}
