@@ -32,6 +32,7 @@
 15. A figure's own limit is never reversed by its neighbor's.
 16. A note that's wrapped as README.md describes gets the figures and marks that it gets on one
     line, and its limit ends where it would there.
+17. The count of a chain's repeat or of a row is never taken for a length, with or without units.
 
 ## Other rules
 - A figure that could be read in two ways is left in metric, with a warning.
@@ -100,6 +101,8 @@
 - A repeat is `3 @ 140`, `3 boards @ 140`, `3 boards of 140` or `3 x (140 + 5)`. `3 x 140`,
   `3 boards x 140` and `3 boards at 140` are repeats only if a stated total confirms it, and then
   even if the lumber table has that size. The first number is the count.
+- With `--assume-mm`, the last part of a chain with a repeat is millimetres, however small. With no
+  chain or total, the first number of `120 boards @ 140` is a count if it's under 1000.
 - A lumber size before a row's count isn't in the row, so `Stringer 38x286: 13 @ 190 = 2470 mm` is a
   chain, and not a cut list's line.
 - A row in other words whose total confirms it, such as `140 mm x 3 = 420 mm`, is left whole.

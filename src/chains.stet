@@ -54,6 +54,7 @@ type Parser {
   clause: Span,
   at: Int,
   is_loose: Bool = false,  // takes "5 risers at 190" for a repeat too
+  assumed: Unit? = none,  // the unit of a plan that leaves its units out
   known_total: Int? = none,  // the token of a number that's a total even if it has no unit
   has_bare_times: Bool = false,  // as in 20 x 140, which could also be a lumber size
   group_units: Map<Int, Unit> = Map(),  // the unit of "(140 + 5) mm", by the last number's token
@@ -235,7 +236,7 @@ fn Parser.measure(self, edit chain: Chain) {
     edit term = chain.terms[index]
     for position in reverse 0..term.pieces.size {
       edit piece = term.pieces[position]
-      unit = @number(piece).unit else @group_units.get(piece.at) else unit
+      unit = @number(piece).unit else @group_units.get(piece.at) else unit else @assumed
       last_unit = last_unit else unit
       piece.length = @number(piece).length(unit else fail Problem.unclear_unit)
       if term.count > 1 { repeated += term.count }
@@ -286,26 +287,26 @@ pub fn first_plus(tokens: [Token], clause: Span) -> Int? {
   pluses[0]
 }
 
-fn read_sum(tokens: [Token], clause: Span, plus: Int, is_loose: Bool) -> Chain {
-  var parser = Parser { tokens, clause, at: clause.first, is_loose }
+fn read_sum(tokens: [Token], clause: Span, plus: Int, is_loose: Bool, assumed: Unit?) -> Chain {
+  var parser = Parser { tokens, clause, at: clause.first, is_loose, assumed }
   var chain = parser.read_chain(parser.find_start(plus))
   parser.measure(edit chain)
   chain
 }
 
 // Returns none if a clause doesn't add numbers, and fails if it does but can't be read as a chain.
-pub fn read(tokens: [Token], clause: Span) -> Chain? {
+pub fn read(tokens: [Token], clause: Span, assumed: Unit? = none) -> Chain? {
   plus = try first_plus(tokens, clause)
 
   // Only a total can show that the loose reading is the right one.
   if tokens[clause.first..clause.end].any(token => token.spelling == "=") {
     for is_loose in [false, true] {
-      chain = read_sum(tokens, clause, plus, is_loose) catch _ { continue }
+      chain = read_sum(tokens, clause, plus, is_loose, assumed) catch _ { continue }
       if chain.stated_total is not none { return chain }
     }
   }
 
-  read_sum(tokens, clause, plus, is_loose: false)
+  read_sum(tokens, clause, plus, is_loose: false, assumed: assumed)
 }
 
 // Reads a row of equal parts, and fails if it can't be read as a chain.

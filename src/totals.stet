@@ -80,7 +80,9 @@ fn Scene.could_be_row(self, repeat: Repeat) -> Bool {
     or (figure_at(@found, span.end) is some(next) and next.is_lumber())
 
   // The 4 of "2x4, total 8 m" is no length.
-  could_be_name = is_short_label(@tokens, repeat.size) and not repeat.is_sure(@tokens)
+  could_be_name = is_short_label(@tokens, repeat.size)
+    and not repeat.is_sure(@tokens)
+    and not (@assumed is not none and is_before_plural(@tokens, repeat.count))
   @is_free(span) and not is_of_lumber and not could_be_name
 }
 

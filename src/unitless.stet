@@ -1,13 +1,13 @@
 // For plans that leave out their units, as many do: picks the numbers that are in millimetres.
 // In any plan, it finds those that may be missing a unit.
-import ./chains
+import ./chains { Chain }
 import ./figures { Figure, figure_at }
 import ./headings
 import ./lumber { Names }
 import ./number { Number, Unit }
-import ./rows { Row }
+import ./rows { Repeat, Row }
 import ./tape
-import ./tokens { Token, is_times, number_at, spelling_at }
+import ./tokens { Span, Token, is_times, number_at, spelling_at }
 import ./totals
 
 // Smaller numbers are more likely to be counts.
@@ -68,6 +68,59 @@ fn already_measured(tokens: [Token], names: Names) -> Set<Int> {
   measured
 }
 
+// From here up, a number that nothing else shows to be a count is a length, as in "3600 joists @
+// 400".
+const smallest_sure_length = 1000
+
+// Whether its words alone show a repeat's first number to be a count.
+fn is_counted(tokens: [Token], repeat: Repeat, is_sum: Bool) -> Bool {
+  count = number_at(tokens, repeat.count)?.digits.to_int() else return false
+  has_plural = any at in repeat.count..repeat.size - 1 { rows.is_before_plural(tokens, at) }
+  is_sure = repeat.is_sure(tokens)
+  if is_sure and count < smallest_length { return true }
+  has_plural and repeat.is_joined(tokens) and (is_sum or (is_sure and count < smallest_sure_length))
+}
+
+// The tokens of a clause's counts, even if its chain or its row is going to be refused.
+fn counts_in(tokens: [Token], clause: Span, chain: Chain?, is_sum: Bool) -> Set<Int> {
+  var counts = Set<Int>(), previous: Int? = none
+  for at in clause.first..clause.end {
+    if tokens[at].kind is not :number(_) { continue }
+    if previous is some(count)
+        and Repeat.of(tokens, count, at) is some(repeat)
+        and not tokens[count..at].any(token => token.spelling is "+" | "=")
+        and is_counted(tokens, repeat, is_sum) {
+      counts.add(repeat.count)
+    }
+
+    previous = at
+  }
+
+  if chain is some(found) {
+    for term in found.terms {
+      repeat = Repeat { count: term.span.first, size: term.pieces[0].at }
+      if repeat.count < repeat.size and repeat.is_joined(tokens) { counts.add(repeat.count) }
+    }
+  }
+
+  counts
+}
+
+// Gives a unit to the last part of a chain such as "3 boards @ 140 + 2 gaps @ 5", however small it
+// is.
+fn finish_repeats(edit tokens: [Token], clause: Span, chain: Chain, counts: Set<Int>) {
+  if chain.terms.all(term => term.span.first == term.pieces[0].at) { return }
+  _ = chains.read(tokens, clause) catch problem {
+    pieces = chain.terms[chain.terms.size - 1].pieces
+    last = pieces[pieces.size - 1].at
+    is_bare =
+      not rows.has_unit(tokens, last) and rows.could_be_length(tokens, last, could_count: true)
+    if problem is :unclear_unit and is_bare and not counts.has(last) {
+      give_millimetres(edit tokens[last])
+    }
+  }
+}
+
 pub fn assume_millimetres(edit tokens: [Token], names: Names) {
   settled = totals.counts(tokens).union(already_measured(tokens, names))
   var first = 0
@@ -77,10 +130,12 @@ pub fn assume_millimetres(edit tokens: [Token], names: Names) {
 
     // A row's count is no length however large it is, and its total is one however small.
     found: Row? = if is_sum { none } else { rows.find(tokens, clause, names, assumed: :mm) }
+    chain = chains.read(tokens, clause, assumed: :mm) catch _ { none }
+    counts = counts_in(tokens, clause, chain, is_sum)
 
     // What ends the clause may only look like a label, as "(2400)" does.
     for at in clause.first..=clause.end {
-      if at == found?.count or settled.has(at) { continue }
+      if at == found?.count or counts.has(at) or settled.has(at) { continue }
       if is_millimetres(tokens, at) { give_millimetres(edit tokens[at]) }
     }
 
@@ -88,6 +143,7 @@ pub fn assume_millimetres(edit tokens: [Token], names: Names) {
       give_millimetres(edit tokens[row.total])
     }
 
+    if chain is some(sum) { finish_repeats(edit tokens, clause, sum, counts) }
     first = clause.end + 1
   }
 }

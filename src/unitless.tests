@@ -62,3 +62,16 @@ test "the count of a chain's second repeat isn't a part" {
   output = assumed("20 boards @ 140 + 19 gaps @ 5\n")
   expect output.lines().size == 39 + 3 and output.ends_with("9' 6\" [2895 mm]\n")
 }
+
+test "a count stays a count with no total, or with one that makes no chain" {
+  expect assumed("120 boards @ 254") == `120 boards @ 10" [254]`
+  expect assumed("127 gaps at 4, total 508") == `127 gaps at 4, total 1' 8" [508]`
+  text = each("20 boards x 140 + 19 gaps x 5", "20 boards @ 140 + 19 mid-span gaps @ 5")
+  _ = refusal(text, Shop { assumes_mm: true })
+}
+
+test "a length that only looks like a count is converted" {
+  expect assumed("2540 joists @ 254 crs") == `8' 4" [2540] joists @ 10" [254, down] crs`
+  expect assumed("254 high @ 254 crs") == `10" [254] high @ 10" [254, down] crs`
+  expect assumed("127 + 254 {each("post at 1800 crs", "top of step 2")}").contains(`10" [254] `)
+}
