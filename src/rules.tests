@@ -1553,3 +1553,38 @@ test "assuming millimetres gives a chain or a row the marks that it has with its
   expect result.text.replace(" mm", "") == expected.text.replace(" mm", "")
   expect problems_in(result) == problems_in(expected)
 }
+
+test "no known abbreviation's dot cuts a note, wherever it is" (count: Few, size: OverAStep) {
+  short = each("eq.", "ext.", "Int.", "fig.", "dwg.", "galv.", "typ.", "A.F.F.", "p.t.")
+
+  // The ~ is where the abbreviation goes.
+  words = each(
+    "COUNT ~ risers @ SIZE = TOTAL",
+    "COUNT ~ risers @ SIZE = 99 m",
+    "COUNT @ SIZE ~ risers = TOTAL",
+    "post 90 mm + ~ rail SIZE + post 90 mm",
+    "90 mm ~ post + SIZE ~ rail",
+    "No opening (see ~ 2) shall exceed SIZE",
+    "No opening in a ~ guard shall exceed SIZE",
+    "No 12 mm ~ bolt head shall exceed SIZE",
+    "Guard SIZE ~ min",
+    "Guard SIZE ~ min at stairs",
+    "Guard SIZE ~ height min",
+    "Gap SIZE ~ or less",
+    "Max ~ span SIZE",
+    "No opening between the balusters or in the rail of the upper ~\nguard shall exceed SIZE.",
+  )
+
+  note = words
+    .replace("COUNT", "{count}")
+    .replace("SIZE", "{size} mm")
+    .replace("TOTAL", "{count * size} mm")
+  is_in_capitals = each(false, true)
+  [dotted, bare] = [copy short, short.replace(".", "")].map(word => {
+    text = note.replace("~", word)
+    plan.convert(if is_in_capitals { text.upper_ascii() } else { text }, Shop {})
+  }) else panic("there are two notes")
+
+  expect without_spaces(dotted.text.replace(".", "")) == without_spaces(bare.text.replace(".", ""))
+  expect problems_in(dotted) == problems_in(bare)
+}
