@@ -30,8 +30,8 @@
 14. The rounding of such a size never piles up: the plan's position after K of N parts is exactly
     K/N of the total.
 15. A figure's own limit is never reversed by its neighbor's.
-16. A note that's wrapped as README.md describes gets the figures and marks that it gets on one
-    line, and its limit ends where it would there.
+16. A note that's wrapped or abbreviated as README.md describes gets the figures and marks that it
+    gets on one line, without the dots. Its limit ends where it would there.
 17. The count of a chain's repeat or of a row is never taken for a length, with or without units.
 
 ## Other rules
@@ -46,8 +46,9 @@
 - A range is rounded inward, even under a heading, unless it has a limit word of its own.
 - A limit word before a figure holds for the rest of its sentence. It stops at a semicolon, unless
   it's in a label with a colon. A word such as "spacing" holds only for its clause or label.
-- A full stop ends no sentence after a common abbreviation, or before `+`, `=`, "o.c." or a lone
-  "max". Those of `5 mm min. Boards` and `post ht. Boards` do.
+- No dot ends a sentence before `+`, `=`, "o.c." or a lone "max". Those of `5 mm min. Boards` and
+  `post ht. Boards` do. So does a lone letter's, unless it's a name's after "by" or "per".
+- A line that ends in "dwg.", "galv.", "U.N.O." or the like has a full stop, and so is no heading.
 - A limit word between two figures may go to both. It passes over a figure that only describes
   something, as in "max span for 25 mm boards", unless "and" or its clause's end comes next.
 - In brackets or after "with", a number isn't a limit word's own if it's past a comma, an "if" or a

@@ -125,9 +125,11 @@ fn carry_between(line: Str, next: Str) -> Carry {
   if is_list_marker(below.cut(' ').0) { return :no }
   if is_limit_to_come(above, words, below) { return :yes }
 
+  if above.size < wrapped_line_bytes { return :no }
   last = above[above.size - 1]
-  is_unfinished = last.is_letter() or last.is_digit() or last == ','
-  if above.size < wrapped_line_bytes or not is_unfinished { return :no }
+  is_unfinished =
+    last.is_letter() or last.is_digit() or last == ',' or tokens.ends_in_shorthand(above, below)
+  if not is_unfinished { return :no }
   match below[0] {
     'a'..='z' => :yes
     'A'..='Z' if is_in_capitals(above) and is_in_capitals(below) => :if_it_reaches_a_stop

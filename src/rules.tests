@@ -1572,7 +1572,6 @@ test "no known abbreviation's dot cuts a note, wherever it is" (count: Few, size
     "Guard SIZE ~ height min",
     "Gap SIZE ~ or less",
     "Max ~ span SIZE",
-    "No opening between the balusters or in the rail of the upper ~\nguard shall exceed SIZE.",
   )
 
   note = words

@@ -14,6 +14,7 @@ pub fn Stock.new() -> Stock { Stock { items: [] } }
 
 // A token's spelling won't do, since it's the same for P1 and P2, and keeps a capital such as Ä.
 fn word_of(text: Str, token: Token) -> Text {
+  if tokens.is_initials(text, token) { return token.spelling }
   unicode.fold_simple(text[token.start..token.end].trim_suffix("."))
 }
 

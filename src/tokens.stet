@@ -1,4 +1,6 @@
 // Splits a plan's text into numbers, words and symbols. A number includes its unit.
+part shorthand
+
 import scan { Scanner }
 import unicode
 import ./cues
@@ -220,6 +222,7 @@ fn read_word_or_symbol(text: Str, start: Size) -> Token {
     return Token { kind, spelling, start, end: start + written.size }
   }
 
+  if read_initials(text, start) is some(initials) { return initials }
   (word, _) = unicode.split_prefix_where(rest, c => unicode.is_letter(c))
   if not word.is_empty() {
     return Token { kind: :word, spelling: word.lower_ascii(), start, end: start + word.size }
@@ -267,6 +270,7 @@ fn is_abbreviation_dot(text: Str, token: Token, before: [Token]) -> Bool {
   word = before.last() else return false
   rest = text[token.end..].trim_start()
   if word.kind is not :symbol and is_continuation(rest) { return true }
+  if is_shorthand_in_note(text, before, rest) { return true }
   is_before_capital = first_char(rest) is some('A'..='Z')
   is_new_sentence = is_before_capital and text[word.start] is 'a'..='z'
   if not abbreviations.has(word.spelling)

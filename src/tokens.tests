@@ -1,3 +1,5 @@
+import ./helpers { directions }
+
 // Shows each token, with a number as <digits unit>, and with a ? if it's unclear.
 fn shown(text: Str) -> Text {
   split(text)
@@ -62,4 +64,43 @@ test "tokens are in order, and leave out only spaces" (text: Text) {
     expect text[at..token.start].char_list().all(c => c.is_space() or is_group_space(c))
     at = token.end
   }
+}
+
+test "initials are one word" {
+  expect shown("A.F.F. min, A. F. F. min, P.T.post, grid A. O.C.")
+    == "aff min , aff min , pt post , grid a oc"
+}
+
+test "shorthand can still end a sentence" {
+  text = each(
+    "Max gap 5 mm typ. Guard 1070 mm",
+    "MAX GAP 5 MM TYP. GUARD 1070 MM",
+    "Max gap 5 mm, bolts galv. Guard 1070 mm",
+    "Max gap 5 mm, see the dwg. Guard 1070 mm",
+    "Max gap 5 mm U.N.O. A guard is 1070 mm",
+    "RAIL 900 MM MAX A.F.F. GUARD 1070 MM",
+    "SPACING 400 MM TYP. AT LEAST 2 BOLTS. GUARD 1070 MM",
+    "SPACING 400 MM EXT. MIN 2 BOLTS. GUARD 1070 MM",
+    "Max gap 5 mm at grid A. Guard 1070 mm",
+    "Max gap 5 mm\nCheck the spacing on dwg.\nGuard 1070 mm",
+  )
+
+  expect directions(text) == "down -"
+  expect directions("10 {each("", "joists ")}@ 400 mm o.c. Span = 3200 mm") == "down -"
+}
+
+test "shorthand doesn't end a note that can't be whole yet" {
+  expect directions("NO GAP IN 38 MM {each("P.T.", "TYP.")} BOARDS SHALL EXCEED 5 MM") == "- down"
+  expect directions("No gap {each("per J. Smith", "(see N.B.C. Table 9)")} shall exceed 5 mm")
+    == "down"
+  expect directions("GUARD 1070 MM A.F.F. MINIMUM{each("", " HEIGHT")}. POSTS 2400 MM") == "up -"
+  expect helpers.converted("3 TYP. DECK BOARDS @ 180 MM = 540 MM").lines().size == 6
+}
+
+test "shorthand at the end of a long line carries it on, unless a new note could begin" {
+  lead = "No opening between the balusters or in the rail or the gate of"
+  text = "{lead} {each("the upper ext.", "the galv.", "a P.T.")}\nguard shall exceed 100 mm."
+  expect directions(each(text, text.upper_ascii())) == "down"
+  expect directions("{lead.upper_ascii()} STEEL {each("GALV.", "U.N.O.")}\nGAP UNDER 5 MM.")
+    == "down"
 }
