@@ -1587,3 +1587,34 @@ test "no known abbreviation's dot cuts a note, wherever it is" (count: Few, size
   expect without_spaces(dotted.text.replace(".", "")) == without_spaces(bare.text.replace(".", ""))
   expect problems_in(dotted) == problems_in(bare)
 }
+
+fn shop_with(sizes: [(Side, Side)]) -> Shop {
+  Shop { lumber: lumber.parse_table(sizes.map(((a, b)) => "{a}x{b} = N{a * b}\n").join("")) }
+}
+
+test "lumber converts the same after any count" (
+  listed: List<(Side, Side)>,
+  sides: [Side; 3],
+  count: Count,
+  assumes_mm: Bool,
+) {
+  shop = Shop { ..shop_with(listed), assumes_mm }
+  cut = "{sides[1]}x{sides[2]}{each("", " mm", " x 2400 mm", "x2400", " x 2.4 m", " x 600 mm")}"
+  lead = "{each(sides[0], 6 * count)}{each(" x ", " × ", "X ")}"
+  bare = plan.convert(cut, shop)
+  expect plan.convert(lead + cut, shop) == plan.Converted { ..bare, text: lead + bare.text }
+}
+
+test "four numbers that are spaced alike get a name only if the table has one reading" (
+  listed: List<(Side, Side)>,
+  sides: [Side; 3],
+) {
+  text = (sides.map(side => "{side}") + ["2540 mm"]).join(each("x", " x "))
+  readings = [0, 1].count(
+    at => listed.has((sides[at], sides[at + 1])) or listed.has((sides[at + 1], sides[at]))
+  )
+  result = plan.convert(text, shop_with(listed))
+  expect result.text.has('N') == (readings == 1)
+  expect result.warnings.size == (if readings == 1 { 0 } else { 1 })
+  expect result.text.ends_with(`8' 4" [2540 mm]`)
+}
