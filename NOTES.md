@@ -6,6 +6,8 @@
   `(50 mm centres)` under the heading `Minimum spacings` is left with a warning.
 - In `Max risers: 3 @ 179 = 538.2 mm`, is the maximum the printed 179 mm, or the exact 179.4 mm?
   It's taken to be the stricter of the two, so that rule 3 holds either way. A minimum is too.
+- Is the first number of `2400 x 38x89` a count? From 1000 up, with no length after the size, it's
+  taken for the length. That of `450 x 38x89` is a count.
 
 ## Rules that must always hold
 1. The converted parts of a chain add up exactly to its converted total.
@@ -33,6 +35,7 @@
 16. A note that's wrapped or abbreviated as README.md describes gets the figures and marks that it
     gets on one line, without the dots. Its limit ends where it would there.
 17. The count of a chain's repeat or of a row is never taken for a length, with or without units.
+    Nor is one that spaces set apart from a lumber size taken for a length or a side.
 
 ## Other rules
 - A figure that could be read in two ways is left in metric, with a warning.

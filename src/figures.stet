@@ -26,7 +26,9 @@ pub type Shape =
 pub data Figure { span: Span, shape: Shape }
 
 // A lumber name isn't rounded, so it can't be a limit.
-pub fn Figure.is_lumber(self) -> Bool { @shape is :lumber(_) | :unreadable(:unknown_lumber) }
+pub fn Figure.is_lumber(self) -> Bool {
+  @shape is :lumber(_) | :unreadable(:unknown_lumber | :unclear_lumber)
+}
 
 // The figure that a token is in. The figures have to be in order.
 pub fn figure_at(found: [Figure], at: Int) -> read Figure? {

@@ -51,3 +51,9 @@ test "a count isn't converted" {
   expect refusal(each("4 x 5 m", "18 x 1200 x 2400 mm")) == :unclear_count
   expect refusal(each("3600 x 4800", "1200 mm x 2400", "900 x 1.2 m")) == :unclear_unit
 }
+
+test "a length or a side before a size with no spaces isn't a count" {
+  expect converted("2540 x 38x89", shop()) == `8' 4" [2540] x 2x4 [38x89]`
+  expect converted("254 mm x 38x89", shop()) == `10" [254 mm] x 2x4 [38x89]`
+  expect converted("38 x 89x2540", shop()) == `2x4 [38 x 89]x 8' 4" [2540]`
+}

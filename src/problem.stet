@@ -9,6 +9,7 @@ pub type Problem =
   | finer_fraction
   | unclear_count
   | unknown_lumber
+  | unclear_lumber
   | unclear_chain
   | wrong_total
   | far_total
@@ -30,6 +31,8 @@ pub fn Problem.message(self) -> Text {
     :finer_fraction => "it needed a finer fraction than the shop's"
     :unclear_count => "left as it is: write 4 @ 5 m for a count, or 4 m x 5 m for a size"
     :unknown_lumber => "left as it is: it looks like a lumber size, and isn't in the lumber table"
+    :unclear_lumber =>
+      "left as it is: it could be two lumber sizes, so write a count as in 19 x 89x89"
     :unclear_chain =>
       "left as it is: write a chain as 140 + 5 mm, 3 @ 140 + 5 mm or 3 x (140 + 5) mm"
     :wrong_total => "left as it is: the parts don't add up to the stated total"

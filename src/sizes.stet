@@ -113,13 +113,56 @@ fn Run.read_measured(self) -> Shape {
   @part(1, end).measure_all()
 }
 
-// Reads the size that starts with the number at `first`, and returns the token after it.
+// Whether a space comes between the number at `index` and the next.
+fn Run.is_spaced_after(self, tokens: [Token], index: Int) -> Bool {
+  at = @position(index)
+  tokens[at].end < tokens[at + 1].start or tokens[at + 1].end < tokens[at + 2].start
+}
+
+fn Run.is_named_at(self, index: Int, names: Names) -> Bool {
+  @sections_at(index).any(section => names.get(section) is not none)
+}
+
+// How many of a run's numbers are counts that spaces set apart from a lumber size, as in 19 x
+// 89x89.
+fn Run.counts_set_apart(self, tokens: [Token], names: Names) -> Int {
+  for index in 0..@numbers.size - 1 {
+    number = @numbers[index]
+    if not @is_spaced_after(tokens, index) {
+      is_lumber =
+        @is_named_at(index, names) or @sections_at(index).any(section => section.could_be_lumber())
+
+      // With no other length, that of "2400 x 38x89" comes first.
+      is_length = index + 2 == @numbers.size and @numbers[..index].any(is_sure_length)
+      return if is_lumber and not is_length { index } else { 0 }
+    }
+
+    if number.unit is not none or number.digits.to_int() is none { break }
+  }
+
+  0
+}
+
+// In 19 x 89 x 89 x 2400, the first number may be a count or a side.
+fn Run.has_two_names(self, tokens: [Token], names: Names) -> Bool {
+  @numbers.size >= 4
+    and @is_spaced_after(tokens, 0) == @is_spaced_after(tokens, 1)
+    and @is_named_at(0, names)
+    and @is_named_at(1, names)
+}
+
+// Reads the size that starts with the number at `first`, and returns the token after it. If that
+// number is a count that's set apart, it only passes over it.
 fn read_size(edit figures: List<Figure>, tokens: [Token], first: Int, names: Names) -> Int {
   claim (old figures).is_prefix_of(figures)
   claim are_named_by_table(figures[(old figures).size..], tokens, names)
 
   run = read_run(tokens, first, at => is_times(spelling_at(tokens, at)))
-  if run.find_lumber(names) is some((from, end, size)) {
+  counts = run.counts_set_apart(tokens, names)
+  if counts > 0 { return run.position(counts) }
+  if run.has_two_names(tokens, names) {
+    read_lumber(edit figures, run, 0, 3, :unreadable(:unclear_lumber))
+  } else if run.find_lumber(names) is some((from, end, size)) {
     read_lumber(edit figures, run, from, end, size)
   } else if not run.numbers.all(number => number.unit is none and number.digits.size <= 2) {
     shape = run.read_measured() catch problem { Shape.unreadable(problem) }
