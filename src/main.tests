@@ -660,3 +660,49 @@ test "a count before a lumber size is no part of its name" with scenarios {
     expect run_command("--lumber lumber.txt", input: input) == CommandResult { stdout }
   })
 }
+
+test "a rounded row is marked out in other wordings" with scenarios {
+  with_tool(() => {
+    input = """
+      3 risers at 183.3 mm = 550 mm
+
+      3 risers @ 183.3 mm (550 mm)
+
+      Balusters 3 @ 117.3 mm o.c., total 352 mm
+
+      3 risers @ 183.3 mm - 550 mm total
+
+      """
+    stdout = """
+      1' 9 5/8" [3 risers at 183.3 mm] = 1' 9 5/8" [550 mm]
+          part   size                mark from start
+          1      7 3/16" [183.3 mm]  7 3/16" [183.3 mm]
+          2      7 1/4" [183.3 mm]   1' 2 7/16" [366.7 mm]
+          3      7 3/16" [183.3 mm]  1' 9 5/8" [550 mm]
+          total  1' 9 5/8" [550 mm]
+
+      1' 9 5/8" [3 risers @ 183.3 mm] (1' 9 5/8" [550 mm])
+          part   size                mark from start
+          1      7 3/16" [183.3 mm]  7 3/16" [183.3 mm]
+          2      7 1/4" [183.3 mm]   1' 2 7/16" [366.7 mm]
+          3      7 3/16" [183.3 mm]  1' 9 5/8" [550 mm]
+          total  1' 9 5/8" [550 mm]
+
+      Balusters 1' 1 7/8" [3 @ 117.3 mm] o.c., total 1' 1 7/8" [352 mm]
+          part   size                mark from start
+          1      4 5/8" [117.3 mm]   4 5/8" [117.3 mm]
+          2      4 5/8" [117.3 mm]   9 1/4" [234.7 mm]
+          3      4 5/8" [117.3 mm]   1' 1 7/8" [352 mm]
+          total  1' 1 7/8" [352 mm]
+
+      1' 9 5/8" [3 risers @ 183.3 mm] - 1' 9 5/8" [550 mm] total
+          part   size                mark from start
+          1      7 3/16" [183.3 mm]  7 3/16" [183.3 mm]
+          2      7 1/4" [183.3 mm]   1' 2 7/16" [366.7 mm]
+          3      7 3/16" [183.3 mm]  1' 9 5/8" [550 mm]
+          total  1' 9 5/8" [550 mm]
+
+      """
+    expect run_command("", input: input) == CommandResult { stdout }
+  })
+}
