@@ -1618,3 +1618,26 @@ test "four numbers that are spaced alike get a name only if the table has one re
   expect result.warnings.size == (if readings == 1 { 0 } else { 1 })
   expect result.text.ends_with(`8' 4" [2540 mm]`)
 }
+
+test "a rounded row is read in every wording as an exact one is" (
+  count: Few,
+  size: Millimetres,
+  wording: Equal,
+  is_over: Bool,
+) {
+  others: List<Text> = ["PARTS - TOTAL total", "PARTS / TOTAL overall", "PARTS\nTotal TOTAL"]
+  words = each(Stated.all.map(stated => "{stated.words}") + others)
+
+  // The size is over a metre, so that the row can't be lumber.
+  parts = EqualParts { wording, count, size: 1001 + size / 2, stated: :equals }
+  note = words.replace("PARTS", parts.repeat() + each("", " o.c."))
+  sum = count * parts.size
+  total = if is_over { sum + count / 2 } else { sum - count / 2 }
+  exact = plan.convert(note.replace("TOTAL", "{sum} mm"), Shop {})
+  rounded = plan.convert(note.replace("TOTAL", "{total} mm"), Shop {})
+  expect problems_in(rounded) == problems_in(exact)
+  expect rounded.text.lines().size == exact.text.lines().size
+  if exact.text.contains("mark from start") {
+    expect read_table(rounded.text.replace("\nTotal", " Total")).sum() == sixteenth(total, 0)
+  }
+}
