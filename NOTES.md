@@ -4,8 +4,9 @@
 - No word outside brackets overrides a limit word inside them. Does that go for
   `Min spacing (50 mm centres)` and `Bolts (50 mm centres) min`? Rule 3 keeps them minimums, and
   `(50 mm centres)` under the heading `Minimum spacings` is left with a warning.
-- In `Max risers: 3 @ 179 = 538.2 mm`, is the maximum the printed 179 mm, or the exact 179.4 mm?
-  It's taken to be the stricter of the two, so that rule 3 holds either way. A minimum is too.
+- Which wordings can have a rounded size? It's taken to be all that an exact total makes a row of,
+  including `3 x 183.3 = 550 mm` and a total that's alone on the next line. Those that are left whole
+  when exact, such as `550 mm / 3 = 183.3 mm`, are left too. Lumber (`38x89 = 3400 mm`) stays lumber.
 - Is the first number of `2400 x 38x89` a count? From 1000 up, with no length after the size, it's
   taken for the length. That of `450 x 38x89` is a count.
 
@@ -128,9 +129,10 @@
   rise"), or is beside a row of spacings.
 - A limit in a repeat's own words is on each part, as in `3 clearances of 5` or `3 spacings of 400`.
   In a row, "centres" is no limit even there.
-- A rounded size never shows that words are a row, or that a length is its total. Between two named
-  totals, such a row takes the one that it fits, or the nearer if it fits both. If it fits neither,
-  or only one that an earlier row took, it's checked against the later one.
+- A row takes an exact total before one that its size was rounded from. Between two named totals, a
+  rounded row takes the one that it fits, or the nearer if it fits both. If it fits neither, or only
+  one that an earlier row took, it's checked against the later one.
+- A rounded part's limit is the stricter of its printed and its exact size.
 - A size's last written digit may be a zero, so `180` is to the millimetre, and `18.0 cm` is too.
 - A chain whose stated total is wrong, or that's part of some other arithmetic, is left whole.
 - A limit around a chain is on its total, and "max spacing" is on each part too. "Spacing" or

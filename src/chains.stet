@@ -318,7 +318,10 @@ pub fn read_row(tokens: [Token], clause: Span, row: Row) -> Chain {
   parser.measure(edit chain)
 
   // In "570 mm = 3 x 190 = 571 mm", it's the other total that shows this to be a row.
-  if chain.has_rounded_size() and not row.repeat().is_sure(tokens) { fail Problem.wrong_total }
+  if chain.has_rounded_size() and row.fit(tokens) is :exact and not row.repeat().is_sure(tokens) {
+    fail Problem.wrong_total
+  }
+
   chain
 }
 

@@ -1,8 +1,9 @@
 // Finds a row of equal parts with a stated total, such as "13 risers @ 190 mm = 2470 mm".
 // It has no plus sign to show that it's a chain, so it has to be told from a cut list's line.
 import ./cues { ends_clause }
+import ./division
 import ./figures
-import ./lumber { Names }
+import ./lumber { Names, Section }
 import ./number { Unit }
 import ./tokens { Span, Token, is_opening_label, is_times, number_at, spelling_at }
 import ./unitless { is_other_quantity }
@@ -86,6 +87,33 @@ pub fn Repeat.is_sure(self, tokens: [Token]) -> Bool {
   }
 }
 
+// How a sum compares with a total. Only a row's size can have been rounded.
+pub type Fit = exact | rounded | wrong
+
+// `unit` is for a size or a total that has none.
+pub fn Repeat.fit(self, tokens: [Token], total_at: Int, unit: Unit) -> Fit {
+  [some(count), some(size), some(total)] =
+    [@count, @size, total_at].map(at => number_at(tokens, at)) else panic("a row has three numbers")
+  times = count.digits.to_int() else return :wrong
+  (part, precision, whole) = (size.length(unit), size.precision(unit), total.length(unit)) catch _ {
+    return :wrong
+  }
+
+  if times.checked_mul(part) == whole { return :exact }
+  if division.is_rounded_size(part, precision, times, whole) { :rounded } else { :wrong }
+}
+
+// Whether it's in the lumber table, or is written as lumber is.
+fn Repeat.is_lumber(self, tokens: [Token], names: Names) -> Bool {
+  [left, sign, right] = tokens[@span().first..@span().end] else return false
+  (:number(a), :number(b)) = (left.kind, right.kind) else return false
+  unit = b.unit else :mm
+  section = Section(a.length(unit), b.length(unit)) catch _ { return false }
+  is_unspaced = left.end == sign.start and sign.end == right.start
+  is_times(sign.spelling)
+    and (names.get(section) is not none or (is_unspaced and section.could_be_lumber()))
+}
+
 // Whether the words make it a repeat with a total, even if that's wrong.
 fn Row.is_sure(self, tokens: [Token], assumed: Unit?) -> Bool {
   // A number with no unit may be a label, as in "Room 101 = 4 @ 900 mm".
@@ -93,18 +121,27 @@ fn Row.is_sure(self, tokens: [Token], assumed: Unit?) -> Bool {
   not could_be_label and @repeat().is_sure(tokens)
 }
 
-// Whether the total shows that it's a repeat. A label can agree with the figures by chance, as in
+// How well the total shows that it's a repeat. A label can agree with the figures by chance, as in
 // "Step 2: 190 mm = 380 mm" and "Post 1 height 900 mm = 0.9 m".
-fn Row.is_confirmed(self, tokens: [Token], assumed: Unit?) -> Bool {
-  [some(count), some(size), some(total)] =
-    [@count, @size, @total].map(at => number_at(tokens, at)) else panic("a row has three numbers")
-  times = count.digits.to_int() else return false
+pub fn Row.fit(self, tokens: [Token], assumed: Unit? = none) -> Fit {
   words = tokens[@repeat().span().first + 1..@repeat().span().end - 1]
+  is_one = number_at(tokens, @count)?.digits.to_int() == 1
   is_label = spelling_at(words, 0) == ":"
-    or (times == 1 and not words.any(word => is_times(word.spelling) or word.spelling == "at"))
-  if is_label { return false }
-  unit = size.unit else total.unit else assumed else return false
-  (times.checked_mul(size.length(unit)) == total.length(unit)) catch _ { false }
+    or (is_one and not words.any(word => is_times(word.spelling) or word.spelling == "at"))
+  if is_label { return :wrong }
+  unit = number_at(tokens, @size)?.unit
+    else number_at(tokens, @total)?.unit
+    else assumed
+    else return :wrong
+  @repeat().fit(tokens, @total, unit)
+}
+
+fn Row.is_confirmed(self, tokens: [Token], names: Names, assumed: Unit?) -> Bool {
+  match @fit(tokens, assumed) {
+    :exact => true
+    :rounded => not @repeat().is_lumber(tokens, names)  // "38x89 = 3400 mm" only fits by chance.
+    :wrong => false
+  }
 }
 
 // The numbers of a clause, in a list for each side of its equals signs.
@@ -151,7 +188,7 @@ pub fn find(tokens: [Token], clause: Span, names: Names, assumed: Unit? = none) 
   if not tokens[clause.first..clause.end].any(token => token.spelling == "=") { return none }
   var rows = candidates(tokens, clause)
   rows.retain(row => row.total > row.count or not is_short_label(tokens, row.total))
-  rows.retain(row => row.is_sure(tokens, assumed) or row.is_confirmed(tokens, assumed))
+  rows.retain(row => row.is_sure(tokens, assumed) or row.is_confirmed(tokens, names, assumed))
   if rows.is_empty() { return none }
 
   lumber_sizes = figures.lumber_sizes(tokens, clause, names)

@@ -107,8 +107,8 @@ test "what only looks like a row is read as if it had no total" {
   text = each(
     "5 x 190 mm = 990 mm",
     "5 risers at 190 mm = 990 mm",
-    "3 x 183.3 mm = 550 mm",
-    "3 risers at 183.3 mm = 550 mm",
+    "3 x 183.4 mm = 550 mm",
+    "3 risers at 183.4 mm = 550 mm",
     "12 boards @ 3600 mm = $540",
     "5 @ 2 m = 10 m²",
     "5 @ 2 m = 10 square metres",
@@ -180,4 +180,11 @@ test "a label that opens a line is no part of its row or chain" {
         total  11 1/4" [285 mm]
 
     """
+}
+
+test "a rounded size confirms a repeat, unless that's lumber" {
+  repeat = each("3 x 183.3 mm", "3 risers at 183.3 mm")
+  expect first_line("{repeat} = 550 mm") == "1' 9 5/8\" [{repeat}] = 1' 9 5/8\" [550 mm]"
+  expect first_line("{each("38x184", "38 x 184")} = 7000 mm").starts_with("2x8 [")
+  _ = helpers.converted_despite(:unknown_lumber, "38x89 = 3400 mm")
 }

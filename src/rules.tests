@@ -584,7 +584,7 @@ test "risers add up to a total rise anywhere in their notes, or are left with a 
   }
 }
 
-test "a row with a wrong total is a chain only if it's sure, and its size is rounded" (
+test "a row with a wrong total is a chain only if its size is rounded" (
   row: EqualParts,
   other: Millimetres,
 ) {
@@ -602,6 +602,10 @@ test "a row with a wrong total is a chain only if it's sure, and its size is rou
   } else if row.wording.is_sure and is_its_total {
     expect result.text == text
     expect result.warnings.map(warning => warning.problem) == [:wrong_total]
+  } else if 2 * (total - sum).abs() <= row.count {
+    exact = plan.convert(row.written(sum), Shop {}).text
+    expect result.text.lines().size == exact.lines().size
+    expect result.text.contains("[{total} mm]") == exact.contains("[{sum} mm]")
   } else {
     expect result.text.lines().size == 1 and result.text.contains("[{total} mm]")
   }
@@ -1638,6 +1642,8 @@ test "a rounded row is read in every wording as an exact one is" (
   expect problems_in(rounded) == problems_in(exact)
   expect rounded.text.lines().size == exact.text.lines().size
   if exact.text.contains("mark from start") {
-    expect read_table(rounded.text.replace("\nTotal", " Total")).sum() == sixteenth(total, 0)
+    // An "o.c." that touches only the total makes that a maximum.
+    side = if exact.text.ends_with(", down]\n") { -1 } else { 0 }
+    expect read_table(rounded.text.replace("\nTotal", " Total")).sum() == sixteenth(total, side)
   }
 }

@@ -5,7 +5,7 @@ import ./cues { ends_clause, ends_sentence }
 import ./figures { Figure, Measure, Shape, figure_at }
 import ./lumber { Names }
 import ./number { Number, Unit }
-import ./rows { Repeat, could_be_length, has_unit, is_before_plural, is_short_label }
+import ./rows { Fit, Repeat, could_be_length, has_unit, is_before_plural, is_short_label }
 import ./tape { Length }
 import ./tokens { Span, Token, is_times, number_at, spelling_at }
 
@@ -152,16 +152,20 @@ fn Scene.unit_of(self, repeat: Repeat) -> Unit? {
   Unit.from_word(spelling_at(@tokens, repeat.size + 2))
 }
 
-fn Scene.comes_to(self, sum: Sum, at: Int) -> Bool {
-  total = @number(at)
+fn Scene.fit(self, sum: Sum, at: Int) -> Fit {
   match sum {
-    :chain(chain) => (total.length(total.unit else return false) == chain.whole) catch _ { false }
+    :chain(chain) => if @length_at(at) == chain.whole { :exact } else { :wrong }
     :row(repeat) => {
-      count = @number(repeat.count).digits.to_int() else return false
-      unit = @unit_of(repeat) else total.unit else @assumed else return false
-      (count.checked_mul(@number(repeat.size).length(unit)) == total.length(unit)) catch _ { false }
+      unit = @unit_of(repeat) else @number(at).unit else @assumed else return :wrong
+      repeat.fit(@tokens, at, unit)
     }
   }
+}
+
+// The length of a number that has its own unit.
+fn Scene.length_at(self, at: Int) -> Length? {
+  number = @number(at)
+  number.length(try number.unit) catch _ { return none }
 }
 
 // Ten joists at 400 mm centres don't span 4000 mm.
@@ -209,13 +213,18 @@ fn Scene.could_belong(self, sum: Sum, total: Total) -> Bool {
 // A sum, and the token of its total.
 data Tie { sum: Sum, total: Int }
 
+// The totals that are no more than `reach` from a sum, on either side.
+fn totals_near(totals: [Total], span: Span, reach: Int) -> [Total] {
+  next = totals.partition_point(total => total.at < span.first)
+  totals[max(next - reach, 0)..min(next + reach, totals.size)]
+}
+
 fn Scene.confirmed_ties(self, sums: [Sum], totals: [Total]) -> List<Tie> {
   var ties = List<Tie>(), used = Set<Int>()
   for sum in sums {
     first = sum.span().first
-    next = totals.partition_point(total => total.at < first)
-    near = totals[max(next - totals_tried, 0)..min(next + totals_tried, totals.size)]
-    fitting = near.filter(total => @comes_to(sum, total.at) and @could_belong(sum, total))
+    near = totals_near(totals, sum.span(), totals_tried)
+    fitting = near.filter(total => @fit(sum, total.at) is :exact and @could_belong(sum, total))
     best = fitting.min_by(
       total => (not total.is_named, used.has(total.at), (total.at - first).abs())
     ) else continue
@@ -243,29 +252,51 @@ fn Scene.surely_belongs(self, sum: Sum, total: Total) -> Bool {
   not is_apart and (total.dimension else measured) == measured
 }
 
-// Whether a row would be accepted with this total, as one whose size was rounded is.
-fn Scene.fits(self, sum: Sum, total: Total) -> Bool {
+// Whether a total is a row's exact sum with one of these, as in "20 @ 140 mm and 5 mm, width 2805
+// mm".
+fn Scene.is_sum_with(self, sum: Sum, total: Total, others: [Total]) -> Bool {
   :row(repeat) = sum else return false
-  _ = chains.read_repeat(@tokens, repeat, total.at) catch _ { return false }
-  true
+  count = @number(repeat.count).digits.to_int() else return false
+  [some(size), some(whole)] = [repeat.size, total.at].map(at => @length_at(at)) else return false
+  others.any(
+    other => other.at != repeat.size
+      and @length_at(other.at) is some(rest)
+      and count.checked_mul(size) == whole - rest
+  )
 }
 
-// Ties each sum that has no total yet to one beside it that it ought to have come to.
+// Ties each sum that has no total yet to one that its size was rounded from, or else to one beside
+// it that it ought to have come to.
 fn Scene.inexact_ties(self, sums: [Sum], totals: [Total], confirmed: [Tie]) -> List<Tie> {
   used = Set.of(confirmed.flat_map(done => [done.sum.span().first, done.total]))
-  var ties = List<Tie>(), divided = Set<Int>()
+  var ties = List<Tie>(), taken = copy used
   for sum in sums {
-    first = sum.span().first
-    if used.has(first) { continue }
-    next = totals.partition_point(total => total.at < first)
-    beside = totals[max(next - 1, 0)..min(next + 1, totals.size)].filter(
-      total => not used.has(total.at) and @surely_belongs(sum, total)
-    )
-    fitting = beside.filter(total => not divided.has(total.at) and @fits(sum, total))
-    if fitting.min_by(total => (@between(sum.span(), total.at).size, -total.at)) is some(own) {
-      divided.add(own.at)
+    span = sum.span()
+    if used.has(span.first) { continue }
+    beside = totals_near(totals, span, 1)
+    expected = beside.filter(total => not used.has(total.at) and @surely_belongs(sum, total))
+
+    // Neither another row's total nor a distant one excuses a wrong total beside a row.
+    tried = if expected.is_empty() {
+      copy totals_near(totals, span, totals_tried)
+    } else {
+      beside.filter(total => not taken.has(total.at))
+    }
+
+    fitting = tried.filter(total => {
+      @fit(sum, total.at) is :rounded
+        and (expected.has(total)
+          or (@could_belong(sum, total) and not @is_sum_with(sum, total, beside)))
+    })
+
+    best = fitting.min_by(total => {
+      (not total.is_named, taken.has(total.at), @between(span, total.at).size, -total.at)
+    })
+
+    if best is some(own) {
+      taken.add(own.at)
       ties.push(Tie { sum, total: own.at })
-    } else if beside.last() is some(last) {
+    } else if expected.last() is some(last) {
       ties.push(Tie { sum, total: last.at })
     }
   }
@@ -345,7 +376,7 @@ pub fn is_before_total(tokens: [Token], at: Int) -> Bool {
   scene = Scene { tokens, found: [] }
   tokens[count].kind is :number(Number { unit: none, .. })
     and names_total(phrase(tokens, Span.at(at + 1)))
-    and scene.comes_to(:row(Repeat { count, size: at - 1 }), at + 1)
+    and scene.fit(:row(Repeat { count, size: at - 1 }), at + 1) is not :wrong
 }
 
 // Whether a line's only number is a total, which a row or a chain on another line comes to.
@@ -355,9 +386,9 @@ pub fn is_total_of(line: Str, other: Str) -> Bool {
 
   both = tokens.split("{line} .\n{other}")
   scene = Scene { tokens: both, found: figures.find_apart(both, Names()), assumed: :mm }
-  numbers = scene.numbers()
-  sums = scene.sums(numbers)
-  scene.confirmed_ties(sums, scene.totals(numbers, sums)).any(found => found.total == numbers[0])
+  total = scene.numbers().first()
+  scene.ties()
+    .any(found => found.total == total and scene.fit(found.sum, found.total) is not :wrong)
 }
 
 fn Tie.figure(self, tokens: [Token]) -> Figure {

@@ -184,7 +184,7 @@ test "a rounded row's total doesn't excuse the next row's wrong one" {
   expect converted_despite(:wrong_total, text).lines()[0].ends_with("; 2 @ 127 mm, total 900 mm")
 }
 
-test "a rounded size doesn't show that a length is a row's total" {
+test "a rounded size shows that a length is a row's total, and a wrong one doesn't" {
   text = each(
     "3 @ 183.3 mm (550 mm)",
     "3 x 183.3 mm, total 550 mm",
@@ -194,6 +194,23 @@ test "a rounded size doesn't show that a length is a row's total" {
     "3 @ 183.3 mm\nTotal 550 mm",
   )
 
-  expect converted(text).lines().size == text.lines().size
-  _ = converted_despite(:far_total, "3 risers @ 183.3 mm\nTotal rise 550 mm")
+  expect converted(text).contains("mark from start")
+  wrong = text.replace("183.3", "183.4").replace("386", "385")
+  expect converted(wrong).lines().size == text.lines().size
+}
+
+test "a rounded stair's total can be on the next line" {
+  expect converted("3 risers @ 183.3 mm\nTotal rise 550 mm").contains("mark from start")
+  _ = converted_despite(:far_total, "3 risers @ 183.4 mm\nTotal rise 550 mm")
+}
+
+test "a rounded row finds its total past another row, and before a wrong one" {
+  text = "14 risers @ 178.6 mm, 13 treads @ 250 mm, total rise 2500 mm, total run 3250 mm"
+  expect converted(text).count("mark from start") == 2
+  expect first_line("Overall height 3500 mm, 14 risers @ 178.6 mm (2500 mm)").contains("[14 risers")
+}
+
+test "a row doesn't take a total that it comes to exactly with the length beside it" {
+  expect converted("20 @ 140 mm and a 5 mm gap, width 2805 mm").lines().size == 1
+  expect refusal("| 2 risers 1 mm high | 3 mm |") == :unclear_chain  // Its own size doesn't count.
 }
