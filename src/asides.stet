@@ -180,6 +180,9 @@ pub fn mark(edit tokens: [Token]) {
       if not is_in_inches(tokens[at..end]) { open.push(aside) }
     }
 
-    if open.last() is some(inner) { tokens[at].aside = inner.first + 1 }
+    if open.last() is some(inner) {
+      tokens[at].aside = inner.first + 1
+      tokens[at].aside_left = inner.end - at
+    }
   }
 }

@@ -362,7 +362,10 @@ fn group_by_aside(tokens: [Token], figures: [Span], found: [Cue]) -> Map<Int, Gr
 
     // A figure takes in an aside that follows it, so that it still touches the words after that.
     var end = figure.end
-    while tokens.get(end) is some(next) and next.aside > aside { end += 1 }
+    while tokens.get(end) is some(next) and next.aside > aside {
+      end = min(end + next.aside_left, tokens.size)  // These may be only some of a line's tokens.
+    }
+
     group.figures.push(Span { ..figure, end })
   }
 

@@ -19,7 +19,7 @@ pub type Line {
   stock: read Stock,
   heading: [Cue],
   part_heading: [Cue],                 // as much of the heading as is about a chain's parts
-  spacings: List<Span>,                // words such as "centres"
+  spacings: List<Span>,                // words such as "centres", in the order of their asides
   doubted: List<Int>,                  // in order, the numbers that is_doubted looks for
   beyond: Map<Span, Reading> = Map(),  // for each chain, what's said outside its own words
   parts: PartLimits = PartLimits {},
@@ -39,7 +39,10 @@ pub fn Line.new(
   stock: Stock,
 ) -> Line {
   found = cues.find(tokens)
-  spacings = found.filter(cue => cue.is_spacing()).map(cue => cue.span)
+  spacings = found
+    .filter(cue => cue.is_spacing())
+    .map(cue => cue.span)
+    .sorted_by(span => tokens[span.first].aside)
   doubted =
     found.filter(cue => cue.is_beyond_comma).filter_map(cue => cue.number_beside(tokens)).sorted()
   Line { text, tokens, tape, stock, heading, part_heading, spacings, doubted }
@@ -122,10 +125,10 @@ fn Line.add_marked(edit self, chain: Chain, marked: Marked) {
 
 // Whether the words around a chain say that its parts are spacings.
 fn Line.is_spacing(self, chain: Chain) -> Bool {
-  @heading.any(cue => cue.is_spacing()) or @spacings.any(cue => {
-    (cue.end <= chain.span.first or cue.first >= chain.span.end)
-      and @tokens[cue.first].aside <= @tokens[chain.span.first].aside
-  })
+  aside = @tokens[chain.span.first].aside
+  around = @spacings[..@spacings.partition_point(cue => @tokens[cue.first].aside <= aside)]
+  @heading.any(cue => cue.is_spacing())
+    or around.any(cue => cue.end <= chain.span.first or cue.first >= chain.span.end)
 }
 
 // Whether a figure is like that of "No nails, lay boards over 38 mm battens". Words alone can't

@@ -14,6 +14,7 @@ pub data Token {
   start: Size,     // where it is in the text, in bytes
   end: Size,
   aside: Int = 0,  // the same for each token of an aside, larger for one inside it, and 0 outside
+  aside_left: Int = 0,  // how many tokens that aside has from this one on
 }
 
 // The tokens first..end of a list.

@@ -66,3 +66,19 @@ awk 'BEGIN { for (i = 0; i < 100000; i++) printf "2400, "; print "3600 mm" }' > 
 # Each of many chains on one line gets its label's limit.
 awk 'BEGIN { for (i = 0; i < 20000; i++) printf "Min gaps: 5 + 11 = 16 mm; " }' > plan
 [ "$(timeout 20 "$PROGRAM" plan | grep -cF '1/4" [5 mm, up]')" = 20000 ]
+
+# Each of many asides keeps its own limit, even if each is inside the last.
+awk 'BEGIN { for (i = 0; i < 50000; i++) printf "400 mm o.c. (min gap 5 mm) with " }' > plan
+[ "$(timeout 20 "$PROGRAM" plan | grep -oF '[400 mm, down]' | wc -l)" -eq 50000 ]
+
+# A sentence in capitals is followed to its full stop, however far that is.
+awk 'BEGIN {
+  print "NO"
+  for (i = 0; i < 50000; i++) print "OPENING BETWEEN THE GALV. BALUSTERS OR UNDER THE RAIL OF THE UPPER DECK"
+  print "SHALL EXCEED 100 MM."
+}' > plan
+timeout 20 "$PROGRAM" plan | tail -n 1 | grep -qF '[100 MM, down]'
+
+# The longest chain of repeats keeps its counts, with no units.
+echo '50000 boards @ 140 + 50000 gaps @ 5' | "$PROGRAM" --assume-mm > out
+tail -n 1 out | grep -qF "23786' 1 1/16\" [7250000 mm]"
