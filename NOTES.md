@@ -57,7 +57,8 @@
   something, as in "max span for 25 mm boards", unless "and" or its clause's end comes next.
 - In brackets or after "with", a number isn't a limit word's own if it's past a comma, an "if" or a
   "where", is a reference (`min per Table 9`), only describes something (`max at 400 mm centres`),
-  or is the same limit in inches (`42" min`). A count may be a word, up to "twelve".
+  or is the same limit in inches (`42" min`). A count may be a word, up to "twelve", and a bolt's
+  size such as M12 will do too.
 - A limit word that has its own number there still reaches forward, to a figure with no other limit.
   The words after "with" end with their sentence, at a semicolon or a bar, or at the verb or colon
   of `Max span with min 2 bolts is 3 m`.

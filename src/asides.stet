@@ -15,9 +15,12 @@ fn is_count_word(word: Str) -> Bool {
 
 // Whether a token is a number that a limit could be on. Those of "Table 9" and "9.8.7" aren't.
 fn is_quantity(words: [Token], at: Int) -> Bool {
-  number = number_at(words, at) else return is_count_word(words[at].spelling)
+  word = words[at]
+  is_bolt_size = word.spelling == "m" and word.end - word.start > "m".size  // as in M12
+  number = number_at(words, at) else return is_bolt_size or is_count_word(word.spelling)
+  is_small = number.digits.size <= 2
   number.unit is not none
-    or not (number.digits.count(".") > 1 or is_label_word(spelling_at(words, at - 1), true))
+    or not (number.digits.count(".") > 1 or is_label_word(spelling_at(words, at - 1), is_small))
 }
 
 fn is_preposition(word: Str) -> Bool {

@@ -23,7 +23,14 @@ test "a limit with no figure or count of its own in its brackets reaches back" {
 }
 
 test "a limit's own count or figure can be written in many ways" {
-  words = each("at least two per board", "typ, min 2 each", "38 kg min", "min screws per board: 2")
+  words = each(
+    "at least two per board",
+    "typ, min 2 each",
+    "38 kg min",
+    "min M12 bolts",
+    "min step 190",
+    "min screws per board: 2",
+  )
   expect directions("Joists 400 mm o.c. ({words})") == "down"
   expect directions("Spacing 100 mm (min distance from edge 50 mm typ.)") == "down up"
 }
