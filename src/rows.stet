@@ -6,6 +6,7 @@ import ./figures
 import ./lumber { Names, Section }
 import ./number { Unit }
 import ./tokens { Span, Token, is_opening_label, is_times, number_at, spelling_at }
+import ./totals
 import ./unitless { is_other_quantity }
 
 // The tokens of two numbers that may be a count and a length.
@@ -114,6 +115,16 @@ fn Repeat.is_lumber(self, tokens: [Token], names: Names) -> Bool {
     and (names.get(section) is not none or (is_unspaced and section.could_be_lumber()))
 }
 
+pub fn Repeat.is_in_worded_sum(self, tokens: [Token]) -> Bool {
+  words = totals.phrase(tokens, @span())
+  any at, word in words {
+    word.spelling is "plus" | "minus"
+      or (word.spelling == "less"
+        and spelling_at(words, at - 1) != "or"
+        and spelling_at(words, at + 1) != "than")
+  }
+}
+
 // Whether the words make it a repeat with a total, even if that's wrong.
 fn Row.is_sure(self, tokens: [Token], assumed: Unit?) -> Bool {
   // A number with no unit may be a label, as in "Room 101 = 4 @ 900 mm".
@@ -136,10 +147,12 @@ pub fn Row.fit(self, tokens: [Token], assumed: Unit? = none) -> Fit {
   @repeat().fit(tokens, @total, unit)
 }
 
+// A rounded size only fits by chance in "38x89 = 3400 mm" and "5 mm plus 20 boards at 140 = 2805
+// mm".
 fn Row.is_confirmed(self, tokens: [Token], names: Names, assumed: Unit?) -> Bool {
   match @fit(tokens, assumed) {
     :exact => true
-    :rounded => not @repeat().is_lumber(tokens, names)  // "38x89 = 3400 mm" only fits by chance.
+    :rounded => not (@repeat().is_lumber(tokens, names) or @repeat().is_in_worded_sum(tokens))
     :wrong => false
   }
 }

@@ -109,6 +109,8 @@ test "what only looks like a row is read as if it had no total" {
     "5 risers at 190 mm = 990 mm",
     "3 x 183.4 mm = 550 mm",
     "3 risers at 183.4 mm = 550 mm",
+    "5 mm plus 20 boards at 140 = 2805 mm",
+    "2795 mm = 20 boards at 140 mm less 5 mm",
     "12 boards @ 3600 mm = $540",
     "5 @ 2 m = 10 m²",
     "5 @ 2 m = 10 square metres",

@@ -252,10 +252,11 @@ fn Scene.surely_belongs(self, sum: Sum, total: Total) -> Bool {
   not is_apart and (total.dimension else measured) == measured
 }
 
-// Whether a total is a row's exact sum with one of these, as in "20 @ 140 mm and 5 mm, width 2805
-// mm".
-fn Scene.is_sum_with(self, sum: Sum, total: Total, others: [Total]) -> Bool {
+// Whether a row is only part of a total, by a word such as "plus", or since one of `others` makes
+// up the rest, as in "20 @ 140 mm and 5 mm, width 2805 mm".
+fn Scene.is_only_part(self, sum: Sum, total: Total, others: [Total]) -> Bool {
   :row(repeat) = sum else return false
+  if repeat.is_in_worded_sum(@tokens) { return true }
   count = @number(repeat.count).digits.to_int() else return false
   [some(size), some(whole)] = [repeat.size, total.at].map(at => @length_at(at)) else return false
   others.any(
@@ -286,7 +287,7 @@ fn Scene.inexact_ties(self, sums: [Sum], totals: [Total], confirmed: [Tie]) -> L
     fitting = tried.filter(total => {
       @fit(sum, total.at) is :rounded
         and (expected.has(total)
-          or (@could_belong(sum, total) and not @is_sum_with(sum, total, beside)))
+          or (@could_belong(sum, total) and not @is_only_part(sum, total, beside)))
     })
 
     best = fitting.min_by(total => {
