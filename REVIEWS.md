@@ -1,5 +1,7 @@
 # Reviews
 
+Bugs 1, 2 and 9 to 11 below are fixed, and so is the second case of 8. The others are open.
+
 ## 2027-01-08, at 9cec464
 
 I read the code, and gave the built program about 300 notes: rounded rows, limits that meet, labels,
