@@ -5,8 +5,8 @@
   `Min spacing (50 mm centres)` and `Bolts (50 mm centres) min`? Rule 3 keeps them minimums, and
   `(50 mm centres)` under the heading `Minimum spacings` is left with a warning.
 - Which wordings can have a rounded size? It's taken to be all that an exact total makes a row of,
-  including `3 x 183.3 = 550 mm` and a total that's alone on the next line. Those that are left whole
-  when exact, such as `550 mm / 3 = 183.3 mm`, are left too. Lumber (`38x89 = 3400 mm`) stays lumber.
+  including `3 x 183.3 = 550 mm` and a total that's alone on the next line. Those that are left
+  whole when exact, such as `550 mm / 3 = 183.3 mm`, are left too. `38x89 = 3400 mm` stays lumber.
 - Is the first number of `2400 x 38x89` a count? From 1000 up, with no length after the size, it's
   taken for the length. That of `450 x 38x89` is a count.
 
