@@ -1,15 +1,5 @@
 # Notes
 
-## Open questions
-- No word outside brackets overrides a limit word inside them. Does that go for
-  `Min spacing (50 mm centres)` and `Bolts (50 mm centres) min`? Rule 3 keeps them minimums, and
-  `(50 mm centres)` under the heading `Minimum spacings` is left with a warning.
-- Which wordings can have a rounded size? It's taken to be all that an exact total makes a row of,
-  including `3 x 183.3 = 550 mm` and a total that's alone on the next line. Those that are left
-  whole when exact, such as `550 mm / 3 = 183.3 mm`, are left too. `38x89 = 3400 mm` stays lumber.
-- Is the first number of `2400 x 38x89` a count? From 1000 up, with no length after the size, it's
-  taken for the length. That of `450 x 38x89` is a count.
-
 ## Rules that must always hold
 1. The converted parts of a chain add up exactly to its converted total.
 2. Errors don't pile up along a chain: each mark is the nearest one to the plan's running position,
@@ -85,7 +75,8 @@
 - No sentence, chain or total carries on into a line with a heading mark. If that line has lengths,
   or says "See", it ends the old heading and starts none. "See-through" isn't the word "See".
 - A name such as M12 isn't a number, so `Bolts M12 min` is a heading.
-- "Min 50 mm spacing" is a minimum. Where limit words disagree less plainly, the figure is left.
+- `Min 50 mm spacing` and `Bolts (50 mm centres) min` are minimums. Where limit words disagree less
+  plainly, as for `(50 mm centres)` under the heading `Minimum spacings`, the figure is left.
 - A length under an inch that follows a number is put in round brackets, as in
   `4 (1/2" [12 mm]) bolts`, so that the two aren't read as one length.
 - A limit word that's joined to its unit is read as if a space came between, so `2mmax` is 2 m.
@@ -111,7 +102,8 @@
   chain or total, the first number of `120 boards @ 140` is a count if it's under 1000.
 - A lumber size before a row's count isn't in the row, so `Stringer 38x286: 13 @ 190 = 2470 mm` is a
   chain, and not a cut list's line.
-- A row in other words whose total confirms it, such as `140 mm x 3 = 420 mm`, is left whole.
+- A row in other words whose total confirms it, such as `140 mm x 3 = 420 mm`, is left whole. So is
+  one with a rounded size, such as `550 mm / 3 = 183.3 mm`.
 - With no `=` to join them, a length that a row or a chain comes to exactly is its total if it has a
   word such as "total" or "overall", or one such as "rise" or "wide", or if no other number, comma
   or "and" comes between them, or if the row is of risers or treads. A row of spacings, or of one
