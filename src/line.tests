@@ -19,6 +19,14 @@ test "what only looks like a range" {
   expect refusal(each("2-2400 mm", "1/2 m", "400/600 mm", "900 to 1.2 m")) == :unclear_unit
 }
 
+test "each range in a plan is rounded by its own words" {
+  expect converted("Gap 5-8 mm\nHandrail between 865 and 965 mm\nOverhang max 400-450 mm") == """
+    Gap 1/4" [5, up]-5/16" [8 mm, down]
+    Handrail between 2' 10 1/16" [865, up] and 3' 1 15/16" [965 mm, down]
+    Overhang max 1' 3 11/16" [400, down]-1' 5 11/16" [450 mm, down]
+    """
+}
+
 test "a minimum never ends up above its maximum" {
   expect converted_despite(:finer_fraction, "5-6 mm") == `7/32" [5, up]-7/32" [6 mm, down]`
   expect plan.convert("max 6 mm, min 5 mm", Shop {}).text

@@ -24,6 +24,21 @@ test "the shop chooses its fraction, and whether to write feet" with scenarios {
   })
 }
 
+test "limits keep their sides on a coarser tape" with scenarios {
+  with_tool(() => {
+    write_file("plan.txt", "Beam 2410 mm\nGuard at least 1070 mm\nRiser 190 mm max\n")
+    stdout = """
+      Beam 7' 10 7/8" [2410 mm]
+      Guard at least 3' 6 1/4" [1070 mm, up]
+      Riser 7 3/8" [190 mm, down] max
+
+      """
+    expect run_command("plan.txt -f 8") == CommandResult { stdout }
+    refused = run_command("-f 10", input: "Post 900 mm\n")
+    expect refused.exit_code == 2 and refused.stdout == "" and refused.stderr.contains("64")
+  })
+}
+
 test "a number with no unit is converted only on request" with scenarios {
   with_tool(() => {
     expect run_command("", input: "254") == CommandResult { stdout: "254" }
@@ -38,6 +53,26 @@ test "a warning goes to standard error, and the rest is still converted" with sc
       stdout: "10\" [254 mm]\n2,400 m\n",
       stderr: "tapemarks: line 2: 2,400 m: left as it is: the number could be read in more than one way\n",
     }
+  })
+}
+
+test "a size that could be a count is left, and the warning says what to write" with scenarios {
+  with_tool(() => {
+    result = run_command("", input: "Span 2,400 m\nDeck 4 x 5 m\nPost 900 mm\n")
+    expect result.stdout == "Span 2,400 m\nDeck 4 x 5 m\nPost 2' 11 7/16\" [900 mm]\n"
+    expect result.exit_code == 1 and result.stderr.contains("write 4 @ 5 m for a count")
+  })
+}
+
+test "a figure that needs a finer fraction is converted, and still gets a warning" with scenarios {
+  with_tool(() => {
+    result = run_command("", input: "Shim max 1 mm\nGap 5-6 mm\n")
+    expect result.stdout == """
+      Shim max 1/32" [1 mm, down]
+      Gap 7/32" [5, up]-7/32" [6 mm, down]
+
+      """
+    expect result.exit_code == 1 and result.stderr.count("finer fraction") == 2
   })
 }
 
@@ -63,6 +98,19 @@ test "lumber names come from the file that's given" with scenarios {
     }
 
     expect run_command("plan --lumber missing").exit_code == 2
+  })
+}
+
+test "a lumber table names a size either way round, and no other size" with scenarios {
+  with_tool(() => {
+    write_file("names", "38x89 = 2x4\n")
+    result = run_command("-l names", input: "45x90 x 2.4 m\n89 x 38 mm\n")
+    expect result.stdout == "45x90 x 7' 10 1/2\" [2.4 m]\n2x4 [89 x 38 mm]\n"
+    expect result.exit_code == 1 and result.stderr.contains("45x90")
+
+    write_file("names", "38x89 = 2x4\n89x38 = 4x2\n")
+    refused = run_command("-l names", input: "38x89\n")
+    expect refused.exit_code == 2 and refused.stdout == "" and refused.stderr.contains("different")
   })
 }
 

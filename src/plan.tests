@@ -6,6 +6,27 @@ test "each length is converted, with its original beside it" {
   expect converted("L300mm") == `L 11 13/16" [300mm]`
 }
 
+test "a plan can mix units, separators, counts, tolerances and areas" {
+  text = """
+    Deck 3.6 x 4.8 m
+    Post 2,4 m
+    Beam 2,400 mm
+    Tread 28 cm
+    4 12 mm bolts
+    Rail 900 mm ± 3 mm
+    Area 17 m²
+    """
+  expect converted(text) == """
+    Deck 11' 9 3/4" [3.6] x 15' 9" [4.8 m]
+    Post 7' 10 1/2" [2,4 m]
+    Beam 7' 10 1/2" [2,400 mm]
+    Tread 11" [28 cm]
+    4 (1/2" [12 mm]) bolts
+    Rail 2' 11 7/16" [900 mm] ± 1/16" [3 mm, down]
+    Area 17 m²
+    """
+}
+
 test "everything else is copied" {
   text = "\u{feff}Café deck, 2027-01-08\r\n\r\n\t18 m² at 2 kPa, 4 M12 bolts, 3600"
   expect converted(text) == text
