@@ -1,12 +1,10 @@
 // Finds asides: words in round brackets, or after "with", that have a limit on a figure or a count
 // of their own, as in "spacing 100 mm (min height 1070 mm)". The "(min)" of "1070 mm (min)" is
 // none.
-import ./cues { Cue, ends_clause, ends_sentence }
-import ./headings { is_label_word }
+import ./cues { Cue }
 import ./labels
-import ./limits { leads_to_description }
-import ./rows { has_unit }
-import ./tokens { Span, Token, is_times, number_at, spelling_at }
+import ./tokens { Span, Token, has_unit, number_at, spelling_at }
+import ./vocabulary { ends_clause, ends_sentence, is_label_word, is_times, leads_to_description }
 
 fn is_count_word(word: Str) -> Bool {
   word is "one" | "two" | "three" | "four" | "five" | "six" | "seven" | "eight" | "nine" | "ten"

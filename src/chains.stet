@@ -1,11 +1,11 @@
 // Reads chains, such as "board 140 + gap 5 + board 140 = 285 mm" and "20 x (140 + 5) + 140 mm".
-import ./cues { ends_clause }
 import ./division
 import ./number { Number, Precision, Unit }
 import ./problem { Problem }
 import ./rows { Repeat, Row }
 import ./tape { Length }
-import ./tokens { Span, Token, is_opening_label, is_times, number_at, spelling_at }
+import ./tokens { Span, Token, is_opening_label, number_at, spelling_at }
+import ./vocabulary { ends_clause, is_times }
 
 // A repeat lets a few characters ask for any number of rows, so a slip could use up the memory.
 const max_repeated_parts = 100_000

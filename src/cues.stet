@@ -1,6 +1,7 @@
 // The words that make a figure a minimum or a maximum.
 import ./tape { Rounding }
 import ./tokens { Span, Token, number_at, spelling_at }
+import ./vocabulary { ends_clause, ends_sentence, is_extent }
 
 // Where a cue's figure can be.
 pub type Side =
@@ -63,11 +64,6 @@ fn comparison_at(tokens: [Token], at: Int, is_negated: Bool) -> Cue? {
   if not is_negated { return Cue { span, rounding, side: :next_token } }
   side: Side = if has_than or word.starts_with("exceed") { :later } else { :next_token }
   Cue { span, rounding: opposite(rounding), side }
-}
-
-// Whether a word says which way a length is measured.
-pub fn is_extent(word: Str) -> Bool {
-  word is "wide" | "high" | "deep" | "long" | "tall" | "thick" | "dia" | "w" | "h" | "d" | "l"
 }
 
 // Reads an "or less" or an "and over", but not that of "or over 5 mm" or "and over the beam".
@@ -170,10 +166,6 @@ fn is_negation(tokens: [Token], at: Int) -> Bool {
     else => false
   }
 }
-
-pub fn ends_sentence(spelling: Str) -> Bool { spelling is "." | "!" | "?" }
-
-pub fn ends_clause(spelling: Str) -> Bool { spelling is "," | ";" | "|" or ends_sentence(spelling) }
 
 // Whether a "not" elsewhere in a sentence turns a comparison round.
 type Negation =

@@ -1,10 +1,11 @@
 // Notices a row whose total is in another passage. The two can't be rounded together, so the row is
 // left with a warning.
 import ./figures { Figure, Measure }
+import ./phrases { phrase }
 import ./rows { Repeat }
 import ./tape { Length }
 import ./tokens { Span, Token, number_at }
-import ./totals { phrase }
+import ./totals
 
 // A block is the lines between two blank ones.
 pub data Place { block: Int, line: Int }

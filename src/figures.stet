@@ -8,8 +8,9 @@ import ./number { Number, Unit }
 import ./problem { Problem }
 import ./rows
 import ./tape { Length }
-import ./tokens { Span, Token, is_times, number_at, spelling_at }
+import ./tokens { Span, Token, number_at, spelling_at }
 import ./totals
+import ./vocabulary { is_times }
 
 // The number at a token, and the length that it stands for.
 pub data Measure { at: Int, length: Length }

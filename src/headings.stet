@@ -1,8 +1,9 @@
 // Tells a heading, whose limit is for the lines below it, from a note that has a limit of its own.
 import unicode
-import ./cues { Cue, ends_sentence }
+import ./cues { Cue }
+import ./quantities { is_other_quantity }
 import ./tokens { Token, is_opening_label, number_at, spelling_at }
-import ./unitless { is_other_quantity }
+import ./vocabulary { ends_sentence, is_label_word }
 
 // Whether a line begins with a heading's mark. The # of "#2 pine" is none.
 pub fn has_mark(line: Str) -> Bool {
@@ -24,15 +25,6 @@ fn after_label_number(tokens: [Token], at: Int) -> Int {
   }
 
   end
-}
-
-// A large number after some words is more likely to be a size, as in "Step 190 max".
-pub table is_label_word(word: Str, is_small: Bool) -> Bool {
-  "table" or "note" or "section" or "clause" or "article" or "appendix" | _ => true
-  "figure" or "fig" or "detail" or "drawing" or "schedule" or "item" | _ => true
-  "step" or "part" or "sheet" or "page" or "option" or "type" | true => true
-  "deck" or "stair" or "level" or "zone" or "row" or "bay" | true => true
-  _ | _ => false
 }
 
 // Whether a line's first number, which is at `at`, only labels the line.

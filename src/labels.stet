@@ -1,12 +1,12 @@
 // Tells a label or a heading that limits each part of a row or a chain, as "Max risers" does, from
 // one that limits only its total, as "Max width" does.
 import ./chains { Chain }
-import ./cues { Cue, ends_clause }
+import ./cues { Cue }
 import ./figures { Figure }
 import ./limits { Reading }
-import ./rows
-import ./tokens { Span, Token, is_times }
-import ./totals { ends_phrase, names_part, names_total, names_whole }
+import ./phrases { ends_phrase, names_total, names_whole }
+import ./tokens { Span, Token }
+import ./vocabulary { ends_clause, is_plural, is_times, names_part }
 
 fn erase_limits(edit words: [Token]) {
   for cue in cues.find(words) {
@@ -44,7 +44,7 @@ pub fn first_own_word(tokens: [Token], chain: Chain) -> Int {
 
   could_be_label = not limits.touches(lead, cue.span, Span.at(lead.size))
     or (cue.is_spacing() and found.size > 1)
-    or lead.any(word => rows.is_plural(word.spelling))
+    or lead.any(word => is_plural(word.spelling))
   is_label = has_dash or (could_be_label and not has_named_parts(tokens, chain))
   if is_label { term.span.first } else { term.context.first }
 }

@@ -3,9 +3,10 @@
 // Each cue votes for the figures that it could be describing, and the votes with the best grip
 // decide. A cue is given to too many figures rather than too few, since rounding a plain length one
 // way costs less than a step, and rounding a limit the wrong way breaks it.
-import ./cues { Cue, ends_clause, ends_sentence, is_extent }
+import ./cues { Cue }
 import ./tape { Rounding }
-import ./tokens { Span, Token, is_times, number_at, spelling_at }
+import ./tokens { Span, Token, number_at, spelling_at }
+import ./vocabulary { ends_clause, ends_sentence, is_extent, is_times, leads_to_description }
 
 pub type Reading =
   | plain
@@ -85,11 +86,6 @@ fn fills_cell_after(tokens: [Token], at: Int, figure: Span) -> Bool {
   spelling_at(tokens, at) is "|" | "," | ";"
     and figure.first == at + 1
     and is_last_in_clause(tokens, figure)
-}
-
-pub fn leads_to_description(word: Str) -> Bool {
-  word is "for" | "from" | "with" | "between" | "using" | "on" | "onto" | "into" | "above" | "below"
-    | "around" | "against"
 }
 
 // Whether a figure only describes something else, as in "max span for 25 mm boards".

@@ -2,12 +2,12 @@
 // "140 mm, 4 mm, 140 mm, total 284 mm". Converted one by one, they wouldn't add up. They aren't
 // made a chain, since a limit before a list is on each length, and one before a chain is on its
 // total.
-import ./cues { ends_clause }
 import ./figures { Figure, figure_at }
-import ./rows { Repeat, has_unit }
+import ./phrases { names_total, phrase }
+import ./rows { Repeat }
 import ./tape { Length }
-import ./tokens { Span, Token, is_opening_label, number_at }
-import ./totals { names_total, phrase }
+import ./tokens { Span, Token, has_unit, is_opening_label, number_at }
+import ./vocabulary { ends_clause }
 
 // A length, or a repeat of one, and what it comes to.
 data Item { span: Span, length: Length }

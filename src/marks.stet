@@ -11,7 +11,7 @@ import ./problem { Problem }
 import ./sharing
 import ./stock { Stock }
 import ./tape { Length, Rounding, Tape, millimetre }
-import ./tokens { Span, Token, is_times }
+import ./tokens { Span, Token }
 
 pub data Marked { edits: List<Edit>, total: Edit?, table: Text, problems: List<Problem> }
 

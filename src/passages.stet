@@ -1,11 +1,11 @@
 // Splits a plan into passages, which are converted one at a time. A passage is a line, together
 // with any lines that its sentence or its chain wraps onto, or that has its total.
-import ./cues { ends_sentence }
 import ./headings
 import ./lumber { Names }
 import ./rows
 import ./tokens { Span, Token }
 import ./totals
+import ./vocabulary { ends_sentence, is_label_word }
 
 pub data Passage {
   text: Str,
@@ -75,7 +75,7 @@ fn ends_in_connecting_word(line: Str, words: [Str]) -> Bool {
     // These are a table's cell and the count "12 no", unlike "at level 2 no".
     [.., "|", "no"] => false
     [.., name, count, "no"] if count.to_int() is some(1..=999) =>
-      headings.is_label_word(name.trim_suffix("."), true)
+      is_label_word(name.trim_suffix("."), true)
     else => is_connecting_word(words[words.size - 1])
   }
 }

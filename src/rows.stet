@@ -1,13 +1,13 @@
 // Finds a row of equal parts with a stated total, such as "13 risers @ 190 mm = 2470 mm".
 // It has no plus sign to show that it's a chain, so it has to be told from a cut list's line.
-import ./cues { ends_clause }
 import ./division
 import ./figures
 import ./lumber { Names, Section }
 import ./number { Unit }
-import ./tokens { Span, Token, is_opening_label, is_times, number_at, spelling_at }
-import ./totals
-import ./unitless { is_other_quantity }
+import ./phrases { phrase }
+import ./quantities { could_be_length, is_short_label }
+import ./tokens { Span, Token, has_unit, is_opening_label, number_at, spelling_at }
+import ./vocabulary { ends_clause, is_times }
 
 // The tokens of two numbers that may be a count and a length.
 pub data Repeat { count: Int, size: Int }
@@ -28,28 +28,6 @@ fn Row.reach(self, tokens: [Token]) -> Span {
     first: if is_times(spelling_at(tokens, first - 1)) { first - 2 } else { first },
     end: if is_times(spelling_at(tokens, last + 1)) { last + 3 } else { last + 2 },
   }
-}
-
-pub fn has_unit(tokens: [Token], at: Int) -> Bool { number_at(tokens, at)?.unit is not none }
-
-// Whether a number before an equals sign is surely a label, as in "Beam 6 = 2 @ 3 m".
-pub fn is_short_label(tokens: [Token], at: Int) -> Bool {
-  number_at(tokens, at) is some(number) and number.unit is none and number.digits.size <= 2
-}
-
-pub fn is_plural(word: Str) -> Bool {
-  word.ends_with("s") and word is not "as" | "is" | "plus" | "minus" | "less" | "across" | "gross"
-}
-
-// Whether a number counts things, as in "4 bays" but not "400 centres" or "950 across".
-pub fn is_before_plural(tokens: [Token], at: Int) -> Bool {
-  is_plural(spelling_at(tokens, at + 1)) and cues.find(tokens[at + 1..at + 2]).is_empty()
-}
-
-pub fn could_be_length(tokens: [Token], at: Int, could_count: Bool) -> Bool {
-  if has_unit(tokens, at) { return true }
-  is_area = spelling_at(tokens, at + 1) is "square" | "sqm"
-  not (is_area or is_other_quantity(tokens, at) or (could_count and is_before_plural(tokens, at)))
 }
 
 // Pairs a number with the next one, if they could be a count and a length.
@@ -116,7 +94,7 @@ fn Repeat.is_lumber(self, tokens: [Token], names: Names) -> Bool {
 }
 
 pub fn Repeat.is_in_worded_sum(self, tokens: [Token]) -> Bool {
-  words = totals.phrase(tokens, @span())
+  words = phrase(tokens, @span())
   any at, word in words {
     word.spelling is "plus" | "minus"
       or (word.spelling == "less"

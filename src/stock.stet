@@ -1,9 +1,9 @@
 // The shop's table of stock: the real size of a board or a post that a plan draws in millimetres.
 import unicode
 import ./chains { Term }
+import ./phrases { ends_phrase }
 import ./tape { Fraction, Length, inch }
 import ./tokens { Token, number_at }
-import ./totals { ends_phrase }
 
 // `word` is in lower case.
 data Item { word: Text?, drawn: Length, real: Length }

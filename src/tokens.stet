@@ -5,6 +5,7 @@ import scan { Scanner }
 import unicode
 import ./cues
 import ./number { Number, Unit }
+import ./vocabulary { is_times }
 
 pub type Kind = number(Number) | word | symbol
 
@@ -32,13 +33,13 @@ pub fn number_at(tokens: [Token], at: Int) -> Number? {
   number
 }
 
+pub fn has_unit(tokens: [Token], at: Int) -> Bool { number_at(tokens, at)?.unit is not none }
+
 // Whether the token at `at` is the number of a label such as "3.", "3)", "(3)" or "#3".
 pub fn is_opening_label(tokens: [Token], at: Int) -> Bool {
   tokens.get(at) is some(token)
     and token.kind is :number(Number { opens_line: true, unit: none, .. })
 }
-
-pub fn is_times(spelling: Str) -> Bool { spelling is "x" | "by" | "*" }
 
 const digit = ascii_set("0123456789")
 const letter = ascii_set_where(c => c is 'a'..='z' | 'A'..='Z')

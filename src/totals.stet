@@ -1,46 +1,19 @@
 // Ties a row or a chain to a total that no equals sign joins it to, as in
 // "4 risers @ 190 mm (760 mm total)". Converted one by one, the figures wouldn't add up.
 import ./chains { Chain }
-import ./cues { ends_clause, ends_sentence }
-import ./figures { Figure, Measure, Shape, figure_at }
+import ./cues
+import ./figures { Figure, Measure, figure_at }
 import ./lumber { Names }
 import ./number { Number, Unit }
-import ./rows { Fit, Repeat, could_be_length, has_unit, is_before_plural, is_short_label }
+import ./phrases { Dimension, dimension_of, ends_phrase, names_total, phrase }
+import ./quantities { could_be_length, is_before_plural, is_short_label }
+import ./rows { Fit, Repeat }
 import ./tape { Length }
-import ./tokens { Span, Token, is_times, number_at, spelling_at }
+import ./tokens { Span, Token, has_unit, number_at, spelling_at }
+import ./vocabulary { ends_sentence, is_times }
 
 // How many possible totals are tried on each side of a sum. This keeps a long line quick.
 const totals_tried = 8
-
-pub fn names_total(words: [Token]) -> Bool {
-  any at, word in words {
-    word.spelling.starts_with("total")
-      or word.spelling is "tot" | "overall" | "altogether" | "sum"
-      or (word.spelling == "in" and spelling_at(words, at + 1) == "all")
-  }
-}
-
-type Dimension = height | run | width | depth | length
-
-table dimension(word: Str) -> Dimension? {
-  "rise" or "rises" or "risers" or "height" or "high" or "tall" => :height
-  "run" or "going" or "goings" or "treads"    => :run
-  "width" or "wide" or "across"               => :width
-  "depth" or "deep" or "thickness" or "thick" => :depth
-  "length" or "long" or "span"                => :length
-  else                                        => none
-}
-
-pub fn names_part(word: Str) -> Bool {
-  word.trim_suffix("s") is "riser" | "tread" | "going" | "step" | "span" | "gap" | "opening" | "bay"
-    | "board" | "each" | "per"
-}
-
-// Whether a label is about the whole of a row, as "width" is and "riser height" isn't.
-pub fn names_whole(words: [Token]) -> Bool {
-  names_total(words)
-    or (dimension_of(words) is not none and not words.any(word => names_part(word.spelling)))
-}
 
 // A line's tokens, and the figures that they'd be if no total were tied to anything.
 // `assumed` is the unit of a plan that leaves its units out.
@@ -60,15 +33,6 @@ fn Scene.is_free(self, span: Span) -> Bool {
       and not figure.is_lumber()
   })
 }
-
-// A span's tokens, and those on each side as far as another number or the end of the clause.
-pub fn phrase(tokens: [Token], span: Span) -> [Token] {
-  before = tokens[..span.first].find_last_where(ends_phrase) else -1
-  after = tokens[span.end..].find_where(ends_phrase) else (tokens.size - span.end)
-  tokens[before + 1..span.end + after]
-}
-
-pub fn ends_phrase(token: Token) -> Bool { token.kind is :number(_) or ends_clause(token.spelling) }
 
 fn Scene.between(self, span: Span, at: Int) -> [Token] {
   if at < span.first { @tokens[at + 1..span.first] } else { @tokens[span.end..at] }
@@ -139,10 +103,6 @@ fn Scene.totals(self, numbers: [Int], sums: [Sum]) -> List<Total> {
   }
 
   totals
-}
-
-fn dimension_of(words: [Token]) -> Dimension? {
-  words.filter_map(word => dimension(word.spelling)).last()
 }
 
 // The unit of a repeat's length, which may be outside its brackets, as in "4 x (19) cm".

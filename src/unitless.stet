@@ -5,24 +5,12 @@ import ./figures { Figure, figure_at }
 import ./headings
 import ./lumber { Names }
 import ./number { Number, Unit }
+import ./quantities { could_be_length, is_before_plural, is_other_quantity, smallest_length }
 import ./rows { Repeat, Row }
 import ./tape
-import ./tokens { Span, Token, is_times, number_at, spelling_at }
+import ./tokens { Span, Token, has_unit, number_at, spelling_at }
 import ./totals
-
-// Smaller numbers are more likely to be counts.
-const smallest_length = 100
-
-fn is_other_unit(spelling: Str) -> Bool {
-  spelling is "%" | "°" | "kg" | "g" | "n" | "kn" | "pa" | "kpa" | "mpa" | "ml" | "pcs" | "off"
-    | "m" | "mm" | "cm" | "sq" | "ft" | "lb" | "lbs" | "psf" | "\"" | "'"
-}
-
-// Whether the number at `at` is a price, a weight or the like.
-pub fn is_other_quantity(tokens: [Token], at: Int) -> Bool {
-  spelling_at(tokens, at - 1) is "$" | "£" | "€" | "#" | "no"
-    or is_other_unit(spelling_at(tokens, at + 1))
-}
+import ./vocabulary { is_times }
 
 fn is_millimetres(tokens: [Token], at: Int) -> Bool {
   number = number_at(tokens, at) else return false
@@ -75,7 +63,7 @@ const smallest_sure_length = 1000
 // Whether its words alone show a repeat's first number to be a count.
 fn is_counted(tokens: [Token], repeat: Repeat, is_sum: Bool) -> Bool {
   count = number_at(tokens, repeat.count)?.digits.to_int() else return false
-  has_plural = any at in repeat.count..repeat.size - 1 { rows.is_before_plural(tokens, at) }
+  has_plural = any at in repeat.count..repeat.size - 1 { is_before_plural(tokens, at) }
   is_sure = repeat.is_sure(tokens)
   if is_sure and count < smallest_length { return true }
   has_plural and repeat.is_joined(tokens) and (is_sum or (is_sure and count < smallest_sure_length))
@@ -113,8 +101,7 @@ fn finish_repeats(edit tokens: [Token], clause: Span, chain: Chain, counts: Set<
   _ = chains.read(tokens, clause) catch problem {
     pieces = chain.terms[chain.terms.size - 1].pieces
     last = pieces[pieces.size - 1].at
-    is_bare =
-      not rows.has_unit(tokens, last) and rows.could_be_length(tokens, last, could_count: true)
+    is_bare = not has_unit(tokens, last) and could_be_length(tokens, last, could_count: true)
     if problem is :unclear_unit and is_bare and not counts.has(last) {
       give_millimetres(edit tokens[last])
     }
@@ -162,7 +149,7 @@ fn is_length(tokens: [Token], found: [Figure], at: Int) -> Bool {
       measures.first() is some(first) and first.at <= at <= measures[measures.size - 1].at
     :chain(chain) => at != chain.terms[0].span.first or at == chain.terms[0].pieces[0].at
     :range(_, _) | :row(_) | :total => true
-    :lumber(_) | :unreadable(_) => rows.has_unit(tokens, at) and not figure.is_lumber()
+    :lumber(_) | :unreadable(_) => has_unit(tokens, at) and not figure.is_lumber()
   }
 }
 

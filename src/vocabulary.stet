@@ -1,0 +1,39 @@
+// The words and signs that several modules have to know. Each is given as its token's spelling,
+// which is in lower case.
+
+pub fn ends_sentence(spelling: Str) -> Bool { spelling is "." | "!" | "?" }
+
+pub fn ends_clause(spelling: Str) -> Bool { spelling is "," | ";" | "|" or ends_sentence(spelling) }
+
+pub fn is_times(spelling: Str) -> Bool { spelling is "x" | "by" | "*" }
+
+pub fn is_plural(word: Str) -> Bool {
+  word.ends_with("s") and word is not "as" | "is" | "plus" | "minus" | "less" | "across" | "gross"
+}
+
+// Whether a word says which way a length is measured.
+pub fn is_extent(word: Str) -> Bool {
+  word is "wide" | "high" | "deep" | "long" | "tall" | "thick" | "dia" | "w" | "h" | "d" | "l"
+}
+
+// Whether a word is about one part of a row or a chain, and not the whole.
+pub fn names_part(word: Str) -> Bool {
+  word.trim_suffix("s") is "riser" | "tread" | "going" | "step" | "span" | "gap" | "opening" | "bay"
+    | "board" | "each" | "per"
+}
+
+// Whether a figure after this word may only describe something, as in "max span for 25 mm boards".
+pub fn leads_to_description(word: Str) -> Bool {
+  word is "for" | "from" | "with" | "between" | "using" | "on" | "onto" | "into" | "above" | "below"
+    | "around" | "against"
+}
+
+// Whether a word makes a label of the number after it. After some, a large number is more likely to
+// be a size, as in "Step 190 max".
+pub table is_label_word(word: Str, is_small: Bool) -> Bool {
+  "table" or "note" or "section" or "clause" or "article" or "appendix" | _ => true
+  "figure" or "fig" or "detail" or "drawing" or "schedule" or "item" | _ => true
+  "step" or "part" or "sheet" or "page" or "option" or "type" | true => true
+  "deck" or "stair" or "level" or "zone" or "row" or "bay" | true => true
+  _ | _ => false
+}
