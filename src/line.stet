@@ -1,4 +1,5 @@
 // Converts the figures of one line, which may have been wrapped.
+import ./bare_numbers
 import ./chains { Chain }
 import ./cues { Cue }
 import ./edits { Edit, note_for }
@@ -10,7 +11,6 @@ import ./problem { Problem }
 import ./stock { Stock }
 import ./tape { Length, Rounding, Tape }
 import ./tokens { Span, Token }
-import ./unitless
 
 pub type Line {
   text: Str,
@@ -232,7 +232,7 @@ pub fn Line.convert(edit self, found: [Figure]) -> Text {
     if figure.shape is :total { @total_readings[figure.span.first] = readings[index] }
   }
 
-  for at in unitless.listed_before_lengths(@text, @tokens, found) {
+  for at in bare_numbers.listed_before_lengths(@text, @tokens, found) {
     @warn(Span.at(at), :unclear_unit)
   }
 
