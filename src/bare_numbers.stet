@@ -1,8 +1,8 @@
 // Finds the numbers in a list that may be missing their unit, so that each gets a warning.
-import ./figures { Figure, figure_at }
 import ./headings
 import ./number { Number }
 import ./quantities { is_other_quantity, smallest_length }
+import ./shapes { Figure, figure_at }
 import ./tokens { Token, has_unit }
 
 // Whether a number is large enough to be a length, or has decimals as no count does.

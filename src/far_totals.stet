@@ -1,8 +1,8 @@
 // Notices a row whose total is in another passage. The two can't be rounded together, so the row is
 // left with a warning.
-import ./figures { Figure, Measure }
 import ./phrases { phrase }
 import ./rows { Repeat }
+import ./shapes { Figure, Measure }
 import ./tape { Length }
 import ./tokens { Span, Token, number_at }
 import ./totals

@@ -6,36 +6,11 @@ import ./lists
 import ./lumber { Names, Section }
 import ./number { Number, Unit }
 import ./problem { Problem }
-import ./rows
-import ./tape { Length }
+import ./rows { Row }
+import ./shapes { Figure, Measure, Shape }
 import ./tokens { Span, Token, number_at, spelling_at }
 import ./totals
 import ./vocabulary { is_times }
-
-// The number at a token, and the length that it stands for.
-pub data Measure { at: Int, length: Length }
-
-pub type Shape =
-  | lengths(List<Measure>)  // one length, or several that share a limit, as in "400 or 600 mm max"
-  | range(low: Measure, high: Measure)
-  | lumber(name: Text)
-  | chain(Chain)
-  | row(Chain)  // the length in a repeat whose total is a figure of its own
-  | total       // such a figure, which is converted with its row or chain, or left with it
-  | unreadable(Problem)
-
-pub data Figure { span: Span, shape: Shape }
-
-// A lumber name isn't rounded, so it can't be a limit.
-pub fn Figure.is_lumber(self) -> Bool {
-  @shape is :lumber(_) | :unreadable(:unknown_lumber | :unclear_lumber)
-}
-
-// The figure that a token is in. The figures have to be in order.
-pub fn figure_at(found: [Figure], at: Int) -> read Figure? {
-  figure = try found.get(found.partition_point(earlier => earlier.span.end <= at))
-  if figure.span.first <= at { figure } else { none }
-}
 
 // Whether the table has this name for a size of `a` by `b`. With no unit, that's in mm or cm.
 spec fn is_name_for(name: Text, a: Number, b: Number, names: Names) -> Bool {
@@ -167,19 +142,26 @@ fn read_figures(edit figures: List<Figure>, tokens: [Token], first: Int, names: 
 }
 
 // What would be lumber sizes in a clause, if it had no chain.
-pub fn lumber_sizes(tokens: [Token], clause: Span, names: Names) -> List<Span> {
+fn lumber_sizes(tokens: [Token], clause: Span, names: Names) -> List<Span> {
   var figures = List<Figure>()
   read_figures(edit figures, tokens[..clause.end], clause.first, names)
   figures.filter(figure => figure.is_lumber()).map(figure => figure.span)
 }
 
+// The row of equal parts in a clause. `assumed` is the unit of a plan that leaves its units out.
+pub fn find_row(tokens: [Token], clause: Span, names: Names, assumed: Unit? = none) -> Row? {
+  found = rows.find(tokens, clause, names, assumed)
+  if found.is_empty() { return none }
+  rows.choose(tokens, found, lumber_sizes(tokens, clause, names))
+}
+
 fn read_chain(tokens: [Token], clause: Span, names: Names) -> Chain? {
   chain = chains.read(tokens, clause)
-    else return chains.read_row(tokens, clause, try rows.find(tokens, clause, names))
+    else return chains.read_row(tokens, clause, try find_row(tokens, clause, names))
 
   // A clause has only one chain, so a row before it wouldn't add up.
   lead = Span { first: clause.first, end: chain.span.first + 1 }
-  if rows.find(tokens, lead, names) is not none { fail Problem.unclear_chain }
+  if find_row(tokens, lead, names) is not none { fail Problem.unclear_chain }
   chain
 }
 

@@ -2,9 +2,9 @@
 // one that limits only its total, as "Max width" does.
 import ./chains { Chain }
 import ./cues { Cue }
-import ./figures { Figure }
 import ./limits { Reading }
 import ./phrases { ends_phrase, names_total, names_whole }
+import ./shapes { Figure }
 import ./tokens { Span, Token }
 import ./vocabulary { ends_clause, is_plural, is_times, names_part }
 

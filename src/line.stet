@@ -3,11 +3,11 @@ import ./bare_numbers
 import ./chains { Chain }
 import ./cues { Cue }
 import ./edits { Edit, note_for }
-import ./figures { Figure, Measure }
 import ./labels { PartLimits }
 import ./limits { Reading }
 import ./marks { Marked, Surroundings }
 import ./problem { Problem }
+import ./shapes { Figure, Measure }
 import ./stock { Stock }
 import ./tape { Length, Rounding, Tape }
 import ./tokens { Span, Token }

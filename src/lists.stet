@@ -2,9 +2,9 @@
 // "140 mm, 4 mm, 140 mm, total 284 mm". Converted one by one, they wouldn't add up. They aren't
 // made a chain, since a limit before a list is on each length, and one before a chain is on its
 // total.
-import ./figures { Figure, figure_at }
 import ./phrases { names_total, phrase }
 import ./rows { Repeat }
+import ./shapes { Figure, figure_at }
 import ./tape { Length }
 import ./tokens { Span, Token, has_unit, is_opening_label, number_at }
 import ./vocabulary { ends_clause }

@@ -1,8 +1,8 @@
 // Splits a plan into passages, which are converted one at a time. A passage is a line, together
 // with any lines that its sentence or its chain wraps onto, or that has its total.
+import ./figures
 import ./headings
 import ./lumber { Names }
-import ./rows
 import ./tokens { Span, Token }
 import ./totals
 import ./vocabulary { ends_sentence, is_label_word }
@@ -53,7 +53,7 @@ fn is_list_marker(word: Str) -> Bool {
 fn is_total_of_row(above: Str, below: Str) -> Bool {
   if not (below.starts_with("=") and below.bytes.any(byte => byte.is_digit())) { return false }
   joined = tokens.split("{above} {below}")
-  rows.find(joined, Span { first: 0, end: joined.size }, Names(), assumed: :mm) is not none
+  figures.find_row(joined, Span { first: 0, end: joined.size }, Names(), assumed: :mm) is not none
 }
 
 // Whether a line break comes between a number and its unit.

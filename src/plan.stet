@@ -2,13 +2,14 @@
 import ./asides
 import ./cues { Cue }
 import ./far_totals { FarTotals, Place }
-import ./figures { Figure }
+import ./figures
 import ./headings
 import ./labels
 import ./line { Line }
 import ./lumber { Names }
 import ./passages { Passage }
 import ./problem { Problem }
+import ./shapes { Figure }
 import ./stock { Stock }
 import ./tape { Tape }
 import ./tokens { Token }

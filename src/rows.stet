@@ -1,7 +1,6 @@
 // Finds a row of equal parts with a stated total, such as "13 risers @ 190 mm = 2470 mm".
 // It has no plus sign to show that it's a chain, so it has to be told from a cut list's line.
 import ./division
-import ./figures
 import ./lumber { Names, Section }
 import ./number { Unit }
 import ./phrases { phrase }
@@ -173,16 +172,18 @@ fn candidates(tokens: [Token], clause: Span) -> List<Row> {
   rows
 }
 
-// Returns the row nearest to a clause's first total, leaving out any with a lumber size in it.
+// The rows that a clause's words or totals show it to have. Some may turn out to be lumber.
 // `assumed` is the unit of a plan that leaves its units out.
-pub fn find(tokens: [Token], clause: Span, names: Names, assumed: Unit? = none) -> Row? {
-  if not tokens[clause.first..clause.end].any(token => token.spelling == "=") { return none }
+pub fn find(tokens: [Token], clause: Span, names: Names, assumed: Unit?) -> List<Row> {
+  if not tokens[clause.first..clause.end].any(token => token.spelling == "=") { return [] }
   var rows = candidates(tokens, clause)
   rows.retain(row => row.total > row.count or not is_short_label(tokens, row.total))
   rows.retain(row => row.is_sure(tokens, assumed) or row.is_confirmed(tokens, names, assumed))
-  if rows.is_empty() { return none }
+  rows
+}
 
-  lumber_sizes = figures.lumber_sizes(tokens, clause, names)
+// Returns the row nearest to a clause's first total, leaving out any with a lumber size in it.
+pub fn choose(tokens: [Token], take rows: List<Row>, lumber_sizes: [Span]) -> Row? {
   counted = Set.of(rows.filter(row => row.count < row.size).map(row => row.size))
   rows.retain(row => {
     reach = row.reach(tokens)

@@ -2,12 +2,13 @@
 // "4 risers @ 190 mm (760 mm total)". Converted one by one, the figures wouldn't add up.
 import ./chains { Chain }
 import ./cues
-import ./figures { Figure, Measure, figure_at }
+import ./figures
 import ./lumber { Names }
 import ./number { Number, Unit }
 import ./phrases { Dimension, dimension_of, ends_phrase, names_total, phrase }
 import ./quantities { could_be_length, is_before_plural, is_short_label }
 import ./rows { Fit, Repeat }
+import ./shapes { Figure, Measure, figure_at }
 import ./tape { Length }
 import ./tokens { Span, Token, has_unit, number_at, spelling_at }
 import ./vocabulary { ends_sentence, is_times }

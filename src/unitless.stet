@@ -114,7 +114,7 @@ pub fn assume_millimetres(edit tokens: [Token], names: Names) {
     is_sum = chains.first_plus(tokens, clause) is not none
 
     // A row's count is no length however large it is, and its total is one however small.
-    found: Row? = if is_sum { none } else { rows.find(tokens, clause, names, assumed: :mm) }
+    found: Row? = if is_sum { none } else { figures.find_row(tokens, clause, names, assumed: :mm) }
     chain = chains.read(tokens, clause, assumed: :mm) catch _ { none }
     counts = counts_in(tokens, clause, chain, is_sum)
 
