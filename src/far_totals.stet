@@ -2,10 +2,10 @@
 // left with a warning.
 import ./phrases { phrase }
 import ./rows { Repeat }
-import ./shapes { Figure, Measure }
+import ./shapes { Figure, Measure, figure_at }
+import ./sums { find_sums, find_totals }
 import ./tape { Length }
 import ./tokens { Span, Token, number_at }
-import ./totals
 
 // A block is the lines between two blank ones.
 pub data Place { block: Int, line: Int }
@@ -24,6 +24,21 @@ table stair_total(word: Str) -> StairSide? {
   else             => none
 }
 
+// The length at `at`, if it's converted by itself.
+fn lone_measure(found: [Figure], at: Int) -> Measure? {
+  :lengths([measure]) = (try figure_at(found, at)).shape else return none
+  if measure.at == at { measure } else { none }
+}
+
+// The rows that have no total in their own passage, each with the length of its parts.
+fn loose_rows(tokens: [Token], found: [Figure]) -> List<(Repeat, Length)> {
+  find_sums(tokens, found).filter_map(sum => {
+    :row(repeat) = sum else return none
+    if not repeat.is_joined(tokens) { return none }
+    (repeat, (try lone_measure(found, repeat.size)).length)
+  })
+}
+
 // A plan's totals that have no row or chain in their own passages.
 pub type FarTotals {
   lengths: Set<Int> = Set(),
@@ -34,7 +49,9 @@ pub type FarTotals {
 pub fn FarTotals.new() -> FarTotals { FarTotals {} }
 
 pub fn FarTotals.add(edit self, place: Place, tokens: [Token], found: [Figure]) {
-  for Measure { at, length } in totals.loose_totals(tokens, found) {
+  for total in find_totals(tokens, found, find_sums(tokens, found)) {
+    if not total.is_named { continue }
+    Measure { at, length } = lone_measure(found, total.at) else continue
     @lengths.add(length)
     @last_lines[(place.block, length)] = place.line
     for word in phrase(tokens, Span.at(at)) {
@@ -58,7 +75,7 @@ fn FarTotals.has_total_of(self, place: Place, tokens: [Token], row: Repeat, size
 // Marks each of a passage's rows that has such a total as unreadable.
 pub fn FarTotals.leave_rows(self, place: Place, tokens: [Token], edit found: [Figure]) {
   if @lengths.is_empty() { return }
-  for (row, size) in totals.loose_rows(tokens, found) {
+  for (row, size) in loose_rows(tokens, found) {
     if not @has_total_of(place, tokens, row, size) { continue }
     index = found.partition_point(earlier => earlier.span.end <= row.size)
     found[index].shape = :unreadable(:far_total)

@@ -5,10 +5,11 @@ import ./chains { Chain }
 import ./lists
 import ./lumber { Names, Section }
 import ./number { Number, Unit }
+import ./phrases { ends_phrase, names_total, phrase }
 import ./problem { Problem }
-import ./rows { Row }
+import ./rows { Repeat, Row }
 import ./shapes { Figure, Measure, Shape }
-import ./tokens { Span, Token, number_at, spelling_at }
+import ./tokens { Span, Token, has_unit, number_at, spelling_at }
 import ./totals
 import ./vocabulary { is_times }
 
@@ -98,6 +99,18 @@ fn read_joined(tokens: [Token], run: Run, joiner: Str) -> Shape? {
   fail Problem.unclear_unit
 }
 
+// Whether the sign at `at` sets off a row's total, as in "4 @ 190 mm - 760 mm total", and so makes
+// no range or pair of its two lengths.
+fn is_before_total(tokens: [Token], at: Int) -> Bool {
+  (size, total) = (at - 1, at + 1)
+  unit = number_at(tokens, size)?.unit else return false
+  if not has_unit(tokens, total) { return false }
+  count = tokens[..size].find_last_where(ends_phrase) else return false
+  tokens[count].kind is :number(Number { unit: none, .. })
+    and names_total(phrase(tokens, Span.at(total)))
+    and Repeat { count, size }.fit(tokens, total, unit) is not :wrong
+}
+
 // Reads the figure that starts with the number at `first`, and returns the token after it.
 fn read_figure(edit figures: List<Figure>, tokens: [Token], first: Int) -> Int {
   claim (old figures).is_prefix_of(figures)
@@ -113,7 +126,7 @@ fn read_figure(edit figures: List<Figure>, tokens: [Token], first: Int) -> Int {
     is_joiner
       and spelling_at(tokens, at) == joiner
       and not starts_size(tokens, at + 1)
-      and not totals.is_before_total(tokens, at)
+      and not is_before_total(tokens, at)
   })
 
   last = run.numbers.find_last_where(number => number.unit is not none) else return run.span().end

@@ -77,7 +77,7 @@ fn sum_beside(tokens: [Token], items: [Item], total: Int, step: Int) -> Span? {
   Span { first: items[min(at, total)].span.first, end: items[max(at, total)].span.end }
 }
 
-fn find_sums(tokens: [Token], found: [Figure]) -> List<Span> {
+fn find_lists(tokens: [Token], found: [Figure]) -> List<Span> {
   var sums = List<Span>()
   if not (names_total(tokens) or tokens.any(token => token.spelling == "=")) { return sums }
   for items in read_lists(tokens, found) {
@@ -96,7 +96,7 @@ pub fn leave_whole(tokens: [Token], take found: List<Figure>) -> List<Figure> {
   // It names no lumber.
   claim every figure in result { figure.shape is not :lumber(_) or (old found).has(figure) }
 
-  sums = find_sums(tokens, found).map(span => Figure { span, shape: :unreadable(:unclear_chain) })
+  sums = find_lists(tokens, found).map(span => Figure { span, shape: :unreadable(:unclear_chain) })
   if sums.is_empty() { return found }
   var merged = List<Figure>()
   for figure in (found + sums).sorted_by(other => other.span.first) {

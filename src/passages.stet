@@ -3,6 +3,7 @@
 import ./figures
 import ./headings
 import ./lumber { Names }
+import ./phrases { mentions_total }
 import ./tokens { Span, Token }
 import ./totals
 import ./vocabulary { ends_sentence, is_label_word }
@@ -50,6 +51,7 @@ fn is_list_marker(word: Str) -> Bool {
   word.size > label.size and (label.size == 1 or label.to_int() is some(0..=99))
 }
 
+// Whether the line below is like the "= 2470 mm" of a row.
 fn is_total_of_row(above: Str, below: Str) -> Bool {
   if not (below.starts_with("=") and below.bytes.any(byte => byte.is_digit())) { return false }
   joined = tokens.split("{above} {below}")
@@ -154,6 +156,17 @@ fn find_wraps(lines: [Str]) -> List<Bool> {
   wraps
 }
 
+// Whether a line's only number is a total, which a row or a chain on another line comes to.
+fn is_lone_total_of(line: Str, other: Str) -> Bool {
+  if not mentions_total(line) { return false }
+  if tokens.split(line).count(token => token.kind is :number(_)) != 1 { return false }
+
+  both = tokens.split("{line} .\n{other}")
+  total = both.find_where(token => token.kind is :number(_))
+  ties = totals.find_ties(both, figures.find_apart(both, Names()), assumed: :mm)
+  ties.any(tie => tie.total == total and tie.fit is not :wrong)
+}
+
 pub fn split(text: Str) -> List<Passage> {
   // The passages are the whole plan, in order.
   claim result.flat_map(passage => passage.text.bytes) == text.bytes
@@ -171,7 +184,7 @@ pub fn split(text: Str) -> List<Passage> {
     if lines.get(index + 1) is some(next) and not headings.has_mark(next) {
       if wraps[index] { continue }
       above = text[start..end]
-      if stop is none and (totals.is_total_of(next, above) or totals.is_total_of(above, next)) {
+      if stop is none and (is_lone_total_of(next, above) or is_lone_total_of(above, next)) {
         stop = above.size
         continue
       }

@@ -19,6 +19,12 @@ pub fn names_total(words: [Token]) -> Bool {
   }
 }
 
+// A total on another line has to have one of these words.
+pub fn mentions_total(line: Str) -> Bool {
+  lower = line.lower_ascii()
+  lower.contains("total") or lower.contains("overall")
+}
+
 pub type Dimension = height | run | width | depth | length
 
 table dimension(word: Str) -> Dimension? {

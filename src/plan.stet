@@ -8,12 +8,12 @@ import ./labels
 import ./line { Line }
 import ./lumber { Names }
 import ./passages { Passage }
+import ./phrases { mentions_total }
 import ./problem { Problem }
 import ./shapes { Figure }
 import ./stock { Stock }
 import ./tape { Tape }
 import ./tokens { Token }
-import ./totals
 import ./unitless
 
 // How the shop wants its figures.
@@ -68,7 +68,7 @@ fn places_of(notes: [Passage]) -> List<Place> {
 fn find_far_totals(notes: [Passage], places: [Place], shop: Shop) -> FarTotals {
   var far = FarTotals()
   for index, passage in notes {
-    if not totals.mentions_total(passage.text) { continue }
+    if not mentions_total(passage.text) { continue }
     words = read_words(passage, shop)
     far.add(places[index], words, figures.find(words, shop.lumber))
   }

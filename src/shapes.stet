@@ -14,7 +14,7 @@ pub type Shape =
   | lumber(name: Text)
   | chain(Chain)
   | row(Chain)  // the length in a repeat whose total is a figure of its own
-  | total              // such a figure, which is converted with its row or chain, or left with it
+  | total       // such a figure, which is converted with its row or chain, or left with it
   | unreadable(Problem)
 
 pub data Figure { span: Span, shape: Shape }

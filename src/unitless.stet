@@ -2,7 +2,7 @@
 import ./chains { Chain }
 import ./figures
 import ./lumber { Names }
-import ./number { Unit }
+import ./number { Number, Unit }
 import ./quantities { could_be_length, is_before_plural, is_other_quantity, smallest_length }
 import ./rows { Repeat, Row }
 import ./tape
@@ -67,6 +67,22 @@ fn is_counted(tokens: [Token], repeat: Repeat, is_sum: Bool) -> Bool {
   has_plural and repeat.is_joined(tokens) and (is_sum or (is_sure and count < smallest_sure_length))
 }
 
+// The tokens of counts such as that of "120 boards at 127, total 15240". One with no noun after it
+// is plainly a count anyway.
+fn counts_shown_by_totals(tokens: [Token]) -> Set<Int> {
+  has_noun = any at in 1..tokens.size {
+    tokens[at].kind is :word
+      and tokens[at - 1].kind is :number(Number { unit: none, .. })
+      and not is_times(tokens[at].spelling)
+  }
+
+  if not has_noun { return Set() }
+
+  // No figure can be read until its numbers have their units.
+  ties = totals.find_ties(tokens, found: [], assumed: :mm)
+  Set.of(ties.filter_map(tie => if tie.sum is :row(repeat) { repeat.count } else { none }))
+}
+
 // The tokens of a clause's counts, even if its chain or its row is going to be refused.
 fn counts_in(tokens: [Token], clause: Span, chain: Chain?, is_sum: Bool) -> Set<Int> {
   var counts = Set<Int>(), previous: Int? = none
@@ -107,7 +123,7 @@ fn finish_repeats(edit tokens: [Token], clause: Span, chain: Chain, counts: Set<
 }
 
 pub fn assume_millimetres(edit tokens: [Token], names: Names) {
-  settled = totals.counts(tokens).union(already_measured(tokens, names))
+  settled = counts_shown_by_totals(tokens).union(already_measured(tokens, names))
   var first = 0
   while first < tokens.size {
     clause = chains.clause_at(tokens, first)
