@@ -4,7 +4,9 @@
 import ./cues { Cue }
 import ./labels
 import ./tokens { Span, Token, has_unit, number_at, spelling_at }
-import ./vocabulary { ends_clause, ends_sentence, is_label_word, is_times, leads_to_description }
+import ./vocabulary {
+  ends_clause, ends_sentence, is_label_word, is_min_or_max, is_times, leads_to_description,
+}
 
 fn is_count_word(word: Str) -> Bool {
   word is "one" | "two" | "three" | "four" | "five" | "six" | "seven" | "eight" | "nine" | "ten"
@@ -109,7 +111,7 @@ fn is_stated_outside(tokens: [Token], lead: Span, cue: Cue) -> Bool {
     and earlier.any(other => not other.is_stated and other.rounding == cue.rounding)
   end = cue.span.end
   is_stated_after = spelling_at(tokens, end) == ")"
-    and spelling_at(tokens, end + 1) is "min" | "minimum" | "max" | "maximum"
+    and is_min_or_max(spelling_at(tokens, end + 1))
     and (end + 2 == tokens.size or ends_clause(spelling_at(tokens, end + 2)))
   not has_length and (is_stated_before or is_stated_after)
 }

@@ -1,7 +1,7 @@
 // The words that make a figure a minimum or a maximum.
 import ./tape { Rounding }
 import ./tokens { Span, Token, number_at, spelling_at }
-import ./vocabulary { ends_clause, ends_sentence, is_extent }
+import ./vocabulary { ends_clause, ends_sentence, is_centres, is_extent, min_or_max }
 
 // Where a cue's figure can be.
 pub type Side =
@@ -15,16 +15,15 @@ pub data Cue {
   rounding: Rounding,
   side: Side = :either_side,
   is_stated: Bool = true,         // "min" states a limit, and "clearance" only implies one
+  is_centres: Bool = false,       // it's one of the ways to write "centres"
   is_beyond_comma: Bool = false,  // from the "not" that it needs
 }
 
-pub fn Cue.is_spacing(self) -> Bool { not @is_stated and @rounding is :down }
-
-// Whether a cue among these tokens is one of the ways to write "centres".
-pub fn Cue.is_centres(self, tokens: [Token]) -> Bool {
-  tokens[@span.end - 1].spelling is "centres" | "centers" | "centre" | "center" | "oc" | "c" | "crs"
-    | "ctrs" | "cts"
+fn Cue.centres(span: Span, side: Side = :either_side) -> Cue {
+  Cue { span, rounding: :down, side, is_stated: false, is_centres: true }
 }
+
+pub fn Cue.is_spacing(self) -> Bool { not @is_stated and @rounding is :down }
 
 // The token of the number that a comparison touches, on the side where its figure is.
 pub fn Cue.number_beside(self, tokens: [Token]) -> Int? {
@@ -98,9 +97,12 @@ fn cue_at(tokens: [Token], at: Int, is_negated: Bool) -> Cue? {
   second = word_after(tokens, at)
   two = Span { first: at, end: second + 1 }
   next = spelling_at(tokens, second)
-  match spelling_at(tokens, at) {
-    "min" | "minimum" | "minimums" | "minima" => Cue { span: one, rounding: :up }
-    "max" | "maximum" | "maximums" | "maxima" | "nte" => Cue { span: one, rounding: :down }
+  word = spelling_at(tokens, at)
+  if min_or_max(word) is some(rounding) { return Cue { span: one, rounding } }
+  if is_centres(word) { return Cue.centres(one) }
+  match word {
+    "minimums" | "minima" => Cue { span: one, rounding: :up }
+    "maximums" | "maxima" | "nte" => Cue { span: one, rounding: :down }
     "at" if next == "least" => Cue { span: two, rounding: :up }
     "at" if next == "most" => Cue { span: two, rounding: :down }
     "up" if next == "to" => Cue { span: two, rounding: :down, side: :next_token }
@@ -127,25 +129,21 @@ fn cue_at(tokens: [Token], at: Int, is_negated: Bool) -> Cue? {
       }
     }
     "clearance" | "clearances" => Cue { span: one, rounding: :up, is_stated: false }
-    "spacing" | "spacings" | "spaced" | "centres" | "centers" | "oc" | "crs" | "ctrs" | "cts" => {
-      Cue { span: one, rounding: :down, is_stated: false }
-    }
+    "spacing" | "spacings" | "spaced" => Cue { span: one, rounding: :down, is_stated: false }
     "apart" | "intervals" => Cue { span: one, rounding: :down, side: :earlier, is_stated: false }
     "clear" if next == "of" => Cue { span: two, rounding: :up, side: :earlier, is_stated: false }
 
     // Building codes give a guard's largest opening as a sphere that mustn't pass through.
     "sphere" => Cue { span: one, rounding: :down, is_stated: false }
-    "on" if next is "centre" | "center" => Cue { span: two, rounding: :down, is_stated: false }
+    "on" if next is "centre" | "center" => Cue.centres(two)
     "centre" | "center" if next == "to" => {
       third = word_after(tokens, second)
       if spelling_at(tokens, third) is not "centre" | "center" { return none }
-      Cue { span: Span { first: at, end: third + 1 }, rounding: :down, is_stated: false }
+      Cue.centres(Span { first: at, end: third + 1 })
     }
 
     // With no length before it, C-C is the name of a section.
-    "c" if next == "c" and number_at(tokens, at - 1) is not none => {
-      Cue { span: two, rounding: :down, side: :earlier, is_stated: false }
-    }
+    "c" if next == "c" and number_at(tokens, at - 1) is not none => Cue.centres(two, side: :earlier)
     "every" => Cue { span: one, rounding: :down, side: :next_token, is_stated: false }
     else => comparison_at(tokens, at, is_negated)
   }

@@ -48,7 +48,7 @@ data Parts { parts: List<Part> = [], labels: List<Text> = [] }
 // Whether a repeat calls its parts spacings, as "3 spacings of 400" does. Centres don't count.
 fn counts_spacings(tokens: [Token], term: Term) -> Bool {
   words = tokens[term.span.first..term.span.end]
-  cues.find(words).any(cue => cue.is_spacing() and not cue.is_centres(words))
+  cues.find(words).any(cue => cue.is_spacing() and not cue.is_centres)
 }
 
 // The limit that each piece's own words give it, term by term. It's none if they only say that the

@@ -6,7 +6,7 @@ import ./lumber { Names }
 import ./phrases { mentions_total }
 import ./tokens { Span, Token }
 import ./totals
-import ./vocabulary { ends_sentence, is_label_word }
+import ./vocabulary { ends_sentence, is_label_word, is_min_or_max }
 
 pub data Passage {
   text: Str,
@@ -85,7 +85,8 @@ fn ends_in_connecting_word(line: Str, words: [Str]) -> Bool {
 // Whether a line ends in a limit whose figure is still to come. `words` is in lower case.
 fn is_limit_to_come(above: Str, words: [Str], below: Str) -> Bool {
   if words is ["least" | "most"] { return true }
-  [.., word, "min" | "max" | "minimum" | "maximum" | "least" | "most"] = words else return false
+  [.., word, last] = words else return false
+  if not (is_min_or_max(last) or last is "least" | "most") { return false }
 
   // "At least" can end a note too, and then the next one begins with a capital. Where every word
   // does, only an article shows that "WITH A MINIMUM" goes on.

@@ -49,8 +49,6 @@ fn is_link_word(word: Str) -> Bool {
     | "below" | "is" | "are" | "shall" | "must"
 }
 
-fn is_limit_word(word: Str) -> Bool { word is "min" | "max" | "minimum" | "maximum" }
-
 // A dot is judged by no more than this many tokens before it, which keeps a long line quick.
 const tokens_judged = 8
 
@@ -94,13 +92,14 @@ fn is_fragment(text: Str) -> Bool {
   clause = text[..text.find_in(end_of_part) else text.size]
   is_short = clause.words().count() <= 2 and text.get(clause.size) is not some('0'..='9')
   if first == "at" and second is "least" | "most" { return is_short }
-  if is_limit_word(first) {
+  if is_min_or_max(first) {
     is_shortened = clause.size == "min".size
     return is_link_word(second) or second == "(" or (is_short and not is_shortened)
   }
 
   is_link_word(first)
-    or first is "centres" | "centers" | "apart"
+    or is_centres(first)
+    or first == "apart"
     or second is "" | ";" | "|" | ")" | "+"
     or starts_with_lone_limit(more)
 }
@@ -112,7 +111,7 @@ fn ends_among_capitals(lead: [Token], shorthand: Shorthand, rest: Str) -> Bool {
   if number.unit is none and is_times(spelling_at(lead, at - 1)) { return false }
   follows_length =
     shorthand is :anywhere and not lead[at..].any(token => is_link_word(token.spelling))
-  (follows_length or is_limit_word(cut_word(rest).0)) and not is_fragment(rest)
+  (follows_length or is_min_or_max(cut_word(rest).0)) and not is_fragment(rest)
 }
 
 // Whether the last of these tokens is shorthand whose note goes on with `rest`.
@@ -133,7 +132,7 @@ fn is_shorthand_in_note(text: Str, before: [Token], rest: Str) -> Bool {
   is_capitalized = rest.bytes is [_, 'a'..='z', ..]
     or (shorthand is not :before_label and rest.bytes is ['A', ' ', 'a'..='z', ..])
   if is_capitalized and text[word.start..].bytes is not ['A'..='Z', 'a'..='z', ..] {
-    opens_note = is_limit_word(previous) and lead.get(lead.size - 2)?.kind is none | some(:symbol)
+    opens_note = is_min_or_max(previous) and lead.get(lead.size - 2)?.kind is none | some(:symbol)
     return shorthand is not :before_label and (is_determiner(previous) or opens_note)
   }
 

@@ -5,7 +5,7 @@ import scan { Scanner }
 import unicode
 import ./cues
 import ./number { Number, Unit }
-import ./vocabulary { is_times }
+import ./vocabulary { is_centres, is_min_or_max, is_short_centres, is_short_min_or_max, is_times }
 
 pub type Kind = number(Number) | word | symbol
 
@@ -204,9 +204,11 @@ const spellings: List<(Text, Text)> = [
   ("’t", "not"),
 ]
 
-const abbreviations: List<Text> = [
-  "min", "max", "approx", "no", "oc", "crs", "ctrs", "cts", "dia", "nom", "incl", "typ", "e", "g",
-]
+fn is_abbreviation(word: Str) -> Bool {
+  is_short_min_or_max(word)
+    or is_short_centres(word)
+    or word is "approx" | "no" | "dia" | "nom" | "incl" | "typ" | "e" | "g"
+}
 
 // These often end a sentence too.
 fn is_short_noun(word: Str) -> Bool {
@@ -248,21 +250,21 @@ fn cut_word(text: Str) -> (Text, Str) {
 
 fn starts_with_lone_limit(text: Str) -> Bool {
   (word, rest) = cut_word(text)
-  word is "min" | "max" | "minimum" | "maximum"
-    and first_char(rest) is none | some(',' | ';' | '|' | ')' | '+')
+  is_min_or_max(word) and first_char(rest) is none | some(',' | ';' | '|' | ')' | '+')
 }
 
 // Whether a text can only be the rest of a sentence, as "+ 5 mm", "o.c." and a lone "MAX." are.
 fn is_continuation(text: Str) -> Bool {
   if starts_with_lone_limit(text) { return true }
   (word, rest) = cut_word(text)
-  if text.starts_with("min.") or text.starts_with("max.") {
+  if is_short_min_or_max(word) and text.starts_with("{word}.") {
     return first_byte_in(rest, end_of_phrase) is not some('0'..='9')
   }
 
-  word is "+" | "=" | "@" | "," | ":" | "oc" | "crs" | "ctrs" | "cts"
+  word is "+" | "=" | "@" | "," | ":"
+    or is_short_centres(word)
     or (word == "x" and leading_digits(rest) > 0)
-    or ((abbreviations.has(word) or is_short_noun(word)) and starts_with_lone_limit(rest))
+    or ((is_abbreviation(word) or is_short_noun(word)) and starts_with_lone_limit(rest))
 }
 
 // Whether a full stop only shortens the word before it. The one in "5 mm min. Boards" also ends a
@@ -275,11 +277,10 @@ fn is_abbreviation_dot(text: Str, token: Token, before: [Token]) -> Bool {
   if is_shorthand_in_note(text, before, rest) { return true }
   is_before_capital = first_char(rest) is some('A'..='Z')
   is_new_sentence = is_before_capital and text[word.start] is 'a'..='z'
-  if not abbreviations.has(word.spelling)
-      and (is_new_sentence or not is_short_noun(word.spelling)) {
+  if not is_abbreviation(word.spelling) and (is_new_sentence or not is_short_noun(word.spelling)) {
     // Any word can be shortened on the way from a limit to its figure, as in "Max. cantil. 600 mm".
     return word.kind is :word
-      and spelling_at(before, before.size - 2) is "min" | "max"
+      and is_short_min_or_max(spelling_at(before, before.size - 2))
       and text[..word.start].trim_end().ends_with(".")
       and number_at(before, before.size - 3) is none
       and not is_before_capital

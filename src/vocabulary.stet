@@ -1,11 +1,31 @@
 // The words and signs that several modules have to know. Each is given as its token's spelling,
 // which is in lower case.
+import ./tape { Rounding }
 
 pub fn ends_sentence(spelling: Str) -> Bool { spelling is "." | "!" | "?" }
 
 pub fn ends_clause(spelling: Str) -> Bool { spelling is "," | ";" | "|" or ends_sentence(spelling) }
 
 pub fn is_times(spelling: Str) -> Bool { spelling is "x" | "by" | "*" }
+
+// These two can have a dot after them.
+pub fn is_short_min_or_max(word: Str) -> Bool { word is "min" | "max" }
+
+pub table min_or_max(word: Str) -> Rounding? {
+  "min" or "minimum" => :up
+  "max" or "maximum" => :down
+  else               => none
+}
+
+// Only these show where a note or an aside ends. cues.stet has the other ways to state a limit.
+pub fn is_min_or_max(word: Str) -> Bool { min_or_max(word) is not none }
+
+// These can have a dot after them, and never begin a note. "oc" is also how o.c. and c/c are
+// spelled.
+pub fn is_short_centres(word: Str) -> Bool { word is "oc" | "crs" | "ctrs" | "cts" }
+
+// The ways to say "centres" in one word. cues.stet has the phrases, such as "on centre".
+pub fn is_centres(word: Str) -> Bool { word is "centres" | "centers" or is_short_centres(word) }
 
 pub fn is_plural(word: Str) -> Bool {
   word.ends_with("s") and word is not "as" | "is" | "plus" | "minus" | "less" | "across" | "gross"
