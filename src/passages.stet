@@ -131,7 +131,7 @@ fn carry_between(line: Str, next: Str) -> Carry {
   if above.size < wrapped_line_bytes { return :no }
   last = above[above.size - 1]
   is_unfinished =
-    last.is_letter() or last.is_digit() or last == ',' or tokens.ends_in_shorthand(above, below)
+    last.is_letter() or last.is_digit() or last == ',' or tokens.ends_in_abbreviation(above, below)
   if not is_unfinished { return :no }
   match below[0] {
     'a'..='z' => :yes

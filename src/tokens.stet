@@ -1,5 +1,5 @@
 // Splits a plan's text into numbers, words and symbols. A number includes its unit.
-part shorthand
+part dots
 
 import scan { Scanner }
 import unicode
@@ -204,15 +204,27 @@ const spellings: List<(Text, Text)> = [
   ("’t", "not"),
 ]
 
-fn is_abbreviation(word: Str) -> Bool {
-  is_short_min_or_max(word)
-    or is_short_centres(word)
-    or word is "approx" | "no" | "dia" | "nom" | "incl" | "typ" | "e" | "g"
+// Reads initials such as "A.F.F" or "A. F. F" as one word. Their last dot is left, since it may be
+// a full stop.
+fn read_initials(text: Str, start: Size) -> Token? {
+  if not text[start].is_letter() or text.get(start + 1) != '.' { return none }
+  separator: Str = if text.get(start + 2) == ' ' { ". " } else { "." }
+  var end = start + 1
+  while text[end..].strip_prefix(separator) is some(rest) and rest.skip(0, letter) == 1 {
+    if is_alphanumeric(first_char(rest[1..])) { break }
+
+    // With spaces, the letter could begin something else, as in "grid A. O.C.".
+    is_alone = rest[1..].starts_with(".") and not is_alphanumeric(first_char(rest[2..]))
+    if separator == ". " and not is_alone { break }
+    end += separator.size + 1
+  }
+
+  if end == start + 1 { return none }
+  Token { kind: :word, spelling: text[start..end].replace(separator, "").lower_ascii(), start, end }
 }
 
-// These often end a sentence too.
-fn is_short_noun(word: Str) -> Bool {
-  word is "ht" | "hgt" | "dist" | "clr" | "thk" | "horiz" | "vert" | "diam" | "ctr"
+pub fn is_initials(text: Str, word: Token) -> Bool {
+  word.kind is :word and word.spelling.size > 1 and text[word.start + 1] == '.'
 }
 
 fn read_word_or_symbol(text: Str, start: Size) -> Token {
@@ -234,68 +246,6 @@ fn read_word_or_symbol(text: Str, start: Size) -> Token {
 
   symbol = rest.first_chars(1)
   Token { kind: :symbol, spelling: symbol, start, end: start + symbol.size }
-}
-
-const end_of_part = ascii_set("0123456789+=.,;|")
-const end_of_phrase = ascii_set_where(c => c is '0'..='9' | 'A'..='Z' | ',' | ';' | '|')
-
-fn first_byte_in(text: Str, set: AsciiSet) -> u8? { text[try text.find_in(set)] }
-
-// The spelling of a text's first word or symbol, and what follows that and its dot.
-fn cut_word(text: Str) -> (Text, Str) {
-  if text.is_empty() { return ("", text) }
-  word = read_word_or_symbol(text, 0)
-  (word.spelling, text[word.end..].trim_prefix(".").trim_start())
-}
-
-fn starts_with_lone_limit(text: Str) -> Bool {
-  (word, rest) = cut_word(text)
-  is_min_or_max(word) and first_char(rest) is none | some(',' | ';' | '|' | ')' | '+')
-}
-
-// Whether a text can only be the rest of a sentence, as "+ 5 mm", "o.c." and a lone "MAX." are.
-fn is_continuation(text: Str) -> Bool {
-  if starts_with_lone_limit(text) { return true }
-  (word, rest) = cut_word(text)
-  if is_short_min_or_max(word) and text.starts_with("{word}.") {
-    return first_byte_in(rest, end_of_phrase) is not some('0'..='9')
-  }
-
-  word is "+" | "=" | "@" | "," | ":"
-    or is_short_centres(word)
-    or (word == "x" and leading_digits(rest) > 0)
-    or ((is_abbreviation(word) or is_short_noun(word)) and starts_with_lone_limit(rest))
-}
-
-// Whether a full stop only shortens the word before it. The one in "5 mm min. Boards" also ends a
-// sentence, and the one in "Max. Span" doesn't.
-fn is_abbreviation_dot(text: Str, token: Token, before: [Token]) -> Bool {
-  if token.spelling != "." { return false }
-  word = before.last() else return false
-  rest = text[token.end..].trim_start()
-  if word.kind is not :symbol and is_continuation(rest) { return true }
-  if is_shorthand_in_note(text, before, rest) { return true }
-  is_before_capital = first_char(rest) is some('A'..='Z')
-  is_new_sentence = is_before_capital and text[word.start] is 'a'..='z'
-  if not is_abbreviation(word.spelling) and (is_new_sentence or not is_short_noun(word.spelling)) {
-    // Any word can be shortened on the way from a limit to its figure, as in "Max. cantil. 600 mm".
-    return word.kind is :word
-      and is_short_min_or_max(spelling_at(before, before.size - 2))
-      and text[..word.start].trim_end().ends_with(".")
-      and number_at(before, before.size - 3) is none
-      and not is_before_capital
-  }
-
-  if not is_before_capital or number_at(before, before.size - 2) is none { return true }
-  if is_new_sentence { return false }
-
-  // A chain goes on, as in "5 mm MIN. GAP + 90 mm MAX. BAY = 95 mm".
-  match first_byte_in(rest, end_of_part) {
-    some('+') => true
-    some('=') =>
-      before[..before.size - 2].last_where(other => other.kind is not :word)?.spelling == "+"
-    else => false
-  }
 }
 
 // Whether a number with no unit is the end of a name, such as M12 or H3.2.
