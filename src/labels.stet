@@ -5,6 +5,7 @@ import ./cues { Cue }
 import ./limits { Reading }
 import ./phrases { ends_phrase, names_total, names_whole }
 import ./shapes { Figure }
+import ./targets
 import ./tokens { Span, Token }
 import ./vocabulary { ends_clause, is_plural, is_times, names_part }
 
@@ -42,7 +43,7 @@ pub fn first_own_word(tokens: [Token], chain: Chain) -> Int {
     lead[at].spelling == "-" and lead[at - 1].end < lead[at].start
   }
 
-  could_be_label = not limits.touches(lead, cue.span, Span.at(lead.size))
+  could_be_label = not targets.touches(lead, cue.span, Span.at(lead.size))
     or (cue.is_spacing() and found.size > 1)
     or lead.any(word => is_plural(word.spelling))
   is_label = has_dash or (could_be_label and not has_named_parts(tokens, chain))

@@ -1,12 +1,12 @@
 // Decides which of a line's figures are minimums and maximums.
 //
 // Each cue votes for the figures that it could be describing, and the votes with the best grip
-// decide. A cue is given to too many figures rather than too few, since rounding a plain length one
-// way costs less than a step, and rounding a limit the wrong way breaks it.
+// decide.
 import ./cues { Cue }
 import ./tape { Rounding }
-import ./tokens { Span, Token, number_at, spelling_at }
-import ./vocabulary { ends_clause, ends_sentence, is_extent, is_times, leads_to_description }
+import ./targets { Punctuation, Scene, Target, Targets, fills_cell_after, is_description }
+import ./tokens { Span, Token, spelling_at }
+import ./vocabulary { is_extent, is_times }
 
 pub type Reading =
   | plain
@@ -45,146 +45,25 @@ data Ballot {
   from_after: List<Vote> = [],  // of the cues that come after the figure
 }
 
-// For each token, where the next token of some kind is.
-fn next_positions(tokens: [Token], is_wanted: fn(Str) -> Bool) -> List<Int> {
-  var positions = List.filled(tokens.size, 0), next: Int = tokens.size
-  for at, token in reverse tokens {
-    if is_wanted(token.spelling) { next = at }
-    positions[at] = next
-  }
-
-  positions
+fn Vote.on(self, target: Target) -> Vote {
+  if target.touches { Vote { ..self, force: :wins } } else { self }
 }
 
-data Punctuation {
-  clause_end: List<Int>,
-  part_end: List<Int>,
-  sentence_end: List<Int>,
-  colon: List<Int>,
-}
-
-fn Punctuation.new(tokens: [Token]) -> Punctuation {
-  Punctuation {
-    clause_end: next_positions(tokens, ends_clause),
-    part_end: next_positions(tokens, spelling => spelling == ";" or ends_sentence(spelling)),
-    sentence_end: next_positions(tokens, ends_sentence),
-    colon: next_positions(tokens, spelling => spelling == ":"),
-  }
-}
-
-// Whether nothing that matters comes between two spans.
-pub fn touches(tokens: [Token], left: Span, right: Span) -> Bool {
-  tokens[left.end..right.first].all(token => token.spelling is "(" | ")" | ":" | "=" | "-" | "of")
-}
-
-fn is_last_in_clause(tokens: [Token], figure: Span) -> Bool {
-  figure.end == tokens.size or ends_clause(tokens[figure.end].spelling)
-}
-
-// Whether a figure is all that's in the cell after the bar, comma or semicolon at `at`.
-fn fills_cell_after(tokens: [Token], at: Int, figure: Span) -> Bool {
-  spelling_at(tokens, at) is "|" | "," | ";"
-    and figure.first == at + 1
-    and is_last_in_clause(tokens, figure)
-}
-
-// Whether a figure only describes something else, as in "max span for 25 mm boards".
-fn is_description(tokens: [Token], figure: Span) -> Bool {
-  if is_last_in_clause(tokens, figure) or tokens[figure.end].spelling == "and" { return false }
-  has_article = spelling_at(tokens, figure.first - 1) is "the" | "a" | "an" | "each"
-  leads_to_description(spelling_at(tokens, figure.first - (if has_article { 2 } else { 1 })))
-}
-
-// Whether a cue has a clause to itself, as in "900 mm high, minimum, and".
-fn stands_alone(tokens: [Token], cue: Cue) -> Bool {
-  ends_clause(spelling_at(tokens, cue.span.first - 1))
-    and ends_clause(spelling_at(tokens, cue.span.end))
-}
-
-// Adds one cue's votes. `next` is the first figure after it, and `has_noun` says whether it goes
-// with a word such as "spacing".
-fn cast_votes(
-  edit ballots: [Ballot],
-  tokens: [Token],
-  stops: Punctuation,
-  figures: [Span],
-  cue: Cue,
-  next: Int,
-  has_noun: Bool,
-) {
-  at = cue.span.first
-  var before = figures.get(next - 1), after = figures.get(next)
-  if before is some(figure) and stops.sentence_end[figure.end - 1] < at { before = none }
-  is_label = after is some(figure) and stops.colon[at] < min(figure.first, stops.sentence_end[at])
-  reach = if is_label {
-    stops.sentence_end[at]
-  } else if cue.is_stated {
-    stops.part_end[at]
-  } else {
-    stops.clause_end[at]
-  }
-
-  if after is some(figure) and figure.first >= reach { after = none }
-
-  touches_after = after is some(figure) and touches(tokens, cue.span, figure)
-
-  // The cue of "5 mm (min 3 mm)" stays inside its brackets.
-  if touches_after
-      and spelling_at(tokens, at - 1) == "("
-      and spelling_at(tokens, cue.span.end) != ")" {
-    before = none
-  }
-
-  touches_before = before is some(figure) and touches(tokens, figure, cue.span)
-  is_with_before = before is some(figure) and stops.clause_end[figure.end - 1] > at
-  is_with_after = after is some(figure) and stops.clause_end[at] > figure.first
-  (goes_before, goes_after) = match cue.side {
-    :next_token => (false, touches_after)
-    :later => (false, after is not none)
-    :earlier => (before is not none, false)
-    :either_side if is_with_before => {
-      (touches_before or not touches_after, is_with_after or is_label)
-    }
-    :either_side => {
-      (before is not none and (after is none or stands_alone(tokens, cue)), after is not none)
-    }
-  }
-
+fn cast_votes(edit ballots: [Ballot], cue: Cue, chosen: Targets) {
   vote = Vote {
     rounding: cue.rounding,
     is_stated: cue.is_stated,
-    grip: if goes_before and goes_after { :shared } else { :own },
-    force: if has_noun { :wins } else { :ties },
+    grip: if chosen.is_shared { :shared } else { :own },
+    force: if chosen.has_noun { :wins } else { :ties },
   }
 
-  if goes_before {
-    ballots[next - 1].from_after.push(
-      if touches_before { Vote { ..vote, force: :wins } } else { vote }
-    )
-  }
-
-  has_number = [at - 1, cue.span.end].any(beside => number_at(tokens, beside) is not none)
-  is_unused = cue.side is :either_side and not (is_with_before or goes_after or has_number)
-  if is_unused
-      and figures.get(next) is some(figure)
-      and fills_cell_after(tokens, stops.clause_end[at], figure) {
-    ballots[next].from_cell.push(vote)
-  }
-
-  if not goes_after { return }
-  edit ballot = ballots[next]
-
-  // In "min 38x89 joists" and "5 mm min gap at 400 mm centres", the cue has its figure already.
-  is_spent = touches_before or number_at(tokens, cue.span.end) is not none
-  if touches_after {
-    ballot.votes.push(Vote { ..vote, force: :wins })
-  } else if not is_spent and not is_description(tokens, figures[next]) {
-    ballot.votes.push(vote)
-  }
-
-  if cue.side is not :next_token {
-    force: Force = if is_label or has_noun { :ties } else { :yields }
-    ballot.carries.push(Carry { vote: Vote { ..vote, grip: :carried, force }, end: reach })
+  if chosen.before is some(target) { ballots[target.figure].from_after.push(vote.on(target)) }
+  if chosen.after is some(target) { ballots[target.figure].votes.push(vote.on(target)) }
+  if chosen.cell is some(figure) { ballots[figure].from_cell.push(vote) }
+  if chosen.first_carried is some(figure) {
+    force: Force = if chosen.is_label or chosen.has_noun { :ties } else { :yields }
+    carried = Vote { ..vote, grip: :carried, force }
+    ballots[figure].carries.push(Carry { vote: carried, end: chosen.reach })
   }
 }
 
@@ -220,29 +99,6 @@ fn decide(votes: [Vote]) -> Reading {
     (:agreed(word), _) => word.reading()
     else => :unclear
   }
-}
-
-fn collect_ballots(
-  tokens: [Token],
-  stops: Punctuation,
-  figures: [Span],
-  found: [Cue],
-) -> List<Ballot> {
-  var ballots = List.filled(figures.size, Ballot {})
-  for index, cue in found {
-    next = figures.partition_point(figure => figure.first < cue.span.end)
-    if figures.get(next - 1) is some(figure) and figure.end > cue.span.first { continue }
-    has_noun = [index - 1, index + 1].any(other => {
-      noun = found.get(other) else return false
-      not noun.is_stated
-        and stops.clause_end[noun.span.first] == stops.clause_end[cue.span.first]
-        and figures.partition_point(figure => figure.first < noun.span.end) == next
-    })
-
-    cast_votes(edit ballots, tokens, stops, figures, cue, next, has_noun)
-  }
-
-  ballots
 }
 
 // Adds a limit that's a neighbor's. It gives way to a figure's own, but not to one that's carried.
@@ -346,6 +202,20 @@ fn read_ballots(
   readings
 }
 
+// `reads_after` says whether a cue can limit a figure that comes before it.
+fn read_scene(scene: Scene, found: [Cue], heading: [Cue], reads_after: Bool) -> List<Reading> {
+  var ballots = List.filled(scene.figures.size, Ballot {})
+  for index, cue in found {
+    if scene.targets(found, index) is some(chosen) { cast_votes(edit ballots, cue, chosen) }
+  }
+
+  if not reads_after {
+    for edit ballot in ballots { ballot.from_after.clear() }
+  }
+
+  read_ballots(scene.tokens, scene.figures, heading, ballots)
+}
+
 // The figures of one aside, or those that are in none, with their places among the line's.
 data Group { places: List<Int> = [], figures: List<Span> = [], cues: List<Cue> = [] }
 
@@ -380,11 +250,6 @@ fn Group.is_named_by(self, heading: [Cue]) -> Bool {
   })
 }
 
-fn without_later_votes(take ballots: List<Ballot>) -> List<Ballot> {
-  for edit ballot in ballots { ballot.from_after.clear() }
-  ballots
-}
-
 // Each aside is read by itself, and the rest of the line without them. A figure that has no limit
 // then takes that of any earlier word, so a limit reaches forward across a bracket, but not back.
 fn read_groups(
@@ -394,17 +259,14 @@ fn read_groups(
   reads_after: Bool,
 ) -> List<Reading> {
   (stops, found) = (Punctuation(tokens), cues.find(tokens))
-  var readings = List.filled(figures.size, Reading.plain)
-  if tokens.any(token => token.aside != 0) {
-    ballots = without_later_votes(collect_ballots(tokens, stops, figures, found))
-    readings = read_ballots(tokens, figures, heading, ballots)
-  }
+  whole = Scene { tokens, stops, figures }
+  if tokens.all(token => token.aside == 0) { return read_scene(whole, found, heading, reads_after) }
 
+  var readings = read_scene(whole, found, heading, reads_after: false)
   for aside, group in group_by_aside(tokens, figures, found) {
-    var ballots = collect_ballots(tokens, stops, group.figures, group.cues)
-    if not reads_after { ballots = without_later_votes(ballots) }
+    scene = Scene { tokens, stops, figures: group.figures }
     inherited: [Cue] = if aside == 0 or group.is_named_by(heading) { heading } else { [] }
-    for index, own in read_ballots(tokens, group.figures, inherited, ballots) {
+    for index, own in read_scene(scene, group.cues, inherited, reads_after) {
       edit reading = readings[group.places[index]]
 
       // The length of "Max span with min 2 bolts, 3 m" is in the aside, but has its own word.

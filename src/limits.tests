@@ -3,7 +3,7 @@ fn roundings(text: Str) -> Text {
   line = tokens.split(text)
   var figures = List<Span>()
   for at in 0..line.size {
-    if number_at(line, at)?.unit is not none { figures.push(Span.at(at)) }
+    if tokens.has_unit(line, at) { figures.push(Span.at(at)) }
   }
 
   read(line, figures)
