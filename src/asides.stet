@@ -3,7 +3,7 @@
 // none.
 import ./cues { Cue }
 import ./labels
-import ./tokens { Span, Token, has_unit, number_at, spelling_at }
+import ./tokens { Aside, Span, Token, has_unit, number_at, spelling_at }
 import ./vocabulary {
   ends_clause, ends_sentence, is_label_word, is_min_or_max, is_times, leads_to_description,
 }
@@ -183,9 +183,6 @@ pub fn mark(edit tokens: [Token]) {
       if not is_in_inches(tokens[at..end]) { open.push(aside) }
     }
 
-    if open.last() is some(inner) {
-      tokens[at].aside = inner.first + 1
-      tokens[at].aside_left = inner.end - at
-    }
+    if open.last() is some(inner) { tokens[at].aside = Aside(inner) }
   }
 }

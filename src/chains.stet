@@ -120,8 +120,9 @@ fn Parser.after_loose_count(self, at: Int) -> Int? {
 // The words from `first` to here that go with a figure. Those of an aside beside it don't.
 fn Parser.context(self, first: Int, figure: Span) -> Span {
   (left, right) = (@tokens[figure.first].aside, @tokens[figure.end - 1].aside)
-  before = @tokens[first..figure.first].find_last_where(token => token.aside > left) else -1
-  after = @tokens[figure.end..@at].find_where(token => token.aside > right) else (@at - figure.end)
+  before = @tokens[first..figure.first].find_last_where(token => token.is_aside_from(left)) else -1
+  after =
+    @tokens[figure.end..@at].find_where(token => token.is_aside_from(right)) else (@at - figure.end)
   Span { first: first + before + 1, end: figure.end + after }
 }
 

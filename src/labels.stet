@@ -78,8 +78,9 @@ fn with_own_words(tokens: [Token], figure: Figure) -> Span {
 // it.
 fn limits_only_total(tokens: [Token], seen: [Token], chain: Chain) -> Bool {
   aside = tokens[chain.span.first].aside
-  last =
-    tokens[..chain.span.first].find_last_where(word => ends_phrase(word) and word.aside <= aside)
+  last = tokens[..chain.span.first].find_last_where(
+    word => ends_phrase(word) and not word.is_aside_from(aside)
+  )
   start = (last else -1) + 1
   own = chain.terms[0].context.first
   var end = if has_named_parts(tokens, chain) { own } else { chain.span.first }
@@ -96,7 +97,7 @@ fn limits_only_total(tokens: [Token], seen: [Token], chain: Chain) -> Bool {
   if cues.find(tokens[start..min(own, end)]).is_empty() {
     has_own_limit and cues.find(seen[start..end]).is_empty()
   } else {
-    names_whole(tokens[start..end].filter(word => word.aside <= aside))
+    names_whole(tokens[start..end].filter(word => not word.is_aside_from(aside)))
   }
 }
 

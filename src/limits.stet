@@ -5,7 +5,7 @@
 import ./cues { Cue }
 import ./tape { Rounding }
 import ./targets { Punctuation, Scene, Target, Targets, fills_cell_after, is_description }
-import ./tokens { Span, Token, spelling_at }
+import ./tokens { Aside, Span, Token, no_aside, spelling_at }
 import ./vocabulary { is_extent, is_times }
 
 pub type Reading =
@@ -219,8 +219,21 @@ fn read_scene(scene: Scene, found: [Cue], heading: [Cue], reads_after: Bool) -> 
 // The figures of one aside, or those that are in none, with their places among the line's.
 data Group { places: List<Int> = [], figures: List<Span> = [], cues: List<Cue> = [] }
 
-fn group_by_aside(tokens: [Token], figures: [Span], found: [Cue]) -> Map<Int, Group> {
-  var groups = Map<Int, Group>()
+// For each token, the next one that it's set aside from, or else the end of the line.
+fn find_aside_ends(tokens: [Token]) -> List<Int> {
+  var ends = List.filled(tokens.size, 0)
+  for at, token in reverse tokens {
+    var end: Int = at + 1
+    while tokens.get(end) is some(next) and not token.is_aside_from(next.aside) { end = ends[end] }
+    ends[at] = end
+  }
+
+  ends
+}
+
+fn group_by_aside(tokens: [Token], figures: [Span], found: [Cue]) -> Map<Aside, Group> {
+  aside_ends = find_aside_ends(tokens)
+  var groups = Map<Aside, Group>()
   for place, figure in figures {
     aside = min(tokens[figure.first].aside, tokens[figure.end - 1].aside)
     edit group = groups.get_or_insert(aside, Group {})
@@ -228,9 +241,7 @@ fn group_by_aside(tokens: [Token], figures: [Span], found: [Cue]) -> Map<Int, Gr
 
     // A figure takes in an aside that follows it, so that it still touches the words after that.
     var end = figure.end
-    while tokens.get(end) is some(next) and next.aside > aside {
-      end = min(end + next.aside_left, tokens.size)  // These may be only some of a line's tokens.
-    }
+    while tokens.get(end) is some(next) and next.is_aside_from(aside) { end = aside_ends[end] }
 
     group.figures.push(Span { ..figure, end })
   }
@@ -260,17 +271,19 @@ fn read_groups(
 ) -> List<Reading> {
   (stops, found) = (Punctuation(tokens), cues.find(tokens))
   whole = Scene { tokens, stops, figures }
-  if tokens.all(token => token.aside == 0) { return read_scene(whole, found, heading, reads_after) }
+  if tokens.all(token => token.aside == no_aside) {
+    return read_scene(whole, found, heading, reads_after)
+  }
 
   var readings = read_scene(whole, found, heading, reads_after: false)
   for aside, group in group_by_aside(tokens, figures, found) {
     scene = Scene { tokens, stops, figures: group.figures }
-    inherited: [Cue] = if aside == 0 or group.is_named_by(heading) { heading } else { [] }
+    inherited: [Cue] = if aside == no_aside or group.is_named_by(heading) { heading } else { [] }
     for index, own in read_scene(scene, group.cues, inherited, reads_after) {
       edit reading = readings[group.places[index]]
 
       // The length of "Max span with min 2 bolts, 3 m" is in the aside, but has its own word.
-      gives_way = aside != 0 and own is :carried(_) and reading is :stated(_) | :unclear
+      gives_way = aside != no_aside and own is :carried(_) and reading is :stated(_) | :unclear
       if not gives_way { reading = own.or_else(reading) }
     }
   }

@@ -126,7 +126,8 @@ fn Line.add_marked(edit self, chain: Chain, marked: Marked) {
 // Whether the words around a chain say that its parts are spacings.
 fn Line.is_spacing(self, chain: Chain) -> Bool {
   aside = @tokens[chain.span.first].aside
-  around = @spacings[..@spacings.partition_point(cue => @tokens[cue.first].aside <= aside)]
+  around =
+    @spacings[..@spacings.partition_point(cue => not @tokens[cue.first].is_aside_from(aside))]
   @heading.any(cue => cue.is_spacing())
     or around.any(cue => cue.end <= chain.span.first or cue.first >= chain.span.end)
 }

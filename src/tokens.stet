@@ -9,14 +9,27 @@ import ./vocabulary { is_centres, is_min_or_max, is_short_centres, is_short_min_
 
 pub type Kind = number(Number) | word | symbol
 
+// An aside is words in brackets, or after "with", that have a limit of their own. asides.stet finds
+// them. They're ordered by where they begin, so one comes after any that it's inside.
+pub type Aside { first: Int }
+
+pub Aside is Ordered
+
+pub fn Aside.new(span: Span) -> Aside { Aside { first: span.first } }
+
+// The rest of a line, which all of its asides are inside.
+pub const no_aside = Aside { first: -1 }
+
 pub data Token {
   kind: Kind,
   spelling: Text,  // one spelling for all the ways to write a word or a symbol, and "" for a number
   start: Size,     // where it is in the text, in bytes
   end: Size,
-  aside: Int = 0,  // the same for each token of an aside, larger for one inside it, and 0 outside
-  aside_left: Int = 0,  // how many tokens that aside has from this one on
+  aside: Aside = no_aside,  // the innermost that it's in
 }
+
+// Whether a token is set aside from the words of `aside`, by being in one that begins later.
+pub fn Token.is_aside_from(self, aside: Aside) -> Bool { @aside.first > aside.first }
 
 // The tokens first..end of a list.
 pub data Span { first: Int, end: Int }
