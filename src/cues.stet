@@ -1,4 +1,6 @@
 // The words that make a figure a minimum or a maximum.
+part negation
+
 import ./tape { Rounding }
 import ./tokens { Span, Token, number_at, spelling_at }
 import ./vocabulary { ends_clause, ends_sentence, is_centres, is_extent, min_or_max }
@@ -149,83 +151,6 @@ fn cue_at(tokens: [Token], at: Int, is_negated: Bool) -> Cue? {
   }
 }
 
-fn says_needed(word: Str) -> Bool {
-  word is "need" | "needs" | "needed" | "required" | "necessary"
-}
-
-fn is_negation(tokens: [Token], at: Int) -> Bool {
-  // "Not required under 600 mm" forbids nothing.
-  if spelling_at(tokens, at) == "not" and says_needed(spelling_at(tokens, at + 1)) { return false }
-  match spelling_at(tokens, at) {
-    "not" | "never" | "cannot" | "nor" | "avoid" | "nothing" => true
-
-    // "No. 2 pine" and "12 no. joists" are numbers.
-    "no" => number_at(tokens, at + 1) is none and tokens[at].end - tokens[at].start == "no".size
-    else => false
-  }
-}
-
-// Whether a "not" elsewhere in a sentence turns a comparison round.
-type Negation =
-  | absent
-  | sure
-  | spent  // by a comparison right after it, as in "not less than"
-  | spent_before_comma
-  | doubtful      // as in "No gap between post and wall over" and "No nails and gaps under"
-  | beyond_comma  // as in "No gap, hole or slot over" and "No nails, boards over"
-
-// What's left of a negation on the other side of a word.
-fn Negation.past(self, spelling: Str) -> Negation {
-  if spelling is ";" | "|" | "but" or ends_sentence(spelling) { return :absent }
-  match self {
-    :sure | :doubtful if spelling == "," => :beyond_comma
-    :sure if spelling == "and" or says_needed(spelling) => :doubtful
-    :spent if spelling == "," => :spent_before_comma
-    :spent if spelling == "or" => :doubtful
-    :spent_before_comma if spelling == "or" => :beyond_comma
-    else => self
-  }
-}
-
-// The word before a token, leaving out "to" and "be".
-fn word_before(tokens: [Token], at: Int) -> Int {
-  tokens[..at].find_last_where(token => token.spelling is not "to" | "be") else -1
-}
-
-fn is_ban(tokens: [Token], at: Int) -> Bool {
-  match tokens[at].spelling {
-    "prohibited" | "forbidden" | "unacceptable" | "avoided" | "rejected" => true
-    "allowed" | "permitted" | "acceptable" | "accepted" | "used" =>
-      is_negation(tokens, word_before(tokens, at))
-    else => false
-  }
-}
-
-// Whether a token can be in "wider than 5 mm or over 8 mm deep are not", just before "allowed".
-// After any other, the ban may be about something else.
-fn leads_to_ban(token: Token) -> Bool {
-  word = token.spelling
-  token.kind is :number(_)
-    or comparison(word) is not none
-    or is_extent(word)
-    or word.starts_with("exceed")
-    or word is "than" | "or" | "<" | ">" | "above" | "below" | "within"
-    or word is "is" | "isn" | "are" | "aren" | "must" | "mustn" | "shall" | "should" | "may"
-      | "cannot" | "not" | "never" | "to" | "be"
-}
-
-// For each token, whether it's negated by later words such as "are not allowed".
-fn find_bans(tokens: [Token]) -> List<Negation> {
-  var bans = List.filled(tokens.size, Negation.absent), ban: Negation = :absent
-  for at, token in reverse tokens {
-    if ban is :sure and not leads_to_ban(token) { ban = :doubtful }
-    ban = if is_ban(tokens, at) { :sure } else { ban.past(token.spelling) }
-    bans[at] = ban
-  }
-
-  bans
-}
-
 // Whether an "or" begins "or under the rail", which says where something is and compares nothing.
 fn is_before_place(tokens: [Token], at: Int) -> Bool {
   tokens[at].spelling == "or"
@@ -235,40 +160,14 @@ fn is_before_place(tokens: [Token], at: Int) -> Bool {
     and not is_extent(spelling_at(tokens, at - 1))
 }
 
-// Whether words in brackets are about something new, as "wider than" and "with rails" aren't.
-fn starts_subject(tokens: [Token], at: Int) -> Bool {
-  spelling_at(tokens, at) is not "with" | "and"
-    and comparison_at(tokens, at, is_negated: true) is none
-}
-
 // A comparison that may or may not be negated gives a cue for each reading.
 pub fn find(tokens: [Token]) -> List<Cue> {
   bans = find_bans(tokens)
-  var cues = List<Cue>(), earlier: Negation = :absent, was_negated = false, at = 0
-
-  // The "not" of "screws (not nails)" stays in its brackets.
-  var is_aside = false, outside: Negation = :absent
+  var cues = List<Cue>(), negator = Negator {}, at = 0
   while at < tokens.size {
     if is_before_place(tokens, at) { at += 2 }
     negated = cue_at(tokens, at, is_negated: true) else {
-      if is_negation(tokens, at) {
-        earlier = :sure
-        is_aside = spelling_at(tokens, at - 1) == "("
-      } else if tokens[at].spelling == ")" {
-        if is_aside or (was_negated and outside is :sure) { earlier = outside }
-        is_aside = false
-      } else if tokens[at].spelling == "(" {
-        outside = earlier
-
-        // The "no" of "No gap over 5 mm (rail higher than 1 m)" has its figure already.
-        has_figure =
-          was_negated and cues.last() is some(cue) and cue.number_beside(tokens) is not none
-        if has_figure and earlier is :sure and starts_subject(tokens, at + 1) { earlier = :spent }
-      } else {
-        earlier = earlier.past(tokens[at].spelling)
-      }
-
-      if earlier is :absent { was_negated = false }
+      negator.pass_token(tokens, at, cues)
       at += 1
       continue
     }
@@ -277,24 +176,12 @@ pub fn find(tokens: [Token]) -> List<Cue> {
     if plain == negated {
       cues.push(negated)
     } else {
-      // "Not less than 5 mm or more than 8 mm" negates both. After a comma, only ", or" is sure to.
-      before = word_before(tokens, at)
-      is_linked = spelling_at(tokens, before) == "or"
-        and (earlier is not :beyond_comma or spelling_at(tokens, before - 1) == ",")
-      if was_negated and is_linked { earlier = :sure }
-
-      // "No gaps of 5 mm or more" is negated, but "guard with no gaps 900 mm or more" isn't.
-      if earlier is :sure and negated.side is :earlier { earlier = :doubtful }
-      negation = if earlier is :sure | :doubtful | :beyond_comma { earlier } else { bans[at] }
+      negation = negator.pass_comparison(tokens, negated) else bans[at]
       if negation is not :absent {
         cues.push(Cue { ..negated, is_beyond_comma: negation is :beyond_comma })
       }
 
       if negation is not :sure and plain is some(cue) { cues.push(cue) }
-      was_negated = earlier is :sure
-      if was_negated and (is_negation(tokens, before) or spelling_at(tokens, before) == "or") {
-        earlier = :spent
-      }
     }
 
     at = negated.span.end
