@@ -18,7 +18,7 @@ fn is_length(tokens: [Token], found: [Figure], at: Int) -> Bool {
     :lengths(measures) =>
       measures.first() is some(first) and first.at <= at <= measures[measures.size - 1].at
     :chain(chain) => at != chain.terms[0].span.first or at == chain.terms[0].pieces[0].at
-    :range(_, _) | :row(_) | :total => true
+    :range(_, _) | :total => true
     :lumber(_) | :unreadable(_) => has_unit(tokens, at) and not figure.is_lumber()
   }
 }

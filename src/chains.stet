@@ -28,6 +28,16 @@ pub fn Chain.context(self) -> Span {
 
 pub fn Chain.is_row(self) -> Bool { @terms is [term] and term.pieces.size == 1 }
 
+// Whether its total is a figure of its own, which no equals sign joins it to.
+pub fn Chain.has_total_apart(self) -> Bool {
+  @stated_total is some(total) and not (@span.first <= total.at < @span.end)
+}
+
+// Whether it's a row such as "4 @ 190 mm max, total 760 mm". With no total, its size would be a
+// length by itself, and stating one mustn't change that length's limit. So only the size is its
+// figure, and parts.stet reads its limits in another way.
+pub fn Chain.is_detached_row(self) -> Bool { @is_row() and @has_total_apart() }
+
 // Whether it's a row that doesn't come to its total, since its size was printed rounded.
 pub fn Chain.has_rounded_size(self) -> Bool {
   @is_row() and @terms[0].count * @terms[0].pieces[0].length != @whole

@@ -59,12 +59,12 @@ fn after_colon(tokens: [Token], at: Int) -> Int {
 fn with_own_words(tokens: [Token], figure: Figure) -> Span {
   first = figure.span.first
   match figure.shape {
+    :chain(chain) if chain.is_detached_row() => chain.span
     :chain(chain) if chain.stated_total is some(total) and total.at == first => Span {
       ..chain.context(),
       first: max(total.context.first, after_colon(tokens, first)),
     }
     :chain(chain) => Span { ..chain.context(), first: first_own_word(tokens, chain) }
-    :row(row) => row.span
     :total => {
       after = tokens[first + 1..].find_where(token => ends_phrase(token) or token.spelling == ":")
       Span { first: after_colon(tokens, first), end: first + 1 + (after else 0) }
@@ -77,6 +77,7 @@ fn with_own_words(tokens: [Token], figure: Figure) -> Span {
 // max". A total that's set apart takes no limit off the parts. `seen` is the line as the parts see
 // it.
 fn limits_only_total(tokens: [Token], seen: [Token], chain: Chain) -> Bool {
+  if chain.has_total_apart() { return false }
   aside = tokens[chain.span.first].aside
   last = tokens[..chain.span.first].find_last_where(
     word => ends_phrase(word) and not word.is_aside_from(aside)
@@ -86,8 +87,6 @@ fn limits_only_total(tokens: [Token], seen: [Token], chain: Chain) -> Bool {
   var end = if has_named_parts(tokens, chain) { own } else { chain.span.first }
   var has_own_limit = false
   if chain.stated_total is some(total) {
-    if not (chain.span.first <= total.at < chain.span.end) { return false }
-
     // The words before a total that comes first are its own, as far back as a colon.
     if total.at == chain.span.first { end = after_colon(tokens, total.at) }
     has_own_limit =
@@ -126,7 +125,7 @@ fn seen_by_parts(tokens: [Token], found: [Figure]) -> List<Token> {
   for figure in found {
     if figure.is_lumber() { continue }
     end = match figure.shape {
-      :chain(chain) | :row(chain) => min(chain.span.first, first_own_word(tokens, chain))
+      :chain(chain) => min(chain.span.first, first_own_word(tokens, chain))
       :total => figure.span.first
       else => start
     }
@@ -148,7 +147,7 @@ pub data PartLimits {
 }
 
 pub fn PartLimits.new(line: [Token], found: [Figure], heading: [Cue]) -> PartLimits {
-  if not found.any(figure => figure.shape is :chain(_) | :row(_)) { return PartLimits {} }
+  if not found.any(figure => figure.shape is :chain(_)) { return PartLimits {} }
   tokens = seen_by_parts(line, found)
   lengths = found.filter(figure => not figure.is_lumber())
   around = limits.read(tokens, lengths.map(figure => figure.span), heading)
@@ -162,13 +161,15 @@ pub fn PartLimits.new(line: [Token], found: [Figure], heading: [Cue]) -> PartLim
   parts
 }
 
-// Whether any limit is left around a chain, once those about the whole are taken away.
-pub fn PartLimits.has_limit(self, chain: Chain) -> Bool {
-  @around[chain.span] is not :plain | :implied(:down)
+// Whether any limit is left around a chain's figure, once those about the whole are taken away.
+pub fn PartLimits.has_limit(self, figure: Span) -> Bool {
+  @around[figure].without_spacing() is not :plain
 }
 
 // The limit that a label or a heading puts on each part of a chain.
-pub fn PartLimits.label_of(self, line: [Token], chain: Chain) -> Reading {
-  if not @has_limit(chain) or limits_only_total(line, @tokens, chain) { return :plain }
-  if chain.is_row() { @around[chain.span] } else { @before[chain.span] }
+pub fn PartLimits.label_of(self, line: [Token], figure: Span, chain: Chain) -> Reading {
+  // The label of "| Clearance | 2 @ 5 mm |" reaches the whole repeat, and not its size alone.
+  if chain.is_detached_row() { return @around[figure].or_else(@before[figure]) }
+  if not @has_limit(figure) or limits_only_total(line, @tokens, chain) { return :plain }
+  if chain.is_row() { @around[figure] } else { @before[figure] }
 }

@@ -27,6 +27,13 @@ pub fn Reading.or_else(self, other: Reading) -> Reading {
   if self is :plain { other } else { self }
 }
 
+// Whether it's a maximum only by a word such as "spacing" or "centres".
+pub fn Reading.is_spacing(self) -> Bool { self is :implied(:down) }
+
+pub fn Reading.without_spacing(self) -> Reading {
+  if @is_spacing() { :plain } else { self }
+}
+
 // How surely a cue belongs to a figure, from least to most.
 type Grip = heading | carried | shared | own
 

@@ -5,7 +5,8 @@ import ./cues { Cue }
 import ./edits { Edit, note_for }
 import ./labels { PartLimits }
 import ./limits { Reading }
-import ./marks { Marked, Surroundings }
+import ./marks
+import ./parts { Surroundings }
 import ./problem { Problem }
 import ./shapes { Figure, Measure }
 import ./stock { Stock }
@@ -91,28 +92,18 @@ fn Line.total_reading(self, chain: Chain) -> Reading {
   @total_readings.get(total.at) else :plain
 }
 
-fn Line.add_chain(edit self, chain: Chain, reading: Reading) {
+fn Line.add_chain(edit self, figure: Span, chain: Chain, reading: Reading) {
   around = Surroundings {
+    tokens: if chain.is_detached_row() { @tokens } else { @parts.tokens },
     reading,
-    beyond: @beyond[chain.span],
+    beyond: @beyond[figure],
     total: @total_reading(chain),
-    label: @parts.label_of(@tokens, chain),
-    is_spacing: @parts.has_limit(chain) and @is_spacing(chain),
+    label: @parts.label_of(@tokens, figure, chain),
+    is_spacing: @parts.has_limit(figure) and @is_spacing(chain),
   }
 
-  @add_marked(chain, marks.convert(@text, @parts.tokens, chain, around, @tape, @stock))
-}
+  marked = marks.mark_out(@tokens, chain, parts.read(@text, chain, around, @stock), @tape)
 
-// `reading` is that of the row's length, with any limit that's about the whole row.
-fn Line.add_row(edit self, row: Chain, size: Span, reading: Reading) {
-  // The label of "| Clearance | 2 @ 5 mm |" reaches the whole repeat, and not its length alone.
-  each_part = @parts.around[size].or_else(@parts.before[size])
-  whole = reading.or_else(@beyond[size])
-  total = @total_reading(row).or_else(if whole == each_part { :plain } else { whole })
-  @add_marked(row, marks.convert_row(@text, @tokens, row, each_part, total, @tape, @stock))
-}
-
-fn Line.add_marked(edit self, chain: Chain, marked: Marked) {
   // Two chains may share a total, which can be written only one way.
   if marked.total is some(total) and @totals.get_or_insert(total.start, total) != total {
     fail Problem.unclear_chain
@@ -137,7 +128,7 @@ fn Line.is_spacing(self, chain: Chain) -> Bool {
 fn Line.is_doubted(self, figure: Figure) -> Bool {
   match figure.shape {
     :lengths(_) | :range(_, _) => @has_doubt_in(figure.span)
-    :chain(chain) | :row(chain) => @has_doubt_in(chain.span)
+    :chain(chain) => @has_doubt_in(chain.span)
       or (chain.stated_total is some(total) and @has_doubt_in(Span.at(total.at)))
     :lumber(_) | :total | :unreadable(_) => false
   }
@@ -153,8 +144,7 @@ fn Line.add_figure(edit self, figure: Figure, reading: Reading, tape: Tape) {
     :lengths(measures) => @add_lengths(figure.span, round_each(measures, reading, tape))
     :range(low, high) => @add_lengths(figure.span, round_range(low, high, reading, tape))
     :lumber(name) => @edits.push(Edit(@tokens, figure.span, name, :plain))
-    :chain(chain) => @add_chain(chain, reading)
-    :row(row) => @add_row(row, figure.span, reading)
+    :chain(chain) => @add_chain(figure.span, chain, reading)
     :total => {}
     :unreadable(problem) => fail problem
   }
@@ -207,11 +197,11 @@ fn read_beyond_chains(
   found: [Figure],
   heading: [Cue],
 ) -> Map<Span, Reading> {
-  if not found.any(figure => figure.shape is :chain(_) | :row(_)) { return Map() }
+  if not found.any(figure => figure.shape is :chain(_)) { return Map() }
   lengths = found.filter(figure => not figure.is_lumber())
   spans = lengths.map(figure => {
-    if figure.shape is :row(row) { return row.span }
     :chain(chain) = figure.shape else return figure.span
+    if chain.is_detached_row() { return chain.span }
     Span { first, end } = chain.context()
     is_own = seen[first..chain.span.first] == tokens[first..chain.span.first]
     Span { first: if is_own { first } else { chain.span.first }, end }
@@ -241,7 +231,7 @@ pub fn Line.convert(edit self, found: [Figure]) -> Text {
   for index, figure in found {
     reading = readings[index]
     @add_figure(figure, reading, bounds.tape_for(figure, reading, @tape)) catch problem {
-      @warn(if figure.shape is :row(row) { row.span } else { figure.span }, problem)
+      @warn(figure.full_span(), problem)
     }
   }
 

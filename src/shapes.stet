@@ -12,12 +12,16 @@ pub type Shape =
   | lengths(List<Measure>)  // one length, or several that share a limit, as in "400 or 600 mm max"
   | range(low: Measure, high: Measure)
   | lumber(name: Text)
-  | chain(Chain)
-  | row(Chain)  // the length in a repeat whose total is a figure of its own
-  | total       // such a figure, which is converted with its row or chain, or left with it
+  | chain(Chain)  // with plus signs, or a row of equal parts
+  | total         // one that's set apart from its chain, but is converted or left with it
   | unreadable(Problem)
 
 pub data Figure { span: Span, shape: Shape }
+
+// All of a figure's tokens. The span of a detached row is only its size.
+pub fn Figure.full_span(self) -> Span {
+  if @shape is :chain(chain) { chain.span } else { @span }
+}
 
 // A lumber name isn't rounded, so it can't be a limit.
 pub fn Figure.is_lumber(self) -> Bool {

@@ -208,7 +208,7 @@ fn Tie.figure(self, tokens: [Token]) -> Figure {
       :chain(chain) => Figure { span, shape: :chain(chain.with_total(tokens, @total)) }
       :row(repeat) => Figure {
         span: Span.at(repeat.size),
-        shape: :row(chains.read_repeat(tokens, repeat, @total)),
+        shape: :chain(chains.read_repeat(tokens, repeat, @total)),
       }
     }
   } catch problem {
