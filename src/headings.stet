@@ -1,7 +1,9 @@
 // Tells a heading, whose limit is for the lines below it, from a note that has a limit of its own.
 import unicode
 import ./cues { Cue }
+import ./labels
 import ./quantities { is_other_quantity }
+import ./shapes { Figure }
 import ./tokens { Token, is_opening_label, number_at, spelling_at }
 import ./vocabulary { ends_sentence, is_label_word }
 
@@ -84,7 +86,7 @@ fn find_reference(text: Str, tokens: [Token]) -> Int? {
 // Returns the cues of a line that has no lengths, such as "Maximum spans:", for the lines below it.
 // A whole sentence isn't a heading, nor is a reference. The cue of "min 2 screws" is spent, and so
 // is that of "25 MPa min" unless the line is marked as a heading.
-pub fn cues_of(text: Str, tokens: [Token]) -> List<Cue> {
+fn cues_of(text: Str, tokens: [Token]) -> List<Cue> {
   last = spelling_at(tokens, tokens.size - 1)
   if ends_sentence(last) { return [] }
   is_marked = last == ":" or has_mark(text)
@@ -95,4 +97,36 @@ pub fn cues_of(text: Str, tokens: [Token]) -> List<Cue> {
       and cue.side is :either_side | :later
       and number_at(tokens, cue.span.end) is none
   })
+}
+
+// The limit that a heading puts on the lines below it, as far as the next blank line.
+pub type Heading {
+  pub readonly cues: List<Cue> = [],
+  is_about_whole: Bool = false,
+  has_lines: Bool = false,
+}
+
+pub fn Heading.new() -> Heading { Heading {} }
+
+// As much of it as is about a chain's parts.
+pub fn Heading.part_cues(self) -> [Cue] {
+  if @is_about_whole { [] } else { @cues }
+}
+
+// The heading that holds below a line.
+pub fn Heading.after(take self, text: Str, line: [Token], found: [Figure]) -> Heading {
+  // A blank line may set a heading off from its own list.
+  if line.is_empty() {
+    return if @has_lines { Heading {} } else { self }
+  }
+
+  if found.all(figure => figure.is_lumber()) {
+    new_cues = cues_of(text, line)
+    if not new_cues.is_empty() {
+      return Heading { cues: new_cues, is_about_whole: labels.is_about_whole(line) }
+    }
+  }
+
+  // The rule under a title isn't one of its lines.
+  Heading { ..self, has_lines: @has_lines or line.any(token => token.kind is not :symbol) }
 }

@@ -3,55 +3,16 @@ import ./bare_numbers
 import ./chains { Chain }
 import ./cues { Cue }
 import ./edits { Edit, note_for }
-import ./labels { PartLimits }
+import ./headings { Heading }
 import ./limits { Reading }
-import ./marks
-import ./parts { Surroundings }
+import ./marks { Marked }
+import ./parts
 import ./problem { Problem }
 import ./shapes { Figure, Measure }
 import ./stock { Stock }
+import ./survey { Survey }
 import ./tape { Length, Rounding, Tape }
 import ./tokens { Span, Token }
-
-pub type Line {
-  text: Str,
-  tokens: [Token],
-  tape: Tape,
-  stock: read Stock,
-  heading: [Cue],
-  part_heading: [Cue],                 // as much of the heading as is about a chain's parts
-  spacings: List<Span>,                // words such as "centres", in the order of their asides
-  doubted: List<Int>,                  // in order, the numbers that is_doubted looks for
-  beyond: Map<Span, Reading> = Map(),  // for each chain, what's said outside its own words
-  parts: PartLimits = PartLimits {},
-  total_readings: Map<Int, Reading> = Map(),  // of the totals that are figures, by their tokens
-  totals: Map<Size, Edit> = Map(),            // the chains' totals, by where they start
-  edits: List<Edit> = [],
-  tables: List<Text> = [],
-  pub readonly problems: List<(Text, Problem)> = [],  // each with the figure that it's about
-}
-
-pub fn Line.new(
-  text: Str,
-  tokens: [Token],
-  heading: [Cue],
-  part_heading: [Cue],
-  tape: Tape,
-  stock: Stock,
-) -> Line {
-  found = cues.find(tokens)
-  spacings = found
-    .filter(cue => cue.is_spacing())
-    .map(cue => cue.span)
-    .sorted_by(span => tokens[span.first].aside)
-  doubted =
-    found.filter(cue => cue.is_beyond_comma).filter_map(cue => cue.number_beside(tokens)).sorted()
-  Line { text, tokens, tape, stock, heading, part_heading, spacings, doubted }
-}
-
-fn Line.warn(edit self, span: Span, problem: Problem) {
-  @problems.push((@text[@tokens[span.first].start..@tokens[span.end - 1].end], problem))
-}
 
 data Rounded { measure: Measure, rounding: Rounding, tape: Tape }
 
@@ -76,78 +37,6 @@ fn round_each(measures: [Measure], reading: Reading, tape: Tape) -> List<Rounded
   var rounded = List<Rounded>()
   for measure in measures { rounded.push(round_alone(measure, rounding, tape)) }
   rounded
-}
-
-fn Line.add_lengths(edit self, span: Span, lengths: [Rounded]) {
-  for Rounded { measure, rounding, tape } in lengths {
-    converted = tape.show(tape.round(measure.length, rounding))
-    @edits.push(Edit(@tokens, Span.at(measure.at), converted, note_for(rounding)))
-  }
-
-  if lengths.any(rounded => rounded.tape != @tape) { @warn(span, :finer_fraction) }
-}
-
-fn Line.total_reading(self, chain: Chain) -> Reading {
-  total = chain.stated_total else return :plain
-  @total_readings.get(total.at) else :plain
-}
-
-fn Line.add_chain(edit self, figure: Span, chain: Chain, reading: Reading) {
-  around = Surroundings {
-    tokens: if chain.is_detached_row() { @tokens } else { @parts.tokens },
-    reading,
-    beyond: @beyond[figure],
-    total: @total_reading(chain),
-    label: @parts.label_of(@tokens, figure, chain),
-    is_spacing: @parts.has_limit(figure) and @is_spacing(chain),
-  }
-
-  marked = marks.mark_out(@tokens, chain, parts.read(@text, chain, around, @stock), @tape)
-
-  // Two chains may share a total, which can be written only one way.
-  if marked.total is some(total) and @totals.get_or_insert(total.start, total) != total {
-    fail Problem.unclear_chain
-  }
-
-  @edits.extend(marked.edits)
-  @tables.push(marked.table)
-  for problem in marked.problems { @warn(chain.span, problem) }
-}
-
-// Whether the words around a chain say that its parts are spacings.
-fn Line.is_spacing(self, chain: Chain) -> Bool {
-  aside = @tokens[chain.span.first].aside
-  around =
-    @spacings[..@spacings.partition_point(cue => not @tokens[cue.first].is_aside_from(aside))]
-  @heading.any(cue => cue.is_spacing())
-    or around.any(cue => cue.end <= chain.span.first or cue.first >= chain.span.end)
-}
-
-// Whether a figure is like that of "No nails, lay boards over 38 mm battens". Words alone can't
-// tell that from "No gap, hole or opening over 100 mm".
-fn Line.is_doubted(self, figure: Figure) -> Bool {
-  match figure.shape {
-    :lengths(_) | :range(_, _) => @has_doubt_in(figure.span)
-    :chain(chain) => @has_doubt_in(chain.span)
-      or (chain.stated_total is some(total) and @has_doubt_in(Span.at(total.at)))
-    :lumber(_) | :total | :unreadable(_) => false
-  }
-}
-
-fn Line.has_doubt_in(self, span: Span) -> Bool {
-  @doubted.get(@doubted.partition_point(at => at < span.first)) is some(next) and next < span.end
-}
-
-fn Line.add_figure(edit self, figure: Figure, reading: Reading, tape: Tape) {
-  if @is_doubted(figure) { fail Problem.unclear_limit }
-  match figure.shape {
-    :lengths(measures) => @add_lengths(figure.span, round_each(measures, reading, tape))
-    :range(low, high) => @add_lengths(figure.span, round_range(low, high, reading, tape))
-    :lumber(name) => @edits.push(Edit(@tokens, figure.span, name, :plain))
-    :chain(chain) => @add_chain(figure.span, chain, reading)
-    :total => {}
-    :unreadable(problem) => fail problem
-  }
 }
 
 // A line's single lengths that are limits, each list from the smallest.
@@ -190,54 +79,119 @@ fn read_limits(tokens: [Token], found: [Figure], heading: [Cue]) -> List<Reading
   })
 }
 
-// `seen` is the line as the parts see it. A limit that isn't there is no part's own.
-fn read_beyond_chains(
+// A line, and all that's been read from it.
+pub type Line {
+  text: Str,
   tokens: [Token],
-  seen: [Token],
-  found: [Figure],
-  heading: [Cue],
-) -> Map<Span, Reading> {
-  if not found.any(figure => figure.shape is :chain(_)) { return Map() }
-  lengths = found.filter(figure => not figure.is_lumber())
-  spans = lengths.map(figure => {
-    :chain(chain) = figure.shape else return figure.span
-    if chain.is_detached_row() { return chain.span }
-    Span { first, end } = chain.context()
-    is_own = seen[first..chain.span.first] == tokens[first..chain.span.first]
-    Span { first: if is_own { first } else { chain.span.first }, end }
-  })
-
-  readings = limits.read(tokens, spans, heading)
-  Map.of_pairs(List.filled_by(lengths.size, index => (lengths[index].span, readings[index])))
+  figures: [Figure],
+  readings: List<Reading>,  // one for each figure
+  doubted: List<Int>,       // in order, the numbers that is_doubted looks for
+  bounds: Bounds,
+  survey: Survey,
 }
 
-// Returns the line with its figures converted, and the marks for each chain below it.
-pub fn Line.convert(edit self, found: [Figure]) -> Text {
-  // The line is changed only by edits, which keep their originals.
-  claim result.starts_with(edits.apply(old @text, @edits))
+pub fn Line.new(text: Str, tokens: [Token], figures: [Figure], heading: Heading) -> Line {
+  found = cues.find(tokens)
+  doubted =
+    found.filter(cue => cue.is_beyond_comma).filter_map(cue => cue.number_beside(tokens)).sorted()
+  readings = read_limits(tokens, figures, heading.cues)
+  bounds = Bounds(figures, readings)
+  survey = Survey(tokens, found, figures, readings, heading)
+  Line { text, tokens, figures, readings, doubted, bounds, survey }
+}
 
-  readings = read_limits(@tokens, found, @heading)
-  @parts = PartLimits(@tokens, found, @part_heading)
-  @beyond = read_beyond_chains(@tokens, @parts.tokens, found, @heading)
-  for index, figure in found {
-    if figure.shape is :total { @total_readings[figure.span.first] = readings[index] }
+fn Line.has_doubt_in(self, span: Span) -> Bool {
+  @doubted.get(@doubted.partition_point(at => at < span.first)) is some(next) and next < span.end
+}
+
+// Whether a figure is like that of "No nails, lay boards over 38 mm battens". Words alone can't
+// tell that from "No gap, hole or opening over 100 mm".
+fn Line.is_doubted(self, figure: Figure) -> Bool {
+  match figure.shape {
+    :lengths(_) | :range(_, _) => @has_doubt_in(figure.span)
+    :chain(chain) => @has_doubt_in(chain.span)
+      or (chain.stated_total is some(total) and @has_doubt_in(Span.at(total.at)))
+    :lumber(_) | :total | :unreadable(_) => false
+  }
+}
+
+// What converting a line's figures comes to.
+pub type Conversion {
+  edits: List<Edit> = [],
+  totals: Map<Size, Edit> = Map(),  // the edits of the chains' totals, by where they start
+  tables: List<Text> = [],
+  pub readonly problems: List<(Text, Problem)> = [],  // each with the figure that it's about
+}
+
+fn Conversion.warn(edit self, line: Line, span: Span, problem: Problem) {
+  (start, end) = (line.tokens[span.first].start, line.tokens[span.end - 1].end)
+  @problems.push((line.text[start..end], problem))
+}
+
+fn Conversion.add_lengths(edit self, line: Line, span: Span, lengths: [Rounded], shop_tape: Tape) {
+  for Rounded { measure, rounding, tape } in lengths {
+    converted = tape.show(tape.round(measure.length, rounding))
+    @edits.push(Edit(line.tokens, Span.at(measure.at), converted, note_for(rounding)))
   }
 
-  for at in bare_numbers.listed_before_lengths(@text, @tokens, found) {
-    @warn(Span.at(at), :unclear_unit)
+  if lengths.any(rounded => rounded.tape != shop_tape) { @warn(line, span, :finer_fraction) }
+}
+
+fn Conversion.add_chain(edit self, line: Line, chain: Chain, marked: Marked) {
+  // Two chains may share a total, which can be written only one way.
+  if marked.total is some(total) and @totals.get_or_insert(total.start, total) != total {
+    fail Problem.unclear_chain
   }
 
-  bounds = Bounds(found, readings)
-  for index, figure in found {
-    reading = readings[index]
-    @add_figure(figure, reading, bounds.tape_for(figure, reading, @tape)) catch problem {
-      @warn(figure.full_span(), problem)
+  @edits.extend(marked.edits)
+  @tables.push(marked.table)
+  for problem in marked.problems { @warn(line, chain.span, problem) }
+}
+
+fn Conversion.add_figure(edit self, line: Line, index: Int, shop_tape: Tape, stock: Stock) {
+  figure = line.figures[index]
+  reading = line.readings[index]
+  tape = line.bounds.tape_for(figure, reading, shop_tape)
+  if line.is_doubted(figure) { fail Problem.unclear_limit }
+  match figure.shape {
+    :lengths(measures) =>
+      @add_lengths(line, figure.span, round_each(measures, reading, tape), shop_tape)
+    :range(low, high) =>
+      @add_lengths(line, figure.span, round_range(low, high, reading, tape), shop_tape)
+    :lumber(name) => @edits.push(Edit(line.tokens, figure.span, name, :plain))
+    :chain(chain) => {
+      expanded =
+        parts.read(line.text, chain, line.survey.around(figure.span, chain, reading), stock)
+      @add_chain(line, chain, marks.mark_out(line.tokens, chain, expanded, shop_tape))
+    }
+    :total => {}
+    :unreadable(problem) => fail problem
+  }
+}
+
+pub fn Line.convert(self, tape: Tape, stock: Stock) -> Conversion {
+  var conversion = Conversion {}
+  for at in bare_numbers.listed_before_lengths(@text, @tokens, @figures) {
+    conversion.warn(self, Span.at(at), :unclear_unit)
+  }
+
+  for index, figure in @figures {
+    conversion.add_figure(self, index, tape, stock) catch problem {
+      conversion.warn(self, figure.full_span(), problem)
     }
   }
 
-  @edits.append(@totals.values())
-  var output = edits.apply(@text, @edits)
-  ending = if @text.ends_with("\r\n") { "\r\n" } else { "\n" }
+  conversion.edits.append(conversion.totals.values())
+  conversion
+}
+
+// Returns a line's text with its figures converted, and the marks for each chain below it.
+pub fn Conversion.write(self, text: Str) -> Text {
+  // The line is changed only by edits, which keep their originals.
+  claim result.starts_with(edits.apply(text, @edits))
+
+  var output = edits.apply(text, @edits)
+  ending = if text.ends_with("\r\n") { "\r\n" } else { "\n" }
   for marks_table in @tables {
     if not output.ends_with("\n") { output += ending }
     for row in marks_table.lines() { output += "    {row}{ending}" }

@@ -1,16 +1,13 @@
 // Converts a whole plan, a passage at a time.
 import ./asides
-import ./cues { Cue }
 import ./far_totals { FarTotals, Place }
 import ./figures
-import ./headings
-import ./labels
+import ./headings { Heading }
 import ./line { Line }
 import ./lumber { Names }
 import ./passages { Passage }
 import ./phrases { mentions_total }
 import ./problem { Problem }
-import ./shapes { Figure }
 import ./stock { Stock }
 import ./tape { Tape }
 import ./tokens { Token }
@@ -27,26 +24,6 @@ pub data Shop {
 pub data Warning { line: Int, figure: Text, problem: Problem }
 
 pub data Converted { text: Text = "", warnings: List<Warning> = [] }
-
-// The limit that a heading puts on the lines below it, as far as the next blank line.
-data Heading { cues: List<Cue> = [], is_about_whole: Bool = false, has_lines: Bool = false }
-
-fn Heading.after(take self, text: Str, line: [Token], found: [Figure]) -> Heading {
-  // A blank line may set a heading off from its own list.
-  if line.is_empty() {
-    return if @has_lines { Heading {} } else { self }
-  }
-
-  if found.all(figure => figure.is_lumber()) {
-    new_cues = headings.cues_of(text, line)
-    if not new_cues.is_empty() {
-      return Heading { cues: new_cues, is_about_whole: labels.is_about_whole(line) }
-    }
-  }
-
-  // The rule under a title isn't one of its lines.
-  Heading { ..self, has_lines: @has_lines or line.any(token => token.kind is not :symbol) }
-}
 
 fn read_words(passage: Passage, shop: Shop) -> List<Token> {
   var words = passage.tokens()
@@ -80,16 +57,15 @@ pub fn convert(text: Str, shop: Shop) -> Converted {
   notes = passages.split(text)
   places = places_of(notes)
   far = find_far_totals(notes, places, shop)
-  var converted = Converted {}, heading = Heading {}
+  var converted = Converted {}, heading = Heading()
   for index, passage in notes {
-    if headings.has_mark(passage.text) { heading = Heading {} }
+    if headings.has_mark(passage.text) { heading = Heading() }
     words = read_words(passage, shop)
     var found = figures.find(words, shop.lumber)
     far.leave_rows(places[index], words, edit found)
-    part_cues: [Cue] = if heading.is_about_whole { [] } else { heading.cues }
-    var line = Line(passage.text, words, heading.cues, part_cues, shop.tape, shop.stock)
-    converted.text += line.convert(found)
-    for (figure, problem) in line.problems {
+    conversion = Line(passage.text, words, found, heading).convert(shop.tape, shop.stock)
+    converted.text += conversion.write(passage.text)
+    for (figure, problem) in conversion.problems {
       converted.warnings.push(Warning { line: passage.line, figure, problem })
     }
 
