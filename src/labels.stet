@@ -147,11 +147,12 @@ pub data PartLimits {
 }
 
 pub fn PartLimits.new(line: [Token], found: [Figure], heading: [Cue]) -> PartLimits {
-  if not found.any(figure => figure.shape is :chain(_)) { return PartLimits {} }
   tokens = seen_by_parts(line, found)
   lengths = found.filter(figure => not figure.is_lumber())
-  around = limits.read(tokens, lengths.map(figure => figure.span), heading)
-  before = limits.read_before(tokens, lengths.map(figure => with_own_words(line, figure)), heading)
+  seen = cues.find(tokens)
+  around = limits.read(tokens, seen, lengths.map(figure => figure.span), heading)
+  before =
+    limits.read_before(tokens, seen, lengths.map(figure => with_own_words(line, figure)), heading)
   var parts = PartLimits { tokens }
   for index, figure in lengths {
     parts.around[figure.span] = around[index]

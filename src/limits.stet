@@ -272,11 +272,12 @@ fn Group.is_named_by(self, heading: [Cue]) -> Bool {
 // then takes that of any earlier word, so a limit reaches forward across a bracket, but not back.
 fn read_groups(
   tokens: [Token],
+  found: [Cue],
   figures: [Span],
   heading: [Cue],
   reads_after: Bool,
 ) -> List<Reading> {
-  (stops, found) = (Punctuation(tokens), cues.find(tokens))
+  stops = Punctuation(tokens)
   whole = Scene { tokens, stops, figures }
   if tokens.all(token => token.aside == no_aside) {
     return read_scene(whole, found, heading, reads_after)
@@ -298,12 +299,18 @@ fn read_groups(
   readings
 }
 
-// Returns a reading for each figure. The figures have to be in order.
-pub fn read(tokens: [Token], figures: [Span], heading: [Cue] = []) -> List<Reading> {
-  read_groups(tokens, figures, heading, reads_after: true)
+// Returns a reading for each figure, by the cues that were found in a line. The figures have to be
+// in order.
+pub fn read(tokens: [Token], found: [Cue], figures: [Span], heading: [Cue] = []) -> List<Reading> {
+  read_groups(tokens, found, figures, heading, reads_after: true)
 }
 
 // The same, by only the heading and the words that come before each figure.
-pub fn read_before(tokens: [Token], figures: [Span], heading: [Cue]) -> List<Reading> {
-  read_groups(tokens, figures, heading, reads_after: false)
+pub fn read_before(
+  tokens: [Token],
+  found: [Cue],
+  figures: [Span],
+  heading: [Cue],
+) -> List<Reading> {
+  read_groups(tokens, found, figures, heading, reads_after: false)
 }

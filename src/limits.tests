@@ -6,7 +6,7 @@ fn roundings(text: Str) -> Text {
     if tokens.has_unit(line, at) { figures.push(Span.at(at)) }
   }
 
-  read(line, figures)
+  read(line, cues.find(line), figures)
     .map(reading => if reading.rounding() is some(rounding) { "{rounding.name}" } else { "?" })
     .join(" ")
 }

@@ -70,9 +70,14 @@ fn Bounds.tape_for(self, figure: Figure, reading: Reading, tape: Tape) -> Tape {
 }
 
 // Returns a reading for each figure.
-fn read_limits(tokens: [Token], found: [Figure], heading: [Cue]) -> List<Reading> {
+fn read_limits(
+  tokens: [Token],
+  line_cues: [Cue],
+  found: [Figure],
+  heading: [Cue],
+) -> List<Reading> {
   spans = found.filter(figure => not figure.is_lumber()).map(figure => figure.span)
-  var remaining = limits.read(tokens, spans, heading).reversed()
+  var remaining = limits.read(tokens, line_cues, spans, heading).reversed()
   found.map(figure => {
     if figure.is_lumber() { return Reading.plain }
     remaining.pop() else panic("each length has a reading")
@@ -94,7 +99,7 @@ pub fn Line.new(text: Str, tokens: [Token], figures: [Figure], heading: Heading)
   found = cues.find(tokens)
   doubted =
     found.filter(cue => cue.is_beyond_comma).filter_map(cue => cue.number_beside(tokens)).sorted()
-  readings = read_limits(tokens, figures, heading.cues)
+  readings = read_limits(tokens, found, figures, heading.cues)
   bounds = Bounds(figures, readings)
   survey = Survey(tokens, found, figures, readings, heading)
   Line { text, tokens, figures, readings, doubted, bounds, survey }

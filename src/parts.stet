@@ -29,7 +29,8 @@ data Readings { pieces: List<List<Reading>>, total: Reading }
 // How a figure is limited by the words of `context` alone.
 fn read_within(tokens: [Token], context: Span, figure: Span) -> Reading {
   inside = Span { first: figure.first - context.first, end: figure.end - context.first }
-  limits.read(tokens[context.first..context.end], [inside])[0]
+  words = tokens[context.first..context.end]
+  limits.read(words, cues.find(words), [inside])[0]
 }
 
 // How the words around a term limit it, or else those inside it, as in "2 bays max @ (400 + 38)".

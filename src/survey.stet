@@ -11,21 +11,21 @@ import ./tokens { Span, Token }
 
 pub type Survey {
   tokens: [Token],
-  parts: PartLimits,
-  beyond: Map<Span, Reading>,  // for each chain's figure, what's said outside its own words
-  totals: Map<Int, Reading>,   // of the totals that are figures, by their tokens
-  spacings: List<Span>,        // words such as "centres", in the order of their asides
-  is_under_spacings: Bool,     // the heading has such a word
+  parts: PartLimits = PartLimits {},
+  beyond: Map<Span, Reading> = Map(),  // for each chain's figure, what's said outside its own words
+  totals: Map<Int, Reading> = Map(),   // of the totals that are figures, by their tokens
+  spacings: List<Span> = [],           // words such as "centres", in the order of their asides
+  is_under_spacings: Bool = false,     // the heading has such a word
 }
 
 // `seen` is the line as the parts see it. A limit that isn't there is no part's own.
 fn read_beyond_chains(
   tokens: [Token],
   seen: [Token],
+  line_cues: [Cue],
   found: [Figure],
   heading: [Cue],
 ) -> Map<Span, Reading> {
-  if not found.any(figure => figure.shape is :chain(_)) { return Map() }
   lengths = found.filter(figure => not figure.is_lumber())
   spans = lengths.map(figure => {
     :chain(chain) = figure.shape else return figure.span
@@ -35,7 +35,7 @@ fn read_beyond_chains(
     Span { first: if is_own { first } else { chain.span.first }, end }
   })
 
-  readings = limits.read(tokens, spans, heading)
+  readings = limits.read(tokens, line_cues, spans, heading)
   Map.of_pairs(List.filled_by(lengths.size, index => (lengths[index].span, readings[index])))
 }
 
@@ -49,13 +49,14 @@ pub fn Survey.new(
 ) -> Survey {
   from tokens
 
+  if not found.any(figure => figure.shape is :chain(_)) { return Survey { tokens } }
   var totals = Map<Int, Reading>()
   for index, figure in found {
     if figure.shape is :total { totals[figure.span.first] = readings[index] }
   }
 
   parts = PartLimits(tokens, found, heading.part_cues())
-  beyond = read_beyond_chains(tokens, parts.tokens, found, heading.cues)
+  beyond = read_beyond_chains(tokens, parts.tokens, line_cues, found, heading.cues)
   spacings = line_cues
     .filter(cue => cue.is_spacing())
     .map(cue => cue.span)
