@@ -1,3 +1,4 @@
+// Ways to convert a plan in a test, and check its warnings.
 import ./plan { Shop }
 import ./problem { Problem }
 
@@ -7,6 +8,9 @@ pub fn converted(text: Str, shop: Shop = Shop {}) -> Text {
   expect result.warnings == []
   result.text
 }
+
+// The same, without the table of marks or any other line after the first.
+pub fn first_line(text: Str, shop: Shop = Shop {}) -> Text { converted(text, shop).lines()[0] }
 
 // Converts a plan that should be left as it is with one warning, and returns the reason.
 pub fn refusal(text: Str, shop: Shop = Shop {}) -> Problem {

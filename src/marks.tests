@@ -1,6 +1,4 @@
-import ./helpers { converted, converted_despite, refusal }
-
-fn first_line(text: Str) -> Text { converted(text).lines()[0] }
+import ./helpers { converted, converted_despite, first_line, refusal }
 
 test "a chain is converted in place, with its marks below it" {
   expect converted("Row A: board 140 + gap 4 + board 140 + gap 4 = 288 mm\nNext\n") == """

@@ -1,4 +1,4 @@
-import ./helpers { converted, refusal }
+import ./helpers { converted, directions, refusal }
 
 test "each length is converted, with its original beside it" {
   expect converted("Cut 12 at 2400mm and 2 at 3,6 m.")
@@ -44,17 +44,6 @@ test "minimums round up and maximums round down, and say so" {
   expect converted("Gap 5 mm, clearance 5 mm; gaps max 100 mm")
     == `Gap 3/16" [5 mm], clearance 1/4" [5 mm, up]; gaps max 3 7/8" [100 mm, down]`
   expect refusal("min/max 25 mm") == :unclear_limit
-}
-
-// Whether each line that has a figure was rounded up, down or neither.
-fn directions(text: Str) -> Text {
-  converted(text)
-    .lines()
-    .filter(line => line.has('['))
-    .map(line => {
-      if line.contains(", up]") { "up" } else if line.contains(", down]") { "down" } else { "-" }
-    })
-    .join(" ")
 }
 
 test "a heading's limit holds for its list" {

@@ -1,12 +1,10 @@
-import ./helpers { converted, refusal }
-import ./plan { Shop }
+import ./helpers { converted, first_line, refusal }
 import ./lumber
+import ./plan { Shop }
 
 fn shop() -> Shop {
   Shop { lumber: lumber.parse_table("38x184 = 2x8\n100x100 = 4x4") }
 }
-
-fn first_line(text: Str) -> Text { converted(text, shop()).lines()[0] }
 
 test "a repeat with a stated total is a chain" {
   expect converted("13 risers @ 190 mm = 2470 mm\n") == """
@@ -67,7 +65,7 @@ test "a repeat with a wrong total is left whole" {
   expect refusal("5 risers @ 190 mm = 990 mm") == :wrong_total
 }
 
-test "a repeat that needs an exact total can't have a second one that's only close" {
+test "a repeat that only its exact total confirms can't have a second total that's only close" {
   expect refusal("570 mm = 3 x 190 = 571 mm") == :wrong_total
 }
 
@@ -91,15 +89,15 @@ test "a total doesn't make a chain of lumber" {
 }
 
 test "a lumber size can come before a row, and a row can look like one" {
-  expect first_line("Stringer 38x184: 2 risers @ 127 = 254 mm")
+  expect first_line("Stringer 38x184: 2 risers @ 127 = 254 mm", shop())
     == `Stringer 2x8 [38x184]: 10" [2 risers @ 127] = 10" [254 mm]`
-  expect first_line("13 x 190 = 2470 mm") == `8' 1 1/4" [13 x 190] = 8' 1 1/4" [2470 mm]`
+  expect first_line("13 x 190 = 2470 mm", shop()) == `8' 1 1/4" [13 x 190] = 8' 1 1/4" [2470 mm]`
 }
 
 test "a row's lengths share a unit" {
-  expect first_line("Rise = 2 @ 127 mm = 254") == `Rise = 10" [2 @ 127 mm] = 10" [254]`
-  expect first_line("254 = 2 @ 127 mm") == `10" [254] = 10" [2 @ 127 mm]`
-  expect first_line("25.4 cm = 2 x 12.7") == `10" [25.4 cm] = 10" [2 x 12.7]`
+  expect first_line("Rise = 2 @ 127 mm = 254", shop()) == `Rise = 10" [2 @ 127 mm] = 10" [254]`
+  expect first_line("254 = 2 @ 127 mm", shop()) == `10" [254] = 10" [2 @ 127 mm]`
+  expect first_line("25.4 cm = 2 x 12.7", shop()) == `10" [25.4 cm] = 10" [2 x 12.7]`
   expect refusal("2 @ 127 = 254") == :unclear_unit
 }
 
@@ -130,10 +128,10 @@ test "what only looks like a row is read as if it had no total" {
 }
 
 test "a row has a chain's limits" {
-  expect first_line("2 gaps at least 6 mm = 12 mm")
+  expect first_line("2 gaps at least 6 mm = 12 mm", shop())
     == `1/2" [2 gaps at least 6 mm, up] = 1/2" [12 mm]`
-  expect first_line("2 @ 190 = 380 mm min") == `1' 3" [2 @ 190] = 1' 3" [380 mm, up] min`
-  expect first_line("2 @ 400 mm o.c. = 800 mm")
+  expect first_line("2 @ 190 = 380 mm min", shop()) == `1' 3" [2 @ 190] = 1' 3" [380 mm, up] min`
+  expect first_line("2 @ 400 mm o.c. = 800 mm", shop())
     == `2' 7 1/2" [2 @ 400 mm] o.c. = 2' 7 1/2" [800 mm]`
   expect refusal("100001 {each("@", "x")} 1 mm = 100001 mm") == :too_many_parts
 }
@@ -161,7 +159,8 @@ test "a limit before a row is on each of its parts, unless it's about the whole"
       "Max width: 4 @ 190 = 760 mm",
       "Max total of risers: 4 @ 190 = 760 mm",
       "Stair: max 760 mm = 4 @ 190",
-    )
+    ),
+    shop(),
   ).contains(`2' 5 7/8" [4 @ 190]`)
 }
 
@@ -186,7 +185,7 @@ test "a label that opens a line is no part of its row or chain" {
 
 test "a rounded size confirms a repeat, unless that's lumber" {
   repeat = each("3 x 183.3 mm", "3 risers at 183.3 mm")
-  expect first_line("{repeat} = 550 mm") == "1' 9 5/8\" [{repeat}] = 1' 9 5/8\" [550 mm]"
-  expect first_line("{each("38x184", "38 x 184")} = 7000 mm").starts_with("2x8 [")
+  expect first_line("{repeat} = 550 mm", shop()) == "1' 9 5/8\" [{repeat}] = 1' 9 5/8\" [550 mm]"
+  expect first_line("{each("38x184", "38 x 184")} = 7000 mm", shop()).starts_with("2x8 [")
   _ = helpers.converted_despite(:unknown_lumber, "38x89 = 3400 mm")
 }

@@ -37,23 +37,23 @@ fn figures_in(line: Str) -> List<Int> {
   found
 }
 
-table Wording | before: Str  | after: Str | side: Int {
-  plain       | "board "     | ""         | 0
-  min         | "gap "       | " min"     | 1
-  clearance   | "clearance " | ""         | 1
-  at_least    | "at least "  | ""         | 1
-  max         | "max "       | ""         | -1
-  or_less     | "bay "       | " or less" | -1
+table LengthWording | before: Str  | after: Str | side: Int {
+  plain             | "board "     | ""         | 0
+  min               | "gap "       | " min"     | 1
+  clearance         | "clearance " | ""         | 1
+  at_least          | "at least "  | ""         | 1
+  max               | "max "       | ""         | -1
+  or_less           | "bay "       | " or less" | -1
 }
 
 type Millimetres = Int where 1 <= it <= 6000
 
-fn written(wording: Wording, millimetres: Int) -> Text {
+fn written(wording: LengthWording, millimetres: Int) -> Text {
   "{wording.before}{millimetres} mm{wording.after}"
 }
 
 test "a length goes to the nearest mark on its safe side" (
-  wording: Wording,
+  wording: LengthWording,
   millimetres: Millimetres,
   fraction: Fraction,
 ) {
@@ -111,7 +111,7 @@ fn problems_in(result: plan.Converted) -> List<Problem> {
 }
 
 test "a length in any unit gets its mark on the coarsest tape that doesn't lose it" (
-  wording: Wording,
+  wording: LengthWording,
   tenths: Tenths,
   notation: Notation,
   tape: Tape,
@@ -170,19 +170,19 @@ test "a number with its thousands set off is read whole, or is left" (size: Thou
   }
 }
 
-table Bounds | words: Str                             | shares_unit: Bool {
-  dash       | "LOW-HIGH"                             | true
-  between    | "between LOW and HIGH"                 | true
-  to         | "LOW to HIGH"                          | false
-  long_dash  | "LOW – HIGH"                           | false
-  before     | "min LOW, max HIGH"                    | false
-  after      | "LOW min HIGH max"                     | false
-  negated    | "not less than LOW or more than HIGH"  | false
-  apart      | "min LOW for 2540 mm boards, max HIGH" | false
+table RangeWording | words: Str                             | shares_unit: Bool {
+  dash             | "LOW-HIGH"                             | true
+  between          | "between LOW and HIGH"                 | true
+  to               | "LOW to HIGH"                          | false
+  long_dash        | "LOW – HIGH"                           | false
+  before           | "min LOW, max HIGH"                    | false
+  after            | "LOW min HIGH max"                     | false
+  negated          | "not less than LOW or more than HIGH"  | false
+  apart            | "min LOW for 2540 mm boards, max HIGH" | false
 }
 
 test "both ends of a range are marks inside it, on the coarsest tape that has one" (
-  bounds: Bounds,
+  bounds: RangeWording,
   low: Tenths,
   width: Tenths,
   notations: (Notation, Notation),
@@ -209,19 +209,19 @@ test "both ends of a range are marks inside it, on the coarsest tape that has on
   expect result.warnings.is_empty() == (step == per_inch / tape.fraction)
 }
 
-table Shared | words: Str                                | side: Int {
-  range_max  | "max FIRST to SECOND"                     | -1
-  range_min  | "FIRST - SECOND min"                      | 1
-  choice     | "FIRST or SECOND max"                     | -1
-  size       | "Deck FIRST x SECOND"                     | 0
-  size_min   | "Landing at least FIRST by SECOND"        | 1
-  sentence   | "Max span FIRST for pine, SECOND for oak" | -1
-  heading    | "Maximum spans:\npine FIRST\noak SECOND"  | -1
-  clearances | "Clearances\nwall FIRST\ntree SECOND"     | 1
+table PairWording | words: Str                                | side: Int {
+  range_max       | "max FIRST to SECOND"                     | -1
+  range_min       | "FIRST - SECOND min"                      | 1
+  choice          | "FIRST or SECOND max"                     | -1
+  size            | "Deck FIRST x SECOND"                     | 0
+  size_min        | "Landing at least FIRST by SECOND"        | 1
+  sentence        | "Max span FIRST for pine, SECOND for oak" | -1
+  heading         | "Maximum spans:\npine FIRST\noak SECOND"  | -1
+  clearances      | "Clearances\nwall FIRST\ntree SECOND"     | 1
 }
 
 test "two lengths that share their words are each rounded as those say" (
-  wording: Shared,
+  wording: PairWording,
   low: Tenths,
   width: Tenths,
   notations: (Notation, Notation),
@@ -377,10 +377,10 @@ test "a chain adds up, and each mark is the nearest to the plan's" (
 }
 
 test "a chain with limits adds up and keeps them, or is left as it is" (
-  first: (Wording, Millimetres),
-  second: (Wording, Millimetres),
-  rest: List<(Wording, Millimetres)>,
-  total: Wording,
+  first: (LengthWording, Millimetres),
+  second: (LengthWording, Millimetres),
+  rest: List<(LengthWording, Millimetres)>,
+  total: LengthWording,
 ) {
   parts = [first, second] + rest
   whole = parts.sum(part => part.1)
@@ -451,23 +451,23 @@ test "a chain's total keeps the limit that's around the chain" (
 
 type Count = Int where 1 <= it <= 150
 
-table Limited | words: Str                          | side: Int {
-  noun        | "COUNT clearances of SIZE"          | 1
-  before      | "max COUNT @ SIZE"                  | -1
-  after_count | "COUNT bays max @ SIZE"             | -1
-  phrase      | "COUNT gaps with a minimum of SIZE" | 1
-  before_size | "COUNT gaps of at least SIZE"       | 1
-  after       | "COUNT x (SIZE) or less"            | -1
-  spacing     | "COUNT spacings of SIZE"            | -1
-  min_spacing | "min spacing COUNT @ SIZE centres"  | 1
+table LimitedRepeat | words: Str                          | side: Int {
+  noun              | "COUNT clearances of SIZE"          | 1
+  before            | "max COUNT @ SIZE"                  | -1
+  after_count       | "COUNT bays max @ SIZE"             | -1
+  phrase            | "COUNT gaps with a minimum of SIZE" | 1
+  before_size       | "COUNT gaps of at least SIZE"       | 1
+  after             | "COUNT x (SIZE) or less"            | -1
+  spacing           | "COUNT spacings of SIZE"            | -1
+  min_spacing       | "min spacing COUNT @ SIZE centres"  | 1
 }
 
-fn Limited.written(self, count: Int, millimetres: Int) -> Text {
+fn LimitedRepeat.written(self, count: Int, millimetres: Int) -> Text {
   @words.replace("COUNT", "{count}").replace("SIZE", "{millimetres} mm")
 }
 
 test "each part of a repeat keeps its limit, wherever the words are" (
-  limited: Limited,
+  limited: LimitedRepeat,
   count: Count,
   millimetres: Millimetres,
 ) {
@@ -478,45 +478,45 @@ test "each part of a repeat keeps its limit, wherever the words are" (
 }
 
 // A sure wording is a repeat whatever its total is. One that isn't read has to get a warning.
-table Equal   | words: Str                             | is_sure: Bool | is_read: Bool {
-  at_sign     | "COUNT @ SIZE"                         | true          | true
-  named       | "COUNT risers @ SIZE each"             | true          | true
-  described   | "COUNT mid-span blocks (equal) @ SIZE" | true          | true
-  of          | "COUNT risers of SIZE"                 | true          | true
-  group       | "COUNT x (SIZE)"                       | true          | true
-  times       | "COUNT × SIZE"                         | false         | true
-  named_times | "COUNT risers x SIZE"                  | false         | true
-  at          | "COUNT equal risers at SIZE"           | false         | true
-  unjoined    | "COUNT risers SIZE high"               | false         | false
-  count_last  | "SIZE x COUNT"                         | false         | false
+table RowWording | words: Str                             | is_sure: Bool | is_read: Bool {
+  at_sign        | "COUNT @ SIZE"                         | true          | true
+  named          | "COUNT risers @ SIZE each"             | true          | true
+  described      | "COUNT mid-span blocks (equal) @ SIZE" | true          | true
+  of             | "COUNT risers of SIZE"                 | true          | true
+  group          | "COUNT x (SIZE)"                       | true          | true
+  times          | "COUNT × SIZE"                         | false         | true
+  named_times    | "COUNT risers x SIZE"                  | false         | true
+  at             | "COUNT equal risers at SIZE"           | false         | true
+  unjoined       | "COUNT risers SIZE high"               | false         | false
+  count_last     | "SIZE x COUNT"                         | false         | false
 }
 
 // Ways to state a total.
-table Stated   | words: Str                              | is_named: Bool {
-  equals       | "PARTS = TOTAL"                         | true
-  equals_first | "TOTAL = PARTS"                         | true
-  comma        | "PARTS, total = TOTAL"                  | true
-  brackets     | "PARTS (TOTAL total)"                   | true
-  overall      | "PARTS; TOTAL overall"                  | true
-  in_all       | "PARTS, TOTAL in all"                   | true
-  phrase       | "PARTS for a total of TOTAL"            | true
-  sentence     | "PARTS. Total: TOTAL."                  | true
-  label        | "Total TOTAL: PARTS"                    | true
-  named_first  | "overall = TOTAL, in PARTS"             | true
-  far          | "PARTS, see detail B, total rise TOTAL" | true
-  bare         | "PARTS (TOTAL)"                         | false
-  bare_first   | "TOTAL (PARTS)"                         | false
-  arrow        | "PARTS -> TOTAL"                        | false
-  verb         | "PARTS makes TOTAL"                     | false
-  columns      | "| PARTS | TOTAL |"                     | false
-  dimension    | "PARTS, deck height TOTAL"              | false
+table TotalWording | words: Str                              | is_named: Bool {
+  equals           | "PARTS = TOTAL"                         | true
+  equals_first     | "TOTAL = PARTS"                         | true
+  comma            | "PARTS, total = TOTAL"                  | true
+  brackets         | "PARTS (TOTAL total)"                   | true
+  overall          | "PARTS; TOTAL overall"                  | true
+  in_all           | "PARTS, TOTAL in all"                   | true
+  phrase           | "PARTS for a total of TOTAL"            | true
+  sentence         | "PARTS. Total: TOTAL."                  | true
+  label            | "Total TOTAL: PARTS"                    | true
+  named_first      | "overall = TOTAL, in PARTS"             | true
+  far              | "PARTS, see detail B, total rise TOTAL" | true
+  bare             | "PARTS (TOTAL)"                         | false
+  bare_first       | "TOTAL (PARTS)"                         | false
+  arrow            | "PARTS -> TOTAL"                        | false
+  verb             | "PARTS makes TOTAL"                     | false
+  columns          | "| PARTS | TOTAL |"                     | false
+  dimension        | "PARTS, deck height TOTAL"              | false
 }
 
-fn Stated.written(self, parts: Str, total: Str) -> Text {
+fn TotalWording.written(self, parts: Str, total: Str) -> Text {
   @words.replace("PARTS", parts).replace("TOTAL", total)
 }
 
-data EqualParts { wording: Equal, count: Count, size: Millimetres, stated: Stated }
+data EqualParts { wording: RowWording, count: Count, size: Millimetres, stated: TotalWording }
 
 fn EqualParts.repeat(self) -> Text {
   @wording.words.replace("COUNT", "{@count}").replace("SIZE", "{@size} mm")
@@ -568,7 +568,7 @@ test "risers add up to a total rise anywhere in their notes, or are left with a 
   count: Count,
   size: OverAStep,
   error: Millimetres?,
-  between: List<(Wording, OverAStep)>,
+  between: List<(LengthWording, OverAStep)>,
   is_total_first: Bool,
 ) {
   row = "{count + 1} risers {each("@", "of", "at")} {size} mm"
@@ -635,7 +635,7 @@ fn Divided.is_accepted(self, size: Int) -> Bool {
   error <= 5 * @count() and @sizes().all(other => (@count() * other - @total()).abs() >= error)
 }
 
-fn Divided.written(self, size: Int, stated: Stated, limit: Str = "") -> Text {
+fn Divided.written(self, size: Int, stated: TotalWording, limit: Str = "") -> Text {
   scale = 10.pow(@notation.places)
   decimals = (size % scale).zero_pad(@notation.places)
   tail = if @decimals == 0 { "" } else { @notation.point + decimals.first_bytes(@decimals) }
@@ -647,7 +647,7 @@ fn Divided.written(self, size: Int, stated: Stated, limit: Str = "") -> Text {
 
 test "a divided total is accepted and marked out as a slow model says" (
   row: Divided,
-  stated: Stated,
+  stated: TotalWording,
   tape: Tape,
 ) {
   if not stated.is_named { return }
@@ -672,7 +672,7 @@ test "a divided total is accepted and marked out as a slow model says" (
 
 test "a divided total's parts get the nearest mark that keeps both sizes' limit" (
   row: Divided,
-  stated: Stated,
+  stated: TotalWording,
 ) {
   size = each(row.sizes())
   if not (stated.is_named and row.is_accepted(size)) { return }
@@ -688,7 +688,7 @@ test "a chain in mixed units adds up to its total however that's stated, and kee
   first: (Tenths, Notation),
   rest: List<(Tenths, Notation)>,
   last: (Tenths, Notation),
-  stated: Stated,
+  stated: TotalWording,
   notation: Notation,
   tape: Tape,
 ) {
@@ -723,7 +723,7 @@ test "parts that are listed with their total are never converted one by one" (
   first: Millimetres,
   rest: List<(Count?, Millimetres)>,
   last: (Count?, Millimetres),
-  stated: Stated,
+  stated: TotalWording,
 ) {
   if not stated.is_named { return }
   parts: List<(Count?, Millimetres)> = [(none, first)] + rest + [last]
@@ -741,7 +741,7 @@ test "parts that are listed with their total are never converted one by one" (
 test "a row's parts keep their limit however its total is stated" (
   count: Count,
   size: Millimetres,
-  stated: Stated,
+  stated: TotalWording,
 ) {
   (repeat, side) = each(
     ("{count} clearances of {size} mm", 1),
@@ -765,7 +765,7 @@ test "a row's parts keep their limit however its total is stated" (
 test "stating a total never takes a label's or a heading's limit off a row's parts" (
   count: Count,
   size: OverAStep,
-  stated: Stated,
+  stated: TotalWording,
 ) {
   (label, side) = each(
     ("Maximum risers: ", -1),
@@ -818,7 +818,7 @@ type Few = Int where 2 <= it <= 6
 test "a label protects the same parts with plus signs as in a row" (
   count: Few,
   size: OverAStep,
-  stated: Stated,
+  stated: TotalWording,
 ) {
   label = each(Label.all)
 
@@ -867,7 +867,7 @@ test "a label that's taken off the parts stays on the total" (count: Few, size: 
 test "a label protects each part that has no limit of its own" (
   label: Label,
   sizes: [OverAStep; 2],
-  own: Wording,
+  own: LengthWording,
   has_total: Bool,
 ) {
   if label is :no_colon | :singular | :limit_last or label.side == 0 { return }
@@ -888,7 +888,7 @@ test "a label protects each part that has no limit of its own" (
 test "a row of centres lands on its total however that's stated, unless it says max" (
   count: Few,
   size: OverAStep,
-  stated: Stated,
+  stated: TotalWording,
 ) {
   // A length that's only beside a row of spacings may be that of the joists.
   if stated is :verb | :columns | :dimension { return }
@@ -918,7 +918,7 @@ test "a note converts the same with a label that opens its line" (
   count: Few,
   other: Count?,
   size: Millimetres,
-  stated: Stated,
+  stated: TotalWording,
 ) {
   // The label is often the number that would make a row of a single length.
   number = other else count
@@ -1066,10 +1066,10 @@ test "each large or decimal number that's listed before a length gets a warning"
 }
 
 // There are few sides, so that a table and a plan often have a size in common.
-type Side = Int where it is 19 | 38 | 89 | 140
+type LumberSide = Int where it is 19 | 38 | 89 | 140
 type Name = Int where 1 <= it <= 3
 
-data Timber { a: Side, b: Side, spelling: SizeSpelling }
+data Timber { a: LumberSide, b: LumberSide, spelling: SizeSpelling }
 
 type SizeSpelling = bare | spaced | one_unit | both_units | centimetres
 
@@ -1156,7 +1156,7 @@ const note_parts: List<List<Text>> = [
 
 test "a note never changes how the notes below it are rounded" (
   picks: [u8; 5],
-  below: List<(Wording, Millimetres)>,
+  below: List<(LengthWording, Millimetres)>,
 ) {
   parts =
     List.filled_by(picks.size, at => copy note_parts[at][Int(picks[at]) % note_parts[at].size])
@@ -1168,7 +1168,7 @@ test "a note never changes how the notes below it are rounded" (
 
 test "a reference or a grade never changes how the notes below it are rounded" (
   number: Count,
-  below: (Wording, OverAStep),
+  below: (LengthWording, OverAStep),
 ) {
   heading = each("", "Maximum spans\n", "Minimum heights\n")
   note = each(
@@ -1190,8 +1190,8 @@ test "a reference or a grade never changes how the notes below it are rounded" (
 }
 
 test "what's above a heading mark never changes how the notes below it are rounded" (
-  own: (Wording, OverAStep)?,
-  below: (Wording, OverAStep),
+  own: (LengthWording, OverAStep)?,
+  below: (LengthWording, OverAStep),
 ) {
   above = each("Maximum spans\n", "Clearances:\n")
     + each("", "Joist 3000 mm\n", "Joists and\n", "2 @ 100 mm\n")
@@ -1297,7 +1297,7 @@ table Member   | tenths: Int | real: Int {
   opening      | 990         | 0
 }
 
-data Drawn { member: Member, wording: Wording }
+data Drawn { member: Member, wording: LengthWording }
 
 fn Drawn.is_stock(self) -> Bool { @member.real > 0 and @wording.side == 0 }
 
@@ -1355,7 +1355,7 @@ test "a chain with stock is laid out as a slow model says" (
   notation: Notation,
   tape: Tape,
 ) {
-  total = each(Wording.plain, :at_least, :or_less)
+  total = each(LengthWording.plain, :at_least, :or_less)
   parts = [first, second] + rest.first_items(each(1, rest.size))
   whole = parts.sum(part => part.member.tenths)
   terms = parts.map(
@@ -1401,25 +1401,27 @@ test "a chain with stock is laid out as a slow model says" (
   expect warnings == expected
 }
 
-table Limit   | words: Str                  | side: Int {
-  min_noun    | "min height SIZE"           | 1
-  min_phrase  | "a minimum bearing of SIZE" | 1
-  min_last    | "guard SIZE high min"       | 1
-  min_after   | "SIZE min"                  | 1
-  clearance   | "clearance SIZE"            | 1
-  at_least    | "rails at least SIZE high"  | 1
-  max_noun    | "max gap SIZE"              | -1
-  max_label   | "max opening: SIZE"         | -1
-  max_last    | "SIZE overhang max"         | -1
-  spacing     | "baluster spacing SIZE"     | -1
-  centres     | "SIZE centres"              | -1
-  min_spacing | "min bolt spacing SIZE"     | 1
+table AsidePhrase | words: Str                  | side: Int {
+  min_noun        | "min height SIZE"           | 1
+  min_phrase      | "a minimum bearing of SIZE" | 1
+  min_last        | "guard SIZE high min"       | 1
+  min_after       | "SIZE min"                  | 1
+  clearance       | "clearance SIZE"            | 1
+  at_least        | "rails at least SIZE high"  | 1
+  max_noun        | "max gap SIZE"              | -1
+  max_label       | "max opening: SIZE"         | -1
+  max_last        | "SIZE overhang max"         | -1
+  spacing         | "baluster spacing SIZE"     | -1
+  centres         | "SIZE centres"              | -1
+  min_spacing     | "min bolt spacing SIZE"     | 1
 }
 
-fn Limit.written(self, millimetres: Int) -> Text { @words.replace("SIZE", "{millimetres} mm") }
+fn AsidePhrase.written(self, millimetres: Int) -> Text {
+  @words.replace("SIZE", "{millimetres} mm")
+}
 
 test "each figure keeps its own limit, whatever is in brackets or after \"with\"" (
-  limits: [Limit; 3],
+  limits: [AsidePhrase; 3],
   size: OverAStep,
 ) {
   words = each(
@@ -1437,7 +1439,7 @@ test "each figure keeps its own limit, whatever is in brackets or after \"with\"
 }
 
 test "a note rounds the same with a limit on something else in brackets or after \"with\"" (
-  other: Limit,
+  other: AsidePhrase,
   count: Count,
   size: OverAStep,
 ) {
@@ -1592,13 +1594,13 @@ test "no known abbreviation's dot cuts a note, wherever it is" (count: Few, size
   expect problems_in(dotted) == problems_in(bare)
 }
 
-fn shop_with(sizes: [(Side, Side)]) -> Shop {
+fn shop_with(sizes: [(LumberSide, LumberSide)]) -> Shop {
   Shop { lumber: lumber.parse_table(sizes.map(((a, b)) => "{a}x{b} = N{a * b}\n").join("")) }
 }
 
 test "lumber converts the same after any count" (
-  listed: List<(Side, Side)>,
-  sides: [Side; 3],
+  listed: List<(LumberSide, LumberSide)>,
+  sides: [LumberSide; 3],
   count: Count,
   assumes_mm: Bool,
 ) {
@@ -1610,8 +1612,8 @@ test "lumber converts the same after any count" (
 }
 
 test "four numbers that are spaced alike get a name only if the table has one reading" (
-  listed: List<(Side, Side)>,
-  sides: [Side; 3],
+  listed: List<(LumberSide, LumberSide)>,
+  sides: [LumberSide; 3],
 ) {
   text = (sides.map(side => "{side}") + ["2540 mm"]).join(each("x", " x "))
   readings = [0, 1].count(
@@ -1626,11 +1628,11 @@ test "four numbers that are spaced alike get a name only if the table has one re
 test "a rounded row is read in every wording as an exact one is" (
   count: Few,
   size: Millimetres,
-  wording: Equal,
+  wording: RowWording,
   is_over: Bool,
 ) {
   others: List<Text> = ["PARTS - TOTAL total", "PARTS / TOTAL overall", "PARTS\nTotal TOTAL"]
-  words = each(Stated.all.map(stated => "{stated.words}") + others)
+  words = each(TotalWording.all.map(stated => "{stated.words}") + others)
 
   // The size is over a metre, so that the row can't be lumber.
   parts = EqualParts { wording, count, size: 1001 + size / 2, stated: :equals }

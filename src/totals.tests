@@ -1,8 +1,6 @@
-import ./helpers { converted, converted_despite, refusal }
+import ./helpers { converted, converted_despite, first_line, refusal }
 import ./lumber
 import ./plan { Shop }
-
-fn first_line(text: Str) -> Text { converted(text).lines()[0] }
 
 test "a row adds up to a total that no equals sign joins it to" {
   words = each(
