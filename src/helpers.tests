@@ -42,3 +42,9 @@ pub fn directions(text: Str) -> Text {
     })
     .join(" ")
 }
+
+pub fn problems_in(result: plan.Converted) -> List<Problem> {
+  result.warnings.map(warning => warning.problem)
+}
+
+pub fn without_spaces(text: Str) -> Text { text.words().list().join("") }

@@ -1,55 +1,18 @@
 // Tests the rules in NOTES.md on generated plans, by reading the printed text back. Nothing here
 // uses the program's own arithmetic. Lengths are in 640ths of a millimetre.
-import ./helpers
+import ./helpers { problems_in, without_spaces }
 import ./lumber
 import ./plan { Shop, Warning }
 import ./problem { Problem }
+import ./read_back {
+  figures_in, mark_for, per_inch, per_millimetre, per_tenth, read_chain, read_inches, read_table,
+  sixteenth, steps_from,
+}
 import ./stock
 import ./tape { Fraction, Tape }
-
-const per_millimetre = 640
-const per_inch = 16_256
-
-// Reads the feet, inches and fraction at the end of a text.
-fn read_back(text: Str) -> Int {
-  var total = 0, has_inches = false
-  for word in text.trim().trim_suffix("\"").words().list().reversed() {
-    if word.strip_suffix("'") is some(feet) {
-      total += feet.parse_int() * 12 * per_inch
-    } else if word.cut('/') is (numerator, some(denominator)) {
-      total += numerator.parse_int() * per_inch / denominator.parse_int()
-    } else {
-      if has_inches { break }
-      total += (word.to_int() else break) * per_inch
-      has_inches = true
-    }
-  }
-
-  total
-}
-
-// The converted figures of a line, each of which comes before a bracket.
-fn figures_in(line: Str) -> List<Int> {
-  spaced = line.replace("]-", "] - ").replace("(", "( ")  // Neither is part of the next figure.
-  parts = spaced.split('[').list()
-  var found = List<Int>()
-  for part in parts[..parts.size - 1] { found.push(read_back(part)) }
-  found
-}
-
-table LengthWording | before: Str  | after: Str | side: Int {
-  plain             | "board "     | ""         | 0
-  min               | "gap "       | " min"     | 1
-  clearance         | "clearance " | ""         | 1
-  at_least          | "at least "  | ""         | 1
-  max               | "max "       | ""         | -1
-  or_less           | "bay "       | " or less" | -1
-}
-
-type Millimetres = Int where 1 <= it <= 6000
-
-fn written(wording: LengthWording, millimetres: Int) -> Text {
-  "{wording.before}{millimetres} mm{wording.after}"
+import ./wordings {
+  Count, EqualParts, Few, LengthWording, Millimetres, Notation, OverAStep, RowWording, Tenths,
+  TotalWording, written,
 }
 
 test "a length goes to the nearest mark on its safe side" (
@@ -64,50 +27,6 @@ test "a length goes to the nearest mark on its safe side" (
   expect error * wording.side >= 0
   expect if wording.side == 0 { 2 * error.abs() <= step } else { error.abs() < step }
   expect (converted % step == 0) == result.warnings.is_empty()
-}
-
-// A length in tenths of a millimetre.
-type Tenths = Int where 1 <= it <= 200_000
-
-const per_tenth = 64
-
-table Notation | unit: Str      | places: Int | point: Str {
-  mm           | " mm"          | 1           | "."
-  mm_comma     | "mm"           | 1           | ","
-  cm           | " cm"          | 2           | "."
-  cm_comma     | " centimetres" | 2           | ","
-  m            | " m"           | 4           | "."
-  m_in_full    | " meters"      | 4           | "."
-}
-
-fn Notation.digits(self, tenths: Int) -> Text {
-  scale = 10.pow(@places)
-  digits = "{tenths / scale}.{(tenths % scale).zero_pad(@places)}"
-  digits.without_trailing_zeros().replace(".", @point)
-}
-
-fn Notation.written(self, tenths: Int) -> Text { "{@digits(tenths)}{@unit}" }
-
-// The steps of a tape and of each finer one.
-fn steps_from(tape: Tape) -> List<Int> {
-  [1, 2, 4, 8, 16, 32, 64].filter(marks => marks >= tape.fraction).map(marks => per_inch / marks)
-}
-
-// The nearest mark to a length on one side of it, or on either if `side` is 0.
-fn mark_for(tenths: Int, side: Int, step: Int) -> Int {
-  length = tenths * per_tenth
-  past = length % step
-  goes_up = if side == 0 { 2 * past >= step } else { side > 0 and past > 0 }
-  length - past + (if goes_up { step } else { 0 })
-}
-
-// Millimetres that the usual tape never rounds to nothing.
-type OverAStep = Int where 2 <= it <= 6000
-
-fn sixteenth(millimetres: Int, side: Int) -> Int { mark_for(10 * millimetres, side, per_inch / 16) }
-
-fn problems_in(result: plan.Converted) -> List<Problem> {
-  result.warnings.map(warning => warning.problem)
 }
 
 test "a length in any unit gets its mark on the coarsest tape that doesn't lose it" (
@@ -342,25 +261,6 @@ test "any figure is left if a comma parts its comparison from a \"no\"" (size: O
   expect problems_in(result) == [:unclear_limit]
 }
 
-// Checks that a chain's line and its table add up, and returns the sizes and the marks.
-fn read_chain(text: Str, count: Int) -> (List<Int>, List<Int>) {
-  lines = text.lines()
-  expect lines.size == count + 3
-  in_line = figures_in(lines[0])
-  var marks = List<Int>()
-  for at in 0..count {
-    marks.push(in_line[..at + 1].sum())
-    (size, rest) = lines[at + 2].cut('[')
-    expect read_back(size.split_text("  ").filter(cell => not cell.is_blank()).last() else "")
-      == in_line[at]
-    expect figures_in(rest else "") == [marks[at]]
-  }
-
-  expect in_line[count..] == [marks[count - 1]]
-  expect figures_in(lines[count + 2]) == [marks[count - 1]]
-  (copy in_line[..count], marks)
-}
-
 test "a chain adds up, and each mark is the nearest to the plan's" (
   first: Millimetres,
   second: Millimetres,
@@ -401,22 +301,6 @@ test "a chain with limits adds up and keeps them, or is left as it is" (
   expect (sizes.sum() - whole * per_millimetre) * total.side >= 0
 }
 
-// Checks that the sizes in a chain's table add up to each mark and to the total, and returns them.
-fn read_table(text: Str) -> List<Int> {
-  lines = text.lines()
-  expect lines.size > 3
-  var sizes = List<Int>()
-  for row in lines[2..lines.size - 1] {
-    (_, some(cells)) = row.trim().cut_text("  ") else panic("a row has cells")
-    [size, mark] = figures_in(cells) else panic("a row has a size and a mark")
-    sizes.push(size)
-    expect mark == sizes.sum()
-  }
-
-  expect figures_in(lines[lines.size - 1]) == [sizes.sum()]
-  sizes
-}
-
 table Around     | words: Str                               | side: Int {
   label          | "Max width: FIRST + SECOND"              | -1
   heading        | "Minimum widths\nFIRST + SECOND"         | 1
@@ -449,8 +333,6 @@ test "a chain's total keeps the limit that's around the chain" (
   }
 }
 
-type Count = Int where 1 <= it <= 150
-
 table LimitedRepeat | words: Str                          | side: Int {
   noun              | "COUNT clearances of SIZE"          | 1
   before            | "max COUNT @ SIZE"                  | -1
@@ -475,55 +357,6 @@ test "each part of a repeat keeps its limit, wherever the words are" (
   for size in read_table(plan.convert(text, Shop {}).text)[..count] {
     expect (size - millimetres * per_millimetre) * limited.side >= 0
   }
-}
-
-// A sure wording is a repeat whatever its total is. One that isn't read has to get a warning.
-table RowWording | words: Str                             | is_sure: Bool | is_read: Bool {
-  at_sign        | "COUNT @ SIZE"                         | true          | true
-  named          | "COUNT risers @ SIZE each"             | true          | true
-  described      | "COUNT mid-span blocks (equal) @ SIZE" | true          | true
-  of             | "COUNT risers of SIZE"                 | true          | true
-  group          | "COUNT x (SIZE)"                       | true          | true
-  times          | "COUNT × SIZE"                         | false         | true
-  named_times    | "COUNT risers x SIZE"                  | false         | true
-  at             | "COUNT equal risers at SIZE"           | false         | true
-  unjoined       | "COUNT risers SIZE high"               | false         | false
-  count_last     | "SIZE x COUNT"                         | false         | false
-}
-
-// Ways to state a total.
-table TotalWording | words: Str                              | is_named: Bool {
-  equals           | "PARTS = TOTAL"                         | true
-  equals_first     | "TOTAL = PARTS"                         | true
-  comma            | "PARTS, total = TOTAL"                  | true
-  brackets         | "PARTS (TOTAL total)"                   | true
-  overall          | "PARTS; TOTAL overall"                  | true
-  in_all           | "PARTS, TOTAL in all"                   | true
-  phrase           | "PARTS for a total of TOTAL"            | true
-  sentence         | "PARTS. Total: TOTAL."                  | true
-  label            | "Total TOTAL: PARTS"                    | true
-  named_first      | "overall = TOTAL, in PARTS"             | true
-  far              | "PARTS, see detail B, total rise TOTAL" | true
-  bare             | "PARTS (TOTAL)"                         | false
-  bare_first       | "TOTAL (PARTS)"                         | false
-  arrow            | "PARTS -> TOTAL"                        | false
-  verb             | "PARTS makes TOTAL"                     | false
-  columns          | "| PARTS | TOTAL |"                     | false
-  dimension        | "PARTS, deck height TOTAL"              | false
-}
-
-fn TotalWording.written(self, parts: Str, total: Str) -> Text {
-  @words.replace("PARTS", parts).replace("TOTAL", total)
-}
-
-data EqualParts { wording: RowWording, count: Count, size: Millimetres, stated: TotalWording }
-
-fn EqualParts.repeat(self) -> Text {
-  @wording.words.replace("COUNT", "{@count}").replace("SIZE", "{@size} mm")
-}
-
-fn EqualParts.written(self, total: Int) -> Text {
-  "Stair 2: {@stated.written(@repeat(), "{total} mm")}"
 }
 
 test "a row of equal parts adds up to its total, or is left whole with a warning" (
@@ -578,7 +411,7 @@ test "risers add up to a total rise anywhere in their notes, or are left with a 
   if is_total_first { lines.reverse() }
   result = plan.convert(lines.join("\n"), Shop {})
   if result.text.cut_text(" [{row}]") is (lead, some(_)) {
-    expect read_back(lead) == read_back(result.text.cut_text(" [{whole} mm]").0)
+    expect read_inches(lead) == read_inches(result.text.cut_text(" [{whole} mm]").0)
   } else {
     expect result.text.lines().has(row) and not result.warnings.is_empty()
   }
@@ -812,8 +645,6 @@ fn Label.sizes(self, chain: Str) -> List<Int> {
   output = plan.convert("{@words}{chain}", Shop {}).text
   read_table(if @words.has('\n') { output.cut('\n').1 else "" } else { output })
 }
-
-type Few = Int where 2 <= it <= 6
 
 test "a label protects the same parts with plus signs as in a row" (
   count: Few,
@@ -1211,8 +1042,6 @@ const scraps: List<Text> = [
   " overall ", "2 @ 70 mm", "145 mm", "28 boards of ",
 ]
 
-fn without_spaces(text: Str) -> Text { text.words().list().join("") }
-
 // Whether `output` is `input` with figures put in front of some of its parts, which are bracketed.
 fn keeps_originals(input: Str, output: Str) -> Bool {
   var unmarked = List<Str>(), is_in_table = false
@@ -1386,11 +1215,11 @@ test "a chain with stock is laid out as a slow model says" (
   var warnings = problems_in(result), expected = List<Problem>()
   excess = model.sizes.sum() - mark_for(whole, side, model.step)
   if excess < 0 {
-    expect warnings.pop() is some(:total_short(amount)) and read_back(amount) == -excess
+    expect warnings.pop() is some(:total_short(amount)) and read_inches(amount) == -excess
   }
 
   if excess > 0 {
-    expect warnings.pop() is some(:total_long(amount)) and read_back(amount) == excess
+    expect warnings.pop() is some(:total_long(amount)) and read_inches(amount) == excess
   }
 
   if model.step != per_inch / tape.fraction { expected.push(:finer_fraction) }
