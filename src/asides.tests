@@ -1,4 +1,4 @@
-import ./helpers { directions }
+import ./helpers { converted, directions, refusal }
 import ./plan
 import ./stock
 
@@ -53,7 +53,7 @@ test "a spacing in brackets is a minimum if the words around them say just that"
     == "up"
   expect directions(each("Min joist size (400 mm centres)", "Bolts (400 mm centres) min 2 each"))
     == "down"
-  expect helpers.refusal("Minimum spacings\nBolts (50 mm centres)") == :unclear_limit
+  expect refusal("Minimum spacings\nBolts (50 mm centres)") == :unclear_limit
 }
 
 test "a \"no\" reaches into an aside only if it has had no comparison yet" {
@@ -67,13 +67,12 @@ test "a \"no\" reaches into an aside only if it has had no comparison yet" {
 }
 
 test "an aside's words are no part of a row's label" {
-  expect helpers.converted("Max risers (guard 1 m high min): 2 @ 178 = 356 mm")
-    .contains("178, down]")
+  expect converted("Max risers (guard 1 m high min): 2 @ 178 = 356 mm").contains("178, down]")
 }
 
 test "an aside can open inside a repeat of stock" {
   shop = plan.Shop { stock: stock.parse_table("bay 127 = 5") }
-  expect helpers.converted("254 mm total 2 (bays of 127 mm min", shop).contains("127 mm, up]")
+  expect converted("254 mm total 2 (bays of 127 mm min", shop).contains("127 mm, up]")
 }
 
 test "a \"no\" reaches into brackets that go on about the same thing" {

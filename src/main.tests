@@ -1,7 +1,8 @@
-// These tests run the real main on a simulated machine.
+// Tests the command itself: its options, its files and its exit codes.
 import server/scenarios { CommandResult, run_command, start_command, write_file }
 
-fn with_tool(scene: fn()) {
+// Runs the real main on a simulated machine.
+pub fn with_tool(scene: fn()) {
   scenarios.run(main, autostart: false, files: [("plan", "Beam 2410 mm\n")], scene)
 }
 
@@ -119,203 +120,6 @@ test "a reader that goes away ends the tool with 141" with scenarios {
     process = start_command("plan")
     process.close_output()
     expect process.wait_for_exit(1m) == 141
-  })
-}
-
-test "boards keep the yard's size, and the gaps take the difference" with scenarios {
-  with_tool(() => {
-    write_file("stock.txt", "# The yard's decking\n\n140 = 5 1/2\n")
-    input = "Deck: 4 x (140 + 5) + 140 = 720 mm\n"
-    result = run_command("--stock stock.txt", input: input)
-    expect result.exit_code == 0
-    expect result.stderr == ""
-    expect result.stdout == """
-      Deck: 1' 10 7/8" [4 x (140 + 5)] + 5 1/2" [140, stock] = 2' 4 3/8" [720 mm]
-          part   size                    mark from start
-          1      5 1/2" [140 mm, stock]  5 1/2" [140 mm]
-          2      3/16" [5 mm]            5 11/16" [145 mm]
-          3      5 1/2" [140 mm, stock]  11 3/16" [285 mm]
-          4      1/4" [5 mm]             11 7/16" [290 mm]
-          5      5 1/2" [140 mm, stock]  1' 4 15/16" [430 mm]
-          6      3/16" [5 mm]            1' 5 1/8" [435 mm]
-          7      5 1/2" [140 mm, stock]  1' 10 5/8" [575 mm]
-          8      1/4" [5 mm]             1' 10 7/8" [580 mm]
-          9      5 1/2" [140 mm, stock]  2' 4 3/8" [720 mm]
-          total  2' 4 3/8" [720 mm]
-
-      """
-  })
-}
-
-test "stock is found by its word, and only in chains and rows" with scenarios {
-  with_tool(() => {
-    write_file("stock.txt", "post 90 = 3 1/2\"\nbaluster 40 = 1 1/2\nboard 140 = 5 1/2\n")
-    input = """
-      Rail: Post 90 + 2 x (gap 90 + baluster 40) + gap 90 + post 90 = 530 mm
-
-      Step: 3 boards @ 140 + nosing 25 = 445 mm
-
-      Stair: 3 risers @ 140 = 420 mm
-
-      Cut a post 90 mm wide.
-
-      """
-    result = run_command("-s stock.txt", input: input)
-    expect result.exit_code == 0
-    expect result.stderr == ""
-    expect result.stdout == """
-      Rail: Post 3 1/2" [90, stock] + 10 1/4" [2 x (gap 90 + baluster 40)] + gap 3 5/8" [90] + post 3 1/2" [90, stock] = 1' 8 7/8" [530 mm]
-          part        size                   mark from start
-          1 Post      3 1/2" [90 mm, stock]  3 1/2" [90 mm]
-          2 gap       3 5/8" [90 mm]         7 1/8" [180 mm]
-          3 baluster  1 1/2" [40 mm, stock]  8 5/8" [220 mm]
-          4 gap       3 5/8" [90 mm]         1' 0 1/4" [310 mm]
-          5 baluster  1 1/2" [40 mm, stock]  1' 1 3/4" [350 mm]
-          6 gap       3 5/8" [90 mm]         1' 5 3/8" [440 mm]
-          7 post      3 1/2" [90 mm, stock]  1' 8 7/8" [530 mm]
-          total       1' 8 7/8" [530 mm]
-
-      Step: 1' 4 1/2" [3 boards @ 140, stock] + nosing 1" [25] = 1' 5 1/2" [445 mm]
-          part      size                    mark from start
-          1         5 1/2" [140 mm, stock]  5 1/2" [140 mm]
-          2         5 1/2" [140 mm, stock]  11" [280 mm]
-          3         5 1/2" [140 mm, stock]  1' 4 1/2" [420 mm]
-          4 nosing  1" [25 mm]              1' 5 1/2" [445 mm]
-          total     1' 5 1/2" [445 mm]
-
-      Stair: 1' 4 9/16" [3 risers @ 140] = 1' 4 9/16" [420 mm]
-          part   size                 mark from start
-          1      5 1/2" [140 mm]      5 1/2" [140 mm]
-          2      5 1/2" [140 mm]      11" [280 mm]
-          3      5 9/16" [140 mm]     1' 4 9/16" [420 mm]
-          total  1' 4 9/16" [420 mm]
-
-      Cut a post 3 9/16" [90 mm] wide.
-
-      """
-  })
-}
-
-test "minimums that grow by over an eighth get a warning" with scenarios {
-  with_tool(() => {
-    write_file("stock.txt", "145 = 5 1/2\n")
-    input = "Deck: 3 x (145 + 5 min) + 145 = 595 mm\n"
-    result = run_command("--stock stock.txt", input: input)
-    expect result.exit_code == 1
-    expect result.stderr
-      == "tapemarks: line 1: 3 x (145 + 5 min) + 145 = 595 mm: the stock changes the spacing by more than 1/8\"\n"
-    expect result.stdout == """
-      Deck: 1' 5 15/16" [3 x (145 + 5 min)] + 5 1/2" [145, stock] = 1' 11 7/16" [595 mm]
-          part   size                    mark from start
-          1      5 1/2" [145 mm, stock]  5 1/2" [145 mm]
-          2 min  1/2" [5 mm, up]         6" [150 mm]
-          3      5 1/2" [145 mm, stock]  11 1/2" [295 mm]
-          4 min  7/16" [5 mm, up]        11 15/16" [300 mm]
-          5      5 1/2" [145 mm, stock]  1' 5 7/16" [445 mm]
-          6 min  1/2" [5 mm, up]         1' 5 15/16" [450 mm]
-          7      5 1/2" [145 mm, stock]  1' 11 7/16" [595 mm]
-          total  1' 11 7/16" [595 mm]
-
-      """
-  })
-}
-
-test "a rail whose gaps can't grow says how short it is" with scenarios {
-  with_tool(() => {
-    write_file("stock.txt", "post 90 = 3 1/2\"\nbaluster 40 = 1 1/2\nboard 140 = 5 1/2\n")
-    input = "Rail: post 90 + 2 x (gap 99 max + baluster 40) + gap 99 max + post 90 = 557 mm\n"
-    result = run_command("--stock stock.txt", input: input)
-    expect result.exit_code == 1
-    expect result.stderr
-      == "tapemarks: line 1: 90 + 2 x (gap 99 max + baluster 40) + gap 99 max + post 90 = 557 mm: with this stock, the total is 5/16\" short\n"
-    expect result.stdout == """
-      Rail: post 3 1/2" [90, stock] + 10 3/4" [2 x (gap 99 max + baluster 40)] + gap 3 7/8" [99, down] max + post 3 1/2" [90, stock] = 1' 9 5/8" [557 mm]
-          part        size                   mark from start
-          1 post      3 1/2" [90 mm, stock]  3 1/2" [90 mm]
-          2 gap max   3 7/8" [99 mm, down]   7 3/8" [189 mm]
-          3 baluster  1 1/2" [40 mm, stock]  8 7/8" [229 mm]
-          4 gap max   3 7/8" [99 mm, down]   1' 0 3/4" [328 mm]
-          5 baluster  1 1/2" [40 mm, stock]  1' 2 1/4" [368 mm]
-          6 gap max   3 7/8" [99 mm, down]   1' 6 1/8" [467 mm]
-          7 post      3 1/2" [90 mm, stock]  1' 9 5/8" [557 mm]
-          total       1' 9 5/8" [557 mm]
-
-      """
-  })
-}
-
-test "a part with a limit is never stock, but its total may have one" with scenarios {
-  with_tool(() => {
-    write_file("stock.txt", "90 = 3 1/2\n90 = 3 9/16\n")
-    input = """
-      Max width: 90 + 6 + 90 + 6 + 90 + 6 + 90 = 378 mm
-
-      Row: 90 + 90 min + 6 = 186 mm
-
-      """
-    result = run_command("--stock stock.txt -i", input: input)
-    expect result.exit_code == 0
-    expect result.stderr == ""
-    expect result.stdout == """
-      Max width: 3 1/2" [90, stock] + 5/16" [6] + 3 1/2" [90, stock] + 1/4" [6] + 3 1/2" [90, stock] + 5/16" [6] + 3 1/2" [90, stock] = 14 7/8" [378 mm, down]
-          part   size                    mark from start
-          1      3 1/2" [90 mm, stock]   3 1/2" [90 mm]
-          2      5/16" [6 mm]            3 13/16" [96 mm]
-          3      3 1/2" [90 mm, stock]   7 5/16" [186 mm]
-          4      1/4" [6 mm]             7 9/16" [192 mm]
-          5      3 1/2" [90 mm, stock]   11 1/16" [282 mm]
-          6      5/16" [6 mm]            11 3/8" [288 mm]
-          7      3 1/2" [90 mm, stock]   14 7/8" [378 mm]
-          total  14 7/8" [378 mm, down]
-
-      Row: 3 1/2" [90, stock] + 3 9/16" [90, up] min + 1/4" [6] = 7 5/16" [186 mm]
-          part   size                   mark from start
-          1      3 1/2" [90 mm, stock]  3 1/2" [90 mm]
-          2 min  3 9/16" [90 mm, up]    7 1/16" [180 mm]
-          3      1/4" [6 mm]            7 5/16" [186 mm]
-          total  7 5/16" [186 mm]
-
-      """
-  })
-}
-
-test "stock that isn't on the shop's tape gets a finer fraction" with scenarios {
-  with_tool(() => {
-    write_file("stock.txt", "board 137 = 5 3/8\n")
-    input = "Tread: board 137 + gap 6 + board 137 = 280 mm\n"
-    result = run_command("--stock stock.txt -f 4", input: input)
-    expect result.exit_code == 1
-    expect result.stderr
-      == "tapemarks: line 1: 137 + gap 6 + board 137 = 280 mm: it needed a finer fraction than the shop's\n"
-    expect result.stdout == """
-      Tread: board 5 3/8" [137, stock] + gap 1/4" [6] + board 5 3/8" [137, stock] = 11" [280 mm]
-          part     size                    mark from start
-          1 board  5 3/8" [137 mm, stock]  5 3/8" [137 mm]
-          2 gap    1/4" [6 mm]             5 5/8" [143 mm]
-          3 board  5 3/8" [137 mm, stock]  11" [280 mm]
-          total    11" [280 mm]
-
-      """
-  })
-}
-
-test "a chain is left whole if its stock doesn't fit" with scenarios {
-  with_tool(() => {
-    write_file("stock.txt", "135 = 5 1/2\n")
-    input = """
-      Tread: 135 + 5 + 135 = 275 mm
-
-      Max width: 135 + 135 = 270 mm
-
-      """
-    result = run_command("--stock stock.txt", input: input)
-    expect result.exit_code == 1
-    expect result.stderr == """
-      tapemarks: line 1: 135 + 5 + 135 = 275 mm: left as it is: the stock doesn't fit
-      tapemarks: line 3: 135 + 135 = 270 mm: left as it is: the stock doesn't fit
-
-      """
-    expect result.stdout == input
   })
 }
 

@@ -1,4 +1,4 @@
-import ./helpers { converted, first_line, refusal }
+import ./helpers { converted, converted_despite, first_line, refusal }
 import ./lumber
 import ./plan { Shop }
 
@@ -187,5 +187,5 @@ test "a rounded size confirms a repeat, unless that's lumber" {
   repeat = each("3 x 183.3 mm", "3 risers at 183.3 mm")
   expect first_line("{repeat} = 550 mm", shop()) == "1' 9 5/8\" [{repeat}] = 1' 9 5/8\" [550 mm]"
   expect first_line("{each("38x184", "38 x 184")} = 7000 mm", shop()).starts_with("2x8 [")
-  _ = helpers.converted_despite(:unknown_lumber, "38x89 = 3400 mm")
+  _ = converted_despite(:unknown_lumber, "38x89 = 3400 mm")
 }

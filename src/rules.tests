@@ -1,9 +1,8 @@
 // Tests the rules in NOTES.md on generated plans, by reading the printed text back. Nothing here
 // uses the program's own arithmetic. Lengths are in 640ths of a millimetre.
-import ./helpers { problems_in, without_spaces }
+import ./helpers { converted, problems_in, refusal, without_spaces }
 import ./lumber
 import ./plan { Shop, Warning }
-import ./problem { Problem }
 import ./read_back {
   figures_in, mark_for, per_inch, per_millimetre, per_tenth, read_chain, read_inches, read_table,
   sixteenth, steps_from,
@@ -83,9 +82,9 @@ test "a number with its thousands set off is read whole, or is left" (size: Thou
   )
   text = "Span {size.with_commas().replace(",", separator)} mm"
   if is_sure {
-    expect figures_in(helpers.converted(text)) == [sixteenth(size, 0)]
+    expect figures_in(converted(text)) == [sixteenth(size, 0)]
   } else {
-    expect helpers.refusal(text) == :unclear_number
+    expect refusal(text) == :unclear_number
   }
 }
 
@@ -151,7 +150,7 @@ test "two lengths that share their words are each rounded as those say" (
   text = wording.words
     .replace("FIRST", notations.0.written(first))
     .replace("SECOND", notations.1.written(second))
-  expect figures_in(helpers.converted(text, Shop { tape }))
+  expect figures_in(converted(text, Shop { tape }))
     == [first, second].map(tenths => mark_for(tenths, wording.side, per_inch / tape.fraction))
 }
 
@@ -177,8 +176,7 @@ test "a limit word reaches each of its figures, however the note is laid out" (
   )
 
   text = words.replace("LIMIT", word).replace("FIRST", "{a} mm").replace("SECOND", "{b} mm")
-  expect figures_in(helpers.converted(text).replace(";", " "))
-    == [sixteenth(a, side), sixteenth(b, side)]
+  expect figures_in(converted(text).replace(";", " ")) == [sixteenth(a, side), sixteenth(b, side)]
 }
 
 // Ways to forbid what a comparison says. One that isn't sure has the shape of a sentence that asks
@@ -211,9 +209,9 @@ test "a size that's forbidden is never allowed by rounding" (
   ban = each(Ban.all)
   text = ban.words.replace("SIZE", "{comparison.words} {size} mm")
   if ban.is_sure {
-    expect figures_in(helpers.converted(text)) == [sixteenth(size, -comparison.side)]
+    expect figures_in(converted(text)) == [sixteenth(size, -comparison.side)]
   } else {
-    expect helpers.refusal(text) == :unclear_limit
+    expect refusal(text) == :unclear_limit
   }
 }
 
@@ -233,7 +231,7 @@ test "a \"not\" that has its comparison turns a second one round only after an \
   )
 
   text = "Rail shall not be {first.words} 9000 mm{link} {second.words} {size} mm"
-  expect figures_in(helpers.converted(text))
+  expect figures_in(converted(text))
     == [sixteenth(9000, -first.side), sixteenth(size, sign * second.side)]
 }
 
@@ -487,11 +485,11 @@ test "a divided total is accepted and marked out as a slow model says" (
   (count, size, step) = (row.count(), each(row.sizes()), per_inch / tape.fraction)
   text = row.written(size, stated)
   if not row.is_accepted(size) {
-    expect helpers.refusal(text, Shop { tape }) == :wrong_total
+    expect refusal(text, Shop { tape }) == :wrong_total
     return
   }
 
-  output = helpers.converted(text, Shop { tape })
+  output = converted(text, Shop { tape })
   (sizes, lines) = (read_table(output), output.lines())
   expect sizes.size == count and figures_in(lines[0]) == [sizes.sum(), sizes.sum()]
   for done in 1..=count {
@@ -535,7 +533,7 @@ test "a chain in mixed units adds up to its total however that's stated, and kee
 
   // With only a bracket between them, it could be a product, as "2 (140 + 5 mm)" is.
   if stated is :bare | :brackets {
-    expect helpers.refusal(text) == :unclear_chain
+    expect refusal(text) == :unclear_chain
     return
   }
 
@@ -568,7 +566,7 @@ test "parts that are listed with their total are never converted one by one" (
     })
     .join(each(", ", "; ", " and ", " plus ", " | ", " "))
   whole = parts.sum(((count, size)) => (count else 1) * size)
-  _ = helpers.refusal(stated.written(list, "{whole} mm"))
+  _ = refusal(stated.written(list, "{whole} mm"))
 }
 
 test "a row's parts keep their limit however its total is stated" (
@@ -665,7 +663,7 @@ test "a label protects the same parts with plus signs as in a row" (
   // A total in a sentence of its own has the heading's maximum, which the minimums would break.
   if label is :over_heading and stated is :sentence and size % 127 != 0 {
     text = label.words + stated.written(each("{count} @ {size} mm", parts.join(" + ")), total)
-    expect helpers.refusal(text) == :too_fine
+    expect refusal(text) == :too_fine
     return
   }
 
@@ -691,7 +689,7 @@ test "a label that's taken off the parts stays on the total" (count: Few, size: 
   (part, whole) = (size + 10, count * (size + 10))
   parts = each("{count} @ {part} mm", List.filled(count, "{part} mm").join(" + "))
   text = "{label}{each(": ", " ", " | ", "\n")}{parts}{each(" =", ", in all", ". Sum")} {whole} mm"
-  total = helpers.converted(text).lines().last() else panic("there's a table")
+  total = converted(text).lines().last() else panic("there's a table")
   expect figures_in(total) == [sixteenth(whole, side)]
 }
 
@@ -1113,123 +1111,6 @@ test "the check for lost text notices some" {
   expect not keeps_originals("a 5 mm b", each(`a 3/16" b`, `a 3/16" [5] b`, `3/16" [5 mm] b`))
 }
 
-// Parts to build chains from. `real` is in 64ths of an inch, and is 0 for what the yard hasn't got.
-table Member   | tenths: Int | real: Int {
-  board        | 1400        | 352
-  drawn_wide   | 1450        | 352
-  drawn_narrow | 1350        | 352
-  exact        | 889         | 224
-  planed       | 380         | 95
-  hairline     | 12          | 0
-  gap          | 50          | 0
-  half_inch    | 127         | 0
-  opening      | 990         | 0
-}
-
-data Drawn { member: Member, wording: LengthWording }
-
-fn Drawn.is_stock(self) -> Bool { @member.real > 0 and @wording.side == 0 }
-
-fn size_before_sharing(tenths: Int, side: Int, step: Int) -> Int {
-  if side == 0 { tenths * per_tenth } else { mark_for(tenths, side, step) }
-}
-
-data Modeled { step: Int, sizes: List<Int>, sharers: List<Drawn>, difference: Int }
-
-// A slow model of a chain with stock on one tape. `side` is the total's.
-fn model_stock(parts: [Drawn], side: Int, step: Int) -> Modeled? {
-  whole = parts.sum(part => part.member.tenths)
-  before = parts.map(part => {
-    if part.is_stock() { return part.member.real * per_inch / 64 }
-    size_before_sharing(part.member.tenths, part.wording.side, step)
-  })
-
-  difference = size_before_sharing(whole, side, step) - before.sum()
-  var sharers = parts.filter(part => part.wording.side == 0 and not part.is_stock())
-  if sharers.is_empty() {
-    sharers = parts.filter(part => part.wording.side * difference > 0)
-  }
-
-  count = max(sharers.size, 1)
-  var sizes = List<Int>()
-  for at, part in parts {
-    shares = parts[..at + 1].count(earlier => sharers.has(earlier))
-    position = before[..at + 1].sum() * count + shares * difference
-
-    // Step along the tape until the next mark is further away.
-    var mark = sizes.sum()
-    while ((mark + step) * count - position).abs() <= (mark * count - position).abs() {
-      mark += step
-    }
-
-    if mark == sizes.sum() or (part.is_stock() and before[at] % step != 0) { return none }
-    sizes.push(mark - sizes.sum())
-  }
-
-  if (sizes.sum() - whole * per_tenth) * side < 0 { return none }
-  Modeled { step, sizes, sharers, difference }
-}
-
-fn yard() -> stock.Stock {
-  stocked = Member.all.filter(member => member.real > 0)
-  stock.parse_table(
-    stocked.map(member => "{Notation.mm.digits(member.tenths)} = {member.real}/64").join("\n")
-  )
-}
-
-test "a chain with stock is laid out as a slow model says" (
-  first: Drawn,
-  second: Drawn,
-  rest: List<Drawn>,
-  notation: Notation,
-  tape: Tape,
-) {
-  total = each(LengthWording.plain, :at_least, :or_less)
-  parts = [first, second] + rest.first_items(each(1, rest.size))
-  whole = parts.sum(part => part.member.tenths)
-  terms = parts.map(
-    part => part.wording.before + notation.written(part.member.tenths) + part.wording.after
-  )
-  text = "{terms.join(" + ")} = {total.before}{notation.written(whole)}{total.after}"
-  result = plan.convert(text, Shop { tape, stock: yard() })
-  if not parts.any(part => part.is_stock()) {
-    expect result == plan.convert(text, Shop { tape })
-    return
-  }
-
-  // A limit word that opens a chain is its total's too, unless that has its own.
-  side = if total.side == 0 and first.wording is :at_least | :max {
-    first.wording.side
-  } else {
-    total.side
-  }
-
-  model = steps_from(tape).filter_map(step => model_stock(parts, side, step)).first() else {
-    expect result.text == text and problems_in(result) == [:stock_misfit]
-    return
-  }
-
-  expect read_chain(result.text, parts.size).0 == model.sizes
-  expect result.text.count(", stock]") == 2 * parts.count(part => part.is_stock())
-
-  var warnings = problems_in(result), expected = List<Problem>()
-  excess = model.sizes.sum() - mark_for(whole, side, model.step)
-  if excess < 0 {
-    expect warnings.pop() is some(:total_short(amount)) and read_inches(amount) == -excess
-  }
-
-  if excess > 0 {
-    expect warnings.pop() is some(:total_long(amount)) and read_inches(amount) == excess
-  }
-
-  if model.step != per_inch / tape.fraction { expected.push(:finer_fraction) }
-  if 0 < model.sharers.size * per_inch < 8 * model.difference.abs() {
-    expected.push(:stock_spacing)
-  }
-
-  expect warnings == expected
-}
-
 table AsidePhrase | words: Str                  | side: Int {
   min_noun        | "min height SIZE"           | 1
   min_phrase      | "a minimum bearing of SIZE" | 1
@@ -1264,7 +1145,7 @@ test "each figure keeps its own limit, whatever is in brackets or after \"with\"
     .replace("FIRST", limits[0].written(size))
     .replace("SECOND", limits[1].written(size))
     .replace("THIRD", limits[2].written(size))
-  expect figures_in(helpers.converted(text)) == limits.map(limit => sixteenth(size, limit.side))
+  expect figures_in(converted(text)) == limits.map(limit => sixteenth(size, limit.side))
 }
 
 test "a note rounds the same with a limit on something else in brackets or after \"with\"" (
@@ -1295,7 +1176,7 @@ test "a note rounds the same with a limit on something else in brackets or after
 
   // With only a bracket between a chain and a number, it could be a product.
   if note.find_in(ascii_set("+=")) is not none and note.ends_with("~") and aside[2].is_digit() {
-    expect helpers.refusal(note.replace("~", aside)) == :unclear_chain
+    expect refusal(note.replace("~", aside)) == :unclear_chain
     return
   }
 

@@ -1,5 +1,7 @@
+import server/scenarios { run_command, write_file }
 import ./helpers { converted_despite, refusal }
 import ./lumber
+import ./main { with_tool }
 import ./plan { Shop }
 import ./tape { millimetre }
 
@@ -161,4 +163,88 @@ test "a stock table changes nothing but chains that have stock" {
   )
 
   expect plan.convert(text, shop()) == plan.convert(text, Shop { ..shop(), stock: Stock() })
+}
+
+test "stock is found by its word, and only in chains and rows" with scenarios {
+  with_tool(() => {
+    write_file("stock.txt", "post 90 = 3 1/2\"\nbaluster 40 = 1 1/2\nboard 140 = 5 1/2\n")
+    input = """
+      Rail: Post 90 + 2 x (gap 90 + baluster 40) + gap 90 + post 90 = 530 mm
+
+      Step: 3 boards @ 140 + nosing 25 = 445 mm
+
+      Stair: 3 risers @ 140 = 420 mm
+
+      Cut a post 90 mm wide.
+
+      """
+    result = run_command("-s stock.txt", input: input)
+    expect result.exit_code == 0
+    expect result.stderr == ""
+    expect result.stdout == """
+      Rail: Post 3 1/2" [90, stock] + 10 1/4" [2 x (gap 90 + baluster 40)] + gap 3 5/8" [90] + post 3 1/2" [90, stock] = 1' 8 7/8" [530 mm]
+          part        size                   mark from start
+          1 Post      3 1/2" [90 mm, stock]  3 1/2" [90 mm]
+          2 gap       3 5/8" [90 mm]         7 1/8" [180 mm]
+          3 baluster  1 1/2" [40 mm, stock]  8 5/8" [220 mm]
+          4 gap       3 5/8" [90 mm]         1' 0 1/4" [310 mm]
+          5 baluster  1 1/2" [40 mm, stock]  1' 1 3/4" [350 mm]
+          6 gap       3 5/8" [90 mm]         1' 5 3/8" [440 mm]
+          7 post      3 1/2" [90 mm, stock]  1' 8 7/8" [530 mm]
+          total       1' 8 7/8" [530 mm]
+
+      Step: 1' 4 1/2" [3 boards @ 140, stock] + nosing 1" [25] = 1' 5 1/2" [445 mm]
+          part      size                    mark from start
+          1         5 1/2" [140 mm, stock]  5 1/2" [140 mm]
+          2         5 1/2" [140 mm, stock]  11" [280 mm]
+          3         5 1/2" [140 mm, stock]  1' 4 1/2" [420 mm]
+          4 nosing  1" [25 mm]              1' 5 1/2" [445 mm]
+          total     1' 5 1/2" [445 mm]
+
+      Stair: 1' 4 9/16" [3 risers @ 140] = 1' 4 9/16" [420 mm]
+          part   size                 mark from start
+          1      5 1/2" [140 mm]      5 1/2" [140 mm]
+          2      5 1/2" [140 mm]      11" [280 mm]
+          3      5 9/16" [140 mm]     1' 4 9/16" [420 mm]
+          total  1' 4 9/16" [420 mm]
+
+      Cut a post 3 9/16" [90 mm] wide.
+
+      """
+  })
+}
+
+test "a part with a limit is never stock, but its total may have one" with scenarios {
+  with_tool(() => {
+    write_file("stock.txt", "90 = 3 1/2\n90 = 3 9/16\n")
+    input = """
+      Max width: 90 + 6 + 90 + 6 + 90 + 6 + 90 = 378 mm
+
+      Row: 90 + 90 min + 6 = 186 mm
+
+      """
+    result = run_command("--stock stock.txt -i", input: input)
+    expect result.exit_code == 0
+    expect result.stderr == ""
+    expect result.stdout == """
+      Max width: 3 1/2" [90, stock] + 5/16" [6] + 3 1/2" [90, stock] + 1/4" [6] + 3 1/2" [90, stock] + 5/16" [6] + 3 1/2" [90, stock] = 14 7/8" [378 mm, down]
+          part   size                    mark from start
+          1      3 1/2" [90 mm, stock]   3 1/2" [90 mm]
+          2      5/16" [6 mm]            3 13/16" [96 mm]
+          3      3 1/2" [90 mm, stock]   7 5/16" [186 mm]
+          4      1/4" [6 mm]             7 9/16" [192 mm]
+          5      3 1/2" [90 mm, stock]   11 1/16" [282 mm]
+          6      5/16" [6 mm]            11 3/8" [288 mm]
+          7      3 1/2" [90 mm, stock]   14 7/8" [378 mm]
+          total  14 7/8" [378 mm, down]
+
+      Row: 3 1/2" [90, stock] + 3 9/16" [90, up] min + 1/4" [6] = 7 5/16" [186 mm]
+          part   size                   mark from start
+          1      3 1/2" [90 mm, stock]  3 1/2" [90 mm]
+          2 min  3 9/16" [90 mm, up]    7 1/16" [180 mm]
+          3      1/4" [6 mm]            7 5/16" [186 mm]
+          total  7 5/16" [186 mm]
+
+      """
+  })
 }

@@ -1,4 +1,4 @@
-import ./helpers { directions }
+import ./helpers { converted, directions }
 
 // Shows each token, with a number as <digits unit>, and with a ? if it's unclear.
 fn shown(text: Str) -> Text {
@@ -94,7 +94,7 @@ test "shorthand doesn't end a note that can't be whole yet" {
   expect directions("No gap {each("per J. Smith", "(see N.B.C. Table 9)")} shall exceed 5 mm")
     == "down"
   expect directions("GUARD 1070 MM A.F.F. MINIMUM{each("", " HEIGHT")}. POSTS 2400 MM") == "up -"
-  expect helpers.converted("3 TYP. DECK BOARDS @ 180 MM = 540 MM").lines().size == 6
+  expect converted("3 TYP. DECK BOARDS @ 180 MM = 540 MM").lines().size == 6
 }
 
 test "shorthand at the end of a long line carries it on, unless a new note could begin" {

@@ -1,6 +1,6 @@
 import ./helpers { converted, refusal }
-import ./plan { Shop }
 import ./lumber
+import ./plan { Shop }
 
 fn assumed(text: Str) -> Text {
   converted(text, Shop { assumes_mm: true, lumber: lumber.parse_table("38x140 = 2x6") })
