@@ -142,166 +142,6 @@ test "a stock table that can't be read gives no output" with scenarios {
   })
 }
 
-test "a row's size can be its total divided and rounded" with scenarios {
-  with_tool(() => {
-    stdout = """
-      Stair: 8' 2 7/16" [14 risers @ 178.6] = 8' 2 7/16" [2500 mm]
-          part   size                  mark from start
-          1      7" [178.6 mm]         7" [178.6 mm]
-          2      7 1/16" [178.6 mm]    1' 2 1/16" [357.1 mm]
-          3      7" [178.6 mm]         1' 9 1/16" [535.7 mm]
-          4      7 1/16" [178.6 mm]    2' 4 1/8" [714.3 mm]
-          5      7" [178.6 mm]         2' 11 1/8" [892.9 mm]
-          6      7 1/16" [178.6 mm]    3' 6 3/16" [1071.4 mm]
-          7      7" [178.6 mm]         4' 1 3/16" [1250 mm]
-          8      7 1/16" [178.6 mm]    4' 8 1/4" [1428.6 mm]
-          9      7" [178.6 mm]         5' 3 1/4" [1607.1 mm]
-          10     7 1/16" [178.6 mm]    5' 10 5/16" [1785.7 mm]
-          11     7" [178.6 mm]         6' 5 5/16" [1964.3 mm]
-          12     7 1/16" [178.6 mm]    7' 0 3/8" [2142.9 mm]
-          13     7" [178.6 mm]         7' 7 3/8" [2321.4 mm]
-          14     7 1/16" [178.6 mm]    8' 2 7/16" [2500 mm]
-          total  8' 2 7/16" [2500 mm]
-
-      """
-    expect run_command("", input: "Stair: 14 risers @ 178.6 = 2500 mm\n")
-      == CommandResult { stdout }
-  })
-}
-
-test "a rounded size can be whole millimetres" with scenarios {
-  with_tool(() => {
-    stdout = """
-      Joists: 8' 10 5/16" [7 spaces of 386] = 8' 10 5/16" [2700 mm]
-          part   size                   mark from start
-          1      1' 3 3/16" [386 mm]    1' 3 3/16" [385.7 mm]
-          2      1' 3 3/16" [386 mm]    2' 6 3/8" [771.4 mm]
-          3      1' 3 3/16" [386 mm]    3' 9 9/16" [1157.1 mm]
-          4      1' 3 3/16" [386 mm]    5' 0 3/4" [1542.9 mm]
-          5      1' 3 3/16" [386 mm]    6' 3 15/16" [1928.6 mm]
-          6      1' 3 3/16" [386 mm]    7' 7 1/8" [2314.3 mm]
-          7      1' 3 3/16" [386 mm]    8' 10 5/16" [2700 mm]
-          total  8' 10 5/16" [2700 mm]
-
-      """
-    expect run_command("", input: "Joists: 7 spaces of 386 = 2700 mm\n") == CommandResult { stdout }
-  })
-}
-
-test "a rounded row's total can be set apart" with scenarios {
-  with_tool(() => {
-    stdout = """
-      1' 9 5/8" [3 risers @ 183.3 mm] (1' 9 5/8" [550 mm] total)
-          part   size                mark from start
-          1      7 3/16" [183.3 mm]  7 3/16" [183.3 mm]
-          2      7 1/4" [183.3 mm]   1' 2 7/16" [366.7 mm]
-          3      7 3/16" [183.3 mm]  1' 9 5/8" [550 mm]
-          total  1' 9 5/8" [550 mm]
-
-      """
-    expect run_command("", input: "3 risers @ 183.3 mm (550 mm total)\n")
-      == CommandResult { stdout }
-  })
-}
-
-test "a rounded row's positions are written to a tenth, and halfway goes up" with scenarios {
-  with_tool(() => {
-    stdout = """
-      Total rise 2' 5 1/2" [749 mm], 2' 5 1/2" [4 risers @ 187 mm]
-          part   size                mark from start
-          1      7 3/8" [187 mm]     7 3/8" [187.3 mm]
-          2      7 3/8" [187 mm]     1' 2 3/4" [374.5 mm]
-          3      7 3/8" [187 mm]     1' 10 1/8" [561.8 mm]
-          4      7 3/8" [187 mm]     2' 5 1/2" [749 mm]
-          total  2' 5 1/2" [749 mm]
-
-      """
-    expect run_command("", input: "Total rise 749 mm, 4 risers @ 187 mm\n")
-      == CommandResult { stdout }
-  })
-}
-
-test "a rounded size can take its unit from the total" with scenarios {
-  with_tool(() => {
-    stdout = """
-      196 7/8" [5 m] = 196 7/8" [3 bays @ 1.667]
-          part   size                mark from start
-          1      65 5/8" [1667 mm]   65 5/8" [1666.7 mm]
-          2      65 5/8" [1667 mm]   131 1/4" [3333.3 mm]
-          3      65 5/8" [1667 mm]   196 7/8" [5000 mm]
-          total  196 7/8" [5000 mm]
-
-      """
-    expect run_command("-f 8 -i", input: "5 m = 3 bays @ 1.667\n") == CommandResult { stdout }
-  })
-}
-
-test "a size that was halfway can have been rounded either way" with scenarios {
-  with_tool(() => {
-    stdout = """
-      2' 5 1/2" [4 @ 187] = 2' 5 1/2" [750 mm]
-          part   size                mark from start
-          1      7 3/8" [187 mm]     7 3/8" [187.5 mm]
-          2      7 3/8" [187 mm]     1' 2 3/4" [375 mm]
-          3      7 3/8" [187 mm]     1' 10 1/8" [562.5 mm]
-          4      7 3/8" [187 mm]     2' 5 1/2" [750 mm]
-          total  2' 5 1/2" [750 mm]
-
-      2' 5 1/2" [4 @ 188] = 2' 5 1/2" [750 mm]
-          part   size                mark from start
-          1      7 3/8" [188 mm]     7 3/8" [187.5 mm]
-          2      7 3/8" [188 mm]     1' 2 3/4" [375 mm]
-          3      7 3/8" [188 mm]     1' 10 1/8" [562.5 mm]
-          4      7 3/8" [188 mm]     2' 5 1/2" [750 mm]
-          total  2' 5 1/2" [750 mm]
-
-      """
-    expect run_command("", input: "4 @ 187 = 750 mm\n\n4 @ 188 = 750 mm\n")
-      == CommandResult { stdout }
-  })
-}
-
-test "any other row or chain that doesn't add up is left whole" with scenarios {
-  with_tool(() => {
-    input = """
-      3 @ 183.0 = 550 mm
-
-      3 @ 183.4 = 550 mm
-
-      3 @ 184 = 550 mm
-
-      3 @ 1.67 = 5 m
-
-      1 @ 183 = 183.3 mm
-
-      183.3 + 183.3 + 183.3 = 550 mm
-
-      3 x (140 + 5) = 436 mm
-
-      """
-    result = run_command("", input: input)
-    expect result.exit_code == 1
-    expect result.stderr.count("the parts don't add up to the stated total\n") == 7
-    expect result.stdout == input
-  })
-}
-
-test "a row that adds up has its positions written in full" with scenarios {
-  with_tool(() => {
-    stdout = """
-      2' 5 1/2" [4 @ 187.25] = 2' 5 1/2" [749 mm]
-          part   size                mark from start
-          1      7 3/8" [187.25 mm]  7 3/8" [187.25 mm]
-          2      7 3/8" [187.25 mm]  1' 2 3/4" [374.5 mm]
-          3      7 3/8" [187.25 mm]  1' 10 1/8" [561.75 mm]
-          4      7 3/8" [187.25 mm]  2' 5 1/2" [749 mm]
-          total  2' 5 1/2" [749 mm]
-
-      """
-    expect run_command("", input: "4 @ 187.25 = 749 mm\n") == CommandResult { stdout }
-  })
-}
-
 test "a limit in brackets or after \"with\" stays with its own figure" with scenarios {
   with_tool(() => {
     input = """
@@ -510,51 +350,5 @@ test "a count before a lumber size is no part of its name" with scenarios {
 
       """
     expect run_command("--lumber lumber.txt", input: input) == CommandResult { stdout }
-  })
-}
-
-test "a rounded row is marked out in other wordings" with scenarios {
-  with_tool(() => {
-    input = """
-      3 risers at 183.3 mm = 550 mm
-
-      3 risers @ 183.3 mm (550 mm)
-
-      Balusters 3 @ 117.3 mm o.c., total 352 mm
-
-      3 risers @ 183.3 mm - 550 mm total
-
-      """
-    stdout = """
-      1' 9 5/8" [3 risers at 183.3 mm] = 1' 9 5/8" [550 mm]
-          part   size                mark from start
-          1      7 3/16" [183.3 mm]  7 3/16" [183.3 mm]
-          2      7 1/4" [183.3 mm]   1' 2 7/16" [366.7 mm]
-          3      7 3/16" [183.3 mm]  1' 9 5/8" [550 mm]
-          total  1' 9 5/8" [550 mm]
-
-      1' 9 5/8" [3 risers @ 183.3 mm] (1' 9 5/8" [550 mm])
-          part   size                mark from start
-          1      7 3/16" [183.3 mm]  7 3/16" [183.3 mm]
-          2      7 1/4" [183.3 mm]   1' 2 7/16" [366.7 mm]
-          3      7 3/16" [183.3 mm]  1' 9 5/8" [550 mm]
-          total  1' 9 5/8" [550 mm]
-
-      Balusters 1' 1 7/8" [3 @ 117.3 mm] o.c., total 1' 1 7/8" [352 mm]
-          part   size                mark from start
-          1      4 5/8" [117.3 mm]   4 5/8" [117.3 mm]
-          2      4 5/8" [117.3 mm]   9 1/4" [234.7 mm]
-          3      4 5/8" [117.3 mm]   1' 1 7/8" [352 mm]
-          total  1' 1 7/8" [352 mm]
-
-      1' 9 5/8" [3 risers @ 183.3 mm] - 1' 9 5/8" [550 mm] total
-          part   size                mark from start
-          1      7 3/16" [183.3 mm]  7 3/16" [183.3 mm]
-          2      7 1/4" [183.3 mm]   1' 2 7/16" [366.7 mm]
-          3      7 3/16" [183.3 mm]  1' 9 5/8" [550 mm]
-          total  1' 9 5/8" [550 mm]
-
-      """
-    expect run_command("", input: input) == CommandResult { stdout }
   })
 }

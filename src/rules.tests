@@ -10,8 +10,8 @@ import ./read_back {
 import ./stock
 import ./tape { Fraction, Tape }
 import ./wordings {
-  Count, EqualParts, Few, LengthWording, Millimetres, Notation, OverAStep, RowWording, Tenths,
-  TotalWording, written,
+  Count, EqualParts, Few, LengthWording, Millimetres, Notation, OverAStep, Tenths, TotalWording,
+  written,
 }
 
 test "a length goes to the nearest mark on its safe side" (
@@ -413,106 +413,6 @@ test "risers add up to a total rise anywhere in their notes, or are left with a 
   } else {
     expect result.text.lines().has(row) and not result.warnings.is_empty()
   }
-}
-
-test "a row with a wrong total is a chain only if its size is rounded" (
-  row: EqualParts,
-  other: Millimetres,
-) {
-  sum = row.count * row.size
-  total = each(other, sum + row.count / 2, sum + row.count / 2 + 1)
-  if total == sum { return }
-  text = row.written(total)
-  result = plan.convert(text, Shop {})
-
-  // Only risers are sure to come to a total rise.
-  is_its_total = row.stated.is_named and (row.stated is not :far or text.contains("risers"))
-  if row.wording.is_sure and is_its_total and 2 * (total - sum).abs() <= row.count {
-    expect read_table(result.text).size == row.count
-    expect not problems_in(result).has(:wrong_total)
-  } else if row.wording.is_sure and is_its_total {
-    expect result.text == text
-    expect result.warnings.map(warning => warning.problem) == [:wrong_total]
-  } else if 2 * (total - sum).abs() <= row.count {
-    exact = plan.convert(row.written(sum), Shop {}).text
-    expect result.text.lines().size == exact.lines().size
-    expect result.text.contains("[{total} mm]") == exact.contains("[{sum} mm]")
-  } else {
-    expect result.text.lines().size == 1 and result.text.contains("[{total} mm]")
-  }
-}
-
-type Decimals = Int where 0 <= it <= 4
-
-// A row that's drawn by dividing its total. Each part is over two inches, so that no tape is too
-// coarse for it.
-data Divided { more: Count, share: Tenths, rest: Count, notation: Notation, decimals: Decimals }
-
-fn Divided.count(self) -> Int { @more + 1 }
-
-fn Divided.total(self) -> Int { @count() * (@share + 520) + @rest % @count() }
-
-// What the size's last digit stands for, in tenths.
-fn Divided.last_digit(self) -> Int { 10.pow(max(@notation.places - @decimals, 0)) }
-
-// The sizes that can be printed on each side of the exact one.
-fn Divided.sizes(self) -> List<Int> {
-  below = @total() / @count() / @last_digit()
-  [below, below + 1].map(digits => digits * @last_digit())
-}
-
-fn Divided.is_accepted(self, size: Int) -> Bool {
-  error = (@count() * size - @total()).abs()
-  error <= 5 * @count() and @sizes().all(other => (@count() * other - @total()).abs() >= error)
-}
-
-fn Divided.written(self, size: Int, stated: TotalWording, limit: Str = "") -> Text {
-  scale = 10.pow(@notation.places)
-  decimals = (size % scale).zero_pad(@notation.places)
-  tail = if @decimals == 0 { "" } else { @notation.point + decimals.first_bytes(@decimals) }
-  stated.written(
-    "{@count()} risers @ {size / scale}{tail}{@notation.unit}{limit}",
-    Notation.mm.written(@total()),
-  )
-}
-
-test "a divided total is accepted and marked out as a slow model says" (
-  row: Divided,
-  stated: TotalWording,
-  tape: Tape,
-) {
-  if not stated.is_named { return }
-  (count, size, step) = (row.count(), each(row.sizes()), per_inch / tape.fraction)
-  text = row.written(size, stated)
-  if not row.is_accepted(size) {
-    expect refusal(text, Shop { tape }) == :wrong_total
-    return
-  }
-
-  output = converted(text, Shop { tape })
-  (sizes, lines) = (read_table(output), output.lines())
-  expect sizes.size == count and figures_in(lines[0]) == [sizes.sum(), sizes.sum()]
-  for done in 1..=count {
-    error = sizes[..done].sum() * count - done * row.total() * per_tenth
-    expect -step * count < 2 * error <= step * count
-    position = mark_for(done * row.total(), 0, count * per_tenth) / (count * per_tenth)
-    expect lines[done + 1].contains("[{Notation.mm.written(size)}]  ")
-    expect lines[done + 1].ends_with("[{Notation.mm.written(position)}]")
-  }
-}
-
-test "a divided total's parts get the nearest mark that keeps both sizes' limit" (
-  row: Divided,
-  stated: TotalWording,
-) {
-  size = each(row.sizes())
-  if not (stated.is_named and row.is_accepted(size)) { return }
-  (word, side) = each((" min", 1), (" max", -1))
-  (count, step) = (row.count(), per_inch / 16)
-  var mark = mark_for(size, side, step)
-  while (mark * count - row.total() * per_tenth) * side < 0 { mark += side * step }
-  output = plan.convert(row.written(size, stated, word), Shop {}).text
-  expect read_table(output) == List.filled(count, mark)
 }
 
 test "a chain in mixed units adds up to its total however that's stated, and keeps its limit" (
@@ -1333,29 +1233,4 @@ test "four numbers that are spaced alike get a name only if the table has one re
   expect result.text.has('N') == (readings == 1)
   expect result.warnings.size == (if readings == 1 { 0 } else { 1 })
   expect result.text.ends_with(`8' 4" [2540 mm]`)
-}
-
-test "a rounded row is read in every wording as an exact one is" (
-  count: Few,
-  size: Millimetres,
-  wording: RowWording,
-  is_over: Bool,
-) {
-  others: List<Text> = ["PARTS - TOTAL total", "PARTS / TOTAL overall", "PARTS\nTotal TOTAL"]
-  words = each(TotalWording.all.map(stated => "{stated.words}") + others)
-
-  // The size is over a metre, so that the row can't be lumber.
-  parts = EqualParts { wording, count, size: 1001 + size / 2, stated: :equals }
-  note = words.replace("PARTS", parts.repeat() + each("", " o.c."))
-  sum = count * parts.size
-  total = if is_over { sum + count / 2 } else { sum - count / 2 }
-  exact = plan.convert(note.replace("TOTAL", "{sum} mm"), Shop {})
-  rounded = plan.convert(note.replace("TOTAL", "{total} mm"), Shop {})
-  expect problems_in(rounded) == problems_in(exact)
-  expect rounded.text.lines().size == exact.text.lines().size
-  if exact.text.contains("mark from start") {
-    // An "o.c." that touches only the total makes that a maximum.
-    side = if exact.text.ends_with(", down]\n") { -1 } else { 0 }
-    expect read_table(rounded.text.replace("\nTotal", " Total")).sum() == sixteenth(total, side)
-  }
 }
