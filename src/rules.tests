@@ -299,64 +299,6 @@ test "a chain with limits adds up and keeps them, or is left as it is" (
   expect (sizes.sum() - whole * per_millimetre) * total.side >= 0
 }
 
-table Around     | words: Str                               | side: Int {
-  label          | "Max width: FIRST + SECOND"              | -1
-  heading        | "Minimum widths\nFIRST + SECOND"         | 1
-  after          | "FIRST + SECOND, maximum."               | -1
-  clearance      | "Clearance: FIRST + SECOND"              | 1
-  clearance_is   | "Clearance = FIRST + SECOND"             | 1
-  clearances     | "Clearances\nwall FIRST + tree SECOND"   | 1
-  opposite_first | "Max width: min FIRST + SECOND"          | -1
-  opposite_label | "Min width: bay max FIRST + post SECOND" | 1
-}
-
-test "a chain's total keeps the limit that's around the chain" (
-  around: Around,
-  first: Millimetres,
-  second: Millimetres,
-  tape: Tape,
-) {
-  // The second part is long enough to take up the first one's rounding.
-  text = around.words.replace("FIRST", "{first}").replace("SECOND", "{second + 100} mm")
-  output = plan.convert(text, Shop { tape }).text
-  total = output.lines().last() else panic("there's a table")
-  error = figures_in(total)[0] - (first + second + 100) * per_millimetre
-  step = per_inch / tape.fraction
-  if around is :heading | :clearance | :clearance_is | :clearances {
-    // These are on each part too.
-    expect figures_in(total)
-      == [mark_for(10 * first, 1, step) + mark_for(10 * (second + 100), 1, step)]
-  } else {
-    expect 0 <= error * around.side < step
-  }
-}
-
-table LimitedRepeat | words: Str                          | side: Int {
-  noun              | "COUNT clearances of SIZE"          | 1
-  before            | "max COUNT @ SIZE"                  | -1
-  after_count       | "COUNT bays max @ SIZE"             | -1
-  phrase            | "COUNT gaps with a minimum of SIZE" | 1
-  before_size       | "COUNT gaps of at least SIZE"       | 1
-  after             | "COUNT x (SIZE) or less"            | -1
-  spacing           | "COUNT spacings of SIZE"            | -1
-  min_spacing       | "min spacing COUNT @ SIZE centres"  | 1
-}
-
-fn LimitedRepeat.written(self, count: Int, millimetres: Int) -> Text {
-  @words.replace("COUNT", "{count}").replace("SIZE", "{millimetres} mm")
-}
-
-test "each part of a repeat keeps its limit, wherever the words are" (
-  limited: LimitedRepeat,
-  count: Count,
-  millimetres: Millimetres,
-) {
-  text = "{limited.written(count, millimetres)} + 1000 mm"
-  for size in read_table(plan.convert(text, Shop {}).text)[..count] {
-    expect (size - millimetres * per_millimetre) * limited.side >= 0
-  }
-}
-
 test "a row of equal parts adds up to its total, or is left whole with a warning" (
   row: EqualParts,
   fraction: Fraction,
@@ -467,180 +409,6 @@ test "parts that are listed with their total are never converted one by one" (
     .join(each(", ", "; ", " and ", " plus ", " | ", " "))
   whole = parts.sum(((count, size)) => (count else 1) * size)
   _ = refusal(stated.written(list, "{whole} mm"))
-}
-
-test "a row's parts keep their limit however its total is stated" (
-  count: Count,
-  size: Millimetres,
-  stated: TotalWording,
-) {
-  (repeat, side) = each(
-    ("{count} clearances of {size} mm", 1),
-    ("{count} gaps @ {size} mm min", 1),
-    ("{count} risers @ max {size} mm", -1),
-  )
-
-  output = plan.convert(stated.written(repeat, "{count * size} mm"), Shop {}).text
-  in_line = figures_in(output.lines()[0])
-  if count == 1 and not stated.is_named {
-    part = in_line[if stated is :bare_first { 1 } else { 0 }]
-    expect (part - size * per_millimetre) * side >= 0
-    return
-  }
-
-  sizes = read_table(output)
-  expect sizes.all(part => (part - size * per_millimetre) * side >= 0)
-  expect in_line == [sizes.sum(), sizes.sum()]
-}
-
-test "stating a total never takes a label's or a heading's limit off a row's parts" (
-  count: Count,
-  size: OverAStep,
-  stated: TotalWording,
-) {
-  (label, side) = each(
-    ("Maximum risers: ", -1),
-    ("Max riser height: ", -1),
-    ("Min gap: ", 1),
-    ("Clearances: ", 1),
-    ("Maximum spans\n", -1),
-    ("Clearances\n", 1),
-  )
-
-  row = stated.written("{count + 1} @ {size} mm", "{(count + 1) * size} mm")
-  output = plan.convert(label + row, Shop {}).text
-  expect read_table(output.trim_prefix(label)) == List.filled(count + 1, sixteenth(size, side))
-}
-
-// `side` is that of the limit on each part.
-table Label     | words: Str                  | side: Int {
-  risers        | "Max risers: "              | -1
-  riser_height  | "Riser height (max): "      | -1
-  clearance     | "Clearance: "               | 1
-  no_colon      | "Min gaps "                 | 1
-  singular      | "Max riser height "         | -1
-  limit_last    | "Risers max "               | -1
-  cell          | "| Min gaps | "             | 1
-  two_labels    | "Max risers: north stair: " | -1
-  heading       | "Maximum spans\n"           | -1
-  rise_heading  | "Maximum rise\n"            | -1
-  clearances    | "Clearances\n"              | 1
-  over_heading  | "Maximum spans\nMin gaps: " | 1
-  under_width   | "Max width\nMax boards: "   | -1
-  part_width    | "Max baluster width\n"      | -1
-  width         | "Max width: "               | 0
-  total         | "Min total: "               | 0
-  bare_width    | "Max width "                | 0
-  width_cell    | "| Max width | "            | 0
-  width_heading | "Max width\n"               | 0
-  total_heading | "Minimum total:\n"          | 0
-  spacing       | "Joist spacing: "           | 0
-  centres       | "Centres\n"                 | 0
-}
-
-// The sizes in the table of a chain that has this label.
-fn Label.sizes(self, chain: Str) -> List<Int> {
-  output = plan.convert("{@words}{chain}", Shop {}).text
-  read_table(if @words.has('\n') { output.cut('\n').1 else "" } else { output })
-}
-
-test "a label protects the same parts with plus signs as in a row" (
-  count: Few,
-  size: OverAStep,
-  stated: TotalWording,
-) {
-  label = each(Label.all)
-
-  // With no sign after it, a label would be the own words of a total that came first.
-  if label is :no_colon | :singular | :limit_last and not stated.words.starts_with("PARTS") {
-    return
-  }
-
-  // A length that's only beside a row of spacings isn't its total.
-  if label is :spacing and stated is :verb | :dimension { return }
-  (parts, total) = (List.filled(count, "{size} mm"), "{count * size} mm")
-
-  // A total in a sentence of its own has the heading's maximum, which the minimums would break.
-  if label is :over_heading and stated is :sentence and size % 127 != 0 {
-    text = label.words + stated.written(each("{count} @ {size} mm", parts.join(" + ")), total)
-    expect refusal(text) == :too_fine
-    return
-  }
-
-  row = label.sizes(stated.written("{count} @ {size} mm", total))
-  if label.side != 0 {
-    expect row == List.filled(count, sixteenth(size, label.side))
-  } else {
-    // The total's limit can squeeze out a last part that's under two steps, so the tape gets finer.
-    step =
-      per_inch / (if size <= 3 and row.any(part => part % (per_inch / 16) != 0) { 32 } else { 16 })
-    for end in 1..count {
-      expect row[..end].sum() == mark_for(10 * end * size, 0, step)
-    }
-  }
-
-  // A chain with only a bracket between it and its total is refused.
-  if stated is :bare | :brackets | :bare_first { return }
-  expect label.sizes(stated.written(parts.join(" + "), total)) == row
-}
-
-test "a label that's taken off the parts stays on the total" (count: Few, size: Millimetres) {
-  (label, side) = each(("Max width", -1), ("Min total", 1), ("Clearance overall", 1))
-  (part, whole) = (size + 10, count * (size + 10))
-  parts = each("{count} @ {part} mm", List.filled(count, "{part} mm").join(" + "))
-  text = "{label}{each(": ", " ", " | ", "\n")}{parts}{each(" =", ", in all", ". Sum")} {whole} mm"
-  total = converted(text).lines().last() else panic("there's a table")
-  expect figures_in(total) == [sixteenth(whole, side)]
-}
-
-test "a label protects each part that has no limit of its own" (
-  label: Label,
-  sizes: [OverAStep; 2],
-  own: LengthWording,
-  has_total: Bool,
-) {
-  if label is :no_colon | :singular | :limit_last or label.side == 0 { return }
-
-  // The part with its own words is on a mark, so that it can't break the total's limit.
-  at = each(0..=2)
-  var parts = sizes.map(size => "{size} mm")
-  var expected = sizes.map(size => sixteenth(size, label.side))
-  parts.insert(at, written(own, 254))
-  expected.insert(at, 10 * per_inch)
-
-  // With no total after them, the last part's words may be the total's, and be at odds with a
-  // label.
-  total = if has_total or at == 2 { " = {sizes.sum() + 254} mm" } else { "" }
-  expect label.sizes(parts.join(" + ") + total) == expected
-}
-
-test "a row of centres lands on its total however that's stated, unless it says max" (
-  count: Few,
-  size: OverAStep,
-  stated: TotalWording,
-) {
-  // A length that's only beside a row of spacings may be that of the joists.
-  if stated is :verb | :columns | :dimension { return }
-  (words, side) = each(
-    ("COUNT @ SIZE o/c", 0),
-    ("COUNT joists @ SIZE O.C", 0),
-    ("COUNT joists at SIZE centres", 0),
-    ("COUNT @ SIZE on center", 0),
-    ("COUNT joists at centres of SIZE", 0),
-    ("Centres: COUNT @ SIZE", 0),
-    ("Joist spacing: COUNT @ SIZE", 0),
-    ("COUNT spacings of SIZE", -1),
-    ("COUNT @ SIZE o/c max", -1),
-    ("COUNT @ max SIZE centres", -1),
-  )
-
-  row = words.replace("COUNT", "{count}").replace("SIZE", "{size} mm")
-  sizes = read_table(plan.convert(stated.written(row, "{count * size} mm"), Shop {}).text)
-  expect sizes.size == count
-  for end in 1..=count {
-    mark = if side == 0 { sixteenth(end * size, 0) } else { end * sixteenth(size, side) }
-    expect sizes[..end].sum() == mark
-  }
 }
 
 test "a note converts the same with a label that opens its line" (

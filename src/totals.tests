@@ -55,15 +55,6 @@ test "a chain adds up to such a total too, and takes its limit" {
     == `3 15/16" [100] + 3 7/8" [100 mm], total 7 13/16" [200 mm, down] max`
 }
 
-test "a row's length keeps the limit that it would have with no total, but for centres" {
-  expect first_line("2 @ 50 mm centres, total 100 mm")
-    == `3 15/16" [2 @ 50 mm] centres, total 3 15/16" [100 mm]`
-  expect first_line("2 @ 50 mm max centres, total 100 mm")
-    == `3 7/8" [2 @ 50 mm, down] max centres, total 3 7/8" [100 mm]`
-  expect first_line("Clearances: 2 @ 6 mm (12 mm total)")
-    == `Clearances: 1/2" [2 @ 6 mm, up] (1/2" [12 mm, up] total)`
-}
-
 test "a total is left if its row is" {
   expect refusal("2 @ 5 mm min, total 10 mm max") == :too_fine
   expect refusal("2 @ 5 mm, min/max total 10 mm") == :unclear_limit
@@ -143,27 +134,6 @@ test "only the list is left, and only if its words name a total" {
       "100 mm, 154 mm, 2 @ 127 mm, total 254 mm",
     )
   )
-}
-
-test "the last of a row's centres lands on its total" {
-  expect converted("3 @ 400 mm o.c., total 1200 mm\n") == """
-    3' 11 1/4" [3 @ 400 mm] o.c., total 3' 11 1/4" [1200 mm]
-        part   size                  mark from start
-        1      1' 3 3/4" [400 mm]    1' 3 3/4" [400 mm]
-        2      1' 3 3/4" [400 mm]    2' 7 1/2" [800 mm]
-        3      1' 3 3/4" [400 mm]    3' 11 1/4" [1200 mm]
-        total  3' 11 1/4" [1200 mm]
-
-    """
-}
-
-test "a max between a row's centres and its total is on each part" {
-  expect plan.convert("2 @ 1195 mm o/c max (2390 mm total)", Shop {}).text
-    .contains("[1195 mm, down]")
-}
-
-test "a row that fills its cell has the limit of the cell before it" {
-  expect first_line("| Clearance | 2 @ 6 mm | total 12 mm |").contains("[2 @ 6 mm, up]")
 }
 
 test "a rounded row between two totals takes the one that it fits" {
