@@ -243,38 +243,6 @@ test "a number that's parted from its unit is left, with a warning" with scenari
   })
 }
 
-test "a chain's counts stay counts when millimetres are assumed" with scenarios {
-  with_tool(() => {
-    input = """
-      3 boards @ 140 + 2 gaps @ 5
-
-      3 boards @ 140 mm + 2 gaps @ 5 mm
-
-      """
-    stdout = """
-      1' 4 9/16" [3 boards @ 140] + 3/8" [2 gaps @ 5]
-          part   size                  mark from start
-          1      5 1/2" [140 mm]       5 1/2" [140 mm]
-          2      5 1/2" [140 mm]       11" [280 mm]
-          3      5 9/16" [140 mm]      1' 4 9/16" [420 mm]
-          4      3/16" [5 mm]          1' 4 3/4" [425 mm]
-          5      3/16" [5 mm]          1' 4 15/16" [430 mm]
-          total  1' 4 15/16" [430 mm]
-
-      1' 4 9/16" [3 boards @ 140 mm] + 3/8" [2 gaps @ 5 mm]
-          part   size                  mark from start
-          1      5 1/2" [140 mm]       5 1/2" [140 mm]
-          2      5 1/2" [140 mm]       11" [280 mm]
-          3      5 9/16" [140 mm]      1' 4 9/16" [420 mm]
-          4      3/16" [5 mm]          1' 4 3/4" [425 mm]
-          5      3/16" [5 mm]          1' 4 15/16" [430 mm]
-          total  1' 4 15/16" [430 mm]
-
-      """
-    expect run_command("--assume-mm", input: input) == CommandResult { stdout }
-  })
-}
-
 test "an abbreviation's dot doesn't cut a row, a chain or a limit" with scenarios {
   with_tool(() => {
     input = """

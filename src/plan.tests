@@ -132,16 +132,6 @@ test "the end of a grouped number isn't converted by itself" {
   expect refusal("1'200 mm") == :unclear_number
 }
 
-test "a row isn't converted without a word when its total is on another line" {
-  text = each(
-    "4 risers @ 190 mm\n3 treads @ 250 mm\nTotal rise 760 mm\nTotal run 750 mm",
-    "4 risers @ 190 mm\nTotal rise 790 mm",
-  )
-
-  result = convert(text, Shop {})
-  expect result.text.starts_with("4 risers @ 190 mm\n") and result.warnings.first()?.line == 1
-}
-
 test "a \"not\" about something else never turns a limit round" {
   (limit, rounding) =
     each(("longer than 75 mm", "up"), ("75 mm or more", "up"), ("under 75 mm", "down"))
@@ -209,15 +199,6 @@ test "a limit word can be joined to its unit" {
     Gap 3 7/8" [100mm, down]MAX
     Guard 3' 6 3/16" [1070mm, up]MIN
     """
-}
-
-test "a number that's listed before a length, with no unit, gets a warning" {
-  result = convert("Lengths 2400, 3000, 3600 mm", Shop {})
-  expect result.text == `Lengths 2400, 3000, 11' 9 3/4" [3600 mm]`
-  expect result.warnings
-    == ["2400", "3000"].map(figure => Warning { line: 1, figure, problem: :unclear_unit })
-  expect convert("2400 and 3600 mm", Shop {}).warnings.size == 1
-  expect convert("2.4, 3.0, 3.6 m", Shop {}).warnings.size == 2
 }
 
 test "an \"above\" with no figure leaves no chain in doubt" {

@@ -1,6 +1,9 @@
-import ./helpers { converted, converted_despite, first_line, refusal }
+import ./helpers { converted, converted_despite, first_line, problems_in, refusal }
 import ./lumber
 import ./plan { Shop }
+import ./read_back { figures_in, per_inch, per_millimetre, read_table }
+import ./tape { Fraction, Tape }
+import ./wordings { Count, EqualParts, Few, Millimetres, TotalWording }
 
 fn shop() -> Shop {
   Shop { lumber: lumber.parse_table("38x184 = 2x8\n100x100 = 4x4") }
@@ -188,4 +191,70 @@ test "a rounded size confirms a repeat, unless that's lumber" {
   expect first_line("{repeat} = 550 mm", shop()) == "1' 9 5/8\" [{repeat}] = 1' 9 5/8\" [550 mm]"
   expect first_line("{each("38x184", "38 x 184")} = 7000 mm", shop()).starts_with("2x8 [")
   _ = converted_despite(:unknown_lumber, "38x89 = 3400 mm")
+}
+
+test "a row of equal parts adds up to its total, or is left whole with a warning" (
+  row: EqualParts,
+  fraction: Fraction,
+) {
+  text = row.written(row.count * row.size)
+  result = plan.convert(text, Shop { tape: Tape { fraction } })
+
+  // Only an equals sign shows that 13 x 190 isn't lumber.
+  (thickness, width) = (min(row.count, row.size), max(row.count, row.size))
+  is_like_lumber =
+    row.wording is :times | :count_last and 15 <= width < 1000 and width <= 25 * thickness
+  if is_like_lumber and row.stated is not :equals | :equals_first {
+    expect result.text.contains(row.repeat()) and figures_in(result.text).size == 1
+    expect problems_in(result) == [:unknown_lumber]
+    return
+  }
+
+  // With no sign after it, a 1 is taken for a label. Nor is one length a row just by recurring.
+  if row.count == 1 and (row.wording is :unjoined or not row.stated.is_named) {
+    [part, total] = figures_in(result.text) else panic("there are two figures")
+    expect part == total
+    return
+  }
+
+  if not row.wording.is_read {
+    expect result.text == text and result.warnings.size == 1
+    return
+  }
+
+  sizes = read_table(result.text)
+  expect sizes.size == row.count
+  expect figures_in(result.text.lines()[0]) == [sizes.sum(), sizes.sum()]
+  for count in 1..=row.count {
+    error = sizes[..count].sum() - count * row.size * per_millimetre
+    expect 2 * error.abs() <= per_inch / fraction
+  }
+}
+
+test "a note converts the same with a label that opens its line" (
+  count: Few,
+  other: Count?,
+  size: Millimetres,
+  stated: TotalWording,
+) {
+  // The label is often the number that would make a row of a single length.
+  number = other else count
+  label = each("{number}. ", "{number}) ", "({number}) ", "  - {number}) ", "#{number} ")
+  above = each("", "The stairs are\n")
+
+  // It's over an inch, or it would get round brackets after a number.
+  length = size + 26
+  parts = each(
+    "{count} risers @ {length} mm",
+    "risers @ {length} mm",
+    "{count} x ({length} mm)",
+    "{(count - 1) * length} + {length} mm",
+    "boards of {(count - 1) * length} + {length} mm",
+  )
+
+  note = stated.written(parts, "{count * length} mm")
+  bare = plan.convert(note, Shop {})
+  labeled = plan.convert("{above}{label}{note}", Shop {})
+  expect labeled.text == "{above}{label}{bare.text}"
+  expect problems_in(labeled) == problems_in(bare)
 }

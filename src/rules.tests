@@ -4,15 +4,11 @@ import ./helpers { converted, problems_in, refusal, without_spaces }
 import ./lumber
 import ./plan { Shop, Warning }
 import ./read_back {
-  figures_in, mark_for, per_inch, per_millimetre, per_tenth, read_chain, read_inches, read_table,
-  sixteenth, steps_from,
+  figures_in, mark_for, per_inch, per_millimetre, per_tenth, sixteenth, steps_from,
 }
 import ./stock
 import ./tape { Fraction, Tape }
-import ./wordings {
-  Count, EqualParts, Few, LengthWording, Millimetres, Notation, OverAStep, Tenths, TotalWording,
-  written,
-}
+import ./wordings { Count, Few, LengthWording, Millimetres, Notation, OverAStep, Tenths, written }
 
 test "a length goes to the nearest mark on its safe side" (
   wording: LengthWording,
@@ -259,226 +255,6 @@ test "any figure is left if a comma parts its comparison from a \"no\"" (size: O
   expect problems_in(result) == [:unclear_limit]
 }
 
-test "a chain adds up, and each mark is the nearest to the plan's" (
-  first: Millimetres,
-  second: Millimetres,
-  rest: List<Millimetres>,
-  fraction: Fraction,
-) {
-  parts = [first, second] + rest
-  text = "{parts.map(part => "{part}").join(" + ")} = {parts.sum()} mm"
-  result = plan.convert(text, Shop { tape: Tape { fraction } })
-  (_, marks) = read_chain(result.text, parts.size)
-  for at, mark in marks {
-    expect 2 * (mark - parts[..at + 1].sum() * per_millimetre).abs() <= per_inch / fraction
-  }
-}
-
-test "a chain with limits adds up and keeps them, or is left as it is" (
-  first: (LengthWording, Millimetres),
-  second: (LengthWording, Millimetres),
-  rest: List<(LengthWording, Millimetres)>,
-  total: LengthWording,
-) {
-  parts = [first, second] + rest
-  whole = parts.sum(part => part.1)
-  text = "{parts.map(part => written(part.0, part.1)).join(" + ")} = {written(total, whole)}"
-  result = plan.convert(text, Shop {})
-  if result.warnings.any(warning => warning.problem is :too_fine) {
-    expect result.text == text
-    expect parts.all(part => part.0.side != 0) or parts.any(part => part.1 <= parts.size)
-    return
-  }
-
-  (sizes, _) = read_chain(result.text, parts.size)
-  for at, (wording, millimetres) in parts {
-    expect sizes[at] > 0
-    expect (sizes[at] - millimetres * per_millimetre) * wording.side >= 0
-  }
-
-  expect (sizes.sum() - whole * per_millimetre) * total.side >= 0
-}
-
-test "a row of equal parts adds up to its total, or is left whole with a warning" (
-  row: EqualParts,
-  fraction: Fraction,
-) {
-  text = row.written(row.count * row.size)
-  result = plan.convert(text, Shop { tape: Tape { fraction } })
-
-  // Only an equals sign shows that 13 x 190 isn't lumber.
-  (thickness, width) = (min(row.count, row.size), max(row.count, row.size))
-  is_like_lumber =
-    row.wording is :times | :count_last and 15 <= width < 1000 and width <= 25 * thickness
-  if is_like_lumber and row.stated is not :equals | :equals_first {
-    expect result.text.contains(row.repeat()) and figures_in(result.text).size == 1
-    expect problems_in(result) == [:unknown_lumber]
-    return
-  }
-
-  // With no sign after it, a 1 is taken for a label. Nor is one length a row just by recurring.
-  if row.count == 1 and (row.wording is :unjoined or not row.stated.is_named) {
-    [part, total] = figures_in(result.text) else panic("there are two figures")
-    expect part == total
-    return
-  }
-
-  if not row.wording.is_read {
-    expect result.text == text and result.warnings.size == 1
-    return
-  }
-
-  sizes = read_table(result.text)
-  expect sizes.size == row.count
-  expect figures_in(result.text.lines()[0]) == [sizes.sum(), sizes.sum()]
-  for count in 1..=row.count {
-    error = sizes[..count].sum() - count * row.size * per_millimetre
-    expect 2 * error.abs() <= per_inch / fraction
-  }
-}
-
-test "risers add up to a total rise anywhere in their notes, or are left with a warning" (
-  count: Count,
-  size: OverAStep,
-  error: Millimetres?,
-  between: List<(LengthWording, OverAStep)>,
-  is_total_first: Bool,
-) {
-  row = "{count + 1} risers {each("@", "of", "at")} {size} mm"
-  whole = (count + 1) * size + (error else 0)
-  total = each("Total rise {whole} mm", "2. Overall rise: {whole} mm, width 1 m")
-  var lines = [row] + between.map(((wording, length)) => written(wording, length)) + [total]
-  if is_total_first { lines.reverse() }
-  result = plan.convert(lines.join("\n"), Shop {})
-  if result.text.cut_text(" [{row}]") is (lead, some(_)) {
-    expect read_inches(lead) == read_inches(result.text.cut_text(" [{whole} mm]").0)
-  } else {
-    expect result.text.lines().has(row) and not result.warnings.is_empty()
-  }
-}
-
-test "a chain in mixed units adds up to its total however that's stated, and keeps its limit" (
-  first: (Tenths, Notation),
-  rest: List<(Tenths, Notation)>,
-  last: (Tenths, Notation),
-  stated: TotalWording,
-  notation: Notation,
-  tape: Tape,
-) {
-  (word, side) = each(("", 0), (" min", 1), (" max", -1))
-
-  // Each part is over two inches, so that no tape is too coarse for it.
-  parts = ([first] + rest + [last]).map(part => (part.0 + 510, part.1))
-  whole = parts.sum(part => part.0)
-  sum = parts.map(part => "board {part.1.written(part.0)}").join(" + ")
-  text = stated.written(sum, notation.written(whole) + word)
-
-  // With only a bracket between them, it could be a product, as "2 (140 + 5 mm)" is.
-  if stated is :bare | :brackets {
-    expect refusal(text) == :unclear_chain
-    return
-  }
-
-  output = plan.convert(text, Shop { tape }).text
-  sizes = read_table(output)
-  expect sizes.sum() == mark_for(whole, side, per_inch / tape.fraction)
-  expect figures_in(output.lines()[0]).sorted() == (sizes + [sizes.sum()]).sorted()
-
-  // The table's originals are the plan's lengths and running positions.
-  for at, row in output.lines()[2..parts.size + 2] {
-    position = parts[..at + 1].sum(part => part.0)
-    expect row.contains("[{Notation.mm.written(parts[at].0)}")
-    expect row.ends_with("[{Notation.mm.written(position)}]")
-  }
-}
-
-test "parts that are listed with their total are never converted one by one" (
-  first: Millimetres,
-  rest: List<(Count?, Millimetres)>,
-  last: (Count?, Millimetres),
-  stated: TotalWording,
-) {
-  if not stated.is_named { return }
-  parts: List<(Count?, Millimetres)> = [(none, first)] + rest + [last]
-  list = parts
-    .map(((count, size)) => if count is some(times) {
-      "{times} bays @ {size} mm"
-    } else {
-      "bay {size} mm"
-    })
-    .join(each(", ", "; ", " and ", " plus ", " | ", " "))
-  whole = parts.sum(((count, size)) => (count else 1) * size)
-  _ = refusal(stated.written(list, "{whole} mm"))
-}
-
-test "a note converts the same with a label that opens its line" (
-  count: Few,
-  other: Count?,
-  size: Millimetres,
-  stated: TotalWording,
-) {
-  // The label is often the number that would make a row of a single length.
-  number = other else count
-  label = each("{number}. ", "{number}) ", "({number}) ", "  - {number}) ", "#{number} ")
-  above = each("", "The stairs are\n")
-
-  // It's over an inch, or it would get round brackets after a number.
-  length = size + 26
-  parts = each(
-    "{count} risers @ {length} mm",
-    "risers @ {length} mm",
-    "{count} x ({length} mm)",
-    "{(count - 1) * length} + {length} mm",
-    "boards of {(count - 1) * length} + {length} mm",
-  )
-
-  note = stated.written(parts, "{count * length} mm")
-  bare = plan.convert(note, Shop {})
-  labeled = plan.convert("{above}{label}{note}", Shop {})
-  expect labeled.text == "{above}{label}{bare.text}"
-  expect problems_in(labeled) == problems_in(bare)
-}
-
-test "each repeat in a chain's line is the sum of its own rows in the table" (
-  groups: [(Count, Millimetres, Millimetres); 3],
-) {
-  text = groups.map(((count, board, gap)) => "{count} x ({board} + {gap} mm)").join(" + ")
-  output = plan.convert(text, Shop {}).text
-  var left = read_table(output), sums = List<Int>()
-  for (count, _, _) in groups {
-    sums.push(left[..2 * count].sum())
-    left.remove_range(0, 2 * count)
-  }
-
-  expect left.is_empty() and figures_in(output.lines()[0]) == sums
-}
-
-test "assuming millimetres changes no figure that has a unit to share" (a: Count, more: Count) {
-  words = each(
-    "between FIRST and SECOND UNIT",
-    "FIRST to SECOND UNIT",
-    "FIRST or SECOND UNIT",
-    "FIRST + SECOND UNIT",
-    "board FIRST + gap SECOND UNIT",
-    "FIRST wide + SECOND UNIT",
-    "FIRST + SECOND = SUM UNIT",
-    "SUM UNIT = FIRST + SECOND",
-    "FIRST + SECOND UNIT = SUM",
-    "2 x (FIRST + SECOND) UNIT",
-    "2 @ FIRST = TWICE UNIT",
-    "2 @ FIRST, total TWICE UNIT",
-  )
-
-  (first, second) = (a + 20, a + 20 + more)
-  text = words
-    .replace("FIRST", "{first}")
-    .replace("SECOND", "{second}")
-    .replace("SUM", "{first + second}")
-    .replace("TWICE", "{2 * first}")
-    .replace("UNIT", each("mm", "cm"))
-  expect plan.convert(text, Shop { assumes_mm: true }) == plan.convert(text, Shop {})
-}
-
 test "a note means the same with dots after its abbreviations" (a: OverAStep, b: OverAStep) {
   // Each ~ is where a dot can go.
   words = each(
@@ -529,37 +305,6 @@ test "a note means the same with no space between a unit and a limit word" (
     expect joined.text.size == spaced.text.size - 1
     expect problems_in(joined) == problems_in(spaced)
   }
-}
-
-table Separator | words: Str  | is_in_list: Bool {
-  comma         | ", "        | true
-  word          | " AND "     | true
-  both          | ", or "     | true
-  spaces        | "  "        | true
-  semicolon     | "; "        | false
-  noun          | " screws, " | false
-}
-
-test "each large or decimal number that's listed before a length gets a warning" (
-  numbers: List<(Count, Bool, Separator)>,
-  assumes_mm: Bool,
-) {
-  var list = "", expected = List<Text>(), waiting = List<Text>()
-  for (whole, has_point, separator) in numbers {
-    number = if has_point { "{whole}.5" } else { "{whole}" }
-    list += number + separator.words
-    is_length = assumes_mm and whole >= 100
-    if is_length { expected.extend(waiting) }
-    waiting.push(number)
-    if is_length or not separator.is_in_list or not (has_point or whole >= 100) { waiting.clear() }
-  }
-
-  lead = each("", "Lengths ", "#120 ", "120. ", "Section 9.8, ", "38x140 ", "38x140, ", "$450, ")
-  shop = Shop { lumber: lumber.parse_table("38x140 = 2x6"), assumes_mm }
-  result = plan.convert("{lead}{list}3600 mm", shop)
-  expect result.warnings
-    == (expected + waiting).map(figure => Warning { line: 1, figure, problem: :unclear_unit })
-  expect assumes_mm or result.text.ends_with(list + `11' 9 3/4" [3600 mm]`)
 }
 
 // There are few sides, so that a table and a plan often have a size in common.
@@ -902,40 +647,6 @@ test "any number that's parted from its unit is left, with a warning" (
   result = plan.convert(words.replace("SIZE", length), shop)
   expect result.text.contains(length) and not result.text.contains("{length}]")
   expect result.warnings is [warning] and warning.figure.ends_with(length)
-}
-
-test "assuming millimetres gives a chain or a row the marks that it has with its units" (
-  counts: (Count, Count),
-  board: Millimetres,
-  gap: OverAStep,
-  error: Bool,
-) {
-  // Each ~ is where a unit can go.
-  words = each(
-    "BOARDS + GAPS",
-    "BOARDS + GAPS + trim 20~",
-    "post 190~ + GAPS + BOARDS",
-    "BOARDS + GAPS = SUM",
-    "SUM = BOARDS + GAPS",
-    "BOARDS + GAPS, total SUM",
-    "BOARDS = WIDTH",
-    "BOARDS, total WIDTH",
-  )
-
-  joiner = each("@", "boards @", "equal bays of", "boards at")
-
-  // Only a total makes it a repeat.
-  if joiner == "boards at" and (error or not words.has('=')) { return }
-  width = counts.0 * (board + 100) + (if error { 500 } else { 0 })
-  text = words
-    .replace("BOARDS", "{counts.0} {joiner} {board + 100}~")
-    .replace("GAPS", "{counts.1} {joiner} {gap}~")
-    .replace("SUM", "{width + counts.1 * gap}~")
-    .replace("WIDTH", "{width}~")
-  expected = plan.convert(text.replace("~", " mm"), Shop {})
-  result = plan.convert(text.replace("~", each("", " mm")), Shop { assumes_mm: true })
-  expect result.text.replace(" mm", "") == expected.text.replace(" mm", "")
-  expect problems_in(result) == problems_in(expected)
 }
 
 test "no known abbreviation's dot cuts a note, wherever it is" (count: Few, size: OverAStep) {

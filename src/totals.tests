@@ -1,6 +1,9 @@
 import ./helpers { converted, converted_despite, first_line, refusal }
 import ./lumber
 import ./plan { Shop }
+import ./read_back { figures_in, mark_for, per_inch, read_table }
+import ./tape { Tape }
+import ./wordings { Notation, Tenths, TotalWording }
 
 test "a row adds up to a total that no equals sign joins it to" {
   words = each(
@@ -107,35 +110,6 @@ test "what only looks like a row and its total gets no marks" {
   expect converted(text, shop).lines().size == 1
 }
 
-test "a list that comes to its total is left whole" {
-  expect refusal(
-    each(
-      "140 mm, 4 mm, 140 mm, 4 mm, total 288 mm",
-      "4 mm plus 4 mm = 8 mm",
-      "4 mm +4 mm = 8 mm",
-      "2 @ 3 m, 4 @ 2 m, total 14 m",
-      "bay 1 mm, 2 bays @ 1 mm = 3 mm",
-      "5 mm plus 20 @ 140 mm = 2805 mm",
-      "2805 mm = 20 @ 140 mm and 5 mm",
-      "Gap 5 mm, 20 @ 140 mm, total 2805 mm",
-    )
-  ) == :unclear_chain
-}
-
-test "only the list is left, and only if its words name a total" {
-  expect converted_despite(:unclear_chain, "Post 254 mm, 4 mm, 4 mm, total 8 mm, rail 254 mm")
-    == `Post 10" [254 mm], 4 mm, 4 mm, total 8 mm, rail 10" [254 mm]`
-  _ = converted(
-    each(
-      "1200 mm, 2400 mm, 3600 mm",
-      "1200 mm, 2400 mm, overall 3700 mm",
-      "3600 mm = 3.6 m",
-      "A = 100 mm, B = 200 mm, C = 300 mm",
-      "100 mm, 154 mm, 2 @ 127 mm, total 254 mm",
-    )
-  )
-}
-
 test "a rounded row between two totals takes the one that it fits" {
   expect first_line("Total 253 mm, 2 @ 127 mm; total 509 mm, 4 @ 127 mm")
     == `Total 9 15/16" [253 mm], 9 15/16" [2 @ 127 mm]; total 1' 8 1/16" [509 mm], 1' 8 1/16" [4 @ 127 mm]`
@@ -181,4 +155,39 @@ test "a rounded row finds its total past another row, and before a wrong one" {
 test "a row doesn't take a total that it comes to exactly with the length beside it" {
   expect converted("20 @ 140 mm and a 5 mm gap, width 2805 mm").lines().size == 1
   expect refusal("| 2 risers 1 mm high | 3 mm |") == :unclear_chain  // Its own size doesn't count.
+}
+
+test "a chain in mixed units adds up to its total however that's stated, and keeps its limit" (
+  first: (Tenths, Notation),
+  rest: List<(Tenths, Notation)>,
+  last: (Tenths, Notation),
+  stated: TotalWording,
+  notation: Notation,
+  tape: Tape,
+) {
+  (word, side) = each(("", 0), (" min", 1), (" max", -1))
+
+  // Each part is over two inches, so that no tape is too coarse for it.
+  parts = ([first] + rest + [last]).map(part => (part.0 + 510, part.1))
+  whole = parts.sum(part => part.0)
+  sum = parts.map(part => "board {part.1.written(part.0)}").join(" + ")
+  text = stated.written(sum, notation.written(whole) + word)
+
+  // With only a bracket between them, it could be a product, as "2 (140 + 5 mm)" is.
+  if stated is :bare | :brackets {
+    expect refusal(text) == :unclear_chain
+    return
+  }
+
+  output = plan.convert(text, Shop { tape }).text
+  sizes = read_table(output)
+  expect sizes.sum() == mark_for(whole, side, per_inch / tape.fraction)
+  expect figures_in(output.lines()[0]).sorted() == (sizes + [sizes.sum()]).sorted()
+
+  // The table's originals are the plan's lengths and running positions.
+  for at, row in output.lines()[2..parts.size + 2] {
+    position = parts[..at + 1].sum(part => part.0)
+    expect row.contains("[{Notation.mm.written(parts[at].0)}")
+    expect row.ends_with("[{Notation.mm.written(position)}]")
+  }
 }

@@ -1,6 +1,9 @@
-import ./helpers { converted, refusal }
+import server/scenarios { CommandResult, run_command }
+import ./helpers { converted, problems_in, refusal }
 import ./lumber
+import ./main { with_tool }
 import ./plan { Shop }
+import ./wordings { Count, Millimetres, OverAStep }
 
 fn assumed(text: Str) -> Text {
   converted(text, Shop { assumes_mm: true, lumber: lumber.parse_table("38x140 = 2x6") })
@@ -74,4 +77,96 @@ test "a length that only looks like a count is converted" {
   expect assumed("2540 joists @ 254 crs") == `8' 4" [2540] joists @ 10" [254, down] crs`
   expect assumed("254 high @ 254 crs") == `10" [254] high @ 10" [254, down] crs`
   expect assumed("127 + 254 {each("post at 1800 crs", "top of step 2")}").contains(`10" [254] `)
+}
+
+test "a chain's counts stay counts when millimetres are assumed" with scenarios {
+  with_tool(() => {
+    input = """
+      3 boards @ 140 + 2 gaps @ 5
+
+      3 boards @ 140 mm + 2 gaps @ 5 mm
+
+      """
+    stdout = """
+      1' 4 9/16" [3 boards @ 140] + 3/8" [2 gaps @ 5]
+          part   size                  mark from start
+          1      5 1/2" [140 mm]       5 1/2" [140 mm]
+          2      5 1/2" [140 mm]       11" [280 mm]
+          3      5 9/16" [140 mm]      1' 4 9/16" [420 mm]
+          4      3/16" [5 mm]          1' 4 3/4" [425 mm]
+          5      3/16" [5 mm]          1' 4 15/16" [430 mm]
+          total  1' 4 15/16" [430 mm]
+
+      1' 4 9/16" [3 boards @ 140 mm] + 3/8" [2 gaps @ 5 mm]
+          part   size                  mark from start
+          1      5 1/2" [140 mm]       5 1/2" [140 mm]
+          2      5 1/2" [140 mm]       11" [280 mm]
+          3      5 9/16" [140 mm]      1' 4 9/16" [420 mm]
+          4      3/16" [5 mm]          1' 4 3/4" [425 mm]
+          5      3/16" [5 mm]          1' 4 15/16" [430 mm]
+          total  1' 4 15/16" [430 mm]
+
+      """
+    expect run_command("--assume-mm", input: input) == CommandResult { stdout }
+  })
+}
+
+test "assuming millimetres changes no figure that has a unit to share" (a: Count, more: Count) {
+  words = each(
+    "between FIRST and SECOND UNIT",
+    "FIRST to SECOND UNIT",
+    "FIRST or SECOND UNIT",
+    "FIRST + SECOND UNIT",
+    "board FIRST + gap SECOND UNIT",
+    "FIRST wide + SECOND UNIT",
+    "FIRST + SECOND = SUM UNIT",
+    "SUM UNIT = FIRST + SECOND",
+    "FIRST + SECOND UNIT = SUM",
+    "2 x (FIRST + SECOND) UNIT",
+    "2 @ FIRST = TWICE UNIT",
+    "2 @ FIRST, total TWICE UNIT",
+  )
+
+  (first, second) = (a + 20, a + 20 + more)
+  text = words
+    .replace("FIRST", "{first}")
+    .replace("SECOND", "{second}")
+    .replace("SUM", "{first + second}")
+    .replace("TWICE", "{2 * first}")
+    .replace("UNIT", each("mm", "cm"))
+  expect plan.convert(text, Shop { assumes_mm: true }) == plan.convert(text, Shop {})
+}
+
+test "assuming millimetres gives a chain or a row the marks that it has with its units" (
+  counts: (Count, Count),
+  board: Millimetres,
+  gap: OverAStep,
+  error: Bool,
+) {
+  // Each ~ is where a unit can go.
+  words = each(
+    "BOARDS + GAPS",
+    "BOARDS + GAPS + trim 20~",
+    "post 190~ + GAPS + BOARDS",
+    "BOARDS + GAPS = SUM",
+    "SUM = BOARDS + GAPS",
+    "BOARDS + GAPS, total SUM",
+    "BOARDS = WIDTH",
+    "BOARDS, total WIDTH",
+  )
+
+  joiner = each("@", "boards @", "equal bays of", "boards at")
+
+  // Only a total makes it a repeat.
+  if joiner == "boards at" and (error or not words.has('=')) { return }
+  width = counts.0 * (board + 100) + (if error { 500 } else { 0 })
+  text = words
+    .replace("BOARDS", "{counts.0} {joiner} {board + 100}~")
+    .replace("GAPS", "{counts.1} {joiner} {gap}~")
+    .replace("SUM", "{width + counts.1 * gap}~")
+    .replace("WIDTH", "{width}~")
+  expected = plan.convert(text.replace("~", " mm"), Shop {})
+  result = plan.convert(text.replace("~", each("", " mm")), Shop { assumes_mm: true })
+  expect result.text.replace(" mm", "") == expected.text.replace(" mm", "")
+  expect problems_in(result) == problems_in(expected)
 }
