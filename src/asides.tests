@@ -1,6 +1,10 @@
+import server/scenarios { CommandResult, run_command }
 import ./helpers { converted, directions, refusal }
-import ./plan
+import ./main { with_tool }
+import ./plan { Shop }
+import ./read_back { figures_in, sixteenth }
 import ./stock
+import ./wordings { Count, OverAStep }
 
 test "a limit with no figure or count of its own in its brackets reaches back" {
   words = each(
@@ -79,4 +83,118 @@ test "a \"no\" reaches into brackets that go on about the same thing" {
   expect directions("No opening under the rail (slots wider than 100 mm)") == "down"
   expect directions("No opening within 900 mm of the floor (wider than 100 mm)") == "up down"
   expect directions("No deck over 600 mm (with guards lower than 900 mm)") == "down up"
+}
+
+test "a limit in brackets or after \"with\" stays with its own figure" with scenarios {
+  with_tool(() => {
+    input = """
+      Baluster spacing 100 mm (min height 1070 mm)
+
+      Clearance 50 mm (max gap 100 mm)
+
+      Joists at 400 mm o.c. with a minimum bearing of 38 mm
+
+      Bolts at 400 mm centres (min 2 per board)
+
+      Minimum heights
+      Guard 1070 mm (max opening 100 mm)
+
+      Guard 1070 mm (min)
+
+      Gap 100 mm (max for 38 mm boards)
+
+      """
+    stdout = """
+      Baluster spacing 3 7/8" [100 mm, down] (min height 3' 6 3/16" [1070 mm, up])
+
+      Clearance 2" [50 mm, up] (max gap 3 7/8" [100 mm, down])
+
+      Joists at 1' 3 11/16" [400 mm, down] o.c. with a minimum bearing of 1 1/2" [38 mm, up]
+
+      Bolts at 1' 3 11/16" [400 mm, down] centres (min 2 per board)
+
+      Minimum heights
+      Guard 3' 6 3/16" [1070 mm, up] (max opening 3 7/8" [100 mm, down])
+
+      Guard 3' 6 3/16" [1070 mm, up] (min)
+
+      Gap 3 7/8" [100 mm, down] (max for 1 1/2" [38 mm] boards)
+
+      """
+    expect run_command("", input: input) == CommandResult { stdout }
+  })
+}
+
+table AsidePhrase | words: Str                  | side: Int {
+  min_noun        | "min height SIZE"           | 1
+  min_phrase      | "a minimum bearing of SIZE" | 1
+  min_last        | "guard SIZE high min"       | 1
+  min_after       | "SIZE min"                  | 1
+  clearance       | "clearance SIZE"            | 1
+  at_least        | "rails at least SIZE high"  | 1
+  max_noun        | "max gap SIZE"              | -1
+  max_label       | "max opening: SIZE"         | -1
+  max_last        | "SIZE overhang max"         | -1
+  spacing         | "baluster spacing SIZE"     | -1
+  centres         | "SIZE centres"              | -1
+  min_spacing     | "min bolt spacing SIZE"     | 1
+}
+
+fn AsidePhrase.written(self, millimetres: Int) -> Text {
+  @words.replace("SIZE", "{millimetres} mm")
+}
+
+test "each figure keeps its own limit, whatever is in brackets or after \"with\"" (
+  limits: [AsidePhrase; 3],
+  size: OverAStep,
+) {
+  words = each(
+    "FIRST (SECOND) (THIRD)",
+    "FIRST (SECOND with THIRD)",
+    "FIRST with SECOND (THIRD)",
+    "Deck with FIRST with SECOND with THIRD",
+  )
+
+  text = words
+    .replace("FIRST", limits[0].written(size))
+    .replace("SECOND", limits[1].written(size))
+    .replace("THIRD", limits[2].written(size))
+  expect figures_in(converted(text)) == limits.map(limit => sixteenth(size, limit.side))
+}
+
+test "a note rounds the same with a limit on something else in brackets or after \"with\"" (
+  other: AsidePhrase,
+  count: Count,
+  size: OverAStep,
+) {
+  // The ~ is where the other limit goes.
+  note = each(
+    "Board SIZE~",
+    "Bolts at SIZE centres~",
+    "Clearance SIZE~",
+    "Max span~ is SIZE",
+    "Joist spacing~: SIZE",
+    "Minimum heights\nGuard SIZE~",
+    "Maximum spans\nJoists~ are SIZE",
+    "board SIZE + gap SIZE~",
+    "2 risers @ SIZE = TWICE~",
+    "Total TWICE, 2 risers @ SIZE~",
+    "Max risers~: 2 @ SIZE = TWICE",
+  )
+    .replace("SIZE", "{size} mm")
+    .replace("TWICE", "{2 * size} mm")
+
+  // This length is on a mark, and is longer than any of the note's.
+  limit = each(other.written(25_400), "min {count} per board", "{count} screws max")
+  aside = each(" ({limit})", " with {limit}")
+
+  // With only a bracket between a chain and a number, it could be a product.
+  if note.find_in(ascii_set("+=")) is not none and note.ends_with("~") and aside[2].is_digit() {
+    expect refusal(note.replace("~", aside)) == :unclear_chain
+    return
+  }
+
+  converted = "83' 4\" [25400 mm, {if other.side > 0 { "up" } else { "down" }}]"
+  output = plan.convert(note.replace("~", aside), Shop {}).text.replace(converted, "25400 mm")
+  expect output.replace(aside, "") == plan.convert(note.replace("~", ""), Shop {}).text
 }

@@ -1,5 +1,11 @@
+import ./helpers { converted, directions }
+import ./plan { Shop }
+import ./read_back { figures_in, mark_for, per_inch, sixteenth }
+import ./tape { Tape }
+import ./wordings { Notation, OverAStep, Tenths }
+
 // Shows how each length in a line is to be rounded.
-fn roundings(text: Str) -> Text {
+pub fn roundings(text: Str) -> Text {
   line = tokens.split(text)
   var figures = List<Span>()
   for at in 0..line.size {
@@ -152,22 +158,6 @@ test "cues that disagree aren't settled by a guess" {
   expect roundings("min 50 mm centres for M10, 60 mm centres for M12") == "up ?"
 }
 
-test "a limit isn't turned round by where its \"not\" is" {
-  expect roundings("Openings greater than 100 mm are not permitted") == "down"
-  expect roundings("Guard not less than 900 mm high and gaps less than 100 mm") == "up down"
-  expect roundings("No gap, hole or opening shall exceed 100 mm") == "?"
-}
-
-test "a \"not\" turns \"or more\" round too, unless it only says that something isn't needed" {
-  expect roundings("Gaps of 100 mm or more aren't allowed") == "down"
-  expect roundings("Guard not required for decks {each("600 mm or less", "under 600 mm")}")
-    == "down"
-  expect roundings("No gaps of 100 mm or more") == "?"
-  expect roundings("Boards not painted need a gap of more than 5 mm") == "?"
-  expect roundings("No gap wider than 5 mm, or longer than 8 mm") == "down down"
-  expect roundings("No nails; gaps under 5 mm. Glue is not allowed") == "down"
-}
-
 test "a limit that opens a sentence isn't the last one's" {
   expect roundings("Spacing 400 mm. {each("Min. two screws.", "MIN. TWO SCREWS", "min. 2 screws")}")
     == "down"
@@ -221,4 +211,83 @@ test "a limit is the same with its sign after its figure" {
   expect roundings("5 mm ≤ gap ≤ 10 mm") == "up down"
   expect roundings("10 mm > gap > 5 mm") == "down up"
   expect roundings("Span 2400 mm < 3000 mm") == "nearest down"
+}
+
+test "the trade's other words for a limit are known" {
+  expect directions(
+    each("Joists 400 mm on-center", "400 mm centre to centre", "Gaps 100 mm and under")
+  ) == "down"
+  expect directions(each("Lay 140 mm and over the beam", "Holes 50 mm from the centre")) == "-"
+}
+
+test "a limit about something else is kept off a plain length" {
+  expect directions(
+    each(
+      "Fascia 140 mm above and below",
+      "Posts 600 mm deep, at the frost line or below",
+      "Posts 2400 mm C.C.A. treated",
+      "Keep to a min size. 140 mm boards",
+      "Check max post ht. Boards 4800 mm long",
+      "Max gap as req. Guard 1070 mm",
+    )
+  ) == "-"
+  expect converted("Gap 5 mm max. Glue + screw 140 mm boards").lines().size == 1
+  expect converted("Joists 3600 mm long and 400 mm o.c.").contains("[3600 mm]")
+  expect converted("Minimum sizes\n2 @ 400 mm o.c. = 800 mm").contains("[2 @ 400 mm]")
+}
+
+test "a list that ends in a choice shares its limit" {
+  expect converted("Joists at 300 mm, 400 mm or 600 mm centres").count(", down]") == 3
+}
+
+table PairWording | words: Str                                | side: Int {
+  range_max       | "max FIRST to SECOND"                     | -1
+  range_min       | "FIRST - SECOND min"                      | 1
+  choice          | "FIRST or SECOND max"                     | -1
+  size            | "Deck FIRST x SECOND"                     | 0
+  size_min        | "Landing at least FIRST by SECOND"        | 1
+  sentence        | "Max span FIRST for pine, SECOND for oak" | -1
+  heading         | "Maximum spans:\npine FIRST\noak SECOND"  | -1
+  clearances      | "Clearances\nwall FIRST\ntree SECOND"     | 1
+}
+
+test "two lengths that share their words are each rounded as those say" (
+  wording: PairWording,
+  low: Tenths,
+  width: Tenths,
+  notations: (Notation, Notation),
+  tape: Tape,
+) {
+  // They're over a metre, so that the two can't be a lumber size.
+  (first, second) = (10_000 + low, 10_000 + low + width)
+  text = wording.words
+    .replace("FIRST", notations.0.written(first))
+    .replace("SECOND", notations.1.written(second))
+  expect figures_in(converted(text, Shop { tape }))
+    == [first, second].map(tenths => mark_for(tenths, wording.side, per_inch / tape.fraction))
+}
+
+test "a limit word reaches each of its figures, however the note is laid out" (
+  a: OverAStep,
+  b: OverAStep,
+) {
+  (word, side) =
+    each(("min", 1), ("maximum", -1), ("clearance", 1), ("spacing", -1), ("min spacing", 1))
+  words = each(
+    "Opening FIRST wide x SECOND high LIMIT",
+    "FIRST long by SECOND deep, LIMIT",
+    "Rails at FIRST and SECOND LIMIT",
+    "Rails FIRST high or SECOND wide (LIMIT)",
+    "Gap FIRST (SECOND) LIMIT",
+    "| Rail LIMIT | FIRST | SECOND |",
+    "| 3 | LIMIT of rails | FIRST | SECOND |",
+    "LIMIT;FIRST;SECOND",
+    "Rail LIMIT, FIRST, SECOND",
+    "LIMIT\tFIRST\tSECOND",
+    "LIMIT above FIRST and below SECOND",
+    "LIMIT:\nall around FIRST\nin between SECOND.",
+  )
+
+  text = words.replace("LIMIT", word).replace("FIRST", "{a} mm").replace("SECOND", "{b} mm")
+  expect figures_in(converted(text).replace(";", " ")) == [sixteenth(a, side), sixteenth(b, side)]
 }

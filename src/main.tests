@@ -142,46 +142,6 @@ test "a stock table that can't be read gives no output" with scenarios {
   })
 }
 
-test "a limit in brackets or after \"with\" stays with its own figure" with scenarios {
-  with_tool(() => {
-    input = """
-      Baluster spacing 100 mm (min height 1070 mm)
-
-      Clearance 50 mm (max gap 100 mm)
-
-      Joists at 400 mm o.c. with a minimum bearing of 38 mm
-
-      Bolts at 400 mm centres (min 2 per board)
-
-      Minimum heights
-      Guard 1070 mm (max opening 100 mm)
-
-      Guard 1070 mm (min)
-
-      Gap 100 mm (max for 38 mm boards)
-
-      """
-    stdout = """
-      Baluster spacing 3 7/8" [100 mm, down] (min height 3' 6 3/16" [1070 mm, up])
-
-      Clearance 2" [50 mm, up] (max gap 3 7/8" [100 mm, down])
-
-      Joists at 1' 3 11/16" [400 mm, down] o.c. with a minimum bearing of 1 1/2" [38 mm, up]
-
-      Bolts at 1' 3 11/16" [400 mm, down] centres (min 2 per board)
-
-      Minimum heights
-      Guard 3' 6 3/16" [1070 mm, up] (max opening 3 7/8" [100 mm, down])
-
-      Guard 3' 6 3/16" [1070 mm, up] (min)
-
-      Gap 3 7/8" [100 mm, down] (max for 1 1/2" [38 mm] boards)
-
-      """
-    expect run_command("", input: input) == CommandResult { stdout }
-  })
-}
-
 test "a wrapped note keeps its limit, in capitals too" with scenarios {
   with_tool(() => {
     input = """

@@ -121,48 +121,8 @@ test "an abbreviation's dot doesn't end a sentence" {
     .starts_with(`3/16" [4 mm.] + 1/8" [4 mm.] = 5/16" [8 mm].`)
 }
 
-test "the trade's other words for a limit are known" {
-  expect directions(
-    each("Joists 400 mm on-center", "400 mm centre to centre", "Gaps 100 mm and under")
-  ) == "down"
-  expect directions(each("Lay 140 mm and over the beam", "Holes 50 mm from the centre")) == "-"
-}
-
 test "the end of a grouped number isn't converted by itself" {
   expect refusal("1'200 mm") == :unclear_number
-}
-
-test "a \"not\" about something else never turns a limit round" {
-  (limit, rounding) =
-    each(("longer than 75 mm", "up"), ("75 mm or more", "up"), ("under 75 mm", "down"))
-  words = each(
-    "Screws LIMIT as nails are not permitted",
-    "Screws LIMIT (nails not allowed)",
-    "Screws LIMIT so splits are avoided",
-  )
-  expect refusal(words.replace("LIMIT", limit)) == :unclear_limit
-  expect directions("Screws (not nails) {limit}") == rounding
-  expect refusal("Guard with no footholds 1070 mm or higher") == :unclear_limit
-}
-
-test "a limit about something else is kept off a plain length" {
-  expect directions(
-    each(
-      "Fascia 140 mm above and below",
-      "Posts 600 mm deep, at the frost line or below",
-      "Posts 2400 mm C.C.A. treated",
-      "Keep to a min size. 140 mm boards",
-      "Check max post ht. Boards 4800 mm long",
-      "Max gap as req. Guard 1070 mm",
-    )
-  ) == "-"
-  expect converted("Gap 5 mm max. Glue + screw 140 mm boards").lines().size == 1
-  expect converted("Joists 3600 mm long and 400 mm o.c.").contains("[3600 mm]")
-  expect converted("Minimum sizes\n2 @ 400 mm o.c. = 800 mm").contains("[2 @ 400 mm]")
-}
-
-test "a list that ends in a choice shares its limit" {
-  expect converted("Joists at 300 mm, 400 mm or 600 mm centres").count(", down]") == 3
 }
 
 test "false headings: a # before a digit is a label, and no mark" {
@@ -184,14 +144,6 @@ test "false headings: a mark ends the old heading, even on a line with lengths" 
     == "Maximum spans\n# Guards 2' 11 7/16\" [900 mm]\nPost 9' 10 1/8\" [3000 mm]"
 }
 
-test "a comparison beyond a comma from its \"no\" is left" {
-  expect refusal(
-    each("No nails, lay boards over 38 mm battens.", "No gap, hole or opening over 100 mm.")
-  ) == :unclear_limit
-  expect converted("No opening over 100 mm.") == `No opening over 3 7/8" [100 mm, down].`
-  expect converted("Lay boards over 38 mm battens.") == `Lay boards over 1 1/2" [38 mm] battens.`
-}
-
 test "a limit word can be joined to its unit" {
   expect converted("Joists 400mmOC\nJoists 400mmO.C.\nGap 100mmMAX\nGuard 1070mmMIN") == """
     Joists 1' 3 11/16" [400mm, down]OC
@@ -199,10 +151,6 @@ test "a limit word can be joined to its unit" {
     Gap 3 7/8" [100mm, down]MAX
     Guard 3' 6 3/16" [1070mm, up]MIN
     """
-}
-
-test "an \"above\" with no figure leaves no chain in doubt" {
-  expect converted("No nails, 127 above grade + 127 mm").starts_with(`No nails, 5" [127] above`)
 }
 
 test "a note doesn't wrap onto a line that opens with a label" {

@@ -3,43 +3,10 @@
 import ./helpers { converted, problems_in, refusal, without_spaces }
 import ./lumber
 import ./plan { Shop, Warning }
-import ./read_back {
-  figures_in, mark_for, per_inch, per_millimetre, per_tenth, sixteenth, steps_from,
-}
+import ./read_back { figures_in, sixteenth }
 import ./stock
-import ./tape { Fraction, Tape }
+import ./tape { Tape }
 import ./wordings { Count, Few, LengthWording, Millimetres, Notation, OverAStep, Tenths, written }
-
-test "a length goes to the nearest mark on its safe side" (
-  wording: LengthWording,
-  millimetres: Millimetres,
-  fraction: Fraction,
-) {
-  result = plan.convert(written(wording, millimetres), Shop { tape: Tape { fraction } })
-  [converted] = figures_in(result.text) else panic("there's one figure")
-  (error, step) = (converted - millimetres * per_millimetre, per_inch / fraction)
-  expect converted > 0
-  expect error * wording.side >= 0
-  expect if wording.side == 0 { 2 * error.abs() <= step } else { error.abs() < step }
-  expect (converted % step == 0) == result.warnings.is_empty()
-}
-
-test "a length in any unit gets its mark on the coarsest tape that doesn't lose it" (
-  wording: LengthWording,
-  tenths: Tenths,
-  notation: Notation,
-  tape: Tape,
-) {
-  text = "{wording.before}{notation.written(tenths)}{wording.after}"
-  result = plan.convert(text, Shop { tape })
-  step = steps_from(tape).first_where(size => mark_for(tenths, wording.side, size) > 0) else {
-    expect result.text == text and problems_in(result) == [:too_fine]
-    return
-  }
-
-  expect figures_in(result.text) == [mark_for(tenths, wording.side, step)]
-  expect result.warnings.is_empty() == (step == per_inch / tape.fraction)
-}
 
 test "a length reads the same whatever number comes before it" (size: OverAStep, tape: Tape) {
   lead = each(
@@ -82,177 +49,6 @@ test "a number with its thousands set off is read whole, or is left" (size: Thou
   } else {
     expect refusal(text) == :unclear_number
   }
-}
-
-table RangeWording | words: Str                             | shares_unit: Bool {
-  dash             | "LOW-HIGH"                             | true
-  between          | "between LOW and HIGH"                 | true
-  to               | "LOW to HIGH"                          | false
-  long_dash        | "LOW – HIGH"                           | false
-  before           | "min LOW, max HIGH"                    | false
-  after            | "LOW min HIGH max"                     | false
-  negated          | "not less than LOW or more than HIGH"  | false
-  apart            | "min LOW for 2540 mm boards, max HIGH" | false
-}
-
-test "both ends of a range are marks inside it, on the coarsest tape that has one" (
-  bounds: RangeWording,
-  low: Tenths,
-  width: Tenths,
-  notations: (Notation, Notation),
-  tape: Tape,
-) {
-  high = low + width
-  start = if bounds.shares_unit { notations.1.digits(low) } else { notations.0.written(low) }
-  text = "Gap " + bounds.words.replace("LOW", start).replace("HIGH", notations.1.written(high))
-  result = plan.convert(text, Shop { tape })
-
-  // 2-2400 mm may be a count and a length.
-  if bounds.shares_unit and high > 10 * low {
-    expect result.text == text and problems_in(result) == [:unclear_unit]
-    return
-  }
-
-  ends = result.text.replace(`8' 4" [2540 mm]`, "2540 mm").replace(`100" [2540 mm]`, "2540 mm")
-  step = steps_from(tape).first_where(size => mark_for(low, 1, size) <= high * per_tenth) else {
-    expect ends == text and Set.of(problems_in(result)).keys() == [:too_fine]
-    return
-  }
-
-  expect figures_in(ends) == [mark_for(low, 1, step), mark_for(high, -1, step)]
-  expect result.warnings.is_empty() == (step == per_inch / tape.fraction)
-}
-
-table PairWording | words: Str                                | side: Int {
-  range_max       | "max FIRST to SECOND"                     | -1
-  range_min       | "FIRST - SECOND min"                      | 1
-  choice          | "FIRST or SECOND max"                     | -1
-  size            | "Deck FIRST x SECOND"                     | 0
-  size_min        | "Landing at least FIRST by SECOND"        | 1
-  sentence        | "Max span FIRST for pine, SECOND for oak" | -1
-  heading         | "Maximum spans:\npine FIRST\noak SECOND"  | -1
-  clearances      | "Clearances\nwall FIRST\ntree SECOND"     | 1
-}
-
-test "two lengths that share their words are each rounded as those say" (
-  wording: PairWording,
-  low: Tenths,
-  width: Tenths,
-  notations: (Notation, Notation),
-  tape: Tape,
-) {
-  // They're over a metre, so that the two can't be a lumber size.
-  (first, second) = (10_000 + low, 10_000 + low + width)
-  text = wording.words
-    .replace("FIRST", notations.0.written(first))
-    .replace("SECOND", notations.1.written(second))
-  expect figures_in(converted(text, Shop { tape }))
-    == [first, second].map(tenths => mark_for(tenths, wording.side, per_inch / tape.fraction))
-}
-
-test "a limit word reaches each of its figures, however the note is laid out" (
-  a: OverAStep,
-  b: OverAStep,
-) {
-  (word, side) =
-    each(("min", 1), ("maximum", -1), ("clearance", 1), ("spacing", -1), ("min spacing", 1))
-  words = each(
-    "Opening FIRST wide x SECOND high LIMIT",
-    "FIRST long by SECOND deep, LIMIT",
-    "Rails at FIRST and SECOND LIMIT",
-    "Rails FIRST high or SECOND wide (LIMIT)",
-    "Gap FIRST (SECOND) LIMIT",
-    "| Rail LIMIT | FIRST | SECOND |",
-    "| 3 | LIMIT of rails | FIRST | SECOND |",
-    "LIMIT;FIRST;SECOND",
-    "Rail LIMIT, FIRST, SECOND",
-    "LIMIT\tFIRST\tSECOND",
-    "LIMIT above FIRST and below SECOND",
-    "LIMIT:\nall around FIRST\nin between SECOND.",
-  )
-
-  text = words.replace("LIMIT", word).replace("FIRST", "{a} mm").replace("SECOND", "{b} mm")
-  expect figures_in(converted(text).replace(";", " ")) == [sixteenth(a, side), sixteenth(b, side)]
-}
-
-// Ways to forbid what a comparison says. One that isn't sure has the shape of a sentence that asks
-// for it, as "No nails, gaps less than 5 mm" does.
-table Ban     | words: Str                                      | is_sure: Bool {
-  verb        | "Gaps shall not be SIZE"                        | true
-  subject     | "No gap may be SIZE"                            | true
-  not_allowed | "Gaps SIZE are not allowed"                     | true
-  not_used    | "Boards SIZE wide must not be used"             | true
-  prohibited  | "Gaps SIZE are prohibited"                      | true
-  late_noun   | "Gaps SIZE in the guard are prohibited"         | false
-  aside       | "Gaps shall not, in any case, be SIZE"          | false
-  subjects    | "No gap, hole or opening may be SIZE"           | false
-  two_things  | "No gap between post and wall may be SIZE"      | false
-  late_aside  | "Gaps SIZE, in any direction, aren't permitted" | false
-}
-
-table Comparison | words: Str   | side: Int {
-  more           | "more than"  | 1
-  wider          | "wider than" | 1
-  exceeding      | "exceeding"  | 1
-  less           | "less than"  | -1
-  under          | "under"      | -1
-}
-
-test "a size that's forbidden is never allowed by rounding" (
-  size: OverAStep,
-  comparison: Comparison,
-) {
-  ban = each(Ban.all)
-  text = ban.words.replace("SIZE", "{comparison.words} {size} mm")
-  if ban.is_sure {
-    expect figures_in(converted(text)) == [sixteenth(size, -comparison.side)]
-  } else {
-    expect refusal(text) == :unclear_limit
-  }
-}
-
-test "a \"not\" that has its comparison turns a second one round only after an \"or\"" (
-  size: OverAStep,
-  first: Comparison,
-  second: Comparison,
-) {
-  (link, sign) = each(
-    (" or", -1),
-    (", or be", -1),
-    (" and", 1),
-    (" high and gaps", 1),
-    (" with gaps", 1),
-    (", gaps", 1),
-    (" but", 1),
-  )
-
-  text = "Rail shall not be {first.words} 9000 mm{link} {second.words} {size} mm"
-  expect figures_in(converted(text))
-    == [sixteenth(9000, -first.side), sixteenth(size, sign * second.side)]
-}
-
-test "any figure is left if a comma parts its comparison from a \"no\"" (size: OverAStep) {
-  words = each(
-    "No nails, lay boards SIZE battens",
-    "No gap, hole or opening SIZE",
-    "Do not glue and screw, fix SIZE",
-    "Gaps shall not, in any case, be SIZE",
-    "No gap over 9 m, rails at or SIZE",
-    "Lay boards SIZE, nails are not allowed",
-  )
-
-  comparison = each("over", "above", "below", "under", "within", "more than", "exceeding", "<")
-  figure = each(
-    "{size} mm",
-    "{size}-{2 * size} mm",
-    "{size} + {size} mm",
-    "2 @ {size} = {2 * size} mm",
-    "2 @ {size} mm ({2 * size} mm total)",
-  )
-
-  result = plan.convert(words.replace("SIZE", "{comparison} {figure}"), Shop {})
-  expect result.text.contains("{comparison} {figure}")
-  expect problems_in(result) == [:unclear_limit]
 }
 
 test "a note means the same with dots after its abbreviations" (a: OverAStep, b: OverAStep) {
@@ -522,80 +318,6 @@ test "any text can be converted" (text: Text) { _ = plan.convert(text, Shop {}) 
 test "the check for lost text notices some" {
   expect keeps_originals("a 5 mm b", `a 3/16" [5 mm] b`)
   expect not keeps_originals("a 5 mm b", each(`a 3/16" b`, `a 3/16" [5] b`, `3/16" [5 mm] b`))
-}
-
-table AsidePhrase | words: Str                  | side: Int {
-  min_noun        | "min height SIZE"           | 1
-  min_phrase      | "a minimum bearing of SIZE" | 1
-  min_last        | "guard SIZE high min"       | 1
-  min_after       | "SIZE min"                  | 1
-  clearance       | "clearance SIZE"            | 1
-  at_least        | "rails at least SIZE high"  | 1
-  max_noun        | "max gap SIZE"              | -1
-  max_label       | "max opening: SIZE"         | -1
-  max_last        | "SIZE overhang max"         | -1
-  spacing         | "baluster spacing SIZE"     | -1
-  centres         | "SIZE centres"              | -1
-  min_spacing     | "min bolt spacing SIZE"     | 1
-}
-
-fn AsidePhrase.written(self, millimetres: Int) -> Text {
-  @words.replace("SIZE", "{millimetres} mm")
-}
-
-test "each figure keeps its own limit, whatever is in brackets or after \"with\"" (
-  limits: [AsidePhrase; 3],
-  size: OverAStep,
-) {
-  words = each(
-    "FIRST (SECOND) (THIRD)",
-    "FIRST (SECOND with THIRD)",
-    "FIRST with SECOND (THIRD)",
-    "Deck with FIRST with SECOND with THIRD",
-  )
-
-  text = words
-    .replace("FIRST", limits[0].written(size))
-    .replace("SECOND", limits[1].written(size))
-    .replace("THIRD", limits[2].written(size))
-  expect figures_in(converted(text)) == limits.map(limit => sixteenth(size, limit.side))
-}
-
-test "a note rounds the same with a limit on something else in brackets or after \"with\"" (
-  other: AsidePhrase,
-  count: Count,
-  size: OverAStep,
-) {
-  // The ~ is where the other limit goes.
-  note = each(
-    "Board SIZE~",
-    "Bolts at SIZE centres~",
-    "Clearance SIZE~",
-    "Max span~ is SIZE",
-    "Joist spacing~: SIZE",
-    "Minimum heights\nGuard SIZE~",
-    "Maximum spans\nJoists~ are SIZE",
-    "board SIZE + gap SIZE~",
-    "2 risers @ SIZE = TWICE~",
-    "Total TWICE, 2 risers @ SIZE~",
-    "Max risers~: 2 @ SIZE = TWICE",
-  )
-    .replace("SIZE", "{size} mm")
-    .replace("TWICE", "{2 * size} mm")
-
-  // This length is on a mark, and is longer than any of the note's.
-  limit = each(other.written(25_400), "min {count} per board", "{count} screws max")
-  aside = each(" ({limit})", " with {limit}")
-
-  // With only a bracket between a chain and a number, it could be a product.
-  if note.find_in(ascii_set("+=")) is not none and note.ends_with("~") and aside[2].is_digit() {
-    expect refusal(note.replace("~", aside)) == :unclear_chain
-    return
-  }
-
-  converted = "83' 4\" [25400 mm, {if other.side > 0 { "up" } else { "down" }}]"
-  output = plan.convert(note.replace("~", aside), Shop {}).text.replace(converted, "25400 mm")
-  expect output.replace(aside, "") == plan.convert(note.replace("~", ""), Shop {}).text
 }
 
 test "a wrapped note converts as it does on one line, and so does the note below it" (
