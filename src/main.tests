@@ -142,67 +142,6 @@ test "a stock table that can't be read gives no output" with scenarios {
   })
 }
 
-test "a wrapped note keeps its limit, in capitals too" with scenarios {
-  with_tool(() => {
-    input = """
-      GUARD SHALL NOT BE
-      LESS THAN 1070 MM HIGH.
-
-      The guard shall be no
-      less than 1070 mm high.
-
-      No opening in the guard shall
-      exceed 100 mm.
-
-      NO OPENING BETWEEN THE BALUSTERS OR UNDER THE RAIL OF THE UPPER DECK
-      GUARD SHALL EXCEED 100 MM.
-
-      OPENINGS SHALL NOT EXCEED
-      100 MM.
-      GUARD 900 MM HIGH.
-
-      MAXIMUM JOIST SPAN FOR THE UPPER DECK AND THE LANDING IS 3200 MM
-      GUARD 900 MM HIGH
-
-      """
-    stdout = """
-      GUARD SHALL NOT BE
-      LESS THAN 3' 6 3/16" [1070 MM, up] HIGH.
-
-      The guard shall be no
-      less than 3' 6 3/16" [1070 mm, up] high.
-
-      No opening in the guard shall
-      exceed 3 7/8" [100 mm, down].
-
-      NO OPENING BETWEEN THE BALUSTERS OR UNDER THE RAIL OF THE UPPER DECK
-      GUARD SHALL EXCEED 3 7/8" [100 MM, down].
-
-      OPENINGS SHALL NOT EXCEED
-      3 7/8" [100 MM, down].
-      GUARD 2' 11 7/16" [900 MM] HIGH.
-
-      MAXIMUM JOIST SPAN FOR THE UPPER DECK AND THE LANDING IS 10' 5 15/16" [3200 MM, down]
-      GUARD 2' 11 7/16" [900 MM] HIGH
-
-      """
-    expect run_command("", input: input) == CommandResult { stdout }
-  })
-}
-
-test "a number that's parted from its unit is left, with a warning" with scenarios {
-  with_tool(() => {
-    input = """
-      The guard around the upper deck is to be built to a height of 1070
-      mm minimum.
-
-      """
-    result = run_command("", input: input)
-    expect result.exit_code == 1 and result.stdout == input
-    expect result.stderr.contains("1070")
-  })
-}
-
 test "an abbreviation's dot doesn't cut a row, a chain or a limit" with scenarios {
   with_tool(() => {
     input = """

@@ -1,4 +1,8 @@
-import ./helpers { converted }
+import server/scenarios { CommandResult, run_command }
+import ./helpers { converted, directions, problems_in, without_spaces }
+import ./main { with_tool }
+import ./plan { Shop }
+import ./wordings { Notation, OverAStep, Tenths }
 
 test "a wrapped sentence or chain is one passage" {
   expect split(
@@ -85,4 +89,124 @@ test "what only looks like a connecting word or a unit carries nothing on" {
   )
 
   expect split(text).size == 2
+}
+
+test "a note that ends in a limit doesn't wrap onto the next" {
+  expect directions("Concrete 25 MPa at least\nBoard 140 mm") == "-"
+}
+
+test "a note doesn't wrap onto a line that opens with a label" {
+  expect directions("Concrete 25 MPa at least\n{each("2.", "#2")} pine 140 mm") == "-"
+}
+
+test "a wrapped note keeps its limit, in capitals too" with scenarios {
+  with_tool(() => {
+    input = """
+      GUARD SHALL NOT BE
+      LESS THAN 1070 MM HIGH.
+
+      The guard shall be no
+      less than 1070 mm high.
+
+      No opening in the guard shall
+      exceed 100 mm.
+
+      NO OPENING BETWEEN THE BALUSTERS OR UNDER THE RAIL OF THE UPPER DECK
+      GUARD SHALL EXCEED 100 MM.
+
+      OPENINGS SHALL NOT EXCEED
+      100 MM.
+      GUARD 900 MM HIGH.
+
+      MAXIMUM JOIST SPAN FOR THE UPPER DECK AND THE LANDING IS 3200 MM
+      GUARD 900 MM HIGH
+
+      """
+    stdout = """
+      GUARD SHALL NOT BE
+      LESS THAN 3' 6 3/16" [1070 MM, up] HIGH.
+
+      The guard shall be no
+      less than 3' 6 3/16" [1070 mm, up] high.
+
+      No opening in the guard shall
+      exceed 3 7/8" [100 mm, down].
+
+      NO OPENING BETWEEN THE BALUSTERS OR UNDER THE RAIL OF THE UPPER DECK
+      GUARD SHALL EXCEED 3 7/8" [100 MM, down].
+
+      OPENINGS SHALL NOT EXCEED
+      3 7/8" [100 MM, down].
+      GUARD 2' 11 7/16" [900 MM] HIGH.
+
+      MAXIMUM JOIST SPAN FOR THE UPPER DECK AND THE LANDING IS 10' 5 15/16" [3200 MM, down]
+      GUARD 2' 11 7/16" [900 MM] HIGH
+
+      """
+    expect run_command("", input: input) == CommandResult { stdout }
+  })
+}
+
+test "a wrapped note converts as it does on one line, and so does the note below it" (
+  size: OverAStep,
+  breaks: [Bool; 8],
+) {
+  // Each ~ is where a line can end.
+  words = each(
+    "Guard shall~not~be~less than~SIZE high.",
+    "The~guard must~be~no~less than~SIZE high.",
+    "No~opening in the~guard shall~exceed~SIZE.",
+    "Openings are~not~to~exceed~SIZE",
+    "Rails are~at~least~SIZE high and~gaps SIZE or~less.",
+    "Joists at~SIZE centres with~a minimum~bearing of~SIZE.",
+    "Provide a minimum~SIZE bearing.",
+    "Stair is~2 risers of~SIZE = TWICE",
+    "No opening between the balusters or under the rail of the upper deck~guard shall~exceed SIZE.",
+    "No opening between the balusters or under the rail of the upper deck,~"
+      + "landing or stair, whether it is made of timber, of glass or of steel~wire, may exceed SIZE.",
+  )
+
+  note = words.replace("SIZE", "{size} mm").replace("TWICE", "{2 * size} mm") + "\nPost 900 mm."
+  text = each(note, note.upper_ascii(), note.upper_ascii().replace(" MM", " mm"))
+  ending = each("\n", " \r\n  ")
+  var wrapped = ""
+  for index, piece in text.split('~').list() {
+    if index > 0 {
+      wrapped += if breaks[index] { ending } else { " " }
+    }
+
+    wrapped += piece
+  }
+
+  (result, expected) =
+    (plan.convert(wrapped, Shop {}), plan.convert(text.replace("~", " "), Shop {}))
+  expect without_spaces(result.text) == without_spaces(expected.text)
+  expect problems_in(result) == problems_in(expected)
+}
+
+test "a number that's parted from its unit is left, with a warning" with scenarios {
+  with_tool(() => {
+    input = """
+      The guard around the upper deck is to be built to a height of 1070
+      mm minimum.
+
+      """
+    result = run_command("", input: input)
+    expect result.exit_code == 1 and result.stdout == input
+    expect result.stderr.contains("1070")
+  })
+}
+
+test "any number that's parted from its unit is left, with a warning" (
+  tenths: Tenths,
+  notation: Notation,
+  assumes_mm: Bool,
+) {
+  words = each("Guard SIZE min.", "(SIZE)", "90 mm + SIZE", "2 @ SIZE", "38x89 x SIZE", "1 to SIZE")
+  parted = notation.digits(10_000 + tenths) + each("\n", " \r\n\t") + notation.unit.trim()
+  length = each(parted, parted.upper_ascii())
+  shop = Shop { lumber: lumber.parse_table("38x89 = 2x4"), assumes_mm }
+  result = plan.convert(words.replace("SIZE", length), shop)
+  expect result.text.contains(length) and not result.text.contains("{length}]")
+  expect result.warnings is [warning] and warning.figure.ends_with(length)
 }

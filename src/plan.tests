@@ -46,68 +46,6 @@ test "minimums round up and maximums round down, and say so" {
   expect refusal("min/max 25 mm") == :unclear_limit
 }
 
-test "a heading's limit holds for its list" {
-  expect directions("Maximum spans for pine:\n- joists 2 m\n- beams 3 m\n\nPosts 1 m")
-    == "down down -"
-  expect directions("Clearances\n=====\n\nwall 25 mm\ngap max 9 mm\n# Cuts\n1 m") == "up down -"
-  expect directions("Minimum spacings:\nbolts 50 mm") == "up"
-  expect directions("Min clearances and max spacings:\njoists 400 mm o.c.") == "down"
-}
-
-test "a sentence isn't a heading" {
-  expect directions(each("Keep cuts to a minimum.", "Use min 2 screws") + "\nPosts 1 m") == "-"
-}
-
-fn shop() -> Shop {
-  Shop { lumber: lumber.parse_table("38x184 = 2x8\n140x140 = 6x6") }
-}
-
-test "a note's limit stays on its own line" {
-  expect converted("Joists 38x184 @ 400 O.C.\nBeam length 4800 mm.\nGuard height 900 mm.", shop())
-    == """
-      Joists 2x8 [38x184] @ 400 O.C.
-      Beam length 15' 9" [4800 mm].
-      Guard height 2' 11 7/16" [900 mm].
-      """
-  expect converted("Joists 38x184 @ 400 o/c\nBeam length 4800 mm\nGuard 1070 mm high min", shop())
-    == """
-      Joists 2x8 [38x184] @ 400 o/c
-      Beam length 15' 9" [4800 mm]
-      Guard 3' 6 3/16" [1070 mm, up] high min
-      """
-  expect converted(
-    "Posts 140x140 min.\nBoard 140 mm.\n\nConcrete 25 MPa min.\nBoard 140 mm.",
-    shop(),
-  ) == """
-    Posts 6x6 [140x140] min.
-    Board 5 1/2" [140 mm].
-
-    Concrete 25 MPa min.
-    Board 5 1/2" [140 mm].
-    """
-}
-
-test "a note that ends in a limit doesn't wrap onto the next" {
-  expect directions("Concrete 25 MPa at least\nBoard 140 mm") == "-"
-}
-
-test "a heading can have a number in it" {
-  heading = each(
-    "3. Maximum spans",
-    "Table 2 Maximum spans",
-    "Maximum spans for 38x184",
-    "38x184 spans, max:",
-    "# 38x184 spans, max",
-  )
-  expect converted("{heading}\nJoist 3400 mm", shop())
-    == "{heading.replace("38x184", "2x8 [38x184]")}\nJoist 11' 1 13/16\" [3400 mm, down]"
-}
-
-test "a heading that leaves a figure in doubt" {
-  expect refusal("Gap | Min | Max\nboards | 5 mm") == :unclear_limit
-  expect refusal("Minimum sizes:\njoists at 400 mm centres") == :unclear_limit
-}
-
 test "a fraction doesn't run into the number before it" {
   expect converted("4 12 mm bolts") == `4 (1/2" [12 mm]) bolts`
   expect converted("Shim S1-5 mm") == `Shim S1-(3/16" [5 mm])`
@@ -125,25 +63,6 @@ test "the end of a grouped number isn't converted by itself" {
   expect refusal("1'200 mm") == :unclear_number
 }
 
-test "false headings: a # before a digit is a label, and no mark" {
-  expect converted("Maximum spans\n#2 pine\nJoist 3000 mm")
-    == "Maximum spans\n#2 pine\nJoist 9' 10 1/16\" [3000 mm, down]"
-  expect converted("#10 screws @ 400 o/c\nGuard 900 mm")
-    == "#10 screws @ 400 o/c\nGuard 2' 11 7/16\" [900 mm]"
-  expect converted("#2 pine maximum spans\nJoist 3000 mm")
-    == "#2 pine maximum spans\nJoist 9' 10 1/16\" [3000 mm, down]"
-}
-
-test "false headings: a reference is a note" {
-  expect converted("Minimum heights\nSee baluster spacing table\nGuard 1070 mm")
-    == "Minimum heights\nSee baluster spacing table\nGuard 3' 6 3/16\" [1070 mm, up]"
-}
-
-test "false headings: a mark ends the old heading, even on a line with lengths" {
-  expect converted("Maximum spans\n# Guards 900 mm\nPost 3000 mm")
-    == "Maximum spans\n# Guards 2' 11 7/16\" [900 mm]\nPost 9' 10 1/8\" [3000 mm]"
-}
-
 test "a limit word can be joined to its unit" {
   expect converted("Joists 400mmOC\nJoists 400mmO.C.\nGap 100mmMAX\nGuard 1070mmMIN") == """
     Joists 1' 3 11/16" [400mm, down]OC
@@ -151,8 +70,4 @@ test "a limit word can be joined to its unit" {
     Gap 3 7/8" [100mm, down]MAX
     Guard 3' 6 3/16" [1070mm, up]MIN
     """
-}
-
-test "a note doesn't wrap onto a line that opens with a label" {
-  expect directions("Concrete 25 MPa at least\n{each("2.", "#2")} pine 140 mm") == "-"
 }

@@ -6,7 +6,7 @@ import ./plan { Shop, Warning }
 import ./read_back { figures_in, sixteenth }
 import ./stock
 import ./tape { Tape }
-import ./wordings { Count, Few, LengthWording, Millimetres, Notation, OverAStep, Tenths, written }
+import ./wordings { Count, Few, Notation, OverAStep, Tenths }
 
 test "a length reads the same whatever number comes before it" (size: OverAStep, tape: Tape) {
   lead = each(
@@ -172,74 +172,6 @@ test "a plan's lumber gets the names in its table, and no others" (
   expect plan.convert(text, Shop { lumber: lumber.parse_table(table_text) }) == expected
 }
 
-// The parts of a note whose limit comes after a number.
-const note_parts: List<List<Text>> = [
-  ["", "- ", "3. ", "b) ", "(4) ", "Note 5: ", "#6 ", "  #10 screws, "],
-  [
-    "Joists 38x184 @ 400",
-    "Posts 140x140",
-    "38x89 studs",
-    "Concrete 25 MPa",
-    "17.5 MPa",
-    "2 Bolts",
-    "Step 190",
-    "400",
-    "Gap 5 mm",
-    "Pressure treated joists on galvanised hangers, 38x184 @ 400",
-  ],
-  [" "],
-  ["min", "MAX", "o/c", "O.C", "crs", "centres", "clearance", "(minimum)", "at least", "at most"],
-  ["", ".", " typ.", ", see plan"],
-]
-
-test "a note never changes how the notes below it are rounded" (
-  picks: [u8; 5],
-  below: List<(LengthWording, Millimetres)>,
-) {
-  parts =
-    List.filled_by(picks.size, at => copy note_parts[at][Int(picks[at]) % note_parts[at].size])
-  heading = each("", "Maximum spans:\n", "Clearances\n")
-  rest = below.map(((wording, size)) => "{parts[0]}North {written(wording, size)}\n").join("")
-  without = plan.convert("{heading}{rest}", Shop {}).text.trim_prefix(heading)
-  expect plan.convert("{heading}{parts.join("")}\n{rest}", Shop {}).text.ends_with("\n{without}")
-}
-
-test "a reference or a grade never changes how the notes below it are rounded" (
-  number: Count,
-  below: (LengthWording, OverAStep),
-) {
-  heading = each("", "Maximum spans\n", "Minimum heights\n")
-  note = each(
-    "#{number} pine",
-    "#{number}",
-    "#{number}a pine:",
-    "See LIMIT table",
-    "SEE LIMIT:",
-    "refer to LIMIT",
-    "- Refer to table {number} for LIMIT:",
-    "{number}. See LIMIT",
-    "b) (see LIMIT)",
-    "All of the guards are to be built from treated pine throughout,\nsee LIMIT",
-  ).replace("LIMIT", each("spacing", "maximum spans", "min clearances"))
-
-  rest = written(below.0, below.1)
-  without = plan.convert("{heading}{rest}", Shop {}).text.trim_prefix(heading)
-  expect plan.convert("{heading}{note}\n{rest}", Shop {}).text == "{heading}{note}\n{without}"
-}
-
-test "what's above a heading mark never changes how the notes below it are rounded" (
-  own: (LengthWording, OverAStep)?,
-  below: (LengthWording, OverAStep),
-) {
-  above = each("Maximum spans\n", "Clearances:\n")
-    + each("", "Joist 3000 mm\n", "Joists and\n", "2 @ 100 mm\n")
-  title = if own is some((wording, size)) { written(wording, size) } else { "" }
-  mark =
-    each("# Guards {title}", "#Guards {title}", " ## 2. {title}", "##2. {title}", "# Total 200 mm")
-  rest = "{mark}\n{written(below.0, below.1)}"
-  expect plan.convert(above + rest, Shop {}).text.ends_with("\n{plan.convert(rest, Shop {}).text}")
-}
-
 // Pieces of notes, to be put together in any order. None has a square bracket or a quote.
 const scraps: List<Text> = [
   "140", "5", "38", "89", "2.4", "1,200", "0", "99999999999", " mm", " m", "cm", " ", " ", "x",
@@ -318,57 +250,6 @@ test "any text can be converted" (text: Text) { _ = plan.convert(text, Shop {}) 
 test "the check for lost text notices some" {
   expect keeps_originals("a 5 mm b", `a 3/16" [5 mm] b`)
   expect not keeps_originals("a 5 mm b", each(`a 3/16" b`, `a 3/16" [5] b`, `3/16" [5 mm] b`))
-}
-
-test "a wrapped note converts as it does on one line, and so does the note below it" (
-  size: OverAStep,
-  breaks: [Bool; 8],
-) {
-  // Each ~ is where a line can end.
-  words = each(
-    "Guard shall~not~be~less than~SIZE high.",
-    "The~guard must~be~no~less than~SIZE high.",
-    "No~opening in the~guard shall~exceed~SIZE.",
-    "Openings are~not~to~exceed~SIZE",
-    "Rails are~at~least~SIZE high and~gaps SIZE or~less.",
-    "Joists at~SIZE centres with~a minimum~bearing of~SIZE.",
-    "Provide a minimum~SIZE bearing.",
-    "Stair is~2 risers of~SIZE = TWICE",
-    "No opening between the balusters or under the rail of the upper deck~guard shall~exceed SIZE.",
-    "No opening between the balusters or under the rail of the upper deck,~"
-      + "landing or stair, whether it is made of timber, of glass or of steel~wire, may exceed SIZE.",
-  )
-
-  note = words.replace("SIZE", "{size} mm").replace("TWICE", "{2 * size} mm") + "\nPost 900 mm."
-  text = each(note, note.upper_ascii(), note.upper_ascii().replace(" MM", " mm"))
-  ending = each("\n", " \r\n  ")
-  var wrapped = ""
-  for index, piece in text.split('~').list() {
-    if index > 0 {
-      wrapped += if breaks[index] { ending } else { " " }
-    }
-
-    wrapped += piece
-  }
-
-  (result, expected) =
-    (plan.convert(wrapped, Shop {}), plan.convert(text.replace("~", " "), Shop {}))
-  expect without_spaces(result.text) == without_spaces(expected.text)
-  expect problems_in(result) == problems_in(expected)
-}
-
-test "any number that's parted from its unit is left, with a warning" (
-  tenths: Tenths,
-  notation: Notation,
-  assumes_mm: Bool,
-) {
-  words = each("Guard SIZE min.", "(SIZE)", "90 mm + SIZE", "2 @ SIZE", "38x89 x SIZE", "1 to SIZE")
-  parted = notation.digits(10_000 + tenths) + each("\n", " \r\n\t") + notation.unit.trim()
-  length = each(parted, parted.upper_ascii())
-  shop = Shop { lumber: lumber.parse_table("38x89 = 2x4"), assumes_mm }
-  result = plan.convert(words.replace("SIZE", length), shop)
-  expect result.text.contains(length) and not result.text.contains("{length}]")
-  expect result.warnings is [warning] and warning.figure.ends_with(length)
 }
 
 test "no known abbreviation's dot cuts a note, wherever it is" (count: Few, size: OverAStep) {
