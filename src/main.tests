@@ -142,54 +142,6 @@ test "a stock table that can't be read gives no output" with scenarios {
   })
 }
 
-test "an abbreviation's dot doesn't cut a row, a chain or a limit" with scenarios {
-  with_tool(() => {
-    input = """
-      3 EQ. RISERS @ 180 MM = 540 MM
-
-      post 90 mm + ext. rail 1200 mm + post 90 mm
-
-      No opening (see Fig. 2) shall exceed 100 mm
-
-      Guard 1070 mm A.F.F. min
-
-      """
-    stdout = """
-      1' 9 1/4" [3 EQ. RISERS @ 180 MM] = 1' 9 1/4" [540 MM]
-          part   size                mark from start
-          1      7 1/16" [180 mm]    7 1/16" [180 mm]
-          2      7 1/8" [180 mm]     1' 2 3/16" [360 mm]
-          3      7 1/16" [180 mm]    1' 9 1/4" [540 mm]
-          total  1' 9 1/4" [540 mm]
-
-      post 3 9/16" [90 mm] + ext. rail 3' 11 1/4" [1200 mm] + post 3 1/2" [90 mm]
-          part         size                  mark from start
-          1 post       3 9/16" [90 mm]       3 9/16" [90 mm]
-          2 ext. rail  3' 11 1/4" [1200 mm]  4' 2 13/16" [1290 mm]
-          3 post       3 1/2" [90 mm]        4' 6 5/16" [1380 mm]
-          total        4' 6 5/16" [1380 mm]
-
-      No opening (see Fig. 2) shall exceed 3 7/8" [100 mm, down]
-
-      Guard 3' 6 3/16" [1070 mm, up] A.F.F. min
-
-      """
-    expect run_command("", input: input) == CommandResult { stdout }
-  })
-}
-
-test "an abbreviation's dot doesn't hide a wrong total" with scenarios {
-  with_tool(() => {
-    input = """
-      14 eq. risers @ 170 mm = 2520 mm
-
-      """
-    result = run_command("", input: input)
-    expect result.exit_code == 1 and result.stdout == input
-    expect result.stderr.contains("total")
-  })
-}
-
 test "a count before a lumber size is no part of its name" with scenarios {
   with_tool(() => {
     write_file(

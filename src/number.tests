@@ -1,3 +1,6 @@
+import ./helpers { converted, refusal }
+import ./read_back { figures_in, sixteenth }
+
 fn micrometres(digits: Str, unit: Unit) -> Int { Number { digits, unit }.length(:mm) / 1000 }
 
 test "a point or a comma can mark the decimals" {
@@ -33,4 +36,28 @@ test "the same length in each unit" (millimetres: u32) {
   expect micrometres("{millimetres}", :mm) == expected
   expect micrometres("{millimetres / 10},{millimetres % 10}", :cm) == expected
   expect micrometres("{millimetres / 1000}.{Int(millimetres % 1000).zero_pad(3)}", :m) == expected
+}
+
+test "the end of a grouped number isn't converted by itself" {
+  expect refusal("1'200 mm") == :unclear_number
+}
+
+type Thousands = Int where 1000 <= it <= 99_999
+
+test "a number with its thousands set off is read whole, or is left" (size: Thousands) {
+  (separator, is_sure) = each(
+    (",", true),
+    ("\u{a0}", true),
+    ("\u{202f}", true),
+    (".", false),
+    (" ", false),
+    ("'", false),
+    ("’", false),
+  )
+  text = "Span {size.with_commas().replace(",", separator)} mm"
+  if is_sure {
+    expect figures_in(converted(text)) == [sixteenth(size, 0)]
+  } else {
+    expect refusal(text) == :unclear_number
+  }
 }

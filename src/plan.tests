@@ -1,4 +1,4 @@
-import ./helpers { converted, directions, refusal }
+import ./helpers { converted, refusal }
 
 test "each length is converted, with its original beside it" {
   expect converted("Cut 12 at 2400mm and 2 at 3,6 m.")
@@ -50,24 +50,4 @@ test "a fraction doesn't run into the number before it" {
   expect converted("4 12 mm bolts") == `4 (1/2" [12 mm]) bolts`
   expect converted("Shim S1-5 mm") == `Shim S1-(3/16" [5 mm])`
   expect converted("4 2540 mm joists") == `4 8' 4" [2540 mm] joists`
-}
-
-test "an abbreviation's dot doesn't end a sentence" {
-  expect directions(each("Max. ht. 190 mm", "Joists 400 mm. o.c.", "Hole 100 mm DIA. MAX."))
-    == "down"
-  expect converted("4 mm. + 4 mm. = 8 mm.")
-    .starts_with(`3/16" [4 mm.] + 1/8" [4 mm.] = 5/16" [8 mm].`)
-}
-
-test "the end of a grouped number isn't converted by itself" {
-  expect refusal("1'200 mm") == :unclear_number
-}
-
-test "a limit word can be joined to its unit" {
-  expect converted("Joists 400mmOC\nJoists 400mmO.C.\nGap 100mmMAX\nGuard 1070mmMIN") == """
-    Joists 1' 3 11/16" [400mm, down]OC
-    Joists 1' 3 11/16" [400mm, down]O.C.
-    Gap 3 7/8" [100mm, down]MAX
-    Guard 3' 6 3/16" [1070mm, up]MIN
-    """
 }

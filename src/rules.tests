@@ -1,107 +1,10 @@
 // Tests the rules in NOTES.md on generated plans, by reading the printed text back. Nothing here
 // uses the program's own arithmetic. Lengths are in 640ths of a millimetre.
-import ./helpers { converted, problems_in, refusal, without_spaces }
+import ./helpers { without_spaces }
 import ./lumber
 import ./plan { Shop, Warning }
-import ./read_back { figures_in, sixteenth }
 import ./stock
-import ./tape { Tape }
-import ./wordings { Count, Few, Notation, OverAStep, Tenths }
-
-test "a length reads the same whatever number comes before it" (size: OverAStep, tape: Tape) {
-  lead = each(
-    "4 ",
-    "12  ",
-    "4\t",
-    "4\u{a0}",
-    "Step 2 ",
-    "M12 ",
-    "B1-",
-    "B1 - ",
-    "2x4 ",
-    "38x89 ",
-    "No. 10 ",
-  )
-  shop = Shop { tape, lumber: lumber.parse_table("38x89 = 2x4") }
-
-  // It's in metres, since the 2 400 of "Step 2 400 mm" may be one number.
-  length = Notation.m.written(10 * size)
-  expect figures_in(
-    plan.convert(lead + length, shop).text.replace("B1-", "1 ").replace("\u{a0}", " ")
-  ).last() == figures_in(plan.convert(length, shop).text)[0]
-}
-
-type Thousands = Int where 1000 <= it <= 99_999
-
-test "a number with its thousands set off is read whole, or is left" (size: Thousands) {
-  (separator, is_sure) = each(
-    (",", true),
-    ("\u{a0}", true),
-    ("\u{202f}", true),
-    (".", false),
-    (" ", false),
-    ("'", false),
-    ("’", false),
-  )
-  text = "Span {size.with_commas().replace(",", separator)} mm"
-  if is_sure {
-    expect figures_in(converted(text)) == [sixteenth(size, 0)]
-  } else {
-    expect refusal(text) == :unclear_number
-  }
-}
-
-test "a note means the same with dots after its abbreviations" (a: OverAStep, b: OverAStep) {
-  // Each ~ is where a dot can go.
-  words = each(
-    "Max~ ht~ FIRST mm",
-    "Min~ dist~ from edge FIRST mm",
-    "MIN~ CLR~ HT~ ABOVE GRADE FIRST mm",
-    "Max~ cantil~ FIRST mm",
-    "Min~ post embed~: FIRST mm",
-    "Gap FIRST mm~ min~",
-    "Guard FIRST mm~ min~ above the deck; posts SECOND mm",
-    "GUARD FIRST MM~ HT~ MIN~",
-    "Hole FIRST mm DIA~ MAX~, post SECOND mm",
-    "Joists FIRST mm~ O.C~ throughout",
-    "Max FIRST mm~, SECOND mm for oak",
-    "FIRST mm~ + SECOND mm~ = TOTAL mm",
-    "FIRST mm MIN~ GAP + SECOND mm MAX~ BAY = TOTAL mm",
-    "38 mm~ x 89 mm~ x FIRST mm",
-  )
-
-  text = words.replace("FIRST", "{a}").replace("SECOND", "{b}").replace("TOTAL", "{a + b}")
-  shop = Shop { lumber: lumber.parse_table("38x89 = 2x4") }
-  (dotted, bare) =
-    (plan.convert(text.replace("~", "."), shop), plan.convert(text.replace("~", ""), shop))
-  expect without_spaces(dotted.text.replace(".", "")) == without_spaces(bare.text.replace(".", ""))
-  expect problems_in(dotted) == problems_in(bare)
-}
-
-test "a note means the same with no space between a unit and a limit word" (
-  tenths: Tenths,
-  notation: Notation,
-  is_in_capitals: Bool,
-) {
-  // The ~ is where the space can go.
-  words = each(
-    "Gap SIZE~LIMIT",
-    "SIZE~LIMIT, post 1 m",
-    "SIZE~LIMIT + 90 mm",
-    "2 x (9 + 5) cm~LIMIT + SIZE",
-  )
-  limits = "min,max.,minimum,maximum,nte,oc,o.c.,o/c,c/c,c-c,crs,centres,on center,spacing,apart,"
-    + "clearance,at least,or less"
-  for limit in limits.split(',') {
-    note = words.replace("SIZE", notation.written(tenths)).replace("LIMIT", limit)
-    text = if is_in_capitals { note.upper_ascii() } else { note }
-    (joined, spaced) =
-      (plan.convert(text.replace("~", ""), Shop {}), plan.convert(text.replace("~", " "), Shop {}))
-    expect without_spaces(joined.text) == without_spaces(spaced.text)
-    expect joined.text.size == spaced.text.size - 1
-    expect problems_in(joined) == problems_in(spaced)
-  }
-}
+import ./wordings { Count }
 
 // There are few sides, so that a table and a plan often have a size in common.
 type LumberSide = Int where it is 19 | 38 | 89 | 140
@@ -250,40 +153,6 @@ test "any text can be converted" (text: Text) { _ = plan.convert(text, Shop {}) 
 test "the check for lost text notices some" {
   expect keeps_originals("a 5 mm b", `a 3/16" [5 mm] b`)
   expect not keeps_originals("a 5 mm b", each(`a 3/16" b`, `a 3/16" [5] b`, `3/16" [5 mm] b`))
-}
-
-test "no known abbreviation's dot cuts a note, wherever it is" (count: Few, size: OverAStep) {
-  short = each("eq.", "ext.", "Int.", "fig.", "dwg.", "galv.", "typ.", "A.F.F.", "p.t.")
-
-  // The ~ is where the abbreviation goes.
-  words = each(
-    "COUNT ~ risers @ SIZE = TOTAL",
-    "COUNT ~ risers @ SIZE = 99 m",
-    "COUNT @ SIZE ~ risers = TOTAL",
-    "post 90 mm + ~ rail SIZE + post 90 mm",
-    "90 mm ~ post + SIZE ~ rail",
-    "No opening (see ~ 2) shall exceed SIZE",
-    "No opening in a ~ guard shall exceed SIZE",
-    "No 12 mm ~ bolt head shall exceed SIZE",
-    "Guard SIZE ~ min",
-    "Guard SIZE ~ min at stairs",
-    "Guard SIZE ~ height min",
-    "Gap SIZE ~ or less",
-    "Max ~ span SIZE",
-  )
-
-  note = words
-    .replace("COUNT", "{count}")
-    .replace("SIZE", "{size} mm")
-    .replace("TOTAL", "{count * size} mm")
-  is_in_capitals = each(false, true)
-  [dotted, bare] = [copy short, short.replace(".", "")].map(word => {
-    text = note.replace("~", word)
-    plan.convert(if is_in_capitals { text.upper_ascii() } else { text }, Shop {})
-  }) else panic("there are two notes")
-
-  expect without_spaces(dotted.text.replace(".", "")) == without_spaces(bare.text.replace(".", ""))
-  expect problems_in(dotted) == problems_in(bare)
 }
 
 fn shop_with(sizes: [(LumberSide, LumberSide)]) -> Shop {

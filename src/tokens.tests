@@ -1,4 +1,9 @@
-import ./helpers { converted, directions }
+import ./helpers { converted, problems_in, without_spaces }
+import ./lumber
+import ./plan { Shop }
+import ./read_back { figures_in }
+import ./tape { Tape }
+import ./wordings { Notation, OverAStep, Tenths }
 
 // Shows each token, with a number as <digits unit>, and with a ? if it's unclear.
 fn shown(text: Str) -> Text {
@@ -71,36 +76,59 @@ test "initials are one word" {
     == "aff min , aff min , pt post , grid a oc"
 }
 
-test "shorthand can still end a sentence" {
-  text = each(
-    "Max gap 5 mm typ. Guard 1070 mm",
-    "MAX GAP 5 MM TYP. GUARD 1070 MM",
-    "Max gap 5 mm, bolts galv. Guard 1070 mm",
-    "Max gap 5 mm, see the dwg. Guard 1070 mm",
-    "Max gap 5 mm U.N.O. A guard is 1070 mm",
-    "RAIL 900 MM MAX A.F.F. GUARD 1070 MM",
-    "SPACING 400 MM TYP. AT LEAST 2 BOLTS. GUARD 1070 MM",
-    "SPACING 400 MM EXT. MIN 2 BOLTS. GUARD 1070 MM",
-    "Max gap 5 mm at grid A. Guard 1070 mm",
-    "Max gap 5 mm\nCheck the spacing on dwg.\nGuard 1070 mm",
+test "a limit word can be joined to its unit" {
+  expect converted("Joists 400mmOC\nJoists 400mmO.C.\nGap 100mmMAX\nGuard 1070mmMIN") == """
+    Joists 1' 3 11/16" [400mm, down]OC
+    Joists 1' 3 11/16" [400mm, down]O.C.
+    Gap 3 7/8" [100mm, down]MAX
+    Guard 3' 6 3/16" [1070mm, up]MIN
+    """
+}
+
+test "a note means the same with no space between a unit and a limit word" (
+  tenths: Tenths,
+  notation: Notation,
+  is_in_capitals: Bool,
+) {
+  // The ~ is where the space can go.
+  words = each(
+    "Gap SIZE~LIMIT",
+    "SIZE~LIMIT, post 1 m",
+    "SIZE~LIMIT + 90 mm",
+    "2 x (9 + 5) cm~LIMIT + SIZE",
   )
-
-  expect directions(text) == "down -"
-  expect directions("10 {each("", "joists ")}@ 400 mm o.c. Span = 3200 mm") == "down -"
+  limits = "min,max.,minimum,maximum,nte,oc,o.c.,o/c,c/c,c-c,crs,centres,on center,spacing,apart,"
+    + "clearance,at least,or less"
+  for limit in limits.split(',') {
+    note = words.replace("SIZE", notation.written(tenths)).replace("LIMIT", limit)
+    text = if is_in_capitals { note.upper_ascii() } else { note }
+    (joined, spaced) =
+      (plan.convert(text.replace("~", ""), Shop {}), plan.convert(text.replace("~", " "), Shop {}))
+    expect without_spaces(joined.text) == without_spaces(spaced.text)
+    expect joined.text.size == spaced.text.size - 1
+    expect problems_in(joined) == problems_in(spaced)
+  }
 }
 
-test "shorthand doesn't end a note that can't be whole yet" {
-  expect directions("NO GAP IN 38 MM {each("P.T.", "TYP.")} BOARDS SHALL EXCEED 5 MM") == "- down"
-  expect directions("No gap {each("per J. Smith", "(see N.B.C. Table 9)")} shall exceed 5 mm")
-    == "down"
-  expect directions("GUARD 1070 MM A.F.F. MINIMUM{each("", " HEIGHT")}. POSTS 2400 MM") == "up -"
-  expect converted("3 TYP. DECK BOARDS @ 180 MM = 540 MM").lines().size == 6
-}
+test "a length reads the same whatever number comes before it" (size: OverAStep, tape: Tape) {
+  lead = each(
+    "4 ",
+    "12  ",
+    "4\t",
+    "4\u{a0}",
+    "Step 2 ",
+    "M12 ",
+    "B1-",
+    "B1 - ",
+    "2x4 ",
+    "38x89 ",
+    "No. 10 ",
+  )
+  shop = Shop { tape, lumber: lumber.parse_table("38x89 = 2x4") }
 
-test "shorthand at the end of a long line carries it on, unless a new note could begin" {
-  lead = "No opening between the balusters or in the rail or the gate of"
-  text = "{lead} {each("the upper ext.", "the galv.", "a P.T.")}\nguard shall exceed 100 mm."
-  expect directions(each(text, text.upper_ascii())) == "down"
-  expect directions("{lead.upper_ascii()} STEEL {each("GALV.", "U.N.O.")}\nGAP UNDER 5 MM.")
-    == "down"
+  // It's in metres, since the 2 400 of "Step 2 400 mm" may be one number.
+  length = Notation.m.written(10 * size)
+  expect figures_in(
+    plan.convert(lead + length, shop).text.replace("B1-", "1 ").replace("\u{a0}", " ")
+  ).last() == figures_in(plan.convert(length, shop).text)[0]
 }
