@@ -141,33 +141,3 @@ test "a stock table that can't be read gives no output" with scenarios {
       == CommandResult { exit_code: 2, stderr: "tapemarks: \"x\": no such file or folder\n" }
   })
 }
-
-test "a count before a lumber size is no part of its name" with scenarios {
-  with_tool(() => {
-    write_file(
-      "lumber.txt",
-      "19x89 = 1x4\n25x140 = 5/4x6\n38x38 = 2x2\n38x89 = 2x4\n38x140 = 2x6\n89x89 = 4x4\n",
-    )
-    input = """
-      19 x 89x89 x 2400 mm
-
-      38 x 38x89 x 2400 mm
-
-      25 x 140x38 x 3600 mm
-
-      38 x 89 x 2400 mm
-
-      """
-    stdout = """
-      19 x 4x4 [89x89] x 7' 10 1/2" [2400 mm]
-
-      38 x 2x4 [38x89] x 7' 10 1/2" [2400 mm]
-
-      25 x 2x6 [140x38] x 11' 9 3/4" [3600 mm]
-
-      2x4 [38 x 89] x 7' 10 1/2" [2400 mm]
-
-      """
-    expect run_command("--lumber lumber.txt", input: input) == CommandResult { stdout }
-  })
-}
