@@ -1,5 +1,4 @@
 // A figure is one or more of a line's numbers that are converted together.
-
 import ./chains { Chain }
 import ./problem { Problem }
 import ./tape { Length }
